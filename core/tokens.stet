@@ -1,0 +1,171 @@
+// Splits a file into tokens, in a way that suits any language. A token is a word (a run of letters,
+// digits, underscores and bytes outside ASCII) or one byte of punctuation. Whitespace only
+// separates tokens, so nothing that's worked out from their hashes can depend on indentation.
+
+// Saved anchors hold hashes that come from these numbers, so changing one needs a new format.
+const base: u32 = 0x9e37_79b5
+const mixer: u64 = 0x9e37_79b9_7f4a_7c15
+
+const block_size = 64
+
+// Offsets are stored in 32 bits.
+pub const max_bytes = 0xffff_ffff
+
+// The tokens from `start` up to `end`, counted from the top of a file.
+pub data Span { start: Int, end: Int }
+
+pub fn Span.size(self) -> Int { @end - @start }
+
+pub type Tokens {
+  pub readonly layout: Layout,
+
+  // Item i is a polynomial hash of the first i tokens, so any run's hash takes one multiplication.
+  sums: List<u32>,
+
+  // A hash of all the tokens.
+  pub readonly digest: u64,
+}
+
+// Where a file's tokens are.
+pub type Layout {
+  pub readonly starts: List<u32> = [],
+  pub readonly ends: List<u32> = [],
+
+  // For each line, the number of tokens that come before it.
+  pub readonly lines: List<u32> = [],
+}
+
+pub fn Tokens.new(content: [u8]) -> Tokens {
+  require content.size <= max_bytes
+
+  layout = if content.is_ascii() { scan(content) } else { scan(with_ascii_spaces(content)) }
+  var sums = List.filled(layout.starts.size + 1, u32(0)), sum = u32(0), digest = u64(0)
+  for i, start in layout.starts {
+    hash = token_hash(content, start, layout.ends[i])
+    sum = sum *% base +% u32(hash >> 32)
+    sums[i + 1] = sum
+    digest = (digest.rotate_left(29) ^ hash) *% mixer
+  }
+
+  Tokens { layout, sums, digest }
+}
+
+pub fn Tokens.count(self) -> Int { @sums.size - 1 }
+
+// Hashes runs of one length.
+pub type RunHasher { size: Size, scale: u32 }
+
+pub fn RunHasher.new(size: Size) -> RunHasher {
+  var scale = u32(1), square = base, exponent = size
+  while exponent > 0 {
+    if exponent % 2 == 1 { scale = scale *% square }
+    square = square *% square
+    exponent /= 2
+  }
+
+  RunHasher { size, scale }
+}
+
+pub fn RunHasher.hash(self, tokens: Tokens, start: Int) -> u32 {
+  tokens.sums[start + @size] -% tokens.sums[start] *% @scale
+}
+
+inline fn token_hash(content: [u8], start: Size, end: Size) -> u64 {
+  var hash = u64(end - start), at = start
+  while end - at > 8 {
+    hash = mix(hash ^ content.load_le64(at))
+    at += 8
+  }
+
+  // Reading past the token and masking the rest avoids a branch on its length.
+  last = if at + 8 <= content.size {
+    content.load_le64(at) & (u64.max_value() >> (64 - 8 * (end - at)))
+  } else {
+    content[at..end].load_le64_padded()
+  }
+
+  mix(hash.rotate_right(8) ^ last)
+}
+
+inline fn mix(word: u64) -> u64 { (word *% mixer) ^ word.mul_high(mixer) }
+
+// Finds the edges of tokens and lines a block at a time, with a bit for each byte.
+simd fn scan(content: [u8]) -> Layout {
+  var layout = Layout {}
+  var word_carry = u64(0), mark_carry = u64(0)
+  if not content.is_empty() { layout.lines.push(0) }
+
+  // The range is inclusive so that the last block always has padding, which ends the last token.
+  for at in 0..=content.size by block_size {
+    var block = [u8(' '); block_size]
+    if at + block_size <= content.size {
+      block.copy_from(content[at..at + block_size])
+    } else {
+      block[..content.size - at].copy_from(content[at..])
+    }
+
+    words = bits_where(block, is_word_byte)
+    marks = ~(words | bits_where(block, is_space_byte))
+    after_word = (words <<% 1) | word_carry
+    starts = (words & ~after_word) | marks
+    ends = (after_word & ~words) | (marks <<% 1) | mark_carry
+    (word_carry, mark_carry) = (words >> 63, marks >> 63)
+
+    var newlines = bits_where(block, byte => byte == '\n')
+    while newlines != 0 {
+      earlier = starts & (newlines ^ (newlines - 1))
+      layout.lines.push(u32(layout.starts.size + earlier.count_ones()))
+      newlines &= newlines - 1
+    }
+
+    push_offsets(edit layout.starts, at, starts)
+    push_offsets(edit layout.ends, at, ends)
+  }
+
+  if content.last() == '\n' { layout.lines.pop() }
+  layout
+}
+
+inline fn bits_where(block: [u8; block_size], matches: fn(u8) -> Bool) -> u64 {
+  var low = u32(0), high = u32(0)
+  for k in 0..32 {
+    low |= if matches(block[k]) { u32(1) << k } else { 0 }
+  }
+
+  for k in 0..32 {
+    high |= if matches(block[32 + k]) { u32(1) << k } else { 0 }
+  }
+
+  u64(low) | (u64(high) << 32)
+}
+
+inline fn push_offsets(edit offsets: List<u32>, at: Size, bits: u64) {
+  var left = bits
+  while left != 0 {
+    offsets.push(u32(at + left.trailing_zeros()))
+    left &= left - 1
+  }
+}
+
+inline fn is_word_byte(byte: u8) -> Bool {
+  (((byte | 0x20) -% 'a') < 26) | ((byte -% '0') < 10) | (byte == '_') | (byte >= 0x80)
+}
+
+inline fn is_space_byte(byte: u8) -> Bool { (byte == ' ') | ((byte -% '\t') < 5) }
+
+// Overwrites Unicode's spaces and the byte order mark with ASCII spaces, which keeps every offset.
+// They would otherwise be part of a word, and a change of indentation could change that word.
+fn with_ascii_spaces(content: [u8]) -> List<u8> {
+  var plain = copy content
+  for at, byte in content {
+    if byte >= 0xc2 and content.decode_char(at) is some((char, size)) and is_wide_space(char) {
+      plain[at..at + size].fill(' ')
+    }
+  }
+
+  plain
+}
+
+fn is_wide_space(char: Char) -> Bool {
+  Int(char) is 0xa0 | 0x1680 | 0x2000..=0x200a | 0x202f | 0x205f | 0x3000 | 0xfeff
+}
