@@ -70,6 +70,10 @@ pub fn RunHasher.hash(self, tokens: Tokens, start: Int) -> u32 {
   tokens.sums[start + @size] -% tokens.sums[start] *% @scale
 }
 
+pub fn hash_bytes(bytes: [u8]) -> u64 {
+  if bytes.is_empty() { 0 } else { token_hash(bytes, 0, bytes.size) }
+}
+
 inline fn token_hash(content: [u8], start: Size, end: Size) -> u64 {
   var hash = u64(end - start), at = start
   while end - at > 8 {

@@ -1,0 +1,55 @@
+// One file of a revision, and how its tokens relate to its lines and bytes.
+import ./tokens { Span, Tokens }
+
+// A range of a file. Lines count from 1, and `last_line` is included. `start` and `end` are byte
+// offsets, from the first token up to the end of the last.
+pub data Place { path: Text, first_line: Int, last_line: Int, start: Int, end: Int }
+
+Place is Shown {
+  fn text(self) -> Text {
+    if @first_line == @last_line {
+      "{@path}:{@first_line}"
+    } else {
+      "{@path}:{@first_line}-{@last_line}"
+    }
+  }
+}
+
+pub data Source { path: Text, size: Size, tokens: Tokens }
+
+pub fn Source.line_count(self) -> Size { @tokens.layout.lines.size }
+
+pub fn Source.place(self, span: Span) -> Place {
+  require 0 <= span.start < span.end <= @tokens.count()
+
+  Place {
+    path: @path,
+    first_line: @line_of(span.start),
+    last_line: @line_of(span.end - 1),
+    start: @tokens.layout.starts[span.start],
+    end: @tokens.layout.ends[span.end - 1],
+  }
+}
+
+fn Source.line_of(self, token: Int) -> Int {
+  @tokens.layout.lines.partition_point(before => before <= token)
+}
+
+// Returns how many tokens the first `lines` lines have.
+fn Source.tokens_in(self, lines: Int) -> Int {
+  if lines == @line_count() { @tokens.count() } else { @tokens.layout.lines[lines] }
+}
+
+// Returns the tokens of some lines. If they're blank, it's those of the next line that isn't, or
+// else of the last such line.
+pub fn Source.span_of_lines(self, first_line: Int, last_line: Int) -> Span {
+  require 1 <= first_line <= last_line <= @line_count(), @tokens.count() > 0
+
+  span = Span { start: @tokens_in(first_line - 1), end: @tokens_in(last_line) }
+  if span.size() > 0 { span } else { @line_around(min(span.start, @tokens.count() - 1)) }
+}
+
+fn Source.line_around(self, token: Int) -> Span {
+  line = @line_of(token)
+  Span { start: @tokens_in(line - 1), end: @tokens_in(line) }
+}

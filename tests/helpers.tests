@@ -1,0 +1,46 @@
+import anchors { File, Index, Outcome }
+
+pub const shipping = """
+  def shipping_cost(parcel, zone):
+      weight = max(parcel.grams, parcel.volume // 5)
+      rate = RATES[zone].per_kilo
+      if parcel.is_fragile:
+          rate += FRAGILE_SURCHARGE
+      return round(weight * rate / 1000)
+
+  """
+
+pub const refund = """
+  def refund(order, reason):
+      payment = ledger.find_payment(order.id)
+      if payment is None:
+          raise MissingPayment(order.id)
+      gateway.reverse(payment.token, note=reason)
+      ledger.record_refund(payment, clock.now())
+
+  """
+
+pub const report = """
+  def monthly_report(sales, month):
+      rows = [sale for sale in sales if sale.month == month]
+      total = sum(row.cents for row in rows)
+      title = "Sales in %s" % MONTH_NAMES[month]
+      return Report(title, rows, total)
+
+  """
+
+pub fn index_of(files: [(Str, Str)]) -> Index {
+  Index(files.map(((path, content)) => File { path, content }))
+}
+
+pub fn describe(outcome: Outcome) -> Text {
+  match outcome {
+    :placed(place) => "placed {place}"
+    :gone => "gone"
+  }
+}
+
+// Says what becomes of a comment on some lines of the first old file.
+pub fn follow(before: [(Str, Str)], first_line: Int, last_line: Int, after: [(Str, Str)]) -> Text {
+  describe(index_of(after).locate(index_of(before).anchor(before[0].0, first_line, last_line)))
+}
