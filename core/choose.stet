@@ -1,7 +1,19 @@
-// Makes an anchor.
-import ./anchor { Anchor }
+// Makes an anchor, by choosing a few of the fingerprints in and around the commented code.
+import ./anchor { Anchor, Mark, Side, max_weight, side_of, weight_of }
 import ./corpus { Corpus, identity }
-import ./tokens { RunHasher, Span }
+import ./tokens { RunHasher, Span, Tokens }
+import ./winnow { fingerprints, run_size }
+
+// A mark's distance has to fit in a byte.
+const max_distance = 127
+
+// Code of this many tokens has more marks inside it, and fewer around it.
+const long_code_size = 32
+
+// These are in tokens: how much farther from its target a mark may be, to avoid each drawback.
+const cost_per_lost_weight = 4
+const cost_per_shared_token = 4
+const cost_of_wrong_side = 24
 
 pub fn make_anchor(corpus: Corpus, file: Int, span: Span) -> Anchor {
   source = corpus.sources[file]
@@ -10,5 +22,54 @@ pub fn make_anchor(corpus: Corpus, file: Int, span: Span) -> Anchor {
     start: u32(span.start),
     size: u32(span.size()),
     digest: RunHasher(span.size()).hash(source.tokens, span.start),
+    marks: choose_marks(possible_marks(corpus, source.tokens, span), span.size()),
   }
+}
+
+fn possible_marks(corpus: Corpus, tokens: Tokens, span: Span) -> List<Mark> {
+  near = fingerprints(
+    tokens,
+    max(span.start - max_distance, 0),
+    min(span.end + max_distance, tokens.count()),
+  )
+  near.filter_map(print => {
+    (from_start, from_end) = (Int(print.at) - span.start, Int(print.at) - span.end)
+    is_from_end = from_end.abs() < from_start.abs()
+    distance = try i8.of(if is_from_end { from_end } else { from_start })
+    weight = weight_of(corpus.postings.find(print.key).count())
+    Mark { key: print.key, weight, distance, is_from_end }
+  })
+}
+
+// Where the marks should be, as offsets from the code's start, most important first. Those inside
+// follow the code when it moves alone, and those around it find its edges when it's rewritten.
+// They're spread out, so that one edit can't remove many.
+fn targets(size: Int) -> List<Int> {
+  last_run = max(size - run_size, 0)
+  depth = min(size / 3, max_distance)
+  outermost = if size >= long_code_size { [depth, last_run - depth] } else { [-30, last_run + 30] }
+  [0, -run_size, size, last_run, -14, last_run + 14, outermost[0], outermost[1]]
+}
+
+fn choose_marks(take possible: List<Mark>, size: Int) -> List<Mark> {
+  var chosen = List<Mark>()
+  for target in targets(size) {
+    best = possible.min_by(mark => cost(mark, target, chosen, size)) else break
+    chosen.push(best)
+
+    // Two marks with one key could both be counted for a single run.
+    possible.retain(mark => mark.key != best.key)
+  }
+
+  chosen
+}
+
+fn cost(mark: Mark, target: Int, chosen: [Mark], size: Int) -> Int {
+  offset = mark.offset(size)
+  shared_tokens = chosen.sum(other => max(run_size - (other.offset(size) - offset).abs(), 0))
+  is_on_wrong_side = side_of(offset, size) != side_of(target, size)
+  (offset - target).abs()
+    + (max_weight - mark.weight) * cost_per_lost_weight
+    + shared_tokens * cost_per_shared_token
+    + Int(is_on_wrong_side) * cost_of_wrong_side
 }
