@@ -1,0 +1,16 @@
+fn candidate(file: Int, support: Support, is_pinned: Bool = true) -> Candidate {
+  Candidate { file, span: Span { start: 0, end: 1 }, support, is_pinned }
+}
+
+test "a lone candidate needs enough support, and has to be pinned" {
+  expect decide([]) == :nothing
+  expect decide([candidate(0, 13)]) == :nothing
+  expect decide([candidate(0, 40, is_pinned: false)]) == :nothing
+  expect decide([candidate(0, 14)]) == :winner(candidate(0, 14))
+}
+
+test "a tie or a narrow lead is undecided, and a stray vote isn't listed" {
+  close = [candidate(0, each(25, 30)), candidate(1, 30)]
+  expect decide(close.list() + [candidate(2, 6)]) == :undecided(close.list())
+  expect decide([candidate(0, 24), candidate(1, 30)]) == :winner(candidate(1, 30))
+}
