@@ -8,8 +8,9 @@ pub module
 import ./core/anchor
 import ./core/choose { make_anchor }
 import ./core/corpus { Corpus }
-import ./core/search { find_at_home }
+import ./core/search { find_at_home, find_candidates }
 import ./core/source
+import ./core/verdict { Candidate, decide }
 
 pub type Anchor = anchor.Anchor
 pub type BadFiles = corpus.BadFiles
@@ -17,8 +18,9 @@ pub type File = corpus.File
 pub type Place = source.Place
 
 pub type Outcome =
-  | placed(Place)  // The commented code is here, and only its whitespace may differ.
-  | gone           // There's too little evidence for any place.
+  | placed(Place)           // The commented code is here, and only its whitespace may differ.
+  | ambiguous(List<Place>)  // It may be at any of these. The best supported is first.
+  | gone                    // There's too little evidence for any place.
 
 pub type BadRange = no_such_file | outside_file | blank_file
 
@@ -49,5 +51,12 @@ pub fn Index.anchor(self, path: Str, first_line: Int, last_line: Int) -> Anchor 
 
 // Finds the code that an anchor was made for.
 pub fn Index.locate(self, wanted: Anchor) -> Outcome {
-  if find_at_home(@corpus, wanted) is some(place) { :placed(place) } else { :gone }
+  if find_at_home(@corpus, wanted) is some(place) { return :placed(place) }
+  match decide(find_candidates(@corpus, wanted)) {
+    :winner(found) => :placed(@place_of(found))
+    :undecided(listed) => :ambiguous(listed.map(found => @place_of(found)))
+    :nothing => :gone
+  }
 }
+
+fn Index.place_of(self, found: Candidate) -> Place { @corpus.sources[found.file].place(found.span) }

@@ -51,6 +51,9 @@ pub type Anchor {
   internal size: u32 where it > 0,
   internal digest: u32,
 
+  // Whether those tokens occurred nowhere else nearby. A closing brace usually does.
+  internal is_distinctive: Bool,
+
   internal marks: List<Mark> where it.size <= max_marks,
 }
 

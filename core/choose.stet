@@ -10,6 +10,9 @@ const max_distance = 127
 // Code of this many tokens has more marks inside it, and fewer around it.
 const long_code_size = 32
 
+// Code is distinctive if it isn't repeated within this many tokens, or a few hundred lines.
+const neighborhood = 2048
+
 // These are in tokens: how much farther from its target a mark may be, to avoid each drawback.
 const cost_per_lost_weight = 4
 const cost_per_shared_token = 4
@@ -17,11 +20,14 @@ const cost_of_wrong_side = 24
 
 pub fn make_anchor(corpus: Corpus, file: Int, span: Span) -> Anchor {
   source = corpus.sources[file]
+  hasher = RunHasher(span.size())
+  digest = hasher.hash(source.tokens, span.start)
   Anchor {
     home: identity(source),
     start: u32(span.start),
     size: u32(span.size()),
-    digest: RunHasher(span.size()).hash(source.tokens, span.start),
+    digest,
+    is_distinctive: hasher.find_near(source.tokens, digest, span.start, neighborhood).size == 1,
     marks: choose_marks(possible_marks(corpus, source.tokens, span), span.size()),
   }
 }

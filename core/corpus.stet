@@ -66,3 +66,8 @@ pub fn Corpus.find_path(self, path: Str) -> Int? {
   file = @sources.partition_point(source => source.path < path)
   if (try @sources.get(file)).path == path { file } else { none }
 }
+
+// Returns the file that has the token at a position.
+pub fn Corpus.file_at(self, position: Int) -> Int {
+  @firsts.partition_point(first => first <= position) - 1
+}

@@ -70,6 +70,17 @@ pub fn RunHasher.hash(self, tokens: Tokens, start: Int) -> u32 {
   tokens.sums[start + @size] -% tokens.sums[start] *% @scale
 }
 
+// Returns the start of each run with this hash that's in the file, and starts within `reach` tokens
+// of `near`.
+pub fn RunHasher.find_near(self, tokens: Tokens, wanted: u32, near: Int, reach: Size) -> List<Int> {
+  var found = List<Int>()
+  for start in max(near - reach, 0)..=min(near + reach, tokens.count() - @size) {
+    if @hash(tokens, start) == wanted { found.push(start) }
+  }
+
+  found
+}
+
 pub fn hash_bytes(bytes: [u8]) -> u64 {
   if bytes.is_empty() { 0 } else { token_hash(bytes, 0, bytes.size) }
 }
