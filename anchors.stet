@@ -19,6 +19,7 @@ pub type Place = source.Place
 
 pub type Outcome =
   | placed(Place)           // The commented code is here, and only its whitespace may differ.
+  | changed(Place)          // It was edited or replaced, and this is what stands in its place.
   | ambiguous(List<Place>)  // It may be at any of these. The best supported is first.
   | gone                    // There's too little evidence for any place.
 
@@ -53,7 +54,8 @@ pub fn Index.anchor(self, path: Str, first_line: Int, last_line: Int) -> Anchor 
 pub fn Index.locate(self, wanted: Anchor) -> Outcome {
   if find_at_home(@corpus, wanted) is some(place) { return :placed(place) }
   match decide(find_candidates(@corpus, wanted)) {
-    :winner(found) => :placed(@place_of(found))
+    :winner(found) if found.is_intact => :placed(@place_of(found))
+    :winner(found) => :changed(@place_of(found))
     :undecided(listed) => :ambiguous(listed.map(found => @place_of(found)))
     :nothing => :gone
   }

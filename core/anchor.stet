@@ -51,6 +51,9 @@ pub type Anchor {
   internal size: u32 where it > 0,
   internal digest: u32,
 
+  // How many tokens came after them, or 255 if there were more.
+  internal tail: u8,
+
   // Whether those tokens occurred nowhere else nearby. A closing brace usually does.
   internal is_distinctive: Bool,
 

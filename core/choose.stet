@@ -27,6 +27,7 @@ pub fn make_anchor(corpus: Corpus, file: Int, span: Span) -> Anchor {
     start: u32(span.start),
     size: u32(span.size()),
     digest,
+    tail: u8(min(source.tokens.count() - span.end, 255)),
     is_distinctive: hasher.find_near(source.tokens, digest, span.start, neighborhood).size == 1,
     marks: choose_marks(possible_marks(corpus, source.tokens, span), span.size()),
   }

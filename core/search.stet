@@ -1,10 +1,11 @@
 // Looks for an anchor's code in a revision.
 import ./anchor { Anchor }
 import ./corpus { Corpus }
-import ./source { Place }
+import ./source { Place, Source }
 import ./tokens { RunHasher, Span }
-import ./verdict { Candidate }
-import ./votes { Vote, collect_votes, proposals, voters_for }
+import ./verdict { Candidate, min_lead, min_support }
+import ./votes { Vote, collect_votes, max_drift, proposals, voters_for }
+import ./winnow { run_size }
 
 // Finding the very same tokens adds support: one for each if they're distinctive, up to a limit.
 const max_intact_bonus = 12
@@ -15,34 +16,119 @@ pub fn find_at_home(corpus: Corpus, anchor: Anchor) -> Place? {
   source = corpus.sources[try corpus.find_identity(anchor.home)]
   span = Span { start: anchor.start, end: Int(anchor.start) + anchor.size }
 
-  // These only fail if the anchor was damaged, or two files have the same hash.
-  if span.end > source.tokens.count() { return none }
-  if RunHasher(anchor.size).hash(source.tokens, span.start) != anchor.digest { return none }
+  // This only fails if the anchor was damaged, or two files have the same hash.
+  if not RunHasher(anchor.size).is_at(source.tokens, anchor.digest, span.start) { return none }
   source.place(span)
 }
 
-// Returns the places that have any support, with the best first.
+// Returns the places that have enough support to matter, with the best first.
 pub fn find_candidates(corpus: Corpus, anchor: Anchor) -> List<Candidate> {
   voters = voters_for(corpus, anchor)
-  hasher = RunHasher(anchor.size)
+  bonus = if anchor.is_distinctive { min(Int(anchor.size), max_intact_bonus) } else { 0 }
   var found = List<Candidate>(), votes = List<Vote>()
   for proposal in proposals(corpus, voters) {
-    tokens = corpus.sources[proposal.file].tokens
-    if hasher.find_near(tokens, anchor.digest, proposal.start, 0).is_empty() { continue }
-    collect_votes(corpus, voters, anchor.size, proposal, edit votes)
-    bonus = if anchor.is_distinctive { min(Int(anchor.size), max_intact_bonus) } else { 0 }
-    found.push(Candidate {
-      file: proposal.file,
-      span: Span { start: proposal.start, end: proposal.start + anchor.size },
-      support: votes.sum(vote => Int(vote.worth())) + bonus,
-      is_pinned: anchor.is_distinctive or is_pinned(votes),
-    })
+    collect_votes(corpus, anchor, voters, proposal, edit votes)
+    support = votes.sum(vote => Int(vote.worth()))
+
+    // It could neither win nor come close to a winner.
+    if support + bonus + min_lead <= min_support { continue }
+    (file, source) = (proposal.file, corpus.sources[proposal.file])
+    copies = copies_near(source, anchor, proposal.start, votes)
+    for start in copies {
+      // If its lines have gained other tokens, they've changed.
+      span = source.widen(Span { start, end: start + anchor.size })
+      found.push(Candidate {
+        file,
+        span,
+        support: support + bonus,
+        is_intact: span.size() == anchor.size,
+        is_pinned: anchor.is_distinctive or pins(votes, span),
+      })
+    }
+
+    if not copies.is_empty() { continue }
+    span = changed_span(source, estimate_span(votes, anchor.size), votes)
+    if pins(votes, span) {
+      found.push(Candidate { file, span, support, is_intact: false, is_pinned: true })
+    }
   }
 
-  found.sorted_by(candidate => -candidate.support)
+  best_of_each_place(found)
 }
 
-fn is_pinned(votes: [Vote]) -> Bool {
-  votes.any(vote => vote.side is :inside and vote.weight > 0)
-    or (votes.any(vote => vote.side is :before) and votes.any(vote => vote.side is :after))
+// Returns where the very same tokens start, at or near a proposed start.
+fn copies_near(source: Source, anchor: Anchor, proposed: Int, votes: [Vote]) -> List<Int> {
+  hasher = RunHasher(anchor.size)
+  if hasher.is_at(source.tokens, anchor.digest, proposed) { return [proposed] }
+  if anchor.is_distinctive {
+    return hasher.find_near(source.tokens, anchor.digest, proposed, max_drift)
+  }
+
+  // A line that's often repeated only counts if it's where one of its nearest marks expects it.
+  rough = estimate_span(votes, anchor.size)
+  [rough.start, rough.end - anchor.size].filter(
+    start => hasher.is_at(source.tokens, anchor.digest, start)
+  )
+}
+
+// Returns the lines that have taken the code's place. The span is empty if its neighbors have
+// closed the gap.
+fn changed_span(source: Source, rough: Span, votes: [Vote]) -> Span {
+  within_file = Span { start: max(rough.start, 0), end: min(rough.end, source.tokens.count()) }
+  gap = Span { start: within_file.start, end: within_file.start }
+  if within_file.size() <= 0 { return gap }
+  snapped = source.snap(within_file)
+  if snapped.size() > 0 { return snapped }
+
+  // What's left of the code may have been joined to a longer line.
+  if has_vote_inside(votes, within_file) { source.widen(within_file) } else { gap }
+}
+
+// Works out each edge from the mark that's least likely to have an edit between itself and that
+// edge.
+fn estimate_span(votes: [Vote], size: Int) -> Span {
+  for_start =
+    votes.min_by(vote => doubt(vote.offset)) else panic("a proposal has its own mark's vote")
+  for_end =
+    votes.min_by(vote => doubt(size - run_size - vote.offset)) else panic("the same votes had one")
+  Span { start: for_start.start(), end: for_end.start() + size }
+}
+
+// Takes how far a mark is on the code's side of an edge. The code is known to have changed, so a
+// token of it counts for more than one outside.
+fn doubt(depth: Int) -> Int {
+  if depth < 0 { -depth } else { 8 + 2 * depth }
+}
+
+fn pins(votes: [Vote], span: Span) -> Bool {
+  has_vote_inside(votes, span)
+    or (votes.any(vote => vote.side is :before and vote.at < span.start)
+      and votes.any(vote => vote.side is :after and vote.at + run_size > span.end))
+}
+
+fn has_vote_inside(votes: [Vote], span: Span) -> Bool {
+  votes.any(vote => vote.side is :inside and vote.weight > 0 and span.start <= vote.at < span.end)
+}
+
+// The marks on each side of an edit make their own proposals for one place, which mustn't become
+// each other's rivals.
+fn best_of_each_place(take found: List<Candidate>) -> List<Candidate> {
+  found.sort_by(candidate => (-candidate.support, not candidate.is_intact))
+  var kept = List<Candidate>()
+  for candidate in found {
+    if not kept.any(better => is_same_place(better, candidate)) { kept.push(candidate) }
+  }
+
+  // A gap has done its job by overruling any weaker reading of its surroundings.
+  kept.retain(candidate => candidate.span.size() > 0)
+  kept
+}
+
+fn is_same_place(a: Candidate, b: Candidate) -> Bool {
+  if a.file != b.file { return false }
+
+  // Repetitive code can have two intact copies that overlap, and those are two places.
+  if a.is_intact and b.is_intact { return a.span == b.span }
+  if a.span.size() > 0 and b.span.size() > 0 { return a.span.overlaps(b.span) }
+  not (a.is_intact or b.is_intact) and a.span.start <= b.span.end and b.span.start <= a.span.end
 }

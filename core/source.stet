@@ -53,3 +53,17 @@ fn Source.line_around(self, token: Int) -> Span {
   line = @line_of(token)
   Span { start: @tokens_in(line - 1), end: @tokens_in(line) }
 }
+
+// Widens a span to the whole of its lines.
+pub fn Source.widen(self, span: Span) -> Span {
+  Span { start: @line_around(span.start).start, end: @line_around(span.end - 1).end }
+}
+
+// Moves each edge of an estimated span to the nearest edge of a line. The result may be empty.
+pub fn Source.snap(self, span: Span) -> Span {
+  (first, last) = (@line_around(span.start), @line_around(span.end - 1))
+  Span {
+    start: if span.start - first.start <= first.end - span.start { first.start } else { first.end },
+    end: if last.end - span.end <= span.end - last.start { last.end } else { last.start },
+  }
+}

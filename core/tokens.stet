@@ -16,6 +16,8 @@ pub data Span { start: Int, end: Int }
 
 pub fn Span.size(self) -> Int { @end - @start }
 
+pub fn Span.overlaps(self, other: Span) -> Bool { @start < other.end and other.start < @end }
+
 pub type Tokens {
   pub readonly layout: Layout,
 
@@ -68,6 +70,11 @@ pub fn RunHasher.new(size: Size) -> RunHasher {
 
 pub fn RunHasher.hash(self, tokens: Tokens, start: Int) -> u32 {
   tokens.sums[start + @size] -% tokens.sums[start] *% @scale
+}
+
+// Whether a run with this hash starts at a token, which needn't be in the file.
+pub fn RunHasher.is_at(self, tokens: Tokens, wanted: u32, start: Int) -> Bool {
+  0 <= start <= tokens.count() - @size and @hash(tokens, start) == wanted
 }
 
 // Returns the start of each run with this hash that's in the file, and starts within `reach` tokens

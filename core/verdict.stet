@@ -15,6 +15,9 @@ pub data Candidate {
   span: Span,
   support: Support,
 
+  // Whether it has exactly the tokens that were commented on.
+  is_intact: Bool,
+
   // Whether the evidence is for this code itself, or comes from both sides of it. Votes from just
   // one side would also be there if the code had been deleted.
   is_pinned: Bool,

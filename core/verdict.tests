@@ -1,5 +1,5 @@
 fn candidate(file: Int, support: Support, is_pinned: Bool = true) -> Candidate {
-  Candidate { file, span: Span { start: 0, end: 1 }, support, is_pinned }
+  Candidate { file, span: Span { start: 0, end: 1 }, support, is_intact: true, is_pinned }
 }
 
 test "a lone candidate needs enough support, and has to be pinned" {

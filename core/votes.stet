@@ -2,17 +2,22 @@
 import ./anchor { Anchor, Side, Weight, side_of, weight_of }
 import ./corpus { Corpus }
 import ./postings { Positions }
+import ./tokens { Tokens }
 import ./winnow { Key, key_at, run_size }
 
 // An edit shifts the marks on one side of it. A mark still counts if it has drifted this many
 // tokens, plus the size of the commented code.
 pub const max_drift = 64
 
+// Code within this many tokens of its file's top or bottom counts as being there.
+const edge_distance = 8
+
 // A mark, with what the new revision says about it.
 pub data Voter { key: Key, offset: Int, side: Side, weight: Weight, positions: Positions }
 
+// Returns them with the weightiest first.
 pub fn voters_for(corpus: Corpus, anchor: Anchor) -> List<Voter> {
-  anchor.marks.map(mark => {
+  voters = anchor.marks.map(mark => {
     positions = corpus.postings.find(mark.key)
     offset = mark.offset(anchor.size)
 
@@ -20,6 +25,8 @@ pub fn voters_for(corpus: Corpus, anchor: Anchor) -> List<Voter> {
     weight = min(mark.weight, weight_of(positions.count()))
     Voter { key: mark.key, offset, side: side_of(offset, anchor.size), weight, positions }
   })
+
+  voters.sorted_by(voter => -voter.weight)
 }
 
 // A token at which the code may start. It can be outside the file, if the code has been cut short.
@@ -45,43 +52,80 @@ fn proposal_at(corpus: Corpus, voter: Voter, occurrence: Int) -> Proposal {
   Proposal { file, start: position - corpus.firsts[file] - voter.offset }
 }
 
-// A mark that was found `drift` tokens after where a proposal would have it.
-pub data Vote { offset: Int, side: Side, weight: Weight, drift: Int }
+// A mark that was found at the token `at`. It's exact if that's just where the proposal has it.
+pub data Vote { at: Int, offset: Int, side: Side, weight: Weight, is_exact: Bool }
 
 // One that has drifted is worth two thirds, so the better aligned of two similar lines wins.
 pub fn Vote.worth(self) -> Weight {
-  if @drift == 0 { @weight } else { @weight * 2 / 3 }
+  if @is_exact { @weight } else { @weight * 2 / 3 }
 }
 
-// Replaces `votes` with the votes for a proposal, which are at most one for each mark.
+// Where the code would start if nothing between it and this mark had changed.
+pub fn Vote.start(self) -> Int { @at - @offset }
+
+// Replaces `votes` with the votes for a proposal.
 pub fn collect_votes(
   corpus: Corpus,
+  anchor: Anchor,
   voters: [Voter],
-  code_size: Int,
   proposal: Proposal,
   edit votes: List<Vote>,
 ) {
   tokens = corpus.sources[proposal.file].tokens
   first = Int(corpus.firsts[proposal.file])
-  reach = max_drift + code_size
+  reach = max_drift + Int(anchor.size)
   votes.clear()
   for voter in voters {
     expected = proposal.start + voter.offset
-    var found = expected
+    if voter.is_at(tokens, expected) { votes.push(voter.vote(expected, true)) }
+  }
 
-    // The run is hashed here, since an edit beside it can stop winnowing from keeping it.
-    if not (0 <= expected <= tokens.count() - run_size and key_at(tokens, expected) == voter.key) {
-      if voter.weight == 0 { continue }
-      (low, high) = (max(expected - reach, 0), min(expected + reach + 1, tokens.count()))
-      position = voter.positions.nearest(first + expected, first + low, first + high) else continue
-      found = position - first
+  // The other marks may have drifted, but have to keep their order. The rarest go first, so that
+  // they steer a repeated run to the right one of its copies.
+  for voter in voters {
+    guide = votes.min_by(vote => (vote.offset - voter.offset).abs()) else break
+    if guide.offset == voter.offset { continue }
+    expected = proposal.start + voter.offset
+    var low = max(expected - reach, 0), high = min(expected + reach + 1, tokens.count())
+    for vote in votes {
+      if vote.offset < voter.offset {
+        low = max(low, vote.at + 1)
+      } else {
+        high = min(high, vote.at)
+      }
     }
 
-    votes.push(Vote {
-      offset: voter.offset,
-      side: voter.side,
-      weight: voter.weight,
-      drift: found - expected,
-    })
+    likely = guide.start() + voter.offset
+    if low <= likely < high and voter.is_at(tokens, likely) {
+      votes.push(voter.vote(likely, false))
+    } else if voter.weight > 0
+        and voter.positions.nearest(first + likely, first + low, first + high) is some(position) {
+      votes.push(voter.vote(position - first, false))
+    }
   }
+
+  // Code at the top or bottom of a file has no marks on that side, so the file's edge stands in
+  // for one. It's like a run that's just outside the file, and has no weight.
+  top = edge_vote(-run_size, -Int(anchor.start) - run_size, :before)
+  bottom = edge_vote(tokens.count(), Int(anchor.size) + anchor.tail, :after)
+  if anchor.start <= edge_distance and (top.start() - proposal.start).abs() <= reach {
+    votes.push(top)
+  }
+
+  if anchor.tail <= edge_distance and (bottom.start() - proposal.start).abs() <= reach {
+    votes.push(bottom)
+  }
+}
+
+fn edge_vote(at: Int, offset: Int, side: Side) -> Vote {
+  Vote { at, offset, side, weight: 0, is_exact: false }
+}
+
+// The run is hashed afresh, since an edit beside it can stop winnowing from keeping it.
+fn Voter.is_at(self, tokens: Tokens, at: Int) -> Bool {
+  0 <= at <= tokens.count() - run_size and key_at(tokens, at) == @key
+}
+
+fn Voter.vote(self, at: Int, is_exact: Bool) -> Vote {
+  Vote { at, offset: @offset, side: @side, weight: @weight, is_exact }
 }

@@ -36,6 +36,7 @@ pub fn index_of(files: [(Str, Str)]) -> Index {
 pub fn describe(outcome: Outcome) -> Text {
   match outcome {
     :placed(place) => "placed {place}"
+    :changed(place) => "changed {place}"
     :ambiguous(places) => "ambiguous {places.map(place => "{place}").join(" ")}"
     :gone => "gone"
   }

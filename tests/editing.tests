@@ -1,0 +1,68 @@
+// A comment stays on code that's edited, and says that the code changed.
+import ./helpers { follow, refund, report, shipping }
+
+const all_three = shipping + refund + report
+
+// Says what becomes of a comment when some text in its file is replaced.
+fn after_edit(first_line: Int, last_line: Int, from: Str, to: Str) -> Text {
+  expect all_three.contains(from)
+  follow([("a", all_three)], first_line, last_line, [("a", all_three.replace(from, to))])
+}
+
+test "an edit to the commented line is a change" {
+  expect after_edit(11, 11, "note=reason", each("note=why", "reason", "note=reason, retries=3"))
+    == "changed a:11"
+}
+
+test "a line that only gains tokens at one end has changed" {
+  expect after_edit(3, 3, "per_kilo", "per_kilo * 2") == "changed a:3"
+  expect after_edit(3, 3, "rate = RATES", "base = rate = RATES") == "changed a:3"
+}
+
+test "any line that's rewritten has changed, even the first or the last" {
+  line = each(1..=17)
+  expect after_edit(line, line, all_three.lines()[line - 1], "pass") == "changed a:{line}"
+}
+
+test "any line that's deleted is gone" {
+  line = each(1..=17)
+  expect after_edit(line, line, "{all_three.lines()[line - 1]}\n", "") == "gone"
+}
+
+test "a range grows and shrinks with its code" {
+  expect after_edit(8, 11, "is None:\n", "is None:\nlog.warn(order)\n") == "changed a:8-12"
+  expect after_edit(8, 11, "        raise MissingPayment(order.id)\n", "") == "changed a:8-10"
+}
+
+test "edits to both neighbors leave a line placed" {
+  edited = all_three
+    .replace("parcel.volume // 5", "0")
+    .replace("if parcel.is_fragile:", "log(zone)\nif fragile:")
+  expect follow([("a", all_three)], 3, 3, [("a", edited)]) == "placed a:3"
+}
+
+test "a comment follows a line that swaps with its neighbor" {
+  (upper, lower) = (all_three.lines()[13], all_three.lines()[14])
+  expect after_edit(14, 14, "{upper}\n{lower}", "{lower}\n{upper}") == "placed a:15"
+}
+
+test "code that's moved and edited at once is found" {
+  after: [(Str, Str)] = [
+    ("a", shipping + report),
+    ("b", refund.replace("MissingPayment", "NotPaid")),
+  ]
+  expect follow([("a", all_three)], 8, 11, after) == "changed b:2-5"
+}
+
+test "a repeated line is told from its copies by its neighbors" {
+  before = "{shipping}retry()\nretry()\nretry()\n{refund}"
+  line = each(7..=9)
+  expect follow([("a", before)], line, line, [("a", "import os\n{before}")])
+    == "placed a:{line + 1}"
+}
+
+test "a line that's doubled in place is ambiguous" {
+  line = "{all_three.lines()[10]}\n"
+  outcome = after_edit(11, 11, line, line + line)
+  expect outcome == "ambiguous a:11 a:12" or outcome == "ambiguous a:12 a:11"
+}
