@@ -8,9 +8,9 @@ pub module
 import ./core/anchor
 import ./core/choose { make_anchor }
 import ./core/corpus { Corpus }
-import ./core/search { find_at_home, find_candidates }
+import ./core/search { find_at_home, hold_vote }
 import ./core/source
-import ./core/verdict { Candidate, decide }
+import ./core/verdict { Candidate }
 
 pub type Anchor = anchor.Anchor
 pub type BadFiles = corpus.BadFiles
@@ -53,7 +53,7 @@ pub fn Index.anchor(self, path: Str, first_line: Int, last_line: Int) -> Anchor 
 // Finds the code that an anchor was made for.
 pub fn Index.locate(self, wanted: Anchor) -> Outcome {
   if find_at_home(@corpus, wanted) is some(place) { return :placed(place) }
-  match decide(find_candidates(@corpus, wanted)) {
+  match hold_vote(@corpus, wanted) {
     :winner(found) if found.is_intact => :placed(@place_of(found))
     :winner(found) => :changed(@place_of(found))
     :undecided(listed) => :ambiguous(listed.map(found => @place_of(found)))

@@ -57,6 +57,10 @@ pub type Anchor {
   // Whether those tokens occurred nowhere else nearby. A closing brace usually does.
   internal is_distinctive: Bool,
 
+  // The most support that any other place had when the anchor was made. If the commented code is
+  // later deleted or edited, that place mustn't inherit the comment.
+  internal lookalike: u8,
+
   internal marks: List<Mark> where it.size <= max_marks,
 }
 

@@ -1,7 +1,9 @@
 // Makes an anchor, by choosing a few of the fingerprints in and around the commented code.
 import ./anchor { Anchor, Mark, Side, max_weight, side_of, weight_of }
 import ./corpus { Corpus, identity }
+import ./search { find_candidates, is_same_place }
 import ./tokens { RunHasher, Span, Tokens }
+import ./verdict { Candidate }
 import ./winnow { fingerprints, run_size }
 
 // A mark's distance has to fit in a byte.
@@ -22,15 +24,22 @@ pub fn make_anchor(corpus: Corpus, file: Int, span: Span) -> Anchor {
   source = corpus.sources[file]
   hasher = RunHasher(span.size())
   digest = hasher.hash(source.tokens, span.start)
-  Anchor {
+  var anchor = Anchor {
     home: identity(source),
     start: u32(span.start),
     size: u32(span.size()),
     digest,
     tail: u8(min(source.tokens.count() - span.end, 255)),
     is_distinctive: hasher.find_near(source.tokens, digest, span.start, neighborhood).size == 1,
+    lookalike: 0,
     marks: choose_marks(possible_marks(corpus, source.tokens, span), span.size()),
   }
+
+  own = Candidate { file, span, support: 0, is_intact: true, is_pinned: true }
+  other =
+    find_candidates(corpus, anchor).first_where(candidate => not is_same_place(candidate, own))
+  anchor.lookalike = u8(other?.support else 0)
+  anchor
 }
 
 fn possible_marks(corpus: Corpus, tokens: Tokens, span: Span) -> List<Mark> {

@@ -3,7 +3,7 @@ import ./anchor { Anchor }
 import ./corpus { Corpus }
 import ./source { Place, Source }
 import ./tokens { RunHasher, Span }
-import ./verdict { Candidate, min_lead, min_support }
+import ./verdict { Candidate, Verdict, decide, min_lead, min_support }
 import ./votes { Vote, collect_votes, max_drift, proposals, voters_for }
 import ./winnow { run_size }
 
@@ -19,6 +19,10 @@ pub fn find_at_home(corpus: Corpus, anchor: Anchor) -> Place? {
   // This only fails if the anchor was damaged, or two files have the same hash.
   if not RunHasher(anchor.size).is_at(source.tokens, anchor.digest, span.start) { return none }
   source.place(span)
+}
+
+pub fn hold_vote(corpus: Corpus, anchor: Anchor) -> Verdict {
+  decide(find_candidates(corpus, anchor), anchor.lookalike)
 }
 
 // Returns the places that have enough support to matter, with the best first.
@@ -124,7 +128,7 @@ fn best_of_each_place(take found: List<Candidate>) -> List<Candidate> {
   kept
 }
 
-fn is_same_place(a: Candidate, b: Candidate) -> Bool {
+pub fn is_same_place(a: Candidate, b: Candidate) -> Bool {
   if a.file != b.file { return false }
 
   // Repetitive code can have two intact copies that overlap, and those are two places.

@@ -25,9 +25,13 @@ pub data Candidate {
 
 pub type Verdict = winner(Candidate) | undecided(List<Candidate>) | nothing
 
-pub fn decide(candidates: [Candidate]) -> Verdict {
+// `lookalike` is the support that some other place had even before the code was touched.
+pub fn decide(candidates: [Candidate], lookalike: Support) -> Verdict {
   // Weak evidence never wins.
-  claim if result is :winner(chosen) { chosen.is_pinned and chosen.support >= 14 }
+  claim if result is :winner(chosen) { has_strong_evidence(chosen) }
+
+  // A place that's no better than the old look-alike never wins, since it may be that look-alike.
+  claim if result is :winner(chosen) { chosen.support > lookalike }
 
   // The winner is a candidate, and no other has as much support, or nearly as much.
   claim if result is :winner(chosen) {
@@ -36,28 +40,48 @@ pub fn decide(candidates: [Candidate]) -> Verdict {
 
   // Strong evidence with a clear lead always wins.
   claim every i, candidate in candidates {
-    if candidate.is_pinned and candidate.support >= 14 and leads(candidates, i) {
+    if has_strong_evidence(candidate) and candidate.support > lookalike and leads(candidates, i) {
       result == :winner(candidate)
     }
   }
 
-  // Short of a winner, every candidate with strong evidence is reported.
-  claim every candidate in candidates {
-    if candidate.is_pinned and candidate.support >= 14 {
+  // Short of a winner, a strong candidate is always reported if it's intact, or has a strong rival.
+  claim every i, candidate in candidates {
+    if has_strong_evidence(candidate) and (candidate.is_intact or has_strong_rival(candidates, i)) {
       result is :winner(_) or (result is :undecided(listed) and listed.has(candidate))
     }
   }
 
   first = candidates.find_max_by(candidate => candidate.support) else return :nothing
   best = candidates[first]
-  var has_rival = false
-  for i, other in candidates {
-    if i != first and is_close(other, best) { has_rival = true }
+
+  // Only the best candidate can have a lead.
+  prove every i in 0..candidates.size {
+    if leads(candidates, i) { i == first }
   }
 
-  if is_strong(best) and not has_rival { return :winner(best) }
+  if is_strong(best) and best.support > lookalike and has_clear_lead(candidates, first) {
+    return :winner(best)
+  }
+
   if not candidates.any(is_strong) { return :nothing }
-  :undecided(candidates.filter(other => is_strong(other) or is_close(other, best)))
+  listed = candidates.filter(other => is_strong(other) or is_close(other, best))
+
+  // If all that's left is different code that does no better than the look-alike, that's what it
+  // is.
+  if listed.size == 1 and not best.is_intact { :nothing } else { :undecided(listed) }
+}
+
+fn has_clear_lead(candidates: [Candidate], leader: Size) -> Bool {
+  require leader < candidates.size
+
+  claim result == leads(candidates, leader)
+
+  for i, other in candidates {
+    if i != leader and is_close(other, candidates[leader]) { return false }
+  }
+
+  true
 }
 
 fn is_strong(candidate: Candidate) -> Bool {
@@ -70,4 +94,12 @@ spec fn leads(candidates: [Candidate], leader: Int) -> Bool {
   every i, other in candidates {
     i == leader or other.support + 6 <= candidates[leader].support
   }
+}
+
+spec fn has_strong_evidence(candidate: Candidate) -> Bool {
+  candidate.is_pinned and candidate.support >= 14
+}
+
+spec fn has_strong_rival(candidates: [Candidate], own: Int) -> Bool {
+  any i in 0..candidates.size { i != own and has_strong_evidence(candidates[i]) }
 }

@@ -3,14 +3,20 @@ fn candidate(file: Int, support: Support, is_pinned: Bool = true) -> Candidate {
 }
 
 test "a lone candidate needs enough support, and has to be pinned" {
-  expect decide([]) == :nothing
-  expect decide([candidate(0, 13)]) == :nothing
-  expect decide([candidate(0, 40, is_pinned: false)]) == :nothing
-  expect decide([candidate(0, 14)]) == :winner(candidate(0, 14))
+  expect decide([], 0) == :nothing
+  expect decide([candidate(0, 13)], 0) == :nothing
+  expect decide([candidate(0, 40, is_pinned: false)], 0) == :nothing
+  expect decide([candidate(0, 14)], 0) == :winner(candidate(0, 14))
 }
 
 test "a tie or a narrow lead is undecided, and a stray vote isn't listed" {
   close = [candidate(0, each(25, 30)), candidate(1, 30)]
-  expect decide(close.list() + [candidate(2, 6)]) == :undecided(close.list())
-  expect decide([candidate(0, 24), candidate(1, 30)]) == :winner(candidate(1, 30))
+  expect decide(close.list() + [candidate(2, 6)], 0) == :undecided(close.list())
+  expect decide([candidate(0, 24), candidate(1, 30)], 0) == :winner(candidate(1, 30))
+}
+
+test "a candidate that's no better than the look-alike doesn't win" {
+  expect decide([candidate(0, 30)], 29) == :winner(candidate(0, 30))
+  expect decide([candidate(0, 30)], 30) == :undecided([candidate(0, 30)])
+  expect decide([Candidate { ..candidate(0, 30), is_intact: false }], 30) == :nothing
 }

@@ -1,0 +1,25 @@
+// A comment doesn't jump to similar code that was there all along.
+import ./helpers { follow, refund, report, shipping }
+
+test "editing the commented code doesn't hand the comment to its twin" {
+  edited = refund.replace("note=reason", "note=why")
+  expect follow([("a", refund), ("b", refund)], 5, 5, [("a", edited), ("b", refund)])
+    == "ambiguous b:5 a:5"
+}
+
+test "when one of two twins is left, it's offered but not chosen" {
+  line = each(1..=6)
+  expect follow([("a", refund), ("b", refund)], line, line, [("b", refund)]) == "ambiguous b:{line}"
+}
+
+test "deleting a function doesn't hand its comment to a similar one" {
+  similar = refund.replace("reverse", "void")
+  expect follow([("a", refund), ("b", similar)], 5, 5, [("b", similar)]) == "gone"
+}
+
+test "a comment still follows its code when a similar function exists" {
+  similar = refund.replace("reverse", "void").replace("refund", "cancel")
+  after: [(Str, Str)] = [("a", shipping + similar), ("b", report + refund)]
+  line = each(1..=6)
+  expect follow([("a", refund + shipping + similar)], line, line, after) == "placed b:{line + 5}"
+}
