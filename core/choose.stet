@@ -16,7 +16,7 @@ const long_code_size = 32
 const neighborhood = 2048
 
 // These are in tokens: how much farther from its target a mark may be, to avoid each drawback.
-const cost_per_lost_weight = 4
+const cost_per_lost_weight = 8
 const cost_per_shared_token = 4
 const cost_of_wrong_side = 24
 
@@ -35,7 +35,7 @@ pub fn make_anchor(corpus: Corpus, file: Int, span: Span) -> Anchor {
     marks: choose_marks(possible_marks(corpus, source.tokens, span), span.size()),
   }
 
-  own = Candidate { file, span, support: 0, is_intact: true, is_pinned: true }
+  own = Candidate { file, span, support: 0, is_intact: true, is_familiar: true, is_pinned: true }
   other =
     find_candidates(corpus, anchor).first_where(candidate => not is_same_place(candidate, own))
   anchor.lookalike = u8(other?.support else 0)

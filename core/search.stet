@@ -4,11 +4,12 @@ import ./corpus { Corpus }
 import ./source { Place, Source }
 import ./tokens { RunHasher, Span }
 import ./verdict { Candidate, Verdict, decide, min_lead, min_support }
-import ./votes { Vote, collect_votes, max_drift, proposals, voters_for }
+import ./votes {
+  Proposal, Vote, boilerplate_sample, collect_votes, max_drift, proposals, voters_for,
+}
 import ./winnow { run_size }
 
-// Finding the very same tokens adds support: one for each if they're distinctive, up to a limit.
-const max_intact_bonus = 12
+const max_copy_bonus = 12
 
 // Returns the anchor's place if nothing but whitespace has changed in its file. That needs no vote,
 // so it works even for code that has twins, or is too short to have a fingerprint.
@@ -25,39 +26,89 @@ pub fn hold_vote(corpus: Corpus, anchor: Anchor) -> Verdict {
   decide(find_candidates(corpus, anchor), anchor.lookalike)
 }
 
-// Returns the places that have enough support to matter, with the best first.
+// Returns the places that could affect the verdict, with the best first.
 pub fn find_candidates(corpus: Corpus, anchor: Anchor) -> List<Candidate> {
   voters = voters_for(corpus, anchor)
-  bonus = if anchor.is_distinctive { min(Int(anchor.size), max_intact_bonus) } else { 0 }
   var found = List<Candidate>(), votes = List<Vote>()
   for proposal in proposals(corpus, voters) {
     collect_votes(corpus, anchor, voters, proposal, edit votes)
-    support = votes.sum(vote => Int(vote.worth()))
+    add_candidates(corpus.sources[proposal.file], anchor, proposal, votes, edit found)
+  }
 
-    // It could neither win nor come close to a winner.
-    if support + bonus + min_lead <= min_support { continue }
-    (file, source) = (proposal.file, corpus.sources[proposal.file])
-    copies = copies_near(source, anchor, proposal.start, votes)
-    for start in copies {
-      // If its lines have gained other tokens, they've changed.
-      span = source.widen(Span { start, end: start + anchor.size })
-      found.push(Candidate {
-        file,
-        span,
-        support: support + bonus,
-        is_intact: span.size() == anchor.size,
-        is_pinned: anchor.is_distinctive or pins(votes, span),
-      })
-    }
-
-    if not copies.is_empty() { continue }
-    span = changed_span(source, estimate_span(votes, anchor.size), votes)
-    if pins(votes, span) {
-      found.push(Candidate { file, span, support, is_intact: false, is_pinned: true })
-    }
+  hasher = RunHasher(anchor.size)
+  for proposal in boilerplate_sample(corpus, voters) {
+    source = corpus.sources[proposal.file]
+    if not hasher.is_at(source.tokens, anchor.digest, proposal.start) { continue }
+    collect_votes(corpus, anchor, voters, proposal, edit votes)
+    candidate = copy_candidate(source, anchor, proposal, votes)
+    if candidate.is_familiar { found.push(Candidate { ..candidate, support: 0 }) }
   }
 
   best_of_each_place(found)
+}
+
+// Adds what the votes for one proposal suggest: copies of the code, or else a changed version.
+fn add_candidates(
+  source: Source,
+  anchor: Anchor,
+  proposal: Proposal,
+  votes: [Vote],
+  edit found: List<Candidate>,
+) {
+  // Most proposals come from one stray fingerprint, and could neither win nor come close to a
+  // winner.
+  support = total_worth(votes)
+  if support + copy_bonus(anchor, support) + min_lead <= min_support
+      and not has_most_marks(anchor, votes) {
+    return
+  }
+
+  copies = copies_near(source, anchor, proposal.start, votes)
+  for start in copies {
+    found.push(copy_candidate(source, anchor, Proposal { ..proposal, start }, votes))
+  }
+
+  if not copies.is_empty() { return }
+
+  span = changed_span(source, estimate_span(votes, anchor.size), votes)
+  if pins(votes, span) {
+    found.push(Candidate {
+      file: proposal.file,
+      span,
+      support,
+      is_intact: false,
+      is_familiar: false,
+      is_pinned: true,
+    })
+  }
+}
+
+// Describes a place that has the very same tokens. If its lines have gained others, they've
+// changed.
+fn copy_candidate(source: Source, anchor: Anchor, at: Proposal, votes: [Vote]) -> Candidate {
+  span = source.widen(Span { start: at.start, end: at.start + anchor.size })
+  is_intact = span.size() == anchor.size
+  support = total_worth(votes)
+  Candidate {
+    file: at.file,
+    span,
+    support: support + copy_bonus(anchor, support),
+    is_intact,
+    is_familiar: is_intact and has_most_marks(anchor, votes),
+    is_pinned: anchor.is_distinctive or pins(votes, span),
+  }
+}
+
+fn total_worth(votes: [Vote]) -> Int { votes.sum(vote => Int(vote.worth())) }
+
+// Finding distinctive code intact adds a point for each token. The votes limit that, since a line
+// that's distinctive in its own file, such as a copyright notice, may be in every other file too.
+fn copy_bonus(anchor: Anchor, support: Int) -> Int {
+  if anchor.is_distinctive { min(min(Int(anchor.size), max_copy_bonus), 2 * support) } else { 0 }
+}
+
+fn has_most_marks(anchor: Anchor, votes: [Vote]) -> Bool {
+  2 * votes.count(vote => vote.is_exact) > anchor.marks.size
 }
 
 // Returns where the very same tokens start, at or near a proposed start.

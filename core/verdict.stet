@@ -18,6 +18,10 @@ pub data Candidate {
   // Whether it has exactly the tokens that were commented on.
   is_intact: Bool,
 
+  // Whether it's intact and has most of the marks too, however little they weigh. That can't place
+  // a comment, but it does mean that the code isn't gone.
+  is_familiar: Bool,
+
   // Whether the evidence is for this code itself, or comes from both sides of it. Votes from just
   // one side would also be there if the code had been deleted.
   is_pinned: Bool,
@@ -64,12 +68,17 @@ pub fn decide(candidates: [Candidate], lookalike: Support) -> Verdict {
     return :winner(best)
   }
 
-  if not candidates.any(is_strong) { return :nothing }
-  listed = candidates.filter(other => is_strong(other) or is_close(other, best))
+  has_contest = candidates.any(is_strong)
+  listed = candidates.filter(
+    other => is_strong(other) or other.is_familiar or (has_contest and is_close(other, best))
+  )
 
-  // If all that's left is different code that does no better than the look-alike, that's what it
-  // is.
-  if listed.size == 1 and not best.is_intact { :nothing } else { :undecided(listed) }
+  // Alone, changed code is taken to be the look-alike, and code that isn't pinned to be a neighbor.
+  if listed.size > 1 or listed.any(only => only.is_intact and only.is_pinned) {
+    :undecided(listed)
+  } else {
+    :nothing
+  }
 }
 
 fn has_clear_lead(candidates: [Candidate], leader: Size) -> Bool {

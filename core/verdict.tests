@@ -1,5 +1,12 @@
 fn candidate(file: Int, support: Support, is_pinned: Bool = true) -> Candidate {
-  Candidate { file, span: Span { start: 0, end: 1 }, support, is_intact: true, is_pinned }
+  Candidate {
+    file,
+    span: Span { start: 0, end: 1 },
+    support,
+    is_intact: true,
+    is_familiar: false,
+    is_pinned,
+  }
 }
 
 test "a lone candidate needs enough support, and has to be pinned" {
@@ -19,4 +26,9 @@ test "a candidate that's no better than the look-alike doesn't win" {
   expect decide([candidate(0, 30)], 29) == :winner(candidate(0, 30))
   expect decide([candidate(0, 30)], 30) == :undecided([candidate(0, 30)])
   expect decide([Candidate { ..candidate(0, 30), is_intact: false }], 30) == :nothing
+}
+
+test "familiar code with no support is reported, but never wins" {
+  familiar = Candidate { ..candidate(0, 0), is_familiar: true }
+  expect decide([candidate(1, 3), familiar], 0) == :undecided([familiar])
 }

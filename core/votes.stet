@@ -12,6 +12,8 @@ pub const max_drift = 64
 // Code within this many tokens of its file's top or bottom counts as being there.
 const edge_distance = 8
 
+const sample_size = 64
+
 // A mark, with what the new revision says about it.
 pub data Voter { key: Key, offset: Int, side: Side, weight: Weight, positions: Positions }
 
@@ -44,6 +46,14 @@ pub fn proposals(corpus: Corpus, voters: [Voter]) -> List<Proposal> {
   all.sort_by(proposal => (proposal.file, proposal.start))
   all.dedup()
   all
+}
+
+// Returns the first few starts that the rarest boilerplate mark points to. It's only a sample, so
+// it can show that there are copies of the code, and can't choose between them.
+pub fn boilerplate_sample(corpus: Corpus, voters: [Voter]) -> List<Proposal> {
+  common = voters.filter(voter => voter.weight == 0 and voter.positions.count() > 0)
+  rarest = common.min_by(voter => voter.positions.count()) else return []
+  List.filled_by(min(rarest.positions.count(), sample_size), i => proposal_at(corpus, rarest, i))
 }
 
 fn proposal_at(corpus: Corpus, voter: Voter, occurrence: Int) -> Proposal {

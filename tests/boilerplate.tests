@@ -1,0 +1,34 @@
+// Code that's everywhere can't place a comment.
+import anchors { File, Index }
+import ./helpers { describe, index_of, refund, shipping }
+
+const notice = "# Copyright 2027 The Harbor Authors. All rights reserved.\n"
+
+// Indexes some numbered files that have the same content, and one other.
+fn many(count: Int, content: Str, other: Str) -> Index {
+  paths = List.filled_by(count, i => i.zero_pad(3))
+  Index(paths.map(path => File { path, content }) + [File { path: "other", content: other }])
+}
+
+test "any number of equal copies is ambiguous, and up to 64 are listed" {
+  (count, line) = (each(2, 3, 5, 17, 64, 65, 200), each(1, 4, 6))
+  anchor = index_of([("a", refund)]).anchor("a", line, line)
+  expect many(count, refund, shipping).locate(anchor) is :ambiguous(places)
+    and places.size == min(count, 64)
+    and places.all(place => place.first_line == line)
+}
+
+test "a notice that's in every file follows the code below it" {
+  anchor = many(100, notice, notice + refund).anchor("other", 1, 1)
+  expect describe(many(100, notice, "\n{notice}{refund}pass").locate(anchor)) == "placed other:2"
+}
+
+test "a notice isn't moved to another file when its own is deleted" {
+  anchor = many(100, notice, notice + refund).anchor("other", 1, 1)
+  expect describe(many(each(1, 100), notice, shipping).locate(anchor)) == "gone"
+}
+
+test "code that was boilerplate isn't placed at the last copy that's left" {
+  anchor = many(100, refund, "").anchor("050", 2, 2)
+  expect describe(many(1, refund, "").locate(anchor)) == "ambiguous 000:2"
+}
