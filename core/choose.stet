@@ -24,13 +24,15 @@ pub fn make_anchor(corpus: Corpus, file: Int, span: Span) -> Anchor {
   source = corpus.sources[file]
   hasher = RunHasher(span.size())
   digest = hasher.hash(source.tokens, span.start)
+  copies =
+    hasher.find_all(source.tokens, digest, span.start - neighborhood, span.start + neighborhood)
   var anchor = Anchor {
     home: identity(source),
     start: u32(span.start),
     size: u32(span.size()),
     digest,
     tail: u8(min(source.tokens.count() - span.end, 255)),
-    is_distinctive: hasher.find_near(source.tokens, digest, span.start, neighborhood).size == 1,
+    is_distinctive: copies.size == 1,
     lookalike: 0,
     marks: choose_marks(possible_marks(corpus, source.tokens, span), span.size()),
   }

@@ -114,16 +114,23 @@ fn has_most_marks(anchor: Anchor, votes: [Vote]) -> Bool {
 // Returns where the very same tokens start, at or near a proposed start.
 fn copies_near(source: Source, anchor: Anchor, proposed: Int, votes: [Vote]) -> List<Int> {
   hasher = RunHasher(anchor.size)
-  if hasher.is_at(source.tokens, anchor.digest, proposed) { return [proposed] }
+  is_copy_here = hasher.is_at(source.tokens, anchor.digest, proposed)
   if anchor.is_distinctive {
-    return hasher.find_near(source.tokens, anchor.digest, proposed, max_drift)
+    if is_copy_here { return [proposed] }
+    return hasher.find_all(source.tokens, anchor.digest, proposed - max_drift, proposed + max_drift)
   }
 
-  // A line that's often repeated only counts if it's where one of its nearest marks expects it.
+  // Code as common as a brace is part of many other lines, so it has to have its lines to itself.
+  // It also has to be between where the marks on its two sides expect it.
+  if is_copy_here and fills_its_lines(source, anchor, proposed) { return [proposed] }
   rough = estimate_span(votes, anchor.size)
-  [rough.start, rough.end - anchor.size].filter(
-    start => hasher.is_at(source.tokens, anchor.digest, start)
-  )
+  (a, b) = (rough.start, rough.end - anchor.size)
+  hasher.find_all(source.tokens, anchor.digest, min(a, b), max(a, b))
+    .filter(start => fills_its_lines(source, anchor, start))
+}
+
+fn fills_its_lines(source: Source, anchor: Anchor, start: Int) -> Bool {
+  source.widen(Span { start, end: start + anchor.size }).size() == anchor.size
 }
 
 // Returns the lines that have taken the code's place. The span is empty if its neighbors have

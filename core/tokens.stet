@@ -77,11 +77,11 @@ pub fn RunHasher.is_at(self, tokens: Tokens, wanted: u32, start: Int) -> Bool {
   0 <= start <= tokens.count() - @size and @hash(tokens, start) == wanted
 }
 
-// Returns the start of each run with this hash that's in the file, and starts within `reach` tokens
-// of `near`.
-pub fn RunHasher.find_near(self, tokens: Tokens, wanted: u32, near: Int, reach: Size) -> List<Int> {
+// Returns where each run with this hash starts, from `first` to `last`, which needn't be in the
+// file.
+pub fn RunHasher.find_all(self, tokens: Tokens, wanted: u32, first: Int, last: Int) -> List<Int> {
   var found = List<Int>()
-  for start in max(near - reach, 0)..=min(near + reach, tokens.count() - @size) {
+  for start in max(first, 0)..=min(last, tokens.count() - @size) {
     if @hash(tokens, start) == wanted { found.push(start) }
   }
 

@@ -66,3 +66,12 @@ test "a line that's doubled in place is ambiguous" {
   outcome = after_edit(11, 11, line, line + line)
   expect outcome == "ambiguous a:11 a:12" or outcome == "ambiguous a:12 a:11"
 }
+
+test "a deleted bracket isn't taken for the one that ends the line above" {
+  expect follow([("a", "{refund})\n{report}")], 7, 7, [("a", refund + report)]) == "gone"
+}
+
+test "a bracket stays placed when lines are added on both sides of it" {
+  after = "{refund}log(1)\n)\nlog(2)\n{report}"
+  expect follow([("a", "{refund})\n{report}")], 7, 7, [("a", after)]) == "placed a:8"
+}
