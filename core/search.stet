@@ -156,10 +156,10 @@ fn estimate_span(votes: [Vote], size: Int) -> Span {
   Span { start: for_start.start(), end: for_end.start() + size }
 }
 
-// Takes how far a mark is on the code's side of an edge. The code is known to have changed, so a
-// token of it counts for more than one outside.
+// Takes how far a mark starts on the code's side of an edge. The code is known to have changed, so
+// a mark that includes any of it is trusted less than one that's just outside.
 fn doubt(depth: Int) -> Int {
-  if depth < 0 { -depth } else { 8 + 2 * depth }
+  if depth <= -run_size { -depth - run_size } else { 16 + 2 * depth }
 }
 
 fn pins(votes: [Vote], span: Span) -> Bool {

@@ -75,3 +75,10 @@ test "a bracket stays placed when lines are added on both sides of it" {
   after = "{refund}log(1)\n)\nlog(2)\n{report}"
   expect follow([("a", "{refund})\n{report}")], 7, 7, [("a", after)]) == "placed a:8"
 }
+
+test "a rewritten brace isn't taken for the brace next to it" {
+  edited = each("}\npass\n", "pass\n}\n")
+  line = if edited.starts_with("pass") { 7 } else { 8 }
+  outcome = follow([("a", "{refund}}\n}\n{report}")], line, line, [("a", refund + edited + report)])
+  expect outcome == "changed a:{line}"
+}
