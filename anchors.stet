@@ -29,7 +29,7 @@ BadRange is Shown {
   fn text(self) -> Text {
     match self {
       :no_such_file => "the index has no file with that path"
-      :outside_file => "the range is empty, or isn't within the file"
+      :outside_file => "the range is backward, or isn't within the file"
       :blank_file => "the file has only whitespace, so there's nothing to anchor to"
     }
   }
@@ -47,7 +47,17 @@ pub fn Index.anchor(self, path: Str, first_line: Int, last_line: Int) -> Anchor 
   within = @corpus.sources[file]
   if not (1 <= first_line <= last_line <= within.line_count()) { fail :outside_file }
   if within.tokens.count() == 0 { fail :blank_file }
-  make_anchor(@corpus, file, within.span_of_lines(first_line, last_line))
+  make_anchor(@corpus, file, within.span_of_lines(first_line, last_line), is_on_lines: true)
+}
+
+// Makes an anchor for a comment on the bytes from `start` up to `end`, widened to whole tokens. The
+// rest of their lines doesn't count as part of the commented code.
+pub fn Index.anchor_bytes(self, path: Str, start: Int, end: Int) -> Anchor fails BadRange {
+  file = @corpus.find_path(path) else fail :no_such_file
+  within = @corpus.sources[file]
+  if not (0 <= start <= end <= within.size) { fail :outside_file }
+  if within.tokens.count() == 0 { fail :blank_file }
+  make_anchor(@corpus, file, within.span_of_bytes(start, end), is_on_lines: false)
 }
 
 // Finds the code that an anchor was made for.

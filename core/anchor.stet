@@ -51,6 +51,9 @@ pub type Anchor {
   internal size: u32 where it > 0,
   internal digest: u32,
 
+  // Whether the comment is on whole lines, and not on a selection within them.
+  internal is_on_lines: Bool,
+
   // How many tokens came after them, or 255 if there were more.
   internal tail: u8,
 

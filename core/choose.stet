@@ -20,7 +20,7 @@ const cost_per_lost_weight = 8
 const cost_per_shared_token = 4
 const cost_of_wrong_side = 24
 
-pub fn make_anchor(corpus: Corpus, file: Int, span: Span) -> Anchor {
+pub fn make_anchor(corpus: Corpus, file: Int, span: Span, is_on_lines: Bool) -> Anchor {
   source = corpus.sources[file]
   hasher = RunHasher(span.size())
   digest = hasher.hash(source.tokens, span.start)
@@ -31,6 +31,7 @@ pub fn make_anchor(corpus: Corpus, file: Int, span: Span) -> Anchor {
     start: u32(span.start),
     size: u32(span.size()),
     digest,
+    is_on_lines,
     tail: u8(min(source.tokens.count() - span.end, 255)),
     is_distinctive: copies.size == 1,
     lookalike: 0,

@@ -4,7 +4,12 @@ import ./winnow { key_at }
 fn words(prefix: Str, count: Int) -> Text { List.filled_by(count, i => "{prefix}{i}").join(" ") }
 
 fn marks_for(text: Str, start: Int, end: Int) -> List<Mark> {
-  make_anchor(Corpus([File { path: "a", content: text }]), 0, Span { start, end }).marks
+  make_anchor(
+    Corpus([File { path: "a", content: text }]),
+    0,
+    Span { start, end },
+    is_on_lines: false,
+  ).marks
 }
 
 test "each mark is a run at the offset that it gives, however long the code is" {

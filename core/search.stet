@@ -70,7 +70,7 @@ fn add_candidates(
 
   if not copies.is_empty() { return }
 
-  span = changed_span(source, estimate_span(votes, anchor.size), votes)
+  span = changed_span(source, anchor, votes)
   if pins(votes, span) {
     found.push(Candidate {
       file: proposal.file,
@@ -86,7 +86,7 @@ fn add_candidates(
 // Describes a place that has the very same tokens. If its lines have gained others, they've
 // changed.
 fn copy_candidate(source: Source, anchor: Anchor, at: Proposal, votes: [Vote]) -> Candidate {
-  span = source.widen(Span { start: at.start, end: at.start + anchor.size })
+  span = extent(source, anchor, at.start)
   is_intact = span.size() == anchor.size
   support = total_worth(votes)
   Candidate {
@@ -122,23 +122,31 @@ fn copies_near(source: Source, anchor: Anchor, proposed: Int, votes: [Vote]) -> 
 
   // Code as common as a brace is part of many other lines, so it has to have its lines to itself.
   // It also has to be between where the marks on its two sides expect it.
-  if is_copy_here and fills_its_lines(source, anchor, proposed) { return [proposed] }
+  if is_copy_here and stands_alone(source, anchor, proposed) { return [proposed] }
   rough = estimate_span(votes, anchor.size)
   (a, b) = (rough.start, rough.end - anchor.size)
   hasher.find_all(source.tokens, anchor.digest, min(a, b), max(a, b))
-    .filter(start => fills_its_lines(source, anchor, start))
+    .filter(start => stands_alone(source, anchor, start))
 }
 
-fn fills_its_lines(source: Source, anchor: Anchor, start: Int) -> Bool {
-  source.widen(Span { start, end: start + anchor.size }).size() == anchor.size
+// Returns what the comment would cover if a copy of its code started at a token.
+fn extent(source: Source, anchor: Anchor, start: Int) -> Span {
+  span = Span { start, end: start + anchor.size }
+  if anchor.is_on_lines { source.widen(span) } else { span }
 }
 
-// Returns the lines that have taken the code's place. The span is empty if its neighbors have
+fn stands_alone(source: Source, anchor: Anchor, start: Int) -> Bool {
+  extent(source, anchor, start).size() == anchor.size
+}
+
+// Returns what has taken the code's place. The span is empty if its neighbors have
 // closed the gap.
-fn changed_span(source: Source, rough: Span, votes: [Vote]) -> Span {
+fn changed_span(source: Source, anchor: Anchor, votes: [Vote]) -> Span {
+  rough = estimate_span(votes, anchor.size)
   within_file = Span { start: max(rough.start, 0), end: min(rough.end, source.tokens.count()) }
   gap = Span { start: within_file.start, end: within_file.start }
   if within_file.size() <= 0 { return gap }
+  if not anchor.is_on_lines { return within_file }
   snapped = source.snap(within_file)
   if snapped.size() > 0 { return snapped }
 

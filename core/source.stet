@@ -49,6 +49,15 @@ pub fn Source.span_of_lines(self, first_line: Int, last_line: Int) -> Span {
   if span.size() > 0 { span } else { @line_around(min(span.start, @tokens.count() - 1)) }
 }
 
+// Returns the tokens that some bytes overlap. If there are none, it's the next token, or else the
+// last.
+pub fn Source.span_of_bytes(self, start: Int, end: Int) -> Span {
+  require 0 <= start <= end <= @size, @tokens.count() > 0
+
+  first = min(@tokens.layout.ends.partition_point(at => at <= start), @tokens.count() - 1)
+  Span { start: first, end: max(@tokens.layout.starts.partition_point(at => at < end), first + 1) }
+}
+
 fn Source.line_around(self, token: Int) -> Span {
   line = @line_of(token)
   Span { start: @tokens_in(line - 1), end: @tokens_in(line) }
