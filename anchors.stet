@@ -13,6 +13,7 @@ import ./core/source
 import ./core/verdict { Candidate }
 
 pub type Anchor = anchor.Anchor
+pub type BadAnchor = anchor.BadAnchor
 pub type BadFiles = corpus.BadFiles
 pub type File = corpus.File
 pub type Place = source.Place

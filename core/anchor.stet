@@ -1,5 +1,20 @@
 // What's remembered about a comment's code. It holds hashes and counts, and none of the code.
-import ./winnow { Key, run_size }
+//
+// Saved, it takes 64 bytes. Numbers have their lowest byte first:
+//
+//   0       the format's version, which is 1
+//   1       bit 0 is `is_on_lines`, bit 1 is `is_distinctive`, and bits 4 to 7 count the marks
+//   2, 3    `tail` and `lookalike`
+//   4-15    `start`, `size` and `digest`
+//   16-23   `home`
+//   24-63   five bytes for each mark, and then zeros. The first four have the key in bits 0 to 27,
+//           the weight in bits 28 to 30 and `is_from_end` in bit 31. The fifth is the distance
+import ./winnow { Key, key_bits, run_size }
+
+const version = 1
+const saved_size = 64
+const header_size = 24
+const mark_size = 5
 
 pub const max_marks = 8
 pub const max_weight = 6
@@ -68,3 +83,75 @@ pub type Anchor {
 }
 
 pub Anchor is Equal
+
+pub type BadAnchor = unknown_version(u8) | damaged
+
+BadAnchor is Shown {
+  fn text(self) -> Text {
+    match self {
+      :unknown_version(found) =>
+        "the anchor has format {found}, and only format {version} can be read"
+      :damaged => "the bytes aren't a saved anchor"
+    }
+  }
+}
+
+pub fn Anchor.to_bytes(self) -> [u8; saved_size] {
+  claim never panics
+
+  var bytes = [u8(0); saved_size]
+  bytes[0] = version
+  bytes[1] = u8(@is_on_lines) | (u8(@is_distinctive) << 1) | (u8(@marks.size) << 4)
+  bytes[2] = @tail
+  bytes[3] = @lookalike
+  bytes.store_le32(4, @start)
+  bytes.store_le32(8, @size)
+  bytes.store_le32(12, @digest)
+  bytes.store_le64(16, @home)
+  for i, mark in @marks {
+    at = header_size + i * mark_size
+    bytes.store_le32(at, mark.key | (u32(mark.weight) << key_bits) | (u32(mark.is_from_end) << 31))
+    bytes[at + 4] = u8.wrap(mark.distance)
+  }
+
+  bytes
+}
+
+// There's no checksum, so a flipped bit may give an anchor that's valid but finds less.
+pub fn Anchor.from_bytes(bytes: [u8]) -> Anchor fails BadAnchor {
+  claim never panics
+
+  if bytes.first() is some(found) and found != version { fail :unknown_version(found) }
+  if bytes.size != saved_size { fail :damaged }
+  (flags, size) = (bytes[1], bytes.load_le32(8))
+  mark_count = Int(flags >> 4)
+  if mark_count > max_marks or size == 0 { fail :damaged }
+  anchor = Anchor {
+    home: bytes.load_le64(16),
+    start: bytes.load_le32(4),
+    size,
+    digest: bytes.load_le32(12),
+    is_on_lines: flags & 1 != 0,
+    tail: bytes[2],
+    is_distinctive: flags & 2 != 0,
+    lookalike: bytes[3],
+    marks: List.filled_by(mark_count, i => read_mark(bytes, header_size + i * mark_size)),
+  }
+
+  // This refuses any unused bit that's set.
+  if anchor.to_bytes()[..] != bytes { fail :damaged }
+  anchor
+}
+
+fn read_mark(bytes: [u8], at: Size) -> Mark fails BadAnchor {
+  require at + mark_size <= bytes.size
+
+  word = bytes.load_le32(at)
+  weight = Weight.of((word >> key_bits) & 7) else fail :damaged
+  Mark {
+    key: word & ((1 << key_bits) - 1),
+    weight,
+    distance: i8.wrap(bytes[at + 4]),
+    is_from_end: word >> 31 == 1,
+  }
+}
