@@ -1,0 +1,166 @@
+// Tries the package's rules on random revisions. They're made of few words, so they're full of
+// repeats, near copies and tiny files.
+import anchors { Anchor, File, Index, Outcome, Place }
+import random
+
+data Document { path: Text, lines: List<Text> }
+
+fn Document.content(self) -> Text { @lines.join("\n") }
+
+fn index_of(documents: [Document]) -> Index {
+  contents = documents.map(document => document.content())
+  Index(List.filled_by(documents.size, i => File { path: documents[i].path, content: contents[i] }))
+}
+
+// Spaces separate all the tokens, so these tests can find them without the package's help.
+fn random_line(edit rng: random.Rng, vocabulary: Int) -> Text {
+  List
+    .filled_by(rng.below(7), _ => if rng.chance(0.3) { "}" } else { "w{rng.below(vocabulary)}" })
+    .join(" ")
+}
+
+// Returns a revision, and another that was made from it by replacing, moving and copying lines.
+fn revisions(edit rng: random.Rng) -> (List<Document>, List<Document>) {
+  vocabulary = [1, 4, 1000][rng.below(3)]
+  before = List.filled_by(rng.between(1, 4), i => Document {
+    path: "f{i}",
+    lines: List.filled_by(rng.below(30), _ => random_line(edit rng, vocabulary)),
+  })
+
+  var after = copy before
+  for _ in 0..rng.below(8) {
+    edit from = after[rng.below(before.size)].lines
+    start = rng.between(0, from.size)
+    end = rng.between(start, min(start + 8, from.size))
+    block = copy from[start..end]
+    if rng.chance(0.7) {
+      from.replace_range(
+        start,
+        end,
+        List.filled_by(rng.below(3), _ => random_line(edit rng, vocabulary)),
+      )
+    }
+
+    edit to = after[rng.below(before.size)].lines
+    at = rng.between(0, to.size)
+    if rng.chance(0.6) { to.replace_range(at, at, block) }
+  }
+
+  (before, after)
+}
+
+data Comment { anchor: Anchor, code: Text }
+
+fn random_comments(documents: [Document], edit rng: random.Rng) -> List<Comment> {
+  index = index_of(documents)
+  var comments = List<Comment>()
+  for document in documents {
+    content = document.content()
+    if content.is_blank() { continue }
+    for _ in 0..3 {
+      (line, byte) = (rng.between(1, content.lines().size), rng.below(content.size))
+      anchor = if rng.chance(0.7) {
+        index.anchor(document.path, line, min(line + rng.below(3), content.lines().size))
+      } else {
+        index.anchor_bytes(document.path, byte, min(byte + rng.below(30), content.size))
+      }
+
+      :placed(place) = index.locate(anchor) else panic("an anchor is placed in its own revision")
+      comments.push(Comment { anchor, code: code_at(documents, place) })
+    }
+  }
+
+  comments
+}
+
+// Returns a place's tokens, having checked that it's within its file and that its lines and bytes
+// agree.
+fn code_at(documents: [Document], place: Place) -> Text {
+  document = documents.first_where(each => each.path == place.path) else panic("no such file")
+  content = document.content()
+  expect 0 <= place.start < place.end <= content.size
+  expect place.first_line == content[..place.start].count("\n") + 1
+  expect place.last_line == content[..place.end].count("\n") + 1
+  content[place.start..place.end].words().list().join(" ")
+}
+
+fn places_in(outcome: Outcome) -> List<Place> {
+  match outcome {
+    :placed(place) | :changed(place) => [place]
+    :ambiguous(places) => places
+    :gone => []
+  }
+}
+
+test "every range is within its file, and placed code has the same tokens" (seed: u32) {
+  var rng = random.new(seed)
+  (before, after) = revisions(edit rng)
+  index = index_of(after)
+  for comment in random_comments(before, edit rng) {
+    outcome = index.locate(comment.anchor)
+    codes = places_in(outcome).map(place => code_at(after, place))
+    if outcome is :placed(_) { expect codes == [comment.code] }
+    if outcome is :changed(_) { expect codes != [comment.code] }
+    if outcome is :ambiguous(places) { expect Set.of(places).size == places.size > 0 }
+  }
+}
+
+test "the order of the files changes no anchor and no outcome" (seed: u32) {
+  var rng = random.new(seed)
+  (before, after) = revisions(edit rng)
+  var shuffled = copy after
+  rng.shuffle(edit shuffled)
+  (index, shuffled_index) = (index_of(after), index_of(shuffled))
+  for comment in random_comments(before, edit rng) {
+    expect index.locate(comment.anchor) == shuffled_index.locate(comment.anchor)
+  }
+
+  for document in after {
+    if document.content().is_blank() { continue }
+    expect index.anchor(document.path, 1, 1) == shuffled_index.anchor(document.path, 1, 1)
+  }
+}
+
+test "nothing is placed when every file has a twin and a new name" (seed: u32) {
+  var rng = random.new(seed)
+  (before, after) = revisions(edit rng)
+  index = index_of(after.flat_map(document => ["a/", "z/"].map(folder => Document {
+    ..document,
+    path: folder + document.path,
+  })))
+
+  for comment in random_comments(before, edit rng) {
+    expect index.locate(comment.anchor) is :ambiguous(_) | :gone
+  }
+}
+
+test "a damaged anchor is refused, or still gives ranges within their files" (seed: u32) {
+  var rng = random.new(seed)
+  (before, after) = revisions(edit rng)
+  index = index_of(after)
+  for comment in random_comments(before, edit rng) {
+    var bytes = comment.anchor.to_bytes()
+    for _ in 0..rng.between(1, 3) { bytes[rng.below(bytes.size)] = u8(rng.below(256)) }
+    anchor = Anchor.from_bytes(bytes) catch _ { continue }
+    for place in places_in(index.locate(anchor)) { _ = code_at(after, place) }
+  }
+}
+
+// Otherwise the tests above could pass without trying much.
+test "the random revisions give every kind of outcome" {
+  var rng = random.new(0), kinds = Set<Int>()
+  for _ in 0..20 {
+    (before, after) = revisions(edit rng)
+    index = index_of(after)
+    for comment in random_comments(before, edit rng) {
+      kinds.add(match index.locate(comment.anchor) {
+        :placed(_) => 0
+        :changed(_) => 1
+        :ambiguous(_) => 2
+        :gone => 3
+      })
+    }
+  }
+
+  expect kinds.size == 4
+}
