@@ -21,6 +21,8 @@ const cost_per_shared_token = 4
 const cost_of_wrong_side = 24
 
 pub fn make_anchor(corpus: Corpus, file: Int, span: Span, is_on_lines: Bool) -> Anchor {
+  require 0 <= span.start < span.end <= corpus.sources[file].tokens.count()
+
   source = corpus.sources[file]
   hasher = RunHasher(span.size())
   digest = hasher.hash(source.tokens, span.start)
