@@ -1,0 +1,71 @@
+// Runs the package on a large revision, and on files that are built to make it slow.
+import anchors { File, Index, Outcome }
+import random
+
+const comment_count = 5000
+
+fn random_file(edit rng: random.Rng) -> Text {
+  var text = ""
+  for _ in 0..500 {
+    text.add(
+      "    v{rng.below(5000)} = call{rng.below(5000)}(self.field{rng.below(50)}, {rng.below(10)});\n"
+    )
+  }
+
+  text
+}
+
+// Comments on lines that are spread through the files, and locates those comments after every file
+// has been renamed and has gained a first line.
+fn follow(name: Str, contents: [Text], is_expected: fn(Outcome, Str, Int) -> Bool) {
+  start = Clock.monotonic()
+  old_paths = List.filled_by(contents.size, i => "old/{i}")
+  new_paths = List.filled_by(contents.size, i => "new/{i}")
+  edited = contents.map(content => "header\n{content}")
+  before =
+    Index(List.filled_by(contents.size, i => File { path: old_paths[i], content: contents[i] }))
+  after = Index(List.filled_by(contents.size, i => File { path: new_paths[i], content: edited[i] }))
+  line_counts = contents.map(content => content.count("\n"))
+  for i in 0..comment_count {
+    file = i % contents.size
+    line = i * 7919 % line_counts[file] + 1
+    outcome = after.locate(before.anchor(old_paths[file], line, line))
+    if not is_expected(outcome, new_paths[file], line + 1) {
+      panic("{name}: comment {i} went wrong")
+    }
+  }
+
+  Console.print("{name}: {Clock.monotonic() - start}")
+}
+
+fn is_placed_at(outcome: Outcome, path: Str, line: Int) -> Bool {
+  outcome is :placed(place)
+    and place.path == path
+    and place.first_line == line
+    and place.last_line == line
+}
+
+fn main() {
+  var rng = random.new(1)
+  follow("100 MB in 5000 files", List.filled_by(5000, _ => random_file(edit rng)), is_placed_at)
+
+  // This many copies is the most that still vote.
+  follow(
+    "64 copies of a file",
+    List.filled(64, random_file(edit rng)),
+    (outcome, _, _) => outcome is :ambiguous(places) and places.size == 64,
+  )
+  follow(
+    "one line, a million times",
+    ["0, 0, 0, 0,\n".repeat(1_000_000)],
+    (outcome, _, _) => outcome is :ambiguous(_),
+  )
+
+  // Every run here is common, and a line has a few copies nearby.
+  bits = List.filled_by(100_000, _ => "{rng.below(2)} {rng.below(2)} {rng.below(2)}\n").join("")
+  follow(
+    "random bits",
+    [bits],
+    (outcome, path, line) => is_placed_at(outcome, path, line) or outcome is :ambiguous(_) | :gone,
+  )
+}
