@@ -4,56 +4,95 @@ import parallel
 import sorted/numbers
 import ./winnow { Fingerprint, Key, key_bits }
 
-// Entries are first dealt into this many piles by their keys' top bits, so that each pile can be
-// sorted on its own core, within its cache.
-const pile_bits = 8
+// The table is split into piles by the keys' top bits. Each is built on its own core, and has about
+// this many entries, so that it's sorted within that core's cache.
+const pile_size = 1 << 15
 
-// There's about one bucket for this many entries, which fill a cache line.
+// A pile has about one bucket for this many entries, which fill a cache line.
 const bucket_size = 8
 
-pub type Postings {
-  // Each has a key above a position. They're sorted.
+// The files are dealt into piles in this many batches at once.
+const batch_count = 16
+
+type Bits = Int where 0 <= it <= key_bits
+
+pub type Postings { piles: List<Buckets>, pile_bits: Bits }
+
+// Entries that are grouped by some bits of their keys. Each has a key above a position.
+type Buckets {
   entries: List<u64>,
 
-  // Where the entries start for each value of `key >> shift`, and then where the last of them end.
-  buckets: List<u32>,
-  shift: Int where 0 <= it <= key_bits,
+  // Where each group starts, and then where the last one ends.
+  bounds: List<u32>,
+  shift: Bits,
 }
 
 // Takes each file's fingerprints, and the position of its first token.
 pub fn Postings.new(files: [List<Fingerprint>], firsts: [u32]) -> Postings {
   require files.size == firsts.size
 
-  var bounds = [0; (1 << pile_bits) + 1]
+  pile_bits = bits_to_split(files.sum(prints => prints.size), pile_size)
+  batches = parallel.filled_by(batch_count, batch => {
+    (start, end) = (files.size * batch / batch_count, files.size * (batch + 1) / batch_count)
+    deal(files[start..end], firsts[start..end], pile_bits)
+  })
+
+  Postings {
+    piles: parallel.filled_by(1 << pile_bits, pile => gather(batches, pile, pile_bits)),
+    pile_bits,
+  }
+}
+
+fn bits_to_split(count: Size, group_size: Size) -> Bits {
+  min(u64(count / group_size).bit_width(), key_bits)
+}
+
+// Groups some files' entries by pile.
+fn deal(files: [List<Fingerprint>], firsts: [u32], pile_bits: Bits) -> Buckets {
+  shift = key_bits - pile_bits
+  var bounds = List.filled((1 << pile_bits) + 1, u32(0))
   for prints in files {
-    for print in prints { bounds[pile_of(print.key) + 1] += 1 }
+    for print in prints { bounds[Int(print.key >> shift) + 1] += 1 }
   }
 
-  for pile in 1..bounds.size { bounds[pile] += bounds[pile - 1] }
-
+  accumulate(edit bounds)
   var entries = List.filled(bounds[bounds.size - 1], u64(0)), next = copy bounds
   for file, prints in files {
     for print in prints {
-      pile = pile_of(print.key)
-      entries[next[pile]] = (u64(print.key) << 32) | u64(firsts[file] + print.at)
-      next[pile] += 1
+      edit slot = next[print.key >> shift]
+      entries[slot] = (u64(print.key) << 32) | u64(firsts[file] + print.at)
+      slot += 1
     }
   }
 
-  parallel.parts(edit entries, bounds, (_, edit pile) => numbers.sort_u64s(edit pile))
-
-  shift = key_bits - min(u64(entries.size / bucket_size).bit_width(), key_bits)
-  var buckets = List.filled((1 << (key_bits - shift)) + 1, u32(0))
-  for entry in entries { buckets[Int(entry >> (32 + shift)) + 1] += 1 }
-  for bucket in 1..buckets.size { buckets[bucket] += buckets[bucket - 1] }
-  Postings { entries, buckets, shift }
+  Buckets { entries, bounds, shift }
 }
 
-fn pile_of(key: Key) -> Int { key >> (key_bits - pile_bits) }
+// Collects one pile from all the batches, sorts it, and groups it by its keys' next bits.
+fn gather(batches: [Buckets], pile: Int, pile_bits: Bits) -> Buckets {
+  var entries = List<u64>()
+  entries.reserve_exact(batches.sum(batch => batch.group(pile).size))
+  for batch in batches { entries.extend(batch.group(pile)) }
+  numbers.sort_u64s(edit entries)
+
+  bucket_bits = min(bits_to_split(entries.size, bucket_size), key_bits - pile_bits)
+  shift = key_bits - pile_bits - bucket_bits
+  mask = (1 << bucket_bits) - 1
+  var bounds = List.filled(mask + 2, u32(0))
+  for entry in entries { bounds[(Int(entry >> (32 + shift)) & mask) + 1] += 1 }
+  accumulate(edit bounds)
+  Buckets { entries, bounds, shift }
+}
+
+fn accumulate(edit counts: [u32]) {
+  for i in 1..counts.size { counts[i] += counts[i - 1] }
+}
+
+fn Buckets.group(self, number: Int) -> [u64] { @entries[@bounds[number]..@bounds[number + 1]] }
 
 pub fn Postings.find(self, key: Key) -> Positions {
-  bucket = Int(key >> @shift)
-  near = @entries[@buckets[bucket]..@buckets[bucket + 1]]
+  pile = @piles[key >> (key_bits - @pile_bits)]
+  near = pile.group(Int(key >> pile.shift) & (pile.bounds.size - 2))
   start = near.partition_point(entry => entry >> 32 < key)
   end = near.partition_point(entry => entry >> 32 <= key)
   Positions { entries: near[start..end] }

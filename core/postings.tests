@@ -19,14 +19,16 @@ test "a lookup agrees with a search of every file" (files: List<List<Key>>, othe
   }
 }
 
-test "a lookup is right when there are many piles and buckets" {
-  keys: List<Key> = List.filled_by(5000, i => u32(i % 1700 * 158_003 % (1 << key_bits)))
-  postings = postings_of([keys, [0xfff_ffff]])
-  for key in keys[..200] {
-    expect postings.find(key).list() == plain_positions(keys, key)
+test "a lookup is right when there are several piles and many buckets" {
+  keys: List<Key> = List.filled_by(70_000, i => u32(i % 30_000 * 158_003 % (1 << key_bits)))
+  postings = postings_of(keys.chunks(3000).map(chunk => copy chunk) + [[0xfff_ffff]])
+  expect postings.piles.size == 4
+  for at in 0..30_000 by 7 {
+    expect postings.find(keys[at]).list()
+      == [at, at + 30_000, at + 60_000].filter(each => each < 70_000)
   }
 
-  expect postings.find(0xfff_ffff).list() == [5000]
+  expect postings.find(0xfff_ffff).list() == [70_000]
 }
 
 test "the nearest position agrees with a plain search" {

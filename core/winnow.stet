@@ -32,13 +32,14 @@ pub fn fingerprints(tokens: Tokens, start: Size, end: Size) -> List<Fingerprint>
   first_full = min(window_size, run_count) - 1
 
   // Each item has a hash above a position, so one comparison also breaks a tie.
-  var window = [u64.max_value(); window_size], previous = u64.max_value()
+  // The window is in separate variables, since an array would be shuffled in a vector register.
+  var a = u64.max_value(), b = a, c = a, d = a, previous = a
   var kept = List.filled(run_count, Fingerprint { key: 0, at: 0 }), count = 0
   for run in 0..run_count {
     newest = (u64(hasher.hash(tokens, start + run)) << 32) | u64(start + run)
-    window = [window[1], window[2], window[3], newest]
+    (a, b, c, d) = (b, c, d, newest)
     if run < first_full { continue }
-    smallest = min(min(window[0], window[1]), min(window[2], window[3]))
+    smallest = min(min(a, b), min(c, d))
 
     // Whether it's new can't be predicted, so it's always stored and only sometimes counted.
     kept[count] = Fingerprint { key: key_of(u32(smallest >> 32)), at: u32.wrap(smallest) }
