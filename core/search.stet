@@ -184,9 +184,18 @@ fn has_vote_inside(votes: [Vote], span: Span) -> Bool {
 // each other's rivals.
 fn best_of_each_place(take found: List<Candidate>) -> List<Candidate> {
   found.sort_by(candidate => (-candidate.support, not candidate.is_intact))
-  var kept = List<Candidate>()
+  var kept = List<Candidate>(), kept_changed = List<Candidate>(), kept_copies = Set<(Int, Int)>()
   for candidate in found {
-    if not kept.any(better => is_same_place(better, candidate)) { kept.push(candidate) }
+    // A table can hold very many intact copies, so those aren't compared in pairs.
+    better = if candidate.is_intact { kept_changed[..] } else { kept[..] }
+    if better.any(other => is_same_place(other, candidate)) { continue }
+    if not candidate.is_intact {
+      kept_changed.push(candidate)
+    } else if not kept_copies.add((candidate.file, candidate.span.start)) {
+      continue
+    }
+
+    kept.push(candidate)
   }
 
   // A gap has done its job by overruling any weaker reading of its surroundings.

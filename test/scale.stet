@@ -68,4 +68,18 @@ fn main() {
     [bits],
     (outcome, path, line) => is_placed_at(outcome, path, line) or outcome is :ambiguous(_) | :gone,
   )
+
+  grow_table(edit rng)
+}
+
+// A comment on all but one row of a table of zeros fits in 100,001 places once the table doubles.
+// New lines at both ends keep the marks from pointing straight at one of them.
+fn grow_table(edit rng: random.Rng) {
+  start = Clock.monotonic()
+  (above, rows, below) = (random_file(edit rng), "0\n".repeat(100_000), random_file(edit rng))
+  anchor = Index([File { path: "a", content: above + rows + below }]).anchor("a", 501, 100_499)
+  outcome =
+    Index([File { path: "a", content: "{above}1\n{rows}{rows}1\n1\n{below}" }]).locate(anchor)
+  if outcome is not :ambiguous(_) { panic("the comment on a table went wrong") }
+  Console.print("a table that doubles: {Clock.monotonic() - start}")
 }
