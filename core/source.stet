@@ -19,16 +19,27 @@ pub data Source { path: Text, size: Size, tokens: Tokens }
 
 pub fn Source.line_count(self) -> Size { @tokens.layout.lines.size }
 
+// Every place that the package returns is made here.
 pub fn Source.place(self, span: Span) -> Place {
   require 0 <= span.start < span.end <= @tokens.count()
 
-  Place {
+  claim result.path == @path and 0 <= result.start < result.end <= @size
+  claim 1 <= result.first_line <= result.last_line <= @line_count()
+
+  place = Place {
     path: @path,
     first_line: @line_of(span.start),
     last_line: @line_of(span.end - 1),
     start: @tokens.layout.starts[span.start],
     end: @tokens.layout.ends[span.end - 1],
   }
+
+  // The scanner that found these offsets is only tested.
+  if not (place.start < place.end <= @size and 1 <= place.first_line <= place.last_line) {
+    panic("a token is outside its file")
+  }
+
+  place
 }
 
 fn Source.line_of(self, token: Int) -> Int {

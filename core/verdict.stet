@@ -42,6 +42,15 @@ pub fn decide(candidates: [Candidate], lookalike: Support) -> Verdict {
     any i in 0..candidates.size { candidates[i] == chosen and leads(candidates, i) }
   }
 
+  // Nobody is given one of two places that have the same support.
+  claim if result is :winner(chosen) {
+    every i, a in candidates {
+      every j, b in candidates {
+        i == j or a.support != b.support or a.support < chosen.support
+      }
+    }
+  }
+
   // Strong evidence with a clear lead always wins.
   claim every i, candidate in candidates {
     if has_strong_evidence(candidate) and candidate.support > lookalike and leads(candidates, i) {
