@@ -49,6 +49,11 @@ fn main() -> u8 {
   }
 
   comments = choose_comments(documents, line_count, edit rng)
+  if comments.is_empty() {
+    Log.line("found no file there that's long enough to comment on")
+    return 1
+  }
+
   (index, index_time) = timed_index(documents)
   start = Clock.monotonic()
   made =
