@@ -1,7 +1,7 @@
 // Decides what the votes for some places amount to.
 import ./tokens { Span }
 
-// It takes more than two unique fingerprints to place a comment.
+// It takes three unique fingerprints to place a comment, or one and an intact line of eight tokens.
 pub const min_support = 14
 
 // A place has to lead every other by as much as one unique fingerprint.

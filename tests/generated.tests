@@ -2,6 +2,7 @@
 // repeats, near copies and tiny files.
 import anchors { Anchor, File, Index, Outcome, Place }
 import random
+import ./helpers { describe }
 
 data Document { path: Text, lines: List<Text> }
 
@@ -102,6 +103,21 @@ test "every range is within its file, and placed code has the same tokens" (seed
     if outcome is :placed(_) { expect codes == [comment.code] }
     if outcome is :changed(_) { expect codes != [comment.code] }
     if outcome is :ambiguous(places) { expect Set.of(places).size == places.size > 0 }
+  }
+}
+
+test "indentation changes no outcome, even alongside other edits" (seed: u32) {
+  var rng = random.new(seed)
+  (before, after) = revisions(edit rng)
+  reindented = after.map(document => Document {
+    ..document,
+    lines: document.lines.map(line => " \t".repeat(rng.below(4)) + line),
+  })
+
+  (index, reindented_index) = (index_of(after), index_of(reindented))
+  for comment in random_comments(before, edit rng) {
+    expect describe(index.locate(comment.anchor))
+      == describe(reindented_index.locate(comment.anchor))
   }
 }
 
