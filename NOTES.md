@@ -11,3 +11,12 @@
 5. The order in which I list the files makes no difference.
 6. A comment follows its code when the code is moved or edited, and I'm told if the code changed.
 7. An anchor takes a few dozen bytes, and works the same after I've saved it and read it back.
+
+## Other rules
+- A comment on blank lines, or a selection with no token, goes to the next code in its file, or else the last. A file with only whitespace can't have an anchor.
+- Whitespace is ASCII's, Unicode's spaces and the byte order mark. Only a line feed ends a line. Content may be in any encoding that extends ASCII, so UTF-16 has to be converted first.
+- Paths are compared byte for byte.
+- A commented line that's replaced by something unrelated is `changed`, as long as its neighbors are still on both sides. If they close the gap, it's `gone`.
+- A commented line that gains tokens, or is joined to another, is `changed`. In a file where only whitespace changed, it's `placed`.
+- Code that's copied more than 64 times is ambiguous, but only 64 of the copies are listed, in order of path.
+- A line that's repeated nearby, such as `}`, needs a fingerprint of its own or evidence from both sides. So when it ends a function that moves, it may be `ambiguous` or `gone`.
