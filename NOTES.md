@@ -18,5 +18,5 @@
 - Paths are compared byte for byte.
 - A commented line that's replaced by something unrelated is `changed`, as long as its neighbors are still on both sides. If they close the gap, it's `gone`.
 - A commented line that gains tokens, or is joined to another, is `changed`. In a file where only whitespace changed, it's `placed`.
-- Code that's copied more than 64 times is ambiguous, but only 64 of the copies are listed, in order of path.
+- Code that's copied more than 64 times is ambiguous if the copies have most of its fingerprints, and only 64 of them are listed, in order of path.
 - A line that's repeated nearby, such as `}`, needs a fingerprint of its own or evidence from both sides. So when it ends a function that moves, it may be `ambiguous` or `gone`.
