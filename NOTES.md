@@ -20,3 +20,4 @@
 - A commented line that gains tokens, or is joined to another, is `changed`. In a file where only whitespace changed, it's `placed`.
 - Code that's copied more than 64 times is ambiguous if the copies have most of its fingerprints, and only 64 of them are listed, in order of path.
 - A line that's repeated nearby, such as `}`, needs a fingerprint of its own or evidence from both sides. So when it ends a function that moves, it may be `ambiguous` or `gone`.
+- A tie is reported if the places would have had enough support without each other. Two places that each have only weak evidence are `gone`, just as one would be.

@@ -40,7 +40,16 @@ pub fn make_anchor(corpus: Corpus, file: Int, span: Span, is_on_lines: Bool) -> 
     marks: choose_marks(possible_marks(corpus, source.tokens, span), span.size()),
   }
 
-  own = Candidate { file, span, support: 0, is_intact: true, is_familiar: true, is_pinned: true }
+  own = Candidate {
+    file,
+    span,
+    support: 0,
+    undiluted_support: 0,
+    is_intact: true,
+    is_familiar: true,
+    is_pinned: true,
+  }
+
   other =
     find_candidates(corpus, anchor).first_where(candidate => not is_same_place(candidate, own))
   anchor.lookalike = u8(other?.support else 0)

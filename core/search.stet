@@ -5,7 +5,7 @@ import ./source { Place, Source }
 import ./tokens { RunHasher, Span }
 import ./verdict { Candidate, Verdict, decide, min_lead, min_support }
 import ./votes {
-  Proposal, Vote, boilerplate_sample, collect_votes, max_drift, proposals, voters_for,
+  Counting, Proposal, Vote, boilerplate_sample, collect_votes, max_drift, proposals, voters_for,
 }
 import ./winnow { run_size }
 
@@ -44,7 +44,7 @@ pub fn find_candidates(corpus: Corpus, anchor: Anchor) -> List<Candidate> {
     if candidate.is_familiar { found.push(Candidate { ..candidate, support: 0 }) }
   }
 
-  best_of_each_place(found)
+  best_of_each_place(without_deleted(found))
 }
 
 // Adds what the votes for one proposal suggest: copies of the code, or else a changed version.
@@ -57,8 +57,7 @@ fn add_candidates(
 ) {
   // Most proposals come from one stray fingerprint, and could neither win nor come close to a
   // winner.
-  support = total_worth(votes)
-  if support + copy_bonus(anchor, support) + min_lead <= min_support
+  if copy_support(anchor, votes, :undiluted) + min_lead <= min_support
       and not has_most_marks(anchor, votes) {
     return
   }
@@ -71,14 +70,15 @@ fn add_candidates(
   if not copies.is_empty() { return }
 
   span = changed_span(source, anchor, votes)
-  if pins(votes, span) {
+  if pins(votes, span, :undiluted) {
     found.push(Candidate {
       file: proposal.file,
       span,
-      support,
+      support: total_worth(votes, :diluted),
+      undiluted_support: total_worth(votes, :undiluted),
       is_intact: false,
       is_familiar: false,
-      is_pinned: true,
+      is_pinned: pins(votes, span, :diluted),
     })
   }
 }
@@ -88,23 +88,28 @@ fn add_candidates(
 fn copy_candidate(source: Source, anchor: Anchor, at: Proposal, votes: [Vote]) -> Candidate {
   span = extent(source, anchor, at.start)
   is_intact = span.size() == anchor.size
-  support = total_worth(votes)
+  would_be_pinned = anchor.is_distinctive or pins(votes, span, :undiluted)
   Candidate {
     file: at.file,
     span,
-    support: support + copy_bonus(anchor, support),
+    support: copy_support(anchor, votes, :diluted),
+    undiluted_support: if would_be_pinned { copy_support(anchor, votes, :undiluted) } else { 0 },
     is_intact,
     is_familiar: is_intact and has_most_marks(anchor, votes),
-    is_pinned: anchor.is_distinctive or pins(votes, span),
+    is_pinned: anchor.is_distinctive or pins(votes, span, :diluted),
   }
 }
 
-fn total_worth(votes: [Vote]) -> Int { votes.sum(vote => Int(vote.worth())) }
+fn total_worth(votes: [Vote], counting: Counting) -> Int {
+  votes.sum(vote => Int(vote.worth(counting)))
+}
 
 // Finding distinctive code intact adds a point for each token. The votes limit that, since a line
 // that's distinctive in its own file, such as a copyright notice, may be in every other file too.
-fn copy_bonus(anchor: Anchor, support: Int) -> Int {
-  if anchor.is_distinctive { min(min(Int(anchor.size), max_copy_bonus), 2 * support) } else { 0 }
+fn copy_support(anchor: Anchor, votes: [Vote], counting: Counting) -> Int {
+  worth = total_worth(votes, counting)
+  worth
+    + if anchor.is_distinctive { min(min(Int(anchor.size), max_copy_bonus), 2 * worth) } else { 0 }
 }
 
 fn has_most_marks(anchor: Anchor, votes: [Vote]) -> Bool {
@@ -151,7 +156,7 @@ fn changed_span(source: Source, anchor: Anchor, votes: [Vote]) -> Span {
   if snapped.size() > 0 { return snapped }
 
   // What's left of the code may have been joined to a longer line.
-  if has_vote_inside(votes, within_file) { source.widen(within_file) } else { gap }
+  if has_vote_inside(votes, within_file, :undiluted) { source.widen(within_file) } else { gap }
 }
 
 // Works out each edge from the mark that's least likely to have an edit between itself and that
@@ -170,36 +175,64 @@ fn doubt(depth: Int) -> Int {
   if depth <= -run_size { -depth - run_size } else { 16 + 2 * depth }
 }
 
-fn pins(votes: [Vote], span: Span) -> Bool {
-  has_vote_inside(votes, span)
+fn pins(votes: [Vote], span: Span, counting: Counting) -> Bool {
+  has_vote_inside(votes, span, counting)
     or (votes.any(vote => vote.side is :before and vote.at < span.start)
       and votes.any(vote => vote.side is :after and vote.at + run_size > span.end))
 }
 
-fn has_vote_inside(votes: [Vote], span: Span) -> Bool {
-  votes.any(vote => vote.side is :inside and vote.weight > 0 and span.start <= vote.at < span.end)
+fn has_vote_inside(votes: [Vote], span: Span, counting: Counting) -> Bool {
+  votes.any(
+    vote => vote.side is :inside
+      and vote.weight_by(counting) > 0
+      and span.start <= vote.at < span.end
+  )
+}
+
+// Removes the gaps, along with any reading of a gap's surroundings that's no better than it.
+fn without_deleted(take found: List<Candidate>) -> List<Candidate> {
+  gaps = found.filter(gap => gap.span.size() == 0 and not found.any(other => outweighs(other, gap)))
+  found.retain(candidate => {
+    candidate.span.size() > 0 and not gaps.any(gap => is_same_place(gap, candidate))
+  })
+
+  found
+}
+
+// This goes by undiluted support, so that copies elsewhere can't make code look deleted.
+fn outweighs(a: Candidate, b: Candidate) -> Bool {
+  a.undiluted_support > b.undiluted_support and is_same_place(a, b)
 }
 
 // The marks on each side of an edit make their own proposals for one place, which mustn't become
 // each other's rivals.
 fn best_of_each_place(take found: List<Candidate>) -> List<Candidate> {
   found.sort_by(candidate => (-candidate.support, not candidate.is_intact))
-  var kept = List<Candidate>(), kept_changed = List<Candidate>(), kept_copies = Set<(Int, Int)>()
+
+  // A table can hold very many intact copies, so those aren't compared in pairs.
+  var kept = List<Candidate>(), changed = List<Int>(), copies = Map<(Int, Span), Int>()
   for candidate in found {
-    // A table can hold very many intact copies, so those aren't compared in pairs.
-    better = if candidate.is_intact { kept_changed[..] } else { kept[..] }
-    if better.any(other => is_same_place(other, candidate)) { continue }
-    if not candidate.is_intact {
-      kept_changed.push(candidate)
-    } else if not kept_copies.add((candidate.file, candidate.span.start)) {
+    better = if candidate.is_intact {
+      changed.first_where(i => is_same_place(kept[i], candidate))
+        else copies.get((candidate.file, candidate.span))
+    } else {
+      kept.find_where(other => is_same_place(other, candidate))
+    }
+
+    if better is some(i) {
+      kept[i].undiluted_support = max(kept[i].undiluted_support, candidate.undiluted_support)
       continue
+    }
+
+    if candidate.is_intact {
+      copies[(candidate.file, candidate.span)] = kept.size
+    } else {
+      changed.push(kept.size)
     }
 
     kept.push(candidate)
   }
 
-  // A gap has done its job by overruling any weaker reading of its surroundings.
-  kept.retain(candidate => candidate.span.size() > 0)
   kept
 }
 

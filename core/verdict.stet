@@ -15,6 +15,11 @@ pub data Candidate {
   span: Span,
   support: Support,
 
+  // What its support would be if no fingerprint had become more common since the anchor was made,
+  // or 0 if it wouldn't be pinned even then. Copies of the code dilute each other's support, and
+  // this tells them from stray votes. It can make a comment ambiguous, but can't place it.
+  undiluted_support: Support,
+
   // Whether it has exactly the tokens that were commented on.
   is_intact: Bool,
 
@@ -65,6 +70,15 @@ pub fn decide(candidates: [Candidate], lookalike: Support) -> Verdict {
     }
   }
 
+  // Two places that would be strong but for each other are both reported, unless something wins.
+  claim every i, a in candidates {
+    every j, b in candidates {
+      if i != j and a.undiluted_support >= 14 and b.undiluted_support >= 14 {
+        result is :winner(_) or (result is :undecided(listed) and listed.has(a))
+      }
+    }
+  }
+
   first = candidates.find_max_by(candidate => candidate.support) else return :nothing
   best = candidates[first]
 
@@ -77,9 +91,9 @@ pub fn decide(candidates: [Candidate], lookalike: Support) -> Verdict {
     return :winner(best)
   }
 
-  has_contest = candidates.any(is_strong)
+  has_contest = candidates.any(is_contender)
   listed = candidates.filter(
-    other => is_strong(other) or other.is_familiar or (has_contest and is_close(other, best))
+    other => is_contender(other) or other.is_familiar or (has_contest and is_close(other, best))
   )
 
   // Alone, changed code is taken to be the look-alike, and code that isn't pinned to be a neighbor.
@@ -104,6 +118,11 @@ fn has_clear_lead(candidates: [Candidate], leader: Size) -> Bool {
 
 fn is_strong(candidate: Candidate) -> Bool {
   candidate.is_pinned and candidate.support >= min_support
+}
+
+// Whether it's strong, or would be if the code hadn't been copied.
+fn is_contender(candidate: Candidate) -> Bool {
+  is_strong(candidate) or candidate.undiluted_support >= min_support
 }
 
 fn is_close(other: Candidate, best: Candidate) -> Bool { other.support + min_lead > best.support }

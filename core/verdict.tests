@@ -3,6 +3,7 @@ fn candidate(file: Int, support: Support, is_pinned: Bool = true) -> Candidate {
     file,
     span: Span { start: 0, end: 1 },
     support,
+    undiluted_support: if is_pinned { support } else { 0 },
     is_intact: true,
     is_familiar: false,
     is_pinned,
@@ -31,4 +32,12 @@ test "a candidate that's no better than the look-alike doesn't win" {
 test "familiar code with no support is reported, but never wins" {
   familiar = Candidate { ..candidate(0, 0), is_familiar: true }
   expect decide([candidate(1, 3), familiar], 0) == :undecided([familiar])
+}
+
+test "copies that dilute each other's support are undecided, and one alone never wins" {
+  copies =
+    [0, 1].map(file => Candidate { ..candidate(file, 9), undiluted_support: 14, is_intact: false })
+  expect decide(copies, 0) == :undecided(copies)
+  expect decide(copies[..1], 0) == :nothing
+  expect decide(copies.map(one => Candidate { ..one, undiluted_support: 13 }), 0) == :nothing
 }

@@ -15,9 +15,19 @@ const edge_distance = 8
 const sample_size = 64
 
 // A mark, with what the new revision says about it.
-pub data Voter { key: Key, offset: Int, side: Side, weight: Weight, positions: Positions }
+pub data Voter {
+  key: Key,
+  offset: Int,
+  side: Side,
+  weight: Weight,
 
-// Returns them with the weightiest first.
+  // Its weight when the anchor was made, before any new copies diluted it.
+  old_weight: Weight,
+  positions: Positions,
+}
+
+// Returns them with the weightiest first. That goes by their old weights, as does all else about
+// finding votes, so copies of some code elsewhere only change what its votes are worth.
 pub fn voters_for(corpus: Corpus, anchor: Anchor) -> List<Voter> {
   voters = anchor.marks.map(mark => {
     positions = corpus.postings.find(mark.key)
@@ -25,10 +35,11 @@ pub fn voters_for(corpus: Corpus, anchor: Anchor) -> List<Voter> {
 
     // A run that was boilerplate isn't good evidence just because its other copies are gone.
     weight = min(mark.weight, weight_of(positions.count()))
-    Voter { key: mark.key, offset, side: side_of(offset, anchor.size), weight, positions }
+    side = side_of(offset, anchor.size)
+    Voter { key: mark.key, offset, side, weight, old_weight: mark.weight, positions }
   })
 
-  voters.sorted_by(voter => -voter.weight)
+  voters.sorted_by(voter => -voter.old_weight)
 }
 
 // A token at which the code may start. It can be outside the file, if the code has been cut short.
@@ -63,11 +74,25 @@ fn proposal_at(corpus: Corpus, voter: Voter, occurrence: Int) -> Proposal {
 }
 
 // A mark that was found at the token `at`. It's exact if that's just where the proposal has it.
-pub data Vote { at: Int, offset: Int, side: Side, weight: Weight, is_exact: Bool }
+pub data Vote {
+  at: Int,
+  offset: Int,
+  side: Side,
+  weight: Weight,
+  old_weight: Weight,
+  is_exact: Bool,
+}
+
+// Whether to count votes by their weights now, or by those that they had when the anchor was made.
+pub type Counting = diluted | undiluted
+
+pub fn Vote.weight_by(self, counting: Counting) -> Weight {
+  if counting is :diluted { @weight } else { @old_weight }
+}
 
 // One that has drifted is worth two thirds, so the better aligned of two similar lines wins.
-pub fn Vote.worth(self) -> Weight {
-  if @is_exact { @weight } else { @weight * 2 / 3 }
+pub fn Vote.worth(self, counting: Counting) -> Weight {
+  if @is_exact { @weight_by(counting) } else { @weight_by(counting) * 2 / 3 }
 }
 
 // Where the code would start if nothing between it and this mark had changed.
@@ -108,7 +133,7 @@ pub fn collect_votes(
     likely = guide.start() + voter.offset
     if low <= likely < high and voter.is_at(tokens, likely) {
       votes.push(voter.vote(likely, false))
-    } else if voter.weight > 0
+    } else if voter.old_weight > 0
         and voter.positions.nearest(first + likely, first + low, first + high) is some(position) {
       votes.push(voter.vote(position - first, false))
     }
@@ -128,7 +153,7 @@ pub fn collect_votes(
 }
 
 fn edge_vote(at: Int, offset: Int, side: Side) -> Vote {
-  Vote { at, offset, side, weight: 0, is_exact: false }
+  Vote { at, offset, side, weight: 0, old_weight: 0, is_exact: false }
 }
 
 // The run is hashed afresh, since an edit beside it can stop winnowing from keeping it.
@@ -137,5 +162,5 @@ fn Voter.is_at(self, tokens: Tokens, at: Int) -> Bool {
 }
 
 fn Voter.vote(self, at: Int, is_exact: Bool) -> Vote {
-  Vote { at, offset: @offset, side: @side, weight: @weight, is_exact }
+  Vote { at, offset: @offset, side: @side, weight: @weight, old_weight: @old_weight, is_exact }
 }

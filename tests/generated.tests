@@ -137,17 +137,35 @@ test "the order of the files changes no anchor and no outcome" (seed: u32) {
   }
 }
 
-test "nothing is placed when every file has a twin and a new name" (seed: u32) {
-  var rng = random.new(seed)
-  (before, after) = revisions(edit rng)
-  index = index_of(after.flat_map(document => ["a/", "z/"].map(folder => Document {
+// Puts a copy of the revision in each folder.
+fn copies(documents: [Document], folders: [Str]) -> List<Document> {
+  folders.flat_map(folder => documents.map(document => Document {
     ..document,
     path: folder + document.path,
-  })))
+  }))
+}
 
+fn expect_ties_are_reported(seed: u32) {
+  var rng = random.new(seed)
+  (before, after) = revisions(edit rng)
+  (single, double) = (index_of(copies(after, ["a/"])), index_of(copies(after, ["a/", "z/"])))
   for comment in random_comments(before, edit rng) {
-    expect index.locate(comment.anchor) is :ambiguous(_) | :gone
+    outcome = double.locate(comment.anchor)
+    match single.locate(comment.anchor) {
+      :placed(found) | :changed(found) => for path in [found.path, "z/{found.path[2..]}"] {
+        expect outcome is :ambiguous(places) and places.any(place => {
+          place.path == path and place.start < found.end and found.start < place.end
+        })
+      }
+      :ambiguous(_) | :gone => expect outcome is :ambiguous(_) | :gone
+    }
   }
+}
+
+test "code that's found in one copy of a revision is ambiguous in two, and both are listed" (
+  seed: u32,
+) {
+  expect_ties_are_reported(seed)
 }
 
 test "a damaged anchor is refused, or still gives ranges within their files" (seed: u32) {

@@ -32,6 +32,12 @@ test "two equal copies in one file are ambiguous" {
     == "ambiguous a:2-3 a:13-14"
 }
 
+test "two equal copies of edited code are ambiguous" {
+  renamed = refund.replace("order", "order2").replace("payment", "payment2")
+  expect follow([("a", refund)], 5, 5, [("b", renamed)]) == "changed b:5"
+  expect follow([("a", refund)], 5, 5, [("b", renamed), ("c", renamed)]) == "ambiguous b:5 c:5"
+}
+
 test "the original beats a copy that has less around it" {
   after: [(Str, Str)] = [("a", "import os\n" + refund), ("b", refund.lines()[1])]
   expect follow([("a", refund)], 2, 2, after) == "placed a:3"
