@@ -18,6 +18,6 @@
 - Paths are compared byte for byte.
 - A commented line that's replaced by something unrelated is `changed`, as long as its neighbors are still on both sides. If they close the gap, it's `gone`.
 - A commented line that gains tokens, or is joined to another, is `changed`. In a file where only whitespace changed, it's `placed`.
-- Code that's copied more than 64 times is ambiguous if the copies have most of its fingerprints, and only 64 of them are listed, in order of path.
+- Code that's copied more than 64 times is ambiguous, and only the first 64 occurrences of each fingerprint are listed, in order of path. If it was already that common when the anchor was made, the copies have to be intact and have most of its fingerprints.
 - A line that's repeated nearby, such as `}`, needs a fingerprint of its own or evidence from both sides. So when it ends a function that moves, it may be `ambiguous` or `gone`.
 - A tie is reported if the places would have had enough support without each other. Two places that each have only weak evidence are `gone`, just as one would be.

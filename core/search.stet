@@ -5,7 +5,8 @@ import ./source { Place, Source }
 import ./tokens { RunHasher, Span }
 import ./verdict { Candidate, Verdict, decide, min_lead, min_support }
 import ./votes {
-  Counting, Proposal, Vote, boilerplate_sample, collect_votes, max_drift, proposals, voters_for,
+  Counting, Proposal, Vote, boilerplate_sample, collect_votes, dilution_sample, max_drift,
+  proposals, voters_for,
 }
 import ./winnow { run_size }
 
@@ -35,16 +36,25 @@ pub fn find_candidates(corpus: Corpus, anchor: Anchor) -> List<Candidate> {
     add_candidates(corpus.sources[proposal.file], anchor, proposal, votes, edit found)
   }
 
+  var sampled = List<Candidate>()
+  for proposal in dilution_sample(corpus, voters) {
+    collect_votes(corpus, anchor, voters, proposal, edit votes)
+    add_candidates(corpus.sources[proposal.file], anchor, proposal, votes, edit sampled)
+  }
+
   hasher = RunHasher(anchor.size)
   for proposal in boilerplate_sample(corpus, voters) {
     source = corpus.sources[proposal.file]
     if not hasher.is_at(source.tokens, anchor.digest, proposal.start) { continue }
     collect_votes(corpus, anchor, voters, proposal, edit votes)
     candidate = copy_candidate(source, anchor, proposal, votes)
-    if candidate.is_familiar { found.push(Candidate { ..candidate, support: 0 }) }
+    if candidate.is_familiar { sampled.push(candidate) }
   }
 
-  best_of_each_place(without_deleted(found))
+  // A sampled place may have an equal that's outside the sample, so it mustn't win, or have any
+  // say in what does.
+  listed_only = without_deleted(sampled).map(candidate => Candidate { ..candidate, support: 0 })
+  best_of_each_place(without_deleted(found) + listed_only)
 }
 
 // Adds what the votes for one proposal suggest: copies of the code, or else a changed version.

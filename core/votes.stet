@@ -54,9 +54,7 @@ pub fn proposals(corpus: Corpus, voters: [Voter]) -> List<Proposal> {
     for i in 0..voter.positions.count() { all.push(proposal_at(corpus, voter, i)) }
   }
 
-  all.sort_by(proposal => (proposal.file, proposal.start))
-  all.dedup()
-  all
+  distinct(all)
 }
 
 // Returns the first few starts that the rarest boilerplate mark points to. It's only a sample, so
@@ -64,7 +62,28 @@ pub fn proposals(corpus: Corpus, voters: [Voter]) -> List<Proposal> {
 pub fn boilerplate_sample(corpus: Corpus, voters: [Voter]) -> List<Proposal> {
   common = voters.filter(voter => voter.weight == 0 and voter.positions.count() > 0)
   rarest = common.min_by(voter => voter.positions.count()) else return []
-  List.filled_by(min(rarest.positions.count(), sample_size), i => proposal_at(corpus, rarest, i))
+  sample_of(corpus, rarest)
+}
+
+// Returns the first few starts that each mark points to, if it has only become boilerplate since
+// the anchor was made. These can show that the code was copied many times, even if it was edited
+// too.
+pub fn dilution_sample(corpus: Corpus, voters: [Voter]) -> List<Proposal> {
+  distinct(
+    voters
+      .filter(voter => voter.weight == 0 and voter.old_weight > 0)
+      .flat_map(voter => sample_of(corpus, voter))
+  )
+}
+
+fn sample_of(corpus: Corpus, voter: Voter) -> List<Proposal> {
+  List.filled_by(min(voter.positions.count(), sample_size), i => proposal_at(corpus, voter, i))
+}
+
+fn distinct(take all: List<Proposal>) -> List<Proposal> {
+  all.sort_by(proposal => (proposal.file, proposal.start))
+  all.dedup()
+  all
 }
 
 fn proposal_at(corpus: Corpus, voter: Voter, occurrence: Int) -> Proposal {

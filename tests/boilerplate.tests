@@ -18,6 +18,15 @@ test "any number of equal copies is ambiguous, and up to 64 are listed" {
     and places.all(place => place.first_line == line)
 }
 
+test "any number of equal copies of edited code is ambiguous too" {
+  count = each(2, 3, 5, 17, 64, 65, 200)
+  anchor = index_of([("a", refund)]).anchor("a", 5, 5)
+  renamed = refund.replace("order", "order2").replace("payment", "payment2")
+  expect many(count, renamed, shipping).locate(anchor) is :ambiguous(places)
+    and places.size == min(count, 64)
+    and places.all(place => place.first_line == 5)
+}
+
 test "a notice that's in every file follows the code below it" {
   anchor = many(100, notice, notice + refund).anchor("other", 1, 1)
   expect describe(many(100, notice, "\n{notice}{refund}pass").locate(anchor)) == "placed other:2"
