@@ -1,31 +1,5 @@
-// Measures speed and accuracy on a folder of real code. It comments on random lines of thousands of
-// files, edits those files in memory in one way at a time, and checks where each comment ends up.
-import anchors { Anchor, File, Index, Outcome }
-import io
-import random
-
-const max_comments = 5000
-
-// A block is the commented lines, with this many more on each side.
-const block_margin = 8
-
-data Document { path: Text, lines: List<Text> }
-
-// Lines count from 0 here, and `end` is excluded.
-data Lines { document: Int, start: Int, end: Int }
-
-type Edit =
-  | reindent
-  | add_header
-  | edit_nearby
-  | edit_word
-  | rewrite_line
-  | rename
-  | move_block
-  | delete_lines
-  | delete_block
-
-data Tally { right: Int = 0, wrong: Int = 0, ambiguous: Int = 0, gone: Int = 0 }
+// Measures speed and accuracy on a folder of real code.
+import ./trial { Edit, Trial, read_documents }
 
 fn main() -> u8 {
   [folder, suffix, height] = Env.args() else {
@@ -39,162 +13,25 @@ fn main() -> u8 {
     return 2
   }
 
-  var documents = List<Document>(), rng = random.new(1)
-  for entry in io.walk("{folder}", _ => true) {
-    if not entry.name.ends_with(suffix.text()) or entry.stat.kind is not :file { continue }
-    documents.push(Document {
-      path: entry.name,
-      lines: io.read(entry.path).utf8_lossy().lines().map(line => copy line),
-    })
-  }
-
-  comments = choose_comments(documents, line_count, edit rng)
-  if comments.is_empty() {
+  documents = read_documents("{folder}", suffix.text())
+  megabytes = documents.sum(document => document.lines.sum(line => line.size + 1)) / 1_000_000
+  file_count = documents.size
+  var run = Trial(documents, line_count)
+  if run.made.is_empty() {
     Log.line("found no file there that's long enough to comment on")
     return 1
   }
 
-  (index, index_time) = timed_index(documents)
-  start = Clock.monotonic()
-  made =
-    comments.map(lines => index.anchor(documents[lines.document].path, lines.start + 1, lines.end))
-  anchor_time = Clock.monotonic() - start
-  megabytes = documents.sum(document => document.lines.sum(line => line.size + 1)) / 1_000_000
-  Console.print("{documents.size} files, {megabytes} MB, indexed in {index_time}")
-  Console.print("{made.size} anchors made in {anchor_time}")
+  Console.print("{file_count} files, {megabytes} MB, indexed in {run.index_time}")
+  Console.print("{run.made.size} anchors made in {run.anchor_time}")
   Console.print("edit             right   wrong   ambig    gone  locating")
-  for kind in Edit.all { measure(kind, documents, comments, made, edit rng) }
+  for kind in Edit.all {
+    rates = run.measure(kind)
+    shares = [rates.right, rates.wrong, rates.ambiguous, rates.gone].map(
+      rate => "{rate.to_fixed(1)}%".pad_start(8)
+    )
+    Console.print("{kind.name.pad_end(14)}{shares.join("")}  {rates.elapsed}")
+  }
+
   0
-}
-
-fn timed_index(documents: [Document]) -> (Index, Duration) {
-  contents = documents.map(document => document.lines.join("\n"))
-  files =
-    List.filled_by(documents.size, i => File { path: documents[i].path, content: contents[i] })
-  start = Clock.monotonic()
-  index = Index(files)
-  (index, Clock.monotonic() - start)
-}
-
-// Each file gets at most one comment, so that one comment's edit doesn't disturb another.
-fn choose_comments(documents: [Document], line_count: Int, edit rng: random.Rng) -> List<Lines> {
-  var comments = List<Lines>()
-  for i, document in documents {
-    if document.lines.size < line_count { continue }
-    start = rng.below(document.lines.size - line_count + 1)
-    end = start + line_count
-    if document.lines[start].is_blank() or document.lines[end - 1].is_blank() { continue }
-    comments.push(Lines { document: i, start, end })
-  }
-
-  rng.sample(comments, min(comments.size, max_comments))
-}
-
-fn measure(
-  kind: Edit,
-  documents: [Document],
-  comments: [Lines],
-  made: [Anchor],
-  edit rng: random.Rng,
-) {
-  var edited = copy documents
-  expected = comments.map(comment => apply(kind, edit edited, comment, edit rng))
-  (index, _) = timed_index(edited)
-  start = Clock.monotonic()
-  outcomes = made.map(anchor => index.locate(anchor))
-  elapsed = Clock.monotonic() - start
-
-  var tally = Tally {}
-  for i, outcome in outcomes {
-    match outcome {
-      :placed(place) | :changed(place) => {
-        is_right = expected[i] is some(lines)
-          and place.path == edited[lines.document].path
-          and place.first_line <= lines.end
-          and lines.start < place.last_line
-        if is_right { tally.right += 1 } else { tally.wrong += 1 }
-      }
-      :ambiguous(_) => tally.ambiguous += 1
-      :gone => tally.gone += 1
-    }
-  }
-
-  shares = [tally.right, tally.wrong, tally.ambiguous, tally.gone].map(count => {
-    "{(100.0 * F64(count) / F64(made.size)).to_fixed(1)}%".pad_start(8)
-  })
-
-  Console.print("{kind.name.pad_end(14)}{shares.join("")}  {elapsed}")
-}
-
-// Makes an edit, and returns where the comment belongs afterward.
-fn apply(
-  kind: Edit,
-  edit documents: List<Document>,
-  comment: Lines,
-  edit rng: random.Rng,
-) -> Lines? {
-  edit lines = documents[comment.document].lines
-  (top, bottom) =
-    (max(comment.start - block_margin, 0), min(comment.end + block_margin, lines.size))
-  one_down = Lines { ..comment, start: comment.start + 1, end: comment.end + 1 }
-  match kind {
-    :reindent => for edit line in lines { line = "  {line.trim()}" }
-    :add_header => {
-      lines.insert(0, new_line(edit rng))
-      return one_down
-    }
-    :edit_nearby => {
-      if bottom > comment.end {
-        lines[rng.between(comment.end, bottom - 1)] = new_line(edit rng)
-      }
-
-      if top < comment.start {
-        lines[rng.between(top, comment.start - 1)] = new_line(edit rng)
-      }
-
-      lines.insert(rng.between(comment.end, bottom), new_line(edit rng))
-      lines.insert(rng.between(top, comment.start), new_line(edit rng))
-      return one_down
-    }
-    :edit_word => {
-      word = pick_word(lines[comment.start], edit rng)
-      lines[comment.start] = lines[comment.start].replace(word, "{word}_new, 0")
-    }
-    :rewrite_line => lines[comment.start] = new_line(edit rng)
-    :rename => {
-      word = pick_word(lines[comment.start], edit rng)
-      for edit line in lines { line = line.replace(word, "{word}_new") }
-    }
-    :move_block => {
-      block = copy lines[top..bottom]
-      lines.remove_range(top, bottom)
-      documents.push(Document { path: "moved/{comment.document}", lines: block })
-      return Lines {
-        document: documents.size - 1,
-        start: comment.start - top,
-        end: comment.end - top,
-      }
-    }
-    :delete_lines => {
-      lines.remove_range(comment.start, comment.end)
-      return none
-    }
-    :delete_block => {
-      lines.remove_range(top, bottom)
-      return none
-    }
-  }
-
-  comment
-}
-
-fn new_line(edit rng: random.Rng) -> Text {
-  "v{rng.below(1_000_000)} = f{rng.below(1_000_000)}(x, 1)"
-}
-
-const separators = ascii_set_where(c => not (c.is_letter() or c.is_digit() or c == '_'))
-
-// Returns a word of a line that isn't blank, or all of it if it has only punctuation.
-fn pick_word(line: Str, edit rng: random.Rng) -> Text {
-  rng.choice(line.split_in(separators).filter(word => not word.is_empty())) else line.trim()
 }

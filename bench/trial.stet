@@ -1,0 +1,191 @@
+// Comments on random lines of many files, edits those files in memory in one way at a time, and
+// checks where each comment ends up. The benchmark and the tests of accuracy share this.
+import anchors { Anchor, File, Index }
+import io
+import random
+
+const max_comments = 5000
+
+// A block is the commented lines, with this many more on each side.
+const block_margin = 8
+
+pub data Document { path: Text, lines: List<Text> }
+
+// Lines count from 0 here, and `end` is excluded.
+data Lines { document: Int, start: Int, end: Int }
+
+pub type Edit =
+  | reindent
+  | add_header
+  | edit_nearby
+  | edit_word
+  | rewrite_line
+  | rename
+  | move_block
+  | delete_lines
+  | delete_block
+
+// What became of the comments, in percent, and how long it took to locate them.
+pub data Rates { right: F64, wrong: F64, ambiguous: F64, gone: F64, elapsed: Duration }
+
+pub type Trial {
+  documents: List<Document>,
+  comments: List<Lines>,
+  pub readonly made: List<Anchor>,
+  pub readonly index_time: Duration,
+  pub readonly anchor_time: Duration,
+  rng: random.Rng,
+}
+
+pub fn read_documents(folder: Path, suffix: Str) -> List<Document> {
+  var documents = List<Document>()
+  for entry in io.walk(folder, _ => true) {
+    if not entry.name.ends_with(suffix) or entry.stat.kind is not :file { continue }
+    documents.push(Document {
+      path: entry.name,
+      lines: io.read(entry.path).utf8_lossy().lines().map(line => copy line),
+    })
+  }
+
+  documents
+}
+
+// Makes comments that each have `line_count` lines.
+pub fn Trial.new(take documents: List<Document>, line_count: Int) -> Trial {
+  var rng = random.new(1)
+  comments = choose_comments(documents, line_count, edit rng)
+  (index, index_time) = timed_index(documents)
+  start = Clock.monotonic()
+  made =
+    comments.map(lines => index.anchor(documents[lines.document].path, lines.start + 1, lines.end))
+  Trial { documents, comments, made, index_time, anchor_time: Clock.monotonic() - start, rng }
+}
+
+fn timed_index(documents: [Document]) -> (Index, Duration) {
+  contents = documents.map(document => document.lines.join("\n"))
+  files =
+    List.filled_by(documents.size, i => File { path: documents[i].path, content: contents[i] })
+  start = Clock.monotonic()
+  index = Index(files)
+  (index, Clock.monotonic() - start)
+}
+
+// Each file gets at most one comment, so that one comment's edit doesn't disturb another.
+fn choose_comments(documents: [Document], line_count: Int, edit rng: random.Rng) -> List<Lines> {
+  var comments = List<Lines>()
+  for i, document in documents {
+    if document.lines.size < line_count { continue }
+    start = rng.below(document.lines.size - line_count + 1)
+    end = start + line_count
+    if document.lines[start].is_blank() or document.lines[end - 1].is_blank() { continue }
+    comments.push(Lines { document: i, start, end })
+  }
+
+  rng.sample(comments, min(comments.size, max_comments))
+}
+
+pub fn Trial.measure(edit self, kind: Edit) -> Rates {
+  var edited = copy @documents
+  expected = @comments.map(comment => apply(kind, edit edited, comment, edit @rng))
+  (index, _) = timed_index(edited)
+  start = Clock.monotonic()
+  outcomes = @made.map(anchor => index.locate(anchor))
+  elapsed = Clock.monotonic() - start
+
+  var right = 0, wrong = 0, ambiguous = 0, gone = 0
+  for i, outcome in outcomes {
+    match outcome {
+      :placed(place) | :changed(place) => {
+        is_right = expected[i] is some(lines)
+          and place.path == edited[lines.document].path
+          and place.first_line <= lines.end
+          and lines.start < place.last_line
+        if is_right { right += 1 } else { wrong += 1 }
+      }
+      :ambiguous(_) => ambiguous += 1
+      :gone => gone += 1
+    }
+  }
+
+  each_share = 100.0 / F64(outcomes.size)
+  Rates {
+    right: F64(right) * each_share,
+    wrong: F64(wrong) * each_share,
+    ambiguous: F64(ambiguous) * each_share,
+    gone: F64(gone) * each_share,
+    elapsed,
+  }
+}
+
+// Makes an edit, and returns where the comment belongs afterward.
+fn apply(
+  kind: Edit,
+  edit documents: List<Document>,
+  comment: Lines,
+  edit rng: random.Rng,
+) -> Lines? {
+  edit lines = documents[comment.document].lines
+  (top, bottom) =
+    (max(comment.start - block_margin, 0), min(comment.end + block_margin, lines.size))
+  one_down = Lines { ..comment, start: comment.start + 1, end: comment.end + 1 }
+  match kind {
+    :reindent => for edit line in lines { line = "  {line.trim()}" }
+    :add_header => {
+      lines.insert(0, new_line(edit rng))
+      return one_down
+    }
+    :edit_nearby => {
+      if bottom > comment.end {
+        lines[rng.between(comment.end, bottom - 1)] = new_line(edit rng)
+      }
+
+      if top < comment.start {
+        lines[rng.between(top, comment.start - 1)] = new_line(edit rng)
+      }
+
+      lines.insert(rng.between(comment.end, bottom), new_line(edit rng))
+      lines.insert(rng.between(top, comment.start), new_line(edit rng))
+      return one_down
+    }
+    :edit_word => {
+      word = pick_word(lines[comment.start], edit rng)
+      lines[comment.start] = lines[comment.start].replace(word, "{word}_new, 0")
+    }
+    :rewrite_line => lines[comment.start] = new_line(edit rng)
+    :rename => {
+      word = pick_word(lines[comment.start], edit rng)
+      for edit line in lines { line = line.replace(word, "{word}_new") }
+    }
+    :move_block => {
+      block = copy lines[top..bottom]
+      lines.remove_range(top, bottom)
+      documents.push(Document { path: "moved/{comment.document}", lines: block })
+      return Lines {
+        document: documents.size - 1,
+        start: comment.start - top,
+        end: comment.end - top,
+      }
+    }
+    :delete_lines => {
+      lines.remove_range(comment.start, comment.end)
+      return none
+    }
+    :delete_block => {
+      lines.remove_range(top, bottom)
+      return none
+    }
+  }
+
+  comment
+}
+
+fn new_line(edit rng: random.Rng) -> Text {
+  "v{rng.below(1_000_000)} = f{rng.below(1_000_000)}(x, 1)"
+}
+
+const separators = ascii_set_where(c => not (c.is_letter() or c.is_digit() or c == '_'))
+
+// Returns a word of a line that isn't blank, or all of it if it has only punctuation.
+fn pick_word(line: Str, edit rng: random.Rng) -> Text {
+  rng.choice(line.split_in(separators).filter(word => not word.is_empty())) else line.trim()
+}
