@@ -107,15 +107,16 @@ pub fn Trial.measure(edit self, kind: Edit) -> Rates {
     }
   }
 
-  each_share = 100.0 / F64(outcomes.size)
   Rates {
-    right: F64(right) * each_share,
-    wrong: F64(wrong) * each_share,
-    ambiguous: F64(ambiguous) * each_share,
-    gone: F64(gone) * each_share,
+    right: percent(right, outcomes.size),
+    wrong: percent(wrong, outcomes.size),
+    ambiguous: percent(ambiguous, outcomes.size),
+    gone: percent(gone, outcomes.size),
     elapsed,
   }
 }
+
+fn percent(count: Int, total: Int) -> F64 { 100.0 * F64(count) / F64(total) }
 
 // Makes an edit, and returns where the comment belongs afterward.
 fn apply(
@@ -188,4 +189,30 @@ const separators = ascii_set_where(c => not (c.is_letter() or c.is_digit() or c 
 // Returns a word of a line that isn't blank, or all of it if it has only punctuation.
 fn pick_word(line: Str, edit rng: random.Rng) -> Text {
   rng.choice(line.split_in(separators).filter(word => not word.is_empty())) else line.trim()
+}
+
+// The worst rates that are acceptable for one kind of edit, in percent. If the edit deletes the
+// code, "gone" counts as right, and otherwise as lost.
+pub data Limits { least_right: F64, most_wrong: F64, most_lost: F64 }
+
+// Returns a line for each kind of edit whose rates are beyond their limits.
+pub fn Trial.shortfalls(edit self, limits_for: fn(Edit) -> Limits) -> List<Text> {
+  var found = List<Text>()
+  for kind in Edit.all {
+    (rates, limits) = (@measure(kind), limits_for(kind))
+    (right, lost) = if kind is :delete_lines | :delete_block {
+      (rates.gone, 0.0)
+    } else {
+      (rates.right, rates.gone)
+    }
+
+    if not (right >= limits.least_right
+        and rates.wrong <= limits.most_wrong
+        and lost <= limits.most_lost) {
+      shown = [right, rates.wrong, lost].map(rate => rate.to_fixed(2))
+      found.push("{kind.name}: {shown[0]}% right, {shown[1]}% wrong, {shown[2]}% lost")
+    }
+  }
+
+  found
 }

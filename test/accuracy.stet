@@ -1,0 +1,38 @@
+// Holds the package to the rates that README.md gives for the Go standard library. It's skipped
+// without that version of Go, and tests/accuracy.tests has limits that apply everywhere.
+import exec
+import io
+import system
+import /bench/trial { Edit, Limits, Trial, read_documents }
+
+const go_version = "go1.26"
+
+// These leave a little room, since another patch release has other files to draw from.
+table limits_for(kind: Edit) -> Limits {
+  :reindent     => Limits { least_right: 100.0, most_wrong: 0.0, most_lost: 0.0 }
+  :add_header   => Limits { least_right: 84.0, most_wrong: 0.1, most_lost: 0.5 }
+  :edit_nearby  => Limits { least_right: 73.0, most_wrong: 0.4, most_lost: 4.5 }
+  :edit_word    => Limits { least_right: 68.0, most_wrong: 0.1, most_lost: 7.5 }
+  :rewrite_line => Limits { least_right: 64.5, most_wrong: 0.1, most_lost: 10.0 }
+  :rename       => Limits { least_right: 72.5, most_wrong: 0.1, most_lost: 6.5 }
+  :move_block   => Limits { least_right: 79.5, most_wrong: 0.4, most_lost: 1.3 }
+  :delete_lines => Limits { least_right: 65.5, most_wrong: 4.8, most_lost: 0.0 }
+  :delete_block => Limits { least_right: 72.5, most_wrong: 0.8, most_lost: 0.0 }
+}
+
+fn main() -> u8 {
+  found = exec.output("go env GOVERSION GOROOT", timeout: 1m) catch _ { "" }
+  [version, root] = found.lines() else return skip("Go isn't installed")
+  if not version.starts_with(go_version) { return skip("the rates are for {go_version}") }
+
+  var run = Trial(read_documents("{system.any_path(root)}/src", ".go"), 1)
+  shortfalls = run.shortfalls(limits_for)
+  for line in shortfalls { Console.print(line) }
+  u8(not shortfalls.is_empty())
+}
+
+fn skip(reason: Str) -> u8 {
+  Console.print("skipped: {reason}")
+  if Env.get("SKIP_FILE") is some(file) { io.save("{file}", reason) }
+  0
+}
