@@ -53,7 +53,10 @@ fn revisions(edit rng: random.Rng) -> (List<Document>, List<Document>) {
 data Comment { anchor: Anchor, code: Text }
 
 fn random_comments(documents: [Document], edit rng: random.Rng) -> List<Comment> {
-  index = index_of(documents)
+  comments_on(documents, index_of(documents), edit rng)
+}
+
+fn comments_on(documents: [Document], index: Index, edit rng: random.Rng) -> List<Comment> {
   var comments = List<Comment>()
   for document in documents {
     content = document.content()
@@ -145,7 +148,9 @@ fn copies(documents: [Document], folders: [Str]) -> List<Document> {
   }))
 }
 
-fn expect_ties_are_reported(seed: u32) {
+test "code that's found in one copy of a revision is ambiguous in two, and both are listed" (
+  seed: u32,
+) {
   var rng = random.new(seed)
   (before, after) = revisions(edit rng)
   (single, double) = (index_of(copies(after, ["a/"])), index_of(copies(after, ["a/", "z/"])))
@@ -162,10 +167,66 @@ fn expect_ties_are_reported(seed: u32) {
   }
 }
 
-test "code that's found in one copy of a revision is ambiguous in two, and both are listed" (
-  seed: u32,
-) {
-  expect_ties_are_reported(seed)
+// Returns lines that have no word in common with any revision.
+fn foreign_lines(count: Int, edit rng: random.Rng) -> List<Text> {
+  List.filled_by(count, _ => List.filled_by(4, _ => "x{rng.below(1000)}").join(" "))
+}
+
+test "two copies of a file's code within one file are never told apart" (seed: u32) {
+  var rng = random.new(seed)
+  (before, after) = revisions(edit rng)
+
+  // This is wide enough that a mark in one copy can't vote for the other.
+  apart = foreign_lines(60, edit rng)
+  index = index_of(after.map(document => Document {
+    ..document,
+    lines: apart + document.lines + apart + document.lines + apart,
+  }))
+
+  for comment in random_comments(before, edit rng) {
+    expect index.locate(comment.anchor) is :ambiguous(_) | :gone
+  }
+}
+
+test "code with the same words, but never four in the same order, has no comments" (seed: u32) {
+  var rng = random.new(seed)
+  (before, _) = revisions(edit rng)
+  index = index_of(before.map(document => {
+    words = document.content().words().map(word => copy word)
+    Document { ..document, lines: words.chunks(3).map(chunk => "{chunk.join(" ")} x") }
+  }))
+
+  for comment in random_comments(before, edit rng) { expect index.locate(comment.anchor) == :gone }
+}
+
+test "one run of the old code, amid unrelated code, places nothing" (seed: u32) {
+  var rng = random.new(seed)
+  (before, _) = revisions(edit rng)
+  comments = random_comments(before, edit rng)
+  words = before.flat_map(document => document.content().words().map(word => copy word))
+  for start in 0..words.size - 3 by 5 {
+    scrap = words[start..start + 4].join([" ", "\n"][rng.below(2)])
+    lines = foreign_lines(rng.below(3), edit rng) + [scrap] + foreign_lines(rng.below(3), edit rng)
+    index = index_of([Document { path: "new", lines }])
+    for comment in comments { expect index.locate(comment.anchor) is :ambiguous(_) | :gone }
+  }
+}
+
+// The edited files differ from the boilerplate, so this isn't just a tie.
+test "boilerplate places nothing, whether it was common before the edit or after" (seed: u32) {
+  var rng = random.new(seed)
+  (before, after) = revisions(edit rng)
+  folders = List.filled_by(65, i => "{i}/")
+  boilerplate = copies(before, folders.map(folder => folder[..]))
+  edited = copies(after, ["new/"])
+  (alone, crowded) = (index_of(edited), index_of(edited + boilerplate))
+  for comment in random_comments(before, edit rng) {
+    expect crowded.locate(comment.anchor) is :ambiguous(_) | :gone
+  }
+
+  for comment in comments_on(before, index_of(before + boilerplate), edit rng) {
+    expect alone.locate(comment.anchor) is :ambiguous(_) | :gone
+  }
 }
 
 test "a damaged anchor is refused, or still gives ranges within their files" (seed: u32) {
