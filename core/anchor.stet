@@ -98,6 +98,7 @@ BadAnchor is Shown {
 
 pub fn Anchor.to_bytes(self) -> [u8; saved_size] {
   claim never panics
+  claim has_header(result, self) and every i, mark in @marks { has_mark(result, 24 + 5 * i, mark) }
 
   var bytes = [u8(0); saved_size]
   bytes[0] = version
@@ -109,6 +110,9 @@ pub fn Anchor.to_bytes(self) -> [u8; saved_size] {
   bytes.store_le32(12, @digest)
   bytes.store_le64(16, @home)
   for i, mark in @marks {
+    invariant has_header(bytes, self)
+    invariant every j in 0..i { has_mark(bytes, 24 + 5 * j, @marks[j]) }
+
     at = header_size + i * mark_size
     bytes.store_le32(at, mark.key | (u32(mark.weight) << key_bits) | (u32(mark.is_from_end) << 31))
     bytes[at + 4] = u8.wrap(mark.distance)
@@ -121,12 +125,30 @@ pub fn Anchor.to_bytes(self) -> [u8; saved_size] {
 pub fn Anchor.from_bytes(bytes: [u8]) -> Anchor fails BadAnchor {
   claim never panics
 
+  // Nothing is accepted but a saved anchor.
+  claim if succeeds { result.to_bytes()[..] == bytes }
+
+  anchor = read_fields(bytes)
+
+  // This refuses any unused bit that's set.
+  if anchor.to_bytes()[..] != bytes { fail :damaged }
+  anchor
+}
+
+fn read_fields(bytes: [u8]) -> Anchor fails BadAnchor {
+  claim every saved: Anchor {
+    if has_header(bytes, saved)
+        and every i, mark in saved.marks { has_mark(bytes, 24 + 5 * i, mark) } {
+      succeeds and result == saved
+    }
+  }
+
   if bytes.first() is some(found) and found != version { fail :unknown_version(found) }
   if bytes.size != saved_size { fail :damaged }
   (flags, size) = (bytes[1], bytes.load_le32(8))
   mark_count = Int(flags >> 4)
   if mark_count > max_marks or size == 0 { fail :damaged }
-  anchor = Anchor {
+  Anchor {
     home: bytes.load_le64(16),
     start: bytes.load_le32(4),
     size,
@@ -137,14 +159,14 @@ pub fn Anchor.from_bytes(bytes: [u8]) -> Anchor fails BadAnchor {
     lookalike: bytes[3],
     marks: List.filled_by(mark_count, i => read_mark(bytes, header_size + i * mark_size)),
   }
-
-  // This refuses any unused bit that's set.
-  if anchor.to_bytes()[..] != bytes { fail :damaged }
-  anchor
 }
 
 fn read_mark(bytes: [u8], at: Size) -> Mark fails BadAnchor {
   require at + mark_size <= bytes.size
+
+  claim every mark: Mark {
+    if has_mark(bytes, at, mark) { succeeds and result == mark }
+  }
 
   word = bytes.load_le32(at)
   weight = Weight.of((word >> key_bits) & 7) else fail :damaged
@@ -154,4 +176,31 @@ fn read_mark(bytes: [u8], at: Size) -> Mark fails BadAnchor {
     distance: i8.wrap(bytes[at + 4]),
     is_from_end: word >> 31 == 1,
   }
+}
+
+// Every anchor can be read back, and is then the same anchor.
+pub proof fn reading_undoes_saving(anchor: Anchor) {
+  claim Anchor.from_bytes(anchor.to_bytes()) == anchor
+}
+
+// These two give the format, apart from its padding.
+spec fn has_header(bytes: [u8], anchor: Anchor) -> Bool {
+  bytes.size == 64
+    and bytes[0] == 1
+    and bytes[1]
+      == Int(anchor.is_on_lines) + 2 * Int(anchor.is_distinctive) + 16 * anchor.marks.size
+    and bytes[2] == anchor.tail
+    and bytes[3] == anchor.lookalike
+    and bytes.load_le32(4) == anchor.start
+    and bytes.load_le32(8) == anchor.size
+    and bytes.load_le32(12) == anchor.digest
+    and bytes.load_le64(16) == anchor.home
+}
+
+spec fn has_mark(bytes: [u8], at: Int, mark: Mark) -> Bool {
+  0 <= at <= bytes.size - 5
+    and bytes.size == 64
+    and bytes.load_le32(at)
+      == Int(mark.key) + mark.weight * (1 << 28) + Int(mark.is_from_end) * (1 << 31)
+    and bytes[at + 4] == u8.wrap(mark.distance)
 }
