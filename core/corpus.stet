@@ -30,8 +30,20 @@ pub type Corpus {
   by_identity: Map<u64, Int>,
 }
 
-pub fn Corpus.new(files: [File]) -> Corpus fails BadFiles {
-  sorted = files.sorted_by(file => file.path)
+pub fn Corpus.new(files: [File]) -> Corpus fails BadFiles { of_sorted(by_path(files)) }
+
+fn by_path(files: [File]) -> List<File> {
+  claim is_permutation(result, files)
+  claim every i in 1..result.size { result[i - 1].path <= result[i].path }
+
+  files.sorted_by(file => file.path)
+}
+
+fn of_sorted(sorted: [File]) -> Corpus fails BadFiles {
+  claim if succeeds {
+    every i in 1..sorted.size { sorted[i - 1].path != sorted[i].path }
+  }
+
   var total_size = 0
   for i, file in sorted {
     if i > 0 and sorted[i - 1].path == file.path { fail :duplicate_path(file.path) }
@@ -70,4 +82,16 @@ pub fn Corpus.find_path(self, path: Str) -> Int? {
 // Returns the file that has the token at a position.
 pub fn Corpus.file_at(self, position: Int) -> Int {
   @firsts.partition_point(first => first <= position) - 1
+}
+
+// If some files are accepted, they're accepted in any order, and give the very same corpus.
+pub proof fn order_is_ignored(a: [File], b: [File]) {
+  require is_permutation(a, b)
+
+  claim if Corpus(a) returns corpus { identical(Corpus(b), corpus) }
+
+  if Corpus(a) returns _ {
+    prove is_permutation(by_path(b), by_path(a))
+    permutation_sorted(by_path(b), by_path(a), (x, y) => x.path < y.path)
+  }
 }
