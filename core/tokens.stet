@@ -1,6 +1,9 @@
 // Splits a file into tokens, in a way that suits any language. A token is a word (a run of letters,
 // digits, underscores and bytes outside ASCII) or one byte of punctuation. Whitespace only
 // separates tokens, so nothing that's worked out from their hashes can depend on indentation.
+part proofs/scan
+
+import ./model { Edge, breaks, byte_at, count_lines, edges, is_edge, is_space, is_word }
 
 // Saved anchors hold hashes that come from these numbers, so changing one needs a new format.
 const base: u32 = 0x9e37_79b5
@@ -113,67 +116,191 @@ inline fn mix(word: u64) -> u64 { (word *% mixer) ^ word.mul_high(mixer) }
 
 // Finds the edges of tokens and lines a block at a time, with a bit for each byte.
 simd fn scan(content: [u8]) -> Layout {
+  proved require content.size <= max_bytes
+
+  claim result.starts == edges(content, :start, content.size)
+  claim result.ends == edges(content, :end, content.size + 1)
+  claim result.lines.size == count_lines(content)
+  claim result.lines.is_prefix_of([u32(0)] + breaks(content, content.size))
+
   var layout = Layout {}
   var word_carry = u64(0), mark_carry = u64(0)
-  if not content.is_empty() { layout.lines.push(0) }
+  layout.lines.push(0)
 
-  // The range is inclusive so that the last block always has padding, which ends the last token.
-  for at in 0..=content.size by block_size {
-    var block = [u8(' '); block_size]
-    if at + block_size <= content.size {
-      block.copy_from(content[at..at + block_size])
-    } else {
-      block[..content.size - at].copy_from(content[at..])
-    }
+  // The last block always has padding, which ends the last token.
+  for number in 0..content.size / block_size + 1 {
+    invariant layout.starts == edges(content, :start, number * block_size)
+    invariant layout.ends == edges(content, :end, number * block_size)
+    invariant layout.lines == [u32(0)] + breaks(content, number * block_size)
+    invariant word_carry == u64(is_word(byte_at(content, number * block_size - 1)))
+    invariant mark_carry == u64(is_mark(byte_at(content, number * block_size - 1)))
 
+    at = number * block_size
+    block = block_at(content, at)
     words = bits_where(block, is_word_byte)
     marks = ~(words | bits_where(block, is_space_byte))
     after_word = (words <<% 1) | word_carry
     starts = (words & ~after_word) | marks
     ends = (after_word & ~words) | (marks <<% 1) | mark_carry
+    proof finds_edges(content, at, words, bits_where(block, is_space_byte), word_carry, mark_carry)
+    prove marks_edges(starts, content, :start, at) and marks_edges(ends, content, :end, at)
     (word_carry, mark_carry) = (words >> 63, marks >> 63)
 
-    var newlines = bits_where(block, byte => byte == '\n')
-    while newlines != 0 {
-      earlier = starts & (newlines ^ (newlines - 1))
-      layout.lines.push(u32(layout.starts.size + earlier.count_ones()))
-      newlines &= newlines - 1
-    }
-
+    newlines = bits_where(block, is_newline_byte)
+    push_lines(
+      edit layout.lines,
+      layout.starts.size,
+      starts,
+      newlines,
+      proof_only(content),
+      proof_only(at),
+    )
     push_offsets(edit layout.starts, at, starts)
     push_offsets(edit layout.ends, at, ends)
+    proof {
+      adds_edges(starts, content, :start, at, 64)
+      adds_edges(ends, content, :end, at, 64)
+    }
   }
 
-  if content.last() == '\n' { layout.lines.pop() }
+  proof {
+    ends_with_the_file(content, (content.size / block_size + 1) * block_size)
+    counts_breaks(content, content.size)
+  }
+
+  if content.last() is none | some('\n') { layout.lines.pop() }
   layout
 }
 
+inline fn block_at(content: [u8], at: Size) -> [u8; block_size] {
+  proved require at <= content.size
+
+  claim every k in 0..64 { result[k] == byte_at(content, at + k) }
+
+  var block = [u8(' '); block_size]
+  if at + block_size <= content.size {
+    block.copy_from(content[at..at + block_size])
+  } else {
+    block[..content.size - at].copy_from(content[at..])
+  }
+
+  block
+}
+
 inline fn bits_where(block: [u8; block_size], matches: fn(u8) -> Bool) -> u64 {
+  claim every k in 0..64 { has_bit(result, k) == matches(block[k]) }
+
   var low = u32(0), high = u32(0)
+  proof zero_has_no_bits()
   for k in 0..32 {
+    invariant every j in 0..32 { has_bit32(low, j) == (j < k and matches(block[j])) }
+
+    proof set_bit_if32(low, k, matches(block[k]))
     low |= if matches(block[k]) { u32(1) << k } else { 0 }
   }
 
   for k in 0..32 {
+    invariant every j in 0..32 { has_bit32(high, j) == (j < k and matches(block[32 + j])) }
+
+    proof set_bit_if32(high, k, matches(block[32 + k]))
     high |= if matches(block[32 + k]) { u32(1) << k } else { 0 }
+  }
+
+  prove every k in 0..64 {
+    has_bit(u64(low) | (u64(high) << 32), k) == matches(block[k])
+  } by {
+    joins_halves(low, high, k)
   }
 
   u64(low) | (u64(high) << 32)
 }
 
 inline fn push_offsets(edit offsets: List<u32>, at: Size, bits: u64) {
+  claim offsets == old offsets + bit_offsets(bits, at, 64)
+
   var left = bits
+  spec var done = 0
   while left != 0 {
+    invariant is_rest(left, bits, done) and offsets == old offsets + bit_offsets(bits, at, done)
+
+    proof {
+      takes_lowest_bit(left, bits, done)
+      skips_clear_bits(bits, at, done, left.trailing_zeros())
+    }
+
     offsets.push(u32(at + left.trailing_zeros()))
+    spec done = left.trailing_zeros() + 1
     left &= left - 1
+  }
+
+  proof {
+    zero_has_no_bits()
+    skips_clear_bits(bits, at, done, 64)
+  }
+}
+
+// Adds the number of tokens that come before each of a block's line feeds.
+inline fn push_lines(
+  edit lines: List<u32>,
+  earlier_tokens: Size,
+  starts: u64,
+  newlines: u64,
+  content: ProofOnly<[u8]>,
+  at: ProofOnly<Int>,
+) {
+  proved require at >= 0, marks_edges(starts, content, :start, at)
+  proved require every k in 0..64 { has_bit(newlines, k) == (byte_at(content, at + k) == '\n') }
+  proved require earlier_tokens == edges(content, :start, at).size,
+    lines == [u32(0)] + breaks(content, at)
+
+  claim lines == [u32(0)] + breaks(content, at + 64)
+
+  var left = newlines
+  spec var done = 0
+  while left != 0 {
+    invariant is_rest(left, newlines, done) and lines == [u32(0)] + breaks(content, at + done)
+
+    spec next = left.trailing_zeros()
+    proof {
+      takes_lowest_bit(left, newlines, done)
+      prove every i in at + done..at + next { byte_at(content, i) != '\n' } by {
+        prove not has_bit(newlines, i - at)
+      }
+
+      skips_to_break(content, at + done, at + next)
+      prove left ^ (left - 1) == u64.max_value() >> (63 - next) by { masks_to_lowest_bit(left) }
+      counts_low_bits(starts, at, next)
+      adds_edges(starts, content, :start, at, next + 1)
+    }
+
+    lines.push(u32(earlier_tokens + (starts & (left ^ (left - 1))).count_ones()))
+    spec done = next + 1
+    left &= left - 1
+  }
+
+  proof {
+    zero_has_no_bits()
+    prove every i in at + done..at + 64 { byte_at(content, i) != '\n' } by {
+      prove not has_bit(newlines, i - at)
+    }
+
+    skips_to_break(content, at + done, at + 64)
   }
 }
 
 inline fn is_word_byte(byte: u8) -> Bool {
+  claim result == is_word(byte)
+
   (((byte | 0x20) -% 'a') < 26) | ((byte -% '0') < 10) | (byte == '_') | (byte >= 0x80)
 }
 
-inline fn is_space_byte(byte: u8) -> Bool { (byte == ' ') | ((byte -% '\t') < 5) }
+inline fn is_space_byte(byte: u8) -> Bool {
+  claim result == is_space(byte)
+
+  (byte == ' ') | ((byte -% '\t') < 5)
+}
+
+inline fn is_newline_byte(byte: u8) -> Bool { byte == '\n' }
 
 // Overwrites Unicode's spaces and the byte order mark with ASCII spaces, which keeps every offset.
 // They would otherwise be part of a word, and a change of indentation could change that word.

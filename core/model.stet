@@ -1,0 +1,45 @@
+// Says what a file's tokens and lines are, a byte at a time. Only claims use it, and it shares no
+// code with the scanner that it checks.
+
+pub spec fn is_space(byte: u8) -> Bool { byte == ' ' or 9 <= byte <= 13 }
+
+pub spec fn is_word(byte: u8) -> Bool {
+  'a' <= byte <= 'z' or 'A' <= byte <= 'Z' or '0' <= byte <= '9' or byte == '_' or byte >= 128
+}
+
+// A file is taken to have spaces all around it.
+pub spec fn byte_at(content: [u8], at: Int) -> u8 {
+  if 0 <= at < content.size { content[at] } else { ' ' }
+}
+
+// Whether the byte at an offset is in the same token as the one before it.
+pub spec fn is_joined(content: [u8], at: Int) -> Bool {
+  is_word(byte_at(content, at - 1)) and is_word(byte_at(content, at))
+}
+
+pub type Edge = start | end
+
+pub spec fn is_edge(content: [u8], edge: Edge, at: Int) -> Bool {
+  not is_space(byte_at(content, if edge is :start { at } else { at - 1 }))
+    and not is_joined(content, at)
+}
+
+// The offsets below `limit` at which a token starts, or at which one ends.
+pub spec fn edges(content: [u8], edge: Edge, limit: Int) -> [u32] {
+  if limit <= 0 { return [] }
+  before = edges(content, edge, limit - 1)
+  if is_edge(content, edge, limit - 1) { before + [u32.wrap(limit - 1)] } else { before }
+}
+
+// For each line feed below `limit`, the number of tokens that come before it.
+pub spec fn breaks(content: [u8], limit: Int) -> [u32] {
+  if limit <= 0 { return [] }
+  before = breaks(content, limit - 1)
+  if byte_at(content, limit - 1) != '\n' { return before }
+  before + [u32.wrap(edges(content, :start, limit).size)]
+}
+
+// A final line feed doesn't begin another line.
+pub spec fn count_lines(content: [u8]) -> Int {
+  content.count_of('\n') + Int(content.size > 0 and content[content.size - 1] != '\n')
+}
