@@ -56,7 +56,7 @@ pub fn Index.anchor(self, path: Str, first_line: Int, last_line: Int) -> Anchor 
 pub fn Index.anchor_bytes(self, path: Str, start: Int, end: Int) -> Anchor fails BadRange {
   file = @corpus.find_path(path) else fail :no_such_file
   within = @corpus.sources[file]
-  if not (0 <= start <= end <= within.size) { fail :outside_file }
+  if not (0 <= start <= end <= within.tokens.size) { fail :outside_file }
   if within.tokens.count() == 0 { fail :blank_file }
   make_anchor(@corpus, file, within.span_of_bytes(start, end), is_on_lines: false)
 }

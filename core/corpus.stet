@@ -51,11 +51,7 @@ fn of_sorted(sorted: [File]) -> Corpus fails BadFiles {
     if total_size > max_bytes { fail :too_large }
   }
 
-  sources = parallel.map(sorted, file => Source {
-    path: file.path,
-    size: file.content.size,
-    tokens: Tokens(file.content),
-  })
+  sources = parallel.map(sorted, file => Source { path: file.path, tokens: Tokens(file.content) })
 
   var firsts = List<u32>(), by_identity = Map<u64, Int>(), position = 0
   for file, source in sources {

@@ -43,3 +43,34 @@ pub spec fn breaks(content: [u8], limit: Int) -> [u32] {
 pub spec fn count_lines(content: [u8]) -> Int {
   content.count_of('\n') + Int(content.size > 0 and content[content.size - 1] != '\n')
 }
+
+// The size of the Unicode space or byte order mark that starts at an offset, or 0 if none does.
+pub spec fn wide_space_size(content: [u8], at: Int) -> Int {
+  (a, b, c) = (byte_at(content, at), byte_at(content, at + 1), byte_at(content, at + 2))
+  if a == 0xc2 and b == 0xa0 { return 2 }
+  is_wide = (a == 0xe1 and b == 0x9a and c == 0x80)
+    or (a == 0xe2 and b == 0x80 and (0x80 <= c <= 0x8a or c == 0xaf))
+    or (a == 0xe2 and b == 0x81 and c == 0x9f)
+    or (a == 0xe3 and b == 0x80 and c == 0x80)
+    or (a == 0xef and b == 0xbb and c == 0xbf)
+  if is_wide { 3 } else { 0 }
+}
+
+pub spec fn is_in_wide_space(content: [u8], at: Int) -> Bool {
+  wide_space_size(content, at) > 0
+    or wide_space_size(content, at - 1) > 1
+    or wide_space_size(content, at - 2) > 2
+}
+
+// The content with a space for each byte of those.
+pub spec fn blanked(content: [u8]) -> [u8] {
+  opaque
+
+  claim result.size == content.size
+  claim every at in 0..content.size {
+    result[at] == if is_in_wide_space(content, at) { ' ' } else { content[at] }
+  }
+
+  range_list(0, content.size)
+    .map(at => if is_in_wide_space(content, at) { u8(' ') } else { content[at] })
+}

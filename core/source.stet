@@ -15,7 +15,7 @@ Place is Shown {
   }
 }
 
-pub data Source { path: Text, size: Size, tokens: Tokens }
+pub data Source { path: Text, tokens: Tokens }
 
 pub fn Source.line_count(self) -> Size { @tokens.layout.lines.size }
 
@@ -23,23 +23,17 @@ pub fn Source.line_count(self) -> Size { @tokens.layout.lines.size }
 pub fn Source.place(self, span: Span) -> Place {
   require 0 <= span.start < span.end <= @tokens.count()
 
-  claim result.path == @path and 0 <= result.start < result.end <= @size
+  claim never panics
+  claim result.path == @path and 0 <= result.start < result.end <= @tokens.size
   claim 1 <= result.first_line <= result.last_line <= @line_count()
 
-  place = Place {
+  Place {
     path: @path,
     first_line: @line_of(span.start),
     last_line: @line_of(span.end - 1),
     start: @tokens.layout.starts[span.start],
     end: @tokens.layout.ends[span.end - 1],
   }
-
-  // The scanner that found these offsets is only tested.
-  if not (place.start < place.end <= @size and 1 <= place.first_line <= place.last_line) {
-    panic("a token is outside its file")
-  }
-
-  place
 }
 
 fn Source.line_of(self, token: Int) -> Int {
@@ -63,7 +57,7 @@ pub fn Source.span_of_lines(self, first_line: Int, last_line: Int) -> Span {
 // Returns the tokens that some bytes overlap. If there are none, it's the next token, or else the
 // last.
 pub fn Source.span_of_bytes(self, start: Int, end: Int) -> Span {
-  require 0 <= start <= end <= @size, @tokens.count() > 0
+  require 0 <= start <= end <= @tokens.size, @tokens.count() > 0
 
   first = min(@tokens.layout.ends.partition_point(at => at <= start), @tokens.count() - 1)
   Span { start: first, end: max(@tokens.layout.starts.partition_point(at => at < end), first + 1) }

@@ -1,9 +1,11 @@
 // Splits a file into tokens, in a way that suits any language. A token is a word (a run of letters,
 // digits, underscores and bytes outside ASCII) or one byte of punctuation. Whitespace only
 // separates tokens, so nothing that's worked out from their hashes can depend on indentation.
-part proofs/scan
+part proofs/layout, proofs/scan
 
-import ./model { Edge, breaks, byte_at, count_lines, edges, is_edge, is_space, is_word }
+import ./model {
+  Edge, blanked, breaks, byte_at, count_lines, edges, is_edge, is_space, is_word, wide_space_size,
+}
 
 // Saved anchors hold hashes that come from these numbers, so changing one needs a new format.
 const base: u32 = 0x9e37_79b5
@@ -29,7 +31,25 @@ pub type Tokens {
 
   // A hash of all the tokens.
   pub readonly digest: u64,
+
+  // The file's size in bytes.
+  pub readonly size: Size,
 }
+  claim @sums.size == @layout.starts.size + 1 and @layout.ends.size == @layout.starts.size
+  claim @layout.starts.size <= @size <= max_bytes
+
+  // Any run of tokens has some bytes, which are within the file.
+  claim every j in 0..@layout.ends.size {
+    every i in 0..=j { @layout.starts[i] < @layout.ends[j] }
+  }
+  claim every end in @layout.ends { end <= @size }
+
+  // Every token is on a line, and the lines are in order.
+  claim if @size > 0 { @layout.lines.size > 0 and @layout.lines[0] == 0 }
+  claim every before in @layout.lines { before <= @layout.starts.size }
+  claim every j in 0..@layout.lines.size {
+    every i in 0..=j { @layout.lines[i] <= @layout.lines[j] }
+  }
 
 // Where a file's tokens are.
 pub type Layout {
@@ -43,7 +63,23 @@ pub type Layout {
 pub fn Tokens.new(content: [u8]) -> Tokens {
   require content.size <= max_bytes
 
-  layout = if content.is_ascii() { scan(content) } else { scan(with_ascii_spaces(content)) }
+  claim result.size == content.size and result.layout.lines.size == count_lines(content)
+
+  proof blanking_keeps_lines(content)
+  if content.is_ascii() { tokenize(content) } else { tokenize(with_ascii_spaces(content)) }
+}
+
+fn tokenize(content: [u8]) -> Tokens {
+  proved require content.size <= max_bytes
+
+  claim result.size == content.size and result.layout.lines.size == count_lines(content)
+
+  layout = scan(content)
+  proof {
+    edges_are_in_order(content, content.size + 1)
+    breaks_are_in_order(content, content.size)
+  }
+
   var sums = List.filled(layout.starts.size + 1, u32(0)), sum = u32(0), digest = u64(0)
   for i, start in layout.starts {
     hash = token_hash(content, start, layout.ends[i])
@@ -52,7 +88,7 @@ pub fn Tokens.new(content: [u8]) -> Tokens {
     digest = (digest.rotate_left(29) ^ hash) *% mixer
   }
 
-  Tokens { layout, sums, digest }
+  Tokens { layout, sums, digest, size: content.size }
 }
 
 pub fn Tokens.count(self) -> Int { @sums.size - 1 }
@@ -305,14 +341,33 @@ inline fn is_newline_byte(byte: u8) -> Bool { byte == '\n' }
 // Overwrites Unicode's spaces and the byte order mark with ASCII spaces, which keeps every offset.
 // They would otherwise be part of a word, and a change of indentation could change that word.
 fn with_ascii_spaces(content: [u8]) -> List<u8> {
+  claim result == blanked(content)
+
   var plain = copy content
   for at, byte in content {
-    if byte >= 0xc2 and content.decode_char(at) is some((char, size)) and is_wide_space(char) {
-      plain[at..at + size].fill(' ')
+    invariant plain.size == content.size
+    invariant every i in 0..content.size {
+      plain[i]
+        == if (i < at and wide_space_size(content, i) > 0)
+            or (i - 1 < at and wide_space_size(content, i - 1) > 1)
+            or (i - 2 < at and wide_space_size(content, i - 2) > 2) {
+              ' '
+            } else {
+              content[i]
+            }
     }
+
+    if byte >= 0xc2 { plain[at..at + wide_space_at(content, at)].fill(' ') }
   }
 
   plain
+}
+
+// Returns the size of the space that starts at an offset, or 0 if none does.
+fn wide_space_at(content: [u8], at: Size) -> Size {
+  claim result == wide_space_size(content, at)
+
+  if content.decode_char(at) is some((char, size)) and is_wide_space(char) { size } else { 0 }
 }
 
 fn is_wide_space(char: Char) -> Bool {
