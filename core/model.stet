@@ -1,5 +1,6 @@
 // Says what a file's tokens and lines are, a byte at a time. Only claims use it, and it shares no
 // code with the scanner that it checks.
+part proofs/whitespace
 
 pub spec fn is_space(byte: u8) -> Bool { byte == ' ' or 9 <= byte <= 13 }
 
@@ -73,4 +74,35 @@ pub spec fn blanked(content: [u8]) -> [u8] {
 
   range_list(0, content.size)
     .map(at => if is_in_wide_space(content, at) { u8(' ') } else { content[at] })
+}
+
+// The text of each token in the first `limit` bytes.
+pub spec fn token_texts(content: [u8], limit: Int) -> List<List<u8>> {
+  if limit <= 0 { return [] }
+  (before, byte) = (token_texts(content, limit - 1), byte_at(content, limit - 1))
+  if is_space(byte) { return before }
+  if is_joined(content, limit - 1) and before.size > 0 {
+    before[..before.size - 1] + [before[before.size - 1] + [byte]]
+  } else {
+    before + [[byte]]
+  }
+}
+
+pub spec fn tokens_of(content: [u8]) -> List<List<u8>> {
+  token_texts(blanked(content), content.size)
+}
+
+pub spec fn is_whitespace(content: [u8]) -> Bool {
+  every at in 0..content.size { is_space(content[at]) or is_in_wide_space(content, at) }
+}
+
+// Changing one line's indentation changes no token, and so nor does changing any number of them.
+pub proof fn indentation_is_ignored(above: [u8], indent: [u8], other_indent: [u8], rest: [u8]) {
+  require above.size == 0 or above[above.size - 1] == '\n'
+  require is_whitespace(indent), is_whitespace(other_indent)
+
+  claim tokens_of(above + indent + rest) == tokens_of(above + other_indent + rest)
+
+  drops_indent(above, indent, rest)
+  drops_indent(above, other_indent, rest)
 }

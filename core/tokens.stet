@@ -1,10 +1,11 @@
 // Splits a file into tokens, in a way that suits any language. A token is a word (a run of letters,
 // digits, underscores and bytes outside ASCII) or one byte of punctuation. Whitespace only
 // separates tokens, so nothing that's worked out from their hashes can depend on indentation.
-part proofs/layout, proofs/scan
+part proofs/hashes, proofs/layout, proofs/scan
 
 import ./model {
-  Edge, blanked, breaks, byte_at, count_lines, edges, is_edge, is_space, is_word, wide_space_size,
+  Edge, blanked, breaks, byte_at, count_lines, edges, is_edge, is_space, is_word, token_texts,
+  tokens_of, wide_space_size,
 }
 
 // Saved anchors hold hashes that come from these numbers, so changing one needs a new format.
@@ -64,8 +65,12 @@ pub fn Tokens.new(content: [u8]) -> Tokens {
   require content.size <= max_bytes
 
   claim result.size == content.size and result.layout.lines.size == count_lines(content)
+  claim result.stand_for(tokens_of(content))
+  claim result.layout.starts == edges(blanked(content), :start, content.size)
+  claim result.layout.ends == edges(blanked(content), :end, content.size + 1)
 
   proof blanking_keeps_lines(content)
+  proof if content.is_ascii() { ascii_needs_no_blanking(content) }
   if content.is_ascii() { tokenize(content) } else { tokenize(with_ascii_spaces(content)) }
 }
 
@@ -73,22 +78,40 @@ fn tokenize(content: [u8]) -> Tokens {
   proved require content.size <= max_bytes
 
   claim result.size == content.size and result.layout.lines.size == count_lines(content)
+  claim result.stand_for(token_texts(content, content.size))
+  claim result.layout.starts == edges(content, :start, content.size)
+  claim result.layout.ends == edges(content, :end, content.size + 1)
 
   layout = scan(content)
+  spec words = token_texts(content, content.size)
   proof {
+    texts_lie_between_edges(content, content.size + 1)
     edges_are_in_order(content, content.size + 1)
     breaks_are_in_order(content, content.size)
   }
 
   var sums = List.filled(layout.starts.size + 1, u32(0)), sum = u32(0), digest = u64(0)
   for i, start in layout.starts {
+    invariant sums.size == words.size + 1
+      and sum == sum_of(words, i)
+      and digest == digest_of(words, i)
+    invariant every j in 0..=i { sums[j] == sum_of(words, j) }
+
     hash = token_hash(content, start, layout.ends[i])
+    prove hash == hash_of(words[i])
     sum = sum *% base +% u32(hash >> 32)
     sums[i + 1] = sum
     digest = (digest.rotate_left(29) ^ hash) *% mixer
   }
 
   Tokens { layout, sums, digest, size: content.size }
+}
+
+// Whether these are the hashes of some words. That decides all of them, wherever the words were.
+pub spec fn Tokens.stand_for(self, words: [List<u8>]) -> Bool {
+  @sums.size == words.size + 1
+    and @digest == digest_of(words, words.size)
+    and every i in 0..=words.size { @sums[i] == sum_of(words, i) }
 }
 
 pub fn Tokens.count(self) -> Int { @sums.size - 1 }
@@ -132,11 +155,23 @@ pub fn hash_bytes(bytes: [u8]) -> u64 {
 }
 
 inline fn token_hash(content: [u8], start: Size, end: Size) -> u64 {
+  proved require start < end <= content.size
+
+  claim result == hash_of(content[start..end])
+
+  spec text = content[start..end]
   var hash = u64(end - start), at = start
   while end - at > 8 {
+    invariant start <= at < end and hash_from(text, at - start, hash) == hash_of(text)
+
+    proof loads_word(content, at)
+    prove text[at - start..at - start + 8] == content[at..at + 8]
     hash = mix(hash ^ content.load_le64(at))
     at += 8
   }
+
+  proof if at + 8 <= content.size { masks_word(content, at, end - at) }
+  prove text[at - start..] == content[at..end]
 
   // Reading past the token and masking the rest avoids a branch on its length.
   last = if at + 8 <= content.size {
