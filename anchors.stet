@@ -11,6 +11,15 @@ import ./core/corpus { Corpus }
 import ./core/search { find_at_home, hold_vote }
 import ./core/source
 import ./core/verdict { Candidate }
+import ./core/tokens
+
+pub type Span = tokens.Span
+
+pub type Layout = tokens.Layout
+
+pub type Tokens = tokens.Tokens
+
+pub type Source = source.Source
 
 pub type Anchor = anchor.Anchor
 pub type BadAnchor = anchor.BadAnchor
@@ -37,13 +46,15 @@ BadRange is Shown {
 }
 
 // One revision's files. It keeps no reference to their contents, and never changes.
-pub type Index { corpus: Corpus }
+pub type Index { internal corpus: Corpus }
 
 pub fn Index.new(files: [File]) -> Index fails BadFiles { Index { corpus: Corpus(files) } }
 
 // Makes an anchor for a comment on some lines, which count from 1 and include `last_line`. If
 // they're all blank, it's for the next line that isn't, or else for the file's last such line.
 pub fn Index.anchor(self, path: Str, first_line: Int, last_line: Int) -> Anchor fails BadRange {
+  claim if succeeds { @is_origin(path, result) }
+
   file = @corpus.find_path(path) else fail :no_such_file
   within = @corpus.sources[file]
   if not (1 <= first_line <= last_line <= within.line_count()) { fail :outside_file }
@@ -54,6 +65,8 @@ pub fn Index.anchor(self, path: Str, first_line: Int, last_line: Int) -> Anchor 
 // Makes an anchor for a comment on the bytes from `start` up to `end`, widened to whole tokens. The
 // rest of their lines doesn't count as part of the commented code.
 pub fn Index.anchor_bytes(self, path: Str, start: Int, end: Int) -> Anchor fails BadRange {
+  claim if succeeds { @is_origin(path, result) }
+
   file = @corpus.find_path(path) else fail :no_such_file
   within = @corpus.sources[file]
   if not (0 <= start <= end <= within.tokens.size) { fail :outside_file }
@@ -73,3 +86,8 @@ pub fn Index.locate(self, wanted: Anchor) -> Outcome {
 }
 
 fn Index.place_of(self, found: Candidate) -> Place { @corpus.sources[found.file].place(found.span) }
+
+// Whether an anchor is for some code in one of these files.
+internal spec fn Index.is_origin(self, path: Str, made: Anchor) -> Bool {
+  any within in @corpus.sources { within.path == path and made.is_home(within) }
+}

@@ -1,6 +1,8 @@
 // Rules about several of the package's calls together. Its users can't import this file.
-import ./anchors { File, Index }
-import ./core/corpus
+import ./anchors { Anchor, File, Index }
+import ./core/corpus { identity_of }
+import ./core/model { blanked, edges, tokens_of }
+import ./core/search { finds_home }
 
 // Files that are accepted give the very same index in any order, and so the same anchors and
 // outcomes.
@@ -10,4 +12,42 @@ pub proof fn file_order_is_ignored(a: [File], b: [File]) {
   claim if Index(a) returns index { identical(Index(b), index) }
 
   corpus.order_is_ignored(a, b)
+}
+
+// If a file keeps its path and its tokens, its comments are placed on the same tokens as before,
+// whatever has become of its whitespace and of the other files. Reindenting does keep the tokens,
+// by `indentation_is_ignored`. The exception is another file with the same 64-bit hash.
+pub proof fn comments_stay_on_their_tokens(before: [File], after: [File], now: File, made: Anchor) {
+  require after.has(now)
+  require every was in before {
+    if was.path == now.path { tokens_of(was.content) == tokens_of(now.content) }
+  }
+
+  require every other in after {
+    if identity_of(other) == identity_of(now) { other == now }
+  }
+
+  spec starts = edges(blanked(now.content), :start, now.content.size)
+  spec ends = edges(blanked(now.content), :end, now.content.size + 1)
+  claim if Index(before) returns reviewed
+      and Index(after) returns revised
+      and reviewed.is_origin(now.path, made) {
+    revised.locate(made) is :placed(place)
+      and place.path == now.path
+      and starts.get(made.span().start) is some(start)
+      and place.start == start
+      and ends.get(made.span().end - 1) is some(end)
+      and place.end == end
+  }
+
+  if Index(before) returns reviewed
+      and Index(after) returns revised
+      and reviewed.is_origin(now.path, made) {
+    if reviewed.corpus.sources.first_where(
+      source => source.path == now.path and made.is_home(source)
+    ) is some(origin) {
+      prove origin.tokens.stand_for(tokens_of(now.content))
+      finds_home(revised.corpus, after, now, origin, made)
+    }
+  }
 }

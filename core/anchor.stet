@@ -9,6 +9,9 @@
 //   16-23   `home`
 //   24-63   five bytes for each mark, and then zeros. The first four have the key in bits 0 to 27,
 //           the weight in bits 28 to 30 and `is_from_end` in bit 31. The fifth is the distance
+import ./corpus { identity }
+import ./source { Source }
+import ./tokens { RunHasher, Span }
 import ./winnow { Key, key_bits, run_size }
 
 const version = 1
@@ -83,6 +86,14 @@ pub type Anchor {
 }
 
 pub Anchor is Equal
+
+// The tokens that the comment was on, counted from the top of its file.
+pub spec fn Anchor.span(self) -> Span { Span { start: @start, end: Int(@start) + @size } }
+
+// Whether a file has the path and the tokens of the one that this was made in.
+pub spec fn Anchor.is_home(self, source: Source) -> Bool {
+  @home == identity(source) and RunHasher(@size).is_at(source.tokens, @digest, @start)
+}
 
 pub type BadAnchor = unknown_version(u8) | damaged
 

@@ -23,6 +23,8 @@ const cost_of_wrong_side = 24
 pub fn make_anchor(corpus: Corpus, file: Int, span: Span, is_on_lines: Bool) -> Anchor {
   require 0 <= span.start < span.end <= corpus.sources[file].tokens.count()
 
+  claim result.span() == span and result.is_home(corpus.sources[file])
+
   source = corpus.sources[file]
   hasher = RunHasher(span.size())
   digest = hasher.hash(source.tokens, span.start)

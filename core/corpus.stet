@@ -1,8 +1,9 @@
 // All the files of one revision, with the tables that find code in them.
 import parallel
+import ./model { blanked, count_lines, edges, tokens_of }
 import ./postings { Postings }
 import ./source { Source }
-import ./tokens { Tokens, hash_bytes, max_bytes }
+import ./tokens { Tokens, digest_of, hash_of, hash_bytes, max_bytes }
 import ./winnow { fingerprints }
 
 // The content may be in any encoding that extends ASCII. A path is only a name, and is never
@@ -29,8 +30,36 @@ pub type Corpus {
   pub readonly postings: Postings,
   by_identity: Map<u64, Int>,
 }
+  claim every key, file in @by_identity {
+    0 <= file < @sources.size and identity(@sources[file]) == key
+  }
+  claim every source in @sources { @by_identity.has(identity(source)) }
 
-pub fn Corpus.new(files: [File]) -> Corpus fails BadFiles { of_sorted(by_path(files)) }
+// Whether a source has a file's path, size, lines and tokens.
+pub spec fn is_source_of(source: Source, file: File) -> Bool {
+  source.path == file.path
+    and source.tokens.size == file.content.size
+    and source.tokens.layout.lines.size == count_lines(file.content)
+    and source.tokens.layout.starts == edges(blanked(file.content), :start, file.content.size)
+    and source.tokens.layout.ends == edges(blanked(file.content), :end, file.content.size + 1)
+    and source.tokens.stand_for(tokens_of(file.content))
+}
+
+// Whether it has a source for each of the files, and no others.
+pub spec fn Corpus.is_made_of(self, files: [File]) -> Bool {
+  (every source in @sources {
+    any file in files { is_source_of(source, file) }
+  })
+    and every file in files {
+      any source in @sources { is_source_of(source, file) }
+    }
+}
+
+pub fn Corpus.new(files: [File]) -> Corpus fails BadFiles {
+  claim if succeeds { result.is_made_of(files) }
+
+  of_sorted(by_path(files))
+}
 
 fn by_path(files: [File]) -> List<File> {
   claim is_permutation(result, files)
@@ -44,6 +73,11 @@ fn of_sorted(sorted: [File]) -> Corpus fails BadFiles {
     every i in 1..sorted.size { sorted[i - 1].path != sorted[i].path }
   }
 
+  claim if succeeds {
+    result.sources.size == sorted.size
+      and every i, file in sorted { is_source_of(result.sources[i], file) }
+  }
+
   var total_size = 0
   for i, file in sorted {
     if i > 0 and sorted[i - 1].path == file.path { fail :duplicate_path(file.path) }
@@ -51,10 +85,16 @@ fn of_sorted(sorted: [File]) -> Corpus fails BadFiles {
     if total_size > max_bytes { fail :too_large }
   }
 
-  sources = parallel.map(sorted, file => Source { path: file.path, tokens: Tokens(file.content) })
+  sources = parallel.map(sorted, source_of)
 
   var firsts = List<u32>(), by_identity = Map<u64, Int>(), position = 0
   for file, source in sources {
+    invariant every key, known in by_identity {
+      0 <= known < file and identity(sources[known]) == key
+    }
+
+    invariant every i in 0..file { by_identity.has(identity(sources[i])) }
+
     firsts.push(u32(position))
     by_identity[identity(source)] = file
     position += source.tokens.count()
@@ -65,10 +105,32 @@ fn of_sorted(sorted: [File]) -> Corpus fails BadFiles {
   Corpus { sources, firsts, postings, by_identity }
 }
 
+fn source_of(file: File) -> Source {
+  claim is_source_of(result, file)
+
+  Source { path: file.path, tokens: Tokens(file.content) }
+}
+
 // A hash of a file's path and tokens, which only a change of whitespace leaves alone.
 pub fn identity(source: Source) -> u64 { hash_bytes(source.path) ^ source.tokens.digest }
 
-pub fn Corpus.find_identity(self, wanted: u64) -> Int? { @by_identity.get(wanted) }
+// The same hash, from the file itself.
+pub spec fn identity_of(file: File) -> u64 {
+  words = tokens_of(file.content)
+  (if file.path.size == 0 { 0 } else { hash_of(file.path) }) ^ digest_of(words, words.size)
+}
+
+pub fn Corpus.find_identity(self, wanted: u64) -> Int? {
+  claim if result is some(file) {
+    0 <= file < @sources.size and identity(@sources[file]) == wanted
+  }
+
+  claim if result is none {
+    every source in @sources { identity(source) != wanted }
+  }
+
+  @by_identity.get(wanted)
+}
 
 pub fn Corpus.find_path(self, path: Str) -> Int? {
   file = @sources.partition_point(source => source.path < path)

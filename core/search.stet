@@ -1,6 +1,9 @@
 // Looks for an anchor's code in a revision.
+part proofs/home
+
 import ./anchor { Anchor }
-import ./corpus { Corpus }
+import ./corpus { Corpus, File, identity, identity_of, is_source_of }
+import ./model { tokens_of }
 import ./source { Place, Source }
 import ./tokens { RunHasher, Span }
 import ./verdict { Candidate, Verdict, decide, min_lead, min_support }
@@ -15,6 +18,19 @@ const max_copy_bonus = 12
 // Returns the anchor's place if nothing but whitespace has changed in its file. That needs no vote,
 // so it works even for code that has twins, or is too short to have a fingerprint.
 pub fn find_at_home(corpus: Corpus, anchor: Anchor) -> Place? {
+  claim if result is some(place) {
+    any source in corpus.sources {
+      anchor.is_home(source) and place == source.place(anchor.span())
+    }
+  }
+
+  claim if result is none {
+    (every source in corpus.sources { identity(source) != anchor.home })
+      or any source in corpus.sources {
+        identity(source) == anchor.home and not anchor.is_home(source)
+      }
+  }
+
   source = corpus.sources[try corpus.find_identity(anchor.home)]
   span = Span { start: anchor.start, end: Int(anchor.start) + anchor.size }
 

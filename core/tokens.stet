@@ -117,9 +117,12 @@ pub spec fn Tokens.stand_for(self, words: [List<u8>]) -> Bool {
 pub fn Tokens.count(self) -> Int { @sums.size - 1 }
 
 // Hashes runs of one length.
-pub type RunHasher { size: Size, scale: u32 }
+pub type RunHasher { pub readonly size: Size, scale: u32 }
 
 pub fn RunHasher.new(size: Size) -> RunHasher {
+  claim result.size == size
+  claim terminates
+
   var scale = u32(1), square = base, exponent = size
   while exponent > 0 {
     if exponent % 2 == 1 { scale = scale *% square }
@@ -151,6 +154,8 @@ pub fn RunHasher.find_all(self, tokens: Tokens, wanted: u32, first: Int, last: I
 }
 
 pub fn hash_bytes(bytes: [u8]) -> u64 {
+  claim result == if bytes.is_empty() { 0 } else { hash_of(bytes) }
+
   if bytes.is_empty() { 0 } else { token_hash(bytes, 0, bytes.size) }
 }
 
