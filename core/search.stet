@@ -8,7 +8,7 @@ import ./source { Place, Source }
 import ./tokens { RunHasher, Span }
 import ./verdict { Candidate, Verdict, decide, min_lead, min_support }
 import ./votes {
-  Counting, Proposal, Vote, boilerplate_sample, collect_votes, dilution_sample, max_drift,
+  Counting, Proposal, Vote, Voter, boilerplate_sample, collect_votes, dilution_sample, max_drift,
   proposals, voters_for,
 }
 import ./winnow { run_size }
@@ -46,77 +46,84 @@ pub fn hold_vote(corpus: Corpus, anchor: Anchor) -> Verdict {
 // Returns the places that could affect the verdict, with the best first.
 pub fn find_candidates(corpus: Corpus, anchor: Anchor) -> List<Candidate> {
   voters = voters_for(corpus, anchor)
-  var found = List<Candidate>(), votes = List<Vote>()
-  for proposal in proposals(corpus, voters) {
-    collect_votes(corpus, anchor, voters, proposal, edit votes)
-    add_candidates(corpus.sources[proposal.file], anchor, proposal, votes, edit found)
-  }
+  found = without_deleted(read_all(corpus, anchor, voters, proposals(corpus, voters)))
+  best_of_each_place(found + sampled_candidates(corpus, anchor, voters))
+}
 
-  var sampled = List<Candidate>()
-  for proposal in dilution_sample(corpus, voters) {
-    collect_votes(corpus, anchor, voters, proposal, edit votes)
-    add_candidates(corpus.sources[proposal.file], anchor, proposal, votes, edit sampled)
-  }
-
+// A sampled place may have an equal that's outside the sample, so these get no support.
+fn sampled_candidates(corpus: Corpus, anchor: Anchor, voters: [Voter]) -> List<Candidate> {
+  var sampled = without_deleted(read_all(corpus, anchor, voters, dilution_sample(corpus, voters)))
   hasher = RunHasher(anchor.size)
   for proposal in boilerplate_sample(corpus, voters) {
     source = corpus.sources[proposal.file]
     if not hasher.is_at(source.tokens, anchor.digest, proposal.start) { continue }
-    collect_votes(corpus, anchor, voters, proposal, edit votes)
-    candidate = copy_candidate(source, anchor, proposal, votes)
+    votes = collect_votes(corpus, anchor, voters, proposal)
+    candidate = copy_candidate(corpus, anchor, proposal, proposal.start, votes)
     if candidate.is_familiar { sampled.push(candidate) }
   }
 
-  // A sampled place may have an equal that's outside the sample, so it mustn't win, or have any
-  // say in what does.
-  listed_only = without_deleted(sampled).map(candidate => Candidate { ..candidate, support: 0 })
-  best_of_each_place(without_deleted(found) + listed_only)
+  sampled.map(candidate => Candidate { ..candidate, support: 0 })
 }
 
-// Adds what the votes for one proposal suggest: copies of the code, or else a changed version.
-fn add_candidates(
-  source: Source,
+// Holds a vote on each proposal.
+fn read_all(
+  corpus: Corpus,
   anchor: Anchor,
-  proposal: Proposal,
-  votes: [Vote],
-  edit found: List<Candidate>,
-) {
-  // Most proposals come from one stray fingerprint, and could neither win nor come close to a
-  // winner.
-  if copy_support(anchor, votes, :undiluted) + min_lead <= min_support
-      and not has_most_marks(anchor, votes) {
-    return
+  voters: [Voter],
+  proposed: [Proposal],
+) -> List<Candidate> {
+  var found = List<Candidate>()
+  for proposal in proposed {
+    votes = collect_votes(corpus, anchor, voters, proposal)
+    if not is_hopeless(anchor, votes) { found.append(readings(corpus, anchor, proposal, votes)) }
   }
 
+  found
+}
+
+// Most proposals come from one stray fingerprint, and could neither win nor come close to a winner.
+fn is_hopeless(anchor: Anchor, votes: [Vote]) -> Bool {
+  copy_support(anchor, votes, :undiluted) + min_lead <= min_support
+    and not has_most_marks(anchor, votes)
+}
+
+// Returns what the votes for one proposal suggest: copies of the code, or else a changed version.
+fn readings(corpus: Corpus, anchor: Anchor, proposal: Proposal, votes: [Vote]) -> List<Candidate> {
+  source = corpus.sources[proposal.file]
   copies = copies_near(source, anchor, proposal.start, votes)
-  for start in copies {
-    found.push(copy_candidate(source, anchor, Proposal { ..proposal, start }, votes))
+  if not copies.is_empty() {
+    return copies.map(start => copy_candidate(corpus, anchor, proposal, start, votes))
   }
-
-  if not copies.is_empty() { return }
 
   span = changed_span(source, anchor, votes)
-  if pins(votes, span, :undiluted) {
-    found.push(Candidate {
-      file: proposal.file,
-      span,
-      support: total_worth(votes, :diluted),
-      undiluted_support: total_worth(votes, :undiluted),
-      is_intact: false,
-      is_familiar: false,
-      is_pinned: pins(votes, span, :diluted),
-    })
+  if not pins(votes, span, :undiluted) { return [] }
+  changed = Candidate {
+    file: proposal.file,
+    span,
+    support: total_worth(votes, :diluted),
+    undiluted_support: total_worth(votes, :undiluted),
+    is_intact: false,
+    is_familiar: false,
+    is_pinned: pins(votes, span, :diluted),
   }
+
+  [changed]
 }
 
 // Describes a place that has the very same tokens. If its lines have gained others, they've
 // changed.
-fn copy_candidate(source: Source, anchor: Anchor, at: Proposal, votes: [Vote]) -> Candidate {
-  span = extent(source, anchor, at.start)
+fn copy_candidate(
+  corpus: Corpus,
+  anchor: Anchor,
+  proposal: Proposal,
+  start: Int,
+  votes: [Vote],
+) -> Candidate {
+  span = extent(corpus.sources[proposal.file], anchor, start)
   is_intact = span.size() == anchor.size
   would_be_pinned = anchor.is_distinctive or pins(votes, span, :undiluted)
   Candidate {
-    file: at.file,
+    file: proposal.file,
     span,
     support: copy_support(anchor, votes, :diluted),
     undiluted_support: if would_be_pinned { copy_support(anchor, votes, :undiluted) } else { 0 },

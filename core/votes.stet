@@ -117,44 +117,26 @@ pub fn Vote.worth(self, counting: Counting) -> Weight {
 // Where the code would start if nothing between it and this mark had changed.
 pub fn Vote.start(self) -> Int { @at - @offset }
 
-// Replaces `votes` with the votes for a proposal.
+// Returns the votes for a proposal.
 pub fn collect_votes(
   corpus: Corpus,
   anchor: Anchor,
   voters: [Voter],
   proposal: Proposal,
-  edit votes: List<Vote>,
-) {
+) -> List<Vote> {
   tokens = corpus.sources[proposal.file].tokens
-  first = Int(corpus.firsts[proposal.file])
   reach = max_drift + Int(anchor.size)
-  votes.clear()
+  var votes = List<Vote>()
+  votes.reserve(voters.size + 2)
   for voter in voters {
     expected = proposal.start + voter.offset
     if voter.is_at(tokens, expected) { votes.push(voter.vote(expected, true)) }
   }
 
-  // The other marks may have drifted, but have to keep their order. The rarest go first, so that
-  // they steer a repeated run to the right one of its copies.
+  // The rarest go first, so that they steer a repeated run to the right one of its copies.
   for voter in voters {
-    guide = votes.min_by(vote => (vote.offset - voter.offset).abs()) else break
-    if guide.offset == voter.offset { continue }
-    expected = proposal.start + voter.offset
-    var low = max(expected - reach, 0), high = min(expected + reach + 1, tokens.count())
-    for vote in votes {
-      if vote.offset < voter.offset {
-        low = max(low, vote.at + 1)
-      } else {
-        high = min(high, vote.at)
-      }
-    }
-
-    likely = guide.start() + voter.offset
-    if low <= likely < high and voter.is_at(tokens, likely) {
-      votes.push(voter.vote(likely, false))
-    } else if voter.old_weight > 0
-        and voter.positions.nearest(first + likely, first + low, first + high) is some(position) {
-      votes.push(voter.vote(position - first, false))
+    if find_drifted(corpus, voter, proposal, reach, votes) is some(at) {
+      votes.push(voter.vote(at, false))
     }
   }
 
@@ -169,6 +151,32 @@ pub fn collect_votes(
   if anchor.tail <= edge_distance and (bottom.start() - proposal.start).abs() <= reach {
     votes.push(bottom)
   }
+
+  votes
+}
+
+// Looks for a mark that hasn't voted yet. It may have drifted, but has to keep its order.
+fn find_drifted(
+  corpus: Corpus,
+  voter: Voter,
+  proposal: Proposal,
+  reach: Int,
+  votes: [Vote],
+) -> Int? {
+  guide = try votes.min_by(vote => (vote.offset - voter.offset).abs())
+  if guide.offset == voter.offset { return none }
+  tokens = corpus.sources[proposal.file].tokens
+  expected = proposal.start + voter.offset
+  var low = max(expected - reach, 0), high = min(expected + reach + 1, tokens.count())
+  for vote in votes {
+    if vote.offset < voter.offset { low = max(low, vote.at + 1) } else { high = min(high, vote.at) }
+  }
+
+  likely = guide.start() + voter.offset
+  if low <= likely < high and voter.is_at(tokens, likely) { return likely }
+  if voter.old_weight == 0 { return none }
+  first = Int(corpus.firsts[proposal.file])
+  (try voter.positions.nearest(first + likely, first + low, first + high)) - first
 }
 
 fn edge_vote(at: Int, offset: Int, side: Side) -> Vote {
