@@ -8,7 +8,7 @@ pub module
 import ./core/anchor
 import ./core/choose { make_anchor }
 import ./core/corpus { Corpus }
-import ./core/search { find_at_home, hold_vote }
+import ./core/search { find_at_home, hold_vote, is_within }
 import ./core/source
 import ./core/verdict { Candidate }
 import ./core/tokens
@@ -76,6 +76,11 @@ pub fn Index.anchor_bytes(self, path: Str, start: Int, end: Int) -> Anchor fails
 
 // Finds the code that an anchor was made for.
 pub fn Index.locate(self, wanted: Anchor) -> Outcome {
+  claim never panics
+  claim every place in result.places() {
+    any within in @corpus.sources { within.holds(place) }
+  }
+
   if find_at_home(@corpus, wanted) is some(place) { return :placed(place) }
   match hold_vote(@corpus, wanted) {
     :winner(found) if found.is_intact => :placed(@place_of(found))
@@ -85,9 +90,24 @@ pub fn Index.locate(self, wanted: Anchor) -> Outcome {
   }
 }
 
-fn Index.place_of(self, found: Candidate) -> Place { @corpus.sources[found.file].place(found.span) }
+fn Index.place_of(self, found: Candidate) -> Place {
+  proved require is_within(@corpus, found)
+
+  claim never panics
+  claim @corpus.sources[found.file].holds(result)
+
+  @corpus.sources[found.file].place(found.span)
+}
 
 // Whether an anchor is for some code in one of these files.
 internal spec fn Index.is_origin(self, path: Str, made: Anchor) -> Bool {
   any within in @corpus.sources { within.path == path and made.is_home(within) }
+}
+
+internal spec fn Outcome.places(self) -> [Place] {
+  match self {
+    :placed(place) | :changed(place) => [place]
+    :ambiguous(places) => places
+    :gone => []
+  }
 }

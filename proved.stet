@@ -1,7 +1,7 @@
 // Rules about several of the package's calls together. Its users can't import this file.
 import ./anchors { Anchor, File, Index }
 import ./core/corpus { identity_of }
-import ./core/model { blanked, edges, tokens_of }
+import ./core/model { blanked, count_lines, edges, tokens_of }
 import ./core/search { finds_home }
 
 // Files that are accepted give the very same index in any order, and so the same anchors and
@@ -12,6 +12,19 @@ pub proof fn file_order_is_ignored(a: [File], b: [File]) {
   claim if Index(a) returns index { identical(Index(b), index) }
 
   corpus.order_is_ignored(a, b)
+}
+
+// This holds for any anchor at all, including a damaged one.
+pub proof fn ranges_are_within_their_files(files: [File], made: Anchor) {
+  claim if Index(files) returns index {
+    every place in index.locate(made).places() {
+      any file in files {
+        place.path == file.path
+          and 0 <= place.start < place.end <= file.content.size
+          and 1 <= place.first_line <= place.last_line <= count_lines(file.content)
+      }
+    }
+  }
 }
 
 // If a file keeps its path and its tokens, its comments are placed on the same tokens as before,

@@ -30,6 +30,7 @@ pub type Corpus {
   pub readonly postings: Postings,
   by_identity: Map<u64, Int>,
 }
+  claim @firsts.size == @sources.size and (@firsts.size == 0 or @firsts[0] == 0)
   claim every key, file in @by_identity {
     0 <= file < @sources.size and identity(@sources[file]) == key
   }
@@ -93,6 +94,7 @@ fn of_sorted(sorted: [File]) -> Corpus fails BadFiles {
       0 <= known < file and identity(sources[known]) == key
     }
 
+    invariant firsts.size == file and if file == 0 { position == 0 } else { firsts[0] == 0 }
     invariant every i in 0..file { by_identity.has(identity(sources[i])) }
 
     firsts.push(u32(position))
@@ -138,7 +140,11 @@ pub fn Corpus.find_path(self, path: Str) -> Int? {
 }
 
 // Returns the file that has the token at a position.
-pub fn Corpus.file_at(self, position: Int) -> Int {
+pub fn Corpus.file_at(self, position: Size) -> Int {
+  proved require @sources.size > 0
+
+  claim 0 <= result < @sources.size
+
   @firsts.partition_point(first => first <= position) - 1
 }
 

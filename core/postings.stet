@@ -17,6 +17,7 @@ const batch_count = 16
 type Bits = Int where 0 <= it <= key_bits
 
 pub type Postings { piles: List<Buckets>, pile_bits: Bits }
+  claim @piles.size == 1 << @pile_bits
 
 // Entries that are grouped by some bits of their keys. Each has a key above a position.
 type Buckets {
@@ -26,6 +27,10 @@ type Buckets {
   bounds: List<u32>,
   shift: Bits,
 }
+  claim @bounds.size >= 2
+  claim every j in 0..@bounds.size {
+    @bounds[j] <= @entries.size and every i in 0..j { @bounds[i] <= @bounds[j] }
+  }
 
 // Takes each file's fingerprints, and the position of its first token.
 pub fn Postings.new(files: [List<Fingerprint>], firsts: [u32]) -> Postings {
@@ -79,23 +84,43 @@ fn gather(batches: [Buckets], pile: Int, pile_bits: Bits) -> Buckets {
   shift = key_bits - pile_bits - bucket_bits
   mask = (1 << bucket_bits) - 1
   var bounds = List.filled(mask + 2, u32(0))
-  for entry in entries { bounds[(Int(entry >> (32 + shift)) & mask) + 1] += 1 }
+  for i, entry in entries {
+    invariant bounds.size == mask + 2 and bounds.sum() == i
+
+    bounds[(Int(entry >> (32 + shift)) & mask) + 1] += 1
+  }
+
   accumulate(edit bounds)
   Buckets { entries, bounds, shift }
 }
 
 fn accumulate(edit counts: [u32]) {
-  for i in 1..counts.size { counts[i] += counts[i - 1] }
+  claim every j in 0..counts.size {
+    counts[j] <= (old counts).sum() and every i in 0..j { counts[i] <= counts[j] }
+  }
+
+  for at in 1..counts.size {
+    invariant every j in 0..counts.size {
+      counts[j] == if j < at { (old counts)[..j + 1].sum() } else { (old counts)[j] }
+    }
+
+    invariant every j in 0..min(at, counts.size) {
+      every i in 0..j { counts[i] <= counts[j] }
+    }
+
+    counts[at] += counts[at - 1]
+  }
 }
 
 fn Buckets.group(self, number: Int) -> [u64] { @entries[@bounds[number]..@bounds[number + 1]] }
 
 pub fn Postings.find(self, key: Key) -> Positions {
+  claim never panics
+
   pile = @piles[key >> (key_bits - @pile_bits)]
   near = pile.group(Int(key >> pile.shift) & (pile.bounds.size - 2))
-  start = near.partition_point(entry => entry >> 32 < key)
-  end = near.partition_point(entry => entry >> 32 <= key)
-  Positions { entries: near[start..end] }
+  rest = near[near.partition_point(entry => entry >> 32 < key)..]
+  Positions { entries: rest[..rest.partition_point(entry => entry >> 32 <= key)] }
 }
 
 // Where one key occurs, in ascending order.
@@ -107,6 +132,11 @@ pub fn Positions.get(self, i: Int) -> Int { u32.wrap(@entries[i]) }
 
 // Returns the position in `start..end` that's nearest to `target`, or the lower of two that are.
 pub fn Positions.nearest(self, target: Int, start: Int, end: Int) -> Int? {
+  proved require -(1 << 48) <= target <= 1 << 48
+
+  claim never panics
+  claim if result is some(position) { 0 <= position < 1 << 32 }
+
   if start >= end { return none }
   split = @entries.partition_point(entry => u32.wrap(entry) < target.clamp(start, end))
   has_lower = split > 0 and @get(split - 1) >= start

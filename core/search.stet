@@ -1,7 +1,7 @@
 // Looks for an anchor's code in a revision.
 part proofs/home
 
-import ./anchor { Anchor }
+import ./anchor { Anchor, max_marks }
 import ./corpus { Corpus, File, identity, identity_of, is_source_of }
 import ./model { tokens_of }
 import ./source { Place, Source }
@@ -40,11 +40,21 @@ pub fn find_at_home(corpus: Corpus, anchor: Anchor) -> Place? {
 }
 
 pub fn hold_vote(corpus: Corpus, anchor: Anchor) -> Verdict {
+  claim never panics
+  claim if result is :winner(found) { is_within(corpus, found) }
+  claim if result is :undecided(listed) {
+    every found in listed { is_within(corpus, found) }
+  }
+
   decide(find_candidates(corpus, anchor), anchor.lookalike)
 }
 
 // Returns the places that could affect the verdict, with the best first.
 pub fn find_candidates(corpus: Corpus, anchor: Anchor) -> List<Candidate> {
+  claim never panics
+  claim every candidate in result { is_within(corpus, candidate) }
+
+  if corpus.sources.is_empty() { return [] }
   voters = voters_for(corpus, anchor)
   found = without_deleted(read_all(corpus, anchor, voters, proposals(corpus, voters)))
   best_of_each_place(found + sampled_candidates(corpus, anchor, voters))
@@ -52,6 +62,11 @@ pub fn find_candidates(corpus: Corpus, anchor: Anchor) -> List<Candidate> {
 
 // A sampled place may have an equal that's outside the sample, so these get no support.
 fn sampled_candidates(corpus: Corpus, anchor: Anchor, voters: [Voter]) -> List<Candidate> {
+  proved require corpus.sources.size > 0, voters.size <= max_marks
+
+  claim never panics
+  claim every candidate in result { is_within(corpus, candidate) }
+
   var sampled = without_deleted(read_all(corpus, anchor, voters, dilution_sample(corpus, voters)))
   hasher = RunHasher(anchor.size)
   for proposal in boilerplate_sample(corpus, voters) {
@@ -72,6 +87,12 @@ fn read_all(
   voters: [Voter],
   proposed: [Proposal],
 ) -> List<Candidate> {
+  proved require voters.size <= max_marks
+  proved require every proposal in proposed { 0 <= proposal.file < corpus.sources.size }
+
+  claim never panics
+  claim every candidate in result { is_within(corpus, candidate) or is_gap(candidate) }
+
   var found = List<Candidate>()
   for proposal in proposed {
     votes = collect_votes(corpus, anchor, voters, proposal)
@@ -83,12 +104,20 @@ fn read_all(
 
 // Most proposals come from one stray fingerprint, and could neither win nor come close to a winner.
 fn is_hopeless(anchor: Anchor, votes: [Vote]) -> Bool {
+  claim never panics
+  claim if votes.size == 0 { result }
+
   copy_support(anchor, votes, :undiluted) + min_lead <= min_support
     and not has_most_marks(anchor, votes)
 }
 
 // Returns what the votes for one proposal suggest: copies of the code, or else a changed version.
 fn readings(corpus: Corpus, anchor: Anchor, proposal: Proposal, votes: [Vote]) -> List<Candidate> {
+  proved require 0 <= proposal.file < corpus.sources.size, 0 < votes.size <= 18
+
+  claim never panics
+  claim every candidate in result { is_within(corpus, candidate) or is_gap(candidate) }
+
   source = corpus.sources[proposal.file]
   copies = copies_near(source, anchor, proposal.start, votes)
   if not copies.is_empty() {
@@ -119,6 +148,12 @@ fn copy_candidate(
   start: Int,
   votes: [Vote],
 ) -> Candidate {
+  proved require 0 <= proposal.file < corpus.sources.size, votes.size <= 18
+  proved require has_copy(corpus.sources[proposal.file], anchor, start)
+
+  claim never panics
+  claim is_within(corpus, result)
+
   span = extent(corpus.sources[proposal.file], anchor, start)
   is_intact = span.size() == anchor.size
   would_be_pinned = anchor.is_distinctive or pins(votes, span, :undiluted)
@@ -134,6 +169,9 @@ fn copy_candidate(
 }
 
 fn total_worth(votes: [Vote], counting: Counting) -> Int {
+  claim never panics
+  claim 0 <= result <= 6 * votes.size
+
   votes.sum(vote => Int(vote.worth(counting)))
 }
 
@@ -151,6 +189,11 @@ fn has_most_marks(anchor: Anchor, votes: [Vote]) -> Bool {
 
 // Returns where the very same tokens start, at or near a proposed start.
 fn copies_near(source: Source, anchor: Anchor, proposed: Int, votes: [Vote]) -> List<Int> {
+  proved require votes.size > 0, -(1 << 36) <= proposed <= 1 << 36
+
+  claim never panics
+  claim every start in result { has_copy(source, anchor, start) }
+
   hasher = RunHasher(anchor.size)
   is_copy_here = hasher.is_at(source.tokens, anchor.digest, proposed)
   if anchor.is_distinctive {
@@ -169,17 +212,28 @@ fn copies_near(source: Source, anchor: Anchor, proposed: Int, votes: [Vote]) -> 
 
 // Returns what the comment would cover if a copy of its code started at a token.
 fn extent(source: Source, anchor: Anchor, start: Int) -> Span {
+  proved require has_copy(source, anchor, start)
+
+  claim source.has(result)
+
   span = Span { start, end: start + anchor.size }
   if anchor.is_on_lines { source.widen(span) } else { span }
 }
 
 fn stands_alone(source: Source, anchor: Anchor, start: Int) -> Bool {
+  proved require has_copy(source, anchor, start)
+
   extent(source, anchor, start).size() == anchor.size
 }
 
 // Returns what has taken the code's place. The span is empty if its neighbors have
 // closed the gap.
 fn changed_span(source: Source, anchor: Anchor, votes: [Vote]) -> Span {
+  proved require votes.size > 0
+
+  claim never panics
+  claim source.has(result) or result.start == result.end
+
   rough = estimate_span(votes, anchor.size)
   within_file = Span { start: max(rough.start, 0), end: min(rough.end, source.tokens.count()) }
   gap = Span { start: within_file.start, end: within_file.start }
@@ -194,7 +248,11 @@ fn changed_span(source: Source, anchor: Anchor, votes: [Vote]) -> Span {
 
 // Works out each edge from the mark that's least likely to have an edit between itself and that
 // edge.
-fn estimate_span(votes: [Vote], size: Int) -> Span {
+fn estimate_span(votes: [Vote], size: u32) -> Span {
+  proved require votes.size > 0
+
+  claim never panics
+
   for_start =
     votes.min_by(vote => doubt(vote.offset)) else panic("a proposal has its own mark's vote")
   for_end =
@@ -224,6 +282,11 @@ fn has_vote_inside(votes: [Vote], span: Span, counting: Counting) -> Bool {
 
 // Removes the gaps, along with any reading of a gap's surroundings that's no better than it.
 fn without_deleted(take found: List<Candidate>) -> List<Candidate> {
+  claim never panics
+  claim every candidate in result {
+    (old found).has(candidate) and candidate.span.start < candidate.span.end
+  }
+
   gaps = found.filter(gap => gap.span.size() == 0 and not found.any(other => outweighs(other, gap)))
   found.retain(candidate => {
     candidate.span.size() > 0 and not gaps.any(gap => is_same_place(gap, candidate))
@@ -240,11 +303,26 @@ fn outweighs(a: Candidate, b: Candidate) -> Bool {
 // The marks on each side of an edit make their own proposals for one place, which mustn't become
 // each other's rivals.
 fn best_of_each_place(take found: List<Candidate>) -> List<Candidate> {
+  claim never panics
+  claim every candidate in result {
+    any reading in old found {
+      candidate == Candidate { ..reading, undiluted_support: candidate.undiluted_support }
+    }
+  }
+
   found.sort_by(candidate => (-candidate.support, not candidate.is_intact))
 
   // A table can hold very many intact copies, so those aren't compared in pairs.
   var kept = List<Candidate>(), changed = List<Int>(), copies = Map<(Int, Span), Int>()
   for candidate in found {
+    invariant every i in changed { 0 <= i < kept.size }
+    invariant every _, i in copies { 0 <= i < kept.size }
+    invariant every one in kept {
+      any reading in found {
+        one == Candidate { ..reading, undiluted_support: one.undiluted_support }
+      }
+    }
+
     better = if candidate.is_intact {
       changed.first_where(i => is_same_place(kept[i], candidate))
         else copies.get((candidate.file, candidate.span))
@@ -276,4 +354,14 @@ pub fn is_same_place(a: Candidate, b: Candidate) -> Bool {
   if a.is_intact and b.is_intact { return a.span == b.span }
   if a.span.size() > 0 and b.span.size() > 0 { return a.span.overlaps(b.span) }
   not (a.is_intact or b.is_intact) and a.span.start <= b.span.end and b.span.start <= a.span.end
+}
+
+pub spec fn is_within(corpus: Corpus, candidate: Candidate) -> Bool {
+  corpus.sources.get(candidate.file) is some(source) and source.has(candidate.span)
+}
+
+spec fn is_gap(candidate: Candidate) -> Bool { candidate.span.start == candidate.span.end }
+
+spec fn has_copy(source: Source, anchor: Anchor, start: Int) -> Bool {
+  RunHasher(anchor.size).is_at(source.tokens, anchor.digest, start)
 }

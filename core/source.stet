@@ -19,13 +19,21 @@ pub data Source { path: Text, tokens: Tokens }
 
 pub fn Source.line_count(self) -> Size { @tokens.layout.lines.size }
 
+// Whether a span has some tokens, and they're all in this file.
+pub spec fn Source.has(self, span: Span) -> Bool { 0 <= span.start < span.end <= @tokens.count() }
+
+pub spec fn Source.holds(self, place: Place) -> Bool {
+  place.path == @path
+    and 0 <= place.start < place.end <= @tokens.size
+    and 1 <= place.first_line <= place.last_line <= @line_count()
+}
+
 // Every place that the package returns is made here.
 pub fn Source.place(self, span: Span) -> Place {
   require 0 <= span.start < span.end <= @tokens.count()
 
   claim never panics
-  claim result.path == @path and 0 <= result.start < result.end <= @tokens.size
-  claim 1 <= result.first_line <= result.last_line <= @line_count()
+  claim @holds(result)
 
   Place {
     path: @path,
@@ -50,6 +58,8 @@ fn Source.tokens_in(self, lines: Int) -> Int {
 pub fn Source.span_of_lines(self, first_line: Int, last_line: Int) -> Span {
   require 1 <= first_line <= last_line <= @line_count(), @tokens.count() > 0
 
+  claim @has(result)
+
   span = Span { start: @tokens_in(first_line - 1), end: @tokens_in(last_line) }
   if span.size() > 0 { span } else { @line_around(min(span.start, @tokens.count() - 1)) }
 }
@@ -59,22 +69,36 @@ pub fn Source.span_of_lines(self, first_line: Int, last_line: Int) -> Span {
 pub fn Source.span_of_bytes(self, start: Int, end: Int) -> Span {
   require 0 <= start <= end <= @tokens.size, @tokens.count() > 0
 
+  claim @has(result)
+
   first = min(@tokens.layout.ends.partition_point(at => at <= start), @tokens.count() - 1)
   Span { start: first, end: max(@tokens.layout.starts.partition_point(at => at < end), first + 1) }
 }
 
 fn Source.line_around(self, token: Int) -> Span {
+  proved require 0 <= token < @tokens.count()
+
+  claim 0 <= result.start <= token < result.end <= @tokens.count()
+
   line = @line_of(token)
   Span { start: @tokens_in(line - 1), end: @tokens_in(line) }
 }
 
 // Widens a span to the whole of its lines.
 pub fn Source.widen(self, span: Span) -> Span {
+  proved require @has(span)
+
+  claim @has(result) and result.start <= span.start and span.end <= result.end
+
   Span { start: @line_around(span.start).start, end: @line_around(span.end - 1).end }
 }
 
 // Moves each edge of an estimated span to the nearest edge of a line. The result may be empty.
 pub fn Source.snap(self, span: Span) -> Span {
+  proved require @has(span)
+
+  claim 0 <= result.start <= @tokens.count() and 0 <= result.end <= @tokens.count()
+
   (first, last) = (@line_around(span.start), @line_around(span.end - 1))
   Span {
     start: if span.start - first.start <= first.end - span.start { first.start } else { first.end },

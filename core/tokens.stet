@@ -17,8 +17,11 @@ const block_size = 64
 // Offsets are stored in 32 bits.
 pub const max_bytes = 0xffff_ffff
 
+// A file has under 2^32 tokens, but an estimate can be a few files' lengths outside it.
+type SpanEdge = Int where -(1 << 40) <= it <= 1 << 40
+
 // The tokens from `start` up to `end`, counted from the top of a file.
-pub data Span { start: Int, end: Int }
+pub data Span { start: SpanEdge, end: SpanEdge }
 
 pub fn Span.size(self) -> Int { @end - @start }
 
@@ -145,6 +148,8 @@ pub fn RunHasher.is_at(self, tokens: Tokens, wanted: u32, start: Int) -> Bool {
 // Returns where each run with this hash starts, from `first` to `last`, which needn't be in the
 // file.
 pub fn RunHasher.find_all(self, tokens: Tokens, wanted: u32, first: Int, last: Int) -> List<Int> {
+  claim every start in result { @is_at(tokens, wanted, start) }
+
   var found = List<Int>()
   for start in max(first, 0)..=min(last, tokens.count() - @size) {
     if @hash(tokens, start) == wanted { found.push(start) }

@@ -36,6 +36,11 @@ pub type Verdict = winner(Candidate) | undecided(List<Candidate>) | nothing
 
 // `lookalike` is the support that some other place had even before the code was touched.
 pub fn decide(candidates: [Candidate], lookalike: Support) -> Verdict {
+  claim never panics
+  claim if result is :undecided(listed) {
+    listed.size > 0 and every one in listed { candidates.has(one) }
+  }
+
   // Weak evidence never wins.
   claim if result is :winner(chosen) { has_strong_evidence(chosen) }
 

@@ -1,5 +1,5 @@
 // An anchor's marks propose where its code may start, and then vote on each proposal.
-import ./anchor { Anchor, Side, Weight, side_of, weight_of }
+import ./anchor { Anchor, Side, Weight, max_marks, side_of, weight_of }
 import ./corpus { Corpus }
 import ./postings { Positions }
 import ./tokens { Tokens }
@@ -14,10 +14,14 @@ const edge_distance = 8
 
 const sample_size = 64
 
+// A number of tokens, within a file or a little outside it.
+pub type Offset = Int where -(1 << 34) <= it <= 1 << 34
+pub type Position = Int where -(1 << 36) <= it <= 1 << 36
+
 // A mark, with what the new revision says about it.
 pub data Voter {
   key: Key,
-  offset: Int,
+  offset: Offset,
   side: Side,
   weight: Weight,
 
@@ -29,6 +33,8 @@ pub data Voter {
 // Returns them with the weightiest first. That goes by their old weights, as does all else about
 // finding votes, so copies of some code elsewhere only change what its votes are worth.
 pub fn voters_for(corpus: Corpus, anchor: Anchor) -> List<Voter> {
+  claim result.size <= 8
+
   voters = anchor.marks.map(mark => {
     positions = corpus.postings.find(mark.key)
     offset = mark.offset(anchor.size)
@@ -43,11 +49,15 @@ pub fn voters_for(corpus: Corpus, anchor: Anchor) -> List<Voter> {
 }
 
 // A token at which the code may start. It can be outside the file, if the code has been cut short.
-pub data Proposal { file: Int, start: Int }
+pub data Proposal { file: Int, start: Position }
 
 // Returns each start that a mark points to, once. Boilerplate proposes nothing, which limits the
 // work for an anchor however repetitive the files are.
 pub fn proposals(corpus: Corpus, voters: [Voter]) -> List<Proposal> {
+  proved require corpus.sources.size > 0
+
+  claim every proposal in result { 0 <= proposal.file < corpus.sources.size }
+
   var all = List<Proposal>()
   for voter in voters {
     if voter.weight == 0 { continue }
@@ -60,6 +70,10 @@ pub fn proposals(corpus: Corpus, voters: [Voter]) -> List<Proposal> {
 // Returns the first few starts that the rarest boilerplate mark points to. It's only a sample, so
 // it can show that there are copies of the code, and can't choose between them.
 pub fn boilerplate_sample(corpus: Corpus, voters: [Voter]) -> List<Proposal> {
+  proved require corpus.sources.size > 0
+
+  claim every proposal in result { 0 <= proposal.file < corpus.sources.size }
+
   common = voters.filter(voter => voter.weight == 0 and voter.positions.count() > 0)
   rarest = common.min_by(voter => voter.positions.count()) else return []
   sample_of(corpus, rarest)
@@ -69,6 +83,10 @@ pub fn boilerplate_sample(corpus: Corpus, voters: [Voter]) -> List<Proposal> {
 // the anchor was made. These can show that the code was copied many times, even if it was edited
 // too.
 pub fn dilution_sample(corpus: Corpus, voters: [Voter]) -> List<Proposal> {
+  proved require corpus.sources.size > 0
+
+  claim every proposal in result { 0 <= proposal.file < corpus.sources.size }
+
   distinct(
     voters
       .filter(voter => voter.weight == 0 and voter.old_weight > 0)
@@ -77,16 +95,26 @@ pub fn dilution_sample(corpus: Corpus, voters: [Voter]) -> List<Proposal> {
 }
 
 fn sample_of(corpus: Corpus, voter: Voter) -> List<Proposal> {
+  proved require corpus.sources.size > 0
+
+  claim every proposal in result { 0 <= proposal.file < corpus.sources.size }
+
   List.filled_by(min(voter.positions.count(), sample_size), i => proposal_at(corpus, voter, i))
 }
 
 fn distinct(take all: List<Proposal>) -> List<Proposal> {
+  claim every proposal in result { (old all).has(proposal) }
+
   all.sort_by(proposal => (proposal.file, proposal.start))
   all.dedup()
   all
 }
 
 fn proposal_at(corpus: Corpus, voter: Voter, occurrence: Int) -> Proposal {
+  proved require corpus.sources.size > 0
+
+  claim 0 <= result.file < corpus.sources.size
+
   position = voter.positions.get(occurrence)
   file = corpus.file_at(position)
   Proposal { file, start: position - corpus.firsts[file] - voter.offset }
@@ -94,8 +122,8 @@ fn proposal_at(corpus: Corpus, voter: Voter, occurrence: Int) -> Proposal {
 
 // A mark that was found at the token `at`. It's exact if that's just where the proposal has it.
 pub data Vote {
-  at: Int,
-  offset: Int,
+  at: Position,
+  offset: Offset,
   side: Side,
   weight: Weight,
   old_weight: Weight,
@@ -124,6 +152,11 @@ pub fn collect_votes(
   voters: [Voter],
   proposal: Proposal,
 ) -> List<Vote> {
+  proved require 0 <= proposal.file < corpus.sources.size, voters.size <= max_marks
+
+  claim never panics
+  claim result.size <= 2 * voters.size + 2
+
   tokens = corpus.sources[proposal.file].tokens
   reach = max_drift + Int(anchor.size)
   var votes = List<Vote>()
@@ -163,6 +196,11 @@ fn find_drifted(
   reach: Int,
   votes: [Vote],
 ) -> Int? {
+  proved require 0 <= proposal.file < corpus.sources.size, 0 <= reach <= 1 << 33
+
+  claim never panics
+  claim if result is some(at) { -(1 << 32) <= at <= 1 << 32 }
+
   guide = try votes.min_by(vote => (vote.offset - voter.offset).abs())
   if guide.offset == voter.offset { return none }
   tokens = corpus.sources[proposal.file].tokens
@@ -179,7 +217,7 @@ fn find_drifted(
   (try voter.positions.nearest(first + likely, first + low, first + high)) - first
 }
 
-fn edge_vote(at: Int, offset: Int, side: Side) -> Vote {
+fn edge_vote(at: Position, offset: Offset, side: Side) -> Vote {
   Vote { at, offset, side, weight: 0, old_weight: 0, is_exact: false }
 }
 
@@ -188,6 +226,6 @@ fn Voter.is_at(self, tokens: Tokens, at: Int) -> Bool {
   0 <= at <= tokens.count() - run_size and key_at(tokens, at) == @key
 }
 
-fn Voter.vote(self, at: Int, is_exact: Bool) -> Vote {
+fn Voter.vote(self, at: Position, is_exact: Bool) -> Vote {
   Vote { at, offset: @offset, side: @side, weight: @weight, old_weight: @old_weight, is_exact }
 }
