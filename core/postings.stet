@@ -135,7 +135,7 @@ pub fn Positions.nearest(self, target: Int, start: Int, end: Int) -> Int? {
   proved require -(1 << 48) <= target <= 1 << 48
 
   claim never panics
-  claim if result is some(position) { 0 <= position < 1 << 32 }
+  claim if result is some(position) { start <= position < end and 0 <= position < 1 << 32 }
 
   if start >= end { return none }
   split = @entries.partition_point(entry => u32.wrap(entry) < target.clamp(start, end))

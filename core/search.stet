@@ -1,8 +1,12 @@
 // Looks for an anchor's code in a revision.
 part proofs/home
 
-import ./anchor { Anchor, max_marks }
+import ./anchor { Anchor }
 import ./corpus { Corpus, File, identity, identity_of, is_source_of }
+import ./evidence {
+  Grounds, earns, has_copy, is_earned, is_electorate, is_fair, is_held, points, points_with_copy,
+  reading_of,
+}
 import ./model { tokens_of }
 import ./source { Place, Source }
 import ./tokens { RunHasher, Span }
@@ -42,6 +46,10 @@ pub fn find_at_home(corpus: Corpus, anchor: Anchor) -> Place? {
 pub fn hold_vote(corpus: Corpus, anchor: Anchor) -> Verdict {
   claim never panics
   claim if result is :winner(found) { is_within(corpus, found) }
+  claim if result is :winner(found) {
+    found.support >= 14 and found.is_pinned and is_earned(corpus, anchor, reading_of(found))
+  }
+
   claim if result is :undecided(listed) {
     every found in listed { is_within(corpus, found) }
   }
@@ -53,6 +61,9 @@ pub fn hold_vote(corpus: Corpus, anchor: Anchor) -> Verdict {
 pub fn find_candidates(corpus: Corpus, anchor: Anchor) -> List<Candidate> {
   claim never panics
   claim every candidate in result { is_within(corpus, candidate) }
+  claim every candidate in result {
+    candidate.support == 0 or is_earned(corpus, anchor, reading_of(candidate))
+  }
 
   if corpus.sources.is_empty() { return [] }
   voters = voters_for(corpus, anchor)
@@ -62,10 +73,10 @@ pub fn find_candidates(corpus: Corpus, anchor: Anchor) -> List<Candidate> {
 
 // A sampled place may have an equal that's outside the sample, so these get no support.
 fn sampled_candidates(corpus: Corpus, anchor: Anchor, voters: [Voter]) -> List<Candidate> {
-  proved require corpus.sources.size > 0, voters.size <= max_marks
+  proved require corpus.sources.size > 0, is_electorate(corpus, anchor, voters)
 
   claim never panics
-  claim every candidate in result { is_within(corpus, candidate) }
+  claim every candidate in result { is_within(corpus, candidate) and candidate.support == 0 }
 
   var sampled = without_deleted(read_all(corpus, anchor, voters, dilution_sample(corpus, voters)))
   hasher = RunHasher(anchor.size)
@@ -87,11 +98,12 @@ fn read_all(
   voters: [Voter],
   proposed: [Proposal],
 ) -> List<Candidate> {
-  proved require voters.size <= max_marks
+  proved require is_electorate(corpus, anchor, voters)
   proved require every proposal in proposed { 0 <= proposal.file < corpus.sources.size }
 
   claim never panics
   claim every candidate in result { is_within(corpus, candidate) or is_gap(candidate) }
+  claim every candidate in result { is_earned(corpus, anchor, reading_of(candidate)) }
 
   var found = List<Candidate>()
   for proposal in proposed {
@@ -114,9 +126,11 @@ fn is_hopeless(anchor: Anchor, votes: [Vote]) -> Bool {
 // Returns what the votes for one proposal suggest: copies of the code, or else a changed version.
 fn readings(corpus: Corpus, anchor: Anchor, proposal: Proposal, votes: [Vote]) -> List<Candidate> {
   proved require 0 <= proposal.file < corpus.sources.size, 0 < votes.size <= 18
+  proved require is_fair(corpus, anchor, proposal, votes)
 
   claim never panics
   claim every candidate in result { is_within(corpus, candidate) or is_gap(candidate) }
+  claim every candidate in result { is_earned(corpus, anchor, reading_of(candidate)) }
 
   source = corpus.sources[proposal.file]
   copies = copies_near(source, anchor, proposal.start, votes)
@@ -136,6 +150,7 @@ fn readings(corpus: Corpus, anchor: Anchor, proposal: Proposal, votes: [Vote]) -
     is_pinned: pins(votes, span, :diluted),
   }
 
+  proof earns(corpus, anchor, reading_of(changed), Grounds { proposal, votes, copy_at: none })
   [changed]
 }
 
@@ -149,10 +164,14 @@ fn copy_candidate(
   votes: [Vote],
 ) -> Candidate {
   proved require 0 <= proposal.file < corpus.sources.size, votes.size <= 18
-  proved require has_copy(corpus.sources[proposal.file], anchor, start)
+  proved require is_fair(corpus, anchor, proposal, votes)
+  proved require has_copy(corpus.sources[proposal.file].tokens, anchor, start)
 
   claim never panics
   claim is_within(corpus, result)
+  claim is_earned(corpus, anchor, reading_of(result)) by {
+    earns(corpus, anchor, reading_of(result), Grounds { proposal, votes, copy_at: start })
+  }
 
   span = extent(corpus.sources[proposal.file], anchor, start)
   is_intact = span.size() == anchor.size
@@ -171,6 +190,7 @@ fn copy_candidate(
 fn total_worth(votes: [Vote], counting: Counting) -> Int {
   claim never panics
   claim 0 <= result <= 6 * votes.size
+  claim if counting is :diluted { result == points(votes) }
 
   votes.sum(vote => Int(vote.worth(counting)))
 }
@@ -178,6 +198,8 @@ fn total_worth(votes: [Vote], counting: Counting) -> Int {
 // Finding distinctive code intact adds a point for each token. The votes limit that, since a line
 // that's distinctive in its own file, such as a copyright notice, may be in every other file too.
 fn copy_support(anchor: Anchor, votes: [Vote], counting: Counting) -> Int {
+  claim if counting is :diluted { result == points_with_copy(anchor, votes) }
+
   worth = total_worth(votes, counting)
   worth
     + if anchor.is_distinctive { min(min(Int(anchor.size), max_copy_bonus), 2 * worth) } else { 0 }
@@ -192,7 +214,7 @@ fn copies_near(source: Source, anchor: Anchor, proposed: Int, votes: [Vote]) -> 
   proved require votes.size > 0, -(1 << 36) <= proposed <= 1 << 36
 
   claim never panics
-  claim every start in result { has_copy(source, anchor, start) }
+  claim every start in result { has_copy(source.tokens, anchor, start) }
 
   hasher = RunHasher(anchor.size)
   is_copy_here = hasher.is_at(source.tokens, anchor.digest, proposed)
@@ -212,16 +234,16 @@ fn copies_near(source: Source, anchor: Anchor, proposed: Int, votes: [Vote]) -> 
 
 // Returns what the comment would cover if a copy of its code started at a token.
 fn extent(source: Source, anchor: Anchor, start: Int) -> Span {
-  proved require has_copy(source, anchor, start)
+  proved require has_copy(source.tokens, anchor, start)
 
-  claim source.has(result)
+  claim source.has(result) and result.start <= start <= result.end - anchor.size
 
   span = Span { start, end: start + anchor.size }
   if anchor.is_on_lines { source.widen(span) } else { span }
 }
 
 fn stands_alone(source: Source, anchor: Anchor, start: Int) -> Bool {
-  proved require has_copy(source, anchor, start)
+  proved require has_copy(source.tokens, anchor, start)
 
   extent(source, anchor, start).size() == anchor.size
 }
@@ -267,6 +289,8 @@ fn doubt(depth: Int) -> Int {
 }
 
 fn pins(votes: [Vote], span: Span, counting: Counting) -> Bool {
+  claim if counting is :diluted { result == is_held(votes, span) }
+
   has_vote_inside(votes, span, counting)
     or (votes.any(vote => vote.side is :before and vote.at < span.start)
       and votes.any(vote => vote.side is :after and vote.at + run_size > span.end))
@@ -361,7 +385,3 @@ pub spec fn is_within(corpus: Corpus, candidate: Candidate) -> Bool {
 }
 
 spec fn is_gap(candidate: Candidate) -> Bool { candidate.span.start == candidate.span.end }
-
-spec fn has_copy(source: Source, anchor: Anchor, start: Int) -> Bool {
-  RunHasher(anchor.size).is_at(source.tokens, anchor.digest, start)
-}

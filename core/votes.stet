@@ -1,6 +1,7 @@
 // An anchor's marks propose where its code may start, and then vote on each proposal.
 import ./anchor { Anchor, Side, Weight, max_marks, side_of, weight_of }
 import ./corpus { Corpus }
+import ./evidence { has_run, is_electorate, is_fair, is_real, misses_no_mark, speaks_for_its_mark }
 import ./postings { Positions }
 import ./tokens { Tokens }
 import ./winnow { Key, key_at, run_size }
@@ -20,6 +21,8 @@ pub type Position = Int where -(1 << 36) <= it <= 1 << 36
 
 // A mark, with what the new revision says about it.
 pub data Voter {
+  // Which of the anchor's marks it is.
+  mark: Int,
   key: Key,
   offset: Offset,
   side: Side,
@@ -33,19 +36,35 @@ pub data Voter {
 // Returns them with the weightiest first. That goes by their old weights, as does all else about
 // finding votes, so copies of some code elsewhere only change what its votes are worth.
 pub fn voters_for(corpus: Corpus, anchor: Anchor) -> List<Voter> {
-  claim result.size <= 8
+  claim is_electorate(corpus, anchor, result)
 
-  voters = anchor.marks.map(mark => {
-    positions = corpus.postings.find(mark.key)
-    offset = mark.offset(anchor.size)
-
-    // A run that was boilerplate isn't good evidence just because its other copies are gone.
-    weight = min(mark.weight, weight_of(positions.count()))
-    side = side_of(offset, anchor.size)
-    Voter { key: mark.key, offset, side, weight, old_weight: mark.weight, positions }
-  })
+  voters = List.filled_by(anchor.marks.size, i => voter_for(corpus, anchor, i))
+  prove every i in 0..voters.size {
+    voters[i].mark == i and speaks_for_its_mark(corpus, anchor, voters[i])
+  }
 
   voters.sorted_by(voter => -voter.old_weight)
+}
+
+fn voter_for(corpus: Corpus, anchor: Anchor, number: Int) -> Voter {
+  require 0 <= number < anchor.marks.size
+
+  claim result.mark == number and speaks_for_its_mark(corpus, anchor, result)
+
+  mark = anchor.marks[number]
+  positions = corpus.postings.find(mark.key)
+  offset = mark.offset(anchor.size)
+  Voter {
+    mark: number,
+    key: mark.key,
+    offset,
+    side: side_of(offset, anchor.size),
+
+    // A run that was boilerplate isn't good evidence just because its other copies are gone.
+    weight: min(mark.weight, weight_of(positions.count())),
+    old_weight: mark.weight,
+    positions,
+  }
 }
 
 // A token at which the code may start. It can be outside the file, if the code has been cut short.
@@ -122,6 +141,8 @@ fn proposal_at(corpus: Corpus, voter: Voter, occurrence: Int) -> Proposal {
 
 // A mark that was found at the token `at`. It's exact if that's just where the proposal has it.
 pub data Vote {
+  // Which of the anchor's marks it is. The top of the file is -1, and the bottom is -2.
+  mark: Int,
   at: Position,
   offset: Offset,
   side: Side,
@@ -152,37 +173,84 @@ pub fn collect_votes(
   voters: [Voter],
   proposal: Proposal,
 ) -> List<Vote> {
-  proved require 0 <= proposal.file < corpus.sources.size, voters.size <= max_marks
+  proved require 0 <= proposal.file < corpus.sources.size, is_electorate(corpus, anchor, voters)
 
   claim never panics
-  claim result.size <= 2 * voters.size + 2
+  claim result.size <= 2 * max_marks + 2 and is_fair(corpus, anchor, proposal, result)
+  claim misses_no_mark(corpus.sources[proposal.file].tokens, anchor, proposal.start, result)
 
-  tokens = corpus.sources[proposal.file].tokens
   reach = max_drift + Int(anchor.size)
-  var votes = List<Vote>()
-  votes.reserve(voters.size + 2)
-  for voter in voters {
-    expected = proposal.start + voter.offset
-    if voter.is_at(tokens, expected) { votes.push(voter.vote(expected, true)) }
-  }
+  var votes = exact_votes(corpus, anchor, voters, proposal)
+  spec exact = votes
 
   // The rarest go first, so that they steer a repeated run to the right one of its copies.
-  for voter in voters {
+  for i, voter in voters {
+    invariant votes.size <= max_marks + i and exact.is_prefix_of(votes)
+    invariant is_fair(corpus, anchor, proposal, votes)
+      and every vote in votes { anchor.marks.get(vote.mark) is not none }
+
     if find_drifted(corpus, voter, proposal, reach, votes) is some(at) {
+      prove every vote in votes { vote.mark != voter.mark } by {
+        unfold is_real(corpus, anchor, proposal, vote)
+      }
+
+      prove is_real(corpus, anchor, proposal, voter.vote(at, false))
       votes.push(voter.vote(at, false))
     }
   }
 
   // Code at the top or bottom of a file has no marks on that side, so the file's edge stands in
   // for one. It's like a run that's just outside the file, and has no weight.
-  top = edge_vote(-run_size, -Int(anchor.start) - run_size, :before)
-  bottom = edge_vote(tokens.count(), Int(anchor.size) + anchor.tail, :after)
+  top = edge_vote(-1, -run_size, -Int(anchor.start) - run_size, :before)
+  bottom = edge_vote(
+    -2,
+    corpus.sources[proposal.file].tokens.count(),
+    Int(anchor.size) + anchor.tail,
+    :after,
+  )
   if anchor.start <= edge_distance and (top.start() - proposal.start).abs() <= reach {
+    prove is_real(corpus, anchor, proposal, top)
     votes.push(top)
   }
 
   if anchor.tail <= edge_distance and (bottom.start() - proposal.start).abs() <= reach {
+    prove is_real(corpus, anchor, proposal, bottom)
     votes.push(bottom)
+  }
+
+  votes
+}
+
+fn exact_votes(corpus: Corpus, anchor: Anchor, voters: [Voter], proposal: Proposal) -> List<Vote> {
+  proved require 0 <= proposal.file < corpus.sources.size, is_electorate(corpus, anchor, voters)
+
+  claim never panics
+  claim result.size <= max_marks and is_fair(corpus, anchor, proposal, result)
+  claim every vote in result { anchor.marks.get(vote.mark) is not none }
+  claim misses_no_mark(corpus.sources[proposal.file].tokens, anchor, proposal.start, result)
+
+  tokens = corpus.sources[proposal.file].tokens
+  var votes = List<Vote>()
+
+  // This leaves room for the drifted votes too, and for the file's two edges.
+  votes.reserve(voters.size + 2)
+  for i, voter in voters {
+    invariant votes.size <= i and is_fair(corpus, anchor, proposal, votes)
+    invariant every vote in votes {
+      any j in 0..i { voters[j].mark == vote.mark }
+    }
+
+    invariant every j in 0..i {
+      if has_run(tokens, voters[j].key, proposal.start + voters[j].offset) {
+        any vote in votes { vote.mark == voters[j].mark and vote.is_exact }
+      }
+    }
+
+    expected = proposal.start + voter.offset
+    if voter.is_at(tokens, expected) {
+      prove is_real(corpus, anchor, proposal, voter.vote(expected, true))
+      votes.push(voter.vote(expected, true))
+    }
   }
 
   votes
@@ -199,7 +267,11 @@ fn find_drifted(
   proved require 0 <= proposal.file < corpus.sources.size, 0 <= reach <= 1 << 33
 
   claim never panics
-  claim if result is some(at) { -(1 << 32) <= at <= 1 << 32 }
+  claim if result is some(at) {
+    has_run(corpus.sources[proposal.file].tokens, voter.key, at)
+      and (at - voter.offset - proposal.start).abs() <= reach
+      and every vote in votes { vote.offset != voter.offset }
+  }
 
   guide = try votes.min_by(vote => (vote.offset - voter.offset).abs())
   if guide.offset == voter.offset { return none }
@@ -207,6 +279,8 @@ fn find_drifted(
   expected = proposal.start + voter.offset
   var low = max(expected - reach, 0), high = min(expected + reach + 1, tokens.count())
   for vote in votes {
+    invariant expected - reach <= low <= 1 << 37 and -(1 << 37) <= high <= expected + reach + 1
+
     if vote.offset < voter.offset { low = max(low, vote.at + 1) } else { high = min(high, vote.at) }
   }
 
@@ -214,11 +288,14 @@ fn find_drifted(
   if low <= likely < high and voter.is_at(tokens, likely) { return likely }
   if voter.old_weight == 0 { return none }
   first = Int(corpus.firsts[proposal.file])
-  (try voter.positions.nearest(first + likely, first + low, first + high)) - first
+  at = (try voter.positions.nearest(first + likely, first + low, first + high)) - first
+
+  // The table is only tested, so it isn't taken at its word.
+  if voter.is_at(tokens, at) { at } else { none }
 }
 
-fn edge_vote(at: Position, offset: Offset, side: Side) -> Vote {
-  Vote { at, offset, side, weight: 0, old_weight: 0, is_exact: false }
+fn edge_vote(mark: Int, at: Position, offset: Offset, side: Side) -> Vote {
+  Vote { mark, at, offset, side, weight: 0, old_weight: 0, is_exact: false }
 }
 
 // The run is hashed afresh, since an edit beside it can stop winnowing from keeping it.
@@ -227,5 +304,13 @@ fn Voter.is_at(self, tokens: Tokens, at: Int) -> Bool {
 }
 
 fn Voter.vote(self, at: Position, is_exact: Bool) -> Vote {
-  Vote { at, offset: @offset, side: @side, weight: @weight, old_weight: @old_weight, is_exact }
+  Vote {
+    mark: @mark,
+    at,
+    offset: @offset,
+    side: @side,
+    weight: @weight,
+    old_weight: @old_weight,
+    is_exact,
+  }
 }
