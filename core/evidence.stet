@@ -96,9 +96,14 @@ pub spec fn points(votes: [Vote]) -> Int {
   votes.sum(vote => if vote.is_exact { vote.weight } else { vote.weight * 2 / 3 })
 }
 
-pub spec fn points_with_copy(anchor: Anchor, votes: [Vote]) -> Int {
-  points(votes)
-    + if anchor.is_distinctive { min(min(anchor.size, 12), 2 * points(votes)) } else { 0 }
+// What the votes would come to if no mark had become more common since the anchor was made.
+pub spec fn old_points(votes: [Vote]) -> Int {
+  votes.sum(vote => if vote.is_exact { vote.old_weight } else { vote.old_weight * 2 / 3 })
+}
+
+// Adds the bonus for finding the commented tokens intact.
+pub spec fn with_copy(anchor: Anchor, total: Int) -> Int {
+  total + if anchor.is_distinctive { min(min(anchor.size, 12), 2 * total) } else { 0 }
 }
 
 // Whether some of the commented code that isn't boilerplate is in a span, or its neighbors are on
@@ -138,7 +143,7 @@ pub spec fn follows_from(
       and reading.is_pinned == is_held(votes, reading.span)
   has_copy(tokens, anchor, start)
     and reading.span.start <= start <= reading.span.end - anchor.size
-    and reading.support == points_with_copy(anchor, votes)
+    and reading.support == with_copy(anchor, points(votes))
     and reading.is_intact == (reading.span.end - reading.span.start == anchor.size)
     and reading.is_pinned == (anchor.is_distinctive or is_held(votes, reading.span))
 }

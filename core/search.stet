@@ -1,11 +1,11 @@
 // Looks for an anchor's code in a revision.
-part proofs/home
+part rivals, proofs/home
 
 import ./anchor { Anchor }
 import ./corpus { Corpus, File, identity, identity_of, is_source_of }
 import ./evidence {
-  Grounds, earns, has_copy, is_earned, is_electorate, is_fair, is_held, points, points_with_copy,
-  reading_of,
+  Grounds, earns, has_copy, is_earned, is_electorate, is_fair, is_held, points, old_points,
+  with_copy, reading_of,
 }
 import ./model { tokens_of }
 import ./source { Place, Source }
@@ -45,6 +45,28 @@ pub fn find_at_home(corpus: Corpus, anchor: Anchor) -> Place? {
 
 pub fn hold_vote(corpus: Corpus, anchor: Anchor) -> Verdict {
   claim never panics
+
+  // The winner leads every other place by 6 points, including those that were pruned or merged.
+  claim every other: Candidate {
+    if result is :winner(found) and is_in_the_running(corpus, anchor, other) {
+      is_one_place(found, other) or other.support + 6 <= found.support
+    }
+  }
+
+  // If nothing wins, and two files each have a place that would be strong but for any copies, both
+  // are listed.
+  claim every a: Candidate {
+    every b: Candidate {
+      if is_in_the_running(corpus, anchor, a)
+          and is_in_the_running(corpus, anchor, b)
+          and a.file != b.file
+          and a.undiluted_support >= 14
+          and b.undiluted_support >= 14 {
+        result is :winner(_) or (result is :undecided(listed) and is_represented(listed, a))
+      }
+    }
+  }
+
   claim if result is :winner(found) { is_within(corpus, found) }
   claim if result is :winner(found) {
     found.support >= 14 and found.is_pinned and is_earned(corpus, anchor, reading_of(found))
@@ -60,6 +82,12 @@ pub fn hold_vote(corpus: Corpus, anchor: Anchor) -> Verdict {
 // Returns the places that could affect the verdict, with the best first.
 pub fn find_candidates(corpus: Corpus, anchor: Anchor) -> List<Candidate> {
   claim never panics
+  claim every other: Candidate {
+    if is_in_the_running(corpus, anchor, other) {
+      is_negligible(other) or is_represented(result, other)
+    }
+  }
+
   claim every candidate in result { is_within(corpus, candidate) }
   claim every candidate in result {
     candidate.support == 0 or is_earned(corpus, anchor, reading_of(candidate))
@@ -102,11 +130,35 @@ fn read_all(
   proved require every proposal in proposed { 0 <= proposal.file < corpus.sources.size }
 
   claim never panics
+  claim every candidate in result {
+    any proposal in proposed { suggests(corpus, anchor, voters, proposal, candidate) }
+  }
+
+  claim every proposal in proposed {
+    every candidate: Candidate {
+      if suggests(corpus, anchor, voters, proposal, candidate) {
+        is_negligible(candidate) or result.has(candidate)
+      }
+    }
+  }
+
   claim every candidate in result { is_within(corpus, candidate) or is_gap(candidate) }
   claim every candidate in result { is_earned(corpus, anchor, reading_of(candidate)) }
 
   var found = List<Candidate>()
-  for proposal in proposed {
+  for at, proposal in proposed {
+    invariant every candidate in found {
+      any j in 0..at { suggests(corpus, anchor, voters, proposed[j], candidate) }
+    }
+
+    invariant every j in 0..at {
+      every candidate: Candidate {
+        if suggests(corpus, anchor, voters, proposed[j], candidate) {
+          is_negligible(candidate) or found.has(candidate)
+        }
+      }
+    }
+
     votes = collect_votes(corpus, anchor, voters, proposal)
     if not is_hopeless(anchor, votes) { found.append(readings(corpus, anchor, proposal, votes)) }
   }
@@ -129,8 +181,24 @@ fn readings(corpus: Corpus, anchor: Anchor, proposal: Proposal, votes: [Vote]) -
   proved require is_fair(corpus, anchor, proposal, votes)
 
   claim never panics
+  claim if is_hopeless(anchor, votes) {
+    every candidate in result { is_negligible(candidate) }
+  }
+
+  claim every candidate in result {
+    if candidate.is_pinned {
+      candidate.undiluted_support >= max(candidate.support, old_points(votes))
+    }
+  }
+
   claim every candidate in result { is_within(corpus, candidate) or is_gap(candidate) }
   claim every candidate in result { is_earned(corpus, anchor, reading_of(candidate)) }
+
+  // Distinctive code that's just where it was proposed is never overlooked.
+  claim if anchor.is_distinctive
+      and has_copy(corpus.sources[proposal.file].tokens, anchor, proposal.start) {
+    result == [copy_candidate(corpus, anchor, proposal, proposal.start, votes)]
+  }
 
   source = corpus.sources[proposal.file]
   copies = copies_near(source, anchor, proposal.start, votes)
@@ -168,6 +236,11 @@ fn copy_candidate(
   proved require has_copy(corpus.sources[proposal.file].tokens, anchor, start)
 
   claim never panics
+  claim if is_hopeless(anchor, votes) { is_negligible(result) }
+  claim if result.is_pinned {
+    result.undiluted_support == with_copy(anchor, old_points(votes)) >= result.support
+  }
+
   claim is_within(corpus, result)
   claim is_earned(corpus, anchor, reading_of(result)) by {
     earns(corpus, anchor, reading_of(result), Grounds { proposal, votes, copy_at: start })
@@ -189,8 +262,9 @@ fn copy_candidate(
 
 fn total_worth(votes: [Vote], counting: Counting) -> Int {
   claim never panics
+  claim result >= points(votes)
   claim 0 <= result <= 6 * votes.size
-  claim if counting is :diluted { result == points(votes) }
+  claim result == if counting is :diluted { points(votes) } else { old_points(votes) }
 
   votes.sum(vote => Int(vote.worth(counting)))
 }
@@ -198,7 +272,8 @@ fn total_worth(votes: [Vote], counting: Counting) -> Int {
 // Finding distinctive code intact adds a point for each token. The votes limit that, since a line
 // that's distinctive in its own file, such as a copyright notice, may be in every other file too.
 fn copy_support(anchor: Anchor, votes: [Vote], counting: Counting) -> Int {
-  claim if counting is :diluted { result == points_with_copy(anchor, votes) }
+  claim result
+    == with_copy(anchor, if counting is :diluted { points(votes) } else { old_points(votes) })
 
   worth = total_worth(votes, counting)
   worth
@@ -215,6 +290,9 @@ fn copies_near(source: Source, anchor: Anchor, proposed: Int, votes: [Vote]) -> 
 
   claim never panics
   claim every start in result { has_copy(source.tokens, anchor, start) }
+  claim if anchor.is_distinctive and has_copy(source.tokens, anchor, proposed) {
+    result == [proposed]
+  }
 
   hasher = RunHasher(anchor.size)
   is_copy_here = hasher.is_at(source.tokens, anchor.digest, proposed)
@@ -306,7 +384,15 @@ fn has_vote_inside(votes: [Vote], span: Span, counting: Counting) -> Bool {
 
 // Removes the gaps, along with any reading of a gap's surroundings that's no better than it.
 fn without_deleted(take found: List<Candidate>) -> List<Candidate> {
+  proved require every candidate in found { candidate.span.start <= candidate.span.end }
+
   claim never panics
+  claim every candidate in old found {
+    result.has(candidate)
+      or is_gap(candidate)
+      or any gap in old found { is_overruled_by(gap, candidate) }
+  }
+
   claim every candidate in result {
     (old found).has(candidate) and candidate.span.start < candidate.span.end
   }
@@ -327,7 +413,10 @@ fn outweighs(a: Candidate, b: Candidate) -> Bool {
 // The marks on each side of an edit make their own proposals for one place, which mustn't become
 // each other's rivals.
 fn best_of_each_place(take found: List<Candidate>) -> List<Candidate> {
+  proved require every candidate in found { candidate.span.start < candidate.span.end }
+
   claim never panics
+  claim every candidate in old found { is_represented(result, candidate) }
   claim every candidate in result {
     any reading in old found {
       candidate == Candidate { ..reading, undiluted_support: candidate.undiluted_support }
@@ -338,9 +427,18 @@ fn best_of_each_place(take found: List<Candidate>) -> List<Candidate> {
 
   // A table can hold very many intact copies, so those aren't compared in pairs.
   var kept = List<Candidate>(), changed = List<Int>(), copies = Map<(Int, Span), Int>()
-  for candidate in found {
+  for at, candidate in found {
+    invariant every j in 0..at { is_represented(kept, found[j]) }
+    invariant every one in kept {
+      one.span.start < one.span.end
+        and every j in at..found.size { found[j].support <= one.support }
+    }
+
     invariant every i in changed { 0 <= i < kept.size }
-    invariant every _, i in copies { 0 <= i < kept.size }
+    invariant every place, i in copies {
+      0 <= i < kept.size and kept[i].file == place.0 and kept[i].span == place.1
+    }
+
     invariant every one in kept {
       any reading in found {
         one == Candidate { ..reading, undiluted_support: one.undiluted_support }
@@ -383,5 +481,3 @@ pub fn is_same_place(a: Candidate, b: Candidate) -> Bool {
 pub spec fn is_within(corpus: Corpus, candidate: Candidate) -> Bool {
   corpus.sources.get(candidate.file) is some(source) and source.has(candidate.span)
 }
-
-spec fn is_gap(candidate: Candidate) -> Bool { candidate.span.start == candidate.span.end }

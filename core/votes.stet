@@ -31,7 +31,7 @@ pub data Voter {
   // Its weight when the anchor was made, before any new copies diluted it.
   old_weight: Weight,
   positions: Positions,
-}
+} where weight <= old_weight
 
 // Returns them with the weightiest first. That goes by their old weights, as does all else about
 // finding votes, so copies of some code elsewhere only change what its votes are worth.
@@ -76,6 +76,11 @@ pub fn proposals(corpus: Corpus, voters: [Voter]) -> List<Proposal> {
   proved require corpus.sources.size > 0
 
   claim every proposal in result { 0 <= proposal.file < corpus.sources.size }
+  claim every voter in voters {
+    if voter.weight > 0 {
+      every i in 0..voter.positions.count() { result.has(proposal_at(corpus, voter, i)) }
+    }
+  }
 
   var all = List<Proposal>()
   for voter in voters {
@@ -123,6 +128,7 @@ fn sample_of(corpus: Corpus, voter: Voter) -> List<Proposal> {
 
 fn distinct(take all: List<Proposal>) -> List<Proposal> {
   claim every proposal in result { (old all).has(proposal) }
+  claim every proposal in old all { result.has(proposal) }
 
   all.sort_by(proposal => (proposal.file, proposal.start))
   all.dedup()
@@ -149,7 +155,7 @@ pub data Vote {
   weight: Weight,
   old_weight: Weight,
   is_exact: Bool,
-}
+} where weight <= old_weight
 
 // Whether to count votes by their weights now, or by those that they had when the anchor was made.
 pub type Counting = diluted | undiluted
