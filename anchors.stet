@@ -5,21 +5,13 @@
 
 pub module
 
-import ./core/anchor
+import ./core/anchor { is_home }
 import ./core/choose { make_anchor }
 import ./core/corpus { Corpus }
+import ./core/evidence { has_witnesses, is_copy, reading_of, strong_needs_witnesses }
 import ./core/search { find_at_home, hold_vote, is_within }
 import ./core/source
 import ./core/verdict { Candidate }
-import ./core/tokens
-
-pub type Span = tokens.Span
-
-pub type Layout = tokens.Layout
-
-pub type Tokens = tokens.Tokens
-
-pub type Source = source.Source
 
 pub type Anchor = anchor.Anchor
 pub type BadAnchor = anchor.BadAnchor
@@ -81,8 +73,35 @@ pub fn Index.locate(self, wanted: Anchor) -> Outcome {
     any within in @corpus.sources { within.holds(place) }
   }
 
+  // Outside its own unchanged file, a comment is never put where there's only boilerplate or a
+  // stray mark.
+  claim if result is :placed(place) | :changed(place) {
+    any within in @corpus.sources {
+      within.holds(place)
+        and (is_home(wanted, within) or has_witnesses(@corpus, wanted, within.tokens))
+    }
+  }
+
+  // Placed code has as many tokens as the commented code, and they have the same hash.
+  claim if result is :placed(place) {
+    any within in @corpus.sources { is_copy(within, wanted, place) }
+  }
+
+  // Otherwise the vote decides, so all that `hold_vote` claims is true of the outcome.
+  claim find_at_home(@corpus, wanted) is not none or match hold_vote(@corpus, wanted) {
+    :winner(found) => result is :placed(_) | :changed(_)
+      and (result is :placed(_)) == found.is_intact
+      and result.places() == [@place_of(found)]
+    :undecided(listed) => result is :ambiguous(places)
+      and places.size == listed.size
+      and every i, found in listed { places[i] == @place_of(found) }
+    :nothing => result is :gone
+  }
+
   if find_at_home(@corpus, wanted) is some(place) { return :placed(place) }
-  match hold_vote(@corpus, wanted) {
+  verdict = hold_vote(@corpus, wanted)
+  proof if verdict is :winner(found) { strong_needs_witnesses(@corpus, wanted, reading_of(found)) }
+  match verdict {
     :winner(found) if found.is_intact => :placed(@place_of(found))
     :winner(found) => :changed(@place_of(found))
     :undecided(listed) => :ambiguous(listed.map(found => @place_of(found)))
@@ -101,7 +120,7 @@ fn Index.place_of(self, found: Candidate) -> Place {
 
 // Whether an anchor is for some code in one of these files.
 internal spec fn Index.is_origin(self, path: Str, made: Anchor) -> Bool {
-  any within in @corpus.sources { within.path == path and made.is_home(within) }
+  any within in @corpus.sources { within.path == path and is_home(made, within) }
 }
 
 internal spec fn Outcome.places(self) -> [Place] {

@@ -1,5 +1,6 @@
 // Rules about several of the package's calls together. Its users can't import this file.
 import ./anchors { Anchor, File, Index }
+import ./core/anchor { is_home, span_of }
 import ./core/corpus { identity_of }
 import ./core/model { blanked, count_lines, edges, tokens_of }
 import ./core/search { finds_home }
@@ -47,9 +48,9 @@ pub proof fn comments_stay_on_their_tokens(before: [File], after: [File], now: F
       and reviewed.is_origin(now.path, made) {
     revised.locate(made) is :placed(place)
       and place.path == now.path
-      and starts.get(made.span().start) is some(start)
+      and starts.get(span_of(made).start) is some(start)
       and place.start == start
-      and ends.get(made.span().end - 1) is some(end)
+      and ends.get(span_of(made).end - 1) is some(end)
       and place.end == end
   }
 
@@ -57,7 +58,7 @@ pub proof fn comments_stay_on_their_tokens(before: [File], after: [File], now: F
       and Index(after) returns revised
       and reviewed.is_origin(now.path, made) {
     if reviewed.corpus.sources.first_where(
-      source => source.path == now.path and made.is_home(source)
+      source => source.path == now.path and is_home(made, source)
     ) is some(origin) {
       prove origin.tokens.stand_for(tokens_of(now.content))
       finds_home(revised.corpus, after, now, origin, made)

@@ -88,11 +88,14 @@ pub type Anchor {
 pub Anchor is Equal
 
 // The tokens that the comment was on, counted from the top of its file.
-pub spec fn Anchor.span(self) -> Span { Span { start: @start, end: Int(@start) + @size } }
+pub spec fn span_of(anchor: Anchor) -> Span {
+  Span { start: anchor.start, end: Int(anchor.start) + anchor.size }
+}
 
-// Whether a file has the path and the tokens of the one that this was made in.
-pub spec fn Anchor.is_home(self, source: Source) -> Bool {
-  @home == identity(source) and RunHasher(@size).is_at(source.tokens, @digest, @start)
+// Whether a file has the path and the tokens of the one that the anchor was made in.
+pub spec fn is_home(anchor: Anchor, source: Source) -> Bool {
+  anchor.home == identity(source)
+    and RunHasher(anchor.size).is_at(source.tokens, anchor.digest, anchor.start)
 }
 
 pub type BadAnchor = unknown_version(u8) | damaged

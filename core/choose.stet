@@ -1,5 +1,5 @@
 // Makes an anchor, by choosing a few of the fingerprints in and around the commented code.
-import ./anchor { Anchor, Mark, Side, max_weight, side_of, weight_of }
+import ./anchor { Anchor, Mark, Side, is_home, max_weight, side_of, span_of, weight_of }
 import ./corpus { Corpus, identity }
 import ./search { find_candidates, is_same_place }
 import ./tokens { RunHasher, Span, Tokens }
@@ -23,7 +23,7 @@ const cost_of_wrong_side = 24
 pub fn make_anchor(corpus: Corpus, file: Int, span: Span, is_on_lines: Bool) -> Anchor {
   require 0 <= span.start < span.end <= corpus.sources[file].tokens.count()
 
-  claim result.span() == span and result.is_home(corpus.sources[file])
+  claim span_of(result) == span and is_home(result, corpus.sources[file])
 
   source = corpus.sources[file]
   hasher = RunHasher(span.size())

@@ -1,8 +1,11 @@
 // Says what a place's support has to rest on, in terms of the anchor and the file alone. Only
 // claims use it, and it has its own copy of each number, so that a slip in the search can't change
 // both.
+part proofs/witnesses
+
 import ./anchor { Anchor, Mark, Side }
 import ./corpus { Corpus }
+import ./source { Place, Source }
 import ./tokens { RunHasher, Span, Tokens }
 import ./verdict { Candidate }
 import ./votes { Proposal, Vote, Voter }
@@ -29,6 +32,15 @@ pub spec fn has_run(tokens: Tokens, key: Key, at: Int) -> Bool {
 // Whether the commented tokens start here, going by their hash.
 pub spec fn has_copy(tokens: Tokens, anchor: Anchor, start: Int) -> Bool {
   RunHasher(anchor.size).is_at(tokens, anchor.digest, start)
+}
+
+// Whether a place has just those tokens.
+pub spec fn is_copy(source: Source, anchor: Anchor, place: Place) -> Bool {
+  any span: Span {
+    has_copy(source.tokens, anchor, span.start)
+      and span.end == span.start + anchor.size
+      and place == source.place(span)
+  }
 }
 
 pub spec fn is_on_side(anchor: Anchor, offset: Int, side: Side) -> Bool {
@@ -167,4 +179,25 @@ pub proof fn earns(corpus: Corpus, anchor: Anchor, reading: Reading, grounds: Gr
   require rests_on(corpus, anchor, reading, grounds)
 
   claim is_earned(corpus, anchor, reading)
+}
+
+// Whether one of the anchor's marks is in a file, and isn't boilerplate.
+pub spec fn is_witness(corpus: Corpus, anchor: Anchor, tokens: Tokens, number: Int) -> Bool {
+  opaque
+  anchor.marks.get(number) is some(mark)
+    and mark.weight > 0
+    and corpus.postings.find(mark.key).count() <= 64
+    and any at: Int { has_run(tokens, mark.key, at) }
+}
+
+// Whether a file has three such marks, or has one and the commented tokens too.
+pub spec fn has_witnesses(corpus: Corpus, anchor: Anchor, tokens: Tokens) -> Bool {
+  any k in 0..anchor.marks.size {
+    is_witness(corpus, anchor, tokens, k)
+      and ((any start: Int { has_copy(tokens, anchor, start) }) or any j in 0..anchor.marks.size {
+        j != k and is_witness(corpus, anchor, tokens, j) and any i in 0..anchor.marks.size {
+          i != j and i != k and is_witness(corpus, anchor, tokens, i)
+        }
+      })
+  }
 }

@@ -1,7 +1,7 @@
 // Looks for an anchor's code in a revision.
 part rivals, proofs/home
 
-import ./anchor { Anchor }
+import ./anchor { Anchor, is_home, span_of }
 import ./corpus { Corpus, File, identity, identity_of, is_source_of }
 import ./evidence {
   Grounds, earns, has_copy, is_earned, is_electorate, is_fair, is_held, points, old_points,
@@ -24,14 +24,14 @@ const max_copy_bonus = 12
 pub fn find_at_home(corpus: Corpus, anchor: Anchor) -> Place? {
   claim if result is some(place) {
     any source in corpus.sources {
-      anchor.is_home(source) and place == source.place(anchor.span())
+      is_home(anchor, source) and place == source.place(span_of(anchor))
     }
   }
 
   claim if result is none {
     (every source in corpus.sources { identity(source) != anchor.home })
       or any source in corpus.sources {
-        identity(source) == anchor.home and not anchor.is_home(source)
+        identity(source) == anchor.home and not is_home(anchor, source)
       }
   }
 

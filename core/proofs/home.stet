@@ -9,10 +9,10 @@ pub proof fn finds_home(corpus: Corpus, files: [File], now: File, origin: Source
 
   require origin.path == now.path,
     origin.tokens.stand_for(tokens_of(now.content)),
-    anchor.is_home(origin)
+    is_home(anchor, origin)
 
   claim find_at_home(corpus, anchor) is some(place) and any source in corpus.sources {
-    is_source_of(source, now) and anchor.is_home(source) and place == source.place(anchor.span())
+    is_source_of(source, now) and is_home(anchor, source) and place == source.place(span_of(anchor))
   }
 
   prove anchor.home == identity_of(now)
@@ -23,7 +23,7 @@ pub proof fn finds_home(corpus: Corpus, files: [File], now: File, origin: Source
   }
 
   prove every source in corpus.sources {
-    if is_source_of(source, now) { anchor.is_home(source) }
+    if is_source_of(source, now) { is_home(anchor, source) }
   } by {
     if is_source_of(source, now) {
       same_tokens_same_home(origin, source, tokens_of(now.content), anchor)
@@ -43,5 +43,5 @@ proof fn identifies_its_file(source: Source, files: [File]) {
 proof fn same_tokens_same_home(a: Source, b: Source, words: [List<u8>], anchor: Anchor) {
   require a.path == b.path, a.tokens.stand_for(words), b.tokens.stand_for(words)
 
-  claim if anchor.is_home(a) { anchor.is_home(b) }
+  claim if is_home(anchor, a) { is_home(anchor, b) }
 }
