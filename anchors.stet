@@ -45,6 +45,7 @@ pub fn Index.new(files: [File]) -> Index fails BadFiles { Index { corpus: Corpus
 // Makes an anchor for a comment on some lines, which count from 1 and include `last_line`. If
 // they're all blank, it's for the next line that isn't, or else for the file's last such line.
 pub fn Index.anchor(self, path: Str, first_line: Int, last_line: Int) -> Anchor fails BadRange {
+  claim never panics
   claim if succeeds { @is_origin(path, result) }
 
   file = @corpus.find_path(path) else fail :no_such_file
@@ -57,6 +58,7 @@ pub fn Index.anchor(self, path: Str, first_line: Int, last_line: Int) -> Anchor 
 // Makes an anchor for a comment on the bytes from `start` up to `end`, widened to whole tokens. The
 // rest of their lines doesn't count as part of the commented code.
 pub fn Index.anchor_bytes(self, path: Str, start: Int, end: Int) -> Anchor fails BadRange {
+  claim never panics
   claim if succeeds { @is_origin(path, result) }
 
   file = @corpus.find_path(path) else fail :no_such_file

@@ -21,8 +21,10 @@ const cost_per_shared_token = 4
 const cost_of_wrong_side = 24
 
 pub fn make_anchor(corpus: Corpus, file: Int, span: Span, is_on_lines: Bool) -> Anchor {
+  require 0 <= file < corpus.sources.size
   require 0 <= span.start < span.end <= corpus.sources[file].tokens.count()
 
+  claim never panics
   claim span_of(result) == span and is_home(result, corpus.sources[file])
 
   source = corpus.sources[file]

@@ -26,6 +26,8 @@ fn key_of(hash: u32) -> Key { hash & ((1 << key_bits) - 1) }
 pub fn fingerprints(tokens: Tokens, start: Size, end: Size) -> List<Fingerprint> {
   require start <= end <= tokens.count()
 
+  claim never panics
+
   run_count = end - start - run_size + 1
   if run_count <= 0 { return [] }
   hasher = RunHasher(run_size)
