@@ -86,6 +86,11 @@ fn targets(size: Int) -> List<Int> {
 }
 
 fn choose_marks(take possible: List<Mark>, size: Int) -> List<Mark> {
+  claim result.size <= 8
+  claim every j in 0..result.size {
+    every i in 0..j { result[i].key != result[j].key }
+  }
+
   var chosen = List<Mark>()
   for target in targets(size) {
     best = possible.min_by(mark => cost(mark, target, chosen, size)) else break

@@ -45,6 +45,7 @@ pub fn find_at_home(corpus: Corpus, anchor: Anchor) -> Place? {
 
 pub fn hold_vote(corpus: Corpus, anchor: Anchor) -> Verdict {
   claim never panics
+  claim if result is :winner(found) { found.support > anchor.lookalike }
 
   // The winner leads every other place by 6 points, including those that were pruned or merged.
   claim every other: Candidate {

@@ -102,3 +102,11 @@ test "a run's hash depends on its tokens and their order, and not on what comes 
   expect three.hash(tokens, 0) == three.hash(tokens, 4)
   expect three.hash(tokens, 0) != three.hash(tokens, 8)
 }
+
+test "a run of any length has the same hash wherever it is" (
+  before: List<(Piece, Gap)>,
+  run: List<(Piece, Gap)>,
+) {
+  (hasher, alone) = (RunHasher(run.size), Tokens(spaced(run, true)))
+  expect hasher.hash(Tokens(spaced(before + run, false)), before.size) == hasher.hash(alone, 0)
+}

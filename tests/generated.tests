@@ -124,6 +124,41 @@ test "indentation changes no outcome, even alongside other edits" (seed: u32) {
   }
 }
 
+test "indentation changes no anchor" (seed: u32) {
+  var rng = random.new(seed)
+  (before, _) = revisions(edit rng)
+  reindented = before.map(document => Document {
+    ..document,
+    lines: document.lines.map(line => " \t\u{a0}".repeat(rng.below(4)) + line),
+  })
+
+  (index, reindented_index) = (index_of(before), index_of(reindented))
+  for document in before {
+    if document.content().is_blank() { continue }
+    line = rng.between(1, document.content().lines().size)
+    expect index.anchor(document.path, line, line)
+      == reindented_index.anchor(document.path, line, line)
+  }
+}
+
+test "a comment is on the tokens of the lines that were asked for" (seed: u32) {
+  var rng = random.new(seed)
+  (before, _) = revisions(edit rng)
+  index = index_of(before)
+  for document in before {
+    lines = document.content().lines().map(line => copy line)
+    if lines.is_empty() { continue }
+    first = rng.between(1, lines.size)
+    last = rng.between(first, lines.size)
+    code = lines[first - 1..last].join(" ").words().list().join(" ")
+    if code.is_empty() { continue }
+    expect index.locate(index.anchor(document.path, first, last)) is :placed(place)
+      and first <= place.first_line
+      and place.last_line <= last
+      and code_at(before, place) == code
+  }
+}
+
 test "the order of the files changes no anchor and no outcome" (seed: u32) {
   var rng = random.new(seed)
   (before, after) = revisions(edit rng)
