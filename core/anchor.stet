@@ -124,7 +124,6 @@ pub fn Anchor.to_bytes(self) -> [u8; saved_size] {
   bytes.store_le32(12, @digest)
   bytes.store_le64(16, @home)
   for i, mark in @marks {
-    invariant has_header(bytes, self)
     invariant every j in 0..i { has_mark(bytes, 24 + 5 * j, @marks[j]) }
 
     at = header_size + i * mark_size

@@ -90,12 +90,7 @@ fn of_sorted(sorted: [File]) -> Corpus fails BadFiles {
 
   var firsts = List<u32>(), by_identity = Map<u64, Int>(), position = 0
   for file, source in sources {
-    invariant every key, known in by_identity {
-      0 <= known < file and identity(sources[known]) == key
-    }
-
     invariant firsts.size == file and if file == 0 { position == 0 } else { firsts[0] == 0 }
-    invariant every i in 0..file { by_identity.has(identity(sources[i])) }
 
     firsts.push(u32(position))
     by_identity[identity(source)] = file
@@ -154,8 +149,5 @@ pub proof fn order_is_ignored(a: [File], b: [File]) {
 
   claim if Corpus(a) returns corpus { identical(Corpus(b), corpus) }
 
-  if Corpus(a) returns _ {
-    prove is_permutation(by_path(b), by_path(a))
-    permutation_sorted(by_path(b), by_path(a), (x, y) => x.path < y.path)
-  }
+  if Corpus(a) returns _ { prove is_permutation(by_path(b), by_path(a)) }
 }

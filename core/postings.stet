@@ -104,10 +104,6 @@ fn accumulate(edit counts: [u32]) {
       counts[j] == if j < at { (old counts)[..j + 1].sum() } else { (old counts)[j] }
     }
 
-    invariant every j in 0..min(at, counts.size) {
-      every i in 0..j { counts[i] <= counts[j] }
-    }
-
     counts[at] += counts[at - 1]
   }
 }

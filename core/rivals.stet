@@ -57,7 +57,7 @@ pub spec fn is_one_place(a: Candidate, b: Candidate) -> Bool {
     and (a.span == b.span or not a.is_intact or not b.is_intact)
 }
 
-// Whether it couldn't come within 6 points of any winner, or be listed by its own right.
+// Whether it couldn't come within 6 points of any winner, or be listed in its own right.
 spec fn is_negligible(candidate: Candidate) -> Bool {
   candidate.support <= 8 and candidate.undiluted_support < 14 and not candidate.is_familiar
 }

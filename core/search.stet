@@ -147,19 +147,7 @@ fn read_all(
   claim every candidate in result { is_earned(corpus, anchor, reading_of(candidate)) }
 
   var found = List<Candidate>()
-  for at, proposal in proposed {
-    invariant every candidate in found {
-      any j in 0..at { suggests(corpus, anchor, voters, proposed[j], candidate) }
-    }
-
-    invariant every j in 0..at {
-      every candidate: Candidate {
-        if suggests(corpus, anchor, voters, proposed[j], candidate) {
-          is_negligible(candidate) or found.has(candidate)
-        }
-      }
-    }
-
+  for proposal in proposed {
     votes = collect_votes(corpus, anchor, voters, proposal)
     if not is_hopeless(anchor, votes) { found.append(readings(corpus, anchor, proposal, votes)) }
   }
@@ -383,7 +371,7 @@ fn has_vote_inside(votes: [Vote], span: Span, counting: Counting) -> Bool {
   )
 }
 
-// Removes the gaps, along with any reading of a gap's surroundings that's no better than it.
+// Removes the gaps. One that's the best reading of its place removes the other readings too.
 fn without_deleted(take found: List<Candidate>) -> List<Candidate> {
   proved require every candidate in found { candidate.span.start <= candidate.span.end }
 

@@ -101,7 +101,6 @@ fn tokenize(content: [u8]) -> Tokens {
     invariant every j in 0..=i { sums[j] == sum_of(words, j) }
 
     hash = token_hash(content, start, layout.ends[i])
-    prove hash == hash_of(words[i])
     sum = sum *% base +% u32(hash >> 32)
     sums[i + 1] = sum
     digest = (digest.rotate_left(29) ^ hash) *% mixer
@@ -174,8 +173,6 @@ inline fn token_hash(content: [u8], start: Size, end: Size) -> u64 {
   while end - at > 8 {
     invariant start <= at < end and hash_from(text, at - start, hash) == hash_of(text)
 
-    proof loads_word(content, at)
-    prove text[at - start..at - start + 8] == content[at..at + 8]
     hash = mix(hash ^ content.load_le64(at))
     at += 8
   }
@@ -212,9 +209,10 @@ simd fn scan(content: [u8]) -> Layout {
   for number in 0..content.size / block_size + 1 {
     invariant layout.starts == edges(content, :start, number * block_size)
     invariant layout.ends == edges(content, :end, number * block_size)
-    invariant layout.lines == [u32(0)] + breaks(content, number * block_size)
+
+    // The carries say what kind of byte came just before this block.
     invariant word_carry == u64(is_word(byte_at(content, number * block_size - 1)))
-    invariant mark_carry == u64(is_mark(byte_at(content, number * block_size - 1)))
+      and mark_carry == u64(is_mark(byte_at(content, number * block_size - 1)))
 
     at = number * block_size
     block = block_at(content, at)
@@ -272,25 +270,16 @@ inline fn bits_where(block: [u8; block_size], matches: fn(u8) -> Bool) -> u64 {
   claim every k in 0..64 { has_bit(result, k) == matches(block[k]) }
 
   var low = u32(0), high = u32(0)
-  proof zero_has_no_bits()
   for k in 0..32 {
     invariant every j in 0..32 { has_bit32(low, j) == (j < k and matches(block[j])) }
 
-    proof set_bit_if32(low, k, matches(block[k]))
     low |= if matches(block[k]) { u32(1) << k } else { 0 }
   }
 
   for k in 0..32 {
     invariant every j in 0..32 { has_bit32(high, j) == (j < k and matches(block[32 + j])) }
 
-    proof set_bit_if32(high, k, matches(block[32 + k]))
     high |= if matches(block[32 + k]) { u32(1) << k } else { 0 }
-  }
-
-  prove every k in 0..64 {
-    has_bit(u64(low) | (u64(high) << 32), k) == matches(block[k])
-  } by {
-    joins_halves(low, high, k)
   }
 
   u64(low) | (u64(high) << 32)
@@ -304,20 +293,14 @@ inline fn push_offsets(edit offsets: List<u32>, at: Size, bits: u64) {
   while left != 0 {
     invariant is_rest(left, bits, done) and offsets == old offsets + bit_offsets(bits, at, done)
 
-    proof {
-      takes_lowest_bit(left, bits, done)
-      skips_clear_bits(bits, at, done, left.trailing_zeros())
-    }
+    proof { skips_clear_bits(bits, at, done, left.trailing_zeros()) }
 
     offsets.push(u32(at + left.trailing_zeros()))
     spec done = left.trailing_zeros() + 1
     left &= left - 1
   }
 
-  proof {
-    zero_has_no_bits()
-    skips_clear_bits(bits, at, done, 64)
-  }
+  proof { skips_clear_bits(bits, at, done, 64) }
 }
 
 // Adds the number of tokens that come before each of a block's line feeds.
@@ -344,9 +327,6 @@ inline fn push_lines(
     spec next = left.trailing_zeros()
     proof {
       takes_lowest_bit(left, newlines, done)
-      prove every i in at + done..at + next { byte_at(content, i) != '\n' } by {
-        prove not has_bit(newlines, i - at)
-      }
 
       skips_to_break(content, at + done, at + next)
       prove left ^ (left - 1) == u64.max_value() >> (63 - next) by { masks_to_lowest_bit(left) }
@@ -359,14 +339,7 @@ inline fn push_lines(
     left &= left - 1
   }
 
-  proof {
-    zero_has_no_bits()
-    prove every i in at + done..at + 64 { byte_at(content, i) != '\n' } by {
-      prove not has_bit(newlines, i - at)
-    }
-
-    skips_to_break(content, at + done, at + 64)
-  }
+  proof { skips_to_break(content, at + done, at + 64) }
 }
 
 inline fn is_word_byte(byte: u8) -> Bool {
@@ -390,7 +363,6 @@ fn with_ascii_spaces(content: [u8]) -> List<u8> {
 
   var plain = copy content
   for at, byte in content {
-    invariant plain.size == content.size
     invariant every i in 0..content.size {
       plain[i]
         == if (i < at and wide_space_size(content, i) > 0)

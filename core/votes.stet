@@ -39,9 +39,6 @@ pub fn voters_for(corpus: Corpus, anchor: Anchor) -> List<Voter> {
   claim is_electorate(corpus, anchor, result)
 
   voters = List.filled_by(anchor.marks.size, i => voter_for(corpus, anchor, i))
-  prove every i in 0..voters.size {
-    voters[i].mark == i and speaks_for_its_mark(corpus, anchor, voters[i])
-  }
 
   voters.sorted_by(voter => -voter.old_weight)
 }
@@ -103,9 +100,8 @@ pub fn boilerplate_sample(corpus: Corpus, voters: [Voter]) -> List<Proposal> {
   sample_of(corpus, rarest)
 }
 
-// Returns the first few starts that each mark points to, if it has only become boilerplate since
-// the anchor was made. These can show that the code was copied many times, even if it was edited
-// too.
+// Returns the first few starts for each mark that has become boilerplate since the anchor was made.
+// These can show that the code was copied many times, even if it was edited too.
 pub fn dilution_sample(corpus: Corpus, voters: [Voter]) -> List<Proposal> {
   proved require corpus.sources.size > 0
 
@@ -187,20 +183,15 @@ pub fn collect_votes(
 
   reach = max_drift + Int(anchor.size)
   var votes = exact_votes(corpus, anchor, voters, proposal)
-  spec exact = votes
 
   // The rarest go first, so that they steer a repeated run to the right one of its copies.
-  for i, voter in voters {
-    invariant votes.size <= max_marks + i and exact.is_prefix_of(votes)
+  for voter in voters {
     invariant is_fair(corpus, anchor, proposal, votes)
       and every vote in votes { anchor.marks.get(vote.mark) is not none }
 
     if find_drifted(corpus, voter, proposal, reach, votes) is some(at) {
-      prove every vote in votes { vote.mark != voter.mark } by {
-        unfold is_real(corpus, anchor, proposal, vote)
-      }
+      prove every vote in votes { vote.mark != voter.mark }
 
-      prove is_real(corpus, anchor, proposal, voter.vote(at, false))
       votes.push(voter.vote(at, false))
     }
   }
@@ -215,12 +206,10 @@ pub fn collect_votes(
     :after,
   )
   if anchor.start <= edge_distance and (top.start() - proposal.start).abs() <= reach {
-    prove is_real(corpus, anchor, proposal, top)
     votes.push(top)
   }
 
   if anchor.tail <= edge_distance and (bottom.start() - proposal.start).abs() <= reach {
-    prove is_real(corpus, anchor, proposal, bottom)
     votes.push(bottom)
   }
 
@@ -241,7 +230,6 @@ fn exact_votes(corpus: Corpus, anchor: Anchor, voters: [Voter], proposal: Propos
   // This leaves room for the drifted votes too, and for the file's two edges.
   votes.reserve(voters.size + 2)
   for i, voter in voters {
-    invariant votes.size <= i and is_fair(corpus, anchor, proposal, votes)
     invariant every vote in votes {
       any j in 0..i { voters[j].mark == vote.mark }
     }
@@ -253,10 +241,7 @@ fn exact_votes(corpus: Corpus, anchor: Anchor, voters: [Voter], proposal: Propos
     }
 
     expected = proposal.start + voter.offset
-    if voter.is_at(tokens, expected) {
-      prove is_real(corpus, anchor, proposal, voter.vote(expected, true))
-      votes.push(voter.vote(expected, true))
-    }
+    if voter.is_at(tokens, expected) { votes.push(voter.vote(expected, true)) }
   }
 
   votes

@@ -38,16 +38,7 @@ proof fn texts_lie_between_edges(content: [u8], limit: Int) {
   claim if ends.size < starts.size { content.slice(starts[ends.size], limit) == words[ends.size] }
 
   edges_are_in_order(content, limit)
-  if limit > 0 {
-    edges_are_in_order(content, limit - 1)
-    texts_lie_between_edges(content, limit - 1)
-  }
-}
-
-proof fn loads_word(content: [u8], at: Int) {
-  require 0 <= at, at + 8 <= content.size
-
-  claim content.load_le64(at) == little_endian(content[at..at + 8])
+  if limit > 0 { texts_lie_between_edges(content, limit - 1) }
 }
 
 proof fn masks_word(content: [u8], at: Int, size: Int) {

@@ -18,30 +18,5 @@ pub proof fn finds_home(corpus: Corpus, files: [File], now: File, origin: Source
   prove anchor.home == identity_of(now)
   prove every source in corpus.sources {
     if identity(source) == anchor.home { is_source_of(source, now) }
-  } by {
-    identifies_its_file(source, files)
   }
-
-  prove every source in corpus.sources {
-    if is_source_of(source, now) { is_home(anchor, source) }
-  } by {
-    if is_source_of(source, now) {
-      same_tokens_same_home(origin, source, tokens_of(now.content), anchor)
-    }
-  }
-
-  prove any source in corpus.sources { identity(source) == anchor.home }
-  prove find_at_home(corpus, anchor) is not none
-}
-
-proof fn identifies_its_file(source: Source, files: [File]) {
-  claim every file in files {
-    if is_source_of(source, file) { identity(source) == identity_of(file) }
-  }
-}
-
-proof fn same_tokens_same_home(a: Source, b: Source, words: [List<u8>], anchor: Anchor) {
-  require a.path == b.path, a.tokens.stand_for(words), b.tokens.stand_for(words)
-
-  claim if is_home(anchor, a) { is_home(anchor, b) }
 }

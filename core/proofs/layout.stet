@@ -36,7 +36,4 @@ proof fn blanking_keeps_lines(content: [u8]) {
   claim count_lines(blanked(content)) == count_lines(content)
 
   prove every at in 0..content.size { (blanked(content)[at] == '\n') == (content[at] == '\n') }
-  prove every at in 0..=content.size {
-    blanked(content)[..at].count_of('\n') == content[..at].count_of('\n')
-  }
 }

@@ -33,24 +33,6 @@ proof fn masks_to_lowest_bit(word: u64) {
     and word ^ (word - 1) == u64.max_value() >> (63 - word.trailing_zeros()) by bits
 }
 
-proof fn joins_halves(low: u32, high: u32, k: Int) {
-  require 0 <= k < 64
-
-  claim has_bit(u64(low) | (u64(high) << 32), k)
-    == if k < 32 { has_bit32(low, k) } else { has_bit32(high, k - 32) } by bits
-}
-
-proof fn combines_bits(a: u64, b: u64, k: Int) {
-  require 0 <= k < 64
-
-  claim has_bit(a | b, k) == (has_bit(a, k) or has_bit(b, k)) by bits
-  claim has_bit(a & ~b, k) == (has_bit(a, k) and not has_bit(b, k)) by bits
-  claim has_bit(~a, k) == not has_bit(a, k) by bits
-  claim has_bit(a <<% 1, k) == has_bit(a, k - 1) by bits
-  claim if a <= 1 { has_bit(a, k) == (k == 0 and a == 1) } by bits
-  claim a >> 63 == u64(has_bit(a, 63)) by bits
-}
-
 spec fn is_mark(byte: u8) -> Bool { not is_word(byte) and not is_space(byte) }
 
 proof fn finds_edges(
@@ -72,39 +54,6 @@ proof fn finds_edges(
   claim marks_edges((after_word & ~words) | (marks <<% 1) | mark_carry, content, :end, at)
   claim words >> 63 == u64(is_word(byte_at(content, at + 63)))
   claim marks >> 63 == u64(is_mark(byte_at(content, at + 63)))
-
-  prove every k in 0..64 { has_bit(marks, k) == is_mark(byte_at(content, at + k)) } by {
-    combines_bits(words, spaces, k)
-    combines_bits(words | spaces, 0, k)
-  }
-
-  prove every k in 0..64 {
-    has_bit(after_word, k) == is_word(byte_at(content, at + k - 1))
-  } by {
-    combines_bits(words <<% 1, word_carry, k)
-    combines_bits(words, 0, k)
-    combines_bits(word_carry, 0, k)
-  }
-
-  prove every k in 0..64 {
-    has_bit((words & ~after_word) | marks, k) == is_edge(content, :start, at + k)
-  } by {
-    combines_bits(words & ~after_word, marks, k)
-    combines_bits(words, after_word, k)
-  }
-
-  prove every k in 0..64 {
-    has_bit((after_word & ~words) | (marks <<% 1) | mark_carry, k) == is_edge(content, :end, at + k)
-  } by {
-    combines_bits((after_word & ~words) | (marks <<% 1), mark_carry, k)
-    combines_bits(after_word & ~words, marks <<% 1, k)
-    combines_bits(after_word, words, k)
-    combines_bits(marks, 0, k)
-    combines_bits(mark_carry, 0, k)
-  }
-
-  combines_bits(words, 0, 0)
-  combines_bits(marks, 0, 0)
 }
 
 proof fn takes_lowest_bit(left: u64, bits: u64, done: Int) {
@@ -115,9 +64,6 @@ proof fn takes_lowest_bit(left: u64, bits: u64, done: Int) {
   claim every k in done..next { not has_bit(bits, k) }
   claim is_rest(left & (left - 1), bits, next + 1)
 
-  lowest_bit(left, 0)
-  lowest_bit(left, next)
-  prove every k in done..next { not has_bit(bits, k) } by { lowest_bit(left, k) }
   prove every k in 0..64 {
     has_bit(left & (left - 1), k) == (k > next and has_bit(bits, k))
   } by {
@@ -145,15 +91,7 @@ proof fn counts_low_bits(bits: u64, at: Int, last: Int) {
   claim (bits & (u64.max_value() >> (63 - last))).count_ones()
     == bit_offsets(bits, at, last + 1).size
 
-  if last > 0 {
-    counts_low_bits(bits, at, last - 1)
-    prove (bits & (u64.max_value() >> (63 - last))).count_ones()
-        == (bits & (u64.max_value() >> (64 - last))).count_ones() + Int(has_bit(bits, last)) by {
-      cases last
-    }
-  } else {
-    prove (bits & (u64.max_value() >> 63)).count_ones() == Int(has_bit(bits, 0)) by bits
-  }
+  if last > 0 { counts_low_bits(bits, at, last - 1) }
 }
 
 proof fn skips_to_break(content: [u8], from: Int, to: Int) {

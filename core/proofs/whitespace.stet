@@ -12,7 +12,6 @@ proof fn drops_indent(above: [u8], indent: [u8], rest: [u8]) {
 
   tokens_join(above, indent + rest)
   tokens_join(indent, rest)
-  prove above + indent + rest == above + (indent + rest)
   prove every n in 0..=indent.size { token_texts(blanked(indent), n) == [] }
 }
 
@@ -21,37 +20,9 @@ proof fn tokens_join(a: [u8], b: [u8]) {
 
   claim tokens_of(a + b) == tokens_of(a) + tokens_of(b)
 
-  prove every at in 0..a.size + b.size { blanked(a + b)[at] == (blanked(a) + blanked(b))[at] } by {
-    sizes_join(a, b, at)
-    sizes_join(a, b, at - 1)
-    sizes_join(a, b, at - 2)
-  }
-
-  prove blanked(a + b) == blanked(a) + blanked(b)
+  prove every at in 0..a.size + b.size { blanked(a + b)[at] == (blanked(a) + blanked(b))[at] }
 
   texts_join(blanked(a), blanked(b), b.size)
-}
-
-// No wide space has bytes on both sides of the join.
-proof fn sizes_join(a: [u8], b: [u8], at: Int) {
-  require ends_in_space(a)
-
-  claim if at < a.size {
-    wide_space_size(a + b, at) == wide_space_size(a, at)
-      and (at < 0 or at + wide_space_size(a, at) <= a.size)
-  }
-
-  claim if at >= a.size {
-    wide_space_size(a + b, at) == wide_space_size(b, at - a.size)
-  }
-}
-
-proof fn texts_ignore_the_rest(a: [u8], b: [u8], limit: Int) {
-  require limit <= a.size
-
-  claim token_texts(a + b, limit) == token_texts(a, limit)
-
-  if limit > 0 { texts_ignore_the_rest(a, b, limit - 1) }
 }
 
 proof fn texts_join(a: [u8], b: [u8], limit: Int) {
@@ -59,12 +30,5 @@ proof fn texts_join(a: [u8], b: [u8], limit: Int) {
 
   claim token_texts(a + b, a.size + limit) == token_texts(a, a.size) + token_texts(b, limit)
 
-  if limit > 0 {
-    texts_join(a, b, limit - 1)
-    prove byte_at(a + b, a.size + limit - 1) == byte_at(b, limit - 1)
-    prove is_joined(a + b, a.size + limit - 1) == is_joined(b, limit - 1)
-    prove if is_joined(b, limit - 1) { token_texts(b, limit - 1).size > 0 }
-  } else {
-    texts_ignore_the_rest(a, b, a.size)
-  }
+  if limit > 0 { texts_join(a, b, limit - 1) }
 }

@@ -21,8 +21,6 @@ pub proof fn strong_needs_witnesses(corpus: Corpus, anchor: Anchor, reading: Rea
       if vote.weight > 0 {
         0 <= vote.mark < anchor.marks.size and is_witness(corpus, anchor, tokens, vote.mark)
       }
-    } by {
-      unfold is_real(corpus, anchor, grounds.proposal, vote)
     }
   }
 }
@@ -46,8 +44,5 @@ proof fn points_need_votes(votes: [Vote]) {
     }
   }
 
-  if votes.size > 0 {
-    points_need_votes(votes[..votes.size - 1])
-    prove points(votes) <= points(votes[..votes.size - 1]) + votes[votes.size - 1].weight
-  }
+  if votes.size > 0 { points_need_votes(votes[..votes.size - 1]) }
 }
