@@ -20,4 +20,4 @@
 - A commented line that gains tokens, or is joined to another, is `changed`. In a file where only whitespace changed, it's `placed`.
 - Code that's copied more than 64 times is ambiguous, and only the first 64 occurrences of each fingerprint are listed, in order of path. If it was already that common when the anchor was made, the copies have to be intact and have most of its fingerprints.
 - A line that's repeated nearby, such as `}`, needs a fingerprint of its own or evidence from both sides. So when it ends a function that moves, it may be `ambiguous` or `gone`.
-- A tie is reported if the places would have had enough support without each other. Two places that each have only weak evidence are `gone`, just as one would be.
+- A tie is reported if each place would have had enough support had no fingerprint become more common since the anchor was made. So intact code whose fingerprints were copied elsewhere can be `ambiguous` with just one place. Two places that each have only weak evidence are `gone`, just as one would be.

@@ -54,6 +54,7 @@ A `Place` has a `path`, a `first_line` and `last_line`, and the byte offsets `st
 3. If its file still has the same path and tokens, the anchor is placed without a vote.
 4. Otherwise each fingerprint proposes places, and they all vote. A unique one is worth 6 points, a repeated one less, and one that occurs more than 64 times nothing. Finding the commented tokens intact adds up to 12.
 5. A place wins with at least 14 points, a lead of 6, and more than the similar code had. Its votes have to come from the code itself or from both sides of it.
+6. Copies of the code make each other's fingerprints worth less. So if nothing wins, a place that would have had 14 points without the new copies is still listed, and two of them are ambiguous.
 
 ## Speed and accuracy
 On the Go standard library (7,711 files, 90 MB) and four cores, indexing takes about 0.3 s, making 5,000 anchors 0.3 s, and locating them 0.1 s. Indexing needs up to about eight times the files' size in memory.
@@ -73,20 +74,26 @@ This is what became of 5,000 comments on random single lines of that library, wh
 The last row's mistakes come from a deleted line being taken for a similar one close by, such as the next `}`. To measure your own code, run `stet build bench/main.stet -o tmp/bench`, and then `tmp/bench FOLDER .go 1`.
 
 ## What's proved, and what's tested
-**Proved,** about the step that picks a winner from the scored places:
-- A place with under 14 points, or no more than the similar code had, never wins.
-- A place never wins if another has as many points, or is less than 6 behind.
-- A place that meets all the conditions in step 5 always wins.
+The proofs use a plain model of what tokens and lines are (core/model.stet), and the scanner is proved to match it. The rules about several calls are in proved.stet.
 
-Finding and scoring those places is only tested. It's also proved that saving an anchor, or reading any bytes as one, can't panic.
+**Proved:**
+- **Every range lies within its file,** in bytes and in lines, whatever the anchor, even a damaged one. That its lines are the ones that its bytes are on is only tested.
+- **Making, locating, saving and reading an anchor can't panic.** For `Index(files)`, that's only tested.
+- **Reindenting never detaches a comment.** Changing a line's indentation changes no token. If a file keeps its path and its tokens, each of its comments is `placed` on the same tokens, whatever happens to the other files. The exception is another file whose path and tokens have the same 64-bit hash. That an anchor is made for the tokens that you asked for is only tested.
+- **The order of the files makes no difference.** Files that are accepted give the very same index in any order.
+- **A saved anchor reads back the same,** and no other bytes are accepted as one.
+- **Weak evidence never places a comment,** outside its own unchanged file. A winner has at least 14 points, and more than the similar code had. Those points come from fingerprints that are really in its file, each counted once, and step 5's rule about sides holds. So its file has three fingerprints that aren't boilerplate, or one and the commented tokens. Counting how often a fingerprint occurs, and scoring the similar code, are only tested.
+- **`placed` code has as many tokens as the commented code, with the same 32-bit hash.**
+- **A tie has no winner.** A winner leads every other place that a fingerprint proposed by 6 points, including places that were pruned or merged. That leaves out changed code at a place where the votes say at least as strongly that it was deleted.
+- **A tie between files is reported.** If nothing wins, and two such places in different files each have 14 points by step 6, the outcome is `ambiguous` and lists both.
+- **A clear winner is chosen.** Once the places are merged, one that meets all of step 5 always wins.
 
-**Checked on every call:** a returned range lies within its file.
+The proofs about ties start from the places that were proposed, and the votes that were found for them. A fingerprint that's just where it's expected is proved to vote. The rest of the finding is only tested: winnowing, the fingerprint table, fingerprints that have drifted, and the edges of changed code.
 
 **Only tested,** by examples and on random revisions:
-- Reindenting never detaches a comment, and changes no outcome.
-- Equal copies are ambiguous, and boilerplate places nothing.
-- The order of the files changes no anchor and no outcome.
-- Placed code has the same tokens. That rests on a 32-bit hash.
-- Moved and edited code is found, and a saved anchor reads back the same.
-- The tokenizer, the winnowing and the fingerprint table agree with plain versions.
+- Code that's found in one copy of a revision is ambiguous in two, and both are listed. Two copies within one file are never told apart, and up to 200 copies are ambiguous.
+- Unrelated code and boilerplate place nothing, from the files to the outcome.
+- Indentation changes no anchor, and no outcome when there are other edits too.
+- Moved and edited code is found. Each kind of edit in the benchmark has a floor for the comments that are found, and ceilings for those that land wrongly or are lost. tests/accuracy.tests checks those on made-up code. test/accuracy.stet holds the table above to within about two points, and half a point or so for wrong places, but is skipped unless Go 1.26 is installed.
+- The winnowing and the fingerprint table agree with plain versions.
 - 100 MB of code, and some very repetitive files, give the right outcomes (test/scale.stet).
