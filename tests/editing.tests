@@ -82,3 +82,11 @@ test "a rewritten brace isn't taken for the brace next to it" {
   outcome = follow([("a", "{refund}}\n}\n{report}")], line, line, [("a", refund + edited + report)])
   expect outcome == "changed a:{line}"
 }
+
+// These lines repeat so much that the marks point a few tokens away from the commented one.
+test "a line with the very same tokens isn't said to have changed" {
+  (steps, opens) = ("step()\n}\n".repeat(2), "f, err := open(path)\n".repeat(2))
+  before = "{steps}{opens}}\n}\n{opens}"
+  after = "{steps}{opens}return f, nil\n}\n}\n{opens}"
+  expect follow([("a", before)], 5, 5, [("a", after)]) == "placed a:5"
+}
