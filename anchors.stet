@@ -8,7 +8,7 @@ pub module
 import ./core/anchor { is_home }
 import ./core/choose { make_anchor }
 import ./core/corpus { Corpus }
-import ./core/evidence { has_witnesses, is_copy, reading_of, strong_needs_witnesses }
+import ./core/evidence { has_witnesses, is_altered, is_copy, reading_of, strong_needs_witnesses }
 import ./core/search { find_at_home, hold_vote, is_within }
 import ./core/source
 import ./core/verdict { Candidate }
@@ -87,6 +87,11 @@ pub fn Index.locate(self, wanted: Anchor) -> Outcome {
   // Placed code has as many tokens as the commented code, and they have the same hash.
   claim if result is :placed(place) {
     any within in @corpus.sources { is_copy(within, wanted, place) }
+  }
+
+  // Changed code never does.
+  claim if result is :changed(place) {
+    any within in @corpus.sources { is_altered(within, wanted, place) }
   }
 
   // Otherwise the vote decides, so all that `hold_vote` claims is true of the outcome.

@@ -37,10 +37,21 @@ pub spec fn has_copy(tokens: Tokens, anchor: Anchor, start: Int) -> Bool {
 // Whether a place has just those tokens.
 pub spec fn is_copy(source: Source, anchor: Anchor, place: Place) -> Bool {
   any span: Span {
-    has_copy(source.tokens, anchor, span.start)
-      and span.end == span.start + anchor.size
-      and place == source.place(span)
+    is_just_copy(source.tokens, anchor, span) and place == source.place(span)
   }
+}
+
+// Whether a place has some other tokens.
+pub spec fn is_altered(source: Source, anchor: Anchor, place: Place) -> Bool {
+  any span: Span {
+    source.has(span)
+      and place == source.place(span)
+      and not is_just_copy(source.tokens, anchor, span)
+  }
+}
+
+pub spec fn is_just_copy(tokens: Tokens, anchor: Anchor, span: Span) -> Bool {
+  has_copy(tokens, anchor, span.start) and span.end == span.start + anchor.size
 }
 
 pub spec fn is_on_side(anchor: Anchor, offset: Int, side: Side) -> Bool {
@@ -152,6 +163,7 @@ pub spec fn follows_from(
   start = copy_at
     else return reading.support == points(votes)
       and not reading.is_intact
+      and not is_just_copy(tokens, anchor, reading.span)
       and reading.is_pinned == is_held(votes, reading.span)
   has_copy(tokens, anchor, start)
     and reading.span.start <= start <= reading.span.end - anchor.size

@@ -8,10 +8,7 @@ pub proof fn strong_needs_witnesses(corpus: Corpus, anchor: Anchor, reading: Rea
 
   spec tokens = corpus.sources[reading.file].tokens
   claim has_witnesses(corpus, anchor, tokens)
-  claim if reading.is_intact {
-    has_copy(tokens, anchor, reading.span.start)
-      and reading.span.end == reading.span.start + anchor.size
-  }
+  claim reading.is_intact == is_just_copy(tokens, anchor, reading.span)
 
   prove every grounds: Grounds {
     if rests_on(corpus, anchor, reading, grounds) { has_witnesses(corpus, anchor, tokens) }
