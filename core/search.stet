@@ -197,6 +197,13 @@ fn readings(corpus: Corpus, anchor: Anchor, proposal: Proposal, votes: [Vote]) -
 
   span = changed_span(source, anchor, votes)
   if not pins(votes, span, :undiluted) { return [] }
+
+  // Moving the edges to those of lines can lead to a copy that the votes only came near.
+  if span.size() == anchor.size
+      and RunHasher(anchor.size).is_at(source.tokens, anchor.digest, span.start) {
+    return [copy_candidate(corpus, anchor, proposal, span.start, votes)]
+  }
+
   changed = Candidate {
     file: proposal.file,
     span,
