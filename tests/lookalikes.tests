@@ -23,3 +23,16 @@ test "a comment still follows its code when a similar function exists" {
   line = each(1..=6)
   expect follow([("a", refund + shipping + similar)], line, line, after) == "placed b:{line + 5}"
 }
+
+test "when one of two equal lines is deleted, the other is offered but not chosen" {
+  (code, line) = (each("}\n", "retry()\n"), each(7, 8))
+  expect follow([("a", shipping + code + code + refund)], line, line, [
+    ("a", shipping + code + refund),
+  ]) == "ambiguous a:7"
+}
+
+test "a deleted line's comment doesn't go to the similar line that takes its place" {
+  depth = "check(parcel.depth, MAX_SIDE, strict=True)\n"
+  width = depth.replace("depth", "width")
+  expect follow([("a", shipping + depth + width)], 7, 7, [("a", shipping + width)]) == "gone"
+}
