@@ -16,7 +16,7 @@ table limits_for(kind: Edit) -> Limits {
   :rewrite_line => Limits { least_right: 64.5, most_wrong: 0.1, most_lost: 10.0 }
   :rename       => Limits { least_right: 72.5, most_wrong: 0.1, most_lost: 6.5 }
   :move_block   => Limits { least_right: 79.5, most_wrong: 0.4, most_lost: 1.3 }
-  :delete_lines => Limits { least_right: 65.5, most_wrong: 4.8, most_lost: 0.0 }
+  :delete_lines => Limits { least_right: 65.5, most_wrong: 0.2, most_lost: 0.0 }
   :delete_block => Limits { least_right: 72.5, most_wrong: 0.8, most_lost: 0.0 }
 }
 

@@ -53,7 +53,7 @@ table one_line(kind: Edit) -> Limits {
   :rewrite_line => Limits { least_right: 84.0, most_wrong: 0.3, most_lost: 7.0 }
   :rename       => Limits { least_right: 91.0, most_wrong: 0.2, most_lost: 1.5 }
   :move_block   => Limits { least_right: 95.5, most_wrong: 0.4, most_lost: 1.0 }
-  :delete_lines => Limits { least_right: 85.5, most_wrong: 1.0, most_lost: 0.0 }
+  :delete_lines => Limits { least_right: 85.5, most_wrong: 0.0, most_lost: 0.0 }
   :delete_block => Limits { least_right: 88.5, most_wrong: 0.6, most_lost: 0.0 }
 }
 
@@ -65,7 +65,7 @@ table six_lines(kind: Edit) -> Limits {
   :rewrite_line => Limits { least_right: 92.0, most_wrong: 0.2, most_lost: 1.0 }
   :rename       => Limits { least_right: 91.5, most_wrong: 0.2, most_lost: 2.0 }
   :move_block   => Limits { least_right: 98.5, most_wrong: 0.2, most_lost: 0.3 }
-  :delete_lines => Limits { least_right: 93.0, most_wrong: 0.3, most_lost: 0.0 }
+  :delete_lines => Limits { least_right: 93.0, most_wrong: 0.0, most_lost: 0.0 }
   :delete_block => Limits { least_right: 95.0, most_wrong: 0.2, most_lost: 0.0 }
 }
 

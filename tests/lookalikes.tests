@@ -1,5 +1,5 @@
 // A comment doesn't jump to similar code that was there all along.
-import ./helpers { follow, refund, report, shipping }
+import ./helpers { follow, index_of, refund, report, shipping }
 
 test "editing the commented code doesn't hand the comment to its twin" {
   edited = refund.replace("note=reason", "note=why")
@@ -35,4 +35,26 @@ test "a deleted line's comment doesn't go to the similar line that takes its pla
   depth = "check(parcel.depth, MAX_SIDE, strict=True)\n"
   width = depth.replace("depth", "width")
   expect follow([("a", shipping + depth + width)], 7, 7, [("a", shipping + width)]) == "gone"
+}
+
+// Each is like some other, in all its tokens or in most.
+const similar_lines: List<Text> = [
+  "}\n",
+  "},\n",
+  "check(parcel.depth, MAX_SIDE, strict=True)\n",
+  "check(parcel.width, MAX_SIDE, strict=True)\n",
+]
+
+test "no line that's left inherits a comment from lines that were deleted" {
+  set_time_limit(120s)
+  (above, below) = each((shipping, refund), (shipping, ""), ("", refund))
+  lines = List.filled_by(4, _ => similar_lines[each(0..similar_lines.size)])
+  before = index_of([("a", above + lines.join("") + below)])
+  top = above.count("\n")
+  for start in 0..lines.size {
+    for end in start + 1..=lines.size {
+      after = index_of([("a", above + lines[..start].join("") + lines[end..].join("") + below)])
+      expect after.locate(before.anchor("a", top + start + 1, top + end)) is :ambiguous(_) | :gone
+    }
+  }
 }
