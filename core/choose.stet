@@ -4,7 +4,7 @@ import ./corpus { Corpus, identity }
 import ./search { find_candidates, is_same_place }
 import ./tokens { RunHasher, Span, Tokens }
 import ./verdict { Candidate }
-import ./winnow { fingerprints, run_size }
+import ./winnow { fingerprints, key_at, run_size }
 
 // A mark's distance has to fit in a byte.
 const max_distance = 127
@@ -41,7 +41,8 @@ pub fn make_anchor(corpus: Corpus, file: Int, span: Span, is_on_lines: Bool) -> 
     tail: u8(min(source.tokens.count() - span.end, 255)),
     is_distinctive: copies.size == 1,
     lookalike: 0,
-    marks: choose_marks(possible_marks(corpus, source.tokens, span), span.size()),
+    marks: choose_marks(possible_marks(corpus, source.tokens, span), span.size())
+      .map(mark => reweigh(mark, source.tokens, span)),
   }
 
   own = Candidate {
@@ -73,6 +74,19 @@ fn possible_marks(corpus: Corpus, tokens: Tokens, span: Span) -> List<Mark> {
     weight = weight_of(corpus.postings.find(print.key).count())
     Mark { key: print.key, weight, distance, is_from_end }
   })
+}
+
+// Winnowing can keep a run on one line and pass over it on the next, so the table alone would make
+// some of the commented code look unique when similar code nearby has it too.
+fn reweigh(mark: Mark, tokens: Tokens, span: Span) -> Mark {
+  if side_of(mark.offset(span.size()), span.size()) is not :inside { return mark }
+  reach = max_distance + span.size()
+  var count = 0
+  for at in max(span.start - reach, 0)..=min(span.end + reach, tokens.count() - run_size) {
+    if key_at(tokens, at) == mark.key { count += 1 }
+  }
+
+  Mark { ..mark, weight: min(mark.weight, weight_of(count)) }
 }
 
 // Where the marks should be, as offsets from the code's start, most important first. Those inside

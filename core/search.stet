@@ -11,6 +11,7 @@ import ./model { tokens_of }
 import ./source { Place, Source }
 import ./tokens { RunHasher, Span }
 import ./verdict { Candidate, Verdict, decide, min_lead, min_support }
+import ./vetoes { may_be_neighbor }
 import ./votes {
   Counting, Proposal, Vote, Voter, boilerplate_sample, collect_votes, dilution_sample, max_drift,
   proposals, voters_for,
@@ -77,7 +78,14 @@ pub fn hold_vote(corpus: Corpus, anchor: Anchor) -> Verdict {
     every found in listed { is_within(corpus, found) }
   }
 
-  decide(find_candidates(corpus, anchor), anchor.lookalike)
+  candidates = find_candidates(corpus, anchor)
+  verdict = decide(candidates, anchor.lookalike)
+  if verdict is :winner(found) and may_be_neighbor(corpus, anchor, found) {
+    // It's treated as the look-alike, so it may still be listed.
+    return decide(candidates, found.support)
+  }
+
+  verdict
 }
 
 // Returns the places that could affect the verdict, with the best first.

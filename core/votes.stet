@@ -11,7 +11,7 @@ import ./winnow { Key, key_at, run_size }
 pub const max_drift = 64
 
 // Code within this many tokens of its file's top or bottom counts as being there.
-const edge_distance = 8
+pub const edge_distance = 8
 
 const sample_size = 64
 
@@ -290,7 +290,7 @@ fn edge_vote(mark: Int, at: Position, offset: Offset, side: Side) -> Vote {
 }
 
 // The run is hashed afresh, since an edit beside it can stop winnowing from keeping it.
-fn Voter.is_at(self, tokens: Tokens, at: Int) -> Bool {
+pub fn Voter.is_at(self, tokens: Tokens, at: Int) -> Bool {
   0 <= at <= tokens.count() - run_size and key_at(tokens, at) == @key
 }
 

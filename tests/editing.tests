@@ -90,3 +90,19 @@ test "a line with the very same tokens isn't said to have changed" {
   after = "{steps}{opens}return f, nil\n}\n}\n{opens}"
   expect follow([("a", before)], 5, 5, [("a", after)]) == "placed a:5"
 }
+
+test "code that moves a few lines is found, though its old neighbors close the gap" {
+  edited = refund.replace("MissingPayment", "NotPaid")
+  (before, after) = (shipping + refund + report, shipping + report)
+  expect follow([("a", before)], 7, 12, [("a", after + refund)]) == "placed a:12-17"
+
+  // Its start is estimated from the marks above it, so the range includes the code that it passed.
+  expect follow([("a", before)], 7, 12, [("a", after + edited)]) == "changed a:7-17"
+}
+
+test "a row stays placed when the row beside it is deleted, though they're the same size" {
+  rows = ["depth", "width", "height"].map(side => "check(parcel.{side}, MAX_{side})\n")
+  before = shipping + rows.join("") + refund
+  expect follow([("a", before)], 8, 8, [("a", before.replace(rows[0], ""))]) == "placed a:7"
+  expect follow([("a", before)], 8, 8, [("a", before.replace(rows[2], ""))]) == "placed a:8"
+}

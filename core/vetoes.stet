@@ -1,0 +1,68 @@
+// Reasons to refuse a place that has won the vote.
+import ./anchor { Anchor, max_weight }
+import ./corpus { Corpus }
+import ./tokens { RunHasher, Span, Tokens }
+import ./verdict { Candidate }
+import ./votes { Voter, edge_distance, max_drift, voters_for }
+import ./winnow { run_size }
+
+// Whether the code seems to have been deleted from close by, and the winner may have been there all
+// along. The anchor's `lookalike` can't tell, since similar code only gets the votes of the marks
+// around the commented code once that's out of the way.
+pub fn may_be_neighbor(corpus: Corpus, anchor: Anchor, winner: Candidate) -> Bool {
+  proved require corpus.sources.get(winner.file) is some(source) and source.has(winner.span)
+
+  claim never panics
+
+  (tokens, span) = (corpus.sources[winner.file].tokens, winner.span)
+  voters = voters_for(corpus, anchor)
+
+  // Code that moves a few lines leaves a closed gap too, so what's unique to it is trusted. But the
+  // two sides of a cut can spell the commented tokens between them.
+  if find_distinctive_copy(tokens, anchor, span) is some(start) {
+    return has_closed_gap(tokens, anchor, voters, start + 1, start + anchor.size - 1)
+  }
+
+  if voters.any(voter => is_unique_part_of(tokens, voter, span)) { return false }
+  reach = max_drift + Int(anchor.size)
+  has_closed_gap(tokens, anchor, voters, span.start - reach, span.end + reach)
+}
+
+// Returns where the commented tokens start in a span, if they were nowhere else nearby.
+fn find_distinctive_copy(tokens: Tokens, anchor: Anchor, span: Span) -> Int? {
+  if not anchor.is_distinctive { return none }
+  RunHasher(anchor.size).find_all(tokens, anchor.digest, span.start, span.end - anchor.size).first()
+}
+
+// Whether a span has a mark that only the commented code had.
+fn is_unique_part_of(tokens: Tokens, voter: Voter, span: Span) -> Bool {
+  if voter.side is not :inside or voter.old_weight < max_weight { return false }
+  for at in span.start..=span.end - run_size {
+    if voter.is_at(tokens, at) { return true }
+  }
+
+  false
+}
+
+fn has_closed_gap(tokens: Tokens, anchor: Anchor, voters: [Voter], first: Int, last: Int) -> Bool {
+  for cut in max(first, 0)..=min(last, tokens.count()) {
+    if was_cut_at(tokens, anchor, voters, cut) { return true }
+  }
+
+  false
+}
+
+// Whether most of the marks around the code, with some on each side, are just where they would be
+// if it had been cut out at a token. The file's edge can stand in for one side.
+fn was_cut_at(tokens: Tokens, anchor: Anchor, voters: [Voter], cut: Size) -> Bool {
+  around = voters.count(voter => voter.offset <= -run_size or voter.offset >= anchor.size)
+  before =
+    voters.count(voter => voter.offset <= -run_size and voter.is_at(tokens, cut + voter.offset))
+  after = voters.count(
+    voter => voter.offset >= anchor.size and voter.is_at(tokens, cut + voter.offset - anchor.size)
+  )
+
+  is_at_top = anchor.start <= edge_distance and cut == anchor.start
+  is_at_bottom = anchor.tail <= edge_distance and cut + anchor.tail == tokens.count()
+  (before > 0 or is_at_top) and (after > 0 or is_at_bottom) and 2 * (before + after) > around
+}
