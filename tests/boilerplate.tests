@@ -41,3 +41,9 @@ test "code that was boilerplate isn't placed at the last copy that's left" {
   anchor = many(100, refund, "").anchor("050", 2, 2)
   expect describe(many(1, refund, "").locate(anchor)) == "ambiguous 000:2"
 }
+
+test "a notice isn't moved to an unrelated file that has the same import" {
+  header = notice + "from decimal import Decimal\n"
+  anchor = many(100, notice, header + refund).anchor("other", 1, 1)
+  expect describe(many(100, notice, header + shipping).locate(anchor)) == "ambiguous other:1"
+}
