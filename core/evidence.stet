@@ -9,7 +9,7 @@ import ./source { Place, Source }
 import ./tokens { RunHasher, Span, Tokens }
 import ./verdict { Candidate }
 import ./votes { Proposal, Vote, Voter }
-import ./winnow { Key, key_at }
+import ./winnow { Key, fingerprints, key_at }
 
 // A mark is worth the less of what it was and what it is now, and boilerplate is worth nothing.
 pub spec fn weight_now(corpus: Corpus, mark: Mark) -> Int {
@@ -202,14 +202,23 @@ pub spec fn is_witness(corpus: Corpus, anchor: Anchor, tokens: Tokens, number: I
     and any at: Int { has_run(tokens, mark.key, at) }
 }
 
-// Whether a file has three such marks, or has one and the commented tokens too.
+// Whether the commented tokens start here, and have a fingerprint that isn't boilerplate.
+pub spec fn has_rare_copy(corpus: Corpus, anchor: Anchor, tokens: Tokens, start: Int) -> Bool {
+  has_copy(tokens, anchor, start)
+    and any print in fingerprints(tokens, start, start + anchor.size) {
+      corpus.postings.find(print.key).count() <= 64
+    }
+}
+
+// Whether a file has three such marks, or has one and such a copy too.
 pub spec fn has_witnesses(corpus: Corpus, anchor: Anchor, tokens: Tokens) -> Bool {
   any k in 0..anchor.marks.size {
     is_witness(corpus, anchor, tokens, k)
-      and ((any start: Int { has_copy(tokens, anchor, start) }) or any j in 0..anchor.marks.size {
-        j != k and is_witness(corpus, anchor, tokens, j) and any i in 0..anchor.marks.size {
-          i != j and i != k and is_witness(corpus, anchor, tokens, i)
-        }
-      })
+      and ((any start: Int { has_rare_copy(corpus, anchor, tokens, start) })
+        or any j in 0..anchor.marks.size {
+          j != k and is_witness(corpus, anchor, tokens, j) and any i in 0..anchor.marks.size {
+            i != j and i != k and is_witness(corpus, anchor, tokens, i)
+          }
+        })
   }
 }
