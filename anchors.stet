@@ -8,7 +8,7 @@ pub module
 import ./core/anchor { is_home }
 import ./core/choose { make_anchor }
 import ./core/corpus { Corpus }
-import ./core/evidence { has_witnesses, is_altered, is_copy, reading_of, strong_needs_witnesses }
+import ./core/evidence { has_witnesses, is_altered, is_copy, reading_of, intact_means_copy }
 import ./core/search { find_at_home, hold_vote, is_within }
 import ./core/source
 import ./core/verdict { Candidate }
@@ -107,7 +107,7 @@ pub fn Index.locate(self, wanted: Anchor) -> Outcome {
 
   if find_at_home(@corpus, wanted) is some(place) { return :placed(place) }
   verdict = hold_vote(@corpus, wanted)
-  proof if verdict is :winner(found) { strong_needs_witnesses(@corpus, wanted, reading_of(found)) }
+  proof if verdict is :winner(found) { intact_means_copy(@corpus, wanted, reading_of(found)) }
   match verdict {
     :winner(found) if found.is_intact => :placed(@place_of(found))
     :winner(found) => :changed(@place_of(found))

@@ -4,21 +4,19 @@ part rivals, proofs/home
 import ./anchor { Anchor, is_home, span_of }
 import ./corpus { Corpus, File, identity, identity_of, is_source_of }
 import ./evidence {
-  Grounds, earns, has_copy, is_earned, is_electorate, is_fair, is_held, points, old_points,
-  with_copy, reading_of,
+  Grounds, earns, has_copy, has_witnesses, is_earned, is_electorate, is_fair, is_held, points,
+  old_points, with_copy, reading_of,
 }
 import ./model { tokens_of }
 import ./source { Place, Source }
 import ./tokens { RunHasher, Span }
-import ./verdict { Candidate, Verdict, decide, min_lead, min_support }
-import ./vetoes { may_be_neighbor }
+import ./verdict { Candidate, Verdict, decide, max_copy_bonus, min_lead, min_support }
+import ./vetoes { may_be_neighbor, rests_on_boilerplate }
 import ./votes {
   Counting, Proposal, Vote, Voter, boilerplate_sample, collect_votes, dilution_sample, max_drift,
   proposals, voters_for,
 }
 import ./winnow { run_size }
-
-const max_copy_bonus = 12
 
 // Returns the anchor's place if nothing but whitespace has changed in its file. That needs no vote,
 // so it works even for code that has twins, or is too short to have a fingerprint.
@@ -74,13 +72,18 @@ pub fn hold_vote(corpus: Corpus, anchor: Anchor) -> Verdict {
     found.support >= 14 and found.is_pinned and is_earned(corpus, anchor, reading_of(found))
   }
 
+  claim if result is :winner(found) {
+    has_witnesses(corpus, anchor, corpus.sources[found.file].tokens)
+  }
+
   claim if result is :undecided(listed) {
     every found in listed { is_within(corpus, found) }
   }
 
   candidates = find_candidates(corpus, anchor)
   verdict = decide(candidates, anchor.lookalike)
-  if verdict is :winner(found) and may_be_neighbor(corpus, anchor, found) {
+  if verdict is :winner(found)
+      and (rests_on_boilerplate(corpus, anchor, found) or may_be_neighbor(corpus, anchor, found)) {
     // It's treated as the look-alike, so it may still be listed.
     return decide(candidates, found.support)
   }

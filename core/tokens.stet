@@ -148,6 +148,9 @@ pub fn RunHasher.is_at(self, tokens: Tokens, wanted: u32, start: Int) -> Bool {
 // file.
 pub fn RunHasher.find_all(self, tokens: Tokens, wanted: u32, first: Int, last: Int) -> List<Int> {
   claim every start in result { @is_at(tokens, wanted, start) }
+  claim every start in first..=last {
+    if @is_at(tokens, wanted, start) { result.has(start) }
+  }
 
   var found = List<Int>()
   for start in max(first, 0)..=min(last, tokens.count() - @size) {

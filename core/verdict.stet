@@ -4,6 +4,9 @@ import ./tokens { Span }
 // It takes three unique fingerprints to place a comment, or one and an intact line of eight tokens.
 pub const min_support = 14
 
+// The most that finding the commented tokens intact can add to a place's votes.
+pub const max_copy_bonus = 12
+
 // A place has to lead every other by as much as one unique fingerprint.
 pub const min_lead = 6
 

@@ -1,10 +1,28 @@
 // Reasons to refuse a place that has won the vote.
-import ./anchor { Anchor, max_weight }
+import ./anchor { Anchor, max_weight, weight_of }
 import ./corpus { Corpus }
+import ./evidence { has_copy, has_witnesses, is_earned, reading_of, strong_needs_witnesses }
 import ./tokens { RunHasher, Span, Tokens }
-import ./verdict { Candidate }
+import ./verdict { Candidate, max_copy_bonus, min_support }
 import ./votes { Voter, edge_distance, max_drift, voters_for }
-import ./winnow { run_size }
+import ./winnow { fingerprints, run_size }
+
+// Whether the winner needed the bonus for intact code, and that code has no fingerprint but
+// boilerplate. A notice can be in every file, and still be distinctive within each.
+pub fn rests_on_boilerplate(corpus: Corpus, anchor: Anchor, winner: Candidate) -> Bool {
+  proved require corpus.sources.get(winner.file) is some(source) and source.has(winner.span)
+  proved require winner.support >= 14, is_earned(corpus, anchor, reading_of(winner))
+
+  claim never panics
+  claim result or has_witnesses(corpus, anchor, corpus.sources[winner.file].tokens)
+
+  proof strong_needs_witnesses(corpus, anchor, reading_of(winner))
+  if winner.support - min(Int(anchor.size), max_copy_bonus) >= min_support { return false }
+  tokens = corpus.sources[winner.file].tokens
+  start = find_distinctive_copy(tokens, anchor, winner.span) else return false
+  fingerprints(tokens, start, start + anchor.size)
+    .all(print => weight_of(corpus.postings.find(print.key).count()) == 0)
+}
 
 // Whether the code seems to have been deleted from close by, and the winner may have been there all
 // along. The anchor's `lookalike` can't tell, since similar code only gets the votes of the marks
@@ -30,6 +48,11 @@ pub fn may_be_neighbor(corpus: Corpus, anchor: Anchor, winner: Candidate) -> Boo
 
 // Returns where the commented tokens start in a span, if they were nowhere else nearby.
 fn find_distinctive_copy(tokens: Tokens, anchor: Anchor, span: Span) -> Int? {
+  claim if result is some(start) { has_copy(tokens, anchor, start) }
+  claim if result is none and anchor.is_distinctive {
+    every start in span.start..=span.end - anchor.size { not has_copy(tokens, anchor, start) }
+  }
+
   if not anchor.is_distinctive { return none }
   RunHasher(anchor.size).find_all(tokens, anchor.digest, span.start, span.end - anchor.size).first()
 }

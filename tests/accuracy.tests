@@ -48,7 +48,7 @@ fn made_up_code() -> List<Document> {
 table one_line(kind: Edit) -> Limits {
   :reindent     => Limits { least_right: 100.0, most_wrong: 0.0, most_lost: 0.0 }
   :add_header   => Limits { least_right: 97.5, most_wrong: 0.0, most_lost: 0.2 }
-  :edit_nearby  => Limits { least_right: 85.5, most_wrong: 0.7, most_lost: 4.0 }
+  :edit_nearby  => Limits { least_right: 85.0, most_wrong: 0.7, most_lost: 4.0 }
   :edit_word    => Limits { least_right: 87.5, most_wrong: 0.2, most_lost: 4.0 }
   :rewrite_line => Limits { least_right: 84.0, most_wrong: 0.3, most_lost: 7.0 }
   :rename       => Limits { least_right: 91.0, most_wrong: 0.2, most_lost: 1.5 }

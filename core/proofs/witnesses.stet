@@ -7,11 +7,19 @@ pub proof fn strong_needs_witnesses(corpus: Corpus, anchor: Anchor, reading: Rea
     0 <= reading.file < corpus.sources.size
 
   spec tokens = corpus.sources[reading.file].tokens
-  claim has_witnesses(corpus, anchor, tokens)
-  claim reading.is_intact == is_just_copy(tokens, anchor, reading.span)
+  spec needs_bonus = anchor.is_distinctive
+    and reading.support - min(anchor.size, 12) < 14
+    and any start in reading.span.start..=reading.span.end - anchor.size {
+      has_copy(tokens, anchor, start)
+    }
+
+  spec has_rare_code = any start: Int { has_rare_copy(corpus, anchor, tokens, start) }
+  claim if has_rare_code or not needs_bonus { has_witnesses(corpus, anchor, tokens) }
 
   prove every grounds: Grounds {
-    if rests_on(corpus, anchor, reading, grounds) { has_witnesses(corpus, anchor, tokens) }
+    if rests_on(corpus, anchor, reading, grounds) and (has_rare_code or not needs_bonus) {
+      has_witnesses(corpus, anchor, tokens)
+    }
   } by {
     points_need_votes(grounds.votes)
     prove every vote in grounds.votes {
@@ -20,6 +28,12 @@ pub proof fn strong_needs_witnesses(corpus: Corpus, anchor: Anchor, reading: Rea
       }
     }
   }
+}
+
+pub proof fn intact_means_copy(corpus: Corpus, anchor: Anchor, reading: Reading) {
+  require is_earned(corpus, anchor, reading), 0 <= reading.file < corpus.sources.size
+
+  claim reading.is_intact == is_just_copy(corpus.sources[reading.file].tokens, anchor, reading.span)
 }
 
 proof fn points_need_votes(votes: [Vote]) {
