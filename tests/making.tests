@@ -34,4 +34,13 @@ test "files with 4 GiB in all are refused" {
   expect Index(paths.map(path => File { path, content: megabyte })) fails :too_large
 }
 
+test "files that are too large and repeat a path are refused in the same way in any order" {
+  megabyte = List.filled(1 << 20, u8(' '))
+  paths = List.filled_by(4095, i => "{i}")
+  twins = [File { path: "z", content: megabyte }, File { path: "z", content: "" }]
+  first = each(0, 1)
+  files = paths.map(path => File { path, content: megabyte }) + [twins[first], twins[1 - first]]
+  expect Index(files) fails :duplicate_path("z")
+}
+
 test "with no files, every comment is gone" { expect follow([("a", "x")], 1, 1, []) == "gone" }
