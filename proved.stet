@@ -6,11 +6,12 @@ import ./core/model { blanked, count_lines, edges, tokens_of }
 import ./core/search { finds_home }
 
 // Files that are accepted give the very same index in any order, and so the same anchors and
-// outcomes.
+// outcomes. Files that are refused are refused for the same reason.
 pub proof fn file_order_is_ignored(a: [File], b: [File]) {
   require is_permutation(a, b)
 
   claim if Index(a) returns index { identical(Index(b), index) }
+  claim if Index(a) fails :too_large { Index(b) fails :too_large }
 
   corpus.order_is_ignored(a, b)
 }

@@ -70,7 +70,7 @@ fn by_path(files: [File]) -> List<File> {
 }
 
 fn of_sorted(sorted: [File]) -> Corpus fails BadFiles {
-  claim if succeeds {
+  claim if succeeds or fails :too_large {
     every i in 1..sorted.size { sorted[i - 1].path != sorted[i].path }
   }
 
@@ -144,10 +144,14 @@ pub fn Corpus.file_at(self, position: Size) -> Int {
 }
 
 // If some files are accepted, they're accepted in any order, and give the very same corpus.
+// If they're too large in one order, they are in all.
 pub proof fn order_is_ignored(a: [File], b: [File]) {
   require is_permutation(a, b)
 
   claim if Corpus(a) returns corpus { identical(Corpus(b), corpus) }
+  claim if Corpus(a) fails :too_large { Corpus(b) fails :too_large }
 
-  if Corpus(a) returns _ { prove is_permutation(by_path(b), by_path(a)) }
+  if Corpus(a) returns _ or Corpus(a) fails :too_large {
+    prove is_permutation(by_path(b), by_path(a))
+  }
 }
