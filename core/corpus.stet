@@ -79,9 +79,13 @@ fn of_sorted(sorted: [File]) -> Corpus fails BadFiles {
       and every i, file in sorted { is_source_of(result.sources[i], file) }
   }
 
+  // Paths are checked first, since files with one path are still in the caller's order.
+  for i in 1..sorted.size {
+    if sorted[i - 1].path == sorted[i].path { fail :duplicate_path(sorted[i].path) }
+  }
+
   var total_size = 0
-  for i, file in sorted {
-    if i > 0 and sorted[i - 1].path == file.path { fail :duplicate_path(file.path) }
+  for file in sorted {
     total_size += file.content.size
     if total_size > max_bytes { fail :too_large }
   }
