@@ -175,6 +175,18 @@ test "the order of the files changes no anchor and no outcome" (seed: u32) {
   }
 }
 
+test "deleting a file never hands its comments to a file that's untouched" (seed: u32) {
+  var rng = random.new(seed)
+  (before, after) = revisions(edit rng)
+
+  // The edited copies are as like the deleted files as any code can be.
+  others = copies(after, ["other/"])
+  index = index_of(others)
+  for comment in comments_on(before, index_of(before + others), edit rng) {
+    expect index.locate(comment.anchor) is :ambiguous(_) | :gone
+  }
+}
+
 // Puts a copy of the revision in each folder.
 fn copies(documents: [Document], folders: [Str]) -> List<Document> {
   folders.flat_map(folder => documents.map(document => Document {
