@@ -67,6 +67,13 @@ pub fn hold_vote(corpus: Corpus, anchor: Anchor) -> Verdict {
     }
   }
 
+  // A clear winner is only refused for one of two reasons.
+  claim if decide(find_candidates(corpus, anchor), anchor.lookalike) is :winner(found) {
+    result == :winner(found)
+      or rests_on_boilerplate(corpus, anchor, found)
+      or may_be_neighbor(corpus, anchor, found)
+  }
+
   claim if result is :winner(found) { is_within(corpus, found) }
   claim if result is :winner(found) {
     found.support >= 14 and found.is_pinned and is_earned(corpus, anchor, reading_of(found))
