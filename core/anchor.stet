@@ -134,7 +134,7 @@ pub fn Anchor.to_bytes(self) -> [u8; saved_size] {
   bytes
 }
 
-// There's no checksum, so a flipped bit may give an anchor that's valid but finds less.
+// There's no checksum, so a flipped bit may give a valid anchor for some other code.
 pub fn Anchor.from_bytes(bytes: [u8]) -> Anchor fails BadAnchor {
   claim never panics
 

@@ -106,6 +106,6 @@ pub proof fn indentation_is_ignored(above: [u8], indent: [u8], other_indent: [u8
   // Both sides have just the tokens of `above` and of `rest`.
   prove tokens_of(above + indent + rest) == tokens_of(above + other_indent + rest) by {
     drops_indent(above, indent, rest)
-    drops_indent(above, other_indent, rest)
+    drops_indent(above, other_indent, rest)  // The other side goes the same way.
   }
 }

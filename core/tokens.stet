@@ -211,6 +211,8 @@ simd fn scan(content: [u8]) -> Layout {
   // The last block always has padding, which ends the last token.
   for number in 0..content.size / block_size + 1 {
     invariant layout.starts == edges(content, :start, number * block_size)
+
+    // The ends keep pace with the starts, though a word's end may be in a later block.
     invariant layout.ends == edges(content, :end, number * block_size)
 
     // The carries say what kind of byte came just before this block.

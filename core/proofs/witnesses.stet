@@ -1,4 +1,4 @@
-// Why 14 points can't come from boilerplate, or from a mark or two.
+// Why 14 points can't come from boilerplate, or from a mark or two, and what `is_intact` means.
 part of evidence
 
 pub proof fn strong_needs_witnesses(corpus: Corpus, anchor: Anchor, reading: Reading) {
