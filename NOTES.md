@@ -1,7 +1,11 @@
 # Notes
 
 ## Open questions
-- **Which rule wins when an untouched file has a twin?** SPEC.md says that indentation alone never detaches a comment, and that two equally supported locations make it ambiguous. Reindenting one of two identical files meets both. We count "same path, same tokens" as evidence that no other location has, so the comment stays. Once its file has any other edit, the path counts for nothing, and equal copies are ambiguous.
+- **Which rule wins when an untouched file has a twin?** SPEC.md says that indentation alone never detaches a comment, and that two equally supported locations make it ambiguous. Reindenting one of two identical files meets both. We count "same path, same tokens" as evidence that no other location has, so the comment stays. Once its file has any other edit, the path counts for nothing, and equal copies are ambiguous. If the twin is deleted and my code is edited, the comment is `gone`, since what's left could be the twin.
+- **Should a repeated line with evidence from just one side be offered?** Today it's `gone`, because the `}` of a deleted function looks the same. But adding 20 lines just above a line of Go's library makes 22% of such untouched lines `gone`, most of them one or two tokens long. The alternative is `ambiguous` with one place, which deleted functions would then get too.
+- **Should a repeated line be looked for beyond its old spot?** Today the comment stays at the spot, so that a rewritten `}` isn't taken for the next one. But when a line of Go's library swaps with the one below, 4% of comments come back `changed` on the other line. The alternative is `ambiguous` for both edits.
+- **Is a tie on weak evidence ambiguous?** SPEC.md says that two equally supported locations are. Today they're `gone`, just as one would be, or most stray fingerprints would make a list.
+- **Should a saved anchor have a checksum?** It has none, so a flipped bit can move a comment to an equal line nearby. Adding one needs a new format, with more bytes or fewer fingerprints.
 
 ## Rules that must always hold
 1. Reindenting my code never detaches a comment from it.
@@ -14,10 +18,13 @@
 
 ## Other rules
 - A comment on blank lines, or a selection with no token, goes to the next code in its file, or else the last. A file with only whitespace can't have an anchor.
-- Whitespace is ASCII's, Unicode's spaces and the byte order mark. Only a line feed ends a line. Content may be in any encoding that extends ASCII, so UTF-16 has to be converted first.
+- Whitespace is ASCII's, Unicode's spaces and the byte order mark. Only a line feed ends a line. Content may be in any encoding that extends ASCII, so UTF-16 has to be converted first. Spaces outside ASCII are only known in UTF-8, so convert a file that's indented with them.
 - Paths are compared byte for byte.
-- A commented line that's replaced by something unrelated is `changed`, as long as its neighbors are still on both sides. If they close the gap, it's `gone`.
+- A commented line that's replaced by something unrelated is `changed`, as long as its neighbors are still on both sides. If they close the gap, it's `gone`, or `ambiguous` if similar code is left.
+- When one of two equal lines in a row is deleted, as with `}` and `}`, the comments on both are `ambiguous`, with the line that's left.
+- A comment on boilerplate, such as a copyright notice, needs all its support from the code around it. With too little, it's `ambiguous` or `gone`.
+- Files that repeat a path are refused for that, even if they're also too large.
 - A commented line that gains tokens, or is joined to another, is `changed`. In a file where only whitespace changed, it's `placed`.
 - Code that's copied more than 64 times is ambiguous, and only the first 64 occurrences of each fingerprint are listed, in order of path. If it was already that common when the anchor was made, the copies have to be intact and have most of its fingerprints.
 - A line that's repeated nearby, such as `}`, needs a fingerprint of its own or evidence from both sides. So when it ends a function that moves, it may be `ambiguous` or `gone`.
-- A tie is reported if each place would have had enough support had no fingerprint become more common since the anchor was made. So intact code whose fingerprints were copied elsewhere can be `ambiguous` with just one place. Two places that each have only weak evidence are `gone`, just as one would be.
+- A tie is reported if each place would have had enough support had no fingerprint become more common since the anchor was made. So intact code whose fingerprints were copied elsewhere can be `ambiguous` with just one place.

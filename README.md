@@ -38,9 +38,9 @@ demo/main.stet shows all four outcomes. Build it with `stet build demo/main.stet
 | Outcome | What it means |
 |-|-|
 | `:placed(place)` | The same tokens are here. Only whitespace may differ. |
-| `:changed(place)` | The code was edited or replaced, and this is in its place. The edges are an estimate. |
-| `:ambiguous(places)` | The votes can't settle it. The best supported place is first. There may be just one, as when one of two twins is left. |
-| `:gone` | There's too little evidence for any place. |
+| `:changed(place)` | The code was edited or replaced, and this is in its place. The edges are an estimate, and can take in code that it moved past. |
+| `:ambiguous(places)` | The votes can't settle it. The best supported place is first. There may be just one, as when one of two twins is left, and the right one may be missing. |
+| `:gone` | There's too little evidence for any place. That doesn't show that the code was deleted. |
 
 A `Place` has a `path`, a `first_line` and `last_line`, and the byte offsets `start` and `end`.
 
@@ -53,25 +53,26 @@ A `Place` has a `path`, a `first_line` and `last_line`, and the byte offsets `st
 2. An anchor keeps eight fingerprints, favoring rare ones, and a hash of the commented tokens. It also notes how well the most similar other code scored.
 3. If its file still has the same path and tokens, the anchor is placed without a vote.
 4. Otherwise each fingerprint proposes places, and they all vote. A unique one is worth 6 points, a repeated one less, and one that occurs more than 64 times nothing. Finding the commented tokens intact adds up to 12.
-5. A place wins with at least 14 points, a lead of 6, and more than the similar code had. Its votes have to come from the code itself or from both sides of it.
-6. Copies of the code make each other's fingerprints worth less. So if nothing wins, a place that would have had 14 points without the new copies is still listed, and two of them are ambiguous.
+5. A place wins with at least 14 points, a lead of 6, and more than the similar code had. It also needs votes from inside the code or from both sides of it, unless it has the commented tokens and those weren't repeated nearby.
+6. A winner is refused if it needed the points for intact code and that code is boilerplate. It's also refused if the code's old neighbors have closed the gap close by, and it has nothing that was unique to the code.
+7. Copies of the code make each other's fingerprints worth less. So if nothing wins, a place that would have had 14 points without the new copies is still listed, and two of them are ambiguous.
 
 ## Speed and accuracy
-On the Go standard library (7,711 files, 90 MB) and four cores, indexing takes about 0.3 s, making 5,000 anchors 0.3 s, and locating them 0.1 s. Indexing needs up to about eight times the files' size in memory.
+On the Go standard library (7,711 files, 90 MB) and four cores, indexing takes about 0.3 s, making 5,000 anchors 0.3 s, and locating them 0.1 s. Indexing code needs up to about eight times its size in memory, and data with a token in every byte needs over twenty times.
 
 This is what became of 5,000 comments on random single lines of that library, which has many vendored, generated and per-platform near copies. A comment on six lines is found more often.
 
 | The edit | Right place | Wrong place | Ambiguous | Gone |
 |-|-:|-:|-:|-:|
 | The file is reindented | 100% | 0% | 0% | 0% |
-| A line is added at the top | 85% | 0.0% | 15% | 0.2% |
-| Four lines nearby are added or replaced | 74% | 0.2% | 22% | 4% |
+| A line is added at the top | 84% | 0.0% | 16% | 0.2% |
+| Four lines nearby are added or replaced | 72% | 0.2% | 24% | 4% |
 | A word in the line is edited | 69% | 0.0% | 24% | 7% |
-| Its block moves to a new file | 81% | 0.2% | 18% | 0.9% |
+| Its block moves to a new file | 79% | 0.2% | 20% | 0.9% |
 | Its block is deleted | | 0.5% | 26% | 74% |
-| Just the line is deleted | | 4% | 29% | 67% |
+| Just the line is deleted | | 0.0% | 32% | 68% |
 
-The last row's mistakes come from a deleted line being taken for a similar one close by, such as the next `}`. To measure your own code, run `stet build bench/main.stet -o tmp/bench`, and then `tmp/bench FOLDER .go 1`.
+A short or repeated line is found by its neighbors, so it does worse when it's parted from them. NOTES.md has those cases. To measure your own code, run `stet build bench/main.stet -o tmp/bench`, and then `tmp/bench FOLDER .go 1`.
 
 ## What's proved, and what's tested
 The proofs use a plain model of what tokens and lines are (core/model.stet), and the scanner is proved to match it. The rules about several calls are in proved.stet.
@@ -80,19 +81,20 @@ The proofs use a plain model of what tokens and lines are (core/model.stet), and
 - **Every range lies within its file,** in bytes and in lines, whatever the anchor, even a damaged one. That its lines are the ones that its bytes are on is only tested.
 - **Making, locating, saving and reading an anchor can't panic.** For `Index(files)`, that's only tested.
 - **Reindenting never detaches a comment.** Changing a line's indentation changes no token. If a file keeps its path and its tokens, each of its comments is `placed` on the same tokens, whatever happens to the other files. The exception is another file whose path and tokens have the same 64-bit hash. That an anchor is made for the tokens that you asked for is only tested.
-- **The order of the files makes no difference.** Files that are accepted give the very same index in any order.
+- **The order of the files makes no difference.** Files that are accepted give the very same index in any order, and files that are too large in one order are in all.
 - **A saved anchor reads back the same,** and no other bytes are accepted as one.
-- **Weak evidence never places a comment,** outside its own unchanged file. A winner has at least 14 points, and more than the similar code had. Those points come from fingerprints that are really in its file, each counted once, and step 5's rule about sides holds. So its file has three fingerprints that aren't boilerplate, or one and the commented tokens. Counting how often a fingerprint occurs, and scoring the similar code, are only tested.
-- **`placed` code has as many tokens as the commented code, with the same 32-bit hash.**
-- **A tie has no winner.** A winner leads every other place that a fingerprint proposed by 6 points, including places that were pruned or merged. That leaves out changed code at a place where the votes say at least as strongly that it was deleted.
-- **A tie between files is reported.** If nothing wins, and two such places in different files each have 14 points by step 6, the outcome is `ambiguous` and lists both.
-- **A clear winner is chosen.** Once the places are merged, one that meets all of step 5 always wins.
+- **Weak evidence never places a comment,** outside its own unchanged file. A winner has at least 14 points, and more than the similar code had. Those points come from fingerprints that are really in its file, each counted once, and step 5's rule about sides holds. So its file has three of the anchor's fingerprints that aren't boilerplate, or one and the commented tokens, which then aren't boilerplate in the new revision. Counting how often a fingerprint occurs, and scoring the similar code, are only tested.
+- **`placed` code has as many tokens as the commented code, with the same 32-bit hash, and `changed` code doesn't.**
+- **A tie has no winner.** A winner leads every other place that a fingerprint proposed by 6 points, including places that were pruned or merged. That leaves out changed code whose votes all come from one side of it, or where the votes say at least as strongly that it was deleted.
+- **A tie between files is reported.** If nothing wins, and two such places in different files each have 14 points by step 7, the outcome is `ambiguous` and lists both.
+- **A clear winner is chosen.** Once the places are merged, one that meets all of step 5 wins unless step 6 refuses it. That step 6 doesn't refuse too much is only tested.
 
 The proofs about ties start from the places that were proposed, and the votes that were found for them. A fingerprint that's just where it's expected is proved to vote. The rest of the finding is only tested: winnowing, the fingerprint table, fingerprints that have drifted, and the edges of changed code.
 
 **Only tested,** by examples and on random revisions:
-- Code that's found in one copy of a revision is ambiguous in two, and both are listed. Two copies within one file are never told apart, and up to 200 copies are ambiguous.
+- Code that's found in one copy of a revision is ambiguous in two, and both are listed. Two copies within one file aren't told apart if they have the same code around them, and up to 200 copies are ambiguous.
 - Unrelated code and boilerplate place nothing, from the files to the outcome.
+- Deleting lines or a file doesn't hand their comments to similar code that was already there.
 - Indentation changes no anchor, and no outcome when there are other edits too.
 - Moved and edited code is found. Each kind of edit in the benchmark has a floor for the comments that are found, and ceilings for those that land wrongly or are lost. tests/accuracy.tests checks those on made-up code. test/accuracy.stet holds the table above to within about two points, and half a point or so for wrong places, but is skipped unless Go 1.26 is installed.
 - The winnowing and the fingerprint table agree with plain versions.
