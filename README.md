@@ -67,6 +67,9 @@ This is what became of 5,000 comments on random single lines of that library, wh
 | The file is reindented | 100% | 0% | 0% | 0% |
 | A line is added at the top | 84% | 0.0% | 16% | 0.2% |
 | Four lines nearby are added or replaced | 72% | 0.2% | 24% | 4% |
+| 20 lines are added just above it | 56% | 0.0% | 23% | 21% |
+| 20 lines are added just below it | 48% | 0.0% | 27% | 26% |
+| It swaps with the line above or below | 63% | 4.8% | 22% | 10% |
 | A word in the line is edited | 69% | 0.0% | 24% | 7% |
 | Its block moves to a new file | 79% | 0.2% | 20% | 0.9% |
 | Its block is deleted | | 0.5% | 26% | 74% |
