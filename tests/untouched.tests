@@ -1,0 +1,57 @@
+// A line that nobody touched isn't lost or misplaced, however short or common it is.
+import anchors { Anchor }
+import codec
+import ./helpers { describe, follow, index_of }
+
+const code = """
+  func Refund(order Order, reason string) error \{
+    payment, err := ledger.FindPayment(order.ID, order.Currency)
+    if err != nil \{
+      return err
+    }
+    err = gateway.Reverse(payment.Token, reason, RefundTimeout)
+    if err != nil \{
+      return err
+    }
+    mutex.Unlock()
+    ledger.RecordRefund(payment, clock.Now(), order.Clerk)
+    mutex.Unlock()
+    return notify.Customer(order.Email, RefundTemplate)
+  }
+  func Report(sales []Sale, month int) Summary \{
+    rows := FilterByMonth(sales, month)
+    return Summary\{Title: MonthNames[month], Total: SumCents(rows)}
+  }
+  """
+
+fn follow_line(line: Int, after: Str) -> Text { follow([("a", code)], line, line, [("a", after)]) }
+
+fn follow_saved(hex: Str, after: Str) -> Text {
+  saved = codec.from_hex(hex) else panic("it's hex")
+  describe(index_of([("a", after)]).locate(Anchor.from_bytes(saved)))
+}
+
+fn with_steps_below(line: Int) -> Text {
+  var lines = code.lines().map(each => copy each)
+  lines.replace_range(line, line, List.filled_by(20, i => "s{i + 1} = step{i + 1}(order)"))
+  lines.join("\n")
+}
+
+test "a repeated line is offered when many lines are added above it" {
+  expect follow_line(8, with_steps_below(7)) == "ambiguous a:28"
+}
+
+test "a brace is offered when many lines are added below it" {
+  expect follow_line(14, with_steps_below(14)) == "ambiguous a:14"
+}
+
+test "both copies are offered if that file is also copied" {
+  edited = with_steps_below(9)
+  expect follow([("a", code)], 9, 9, [("a", edited), ("b", edited)]) == "ambiguous a:9 b:9"
+}
+
+test "an anchor for line 8 that the first release saved is offered its line too" {
+  header = "01814f003900000002000000ba64360dc77e43b68dbc738a"
+  marks = "73901de7005daa506ef8fc39cfee04e5af1ee5085144d565f00b0e3ce20cb6915a6de13a7fcde41d"
+  expect follow_saved(header + marks, with_steps_below(7)) == "ambiguous a:28"
+}
