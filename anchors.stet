@@ -5,13 +5,17 @@
 
 pub module
 
-import ./core/anchor { is_home }
+import ./core/anchor { Side, is_home }
 import ./core/choose { make_anchor }
 import ./core/corpus { Corpus }
-import ./core/evidence { has_witnesses, is_altered, is_copy, reading_of, intact_means_copy }
+import ./core/evidence {
+  has_witnesses, is_altered, is_copy, is_singled_out, reading_of, intact_means_copy,
+}
 import ./core/search { find_at_home, hold_vote, is_within }
 import ./core/source
+import ./core/tokens { Span }
 import ./core/verdict { Candidate }
+import ./core/votes { is_proposed }
 
 pub type Anchor = anchor.Anchor
 pub type BadAnchor = anchor.BadAnchor
@@ -92,6 +96,18 @@ pub fn Index.locate(self, wanted: Anchor) -> Outcome {
   // Changed code never does.
   claim if result is :changed(place) {
     any within in @corpus.sources { is_altered(within, wanted, place) }
+  }
+
+  // Code that's untouched is never lost, if the code on one side of it tells where it is.
+  claim find_at_home(@corpus, wanted) is not none or every file, within in @corpus.sources {
+    every span: Span {
+      every side: Side {
+        if is_singled_out(@corpus, wanted, file, span, side)
+            and is_proposed(@corpus, wanted, file, span.start) {
+          result.places().has(within.place(span))
+        }
+      }
+    }
   }
 
   // Otherwise the vote decides, so all that `hold_vote` claims is true of the outcome.

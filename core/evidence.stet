@@ -54,6 +54,12 @@ pub spec fn is_just_copy(tokens: Tokens, anchor: Anchor, span: Span) -> Bool {
   has_copy(tokens, anchor, span.start) and span.end == span.start + anchor.size
 }
 
+// Whether a span has just those tokens, and has its lines to itself if the comment did.
+pub spec fn is_whole_copy(source: Source, anchor: Anchor, span: Span) -> Bool {
+  is_just_copy(source.tokens, anchor, span)
+    and (not anchor.is_on_lines or (source.breaks_at(span.start) and source.breaks_at(span.end)))
+}
+
 pub spec fn is_on_side(anchor: Anchor, offset: Int, side: Side) -> Bool {
   (side is :before) == (offset < 0) and (side is :inside) == (0 <= offset <= anchor.size - 4)
 }
@@ -122,6 +128,37 @@ pub spec fn points(votes: [Vote]) -> Int {
 // What the votes would come to if no mark had become more common since the anchor was made.
 pub spec fn old_points(votes: [Vote]) -> Int {
   votes.sum(vote => if vote.is_exact { vote.old_weight } else { vote.old_weight * 2 / 3 })
+}
+
+// The old weights of the marks on one side that are just where they'd be if the code started here.
+pub spec fn side_points(tokens: Tokens, anchor: Anchor, start: Int, side: Side) -> Int {
+  anchor.marks.sum(mark => {
+    offset = offset_of(anchor, mark)
+    is_here = is_on_side(anchor, offset, side) and has_run(tokens, mark.key, start + offset)
+    if is_here { mark.weight } else { 0 }
+  })
+}
+
+// Whether the commented code is in a span, and the code on one side is enough to tell that: it
+// gives 14 points, which is more than the look-alike had and than it gives any other start.
+pub spec fn is_singled_out(
+  corpus: Corpus,
+  anchor: Anchor,
+  file: Int,
+  span: Span,
+  side: Side,
+) -> Bool {
+  source = corpus.sources.get(file) else return false
+  own = side_points(source.tokens, anchor, span.start, side)
+  is_whole_copy(source, anchor, span)
+    and side is not :inside
+    and own >= 14
+    and own > anchor.lookalike
+    and every i, other in corpus.sources {
+      every start: Int {
+        (i == file and start == span.start) or side_points(other.tokens, anchor, start, side) < own
+      }
+    }
 }
 
 // Adds the bonus for finding the commented tokens intact.

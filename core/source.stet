@@ -22,6 +22,11 @@ pub fn Source.line_count(self) -> Size { @tokens.layout.lines.size }
 // Whether a span has some tokens, and they're all in this file.
 pub spec fn Source.has(self, span: Span) -> Bool { 0 <= span.start < span.end <= @tokens.count() }
 
+// Whether a line starts at a token, or the file ends there.
+pub spec fn Source.breaks_at(self, token: Int) -> Bool {
+  token == @tokens.count() or any start in @tokens.layout.lines { start == token }
+}
+
 pub spec fn Source.holds(self, place: Place) -> Bool {
   place.path == @path
     and 0 <= place.start < place.end <= @tokens.size

@@ -114,6 +114,19 @@ pub fn dilution_sample(corpus: Corpus, voters: [Voter]) -> List<Proposal> {
   )
 }
 
+// Whether a start is proposed by a mark, or is in the sample of one that has become boilerplate.
+pub spec fn is_proposed(corpus: Corpus, anchor: Anchor, file: Int, start: Int) -> Bool {
+  corpus.sources.size > 0
+    and voters_for(corpus, anchor) returns _
+    and if voters_for(corpus, anchor) returns voters {
+      proposals(corpus, voters) returns _
+        and dilution_sample(corpus, voters) returns _
+        and any proposal in proposals(corpus, voters) + dilution_sample(corpus, voters) {
+          proposal.file == file and proposal.start == start
+        }
+    }
+}
+
 fn sample_of(corpus: Corpus, voter: Voter) -> List<Proposal> {
   proved require corpus.sources.size > 0
 

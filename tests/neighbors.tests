@@ -1,0 +1,76 @@
+// Draws short, repeated lines amid code that's unique, and edits the code beside them.
+import anchors { Outcome }
+import random
+import ./helpers { index_of }
+
+const stock_lines: List<Text> = ["}", "})", "} else \{", "break", "return err", "return nil, err"]
+
+fn stock_line(edit rng: random.Rng) -> Text { stock_lines[rng.below(stock_lines.size)] }
+
+// Every run of four tokens that includes one of these lines is unique.
+fn unique_lines(count: Int, edit rng: random.Rng) -> List<Text> {
+  List.filled_by(count, _ => {
+    List.filled_by(rng.between(4, 12), _ => "w{rng.below(1 << 40)}").join(" ")
+  })
+}
+
+// Returns up to `most` lines, which may be stock, blank or unique.
+fn any_lines(most: Int, edit rng: random.Rng) -> List<Text> {
+  List.filled_by(rng.between(0, most), _ => match rng.below(5) {
+    0 | 1 => stock_line(edit rng)
+    2 => ""
+    else => unique_lines(1, edit rng)[0]
+  })
+}
+
+// A file, in three parts. The commented code is repeated in the other two, but not beside itself.
+data Layout { above: List<Text>, code: List<Text>, below: List<Text> }
+
+fn layout(height: Int, edit rng: random.Rng) -> Layout {
+  code = List.filled_by(height, _ => stock_line(edit rng))
+  Layout {
+    above: any_lines(5, edit rng) + code + unique_lines(10, edit rng),
+    code,
+    below: unique_lines(10, edit rng) + code + any_lines(5, edit rng),
+  }
+}
+
+fn Layout.content(self) -> Text { (@above + @code + @below).join("\n") }
+
+// Comments on the code of one layout, and looks for it in some files that all have another.
+fn follow_code(before: Layout, after: Layout, paths: [Text]) -> Outcome {
+  (old_content, new_content) = (before.content(), after.content())
+  anchor = index_of([("a", old_content)])
+    .anchor("a", before.above.size + 1, before.above.size + before.code.size)
+  index_of(paths.map(path => (path[..], new_content[..]))).locate(anchor)
+}
+
+// Whether the comment is placed on a layout's code, or the reviewer is offered that code.
+fn Layout.is_reached(self, path: Str, outcome: Outcome) -> Bool {
+  places = match outcome {
+    :placed(place) => [place]
+    :ambiguous(listed) => listed
+    :changed(_) | :gone => return false
+  }
+
+  places.any(
+    place => place.path == path
+      and place.first_line == @above.size + 1
+      and place.last_line == @above.size + @code.size
+  )
+}
+
+test "untouched code is placed or offered, whatever is done to one side of it" (seed: u32) {
+  var rng = random.new(seed)
+  before = layout(rng.between(1, 2), edit rng)
+  (added, removed) = (any_lines([3, 40][rng.below(2)], edit rng), [0, 0, 1, 3, 10][rng.below(5)])
+  after = if rng.chance(0.5) {
+    Layout { ..before, above: before.above[..before.above.size - removed] + added }
+  } else {
+    Layout { ..before, below: added + before.below[removed..] }
+  }
+
+  paths = List.filled_by([1, 1, 2, 5, 64][rng.below(5)], i => "new/{i}")
+  outcome = follow_code(before, after, paths)
+  for path in paths { expect after.is_reached(path, outcome) }
+}
