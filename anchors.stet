@@ -11,10 +11,11 @@ import ./core/corpus { Corpus }
 import ./core/evidence {
   has_witnesses, is_altered, is_copy, is_singled_out, reading_of, intact_means_copy,
 }
+import ./core/offers { with_offers }
 import ./core/search { find_at_home, hold_vote, is_within }
 import ./core/source
 import ./core/tokens { Span }
-import ./core/verdict { Candidate }
+import ./core/verdict { Candidate, Verdict }
 import ./core/votes { is_proposed }
 
 pub type Anchor = anchor.Anchor
@@ -110,20 +111,31 @@ pub fn Index.locate(self, wanted: Anchor) -> Outcome {
     }
   }
 
-  // Otherwise the vote decides, so all that `hold_vote` claims is true of the outcome.
-  claim find_at_home(@corpus, wanted) is not none or match hold_vote(@corpus, wanted) {
-    :winner(found) => result is :placed(_) | :changed(_)
-      and (result is :placed(_)) == found.is_intact
-      and result.places() == [@place_of(found)]
-    :undecided(listed) => result is :ambiguous(places)
-      and places.size == listed.size
-      and every i, found in listed { places[i] == @place_of(found) }
-    :nothing => result is :gone
-  }
+  // Otherwise the vote and the offers decide, so all that they claim is true of the outcome.
+  claim find_at_home(@corpus, wanted) is not none
+    or match with_offers(@corpus, wanted, hold_vote(@corpus, wanted)) {
+      :winner(found) => result is :placed(_) | :changed(_)
+        and (result is :placed(_)) == found.is_intact
+        and result.places() == [@place_of(found)]
+      :undecided(listed) => result is :ambiguous(places)
+        and places.size == listed.size
+        and every i, found in listed { places[i] == @place_of(found) }
+      :nothing => result is :gone
+    }
 
   if find_at_home(@corpus, wanted) is some(place) { return :placed(place) }
   verdict = hold_vote(@corpus, wanted)
   proof if verdict is :winner(found) { intact_means_copy(@corpus, wanted, reading_of(found)) }
+  @outcome_of(with_offers(@corpus, wanted, verdict))
+}
+
+fn Index.outcome_of(self, verdict: Verdict) -> Outcome {
+  proved require every found in verdict.places() { is_within(@corpus, found) }
+
+  claim every found in verdict.places() {
+    result.places().has(@corpus.sources[found.file].place(found.span))
+  }
+
   match verdict {
     :winner(found) if found.is_intact => :placed(@place_of(found))
     :winner(found) => :changed(@place_of(found))

@@ -274,7 +274,7 @@ fn copy_candidate(
   }
 }
 
-fn total_worth(votes: [Vote], counting: Counting) -> Int {
+pub fn total_worth(votes: [Vote], counting: Counting) -> Int {
   claim never panics
   claim result >= points(votes)
   claim 0 <= result <= 6 * votes.size
@@ -334,7 +334,7 @@ fn extent(source: Source, anchor: Anchor, start: Int) -> Span {
   if anchor.is_on_lines { source.widen(span) } else { span }
 }
 
-fn stands_alone(source: Source, anchor: Anchor, start: Int) -> Bool {
+pub fn stands_alone(source: Source, anchor: Anchor, start: Int) -> Bool {
   proved require has_copy(source.tokens, anchor, start)
 
   extent(source, anchor, start).size() == anchor.size

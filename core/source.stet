@@ -94,6 +94,7 @@ pub fn Source.widen(self, span: Span) -> Span {
   proved require @has(span)
 
   claim @has(result) and result.start <= span.start and span.end <= result.end
+  claim (result == span) == (@breaks_at(span.start) and @breaks_at(span.end))
 
   Span { start: @line_around(span.start).start, end: @line_around(span.end - 1).end }
 }

@@ -37,6 +37,14 @@ pub data Candidate {
 
 pub type Verdict = winner(Candidate) | undecided(List<Candidate>) | nothing
 
+pub fn Verdict.places(self) -> List<Candidate> {
+  match self {
+    :winner(found) => [found]
+    :undecided(listed) => listed
+    :nothing => []
+  }
+}
+
 // `lookalike` is the support that some other place had even before the code was touched.
 pub fn decide(candidates: [Candidate], lookalike: Support) -> Verdict {
   claim never panics

@@ -18,8 +18,8 @@ table limits_for(kind: Edit) -> Limits {
   :move_block   => Limits { least_right: 77.5, most_wrong: 0.4, most_lost: 1.3 }
   :delete_lines => Limits { least_right: 65.5, most_wrong: 0.2, most_lost: 0.0 }
   :delete_block => Limits { least_right: 72.5, most_wrong: 0.8, most_lost: 0.0 }
-  :add_above    => Limits { least_right: 55.0, most_wrong: 0.1, most_lost: 21.5 }
-  :add_below    => Limits { least_right: 46.5, most_wrong: 0.1, most_lost: 26.5 }
+  :add_above    => Limits { least_right: 55.0, most_wrong: 0.1, most_lost: 6.5 }
+  :add_below    => Limits { least_right: 46.5, most_wrong: 0.1, most_lost: 12.5 }
   :swap         => Limits { least_right: 62.0, most_wrong: 5.0, most_lost: 11.0 }
 }
 

@@ -55,8 +55,8 @@ table one_line(kind: Edit) -> Limits {
   :move_block   => Limits { least_right: 95.5, most_wrong: 0.4, most_lost: 1.0 }
   :delete_lines => Limits { least_right: 85.5, most_wrong: 0.0, most_lost: 0.0 }
   :delete_block => Limits { least_right: 88.5, most_wrong: 0.6, most_lost: 0.0 }
-  :add_above    => Limits { least_right: 55.5, most_wrong: 0.0, most_lost: 35.0 }
-  :add_below    => Limits { least_right: 52.5, most_wrong: 0.0, most_lost: 36.5 }
+  :add_above    => Limits { least_right: 55.5, most_wrong: 0.0, most_lost: 9.0 }
+  :add_below    => Limits { least_right: 52.5, most_wrong: 0.0, most_lost: 10.5 }
   :swap         => Limits { least_right: 67.0, most_wrong: 6.5, most_lost: 21.0 }
 }
 
@@ -70,8 +70,8 @@ table six_lines(kind: Edit) -> Limits {
   :move_block   => Limits { least_right: 98.5, most_wrong: 0.2, most_lost: 0.3 }
   :delete_lines => Limits { least_right: 93.0, most_wrong: 0.0, most_lost: 0.0 }
   :delete_block => Limits { least_right: 95.0, most_wrong: 0.2, most_lost: 0.0 }
-  :add_above    => Limits { least_right: 94.0, most_wrong: 0.0, most_lost: 1.2 }
-  :add_below    => Limits { least_right: 94.0, most_wrong: 0.0, most_lost: 0.5 }
+  :add_above    => Limits { least_right: 94.0, most_wrong: 0.0, most_lost: 0.8 }
+  :add_below    => Limits { least_right: 94.0, most_wrong: 0.0, most_lost: 0.2 }
   :swap         => Limits { least_right: 95.5, most_wrong: 0.0, most_lost: 0.2 }
 }
 

@@ -50,5 +50,5 @@ test "every line of a deleted function is gone" {
 
 test "a deleted function's closing brace isn't put on its neighbor's" {
   (first, second, third) = ("{shipping}}\n", "{refund}}\n", "{report}}\n")
-  expect follow([("a", first + second + third)], 14, 14, [("a", first + third)]) == "gone"
+  expect follow([("a", first + second + third)], 14, 14, [("a", first + third)]) == "ambiguous a:7"
 }

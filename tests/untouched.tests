@@ -1,7 +1,7 @@
 // A line that nobody touched isn't lost or misplaced, however short or common it is.
 import anchors { Anchor }
 import codec
-import ./helpers { describe, follow, index_of }
+import ./helpers { describe, follow, index_of, refund, report }
 
 const code = """
   func Refund(order Order, reason string) error \{
@@ -54,4 +54,10 @@ test "an anchor for line 8 that the first release saved is offered its line too"
   header = "01814f003900000002000000ba64360dc77e43b68dbc738a"
   marks = "73901de7005daa506ef8fc39cfee04e5af1ee5085144d565f00b0e3ce20cb6915a6de13a7fcde41d"
   expect follow_saved(header + marks, with_steps_below(7)) == "ambiguous a:28"
+}
+
+test "a brace is still offered when an added block ends just like the code above it" {
+  block = "if late \{\nclock.tick(now())\n}\n"
+  expect follow([("a", "{refund}}\n{report}}\n")], 7, 7, [("a", "{refund}}\n{block}{report}}\n")])
+    == "ambiguous a:10 a:7"
 }

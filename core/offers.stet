@@ -1,0 +1,260 @@
+// Offers lines that still have the commented tokens, but that the vote passes over. A line such as
+// `}` can't win without votes from both sides of it.
+import ./anchor { Anchor, Mark, Side, side_of }
+import ./corpus { Corpus }
+import ./evidence { is_electorate, is_whole_copy, side_points }
+import ./search { is_within, stands_alone, total_worth }
+import ./source { Source }
+import ./tokens { RunHasher, Span, Tokens }
+import ./verdict { Candidate, Support, Verdict, min_support }
+import ./votes {
+  Position, Proposal, Voter, collect_votes, dilution_sample, is_proposed, proposals, voters_for,
+}
+import ./winnow { key_at, run_size }
+
+// Adds the offers to a verdict. If there are any, it has no winner.
+pub fn with_offers(corpus: Corpus, anchor: Anchor, verdict: Verdict) -> Verdict {
+  proved require every found in verdict.places() { is_within(corpus, found) }
+
+  claim never panics
+  claim every found in result.places() { is_within(corpus, found) }
+
+  // An offer never wins, and nothing that the vote found is lost.
+  claim result == verdict or result is :undecided(_)
+  claim every found in verdict.places() { is_listed(result.places(), found.file, found.span) }
+
+  // If nothing wins, a copy that has 14 points from either side is listed.
+  claim every file: Int {
+    every span: Span {
+      if verdict is not :winner(_) and is_backed(corpus, anchor, file, span) {
+        is_listed(result.places(), file, span)
+      }
+    }
+  }
+
+  // A winner stands unless it has a rival, and then all its rivals are listed.
+  claim if verdict is :winner(found) {
+    result == verdict or any file: Int {
+      any span: Span { is_rival(corpus, anchor, found, file, span) }
+    }
+  }
+
+  claim every file: Int {
+    every span: Span {
+      if verdict is :winner(found) and is_rival(corpus, anchor, found, file, span) {
+        result is :undecided(listed) and is_listed(listed, file, span)
+      }
+    }
+  }
+
+  if corpus.sources.is_empty() { return verdict }
+  offers = if verdict is :winner(found) {
+    rivals_by_side(corpus, anchor, found, :before) + rivals_by_side(corpus, anchor, found, :after)
+  } else {
+    passed_over(corpus, anchor)
+  }
+
+  if offers.is_empty() { verdict } else { :undecided(best_first(verdict.places() + offers)) }
+}
+
+// Returns the copies that the code on one side points to.
+fn passed_over(corpus: Corpus, anchor: Anchor) -> List<Candidate> {
+  proved require corpus.sources.size > 0
+
+  claim never panics
+  claim every one in result { is_within(corpus, one) }
+  claim every file: Int {
+    every span: Span {
+      if is_backed(corpus, anchor, file, span) { is_listed(result, file, span) }
+    }
+  }
+
+  voters = voters_for(corpus, anchor)
+  proposed = proposed_starts(corpus, voters)
+  var offers = List<Candidate>()
+  for at, proposal in proposed {
+    invariant every j in 0..at {
+      every span: Span {
+        if span.start == proposed[j].start and is_backed(corpus, anchor, proposed[j].file, span) {
+          is_listed(offers, proposed[j].file, span)
+        }
+      }
+    }
+
+    offers.append(offers_for(corpus, anchor, voters, proposal))
+  }
+
+  offers
+}
+
+fn offers_for(
+  corpus: Corpus,
+  anchor: Anchor,
+  voters: [Voter],
+  proposal: Proposal,
+) -> List<Candidate> {
+  proved require 0 <= proposal.file < corpus.sources.size, is_electorate(corpus, anchor, voters)
+
+  claim never panics
+  claim every one in result { is_within(corpus, one) }
+  claim every span: Span {
+    if span.start == proposal.start and is_backed(corpus, anchor, proposal.file, span) {
+      is_listed(result, proposal.file, span)
+    }
+  }
+
+  (source, start) = (corpus.sources[proposal.file], proposal.start)
+  votes = collect_votes(corpus, anchor, voters, proposal)
+  spans: List<Span> = if has_backing(source, anchor, start, :before, min_support)
+      or has_backing(source, anchor, start, :after, min_support) {
+    [Span { start, end: start + anchor.size }]
+  } else {
+    []
+  }
+
+  spans.map(span => offer(proposal.file, span, total_worth(votes, :diluted)))
+}
+
+// Returns the copies that the code on one side fits better than it does the winner. The winner led
+// them all in the vote, so they get no support.
+fn rivals_by_side(
+  corpus: Corpus,
+  anchor: Anchor,
+  winner: Candidate,
+  side: Side,
+) -> List<Candidate> {
+  proved require is_within(corpus, winner), side is not :inside
+
+  claim never panics
+  claim every one in result {
+    is_within(corpus, one) and fits_better(corpus, anchor, winner, side, one.file, one.span)
+  }
+
+  claim every file: Int {
+    every span: Span {
+      if fits_better(corpus, anchor, winner, side, file, span) { is_listed(result, file, span) }
+    }
+  }
+
+  start = if side is :before { winner.span.start } else { winner.span.end - anchor.size }
+  to_beat = side_support(corpus.sources[winner.file].tokens, anchor, start, side)
+  least = max(max(min_support, Int(anchor.lookalike) + 1), to_beat + Int(winner.is_intact))
+
+  // Most winners have the whole side, and then there's no need to look.
+  if side_weight(anchor, side) < least { return [] }
+  proposed_starts(corpus, voters_for(corpus, anchor))
+    .filter(other => has_backing(corpus.sources[other.file], anchor, other.start, side, least))
+    .map(other => offer(other.file, Span { start: other.start, end: other.start + anchor.size }, 0))
+}
+
+fn proposed_starts(corpus: Corpus, voters: [Voter]) -> List<Proposal> {
+  proved require corpus.sources.size > 0
+
+  proposals(corpus, voters) + dilution_sample(corpus, voters)
+}
+
+// Whether the commented code is at a start, with at least so much support from one side.
+fn has_backing(source: Source, anchor: Anchor, start: Position, side: Side, least: Int) -> Bool {
+  claim never panics
+  claim result
+    == (is_whole_copy(source, anchor, Span { start, end: start + anchor.size })
+      and side_points(source.tokens, anchor, start, side) >= least)
+
+  RunHasher(anchor.size).is_at(source.tokens, anchor.digest, start)
+    and stands_alone(source, anchor, start)
+    and side_support(source.tokens, anchor, start, side) >= least
+}
+
+// Adds up the marks on one side that are just where they'd be if the code had this start. It goes
+// by their old weights, so that copies of the code don't hide each other.
+fn side_support(tokens: Tokens, anchor: Anchor, start: Position, side: Side) -> Int {
+  claim never panics
+  claim result == side_points(tokens, anchor, start, side)
+  claim 0 <= result <= side_weight(anchor, side)
+
+  anchor.marks.sum(mark => {
+    at = start + mark.offset(anchor.size)
+    is_here = 0 <= at <= tokens.count() - run_size and key_at(tokens, at) == mark.key
+    if is_here { weight_on(side, mark, anchor) } else { 0 }
+  })
+}
+
+fn side_weight(anchor: Anchor, side: Side) -> Int {
+  anchor.marks.sum(mark => weight_on(side, mark, anchor))
+}
+
+fn weight_on(side: Side, mark: Mark, anchor: Anchor) -> Int {
+  if side_of(mark.offset(anchor.size), anchor.size) == side { mark.weight } else { 0 }
+}
+
+fn offer(file: Int, span: Span, support: Support) -> Candidate {
+  Candidate {
+    file,
+    span,
+    support,
+    undiluted_support: 0,
+    is_intact: true,
+    is_familiar: false,
+    is_pinned: false,
+  }
+}
+
+// Keeps the first candidate for each place.
+fn best_first(all: [Candidate]) -> List<Candidate> {
+  claim never panics
+  claim every one in result { all.has(one) }
+  claim every one in all { is_listed(result, one.file, one.span) }
+
+  var seen = Set<(Int, Span)>(), kept = List<Candidate>()
+  for candidate in all {
+    invariant every place in seen { is_listed(kept, place.0, place.1) }
+
+    if seen.add((candidate.file, candidate.span)) { kept.push(candidate) }
+  }
+
+  kept.sorted_by(candidate => (-candidate.support, not candidate.is_intact))
+}
+
+pub spec fn is_listed(listed: [Candidate], file: Int, span: Span) -> Bool {
+  any one in listed { one.file == file and one.span == span }
+}
+
+spec fn is_backed(corpus: Corpus, anchor: Anchor, file: Int, span: Span) -> Bool {
+  corpus.sources.get(file) is some(source)
+    and is_proposed(corpus, anchor, file, span.start)
+    and is_whole_copy(source, anchor, span)
+    and (side_points(source.tokens, anchor, span.start, :before) >= 14
+      or side_points(source.tokens, anchor, span.start, :after) >= 14)
+}
+
+pub spec fn is_rival(
+  corpus: Corpus,
+  anchor: Anchor,
+  winner: Candidate,
+  file: Int,
+  span: Span,
+) -> Bool {
+  fits_better(corpus, anchor, winner, :before, file, span)
+    or fits_better(corpus, anchor, winner, :after, file, span)
+}
+
+// A tie goes to the winner, unless its code has changed.
+spec fn fits_better(
+  corpus: Corpus,
+  anchor: Anchor,
+  winner: Candidate,
+  side: Side,
+  file: Int,
+  span: Span,
+) -> Bool {
+  source = corpus.sources.get(file) else return false
+  winning = corpus.sources.get(winner.file) else return false
+  edge = if side is :before { winner.span.start } else { winner.span.end - anchor.size }
+  own = side_points(source.tokens, anchor, span.start, side)
+  to_beat = side_points(winning.tokens, anchor, edge, side)
+  is_proposed(corpus, anchor, file, span.start)
+    and is_whole_copy(source, anchor, span)
+    and own >= 14
+    and own > anchor.lookalike
+    and (own > to_beat or (own == to_beat and not winner.is_intact))
+}
