@@ -61,3 +61,37 @@ test "a brace is still offered when an added block ends just like the code above
   expect follow([("a", "{refund}}\n{report}}\n")], 7, 7, [("a", "{refund}}\n{block}{report}}\n")])
     == "ambiguous a:10 a:7"
 }
+
+fn swapped_with_next(line: Int) -> Text {
+  var lines = code.lines()
+  lines.swap(line - 1, line)
+  lines.join("\n")
+}
+
+test "a brace that swaps with the line above is offered, and so is its old spot" {
+  expect follow_line(5, swapped_with_next(4)) == "ambiguous a:4 a:5"
+}
+
+test "a brace that swaps with a long line is offered" {
+  expect follow_line(14, swapped_with_next(14)) == "ambiguous a:15"
+}
+
+test "an anchor for line 5 that the first release saved follows the swap too" {
+  header = "018165002400000001000000ea588856c77e43b68dbc738a"
+  marks = "3ca524e100f1ab1f69fd5144d5e504fe70a2ed08fa403662f15daa50ee0c503f056ce182d2b8e61d"
+  expect follow_saved(header + marks, swapped_with_next(4)) == "ambiguous a:4 a:5"
+}
+
+test "a swapped line that wins the vote is placed" {
+  expect follow_line(11, swapped_with_next(11)) == "placed a:12"
+}
+
+fn with_line_replaced(line: Int, others: [Str]) -> Text {
+  lines = code.lines()
+  (lines[..line - 1] + others + lines[line..]).join("\n")
+}
+
+test "a line that's replaced or deleted isn't taken for a swap" {
+  expect follow_line(8, with_line_replaced(8, ["panic(Broken)"])) == "changed a:8"
+  expect follow_line(6, with_line_replaced(6, [])) == "gone"
+}
