@@ -9,7 +9,8 @@ import ./core/anchor { Side, is_home }
 import ./core/choose { make_anchor }
 import ./core/corpus { Corpus }
 import ./core/evidence {
-  has_witnesses, is_altered, is_copy, is_singled_out, reading_of, intact_means_copy,
+  has_no_copy_beside, has_witnesses, is_altered, is_copy, is_singled_out, reading_of,
+  intact_means_copy,
 }
 import ./core/offers { with_offers }
 import ./core/search { find_at_home, hold_vote, is_within }
@@ -97,6 +98,11 @@ pub fn Index.locate(self, wanted: Anchor) -> Outcome {
   // Changed code never does.
   claim if result is :changed(place) {
     any within in @corpus.sources { is_altered(within, wanted, place) }
+  }
+
+  // Nor does any line of it, or the line just above or below it, so it isn't a swapped neighbor.
+  claim if result is :changed(place) {
+    any within in @corpus.sources { has_no_copy_beside(within, wanted, place) }
   }
 
   // Code that's untouched is never lost, if the code on one side of it tells where it is.

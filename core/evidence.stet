@@ -60,6 +60,19 @@ pub spec fn is_whole_copy(source: Source, anchor: Anchor, span: Span) -> Bool {
     and (not anchor.is_on_lines or (source.breaks_at(span.start) and source.breaks_at(span.end)))
 }
 
+// Whether a line has just those tokens, and is at a spot or one line above or below it.
+pub spec fn is_beside(source: Source, anchor: Anchor, spot: Span, line: Span) -> Bool {
+  source.is_line_near(spot, line) and is_just_copy(source.tokens, anchor, line)
+}
+
+pub spec fn has_no_copy_beside(source: Source, anchor: Anchor, place: Place) -> Bool {
+  any spot: Span {
+    source.has(spot)
+      and place == source.place(spot)
+      and every line: Span { not is_beside(source, anchor, spot, line) }
+  }
+}
+
 pub spec fn is_on_side(anchor: Anchor, offset: Int, side: Side) -> Bool {
   (side is :before) == (offset < 0) and (side is :inside) == (0 <= offset <= anchor.size - 4)
 }

@@ -27,6 +27,19 @@ pub spec fn Source.breaks_at(self, token: Int) -> Bool {
   token == @tokens.count() or any start in @tokens.layout.lines { start == token }
 }
 
+// Whether a span is one whole line, and no other line with a token is between it and a spot's
+// lines.
+pub spec fn Source.is_line_near(self, spot: Span, line: Span) -> Bool {
+  @has(line)
+    and @breaks_at(line.start)
+    and @breaks_at(line.end)
+    and every start in @tokens.layout.lines {
+      not (line.start < start < line.end
+        or line.end < start <= spot.start
+        or spot.end <= start < line.start)
+    }
+}
+
 pub spec fn Source.holds(self, place: Place) -> Bool {
   place.path == @path
     and 0 <= place.start < place.end <= @tokens.size

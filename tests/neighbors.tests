@@ -74,3 +74,25 @@ test "untouched code is placed or offered, whatever is done to one side of it" (
   outcome = follow_code(before, after, paths)
   for path in paths { expect after.is_reached(path, outcome) }
 }
+
+test "a line that swaps with its neighbor is placed or offered" (seed: u32) {
+  var rng = random.new(seed)
+  plain = layout(1, edit rng)
+
+  // The longest neighbor has all the marks of its side, and more tokens than a mark may drift.
+  unique = unique_lines([1, 3, 20][rng.below(3)], edit rng).join(" ")
+  stock = stock_line(edit rng)
+  neighbor: List<Text> = [if stock != plain.code[0] and rng.chance(0.5) { stock } else { unique }]
+  blanks: List<Text> = List.filled(rng.below(3), "")
+  (low, high) = (
+    Layout { ..plain, above: plain.above + neighbor + blanks },
+    Layout { ..plain, below: blanks + neighbor + plain.below },
+  )
+
+  paths = List.filled_by([1, 1, 2, 5][rng.below(4)], i => "new/{i}")
+  (moved_up, moved_down) = (follow_code(low, high, paths), follow_code(high, low, paths))
+  for path in paths {
+    expect high.is_reached(path, moved_up)
+    expect low.is_reached(path, moved_down)
+  }
+}
