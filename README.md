@@ -57,6 +57,7 @@ A `Place` has a `path`, a `first_line` and `last_line`, and the byte offsets `st
 6. A winner is refused if it needed the points for intact code and that code is boilerplate. It's also refused if the code's old neighbors have closed the gap close by, and it has nothing that was unique to the code.
 7. Copies of the code make each other's fingerprints worth less. So if nothing wins, a place that would have had 14 points without the new copies is still listed, and two of them are ambiguous.
 8. If nothing wins, the commented tokens are also listed wherever the code on one side gives them 14 such points. That makes the outcome ambiguous, even with one place. They even stop a winner, if that side fits them better than it fits the winner, and gives them more than the similar code had.
+9. A swap can look just like a rewrite. So if a line with just the commented tokens is at or next to an old spot that has 14 such points, the outcome is never `changed` or `gone`. Unless intact code wins, that line is listed, along with the spot if that would have been `changed`. Blank lines don't count.
 
 ## Speed and accuracy
 On the Go standard library (7,711 files, 90 MB) and four cores, indexing takes about 0.3 s, making 5,000 anchors 0.3 s, and locating them 0.1 s. Indexing code needs up to about eight times its size in memory, and data with a token in every byte needs over twenty times.
@@ -67,14 +68,14 @@ This is what became of 5,000 comments on random single lines of that library, wh
 |-|-:|-:|-:|-:|
 | The file is reindented | 100% | 0% | 0% | 0% |
 | A line is added at the top | 84% | 0.0% | 16% | 0.2% |
-| Four lines nearby are added or replaced | 72% | 0.2% | 24% | 4% |
+| Four lines nearby are added or replaced | 72% | 0.1% | 25% | 3% |
 | 20 lines are added just above it | 56% | 0.0% | 38% | 6% |
 | 20 lines are added just below it | 48% | 0.0% | 41% | 12% |
-| It swaps with the line above or below | 63% | 4.8% | 22% | 10% |
-| A word in the line is edited | 69% | 0.0% | 24% | 7% |
-| Its block moves to a new file | 79% | 0.2% | 20% | 0.9% |
-| Its block is deleted | | 0.5% | 26% | 74% |
-| Just the line is deleted | | 0.0% | 32% | 68% |
+| It swaps with the line above or below | 61% | 0.3% | 38% | 0.9% |
+| A word in the line is edited | 66% | 0.0% | 27% | 7% |
+| Its block moves to a new file | 79% | 0.1% | 20% | 0.8% |
+| Its block is deleted | | 0.5% | 26% | 73% |
+| Just the line is deleted | | 0.0% | 35% | 65% |
 
 A short or repeated line is found by its neighbors, so it does worse when it's parted from them. **An untouched line can still be `gone`** if the untouched code around it gives it under 14 points. That takes three fairly rare fingerprints, which is often all that an anchor has above a short line. So it happens when:
 - its only untouched neighbors are boilerplate, or were already repeated elsewhere
@@ -96,14 +97,15 @@ The proofs use a plain model of what tokens and lines are (core/model.stet), and
 - **`placed` code has as many tokens as the commented code, with the same 32-bit hash, and `changed` code doesn't.**
 - **A tie has no winner.** A winner leads every other place that a fingerprint proposed by 6 points, including places that were pruned or merged. That leaves out changed code whose votes all come from one side of it, or where the votes say at least as strongly that it was deleted.
 - **A tie between files is reported.** If nothing wins, and two such places in different files each have 14 points by step 7, the outcome is `ambiguous` and lists both.
-- **A clear winner is chosen.** Once the places are merged, one that meets all of step 5 wins unless step 6 refuses it, or step 8 finds it a rival. That step 6 doesn't refuse too much is only tested.
+- **A clear winner is chosen.** Once the places are merged, one that meets all of step 5 wins unless step 6 refuses it, or step 8 or 9 finds it a rival. That step 6 doesn't refuse too much is only tested.
 - **Untouched code is placed or offered, if one side tells where it is.** That means that the fingerprints on that side are just where they were, and give it at least 14 points, more than the similar code had, and more than they give any other place. If nothing wins, the 14 points are enough. An offer never makes anything `placed` or `changed`.
+- **A comment on a whole line is never `changed` on the neighbor that it swapped with.** No line of a `changed` place has just the commented tokens, and nor does the nearest line with code above or below it. That a swapped line is listed when nothing wins is only tested.
 
 The proofs about ties and offers start from the places that were proposed, and the votes that were found for them. A fingerprint that's just where it's expected is proved to vote. The rest of the finding is only tested: winnowing, the fingerprint table, fingerprints that have drifted, and the edges of changed code.
 
 **Only tested,** by examples and on random revisions:
 - Code that's found in one copy of a revision is ambiguous in two, and both are listed. Two copies within one file aren't told apart if they have the same code around them, and up to 200 copies are ambiguous.
-- A stock line such as `}` amid unique code is placed or offered, whatever is added or removed on one side of it.
+- A stock line such as `}` amid unique code is placed or offered, whatever is added or removed on one side of it, and when it swaps with its neighbor.
 - Unrelated code and boilerplate place nothing, from the files to the outcome.
 - Deleting lines or a file doesn't hand their comments to similar code that was already there.
 - Indentation changes no anchor, and no outcome when there are other edits too.

@@ -1,9 +1,9 @@
 // Offers lines that still have the commented tokens, but that the vote passes over. A line such as
-// `}` can't win without votes from both sides of it.
+// `}` can't win without votes from both sides of it, and is only looked for between them.
 import ./anchor { Anchor, Mark, Side, side_of }
 import ./corpus { Corpus }
-import ./evidence { is_electorate, is_whole_copy, side_points }
-import ./search { is_within, stands_alone, total_worth }
+import ./evidence { is_beside, is_electorate, is_whole_copy, side_points }
+import ./search { estimate_span, is_within, stands_alone, total_worth }
 import ./source { Source }
 import ./tokens { RunHasher, Span, Tokens }
 import ./verdict { Candidate, Support, Verdict, min_support }
@@ -49,7 +49,9 @@ pub fn with_offers(corpus: Corpus, anchor: Anchor, verdict: Verdict) -> Verdict 
 
   if corpus.sources.is_empty() { return verdict }
   offers = if verdict is :winner(found) {
-    rivals_by_side(corpus, anchor, found, :before) + rivals_by_side(corpus, anchor, found, :after)
+    rivals_beside(corpus, anchor, found)
+      + rivals_by_side(corpus, anchor, found, :before)
+      + rivals_by_side(corpus, anchor, found, :after)
   } else {
     passed_over(corpus, anchor)
   }
@@ -57,7 +59,7 @@ pub fn with_offers(corpus: Corpus, anchor: Anchor, verdict: Verdict) -> Verdict 
   if offers.is_empty() { verdict } else { :undecided(best_first(verdict.places() + offers)) }
 }
 
-// Returns the copies that the code on one side points to.
+// Returns the copies that the code on one side points to, and those at or beside the old spot.
 fn passed_over(corpus: Corpus, anchor: Anchor) -> List<Candidate> {
   proved require corpus.sources.size > 0
 
@@ -108,11 +110,34 @@ fn offers_for(
   spans: List<Span> = if has_backing(source, anchor, start, :before, min_support)
       or has_backing(source, anchor, start, :after, min_support) {
     [Span { start, end: start + anchor.size }]
+  } else if total_worth(votes, :undiluted) >= min_support {
+    copies_for_spot(source, anchor, estimate_span(votes, anchor.size))
   } else {
     []
   }
 
   spans.map(span => offer(proposal.file, span, total_worth(votes, :diluted)))
+}
+
+// A line that swaps with its neighbor looks as if it had been rewritten. The votes for the old spot
+// are just as good for the line beside it.
+fn rivals_beside(corpus: Corpus, anchor: Anchor, winner: Candidate) -> List<Candidate> {
+  proved require is_within(corpus, winner)
+
+  claim never panics
+  claim every one in result {
+    is_within(corpus, one) and has_swapped(corpus, anchor, winner, one.file, one.span)
+  }
+
+  claim every span: Span {
+    if has_swapped(corpus, anchor, winner, winner.file, span) {
+      is_listed(result, winner.file, span)
+    }
+  }
+
+  if winner.is_intact { return [] }
+  copies_beside(corpus.sources[winner.file], anchor, winner.span)
+    .map(line => offer(winner.file, line, winner.support))
 }
 
 // Returns the copies that the code on one side fits better than it does the winner. The winner led
@@ -187,6 +212,40 @@ fn weight_on(side: Side, mark: Mark, anchor: Anchor) -> Int {
   if side_of(mark.offset(anchor.size), anchor.size) == side { mark.weight } else { 0 }
 }
 
+// Returns the copies within an estimate of the old spot, or else those beside it.
+fn copies_for_spot(source: Source, anchor: Anchor, rough: Span) -> List<Span> {
+  claim never panics
+  claim every span in result { source.has(span) }
+
+  starts = RunHasher(anchor.size)
+    .find_all(source.tokens, anchor.digest, rough.start, rough.end - anchor.size)
+    .filter(start => stands_alone(source, anchor, start))
+  if not starts.is_empty() {
+    return starts.map(start => Span { start, end: start + anchor.size })
+  }
+
+  // If the marks have closed the gap, they went with the neighbor, which may be on either side.
+  spot = Span {
+    start: max(min(rough.start, rough.end - 1), 0),
+    end: min(max(rough.end, rough.start + 1), source.tokens.count()),
+  }
+
+  if spot.size() > 0 { copies_beside(source, anchor, spot) } else { [] }
+}
+
+// Returns the lines at or beside a spot that have just the commented tokens.
+fn copies_beside(source: Source, anchor: Anchor, spot: Span) -> List<Span> {
+  proved require source.has(spot)
+
+  claim never panics
+  claim every line: Span { result.has(line) == is_beside(source, anchor, spot, line) }
+
+  hasher = RunHasher(anchor.size)
+  source.lines_near(spot).filter(
+    line => line.size() == anchor.size and hasher.is_at(source.tokens, anchor.digest, line.start)
+  )
+}
+
 fn offer(file: Int, span: Span, support: Support) -> Candidate {
   Candidate {
     file,
@@ -234,8 +293,22 @@ pub spec fn is_rival(
   file: Int,
   span: Span,
 ) -> Bool {
-  fits_better(corpus, anchor, winner, :before, file, span)
+  has_swapped(corpus, anchor, winner, file, span)
+    or fits_better(corpus, anchor, winner, :before, file, span)
     or fits_better(corpus, anchor, winner, :after, file, span)
+}
+
+spec fn has_swapped(
+  corpus: Corpus,
+  anchor: Anchor,
+  winner: Candidate,
+  file: Int,
+  span: Span,
+) -> Bool {
+  not winner.is_intact
+    and file == winner.file
+    and corpus.sources.get(file) is some(source)
+    and is_beside(source, anchor, winner.span, span)
 }
 
 // A tie goes to the winner, unless its code has changed.

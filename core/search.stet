@@ -362,7 +362,7 @@ fn changed_span(source: Source, anchor: Anchor, votes: [Vote]) -> Span {
 
 // Works out each edge from the mark that's least likely to have an edit between itself and that
 // edge.
-fn estimate_span(votes: [Vote], size: u32) -> Span {
+pub fn estimate_span(votes: [Vote], size: u32) -> Span {
   proved require votes.size > 0
 
   claim never panics

@@ -112,6 +112,44 @@ pub fn Source.widen(self, span: Span) -> Span {
   Span { start: @line_around(span.start).start, end: @line_around(span.end - 1).end }
 }
 
+// Returns the lines that a span is on, and the next line on each side. Blank lines don't count.
+pub fn Source.lines_near(self, span: Span) -> List<Span> {
+  proved require @has(span)
+
+  claim never panics
+  claim every line: Span { result.has(line) == @is_line_near(span, line) }
+
+  wide = @widen(span)
+  (first, last) = (@line_of(max(wide.start - 1, 0)), @line_of(min(wide.end, @tokens.count() - 1)))
+  prove every start in @tokens.layout.lines {
+    not (wide.start < start <= span.start or span.end <= start < wide.end)
+  }
+
+  var lines = List<Span>()
+  for number in first..last + 1 {
+    invariant every line in lines { @is_line_near(span, line) }
+    invariant every n in first..number {
+      if @line(n).size() > 0 { lines.has(@line(n)) }
+    }
+
+    line = @line(number)
+    prove if line.size() > 0 { wide.start <= line.end and line.start <= wide.end }
+    if line.size() > 0 { lines.push(line) }
+  }
+
+  prove every line: Span {
+    if @is_line_near(span, line) {
+      first <= @line_of(line.start) <= last and @line(@line_of(line.start)) == line
+    }
+  }
+
+  lines
+}
+
+fn Source.line(self, number: Int) -> Span {
+  Span { start: @tokens_in(number - 1), end: @tokens_in(number) }
+}
+
 // Moves each edge of an estimated span to the nearest edge of a line. The result may be empty.
 pub fn Source.snap(self, span: Span) -> Span {
   proved require @has(span)

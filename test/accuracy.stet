@@ -12,15 +12,15 @@ table limits_for(kind: Edit) -> Limits {
   :reindent     => Limits { least_right: 100.0, most_wrong: 0.0, most_lost: 0.0 }
   :add_header   => Limits { least_right: 83.0, most_wrong: 0.1, most_lost: 0.5 }
   :edit_nearby  => Limits { least_right: 71.0, most_wrong: 0.4, most_lost: 4.5 }
-  :edit_word    => Limits { least_right: 68.0, most_wrong: 0.1, most_lost: 7.5 }
-  :rewrite_line => Limits { least_right: 64.5, most_wrong: 0.1, most_lost: 10.0 }
+  :edit_word    => Limits { least_right: 65.5, most_wrong: 0.1, most_lost: 7.5 }
+  :rewrite_line => Limits { least_right: 62.0, most_wrong: 0.1, most_lost: 10.0 }
   :rename       => Limits { least_right: 72.5, most_wrong: 0.1, most_lost: 6.5 }
   :move_block   => Limits { least_right: 77.5, most_wrong: 0.4, most_lost: 1.3 }
-  :delete_lines => Limits { least_right: 65.5, most_wrong: 0.2, most_lost: 0.0 }
+  :delete_lines => Limits { least_right: 64.0, most_wrong: 0.2, most_lost: 0.0 }
   :delete_block => Limits { least_right: 72.5, most_wrong: 0.8, most_lost: 0.0 }
   :add_above    => Limits { least_right: 55.0, most_wrong: 0.1, most_lost: 6.5 }
   :add_below    => Limits { least_right: 46.5, most_wrong: 0.1, most_lost: 12.5 }
-  :swap         => Limits { least_right: 62.0, most_wrong: 5.0, most_lost: 11.0 }
+  :swap         => Limits { least_right: 60.0, most_wrong: 0.5, most_lost: 1.5 }
 }
 
 fn main() -> u8 {

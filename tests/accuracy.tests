@@ -53,11 +53,11 @@ table one_line(kind: Edit) -> Limits {
   :rewrite_line => Limits { least_right: 84.0, most_wrong: 0.3, most_lost: 7.0 }
   :rename       => Limits { least_right: 91.0, most_wrong: 0.2, most_lost: 1.5 }
   :move_block   => Limits { least_right: 95.5, most_wrong: 0.4, most_lost: 1.0 }
-  :delete_lines => Limits { least_right: 85.5, most_wrong: 0.0, most_lost: 0.0 }
+  :delete_lines => Limits { least_right: 80.0, most_wrong: 0.0, most_lost: 0.0 }
   :delete_block => Limits { least_right: 88.5, most_wrong: 0.6, most_lost: 0.0 }
   :add_above    => Limits { least_right: 55.5, most_wrong: 0.0, most_lost: 9.0 }
   :add_below    => Limits { least_right: 52.5, most_wrong: 0.0, most_lost: 10.5 }
-  :swap         => Limits { least_right: 67.0, most_wrong: 6.5, most_lost: 21.0 }
+  :swap         => Limits { least_right: 63.0, most_wrong: 0.0, most_lost: 0.6 }
 }
 
 table six_lines(kind: Edit) -> Limits {

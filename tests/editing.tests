@@ -76,11 +76,11 @@ test "a bracket stays placed when lines are added on both sides of it" {
   expect follow([("a", "{refund})\n{report}")], 7, 7, [("a", after)]) == "placed a:8"
 }
 
-test "a rewritten brace isn't taken for the brace next to it" {
+test "a rewritten brace is ambiguous with the brace next to it, since they could have swapped" {
   edited = each("}\npass\n", "pass\n}\n")
   line = if edited.starts_with("pass") { 7 } else { 8 }
   outcome = follow([("a", "{refund}}\n}\n{report}")], line, line, [("a", refund + edited + report)])
-  expect outcome == "changed a:{line}"
+  expect outcome == if line == 7 { "ambiguous a:8 a:7" } else { "ambiguous a:7 a:8" }
 }
 
 // These lines repeat so much that the marks point a few tokens away from the commented one.
