@@ -10,7 +10,7 @@ const go_version = "go1.26"
 // These leave a little room, since another patch release has other files to draw from.
 table limits_for(kind: Edit) -> Limits {
   :reindent     => Limits { least_right: 100.0, most_wrong: 0.0, most_lost: 0.0 }
-  :add_header   => Limits { least_right: 83.0, most_wrong: 0.1, most_lost: 0.5 }
+  :add_header   => Limits { least_right: 84.0, most_wrong: 0.1, most_lost: 0.5 }
   :edit_nearby  => Limits { least_right: 71.0, most_wrong: 0.4, most_lost: 4.5 }
   :edit_word    => Limits { least_right: 65.5, most_wrong: 0.1, most_lost: 7.5 }
   :rewrite_line => Limits { least_right: 62.0, most_wrong: 0.1, most_lost: 10.0 }
