@@ -1,10 +1,5 @@
 # Notes
 
-## Open questions
-- **Which rule wins when an untouched file has a twin?** SPEC.md says that indentation alone never detaches a comment, and that two equally supported locations make it ambiguous. Reindenting one of two identical files meets both. We count "same path, same tokens" as evidence that no other location has, so the comment stays. Once its file has any other edit, the path counts for nothing, and equal copies are ambiguous. If the twin is deleted and my code is edited, the comment is `gone`, since what's left could be the twin.
-- **Is a tie on weak evidence ambiguous?** SPEC.md says that two equally supported locations are. Today they're `gone`, just as one would be, or most stray fingerprints would make a list.
-- **Should a saved anchor have a checksum?** It has none, so a flipped bit can move a comment to an equal line nearby. Adding one needs a new format, with more bytes or fewer fingerprints.
-
 ## Rules that must always hold
 1. Reindenting my code never detaches a comment from it.
 2. When two places fit my comment equally well, I'm told that it's ambiguous, and neither is picked for me.
@@ -18,6 +13,10 @@
 10. A deleted line's comment is never placed on a line that was already there.
 
 ## Other rules
+- A file with the same path and tokens keeps its comments, even if it has a twin. Once the file has any other edit, the path counts for nothing, and equal copies are ambiguous.
+- If the twin is deleted and the commented code is edited, the comment may be `gone`, since what's left could be the twin.
+- A tie on weak evidence is `gone`, just as one such place would be.
+- A saved anchor has no checksum. Keeping its bytes safe is the caller's job.
 - A comment on blank lines, or a selection with no token, goes to the next code in its file, or else the last. A file with only whitespace can't have an anchor.
 - Whitespace is ASCII's, Unicode's spaces and the byte order mark. Only a line feed ends a line. Content may be in any encoding that extends ASCII, so UTF-16 has to be converted first. Spaces outside ASCII are only known in UTF-8, so convert a file that's indented with them.
 - Paths are compared byte for byte.

@@ -46,6 +46,7 @@ A `Place` has a `path`, a `first_line` and `last_line`, and the byte offsets `st
 
 - **Index the whole revision when you make anchors,** or at least the same files that you'll search later. That's how an anchor learns what's boilerplate, and which similar code was already there.
 - **Make a new anchor after each revision,** from the place that you got, so that small edits don't add up.
+- **Keep a saved anchor's bytes safe.** That's your job, since it has no checksum. A flipped bit may go unnoticed, and can move a comment to an equal line nearby.
 - **Don't treat `:placed` as an approval.** The hashes aren't cryptographic, and whitespace can matter, as it does in Python and in strings.
 
 ## How it works
