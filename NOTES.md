@@ -21,7 +21,7 @@
 - Whitespace is ASCII's, Unicode's spaces and the byte order mark. Only a line feed ends a line. Content may be in any encoding that extends ASCII, so UTF-16 has to be converted first. Spaces outside ASCII are only known in UTF-8, so convert a file that's indented with them.
 - Paths are compared byte for byte.
 - A commented line that's replaced by something unrelated is `changed`, as long as its neighbors are still on both sides. If they close the gap, it's `gone`, or `ambiguous` if similar code is left. Either is `ambiguous` if an equal line is next to the spot, as with a rewritten `}` beside another `}`. For a closed gap, the spot is the line on each side of it.
-- Only a comment that has a whole line to itself is looked for beside its old spot. A selection within a longer line follows a swap only if it wins the vote, or the code on one side points to it.
+- Only a comment that has a whole line to itself is looked for beside its old spot, so rule 9 is for those. A short, repeated selection within a longer line can still land on the neighbor after a swap.
 - When a line swaps away from an equal line, as the second `}` of two does, its comment may be `placed` on the equal line if that wins the vote.
 - When one of two equal lines in a row is deleted, as with `}` and `}`, the comments on both are `ambiguous`, with the line that's left.
 - A comment on boilerplate, such as a copyright notice, needs all its support from the code around it. With too little, it's `ambiguous` or `gone`.

@@ -80,6 +80,7 @@ This is what became of 5,000 comments on random single lines of that library, wh
 
 A short or repeated line is found by its neighbors, so it does worse when it's parted from them. **An untouched line can still be `gone`** if the untouched code around it gives it under 14 points. That takes three fairly rare fingerprints, which is often all that an anchor has above a short line. So it happens when:
 - its only untouched neighbors are boilerplate, or were already repeated elsewhere
+- code is added just below it, and one of those three fingerprints ran on past the end of the line
 - it's so near the top or bottom of its file that there's little code on its untouched side
 - the code on both sides is edited, or the line moves away alone
 
