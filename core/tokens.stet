@@ -210,6 +210,7 @@ simd fn scan(content: [u8]) -> Layout {
 
   // The last block always has padding, which ends the last token.
   for number in 0..content.size / block_size + 1 {
+    // The blocks so far have given just the model's starts.
     invariant layout.starts == edges(content, :start, number * block_size)
 
     // The ends keep pace with the starts, though a word's end may be in a later block.
