@@ -1,20 +1,34 @@
 # Notes
 
 ## Rules that must always hold
+These hold both for following and for the plain way.
+
 1. Reindenting my code never detaches a comment from it.
-2. When two places fit my comment equally well, I'm told that it's ambiguous, and neither is picked for me.
+2. When two places fit my comment equally well, I'm told that it's ambiguous, and neither is picked for me. In following, being in the comment's own file tells two equal copies apart, and two within it are still ambiguous.
 3. My comment is never put somewhere on weak evidence, such as boilerplate.
 4. Every range that I get lies within its file.
 5. The order in which I list the files makes no difference.
 6. A comment follows its code when the code is moved or edited, and I'm told if the code changed.
-7. An anchor takes a few dozen bytes, and works the same after I've saved it and read it back.
+7. An anchor takes at most 72 bytes, and works the same after I've saved it and read it back. One that an earlier release saved still reads, and saves to the same bytes.
 8. If my line is untouched, and the code on one side of it is untouched and enough to tell where it is, my comment is placed on it or I'm offered it.
 9. When my line swaps with its neighbor, my comment isn't put on the neighbor.
 10. A deleted line's comment is never placed on a line that was already there.
 
+These hold for following, even with an anchor that an earlier release saved.
+
+11. If my comment is placed in its own file, then adding, editing or deleting other files never changes that.
+12. If its own file has a place for my comment, I get that place or I'm offered it first. The comment never silently goes to another file.
+13. Renaming a file never detaches a comment.
+
 ## Other rules
-- A file with the same path and tokens keeps its comments, even if it has a twin. Once the file has any other edit, the path counts for nothing, and equal copies are ambiguous.
-- If the twin is deleted and the commented code is edited, the comment may be `gone`, since what's left could be the twin.
+- Following takes the path that the comment's file had when the anchor was made, and its path now, and trusts both. The file at the second is the own file. If that has the same tokens as before, the comment is `placed` on the same tokens.
+- Otherwise the own file is judged alone. Copies in other files count for nothing, and nor does what was boilerplate in the whole revision when the anchor was made. Then:
+  - `placed` stands.
+  - `changed` stands, unless the plain way gives `placed` in another file. Then it's `ambiguous` with those two, the own file's first.
+  - `ambiguous` stands, and the plain way's other places are added after the own file's, in their order.
+  - `gone`, or no file at that path, gives the plain way's outcome. If that's `placed` or `changed` in the own file, it's `ambiguous` with that one place.
+- In the plain way, a file with the same path and tokens keeps its comments, even if it has a twin. Once the file has any other edit, the path counts for nothing, and equal copies are ambiguous.
+- In the plain way, if the twin is deleted and the commented code is edited, the comment may be `gone`, since what's left could be the twin.
 - A tie on weak evidence is `gone`, just as one such place would be.
 - A saved anchor has no checksum. Keeping its bytes safe is the caller's job.
 - A comment on blank lines, or a selection with no token, goes to the next code in its file, or else the last. A file with only whitespace can't have an anchor.
