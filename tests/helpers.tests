@@ -43,6 +43,6 @@ pub fn describe(outcome: Outcome) -> Text {
 }
 
 // Says what becomes of a comment on some lines of the first old file.
-pub fn follow(before: [(Str, Str)], first_line: Int, last_line: Int, after: [(Str, Str)]) -> Text {
+pub fn locate(before: [(Str, Str)], first_line: Int, last_line: Int, after: [(Str, Str)]) -> Text {
   describe(index_of(after).locate(index_of(before).anchor(before[0].0, first_line, last_line)))
 }

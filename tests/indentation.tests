@@ -1,14 +1,14 @@
 // Reindenting code never detaches a comment from it.
-import ./helpers { follow, shipping }
+import ./helpers { locate, shipping }
 
 test "a comment stays on a reindented line" {
-  expect follow([("a.py", shipping)], 5, 5, [("a.py", shipping.replace("    ", "\t"))])
+  expect locate([("a.py", shipping)], 5, 5, [("a.py", shipping.replace("    ", "\t"))])
     == "placed a.py:5"
 }
 
 test "a comment follows its tokens when lines are rewrapped" {
   wrapped = shipping.replace("max(", "max(\n").replace("\n", "\r\n")
-  expect follow([("a.py", shipping)], 2, 2, [("a.py", wrapped)]) == "placed a.py:2-3"
+  expect locate([("a.py", shipping)], 2, 2, [("a.py", wrapped)]) == "placed a.py:2-3"
 }
 
 // These are the worst lines for fingerprints, since they're short and they repeat.
@@ -41,7 +41,7 @@ test "every comment survives any reindenting, even if its file has a twin" (
   before = indented(lines.map(line => (line.0, line.1)))
   after = indented(lines.map(line => (line.0, line.2)))
   for line in 1..=lines.size {
-    expect follow([("b", before), ("a", before)], line, line, [("a", before), ("b", after)])
+    expect locate([("b", before), ("a", before)], line, line, [("a", before), ("b", after)])
       == "placed b:{line}"
   }
 }

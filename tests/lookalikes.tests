@@ -1,32 +1,32 @@
 // A comment doesn't jump to similar code that was there all along.
-import ./helpers { follow, index_of, refund, report, shipping }
+import ./helpers { index_of, locate, refund, report, shipping }
 
 test "editing the commented code doesn't hand the comment to its twin" {
   edited = refund.replace("note=reason", "note=why")
-  expect follow([("a", refund), ("b", refund)], 5, 5, [("a", edited), ("b", refund)])
+  expect locate([("a", refund), ("b", refund)], 5, 5, [("a", edited), ("b", refund)])
     == "ambiguous b:5 a:5"
 }
 
 test "when one of two twins is left, it's offered but not chosen" {
   line = each(1..=6)
-  expect follow([("a", refund), ("b", refund)], line, line, [("b", refund)]) == "ambiguous b:{line}"
+  expect locate([("a", refund), ("b", refund)], line, line, [("b", refund)]) == "ambiguous b:{line}"
 }
 
 test "deleting a function doesn't hand its comment to a similar one" {
   similar = refund.replace("reverse", "void")
-  expect follow([("a", refund), ("b", similar)], 5, 5, [("b", similar)]) == "gone"
+  expect locate([("a", refund), ("b", similar)], 5, 5, [("b", similar)]) == "gone"
 }
 
 test "a comment still follows its code when a similar function exists" {
   similar = refund.replace("reverse", "void").replace("refund", "cancel")
   after: [(Str, Str)] = [("a", shipping + similar), ("b", report + refund)]
   line = each(1..=6)
-  expect follow([("a", refund + shipping + similar)], line, line, after) == "placed b:{line + 5}"
+  expect locate([("a", refund + shipping + similar)], line, line, after) == "placed b:{line + 5}"
 }
 
 test "when one of two equal lines is deleted, the other is offered but not chosen" {
   (code, line) = (each("}\n", "retry()\n"), each(7, 8))
-  expect follow([("a", shipping + code + code + refund)], line, line, [
+  expect locate([("a", shipping + code + code + refund)], line, line, [
     ("a", shipping + code + refund),
   ]) == "ambiguous a:7"
 }
@@ -34,7 +34,7 @@ test "when one of two equal lines is deleted, the other is offered but not chose
 test "a deleted line's comment doesn't go to the similar line that takes its place" {
   depth = "check(parcel.depth, MAX_SIDE, strict=True)\n"
   width = depth.replace("depth", "width")
-  expect follow([("a", shipping + depth + width)], 7, 7, [("a", shipping + width)]) == "gone"
+  expect locate([("a", shipping + depth + width)], 7, 7, [("a", shipping + width)]) == "gone"
 }
 
 // Each is like some other, in all its tokens or in most.

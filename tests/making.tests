@@ -1,5 +1,5 @@
 import anchors { File, Index, Place }
-import ./helpers { follow, index_of }
+import ./helpers { index_of, locate }
 
 test "a place has lines and bytes, without the whitespace around them" {
   index = index_of([("a", "one\n\n  two(x)\r\n  three  \n\nfour")])
@@ -9,8 +9,8 @@ test "a place has lines and bytes, without the whitespace around them" {
 
 test "a comment on a blank line goes to the next code, or else the last" {
   files: [(Str, Str)] = [("a", "one\n\n\ntwo words\n\n")]
-  expect follow(files, 2, 2, files) == "placed a:4"
-  expect follow(files, 5, 5, files) == "placed a:4"
+  expect locate(files, 2, 2, files) == "placed a:4"
+  expect locate(files, 5, 5, files) == "placed a:4"
 }
 
 test "a range that has no code is refused" {
@@ -43,4 +43,4 @@ test "files that are too large and repeat a path are refused in the same way in 
   expect Index(files) fails :duplicate_path("z")
 }
 
-test "with no files, every comment is gone" { expect follow([("a", "x")], 1, 1, []) == "gone" }
+test "with no files, every comment is gone" { expect locate([("a", "x")], 1, 1, []) == "gone" }

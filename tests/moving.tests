@@ -1,11 +1,11 @@
 // A comment follows its code when the code moves, unless it could be in two places.
-import ./helpers { follow, refund, report, shipping }
+import ./helpers { locate, refund, report, shipping }
 
 const all_three = shipping + refund + report
 
 test "every line of a function follows it down its file" {
   line = each(1..=6)
-  expect follow([("a", all_three)], line, line, [("a", refund + report + shipping)])
+  expect locate([("a", all_three)], line, line, [("a", refund + report + shipping)])
     == "placed a:{line + 11}"
 }
 
@@ -13,42 +13,42 @@ test "every line of a function follows it into a class in another file" {
   line = each(1..=6)
   moved = "class Billing:\n  " + refund.replace("\n", "\n  ")
   after: [(Str, Str)] = [("a", shipping + report), ("b", moved)]
-  expect follow([("a", all_three)], line + 6, line + 6, after) == "placed b:{line + 1}"
+  expect locate([("a", all_three)], line + 6, line + 6, after) == "placed b:{line + 1}"
 }
 
 test "a comment on several lines follows a renamed file" {
-  expect follow([("a", all_three)], 8, 11, [("b", all_three)]) == "placed b:8-11"
+  expect locate([("a", all_three)], 8, 11, [("b", all_three)]) == "placed b:8-11"
 }
 
 test "two equal copies are ambiguous, even if one has the old path" {
   edited = "import os\n" + all_three
   line = each(1..=17)
-  expect follow([("a", all_three)], line, line, [("a", edited), ("b", edited)])
+  expect locate([("a", all_three)], line, line, [("a", edited), ("b", edited)])
     == "ambiguous a:{line + 1} b:{line + 1}"
 }
 
 test "two equal copies in one file are ambiguous" {
-  expect follow([("a", refund)], 2, 3, [("a", refund + report + refund)])
+  expect locate([("a", refund)], 2, 3, [("a", refund + report + refund)])
     == "ambiguous a:2-3 a:13-14"
 }
 
 test "two equal copies of edited code are ambiguous" {
   renamed = refund.replace("order", "order2").replace("payment", "payment2")
-  expect follow([("a", refund)], 5, 5, [("b", renamed)]) == "changed b:5"
-  expect follow([("a", refund)], 5, 5, [("b", renamed), ("c", renamed)]) == "ambiguous b:5 c:5"
+  expect locate([("a", refund)], 5, 5, [("b", renamed)]) == "changed b:5"
+  expect locate([("a", refund)], 5, 5, [("b", renamed), ("c", renamed)]) == "ambiguous b:5 c:5"
 }
 
 test "the original beats a copy that has less around it" {
   after: [(Str, Str)] = [("a", "import os\n" + refund), ("b", refund.lines()[1])]
-  expect follow([("a", refund)], 2, 2, after) == "placed a:3"
+  expect locate([("a", refund)], 2, 2, after) == "placed a:3"
 }
 
 test "every line of a deleted function is gone" {
   line = each(7..=12)
-  expect follow([("a", all_three)], line, line, [("a", shipping + report)]) == "gone"
+  expect locate([("a", all_three)], line, line, [("a", shipping + report)]) == "gone"
 }
 
 test "a deleted function's closing brace isn't put on its neighbor's" {
   (first, second, third) = ("{shipping}}\n", "{refund}}\n", "{report}}\n")
-  expect follow([("a", first + second + third)], 14, 14, [("a", first + third)]) == "ambiguous a:7"
+  expect locate([("a", first + second + third)], 14, 14, [("a", first + third)]) == "ambiguous a:7"
 }

@@ -38,7 +38,7 @@ fn layout(height: Int, edit rng: random.Rng) -> Layout {
 fn Layout.content(self) -> Text { (@above + @code + @below).join("\n") }
 
 // Comments on the code of one layout, and looks for it in some files that all have another.
-fn follow_code(before: Layout, after: Layout, paths: [Text]) -> Outcome {
+fn locate_code(before: Layout, after: Layout, paths: [Text]) -> Outcome {
   (old_content, new_content) = (before.content(), after.content())
   anchor = index_of([("a", old_content)])
     .anchor("a", before.above.size + 1, before.above.size + before.code.size)
@@ -71,7 +71,7 @@ test "untouched code is placed or offered, whatever is done to one side of it" (
   }
 
   paths = List.filled_by([1, 1, 2, 5, 64][rng.below(5)], i => "new/{i}")
-  outcome = follow_code(before, after, paths)
+  outcome = locate_code(before, after, paths)
   for path in paths { expect after.is_reached(path, outcome) }
 }
 
@@ -90,7 +90,7 @@ test "a line that swaps with its neighbor is placed or offered" (seed: u32) {
   )
 
   paths = List.filled_by([1, 1, 2, 5][rng.below(4)], i => "new/{i}")
-  (moved_up, moved_down) = (follow_code(low, high, paths), follow_code(high, low, paths))
+  (moved_up, moved_down) = (locate_code(low, high, paths), locate_code(high, low, paths))
   for path in paths {
     expect high.is_reached(path, moved_up)
     expect low.is_reached(path, moved_down)

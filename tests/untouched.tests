@@ -1,7 +1,7 @@
 // A line that nobody touched isn't lost or misplaced, however short or common it is.
 import anchors { Anchor }
 import codec
-import ./helpers { describe, follow, index_of, refund, report }
+import ./helpers { describe, index_of, locate, refund, report }
 
 const code = """
   func Refund(order Order, reason string) error \{
@@ -24,9 +24,9 @@ const code = """
   }
   """
 
-fn follow_line(line: Int, after: Str) -> Text { follow([("a", code)], line, line, [("a", after)]) }
+fn locate_line(line: Int, after: Str) -> Text { locate([("a", code)], line, line, [("a", after)]) }
 
-fn follow_saved(hex: Str, after: Str) -> Text {
+fn locate_saved(hex: Str, after: Str) -> Text {
   saved = codec.from_hex(hex) else panic("it's hex")
   describe(index_of([("a", after)]).locate(Anchor.from_bytes(saved)))
 }
@@ -38,27 +38,27 @@ fn with_steps_below(line: Int) -> Text {
 }
 
 test "a repeated line is offered when many lines are added above it" {
-  expect follow_line(8, with_steps_below(7)) == "ambiguous a:28"
+  expect locate_line(8, with_steps_below(7)) == "ambiguous a:28"
 }
 
 test "a brace is offered when many lines are added below it" {
-  expect follow_line(14, with_steps_below(14)) == "ambiguous a:14"
+  expect locate_line(14, with_steps_below(14)) == "ambiguous a:14"
 }
 
 test "both copies are offered if that file is also copied" {
   edited = with_steps_below(9)
-  expect follow([("a", code)], 9, 9, [("a", edited), ("b", edited)]) == "ambiguous a:9 b:9"
+  expect locate([("a", code)], 9, 9, [("a", edited), ("b", edited)]) == "ambiguous a:9 b:9"
 }
 
 test "an anchor for line 8 that the first release saved is offered its line too" {
   header = "01814f003900000002000000ba64360dc77e43b68dbc738a"
   marks = "73901de7005daa506ef8fc39cfee04e5af1ee5085144d565f00b0e3ce20cb6915a6de13a7fcde41d"
-  expect follow_saved(header + marks, with_steps_below(7)) == "ambiguous a:28"
+  expect locate_saved(header + marks, with_steps_below(7)) == "ambiguous a:28"
 }
 
 test "a brace is still offered when an added block ends just like the code above it" {
   block = "if late \{\nclock.tick(now())\n}\n"
-  expect follow([("a", "{refund}}\n{report}}\n")], 7, 7, [("a", "{refund}}\n{block}{report}}\n")])
+  expect locate([("a", "{refund}}\n{report}}\n")], 7, 7, [("a", "{refund}}\n{block}{report}}\n")])
     == "ambiguous a:10 a:7"
 }
 
@@ -69,21 +69,21 @@ fn swapped_with_next(line: Int) -> Text {
 }
 
 test "a brace that swaps with the line above is offered, and so is its old spot" {
-  expect follow_line(5, swapped_with_next(4)) == "ambiguous a:4 a:5"
+  expect locate_line(5, swapped_with_next(4)) == "ambiguous a:4 a:5"
 }
 
 test "a brace that swaps with a long line is offered" {
-  expect follow_line(14, swapped_with_next(14)) == "ambiguous a:15"
+  expect locate_line(14, swapped_with_next(14)) == "ambiguous a:15"
 }
 
 test "an anchor for line 5 that the first release saved follows the swap too" {
   header = "018165002400000001000000ea588856c77e43b68dbc738a"
   marks = "3ca524e100f1ab1f69fd5144d5e504fe70a2ed08fa403662f15daa50ee0c503f056ce182d2b8e61d"
-  expect follow_saved(header + marks, swapped_with_next(4)) == "ambiguous a:4 a:5"
+  expect locate_saved(header + marks, swapped_with_next(4)) == "ambiguous a:4 a:5"
 }
 
 test "a swapped line that wins the vote is placed" {
-  expect follow_line(11, swapped_with_next(11)) == "placed a:12"
+  expect locate_line(11, swapped_with_next(11)) == "placed a:12"
 }
 
 fn with_line_replaced(line: Int, others: [Str]) -> Text {
@@ -92,6 +92,6 @@ fn with_line_replaced(line: Int, others: [Str]) -> Text {
 }
 
 test "a line that's replaced or deleted isn't taken for a swap" {
-  expect follow_line(8, with_line_replaced(8, ["panic(Broken)"])) == "changed a:8"
-  expect follow_line(6, with_line_replaced(6, [])) == "gone"
+  expect locate_line(8, with_line_replaced(8, ["panic(Broken)"])) == "changed a:8"
+  expect locate_line(6, with_line_replaced(6, [])) == "gone"
 }
