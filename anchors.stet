@@ -13,6 +13,7 @@ import ./core/evidence {
   intact_means_copy,
 }
 import ./core/offers { with_offers }
+import ./core/revision { Revision }
 import ./core/search { find_at_home, hold_vote, is_within }
 import ./core/source
 import ./core/tokens { Span }
@@ -21,8 +22,8 @@ import ./core/votes { is_proposed }
 
 pub type Anchor = anchor.Anchor
 pub type BadAnchor = anchor.BadAnchor
-pub type BadFiles = corpus.BadFiles
-pub type File = corpus.File
+pub type BadFiles = revision.BadFiles
+pub type File = revision.File
 pub type Place = source.Place
 
 pub type Outcome =
@@ -44,9 +45,9 @@ BadRange is Shown {
 }
 
 // One revision's files. It keeps no reference to their contents, and never changes.
-pub type Index { internal corpus: Corpus }
+pub type Index { internal revision: Revision }
 
-pub fn Index.new(files: [File]) -> Index fails BadFiles { Index { corpus: Corpus(files) } }
+pub fn Index.new(files: [File]) -> Index fails BadFiles { Index { revision: Revision(files) } }
 
 // Makes an anchor for a comment on some lines, which count from 1 and include `last_line`. If
 // they're all blank, it's for the next line that isn't, or else for the file's last such line.
@@ -54,11 +55,11 @@ pub fn Index.anchor(self, path: Str, first_line: Int, last_line: Int) -> Anchor 
   claim never panics
   claim if succeeds { @is_origin(path, result) }
 
-  file = @corpus.find_path(path) else fail :no_such_file
-  within = @corpus.sources[file]
+  file = @revision.find_path(path) else fail :no_such_file
+  within = @revision.sources[file]
   if not (1 <= first_line <= last_line <= within.line_count()) { fail :outside_file }
   if within.tokens.count() == 0 { fail :blank_file }
-  make_anchor(@corpus, file, within.span_of_lines(first_line, last_line), is_on_lines: true)
+  make_anchor(@revision, file, within.span_of_lines(first_line, last_line), is_on_lines: true)
 }
 
 // Makes an anchor for a comment on the bytes from `start` up to `end`, widened to whole tokens. The
@@ -67,50 +68,50 @@ pub fn Index.anchor_bytes(self, path: Str, start: Int, end: Int) -> Anchor fails
   claim never panics
   claim if succeeds { @is_origin(path, result) }
 
-  file = @corpus.find_path(path) else fail :no_such_file
-  within = @corpus.sources[file]
+  file = @revision.find_path(path) else fail :no_such_file
+  within = @revision.sources[file]
   if not (0 <= start <= end <= within.tokens.size) { fail :outside_file }
   if within.tokens.count() == 0 { fail :blank_file }
-  make_anchor(@corpus, file, within.span_of_bytes(start, end), is_on_lines: false)
+  make_anchor(@revision, file, within.span_of_bytes(start, end), is_on_lines: false)
 }
 
 // Finds the code that an anchor was made for.
 pub fn Index.locate(self, wanted: Anchor) -> Outcome {
   claim never panics
   claim every place in result.places() {
-    any within in @corpus.sources { within.holds(place) }
+    any within in @revision.sources { within.holds(place) }
   }
 
   // Outside its own unchanged file, a comment is never put where there's only boilerplate or a
   // stray mark.
   claim if result is :placed(place) | :changed(place) {
-    any within in @corpus.sources {
+    any within in @revision.sources {
       within.holds(place)
-        and (is_home(wanted, within) or has_witnesses(@corpus, wanted, within.tokens))
+        and (is_home(wanted, within) or has_witnesses(@corpus(), wanted, within.tokens))
     }
   }
 
   // Placed code has as many tokens as the commented code, and they have the same hash.
   claim if result is :placed(place) {
-    any within in @corpus.sources { is_copy(within, wanted, place) }
+    any within in @revision.sources { is_copy(within, wanted, place) }
   }
 
   // Changed code never does.
   claim if result is :changed(place) {
-    any within in @corpus.sources { is_altered(within, wanted, place) }
+    any within in @revision.sources { is_altered(within, wanted, place) }
   }
 
   // Nor does any line of it, or the line just above or below it, so it isn't a swapped neighbor.
   claim if result is :changed(place) {
-    any within in @corpus.sources { has_no_copy_beside(within, wanted, place) }
+    any within in @revision.sources { has_no_copy_beside(within, wanted, place) }
   }
 
   // Code that's untouched is never lost, if the code on one side of it tells where it is.
-  claim find_at_home(@corpus, wanted) is not none or every file, within in @corpus.sources {
+  claim find_at_home(@revision, wanted) is not none or every file, within in @revision.sources {
     every span: Span {
       every side: Side {
-        if is_singled_out(@corpus, wanted, file, span, side)
-            and is_proposed(@corpus, wanted, file, span.start) {
+        if is_singled_out(@corpus(), wanted, file, span, side)
+            and is_proposed(@corpus(), wanted, file, span.start) {
           result.places().has(within.place(span))
         }
       }
@@ -118,8 +119,8 @@ pub fn Index.locate(self, wanted: Anchor) -> Outcome {
   }
 
   // Otherwise the vote and the offers decide, so all that they claim is true of the outcome.
-  claim find_at_home(@corpus, wanted) is not none
-    or match with_offers(@corpus, wanted, hold_vote(@corpus, wanted)) {
+  claim find_at_home(@revision, wanted) is not none
+    or match with_offers(@corpus(), wanted, hold_vote(@corpus(), wanted)) {
       :winner(found) => result is :placed(_) | :changed(_)
         and (result is :placed(_)) == found.is_intact
         and result.places() == [@place_of(found)]
@@ -129,17 +130,19 @@ pub fn Index.locate(self, wanted: Anchor) -> Outcome {
       :nothing => result is :gone
     }
 
-  if find_at_home(@corpus, wanted) is some(place) { return :placed(place) }
-  verdict = hold_vote(@corpus, wanted)
-  proof if verdict is :winner(found) { intact_means_copy(@corpus, wanted, reading_of(found)) }
-  @outcome_of(with_offers(@corpus, wanted, verdict))
+  if find_at_home(@revision, wanted) is some(place) { return :placed(place) }
+  verdict = hold_vote(@corpus(), wanted)
+  proof if verdict is :winner(found) { intact_means_copy(@corpus(), wanted, reading_of(found)) }
+  @outcome_of(with_offers(@corpus(), wanted, verdict))
 }
 
+fn Index.corpus(self) -> Corpus { Corpus.whole(@revision) }
+
 fn Index.outcome_of(self, verdict: Verdict) -> Outcome {
-  proved require every found in verdict.places() { is_within(@corpus, found) }
+  proved require every found in verdict.places() { is_within(@corpus(), found) }
 
   claim every found in verdict.places() {
-    result.places().has(@corpus.sources[found.file].place(found.span))
+    result.places().has(@revision.sources[found.file].place(found.span))
   }
 
   match verdict {
@@ -151,17 +154,17 @@ fn Index.outcome_of(self, verdict: Verdict) -> Outcome {
 }
 
 fn Index.place_of(self, found: Candidate) -> Place {
-  proved require is_within(@corpus, found)
+  proved require is_within(@corpus(), found)
 
   claim never panics
-  claim @corpus.sources[found.file].holds(result)
+  claim @revision.sources[found.file].holds(result)
 
-  @corpus.sources[found.file].place(found.span)
+  @revision.sources[found.file].place(found.span)
 }
 
 // Whether an anchor is for some code in one of these files.
 internal spec fn Index.is_origin(self, path: Str, made: Anchor) -> Bool {
-  any within in @corpus.sources { within.path == path and is_home(made, within) }
+  any within in @revision.sources { within.path == path and is_home(made, within) }
 }
 
 internal spec fn Outcome.places(self) -> [Place] {

@@ -1,8 +1,8 @@
 // Rules about several of the package's calls together. Its users can't import this file.
 import ./anchors { Anchor, File, Index }
 import ./core/anchor { is_home, span_of }
-import ./core/corpus { identity_of }
 import ./core/model { blanked, count_lines, edges, tokens_of }
+import ./core/revision { identity_of }
 import ./core/search { finds_home }
 
 // Files that are accepted give the very same index in any order, and so the same anchors and
@@ -13,7 +13,7 @@ pub proof fn file_order_is_ignored(a: [File], b: [File]) {
   claim if Index(a) returns index { identical(Index(b), index) }
   claim if Index(a) fails :too_large { Index(b) fails :too_large }
 
-  corpus.order_is_ignored(a, b)
+  revision.order_is_ignored(a, b)
 }
 
 // This holds for any anchor at all, including a damaged one.
@@ -58,11 +58,11 @@ pub proof fn comments_stay_on_their_tokens(before: [File], after: [File], now: F
   if Index(before) returns reviewed
       and Index(after) returns revised
       and reviewed.is_origin(now.path, made) {
-    if reviewed.corpus.sources.first_where(
+    if reviewed.revision.sources.first_where(
       source => source.path == now.path and is_home(made, source)
     ) is some(origin) {
       prove origin.tokens.stand_for(tokens_of(now.content))
-      finds_home(revised.corpus, after, now, origin, made)
+      finds_home(revised.revision, after, now, origin, made)
     }
   }
 }

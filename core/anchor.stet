@@ -9,7 +9,7 @@
 //   16-23   `home`
 //   24-63   five bytes for each mark, and then zeros. The first four have the key in bits 0 to 27,
 //           the weight in bits 28 to 30 and `is_from_end` in bit 31. The fifth is the distance
-import ./corpus { identity }
+import ./revision { identity }
 import ./source { Source }
 import ./tokens { RunHasher, Span }
 import ./winnow { Key, key_bits, run_size }

@@ -1,6 +1,7 @@
 // Makes an anchor, by choosing a few of the fingerprints in and around the commented code.
 import ./anchor { Anchor, Mark, Side, is_home, max_weight, side_of, span_of, weight_of }
-import ./corpus { Corpus, identity }
+import ./corpus { Corpus }
+import ./revision { Revision, identity }
 import ./search { find_candidates, is_same_place }
 import ./tokens { RunHasher, Span, Tokens }
 import ./verdict { Candidate }
@@ -20,14 +21,14 @@ const cost_per_lost_weight = 8
 const cost_per_shared_token = 4
 const cost_of_wrong_side = 24
 
-pub fn make_anchor(corpus: Corpus, file: Int, span: Span, is_on_lines: Bool) -> Anchor {
-  require 0 <= file < corpus.sources.size
-  require 0 <= span.start < span.end <= corpus.sources[file].tokens.count()
+pub fn make_anchor(revision: Revision, file: Int, span: Span, is_on_lines: Bool) -> Anchor {
+  require 0 <= file < revision.sources.size
+  require 0 <= span.start < span.end <= revision.sources[file].tokens.count()
 
   claim never panics
-  claim span_of(result) == span and is_home(result, corpus.sources[file])
+  claim span_of(result) == span and is_home(result, revision.sources[file])
 
-  source = corpus.sources[file]
+  (corpus, source) = (Corpus.whole(revision), revision.sources[file])
   hasher = RunHasher(span.size())
   digest = hasher.hash(source.tokens, span.start)
   copies =
@@ -71,7 +72,7 @@ fn possible_marks(corpus: Corpus, tokens: Tokens, span: Span) -> List<Mark> {
     (from_start, from_end) = (Int(print.at) - span.start, Int(print.at) - span.end)
     is_from_end = from_end.abs() < from_start.abs()
     distance = try i8.of(if is_from_end { from_end } else { from_start })
-    weight = weight_of(corpus.postings.find(print.key).count())
+    weight = weight_of(corpus.find(print.key).count())
     Mark { key: print.key, weight, distance, is_from_end }
   })
 }

@@ -1,11 +1,11 @@
-import ./corpus { File }
+import ./revision { File }
 import ./winnow { key_at }
 
 fn words(prefix: Str, count: Int) -> Text { List.filled_by(count, i => "{prefix}{i}").join(" ") }
 
 fn marks_for(text: Str, start: Int, end: Int) -> List<Mark> {
   make_anchor(
-    Corpus([File { path: "a", content: text }]),
+    Revision([File { path: "a", content: text }]),
     0,
     Span { start, end },
     is_on_lines: false,

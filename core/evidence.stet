@@ -13,7 +13,7 @@ import ./winnow { Key, fingerprints, key_at }
 
 // A mark is worth the less of what it was and what it is now, and boilerplate is worth nothing.
 pub spec fn weight_now(corpus: Corpus, mark: Mark) -> Int {
-  count = corpus.postings.find(mark.key).count()
+  count = corpus.find(mark.key).count()
   if count > 64 { return 0 }
   if count > 16 { return min(mark.weight, 1) }
   if count > 4 { return min(mark.weight, 2) }
@@ -248,7 +248,7 @@ pub spec fn is_witness(corpus: Corpus, anchor: Anchor, tokens: Tokens, number: I
   opaque
   anchor.marks.get(number) is some(mark)
     and mark.weight > 0
-    and corpus.postings.find(mark.key).count() <= 64
+    and corpus.find(mark.key).count() <= 64
     and any at: Int { has_run(tokens, mark.key, at) }
 }
 
@@ -256,7 +256,7 @@ pub spec fn is_witness(corpus: Corpus, anchor: Anchor, tokens: Tokens, number: I
 pub spec fn has_rare_copy(corpus: Corpus, anchor: Anchor, tokens: Tokens, start: Int) -> Bool {
   has_copy(tokens, anchor, start)
     and any print in fingerprints(tokens, start, start + anchor.size) {
-      corpus.postings.find(print.key).count() <= 64
+      corpus.find(print.key).count() <= 64
     }
 }
 

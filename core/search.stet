@@ -2,12 +2,13 @@
 part rivals, proofs/home
 
 import ./anchor { Anchor, is_home, span_of }
-import ./corpus { Corpus, File, identity, identity_of, is_source_of }
+import ./corpus { Corpus }
 import ./evidence {
   Grounds, earns, has_copy, has_witnesses, is_earned, is_electorate, is_fair, is_held, points,
   old_points, with_copy, reading_of,
 }
 import ./model { tokens_of }
+import ./revision { File, Revision, identity, identity_of, is_source_of }
 import ./source { Place, Source }
 import ./tokens { RunHasher, Span }
 import ./verdict { Candidate, Verdict, decide, max_copy_bonus, min_lead, min_support }
@@ -20,21 +21,21 @@ import ./winnow { run_size }
 
 // Returns the anchor's place if nothing but whitespace has changed in its file. That needs no vote,
 // so it works even for code that has twins, or is too short to have a fingerprint.
-pub fn find_at_home(corpus: Corpus, anchor: Anchor) -> Place? {
+pub fn find_at_home(revision: Revision, anchor: Anchor) -> Place? {
   claim if result is some(place) {
-    any source in corpus.sources {
+    any source in revision.sources {
       is_home(anchor, source) and place == source.place(span_of(anchor))
     }
   }
 
   claim if result is none {
-    (every source in corpus.sources { identity(source) != anchor.home })
-      or any source in corpus.sources {
+    (every source in revision.sources { identity(source) != anchor.home })
+      or any source in revision.sources {
         identity(source) == anchor.home and not is_home(anchor, source)
       }
   }
 
-  source = corpus.sources[try corpus.find_identity(anchor.home)]
+  source = revision.sources[try revision.find_identity(anchor.home)]
   span = Span { start: anchor.start, end: Int(anchor.start) + anchor.size }
 
   // This only fails if the anchor was damaged, or two files have the same hash.

@@ -21,7 +21,7 @@ pub fn rests_on_boilerplate(corpus: Corpus, anchor: Anchor, winner: Candidate) -
   tokens = corpus.sources[winner.file].tokens
   start = find_distinctive_copy(tokens, anchor, winner.span) else return false
   fingerprints(tokens, start, start + anchor.size)
-    .all(print => weight_of(corpus.postings.find(print.key).count()) == 0)
+    .all(print => weight_of(corpus.find(print.key).count()) == 0)
 }
 
 // Whether the code seems to have been deleted from close by, and the winner may have been there all

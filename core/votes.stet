@@ -49,7 +49,7 @@ fn voter_for(corpus: Corpus, anchor: Anchor, number: Int) -> Voter {
   claim result.mark == number and speaks_for_its_mark(corpus, anchor, result)
 
   mark = anchor.marks[number]
-  positions = corpus.postings.find(mark.key)
+  positions = corpus.find(mark.key)
   offset = mark.offset(anchor.size)
   Voter {
     mark: number,
