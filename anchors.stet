@@ -13,6 +13,7 @@ import ./core/evidence {
   intact_means_copy,
 }
 import ./core/offers { with_offers }
+import ./core/own_file { find_unchanged }
 import ./core/revision { Revision }
 import ./core/search { find_at_home, hold_vote, is_within }
 import ./core/source
@@ -75,7 +76,18 @@ pub fn Index.anchor_bytes(self, path: Str, start: Int, end: Int) -> Anchor fails
   make_anchor(@revision, file, within.span_of_bytes(start, end), is_on_lines: false)
 }
 
-// Finds the code that an anchor was made for.
+// Finds the code that an anchor was made for, and keeps it with its own file where it can. That
+// file was at `old_path` when the anchor was made, and is at `new_path` now, if it still exists.
+pub fn Index.follow(self, wanted: Anchor, old_path: Str, new_path: Str) -> Outcome {
+  file = @revision.find_path(new_path) else return @locate(wanted)
+  if find_unchanged(@revision.sources[file], wanted, old_path) is some(place) {
+    return :placed(place)
+  }
+
+  @locate(wanted)
+}
+
+// Finds the code that an anchor was made for, in the plain way: all the files count the same.
 pub fn Index.locate(self, wanted: Anchor) -> Outcome {
   claim never panics
   claim every place in result.places() {

@@ -9,9 +9,9 @@
 //   16-23   `home`
 //   24-63   five bytes for each mark, and then zeros. The first four have the key in bits 0 to 27,
 //           the weight in bits 28 to 30 and `is_from_end` in bit 31. The fifth is the distance
-import ./revision { identity }
+import ./revision { identity_at }
 import ./source { Source }
-import ./tokens { RunHasher, Span }
+import ./tokens { RunHasher, Span, Tokens }
 import ./winnow { Key, key_bits, run_size }
 
 const version = 1
@@ -94,8 +94,12 @@ pub spec fn span_of(anchor: Anchor) -> Span {
 
 // Whether a file has the path and the tokens of the one that the anchor was made in.
 pub spec fn is_home(anchor: Anchor, source: Source) -> Bool {
-  anchor.home == identity(source)
-    and RunHasher(anchor.size).is_at(source.tokens, anchor.digest, anchor.start)
+  was_made_in(anchor, source.path, source.tokens)
+}
+
+pub spec fn was_made_in(anchor: Anchor, path: Str, tokens: Tokens) -> Bool {
+  anchor.home == identity_at(path, tokens)
+    and RunHasher(anchor.size).is_at(tokens, anchor.digest, anchor.start)
 }
 
 pub type BadAnchor = unknown_version(u8) | damaged

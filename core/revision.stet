@@ -113,7 +113,9 @@ fn source_of(file: File) -> Source {
 }
 
 // A hash of a file's path and tokens, which only a change of whitespace leaves alone.
-pub fn identity(source: Source) -> u64 { hash_bytes(source.path) ^ source.tokens.digest }
+pub fn identity(source: Source) -> u64 { identity_at(source.path, source.tokens) }
+
+pub fn identity_at(path: Str, tokens: Tokens) -> u64 { hash_bytes(path) ^ tokens.digest }
 
 // The same hash, from the file itself.
 pub spec fn identity_of(file: File) -> u64 {

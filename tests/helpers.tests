@@ -1,4 +1,5 @@
-import anchors { File, Index, Outcome }
+import anchors { Anchor, File, Index, Outcome }
+import codec
 
 pub const shipping = """
   def shipping_cost(parcel, zone):
@@ -45,4 +46,16 @@ pub fn describe(outcome: Outcome) -> Text {
 // Says what becomes of a comment on some lines of the first old file.
 pub fn locate(before: [(Str, Str)], first_line: Int, last_line: Int, after: [(Str, Str)]) -> Text {
   describe(index_of(after).locate(index_of(before).anchor(before[0].0, first_line, last_line)))
+}
+
+// Says what becomes of such a comment when it's followed to a path.
+pub fn follow(before: [(Str, Str)], line: Int, after: [(Str, Str)], new_path: Str = "a") -> Text {
+  old_path = before[0].0
+  describe(
+    index_of(after).follow(index_of(before).anchor(old_path, line, line), old_path, new_path)
+  )
+}
+
+pub fn read_hex(hex: Str) -> Anchor {
+  Anchor.from_bytes(codec.from_hex(hex) else panic("it's hex"))
 }

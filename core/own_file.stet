@@ -1,0 +1,18 @@
+// Looks for an anchor's code in the file that the caller says is its own.
+import ./anchor { Anchor, span_of, was_made_in }
+import ./revision { identity_at }
+import ./source { Place, Source }
+import ./tokens { RunHasher, Span }
+
+// Returns the anchor's place if the file has the tokens that it had at its old path.
+pub fn find_unchanged(source: Source, anchor: Anchor, old_path: Str) -> Place? {
+  claim never panics
+  claim (result is not none) == was_made_in(anchor, old_path, source.tokens)
+  claim if result is some(place) { place == source.place(span_of(anchor)) }
+
+  if identity_at(old_path, source.tokens) != anchor.home { return none }
+
+  // This only fails if the anchor was damaged, or two versions of the file have the same hash.
+  if not RunHasher(anchor.size).is_at(source.tokens, anchor.digest, anchor.start) { return none }
+  source.place(Span { start: anchor.start, end: Int(anchor.start) + anchor.size })
+}
