@@ -13,7 +13,7 @@ import ./core/evidence {
   intact_means_copy,
 }
 import ./core/offers { with_offers }
-import ./core/own_file { find_unchanged }
+import ./core/own_file { find_unchanged, judge_alone }
 import ./core/revision { Revision }
 import ./core/search { find_at_home, hold_vote, is_within }
 import ./core/source
@@ -84,7 +84,31 @@ pub fn Index.follow(self, wanted: Anchor, old_path: Str, new_path: Str) -> Outco
     return :placed(place)
   }
 
-  @locate(wanted)
+  alone = Corpus.alone(@revision, file)
+  own = outcome_of(alone, judge_alone(alone, wanted))
+  if own is :placed(_) { own } else { reconcile(own, @locate(wanted), new_path) }
+}
+
+// Combines what the own file gives alone with what the plain way gives.
+fn reconcile(take own: Outcome, take plain: Outcome, own_path: Str) -> Outcome {
+  match (own, plain) {
+    // A move and a copy look alike.
+    (:changed(here), :placed(there)) if there.path != own_path => :ambiguous([here, there])
+    (:placed(_) | :changed(_), _) => own
+    (:ambiguous(places), :placed(other) | :changed(other)) => :ambiguous(joined(places, [other]))
+    (:ambiguous(places), :ambiguous(others)) => :ambiguous(joined(places, others))
+    (:ambiguous(_), :gone) => own
+
+    // The other files mustn't be what settles a comment in its own.
+    (:gone, :placed(here) | :changed(here)) if here.path == own_path => :ambiguous([here])
+    (:gone, _) => plain
+  }
+}
+
+// Returns some places, and then the others that aren't among them.
+fn joined(first: [Place], others: [Place]) -> List<Place> {
+  seen = Set.of(first)
+  first + others.filter(place => not seen.has(place))
 }
 
 // Finds the code that an anchor was made for, in the plain way: all the files count the same.
@@ -135,43 +159,43 @@ pub fn Index.locate(self, wanted: Anchor) -> Outcome {
     or match with_offers(@corpus(), wanted, hold_vote(@corpus(), wanted)) {
       :winner(found) => result is :placed(_) | :changed(_)
         and (result is :placed(_)) == found.is_intact
-        and result.places() == [@place_of(found)]
+        and result.places() == [place_of(@corpus(), found)]
       :undecided(listed) => result is :ambiguous(places)
         and places.size == listed.size
-        and every i, found in listed { places[i] == @place_of(found) }
+        and every i, found in listed { places[i] == place_of(@corpus(), found) }
       :nothing => result is :gone
     }
 
   if find_at_home(@revision, wanted) is some(place) { return :placed(place) }
   verdict = hold_vote(@corpus(), wanted)
   proof if verdict is :winner(found) { intact_means_copy(@corpus(), wanted, reading_of(found)) }
-  @outcome_of(with_offers(@corpus(), wanted, verdict))
+  outcome_of(@corpus(), with_offers(@corpus(), wanted, verdict))
 }
 
 fn Index.corpus(self) -> Corpus { Corpus.whole(@revision) }
 
-fn Index.outcome_of(self, verdict: Verdict) -> Outcome {
-  proved require every found in verdict.places() { is_within(@corpus(), found) }
+fn outcome_of(corpus: Corpus, verdict: Verdict) -> Outcome {
+  proved require every found in verdict.places() { is_within(corpus, found) }
 
   claim every found in verdict.places() {
-    result.places().has(@revision.sources[found.file].place(found.span))
+    result.places().has(corpus.sources[found.file].place(found.span))
   }
 
   match verdict {
-    :winner(found) if found.is_intact => :placed(@place_of(found))
-    :winner(found) => :changed(@place_of(found))
-    :undecided(listed) => :ambiguous(listed.map(found => @place_of(found)))
+    :winner(found) if found.is_intact => :placed(place_of(corpus, found))
+    :winner(found) => :changed(place_of(corpus, found))
+    :undecided(listed) => :ambiguous(listed.map(found => place_of(corpus, found)))
     :nothing => :gone
   }
 }
 
-fn Index.place_of(self, found: Candidate) -> Place {
-  proved require is_within(@corpus(), found)
+fn place_of(corpus: Corpus, found: Candidate) -> Place {
+  proved require is_within(corpus, found)
 
   claim never panics
-  claim @revision.sources[found.file].holds(result)
+  claim corpus.sources[found.file].holds(result)
 
-  @revision.sources[found.file].place(found.span)
+  corpus.sources[found.file].place(found.span)
 }
 
 // Whether an anchor is for some code in one of these files.

@@ -87,6 +87,11 @@ pub type Anchor {
 
 pub Anchor is Equal
 
+// Whether a fingerprint of the commented code is known not to have been boilerplate.
+internal fn Anchor.vouches_for(self, key: Key) -> Bool {
+  @marks.any(mark => mark.key == key and mark.weight > 0)
+}
+
 // The tokens that the comment was on, counted from the top of its file.
 pub spec fn span_of(anchor: Anchor) -> Span {
   Span { start: anchor.start, end: Int(anchor.start) + anchor.size }

@@ -1,8 +1,12 @@
 // Looks for an anchor's code in the file that the caller says is its own.
 import ./anchor { Anchor, span_of, was_made_in }
+import ./corpus { Corpus }
+import ./offers { with_offers }
 import ./revision { identity_at }
+import ./search { hold_vote }
 import ./source { Place, Source }
 import ./tokens { RunHasher, Span }
+import ./verdict { Verdict }
 
 // Returns the anchor's place if the file has the tokens that it had at its old path.
 pub fn find_unchanged(source: Source, anchor: Anchor, old_path: Str) -> Place? {
@@ -15,4 +19,9 @@ pub fn find_unchanged(source: Source, anchor: Anchor, old_path: Str) -> Place? {
   // This only fails if the anchor was damaged, or two versions of the file have the same hash.
   if not RunHasher(anchor.size).is_at(source.tokens, anchor.digest, anchor.start) { return none }
   source.place(Span { start: anchor.start, end: Int(anchor.start) + anchor.size })
+}
+
+// Judges one file by the same rules as a whole revision.
+pub fn judge_alone(own: Corpus, anchor: Anchor) -> Verdict {
+  with_offers(own, anchor, hold_vote(own, anchor))
 }

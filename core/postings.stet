@@ -126,6 +126,14 @@ pub fn Positions.count(self) -> Size { @entries.size }
 
 pub fn Positions.get(self, i: Int) -> Int { u32.wrap(@entries[i]) }
 
+// Returns the positions that are in `start..end`.
+pub fn Positions.within(self, start: Int, end: Int) -> Positions {
+  claim never panics
+
+  rest = @entries[@entries.partition_point(entry => u32.wrap(entry) < start)..]
+  Positions { entries: rest[..rest.partition_point(entry => u32.wrap(entry) < end)] }
+}
+
 // Returns the position in `start..end` that's nearest to `target`, or the lower of two that are.
 pub fn Positions.nearest(self, target: Int, start: Int, end: Int) -> Int? {
   proved require -(1 << 48) <= target <= 1 << 48

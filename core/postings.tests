@@ -44,3 +44,10 @@ test "the nearest position agrees with a plain search" {
     }
   }
 }
+
+test "the positions in a range agree with a plain search" {
+  keys: List<Key> = [0, 7, 7, 0, 0, 7, 0, 7, 0]
+  (start, end) = (each(0..10), each(0..10))
+  expect postings_of([keys]).find(7).within(start, end).list()
+    == plain_positions(keys, 7).filter(at => start <= at < end)
+}

@@ -1,8 +1,26 @@
 // A comment that's followed stays with its own file. The numbered cases are the ticket's.
-import ./helpers { describe, follow, index_of, read_hex, refund, report }
+import ./helpers { describe, follow, index_of, locate, read_hex, refund, report, shipping }
 
 const shop = refund + report
+const edited = shop.replace("note=", "why=")
+const with_import = "import os\n" + shop
+const line_5 = "gateway.reverse(payment.token, note=reason)\n"
 const zeros = "0, 0,\n".repeat(200)
+
+const numbers = List.filled_by(100, i => "{i}")
+
+fn in_100_files(content: Str) -> List<(Str, Str)> { numbers.map(path => (path[..], content)) }
+
+test "case 3: if the code is copied and the original is edited, both are offered" {
+  after: [(Str, Str)] = [("a", edited), ("b", shop)]
+  expect follow([("a", shop)], 5, after) == "ambiguous a:5 b:5"
+  expect locate([("a", shop)], 5, 5, after) == "placed b:5"
+}
+
+test "edited code is changed in its own file, unless just one other has it intact" {
+  expect follow([("a", shop)], 5, [("a", edited), ("b", edited)]) == "changed a:5"
+  expect follow([("a", shop)], 5, [("a", edited), ("b", shop), ("c", shop)]) == "changed a:5"
+}
 
 test "case 4: a renamed file keeps its comments, however repetitive it is" {
   after: [(Str, Str)] = [("b", zeros), ("c", zeros)]
@@ -20,7 +38,36 @@ test "a renamed file keeps its comments when it's reindented, and a copy has its
     == "placed b:{line + 1}"
 }
 
+test "case 5: a comment goes with its renamed file, and not to a new one with the old path" {
+  after: [(Str, Str)] = [("a", shop), ("b", with_import)]
+  expect follow([("a", shop)], 5, after, "b") == "placed b:6"
+  expect locate([("a", shop)], 5, 5, after) == "placed a:5"
+}
+
 test "case 6: a comment follows its code out of its own file" {
   expect follow([("a", shop)], 5, [("a", report), ("b", refund)]) == "placed b:5"
   expect follow([("a", shop)], 5, [("b", refund)]) == "placed b:5"
+}
+
+test "case 7: two copies in the own file are ambiguous, and are listed first" {
+  after: [(Str, Str)] = [("a", shop + shop), ("A", shop)]
+  expect follow([("a", shop)], 5, after) == "ambiguous a:5 a:16 A:5"
+  expect locate([("a", shop)], 5, 5, after) == "ambiguous A:5 a:5 a:16"
+}
+
+test "case 8: a line that was boilerplate isn't placed amid unrelated code" {
+  others = in_100_files(line_5)
+  before: List<(Str, Str)> = [("a", shop)] + others
+  after: List<(Str, Str)> = [("a", "def greet(user):\n{line_5}print(WELCOME)\n")] + others
+  expect follow(before, 5, after) == "gone"
+  expect locate(before, 5, 5, after) == "gone"
+}
+
+test "a notice isn't placed in a rewritten file that has the same import" {
+  notice = "# Copyright 2027 The Harbor Authors. All rights reserved.\n"
+  header = notice + "from decimal import Decimal\n"
+  others = in_100_files(notice)
+  before: List<(Str, Str)> = [("a", header + refund)] + others
+  after: List<(Str, Str)> = [("a", header + shipping)] + others[..each(0, 100)]
+  expect follow(before, 1, after) == "ambiguous a:1"
 }
