@@ -1,21 +1,27 @@
 // What's remembered about a comment's code. It holds hashes and counts, and none of the code.
 //
-// Saved, it takes 64 bytes. Numbers have their lowest byte first:
+// Saved, it takes 70 bytes. Numbers have their lowest byte first:
 //
-//   0       the format's version, which is 1
+//   0       the format's version, which is 2
 //   1       bit 0 is `is_on_lines`, bit 1 is `is_distinctive`, and bits 4 to 7 count the marks
 //   2, 3    `tail` and `lookalike`
 //   4-15    `start`, `size` and `digest`
 //   16-23   `home`
 //   24-63   five bytes for each mark, and then zeros. The first four have the key in bits 0 to 27,
 //           the weight in bits 28 to 30 and `is_from_end` in bit 31. The fifth is the distance
+//   64-67   `alone.weights`, in four bits each with the first mark's lowest
+//   68, 69  `alone.lookalike` and `alone.is_boilerplate`
+//
+// Version 1 has just the first 64 bytes.
 import ./revision { identity_at }
 import ./source { Source }
 import ./tokens { RunHasher, Span, Tokens }
 import ./winnow { Key, key_bits, run_size }
 
-const version = 1
-const saved_size = 64
+// The saved size of each version.
+const first_size = 64
+const second_size = 70
+
 const header_size = 24
 const mark_size = 5
 
@@ -60,6 +66,16 @@ pub fn side_of(offset: Int, code_size: Int) -> Side {
   if offset < 0 { :before } else if offset + run_size <= code_size { :inside } else { :after }
 }
 
+// What it takes to judge the anchor's own file alone. All of it is as of when the anchor was made.
+pub data Alone {
+  // Each mark's weight and the look-alike's support, had there been no other files.
+  weights: [Weight; max_marks],
+  lookalike: u8,
+
+  // Whether the commented code had no fingerprint but boilerplate, counting all the files.
+  is_boilerplate: Bool,
+}
+
 pub type Anchor {
   // The identity of the file that it was made in.
   internal home: u64,
@@ -83,12 +99,28 @@ pub type Anchor {
   internal lookalike: u8,
 
   internal marks: List<Mark> where it.size <= max_marks,
+
+  // Only following uses this. An anchor that was saved as version 1 doesn't have it.
+  internal alone: Alone?,
 }
 
 pub Anchor is Equal
 
-// Whether a fingerprint of the commented code is known not to have been boilerplate.
+// Returns the anchor that the vote uses in the own file. A mark that was boilerplate in the whole
+// revision still has no weight.
+internal fn Anchor.weighed(self, alone: Alone) -> Anchor {
+  marks = List.filled_by(@marks.size, i => Mark {
+    ..@marks[i],
+    weight: if @marks[i].weight == 0 { 0 } else { alone.weights[i] },
+  })
+
+  Anchor { ..self, marks, lookalike: alone.lookalike, alone }
+}
+
+// Takes a fingerprint of the commented code, and says whether it shows that the code wasn't all
+// boilerplate. Version 1 only knows about its marks.
 internal fn Anchor.vouches_for(self, key: Key) -> Bool {
+  if @alone is some(alone) { return not alone.is_boilerplate }
   @marks.any(mark => mark.key == key and mark.weight > 0)
 }
 
@@ -113,18 +145,18 @@ BadAnchor is Shown {
   fn text(self) -> Text {
     match self {
       :unknown_version(found) =>
-        "the anchor has format {found}, and only format {version} can be read"
+        "the anchor has format {found}, and only formats 1 and 2 can be read"
       :damaged => "the bytes aren't a saved anchor"
     }
   }
 }
 
-pub fn Anchor.to_bytes(self) -> [u8; saved_size] {
+pub fn Anchor.to_bytes(self) -> List<u8> {
   claim never panics
   claim has_header(result, self) and every i, mark in @marks { has_mark(result, 24 + 5 * i, mark) }
 
-  var bytes = [u8(0); saved_size]
-  bytes[0] = version
+  var bytes = List.filled(if @alone is none { first_size } else { second_size }, u8(0))
+  bytes[0] = if @alone is none { 1 } else { 2 }
   bytes[1] = u8(@is_on_lines) | (u8(@is_distinctive) << 1) | (u8(@marks.size) << 4)
   bytes[2] = @tail
   bytes[3] = @lookalike
@@ -138,6 +170,15 @@ pub fn Anchor.to_bytes(self) -> [u8; saved_size] {
     at = header_size + i * mark_size
     bytes.store_le32(at, mark.key | (u32(mark.weight) << key_bits) | (u32(mark.is_from_end) << 31))
     bytes[at + 4] = u8.wrap(mark.distance)
+  }
+
+  if @alone is some(alone) {
+    for i in 0..max_marks / 2 {
+      bytes[first_size + i] = u8(alone.weights[2 * i] + 16 * alone.weights[2 * i + 1])
+    }
+
+    bytes[68] = alone.lookalike
+    bytes[69] = u8(alone.is_boilerplate)
   }
 
   bytes
@@ -165,8 +206,9 @@ fn read_fields(bytes: [u8]) -> Anchor fails BadAnchor {
     }
   }
 
-  if bytes.first() is some(found) and found != version { fail :unknown_version(found) }
-  if bytes.size != saved_size { fail :damaged }
+  version = bytes.first() else fail :damaged
+  if version is not 1 | 2 { fail :unknown_version(version) }
+  if bytes.size != if version == 1 { first_size } else { second_size } { fail :damaged }
   (flags, size) = (bytes[1], bytes.load_le32(8))
   mark_count = Int(flags >> 4)
   if mark_count > max_marks or size == 0 { fail :damaged }
@@ -180,7 +222,24 @@ fn read_fields(bytes: [u8]) -> Anchor fails BadAnchor {
     is_distinctive: flags & 2 != 0,
     lookalike: bytes[3],
     marks: List.filled_by(mark_count, i => read_mark(bytes, header_size + i * mark_size)),
+    alone: if version == 1 { none } else { read_alone(bytes) },
   }
+}
+
+fn read_alone(bytes: [u8]) -> Alone fails BadAnchor {
+  require bytes.size == second_size
+
+  claim every alone: Alone {
+    if has_alone(bytes, alone) { succeeds and result == alone }
+  }
+
+  var weights: [Weight; max_marks] = [0; max_marks]
+  for i in 0..max_marks / 2 {
+    weights[2 * i] = Weight.of(bytes[first_size + i] % 16) else fail :damaged
+    weights[2 * i + 1] = Weight.of(bytes[first_size + i] / 16) else fail :damaged
+  }
+
+  Alone { weights, lookalike: bytes[68], is_boilerplate: bytes[69] == 1 }
 }
 
 fn read_mark(bytes: [u8], at: Size) -> Mark fails BadAnchor {
@@ -205,10 +264,13 @@ pub proof fn reading_undoes_saving(anchor: Anchor) {
   claim Anchor.from_bytes(anchor.to_bytes()) == anchor
 }
 
-// These two give the format, apart from its padding.
+// These three give the format, apart from its padding.
 spec fn has_header(bytes: [u8], anchor: Anchor) -> Bool {
-  bytes.size == 64
-    and bytes[0] == 1
+  (if anchor.alone is some(alone) {
+    has_alone(bytes, alone) and bytes[0] == 2
+  } else {
+    bytes.size == 64 and bytes[0] == 1
+  })
     and bytes[1]
       == Int(anchor.is_on_lines) + 2 * Int(anchor.is_distinctive) + 16 * anchor.marks.size
     and bytes[2] == anchor.tail
@@ -220,9 +282,18 @@ spec fn has_header(bytes: [u8], anchor: Anchor) -> Bool {
 }
 
 spec fn has_mark(bytes: [u8], at: Int, mark: Mark) -> Bool {
-  0 <= at <= bytes.size - 5
-    and bytes.size == 64
+  0 <= at <= 64 - 5
+    and bytes.size >= 64
     and bytes.load_le32(at)
       == Int(mark.key) + mark.weight * (1 << 28) + Int(mark.is_from_end) * (1 << 31)
     and bytes[at + 4] == u8.wrap(mark.distance)
+}
+
+spec fn has_alone(bytes: [u8], alone: Alone) -> Bool {
+  bytes.size == 70
+    and (every i in 0..4 {
+      bytes[64 + i] == alone.weights[2 * i] + 16 * alone.weights[2 * i + 1]
+    })
+    and bytes[68] == alone.lookalike
+    and bytes[69] == Int(alone.is_boilerplate)
 }

@@ -1,4 +1,4 @@
-const sample = Anchor {
+const first_sample = Anchor {
   home: 0x0807_0605_0403_0201,
   start: 0x100,
   size: 9,
@@ -8,14 +8,21 @@ const sample = Anchor {
   is_distinctive: false,
   lookalike: 7,
   marks: [Mark { key: 0x123_4567, weight: 6, distance: -2, is_from_end: true }],
+  alone: none,
 }
 
-test "the format, worked by hand" {
+const sample = Anchor {
+  ..first_sample,
+  alone: Alone { weights: [6, 4, 0, 0, 0, 0, 0, 1], lookalike: 5, is_boilerplate: true },
+}
+
+test "both formats, worked by hand" {
   header: List<u8> = [
     1, 0x11, 20, 7, 0, 1, 0, 0, 9, 0, 0, 0, 0xaa, 0xbb, 0xcc, 0xdd, 1, 2, 3, 4, 5, 6, 7, 8,
   ]
-  expect sample.to_bytes().list()
-    == header + [0x67, 0x45, 0x23, 0xe1, 0xfe] + List.filled(35, u8(0))
+  first = header + [0x67, 0x45, 0x23, 0xe1, 0xfe] + List.filled(35, u8(0))
+  expect first_sample.to_bytes() == first
+  expect sample.to_bytes() == [u8(2)] + first[1..] + [0x46, 0, 0, 0x10, 5, 1]
 }
 
 test "reading undoes saving" (anchor: Anchor) {
@@ -23,19 +30,28 @@ test "reading undoes saving" (anchor: Anchor) {
 }
 
 test "bytes of the wrong length are refused" {
-  padded = sample.to_bytes().list() + [0]
-  for size in 0..=65 {
-    if size != 64 { expect Anchor.from_bytes(padded[..size]) fails :damaged }
+  saved = each(first_sample, sample).to_bytes()
+  padded = saved + List.filled(9, u8(0))
+  for size in 0..=padded.size {
+    if size != saved.size { expect Anchor.from_bytes(padded[..size]) fails :damaged }
   }
 }
 
 test "an impossible field is refused" {
   // These are too many marks, an unused flag, no tokens, a weight of 7 and padding that isn't zero.
+  saved = each(first_sample, sample).to_bytes()
   for (at, byte) in [(1, 0x91), (1, 0x15), (8, 0), (27, 0xf1), (63, 1)] {
-    var bytes = sample.to_bytes()
+    var bytes = copy saved
     bytes[at] = u8(byte)
     expect Anchor.from_bytes(bytes) fails :damaged
   }
 
-  expect Anchor.from_bytes([2, 0, 0]) fails :unknown_version(2)
+  expect Anchor.from_bytes([3, 0, 0]) fails :unknown_version(3)
+}
+
+test "an impossible field of the second format is refused" {
+  (at, byte) = each((64, 0x07), (67, 0x80), (69, 2))
+  var bytes = sample.to_bytes()
+  bytes[at] = u8(byte)
+  expect Anchor.from_bytes(bytes) fails :damaged
 }

@@ -1,10 +1,13 @@
 // Makes an anchor, by choosing a few of the fingerprints in and around the commented code.
-import ./anchor { Anchor, Mark, Side, is_home, max_weight, side_of, span_of, weight_of }
+import ./anchor {
+  Alone, Anchor, Mark, Side, Weight, is_home, max_marks, max_weight, side_of, span_of, weight_of,
+}
 import ./corpus { Corpus }
 import ./revision { Revision, identity }
 import ./search { find_candidates, is_same_place }
 import ./tokens { RunHasher, Span, Tokens }
 import ./verdict { Candidate }
+import ./vetoes { is_boilerplate }
 import ./winnow { fingerprints, key_at, run_size }
 
 // A mark's distance has to fit in a byte.
@@ -44,8 +47,31 @@ pub fn make_anchor(revision: Revision, file: Int, span: Span, is_on_lines: Bool)
     lookalike: 0,
     marks: choose_marks(possible_marks(corpus, source.tokens, span), span.size())
       .map(mark => reweigh(mark, source.tokens, span)),
+    alone: none,
   }
 
+  anchor.lookalike = lookalike_in(corpus, file, anchor, span)
+
+  // The same marks are weighed again, by how often the file itself has them.
+  own = Corpus.alone(revision, file)
+  var alone = Alone {
+    weights: [0; max_marks],
+    lookalike: 0,
+    is_boilerplate: is_boilerplate(corpus, anchor, source.tokens, span.start),
+  }
+
+  for i, mark in anchor.marks {
+    counted = Mark { ..mark, weight: weight_of(own.find(mark.key).count()) }
+    alone.weights[i] = reweigh(counted, source.tokens, span).weight
+  }
+
+  alone.lookalike = lookalike_in(own, 0, anchor.weighed(alone), span)
+  anchor.alone = alone
+  anchor
+}
+
+// Returns the most support that any place has, apart from the commented code itself.
+fn lookalike_in(corpus: Corpus, file: Int, anchor: Anchor, span: Span) -> u8 {
   own = Candidate {
     file,
     span,
@@ -58,8 +84,7 @@ pub fn make_anchor(revision: Revision, file: Int, span: Span, is_on_lines: Bool)
 
   other =
     find_candidates(corpus, anchor).first_where(candidate => not is_same_place(candidate, own))
-  anchor.lookalike = u8(other?.support else 0)
-  anchor
+  u8(other?.support else 0)
 }
 
 fn possible_marks(corpus: Corpus, tokens: Tokens, span: Span) -> List<Mark> {

@@ -23,5 +23,9 @@ pub fn find_unchanged(source: Source, anchor: Anchor, old_path: Str) -> Place? {
 
 // Judges one file by the same rules as a whole revision.
 pub fn judge_alone(own: Corpus, anchor: Anchor) -> Verdict {
+  judge(own, if anchor.alone is some(alone) { anchor.weighed(alone) } else { anchor })
+}
+
+fn judge(own: Corpus, anchor: Anchor) -> Verdict {
   with_offers(own, anchor, hold_vote(own, anchor))
 }

@@ -5,7 +5,7 @@ import ./evidence { has_copy, has_witnesses, is_earned, reading_of, strong_needs
 import ./tokens { RunHasher, Span, Tokens }
 import ./verdict { Candidate, max_copy_bonus, min_support }
 import ./votes { Voter, edge_distance, max_drift, voters_for }
-import ./winnow { Key, fingerprints, run_size }
+import ./winnow { fingerprints, run_size }
 
 // Whether the winner needed the bonus for intact code, and that code has no fingerprint but
 // boilerplate. A notice can be in every file, and still be distinctive within each.
@@ -20,14 +20,18 @@ pub fn rests_on_boilerplate(corpus: Corpus, anchor: Anchor, winner: Candidate) -
   if winner.support - min(Int(anchor.size), max_copy_bonus) >= min_support { return false }
   tokens = corpus.sources[winner.file].tokens
   start = find_distinctive_copy(tokens, anchor, winner.span) else return false
-  fingerprints(tokens, start, start + anchor.size)
-    .all(print => is_boilerplate(corpus, anchor, print.key))
+  is_boilerplate(corpus, anchor, tokens, start)
 }
 
-// Takes a fingerprint of the commented code. One file can't show what's common in the others, so
-// there it's boilerplate unless the anchor remembers that it wasn't.
-fn is_boilerplate(corpus: Corpus, anchor: Anchor, key: Key) -> Bool {
-  weight_of(corpus.find(key).count()) == 0 or (corpus.is_alone and not anchor.vouches_for(key))
+// Whether the commented tokens, which are at `start`, have no fingerprint but boilerplate. One file
+// alone can't show what's common in the others, so there the anchor has to vouch for it too.
+pub fn is_boilerplate(corpus: Corpus, anchor: Anchor, tokens: Tokens, start: Int) -> Bool {
+  proved require has_copy(tokens, anchor, start)
+
+  fingerprints(tokens, start, start + anchor.size).all(print => {
+    weight_of(corpus.find(print.key).count()) == 0
+      or (corpus.is_alone and not anchor.vouches_for(print.key))
+  })
 }
 
 // Whether the code seems to have been deleted from close by, and the winner may have been there all

@@ -39,7 +39,7 @@ const new_greeting = """
   """
 
 // This is what a review tool would keep in its database.
-data Comment { text: Text, anchor: [u8; 64] }
+data Comment { text: Text, anchor: List<u8> }
 
 fn describe(outcome: Outcome) -> Text {
   match outcome {

@@ -11,6 +11,38 @@ const numbers = List.filled_by(100, i => "{i}")
 
 fn in_100_files(content: Str) -> List<(Str, Str)> { numbers.map(path => (path[..], content)) }
 
+const twins: [(Str, Str)] = [("a", shop), ("v", shop)]
+
+test "case 1: copies in other files, old or new, don't rival a line that's untouched" {
+  added = in_100_files(shop)[..each(0, 100)].list()
+  after: List<(Str, Str)> = [("a", with_import), ("v", shop)] + added
+  expect follow(twins, 5, after) == "placed a:6"
+  expect locate(twins, 5, 5, after).starts_with("ambiguous")
+}
+
+test "case 2: edited code is changed in its own file, whether or not its twin is left" {
+  expect follow(twins, 5, [("a", edited), ("v", shop)]) == "changed a:5"
+  expect follow(twins, 5, [("a", edited)]) == "changed a:5"
+  expect locate(twins, 5, 5, [("a", edited), ("v", shop)]) == "ambiguous v:5 a:5"
+  expect locate(twins, 5, 5, [("a", edited)]) == "gone"
+}
+
+test "up to 63 old copies don't weaken the own file, and more make it boilerplate" {
+  (count, expected) = each((63, "placed a:6"), (64, "ambiguous a:6"))
+  before: List<(Str, Str)> = [("a", shop)] + in_100_files(shop)[..count]
+  expect follow(before, 5, [("a", with_import)]) == expected
+}
+
+test "a line that moves alone is placed, even if it's become boilerplate in other files" {
+  after: List<(Str, Str)> = [("a", shipping + line_5 + shipping)] + in_100_files(line_5)
+  expect follow([("a", shop)], 5, after) == "placed a:7"
+}
+
+test "similar code in the own file doesn't inherit a comment" {
+  similar = refund.replace("reverse", "void")
+  expect follow([("a", refund + shipping + similar)], 5, [("a", shipping + similar)]) == "gone"
+}
+
 test "case 3: if the code is copied and the original is edited, both are offered" {
   after: [(Str, Str)] = [("a", edited), ("b", shop)]
   expect follow([("a", shop)], 5, after) == "ambiguous a:5 b:5"

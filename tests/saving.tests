@@ -1,7 +1,7 @@
 // An anchor works the same after it has been saved.
 import anchors { Anchor }
 import codec
-import ./helpers { describe, index_of, refund, shipping }
+import ./helpers { describe, index_of, read_hex, refund, report, shipping }
 
 // If this fails, anchors that users have saved would no longer work, so the format needs a new
 // version.
@@ -10,6 +10,16 @@ test "an anchor that was saved by the first release still works" {
   marks = "4e36d36a03b3999e65fbb94642ed0176fedb6906146f0b61f242b778ec08b6684a62e56d8190ee05"
   saved = codec.from_hex(header + marks) else panic("it's hex")
   anchor = Anchor.from_bytes(saved)
+  expect anchor.to_bytes() == saved
   expect describe(index_of([("a", refund)]).locate(anchor)) == "placed a:5"
   expect describe(index_of([("b", shipping + refund)]).locate(anchor)) == "placed b:11"
+}
+
+test "an anchor in the second format still works, and begins like one in the first" {
+  header = "0283462c1e0000000c000000a4f72e7f0c8e550436bbcbb5"
+  marks = "4e36d34a03b3999e45fbb94642cd0176fedb4906146f0b41f242b778cc08b6684a42e54f9124c81b"
+  anchor = read_hex(header + marks + "666666660000")
+  shop = refund + report
+  expect index_of([("a", shop), ("v", shop)]).anchor("a", 5, 5) == anchor
+  expect describe(index_of([("b", refund), ("v", shop)]).follow(anchor, "a", "b")) == "placed b:5"
 }
