@@ -1,5 +1,8 @@
 # Notes
 
+## Open questions
+- **May following be wrong more often when a block moves to a new file?** On Go's library it's wrong for 0.56% of comments and the plain way for 0.14%, so it misses the goal of 0.3 points more. After the move, the own file looks just as if the block had been deleted, and today's rules then pick some other line for about 0.6%. The plain way is saved by seeing the new file. Following may only use that to doubt `changed`, and only if the plain way gives `placed`. I kept those rules, so rules 8 and 10 below fall short for these comments. Meeting the goal takes stricter rules for the own file than today's, or letting the plain way's `ambiguous` overrule `changed` too.
+
 ## Rules that must always hold
 These hold both for following and for the plain way.
 

@@ -1,5 +1,5 @@
 // Measures speed and accuracy on a folder of real code.
-import ./trial { Edit, Trial, read_documents }
+import ./trial { Edit, Trial, Way, read_documents }
 
 fn main() -> u8 {
   [folder, suffix, height] = Env.args() else {
@@ -24,13 +24,18 @@ fn main() -> u8 {
 
   Console.print("{file_count} files, {megabytes} MB, indexed in {run.index_time}")
   Console.print("{run.made.size} anchors made in {run.anchor_time}")
-  Console.print("edit             right   wrong   ambig    gone  locating")
+  Console.print("edit          way          right   wrong   ambig    gone  locating")
   for kind in Edit.all {
-    rates = run.measure(kind)
-    shares = [rates.right, rates.wrong, rates.ambiguous, rates.gone].map(
-      rate => "{rate.to_fixed(1)}%".pad_start(8)
-    )
-    Console.print("{kind.name.pad_end(14)}{shares.join("")}  {rates.elapsed}")
+    both = run.measure(kind)
+    for way in Way.all {
+      rates = both.of(way)
+      shares = [rates.right, rates.wrong, rates.ambiguous, rates.gone].map(
+        rate => "{rate.to_fixed(1)}%".pad_start(8)
+      )
+      Console.print(
+        "{kind.name.pad_end(14)}{way.name.pad_end(10)}{shares.join("")}  {rates.elapsed}"
+      )
+    }
   }
 
   0

@@ -1,6 +1,6 @@
 // Comments on random lines of many files, edits those files in memory in one way at a time, and
 // checks where each comment ends up. The benchmark and the tests of accuracy share this.
-import anchors { Anchor, File, Index }
+import anchors { Anchor, File, Index, Outcome }
 import io
 import random
 
@@ -35,8 +35,16 @@ pub type Edit =
   | add_below
   | swap
 
+pub type Way = following | plain
+
 // What became of the comments, in percent, and how long it took to locate them.
 pub data Rates { right: F64, wrong: F64, ambiguous: F64, gone: F64, elapsed: Duration }
+
+pub data BothRates { following: Rates, plain: Rates }
+
+pub fn BothRates.of(self, way: Way) -> Rates {
+  if way is :plain { @plain } else { @following }
+}
 
 pub type Trial {
   documents: List<Document>,
@@ -94,12 +102,23 @@ fn choose_comments(documents: [Document], line_count: Int, edit rng: random.Rng)
   rng.sample(comments, min(comments.size, max_comments))
 }
 
-pub fn Trial.measure(edit self, kind: Edit) -> Rates {
+// Makes an edit, and looks for the comments in both ways.
+pub fn Trial.measure(edit self, kind: Edit) -> BothRates {
   var edited = copy @documents
   expected = @comments.map(comment => apply(kind, edit edited, comment, edit @rng))
   (index, _) = timed_index(edited)
+  BothRates {
+    following: rates_of(edited, expected, i => {
+      path = edited[@comments[i].document].path
+      index.follow(@made[i], path, path)
+    }),
+    plain: rates_of(edited, expected, i => index.locate(@made[i])),
+  }
+}
+
+fn rates_of(edited: [Document], expected: [Lines?], outcome_of: fn(Int) -> Outcome) -> Rates {
   start = Clock.monotonic()
-  outcomes = @made.map(anchor => index.locate(anchor))
+  outcomes = List.filled_by(expected.size, i => outcome_of(i))
   elapsed = Clock.monotonic() - start
 
   var right = 0, wrong = 0, ambiguous = 0, gone = 0
@@ -230,24 +249,41 @@ fn pick_word(line: Str, edit rng: random.Rng) -> Text {
 
 // The worst rates that are acceptable for one kind of edit, in percent. If the edit deletes the
 // code, "gone" counts as right, and otherwise as lost.
-pub data Limits { least_right: F64, most_wrong: F64, most_lost: F64 }
+pub data Limits {
+  least_right: F64,
+  most_wrong: F64,
+  most_lost: F64,
 
-// Returns a line for each kind of edit whose rates are beyond their limits.
-pub fn Trial.shortfalls(edit self, limits_for: fn(Edit) -> Limits) -> List<Text> {
+  // How many points more often than the plain way it may be wrong.
+  most_extra_wrong: F64 = 0.3,
+}
+
+// Returns a line for each kind of edit and each way whose rates are beyond their limits.
+pub fn Trial.shortfalls(
+  edit self,
+  plain_limits: fn(Edit) -> Limits,
+  following_limits: fn(Edit) -> Limits,
+) -> List<Text> {
   var found = List<Text>()
   for kind in Edit.all {
-    (rates, limits) = (@measure(kind), limits_for(kind))
-    (right, lost) = if kind is :delete_lines | :delete_block {
-      (rates.gone, 0.0)
-    } else {
-      (rates.right, rates.gone)
-    }
+    both = @measure(kind)
+    for way in Way.all {
+      limits = if way is :plain { plain_limits(kind) } else { following_limits(kind) }
+      rates = both.of(way)
+      (right, lost) = if kind is :delete_lines | :delete_block {
+        (rates.gone, 0.0)
+      } else {
+        (rates.right, rates.gone)
+      }
 
-    if not (right >= limits.least_right
-        and rates.wrong <= limits.most_wrong
-        and lost <= limits.most_lost) {
-      shown = [right, rates.wrong, lost].map(rate => rate.to_fixed(2))
-      found.push("{kind.name}: {shown[0]}% right, {shown[1]}% wrong, {shown[2]}% lost")
+      if not (right >= limits.least_right
+          and rates.wrong <= min(limits.most_wrong, both.plain.wrong + limits.most_extra_wrong)
+          and lost <= limits.most_lost) {
+        shown = [right, rates.wrong, lost].map(rate => rate.to_fixed(2))
+        found.push(
+          "{kind.name}, {way.name}: {shown[0]}% right, {shown[1]}% wrong, {shown[2]}% lost"
+        )
+      }
     }
   }
 

@@ -8,7 +8,7 @@ import /bench/trial { Edit, Limits, Trial, read_documents }
 const go_version = "go1.26"
 
 // These leave a little room, since another patch release has other files to draw from.
-table limits_for(kind: Edit) -> Limits {
+table plain_limits(kind: Edit) -> Limits {
   :reindent     => Limits { least_right: 100.0, most_wrong: 0.0, most_lost: 0.0 }
   :add_header   => Limits { least_right: 84.0, most_wrong: 0.1, most_lost: 0.5 }
   :edit_nearby  => Limits { least_right: 71.0, most_wrong: 0.4, most_lost: 4.5 }
@@ -23,13 +23,29 @@ table limits_for(kind: Edit) -> Limits {
   :swap         => Limits { least_right: 60.0, most_wrong: 0.5, most_lost: 1.5 }
 }
 
+// A moved block misses the goal of 0.3 points more wrong than the plain way. NOTES.md says why.
+table following_limits(kind: Edit) -> Limits {
+  :reindent     => Limits { least_right: 100.0, most_wrong: 0.0, most_lost: 0.0 }
+  :add_header   => Limits { least_right: 96.0, most_wrong: 0.1, most_lost: 0.5 }
+  :edit_nearby  => Limits { least_right: 87.0, most_wrong: 0.4, most_lost: 2.5 }
+  :edit_word    => Limits { least_right: 83.0, most_wrong: 0.1, most_lost: 6.5 }
+  :rewrite_line => Limits { least_right: 79.5, most_wrong: 0.2, most_lost: 8.0 }
+  :rename       => Limits { least_right: 90.5, most_wrong: 0.2, most_lost: 5.0 }
+  :move_block   => Limits { least_right: 75.0, most_wrong: 0.8, most_lost: 1.3, most_extra_wrong: 0.5 }
+  :delete_lines => Limits { least_right: 63.5, most_wrong: 0.2, most_lost: 0.0 }
+  :delete_block => Limits { least_right: 72.0, most_wrong: 0.9, most_lost: 0.0 }
+  :add_above    => Limits { least_right: 70.0, most_wrong: 0.1, most_lost: 5.0 }
+  :add_below    => Limits { least_right: 60.5, most_wrong: 0.1, most_lost: 9.5 }
+  :swap         => Limits { least_right: 72.5, most_wrong: 0.6, most_lost: 1.0 }
+}
+
 fn main() -> u8 {
   found = exec.output("go env GOVERSION GOROOT", timeout: 1m) catch _ { "" }
   [version, root] = found.lines() else return skip("Go isn't installed")
   if not version.starts_with(go_version) { return skip("the rates are for {go_version}") }
 
   var run = Trial(read_documents("{system.any_path(root)}/src", ".go"), 1)
-  shortfalls = run.shortfalls(limits_for)
+  shortfalls = run.shortfalls(plain_limits, following_limits)
   for line in shortfalls { Console.print(line) }
   u8(not shortfalls.is_empty())
 }

@@ -75,14 +75,44 @@ table six_lines(kind: Edit) -> Limits {
   :swap         => Limits { least_right: 95.5, most_wrong: 0.0, most_lost: 0.2 }
 }
 
+table one_line_followed(kind: Edit) -> Limits {
+  :reindent     => Limits { least_right: 100.0, most_wrong: 0.0, most_lost: 0.0 }
+  :add_header   => Limits { least_right: 99.5, most_wrong: 0.0, most_lost: 0.2 }
+  :edit_nearby  => Limits { least_right: 93.5, most_wrong: 0.3, most_lost: 1.5 }
+  :edit_word    => Limits { least_right: 96.0, most_wrong: 0.2, most_lost: 3.6 }
+  :rewrite_line => Limits { least_right: 92.5, most_wrong: 0.2, most_lost: 6.5 }
+  :rename       => Limits { least_right: 98.5, most_wrong: 0.2, most_lost: 1.0 }
+  :move_block   => Limits { least_right: 95.5, most_wrong: 0.4, most_lost: 0.5 }
+  :delete_lines => Limits { least_right: 80.0, most_wrong: 0.0, most_lost: 0.0 }
+  :delete_block => Limits { least_right: 88.5, most_wrong: 0.6, most_lost: 0.0 }
+  :add_above    => Limits { least_right: 61.5, most_wrong: 0.0, most_lost: 7.5 }
+  :add_below    => Limits { least_right: 59.5, most_wrong: 0.0, most_lost: 6.5 }
+  :swap         => Limits { least_right: 66.5, most_wrong: 0.0, most_lost: 0.5 }
+}
+
+table six_lines_followed(kind: Edit) -> Limits {
+  :reindent     => Limits { least_right: 100.0, most_wrong: 0.0, most_lost: 0.0 }
+  :add_header   => Limits { least_right: 99.5, most_wrong: 0.0, most_lost: 0.2 }
+  :edit_nearby  => Limits { least_right: 99.5, most_wrong: 0.2, most_lost: 0.2 }
+  :edit_word    => Limits { least_right: 99.5, most_wrong: 0.2, most_lost: 0.2 }
+  :rewrite_line => Limits { least_right: 99.5, most_wrong: 0.2, most_lost: 0.5 }
+  :rename       => Limits { least_right: 99.0, most_wrong: 0.2, most_lost: 0.8 }
+  :move_block   => Limits { least_right: 98.5, most_wrong: 0.2, most_lost: 0.3 }
+  :delete_lines => Limits { least_right: 93.0, most_wrong: 0.0, most_lost: 0.0 }
+  :delete_block => Limits { least_right: 95.0, most_wrong: 0.2, most_lost: 0.0 }
+  :add_above    => Limits { least_right: 98.5, most_wrong: 0.0, most_lost: 0.6 }
+  :add_below    => Limits { least_right: 99.0, most_wrong: 0.0, most_lost: 0.2 }
+  :swap         => Limits { least_right: 99.5, most_wrong: 0.0, most_lost: 0.2 }
+}
+
 test "enough comments on one line are found, and few land wrongly" {
   set_time_limit(120s)
   var run = Trial(made_up_code(), 1)
-  expect run.shortfalls(one_line).join("\n") == ""
+  expect run.shortfalls(one_line, one_line_followed).join("\n") == ""
 }
 
 test "enough comments on six lines are found, and few land wrongly" {
   set_time_limit(120s)
   var run = Trial(made_up_code(), 6)
-  expect run.shortfalls(six_lines).join("\n") == ""
+  expect run.shortfalls(six_lines, six_lines_followed).join("\n") == ""
 }
