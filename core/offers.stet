@@ -259,7 +259,7 @@ fn offer(file: Int, span: Span, support: Support) -> Candidate {
 }
 
 // Keeps the first candidate for each place.
-fn best_first(all: [Candidate]) -> List<Candidate> {
+pub fn best_first(all: [Candidate]) -> List<Candidate> {
   claim never panics
   claim every one in result { all.has(one) }
   claim every one in all { is_listed(result, one.file, one.span) }

@@ -1,7 +1,7 @@
 // Looks for an anchor's code in the file that the caller says is its own.
-import ./anchor { Anchor, span_of, was_made_in }
+import ./anchor { Alone, Anchor, max_marks, max_weight, span_of, was_made_in }
 import ./corpus { Corpus }
-import ./offers { with_offers }
+import ./offers { best_first, with_offers }
 import ./revision { identity_at }
 import ./search { hold_vote }
 import ./source { Place, Source }
@@ -21,9 +21,19 @@ pub fn find_unchanged(source: Source, anchor: Anchor, old_path: Str) -> Place? {
   source.place(Span { start: anchor.start, end: Int(anchor.start) + anchor.size })
 }
 
+// The most that an anchor in the first format could have had to say for its own file.
+const best_case = Alone { weights: [max_weight; max_marks], lookalike: 0, is_boilerplate: false }
+
 // Judges one file by the same rules as a whole revision.
 pub fn judge_alone(own: Corpus, anchor: Anchor) -> Verdict {
-  judge(own, if anchor.alone is some(alone) { anchor.weighed(alone) } else { anchor })
+  if anchor.alone is some(alone) { return judge(own, anchor.weighed(alone)) }
+
+  // The first format doesn't say whether its similar code was in this file or in another. So a
+  // place has to win even if it all was here, and is offered if it would count had there been none.
+  verdict = judge(own, anchor)
+  if verdict is :winner(_) { return verdict }
+  listed = best_first(judge(own, anchor.weighed(best_case)).places() + verdict.places())
+  if listed.is_empty() { :nothing } else { :undecided(listed) }
 }
 
 fn judge(own: Corpus, anchor: Anchor) -> Verdict {

@@ -56,6 +56,11 @@ pub fn follow(before: [(Str, Str)], line: Int, after: [(Str, Str)], new_path: St
   )
 }
 
+// Returns the anchor that the first format would have saved for the same comment.
+pub fn in_first_format(anchor: Anchor) -> Anchor {
+  Anchor.from_bytes([u8(1)] + anchor.to_bytes()[1..64])
+}
+
 pub fn read_hex(hex: Str) -> Anchor {
   Anchor.from_bytes(codec.from_hex(hex) else panic("it's hex"))
 }
