@@ -2,11 +2,16 @@
 // repeats, near copies and tiny files.
 import anchors { Anchor, File, Index, Outcome, Place }
 import random
-import ./helpers { describe }
+import ./helpers { Way, describe }
 
 data Document { path: Text, lines: List<Text> }
 
 fn Document.content(self) -> Text { @lines.join("\n") }
+
+// Whether they have the same path and tokens.
+fn Document.is_like(self, other: Document) -> Bool {
+  @path == other.path and @content().words().list() == other.content().words().list()
+}
 
 fn index_of(documents: [Document]) -> Index {
   contents = documents.map(document => document.content())
@@ -50,7 +55,9 @@ fn revisions(edit rng: random.Rng) -> (List<Document>, List<Document>) {
   (before, after)
 }
 
-data Comment { anchor: Anchor, code: Text }
+data Comment { anchor: Anchor, path: Text, code: Text }
+
+fn Comment.find(self, index: Index, way: Way) -> Outcome { way.find(index, @anchor, @path, @path) }
 
 fn random_comments(documents: [Document], edit rng: random.Rng) -> List<Comment> {
   comments_on(documents, index_of(documents), edit rng)
@@ -70,7 +77,7 @@ fn comments_on(documents: [Document], index: Index, edit rng: random.Rng) -> Lis
       }
 
       :placed(place) = index.locate(anchor) else panic("an anchor is placed in its own revision")
-      comments.push(Comment { anchor, code: code_at(documents, place) })
+      comments.push(Comment { anchor, path: document.path, code: code_at(documents, place) })
     }
   }
 
@@ -97,11 +104,12 @@ fn places_in(outcome: Outcome) -> List<Place> {
 }
 
 test "every range is within its file, and placed code has the same tokens" (seed: u32) {
+  way = each(Way.all)
   var rng = random.new(seed)
   (before, after) = revisions(edit rng)
   index = index_of(after)
   for comment in random_comments(before, edit rng) {
-    outcome = index.locate(comment.anchor)
+    outcome = comment.find(index, way)
     codes = places_in(outcome).map(place => code_at(after, place))
     if outcome is :placed(_) { expect codes == [comment.code] }
     if outcome is :changed(_) { expect codes != [comment.code] }
@@ -110,6 +118,7 @@ test "every range is within its file, and placed code has the same tokens" (seed
 }
 
 test "indentation changes no outcome, even alongside other edits" (seed: u32) {
+  way = each(Way.all)
   var rng = random.new(seed)
   (before, after) = revisions(edit rng)
   reindented = after.map(document => Document {
@@ -119,8 +128,7 @@ test "indentation changes no outcome, even alongside other edits" (seed: u32) {
 
   (index, reindented_index) = (index_of(after), index_of(reindented))
   for comment in random_comments(before, edit rng) {
-    expect describe(index.locate(comment.anchor))
-      == describe(reindented_index.locate(comment.anchor))
+    expect describe(comment.find(index, way)) == describe(comment.find(reindented_index, way))
   }
 }
 
@@ -160,13 +168,14 @@ test "a comment is on the tokens of the lines that were asked for" (seed: u32) {
 }
 
 test "the order of the files changes no anchor and no outcome" (seed: u32) {
+  way = each(Way.all)
   var rng = random.new(seed)
   (before, after) = revisions(edit rng)
   var shuffled = copy after
   rng.shuffle(edit shuffled)
   (index, shuffled_index) = (index_of(after), index_of(shuffled))
   for comment in random_comments(before, edit rng) {
-    expect index.locate(comment.anchor) == shuffled_index.locate(comment.anchor)
+    expect comment.find(index, way) == comment.find(shuffled_index, way)
   }
 
   for document in after {
@@ -176,6 +185,7 @@ test "the order of the files changes no anchor and no outcome" (seed: u32) {
 }
 
 test "deleting a file never hands its comments to a file that's untouched" (seed: u32) {
+  way = each(Way.all)
   var rng = random.new(seed)
   (before, after) = revisions(edit rng)
 
@@ -183,7 +193,7 @@ test "deleting a file never hands its comments to a file that's untouched" (seed
   others = copies(after, ["other/"])
   index = index_of(others)
   for comment in comments_on(before, index_of(before + others), edit rng) {
-    expect index.locate(comment.anchor) is :ambiguous(_) | :gone
+    expect comment.find(index, way) is :ambiguous(_) | :gone
   }
 }
 
@@ -220,6 +230,7 @@ fn foreign_lines(count: Int, edit rng: random.Rng) -> List<Text> {
 }
 
 test "two copies of a file's code within one file are never told apart" (seed: u32) {
+  way = each(Way.all)
   var rng = random.new(seed)
   (before, after) = revisions(edit rng)
 
@@ -231,11 +242,12 @@ test "two copies of a file's code within one file are never told apart" (seed: u
   }))
 
   for comment in random_comments(before, edit rng) {
-    expect index.locate(comment.anchor) is :ambiguous(_) | :gone
+    expect comment.find(index, way) is :ambiguous(_) | :gone
   }
 }
 
 test "code with the same words, but never four in the same order, has no comments" (seed: u32) {
+  way = each(Way.all)
   var rng = random.new(seed)
   (before, _) = revisions(edit rng)
   index = index_of(before.map(document => {
@@ -243,10 +255,11 @@ test "code with the same words, but never four in the same order, has no comment
     Document { ..document, lines: words.chunks(3).map(chunk => "{chunk.join(" ")} x") }
   }))
 
-  for comment in random_comments(before, edit rng) { expect index.locate(comment.anchor) == :gone }
+  for comment in random_comments(before, edit rng) { expect comment.find(index, way) == :gone }
 }
 
 test "one run of the old code, amid unrelated code, places nothing" (seed: u32) {
+  way = each(Way.all)
   var rng = random.new(seed)
   (before, _) = revisions(edit rng)
   comments = random_comments(before, edit rng)
@@ -255,7 +268,9 @@ test "one run of the old code, amid unrelated code, places nothing" (seed: u32) 
     scrap = words[start..start + 4].join([" ", "\n"][rng.below(2)])
     lines = foreign_lines(rng.below(3), edit rng) + [scrap] + foreign_lines(rng.below(3), edit rng)
     index = index_of([Document { path: "new", lines }])
-    for comment in comments { expect index.locate(comment.anchor) is :ambiguous(_) | :gone }
+    for comment in comments {
+      expect way.find(index, comment.anchor, comment.path, "new") is :ambiguous(_) | :gone
+    }
   }
 }
 
@@ -272,7 +287,14 @@ test "boilerplate places nothing, whether it was common before the edit or after
   }
 
   for comment in comments_on(before, index_of(before + boilerplate), edit rng) {
-    expect alone.locate(comment.anchor) is :ambiguous(_) | :gone
+    for way in Way.all {
+      outcome = way.find(alone, comment.anchor, comment.path, "new/{comment.path}")
+
+      // A file with the same tokens keeps its comments, whatever they're on.
+      is_unchanged =
+        after.any(now => before.any(was => was.path == comment.path and was.is_like(now)))
+      if way is :plain or not is_unchanged { expect outcome is :ambiguous(_) | :gone }
+    }
   }
 }
 
@@ -284,7 +306,9 @@ test "a damaged anchor is refused, or still gives ranges within their files" (se
     var bytes = comment.anchor.to_bytes()
     for _ in 0..rng.between(1, 3) { bytes[rng.below(bytes.size)] = u8(rng.below(256)) }
     anchor = Anchor.from_bytes(bytes) catch _ { continue }
-    for place in places_in(index.locate(anchor)) { _ = code_at(after, place) }
+    for outcome in [index.locate(anchor), index.follow(anchor, comment.path, comment.path)] {
+      for place in places_in(outcome) { _ = code_at(after, place) }
+    }
   }
 }
 

@@ -61,6 +61,17 @@ pub fn in_first_format(anchor: Anchor) -> Anchor {
   Anchor.from_bytes([u8(1)] + anchor.to_bytes()[1..64])
 }
 
+// The rules that must always hold do so for each of these.
+pub type Way = plain | following | following_first_format
+
+pub fn Way.find(self, index: Index, anchor: Anchor, old_path: Str, new_path: Str) -> Outcome {
+  match self {
+    :plain => index.locate(anchor)
+    :following => index.follow(anchor, old_path, new_path)
+    :following_first_format => index.follow(in_first_format(anchor), old_path, new_path)
+  }
+}
+
 pub fn read_hex(hex: Str) -> Anchor {
   Anchor.from_bytes(codec.from_hex(hex) else panic("it's hex"))
 }

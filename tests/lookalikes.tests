@@ -1,5 +1,5 @@
 // A comment doesn't jump to similar code that was there all along.
-import ./helpers { index_of, locate, refund, report, shipping }
+import ./helpers { Way, index_of, locate, refund, report, shipping }
 
 test "editing the commented code doesn't hand the comment to its twin" {
   edited = refund.replace("note=reason", "note=why")
@@ -54,7 +54,10 @@ test "no line that's left inherits a comment from lines that were deleted" {
   for start in 0..lines.size {
     for end in start + 1..=lines.size {
       after = index_of([("a", above + lines[..start].join("") + lines[end..].join("") + below)])
-      expect after.locate(before.anchor("a", top + start + 1, top + end)) is :ambiguous(_) | :gone
+      anchor = before.anchor("a", top + start + 1, top + end)
+      for way in Way.all {
+        expect way.find(after, anchor, "a", "a") is :ambiguous(_) | :gone
+      }
     }
   }
 }

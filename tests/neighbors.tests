@@ -1,7 +1,7 @@
 // Draws short, repeated lines amid code that's unique, and edits the code beside them.
 import anchors { Outcome }
 import random
-import ./helpers { index_of }
+import ./helpers { Way, index_of }
 
 const stock_lines: List<Text> = ["}", "})", "} else \{", "break", "return err", "return nil, err"]
 
@@ -37,12 +37,14 @@ fn layout(height: Int, edit rng: random.Rng) -> Layout {
 
 fn Layout.content(self) -> Text { (@above + @code + @below).join("\n") }
 
-// Comments on the code of one layout, and looks for it in some files that all have another.
-fn locate_code(before: Layout, after: Layout, paths: [Text]) -> Outcome {
+// Comments on the code of one layout, and looks for it in some files that all have another. The
+// last is its own.
+fn locate_code(before: Layout, after: Layout, paths: [Text], way: Way = :plain) -> Outcome {
   (old_content, new_content) = (before.content(), after.content())
   anchor = index_of([("a", old_content)])
     .anchor("a", before.above.size + 1, before.above.size + before.code.size)
-  index_of(paths.map(path => (path[..], new_content[..]))).locate(anchor)
+  index = index_of(paths.map(path => (path[..], new_content[..])))
+  way.find(index, anchor, "a", paths[paths.size - 1])
 }
 
 // Whether the comment is placed on a layout's code, or the reviewer is offered that code.
@@ -73,6 +75,9 @@ test "untouched code is placed or offered, whatever is done to one side of it" (
   paths = List.filled_by([1, 1, 2, 5, 64][rng.below(5)], i => "new/{i}")
   outcome = locate_code(before, after, paths)
   for path in paths { expect after.is_reached(path, outcome) }
+  for way in [Way.following, :following_first_format] {
+    expect after.is_reached(paths[paths.size - 1], locate_code(before, after, paths, way))
+  }
 }
 
 test "a line that swaps with its neighbor is placed or offered" (seed: u32) {
@@ -94,5 +99,10 @@ test "a line that swaps with its neighbor is placed or offered" (seed: u32) {
   for path in paths {
     expect high.is_reached(path, moved_up)
     expect low.is_reached(path, moved_down)
+  }
+
+  for way in [Way.following, :following_first_format] {
+    expect high.is_reached(paths[paths.size - 1], locate_code(low, high, paths, way))
+    expect low.is_reached(paths[paths.size - 1], locate_code(high, low, paths, way))
   }
 }
