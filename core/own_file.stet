@@ -3,7 +3,7 @@ import ./anchor { Alone, Anchor, max_marks, max_weight, span_of, was_made_in }
 import ./corpus { Corpus }
 import ./offers { best_first, with_offers }
 import ./revision { identity_at }
-import ./search { hold_vote }
+import ./search { find_contenders, hold_vote }
 import ./source { Place, Source }
 import ./tokens { RunHasher, Span }
 import ./verdict { Verdict }
@@ -32,8 +32,12 @@ pub fn judge_alone(own: Corpus, anchor: Anchor) -> Verdict {
   // place has to win even if it all was here, and is offered if it would count had there been none.
   verdict = judge(own, anchor)
   if verdict is :winner(_) { return verdict }
-  listed = best_first(judge(own, anchor.weighed(best_case)).places() + verdict.places())
-  if listed.is_empty() { :nothing } else { :undecided(listed) }
+  hopeful = anchor.weighed(best_case)
+  var listed = judge(own, hopeful).places() + verdict.places()
+
+  // Weights that are too high can make code look deleted when the true ones wouldn't.
+  if listed.is_empty() and hopeful.marks != anchor.marks { listed = find_contenders(own, hopeful) }
+  if listed.is_empty() { :nothing } else { :undecided(best_first(listed)) }
 }
 
 fn judge(own: Corpus, anchor: Anchor) -> Verdict {

@@ -119,6 +119,20 @@ pub fn find_candidates(corpus: Corpus, anchor: Anchor) -> List<Candidate> {
   best_of_each_place(found + sampled_candidates(corpus, anchor, voters))
 }
 
+// Returns every place that would be strong but for any copies, even where the votes say more
+// strongly that the code was deleted.
+pub fn find_contenders(corpus: Corpus, anchor: Anchor) -> List<Candidate> {
+  claim never panics
+  claim every candidate in result { is_within(corpus, candidate) }
+
+  if corpus.sources.is_empty() { return [] }
+  voters = voters_for(corpus, anchor)
+  best_of_each_place(
+    read_all(corpus, anchor, voters, proposals(corpus, voters))
+      .filter(found => found.span.size() > 0 and found.undiluted_support >= min_support)
+  )
+}
+
 // A sampled place may have an equal that's outside the sample, so these get no support.
 fn sampled_candidates(corpus: Corpus, anchor: Anchor, voters: [Voter]) -> List<Candidate> {
   proved require corpus.sources.size > 0, is_electorate(corpus, anchor, voters)

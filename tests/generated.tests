@@ -312,6 +312,107 @@ test "a damaged anchor is refused, or still gives ranges within their files" (se
   }
 }
 
+// The rules for following, given what the own file gives alone and what the plain way gives.
+fn followed(own: Outcome, plain: Outcome, own_path: Str) -> Outcome {
+  match own {
+    :placed(_) => own
+    :changed(here) => if plain is :placed(there) and there.path != own_path {
+      :ambiguous([here, there])
+    } else {
+      own
+    }
+    :ambiguous(places) =>
+      :ambiguous(places + places_in(plain).filter(place => not places.has(place)))
+    :gone => if plain is :placed(place) | :changed(place) and place.path == own_path {
+      :ambiguous([place])
+    } else {
+      plain
+    }
+  }
+}
+
+// Other files sway which marks are chosen. This leaves out the marks' weights.
+fn choice_of_marks(anchor: Anchor) -> List<u8> {
+  bytes = anchor.to_bytes()
+  List.filled_by(40, i => if i % 5 == 3 { bytes[24 + i] & 0x8f } else { bytes[24 + i] })
+}
+
+test "following agrees with locating in the own file alone, and then in all of them" (seed: u32) {
+  var rng = random.new(seed)
+  (before, after) = revisions(edit rng)
+  old_index = index_of(before + copies(before[..rng.below(2)], ["vendor/"]))
+  index = index_of(after + copies(each(before, after)[..rng.below(2)], ["copy/"]))
+  for i, document in before {
+    if document.content().is_blank() { continue }
+    (old_alone, alone) = (index_of([document]), index_of([after[i]]))
+    for line in 1..=document.content().lines().size {
+      (anchor, lone_anchor) =
+        (old_index.anchor(document.path, line, line), old_alone.anchor(document.path, line, line))
+      if choice_of_marks(anchor) != choice_of_marks(lone_anchor) { continue }
+      expect index.follow(anchor, document.path, document.path)
+        == followed(alone.locate(lone_anchor), index.locate(anchor), document.path)
+    }
+  }
+}
+
+fn is_placed_in(outcome: Outcome, path: Str) -> Bool {
+  outcome is :placed(place) and place.path == path
+}
+
+test "other files never change whether a comment is placed in its own, or where" (seed: u32) {
+  way = each(Way.following, :following_first_format)
+  var rng = random.new(seed)
+  (before, after) = revisions(edit rng)
+  (own, others) = (after[..1], after[1..])
+  folders = List.filled_by([1, 2, 65][rng.below(3)], i => "{i}/")
+  added = copies(before + copies(after, ["new/"]), folders.map(folder => folder[..]))
+  (alone, crowded) = (index_of(own), index_of(own + others + added))
+  for comment in comments_on(before[..1], index_of(before), edit rng) {
+    (first, second) = (comment.find(alone, way), comment.find(crowded, way))
+    if is_placed_in(first, comment.path) or is_placed_in(second, comment.path) {
+      expect first == second
+    }
+  }
+}
+
+fn check_stays_with_own_file(seed: u32) {
+  var rng = random.new(seed)
+  (before, after) = revisions(edit rng)
+
+  // The old files have near copies, and the new ones have the old code intact.
+  old_index = index_of(before + copies(after[..rng.below(2)], ["similar/"]))
+  index = index_of(after + copies(before, ["copy/"]))
+  for comment in comments_on(before, old_index, edit rng) {
+    alone = index_of(after.filter(document => document.path == comment.path))
+    if_no_place = followed(:gone, alone.locate(comment.anchor), comment.path)
+    if comment.find(alone, :following) == if_no_place { continue }
+    for way in [Way.following, :following_first_format] {
+      expect places_in(comment.find(index, way)).first()?.path == comment.path
+    }
+  }
+}
+
+test "a comment doesn't leave a file that has a place for it, in either format" (seed: u32) {
+  check_stays_with_own_file(seed)
+}
+
+test "nor does it when the first format's weights can make the code look deleted" {
+  check_stays_with_own_file(each(12, 942, 962, 18969))
+}
+
+test "a renamed file keeps all its comments, whatever takes its old path" (seed: u32) {
+  way = each(Way.following, :following_first_format)
+  var rng = random.new(seed)
+  (before, after) = revisions(edit rng)
+  (old_index, index) = (index_of(before), index_of(each(before, after) + copies(before, ["new/"])))
+  for comment in random_comments(before, edit rng) {
+    [was] =
+      places_in(old_index.locate(comment.anchor)) else panic("it's placed in its own revision")
+    path = "new/{comment.path}"
+    expect way.find(index, comment.anchor, comment.path, path) == :placed(Place { ..was, path })
+  }
+}
+
 // Otherwise the tests above could pass without trying much.
 test "the random revisions give every kind of outcome" {
   var rng = random.new(0), kinds = Set<Int>()
