@@ -2,6 +2,7 @@
 
 ## Open questions
 - **May following be wrong more often when a block moves to a new file?** On Go's library it's wrong for 0.56% of comments and the plain way for 0.14%, so it misses the goal of 0.3 points more. After the move, the own file looks just as if the block had been deleted, and today's rules then pick some other line for about 0.6%. The plain way is saved by seeing the new file. Following may only use that to doubt `changed`, and only if the plain way gives `placed`. I kept those rules, so rules 8 and 10 below fall short for these comments. Meeting the goal takes stricter rules for the own file than today's, or letting the plain way's `ambiguous` overrule `changed` too.
+- **Should a place in the own file go first even when only the plain way lists it?** The ticket says that if the own file alone gives `gone`, the outcome is the plain one. That can list the own file after a copy, against rule 12. I kept rule 12, so those places move to the front, and nothing else about the outcome changes.
 
 ## Rules that must always hold
 These hold both for following and for the plain way.
@@ -30,6 +31,7 @@ These hold for following, even with an anchor that an earlier release saved.
   - `changed` stands, unless the plain way gives `placed` in another file. Then it's `ambiguous` with those two, the own file's first.
   - `ambiguous` stands, and the plain way's other places are added after the own file's, in their order.
   - `gone`, or no file at that path, gives the plain way's outcome. If that's `placed` or `changed` in the own file, it's `ambiguous` with that one place.
+  - In any list, all the places in the own file come before those in other files.
 - In the plain way, a file with the same path and tokens keeps its comments, even if it has a twin. Once the file has any other edit, the path counts for nothing, and equal copies are ambiguous.
 - In the plain way, if the twin is deleted and the commented code is edited, the comment may be `gone`, since what's left could be the twin.
 - A tie on weak evidence is `gone`, just as one such place would be.

@@ -95,9 +95,11 @@ fn reconcile(take own: Outcome, take plain: Outcome, own_path: Str) -> Outcome {
     // A move and a copy look alike.
     (:changed(here), :placed(there)) if there.path != own_path => :ambiguous([here, there])
     (:placed(_) | :changed(_), _) => own
-    (:ambiguous(places), :placed(other) | :changed(other)) => :ambiguous(joined(places, [other]))
-    (:ambiguous(places), :ambiguous(others)) => :ambiguous(joined(places, others))
     (:ambiguous(_), :gone) => own
+    (:ambiguous(places), :placed(other) | :changed(other)) =>
+      :ambiguous(joined(places, [other], own_path))
+    (:ambiguous(places), :ambiguous(others)) => :ambiguous(joined(places, others, own_path))
+    (:gone, :ambiguous(others)) => :ambiguous(joined([], others, own_path))
 
     // The other files mustn't be what settles a comment in its own.
     (:gone, :placed(here) | :changed(here)) if here.path == own_path => :ambiguous([here])
@@ -105,10 +107,12 @@ fn reconcile(take own: Outcome, take plain: Outcome, own_path: Str) -> Outcome {
   }
 }
 
-// Returns some places, and then the others that aren't among them.
-fn joined(first: [Place], others: [Place]) -> List<Place> {
-  seen = Set.of(first)
-  first + others.filter(place => not seen.has(place))
+// Returns the own file's places, and then the rest of the plain way's. Any of those that are in the
+// own file go first.
+fn joined(own: [Place], plain: [Place], own_path: Str) -> List<Place> {
+  seen = Set.of(own)
+  rest = plain.filter(place => not seen.has(place))
+  own + rest.filter(place => place.path == own_path) + rest.filter(place => place.path != own_path)
 }
 
 // Finds the code that an anchor was made for, in the plain way: all the files count the same.

@@ -131,3 +131,11 @@ test "an anchor in the first format doesn't go to a new copy because of similar 
   expect locate(before, 5, 5, after) == "placed b:5"
   expect follow_saved(before, 5, after) == "ambiguous a:5 b:5"
 }
+
+// The new line ends like the one above it, so the own file alone seems to have closed the gap.
+test "a place in the own file is offered first, even if only the plain way lists it" {
+  replaced = shop.replace(line_5, "print(order.id)\n")
+  expect follow(twins, 5, [("a", replaced)]) == "gone"
+  expect locate(twins, 5, 5, [("a", replaced), ("v", shop)]) == "ambiguous v:5 a:5"
+  expect follow(twins, 5, [("a", replaced), ("v", shop)]) == "ambiguous a:5 v:5"
+}

@@ -314,7 +314,7 @@ test "a damaged anchor is refused, or still gives ranges within their files" (se
 
 // The rules for following, given what the own file gives alone and what the plain way gives.
 fn followed(own: Outcome, plain: Outcome, own_path: Str) -> Outcome {
-  match own {
+  outcome: Outcome = match own {
     :placed(_) => own
     :changed(here) => if plain is :placed(there) and there.path != own_path {
       :ambiguous([here, there])
@@ -329,6 +329,9 @@ fn followed(own: Outcome, plain: Outcome, own_path: Str) -> Outcome {
       plain
     }
   }
+
+  :ambiguous(listed) = outcome else return outcome
+  :ambiguous(listed.sorted_by(place => place.path != own_path))
 }
 
 // Other files sway which marks are chosen. This leaves out the marks' weights.
