@@ -5,7 +5,7 @@
 
 pub module
 
-import ./core/anchor { Side, is_home }
+import ./core/anchor { Side, is_home, span_of, was_made_in }
 import ./core/choose { make_anchor }
 import ./core/corpus { Corpus }
 import ./core/evidence {
@@ -79,18 +79,84 @@ pub fn Index.anchor_bytes(self, path: Str, start: Int, end: Int) -> Anchor fails
 // Finds the code that an anchor was made for, and keeps it with its own file where it can. That
 // file was at `old_path` when the anchor was made, and is at `new_path` now, if it still exists.
 pub fn Index.follow(self, wanted: Anchor, old_path: Str, new_path: Str) -> Outcome {
-  file = @revision.find_path(new_path) else return @locate(wanted)
+  claim never panics
+  claim every place in result.places() {
+    any within in @revision.sources { within.holds(place) }
+  }
+
+  // An outcome that settles the comment is the own file's, or else it's the plain way's and is in
+  // another file. So all that those two claim is true of it.
+  spec own = @locate_alone(wanted, old_path, new_path)
+  claim if result is :placed(place) | :changed(place) {
+    if place.path == new_path { result == own } else { own is :gone and result == @locate(wanted) }
+  }
+
+  // Nothing that the plain way finds can unsettle a comment that's placed in its own file.
+  claim if own is :placed(_) { result == own }
+
+  // The own file's places are never lost, and no other file's come before them.
+  claim own.places().is_prefix_of(result.places())
+  claim comes_first(new_path, result.places())
+
+  // Nor are the plain way's lost, unless the own file settles the comment.
+  claim (own is :placed(_) | :changed(_))
+    or every place in @locate(wanted).places() { result.places().has(place) }
+
+  alone = @locate_alone(wanted, old_path, new_path)
+  if alone is :placed(_) { alone } else { reconcile(alone, @locate(wanted), new_path) }
+}
+
+// Returns what the own file gives when no other file is looked at.
+fn Index.locate_alone(self, wanted: Anchor, old_path: Str, new_path: Str) -> Outcome {
+  claim never panics
+  claim every place in result.places() {
+    place.path == new_path and any within in @revision.sources { within.holds(place) }
+  }
+
+  // As in `locate`, placed code has the commented tokens, and changed code isn't them or beside
+  // them.
+  claim if result is :placed(place) {
+    any within in @revision.sources { is_copy(within, wanted, place) }
+  }
+
+  claim if result is :changed(place) {
+    any within in @revision.sources {
+      is_altered(within, wanted, place) and has_no_copy_beside(within, wanted, place)
+    }
+  }
+
+  // A file with the same tokens as before has the comment on the same tokens.
+  claim every within in @revision.sources {
+    if within.path == new_path and was_made_in(wanted, old_path, within.tokens) {
+      result == :placed(within.place(span_of(wanted)))
+    }
+  }
+
+  // Otherwise it's what the file is judged to have.
+  claim every file, within in @revision.sources {
+    if within.path == new_path and not was_made_in(wanted, old_path, within.tokens) {
+      result == outcome_of(
+        Corpus.alone(@revision, file),
+        judge_alone(Corpus.alone(@revision, file), wanted),
+      )
+    }
+  }
+
+  file = @revision.find_path(new_path) else return :gone
   if find_unchanged(@revision.sources[file], wanted, old_path) is some(place) {
     return :placed(place)
   }
 
-  alone = Corpus.alone(@revision, file)
-  own = outcome_of(alone, judge_alone(alone, wanted))
-  if own is :placed(_) { own } else { reconcile(own, @locate(wanted), new_path) }
+  own = Corpus.alone(@revision, file)
+  outcome_of(own, judge_alone(own, wanted))
 }
 
 // Combines what the own file gives alone with what the plain way gives.
-fn reconcile(take own: Outcome, take plain: Outcome, own_path: Str) -> Outcome {
+fn reconcile(own: Outcome, plain: Outcome, own_path: Str) -> Outcome {
+  claim every place in result.places() { own.places().has(place) or plain.places().has(place) }
+  claim (own is :placed(_) | :changed(_))
+    or every place in plain.places() { result.places().has(place) }
+
   match (own, plain) {
     // A move and a copy look alike.
     (:changed(here), :placed(there)) if there.path != own_path => :ambiguous([here, there])
@@ -110,6 +176,9 @@ fn reconcile(take own: Outcome, take plain: Outcome, own_path: Str) -> Outcome {
 // Returns the own file's places, and then the rest of the plain way's. Any of those that are in the
 // own file go first.
 fn joined(own: [Place], plain: [Place], own_path: Str) -> List<Place> {
+  claim own.is_prefix_of(result)
+  claim every place: Place { result.has(place) == (own.has(place) or plain.has(place)) }
+
   seen = Set.of(own)
   rest = plain.filter(place => not seen.has(place))
   own + rest.filter(place => place.path == own_path) + rest.filter(place => place.path != own_path)
@@ -212,5 +281,12 @@ internal spec fn Outcome.places(self) -> [Place] {
     :placed(place) | :changed(place) => [place]
     :ambiguous(places) => places
     :gone => []
+  }
+}
+
+// Whether no place in a file comes after one in another file.
+spec fn comes_first(path: Str, places: [Place]) -> Bool {
+  every j in 0..places.size {
+    every i in 0..j { places[i].path == path or places[j].path != path }
   }
 }

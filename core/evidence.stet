@@ -3,7 +3,7 @@
 // both.
 part proofs/witnesses
 
-import ./anchor { Anchor, Mark, Side }
+import ./anchor { Alone, Anchor, Mark, Side }
 import ./corpus { Corpus }
 import ./source { Place, Source }
 import ./tokens { RunHasher, Span, Tokens }

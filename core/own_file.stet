@@ -1,9 +1,12 @@
 // Looks for an anchor's code in the file that the caller says is its own.
 import ./anchor { Alone, Anchor, max_marks, max_weight, span_of, was_made_in }
 import ./corpus { Corpus }
-import ./offers { best_first, with_offers }
+import ./evidence {
+  has_witnesses, intact_means_copy, is_beside, is_just_copy, reading_of, weighing_adds_no_witness,
+}
+import ./offers { best_first, is_listed, with_offers }
 import ./revision { identity_at }
-import ./search { find_contenders, hold_vote }
+import ./search { find_contenders, hold_vote, is_within }
 import ./source { Place, Source }
 import ./tokens { RunHasher, Span }
 import ./verdict { Verdict }
@@ -26,7 +29,29 @@ const best_case = Alone { weights: [max_weight; max_marks], lookalike: 0, is_boi
 
 // Judges one file by the same rules as a whole revision.
 pub fn judge_alone(own: Corpus, anchor: Anchor) -> Verdict {
-  if anchor.alone is some(alone) { return judge(own, anchor.weighed(alone)) }
+  claim never panics
+  claim every found in result.places() { is_within(own, found) }
+
+  // The vote and the offers decide, so all that they claim is true of the verdict. The first format
+  // may get more offers, but no other winner.
+  claim if anchor.alone is some(alone) { result == judge(own, anchor.weighed(alone)) }
+  claim if anchor.alone is none {
+    if result is :winner(_) or judge(own, anchor) is :winner(_) { result == judge(own, anchor) }
+  }
+
+  claim if anchor.alone is none {
+    every found in judge(own, anchor).places() {
+      is_listed(result.places(), found.file, found.span)
+    }
+  }
+
+  // A winner never rests on marks that were boilerplate in the whole revision.
+  claim if result is :winner(found) { has_witnesses(own, anchor, own.sources[found.file].tokens) }
+
+  if anchor.alone is some(alone) {
+    proof weighing_adds_no_witness(own, anchor, alone)
+    return judge(own, anchor.weighed(alone))
+  }
 
   // The first format doesn't say whether its similar code was in this file or in another. So a
   // place has to win even if it all was here, and is offered if it would count had there been none.
@@ -41,5 +66,15 @@ pub fn judge_alone(own: Corpus, anchor: Anchor) -> Verdict {
 }
 
 fn judge(own: Corpus, anchor: Anchor) -> Verdict {
-  with_offers(own, anchor, hold_vote(own, anchor))
+  claim if result is :winner(found) { has_witnesses(own, anchor, own.sources[found.file].tokens) }
+  claim if result is :winner(found) {
+    found.is_intact == is_just_copy(own.sources[found.file].tokens, anchor, found.span)
+      and (found.is_intact or every line: Span {
+        not is_beside(own.sources[found.file], anchor, found.span, line)
+      })
+  }
+
+  verdict = hold_vote(own, anchor)
+  proof if verdict is :winner(found) { intact_means_copy(own, anchor, reading_of(found)) }
+  with_offers(own, anchor, verdict)
 }

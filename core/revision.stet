@@ -35,6 +35,9 @@ pub type Revision {
     0 <= file < @sources.size and identity(@sources[file]) == key
   }
   claim every source in @sources { @by_identity.has(identity(source)) }
+  claim every j in 0..@sources.size {
+    every i in 0..j { @sources[i].path < @sources[j].path }
+  }
 
 // Whether a source has a file's path, size, lines and tokens.
 pub spec fn is_source_of(source: Source, file: File) -> Bool {
@@ -70,6 +73,8 @@ fn by_path(files: [File]) -> List<File> {
 }
 
 fn of_sorted(sorted: [File]) -> Revision fails BadFiles {
+  proved require every i in 1..sorted.size { sorted[i - 1].path <= sorted[i].path }
+
   claim if succeeds or fails :too_large {
     every i in 1..sorted.size { sorted[i - 1].path != sorted[i].path }
   }
@@ -136,6 +141,8 @@ pub fn Revision.find_identity(self, wanted: u64) -> Int? {
 }
 
 pub fn Revision.find_path(self, path: Str) -> Int? {
+  claim every file, source in @sources { (source.path == path) == (result == file) }
+
   file = @sources.partition_point(source => source.path < path)
   if (try @sources.get(file)).path == path { file } else { none }
 }

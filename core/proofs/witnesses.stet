@@ -30,6 +30,23 @@ pub proof fn strong_needs_witnesses(corpus: Corpus, anchor: Anchor, reading: Rea
   }
 }
 
+pub proof fn weighing_adds_no_witness(corpus: Corpus, anchor: Anchor, alone: Alone) {
+  spec weighed = anchor.weighed(alone)
+  claim every source in corpus.sources {
+    if has_witnesses(corpus, weighed, source.tokens) {
+      has_witnesses(corpus, anchor, source.tokens)
+    }
+  }
+
+  prove every source in corpus.sources {
+    every k: Int {
+      if is_witness(corpus, weighed, source.tokens, k) {
+        is_witness(corpus, anchor, source.tokens, k)
+      }
+    }
+  }
+}
+
 pub proof fn intact_means_copy(corpus: Corpus, anchor: Anchor, reading: Reading) {
   require is_earned(corpus, anchor, reading), 0 <= reading.file < corpus.sources.size
 
