@@ -46,7 +46,7 @@ These hold for following, even with an anchor that an earlier release saved.
 - A comment on boilerplate, such as a copyright notice, needs all its support from the code around it. With too little, it's `ambiguous` or `gone`.
 - Files that repeat a path are refused for that, even if they're also too large.
 - A commented line that gains tokens, or is joined to another, is `changed`, unless an equal line is next to it. In a file where only whitespace changed, it's `placed`.
-- Code that's copied more than 64 times is ambiguous, and only the first 64 occurrences of each fingerprint are listed, in order of path. If it was already that common when the anchor was made, the copies have to be intact and have most of its fingerprints.
+- Unless following settles it in its own file, code that's copied more than 64 times is ambiguous, and only the first 64 occurrences of each fingerprint are listed, in order of path. If it was already that common when the anchor was made, the copies have to be intact and have most of its fingerprints.
 - A line that's repeated nearby, such as `}`, needs a fingerprint of its own or evidence from both sides to be `placed` or `changed`. With enough from just one side, it's `ambiguous`. So is the last `}` of a deleted function, if the function above it ends with one too. The same goes for several lines, and for a selection.
 - A tie is reported if each place would have had enough support had no fingerprint become more common since the anchor was made. So intact code whose fingerprints were copied elsewhere can be `ambiguous` with just one place.
 - An anchor in the first format doesn't know whether its similar code was in its own file. When it's followed, a place there is `placed` or `changed` only if it beats all that code, and is still offered first if it would count without it. So it can be `ambiguous` where a new anchor is `placed`, `changed` or `gone`.

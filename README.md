@@ -1,5 +1,5 @@
 # anchors
-Keeps review comments attached to code that's edited, reindented or moved between files. Each comment gets an anchor of 64 bytes, which holds a few fingerprints of the tokens in and around its code. Given a new revision, those fingerprints vote for where the code is now. It works on any language, and reads no files itself.
+Keeps review comments attached to code that's edited, reindented or moved between files. Each comment gets an anchor of 70 bytes, which holds a few fingerprints of the tokens in and around its code. Given a new revision, those fingerprints vote for where the code is now. It works on any language, and reads no files itself.
 
 Add it to a program with `stet add PATH_TO_THIS_FOLDER review/anchors`.
 
@@ -13,10 +13,15 @@ fn main() {
   reviewed = Index([File { path: "shop.py", content: code }])
   saved = reviewed.anchor("shop.py", 2, 2).to_bytes()
 
-  // Index a new revision once, and locate every anchor in it.
+  // Index a new revision once, and follow every comment into it. This file was renamed, and the
+  // copy doesn't distract from it.
   moved = "import os\n" + code
-  revised = Index([File { path: "cart.py", content: moved }])
-  match revised.locate(Anchor.from_bytes(saved)) {
+  revised = Index([
+    File { path: "cart.py", content: moved },
+    File { path: "vendor/shop.py", content: code },
+  ])
+
+  match revised.follow(Anchor.from_bytes(saved), "shop.py", "cart.py") {
     :placed(place) => Console.print("still at {place}")  // This prints "still at cart.py:3".
     :changed(place) => Console.print("edited, at {place}")
     :ambiguous(places) => Console.print("could be at {places.size} places")
@@ -25,33 +30,39 @@ fn main() {
 }
 ```
 
-demo/main.stet shows all four outcomes. Build it with `stet build demo/main.stet -o tmp/demo`.
+There are two ways to find a comment:
+- **Follow it if you know which file it's in,** as a review tool does. Give the path that the file had when the anchor was made, and its path now. That's the comment's *own file*, and copies in other files don't count against it. If the file was deleted, give any path that no file has now. Code that moved to another file is still found. Both paths are trusted.
+- **Locate it in the plain way if you don't know,** or can't tell which files were renamed. All the files then count the same, so a vendored copy makes a comment ambiguous, and an intact copy can take it from an edited original.
+
+demo/main.stet shows all four outcomes, in the plain way. Build it with `stet build demo/main.stet -o tmp/demo`.
 
 | Call | What it does |
 |-|-|
 | `Index(files)` | Indexes a revision, on all cores. It fails if a path is repeated, or the files have 4 GiB or more in all. |
 | `index.anchor(path, first_line, last_line)` | Makes an anchor for some lines. They count from 1, and the last is included. |
 | `index.anchor_bytes(path, start, end)` | Makes one for a selection, which may be part of a line. |
-| `index.locate(anchor)` | Returns one of the outcomes below. |
-| `anchor.to_bytes()`, `Anchor.from_bytes(bytes)` | Save an anchor and read it back. core/anchor.stet has the format. |
+| `index.follow(anchor, old_path, new_path)` | Returns one of the outcomes below, and favors the file at `new_path`. |
+| `index.locate(anchor)` | Returns one of the same outcomes, in the plain way. |
+| `anchor.to_bytes()`, `Anchor.from_bytes(bytes)` | Save an anchor and read it back. The bytes are a `List<u8>`, and core/anchor.stet has the format. |
 
 | Outcome | What it means |
 |-|-|
 | `:placed(place)` | The same tokens are here. Only whitespace may differ. |
 | `:changed(place)` | The code was edited or replaced, and this is in its place. The edges are an estimate, and can take in code that it moved past. |
-| `:ambiguous(places)` | The votes can't settle it. The best supported place is first. There may be just one, as when one of two twins is left, and the right one may be missing. |
+| `:ambiguous(places)` | The votes can't settle it. The best supported place is first, except that following puts the own file's before all others. There may be just one, as when one of two twins is left, and the right one may be missing. |
 | `:gone` | There's too little evidence for any place. That doesn't show that the code was deleted. |
 
 A `Place` has a `path`, a `first_line` and `last_line`, and the byte offsets `start` and `end`.
 
 - **Index the whole revision when you make anchors,** or at least the same files that you'll search later. That's how an anchor learns what's boilerplate, and which similar code was already there.
 - **Make a new anchor after each revision,** from the place that you got, so that small edits don't add up.
+- **Anchors of 64 bytes, from before there was following, still work** and save to the same bytes. They can be followed too, but where similar code already existed they're often `ambiguous`, until you make a new one.
 - **Keep a saved anchor's bytes safe.** That's your job, since it has no checksum. A flipped bit may go unnoticed, and can move a comment to an equal line nearby.
 - **Don't treat `:placed` as an approval.** The hashes aren't cryptographic, and whitespace can matter, as it does in Python and in strings.
 
 ## How it works
 1. A token is a word or a punctuation mark. Each run of four tokens gets a rolling hash, and the smallest in each window of four runs is kept as a fingerprint.
-2. An anchor keeps eight fingerprints, favoring rare ones, and a hash of the commented tokens. It also notes how well the most similar other code scored.
+2. An anchor keeps eight fingerprints, favoring rare ones, and a hash of the commented tokens. It also notes how well the most similar other code scored. It has that score and the fingerprints' worth twice: for the whole revision, and for its own file alone.
 3. If its file still has the same path and tokens, the anchor is placed without a vote.
 4. Otherwise each fingerprint proposes places, and they all vote. A unique one is worth 6 points, a repeated one less, and one that occurs more than 64 times nothing. Finding the commented tokens intact adds up to 12.
 5. A place wins with at least 14 points, a lead of 6, and more than the similar code had. It also needs votes from inside the code or from both sides of it, unless it has the commented tokens and those weren't repeated nearby.
@@ -60,23 +71,38 @@ A `Place` has a `path`, a `first_line` and `last_line`, and the byte offsets `st
 8. If nothing wins, the commented tokens are also listed wherever the code on one side gives them 14 such points. That makes the outcome ambiguous, even with one place. They even stop a winner, if that side fits them better than it fits the winner, and gives them more than the similar code had.
 9. A swap can look just like a rewrite. So if a line with just the commented tokens is at or next to an old spot that has 14 such points, the outcome is never `changed` or `gone`. Unless intact code wins, that line is listed, along with the spot if that would have been `changed`. Blank lines don't count.
 
-## Speed and accuracy
-On the Go standard library (7,711 files, 90 MB) and four cores, indexing takes about 0.3 s, making 5,000 anchors 0.3 s, and locating them 0.1 s. Indexing code needs up to about eight times its size in memory, and data with a token in every byte needs over twenty times.
+That's the plain way. Following places the comment at once if the own file has the same tokens as before, under any path. Otherwise it takes steps 4 to 9 in the own file alone, where whatever was boilerplate in the whole old revision is still worth nothing. Then:
 
-This is what became of 5,000 comments on random single lines of that library, which has many vendored, generated and per-platform near copies. A comment on six lines is found more often.
+| The own file gives | The outcome is |
+|-|-|
+| `placed` | That. |
+| `changed` | That, unless the plain way gives `placed` in another file. Then it's `ambiguous` with both. |
+| `ambiguous` | That, with the plain way's other places added. |
+| `gone`, or is missing | The plain way's. If that's `placed` or `changed` in the own file, it's `ambiguous` with that one place. |
+
+Both ways use the same eight fingerprints, so old copies in other files can still sway which ones are chosen.
+
+## Speed and accuracy
+On the Go standard library (7,711 files, 90 MB) and four cores, indexing takes about 0.3 s, making 5,000 anchors 0.3 s, locating them 0.1 s, and following them 0.05 to 0.15 s. Indexing code needs up to about eight times its size in memory, and data with a token in every byte needs over twenty times.
+
+This is what became of 5,000 comments on random single lines of that library, which has many vendored, generated and per-platform near copies. A comment on six lines is found more often. Each cell has the rate for following, and then the plain way's.
 
 | The edit | Right place | Wrong place | Ambiguous | Gone |
 |-|-:|-:|-:|-:|
-| The file is reindented | 100% | 0% | 0% | 0% |
-| A line is added at the top | 84% | 0.0% | 16% | 0.2% |
-| Four lines nearby are added or replaced | 72% | 0.1% | 25% | 3% |
-| 20 lines are added just above it | 56% | 0.0% | 38% | 6% |
-| 20 lines are added just below it | 48% | 0.0% | 41% | 12% |
-| It swaps with the line above or below | 61% | 0.3% | 38% | 0.9% |
-| A word in the line is edited | 66% | 0.0% | 27% | 7% |
-| Its block moves to a new file | 79% | 0.1% | 20% | 0.8% |
-| Its block is deleted | | 0.5% | 26% | 73% |
-| Just the line is deleted | | 0.0% | 35% | 65% |
+| The file is reindented | 100% / 100% | 0% / 0% | 0% / 0% | 0% / 0% |
+| A line is added at the top | 97% / 84% | 0.0% / 0.0% | 3% / 16% | 0.1% / 0.2% |
+| Four lines nearby are added or replaced | 88% / 72% | 0.1% / 0.1% | 10% / 25% | 2% / 3% |
+| 20 lines are added just above it | 71% / 56% | 0.0% / 0.0% | 25% / 38% | 4% / 6% |
+| 20 lines are added just below it | 62% / 48% | 0.0% / 0.0% | 30% / 41% | 8% / 12% |
+| It swaps with the line above or below | 74% / 61% | 0.3% / 0.3% | 25% / 38% | 0.5% / 0.9% |
+| A word in the line is edited | 84% / 66% | 0.0% / 0.0% | 11% / 27% | 6% / 7% |
+| A word in it is renamed all through the file | 92% / 74% | 0.1% / 0.0% | 4% / 21% | 4% / 6% |
+| The line is rewritten | 81% / 63% | 0.0% / 0.0% | 12% / 28% | 7% / 9% |
+| Its block moves to a new file | 76% / 79% | 0.6% / 0.1% | 22% / 20% | 0.8% / 0.8% |
+| Its block is deleted | | 0.6% / 0.5% | 26% / 26% | 73% / 73% |
+| Just the line is deleted | | 0.0% / 0.0% | 35% / 35% | 65% / 65% |
+
+**Following is wrong more often when a block moves to another file,** by 0.4 points. The own file then looks just as if the block had been deleted, and a similar line that's left there can keep the comment.
 
 A short or repeated line is found by its neighbors, so it does worse when it's parted from them. **An untouched line can still be `gone`** if the untouched code around it gives it under 14 points. That takes three fairly rare fingerprints, which is often all that an anchor has above a short line. So it happens when:
 - its only untouched neighbors are boilerplate, or were already repeated elsewhere
@@ -89,7 +115,14 @@ To measure your own code, run `stet build bench/main.stet -o tmp/bench`, and the
 ## What's proved, and what's tested
 The proofs use a plain model of what tokens and lines are (core/model.stet), and the scanner is proved to match it. The rules about several calls are in proved.stet.
 
-**Proved:**
+**Proved for following,** in both formats:
+- **Renaming a file never detaches a comment,** and nor does reindenting it. If the own file has the same tokens as before, the comment is `placed` on the same tokens, whatever happens to the other files.
+- **If the own file alone gives `placed`, that's the outcome,** and nothing else places a comment in that file. That the other files can't sway what it gives alone is only tested.
+- **Whatever places the own file gives alone come first,** and every place in it is listed before any in another file. A comment is only `placed` or `changed` in another file if its own gives none, and then that's the plain way's outcome. Unless the own file gives `placed` or `changed`, all the plain way's places are there too.
+- **The own file is judged by the same vote and offers,** so what's proved below about weak evidence, ties and clear winners holds of what it gives alone, with its own weights. A winner there has the support of fingerprints that weren't boilerplate in the whole old revision. That it doesn't rest on intact code that was boilerplate in other files is only tested.
+- What's proved below about ranges, panics, the order of the files, the tokens of `placed` and `changed` code, and swaps holds for following too.
+
+**Proved for anchors and the plain way:**
 - **Every range lies within its file,** in bytes and in lines, whatever the anchor, even a damaged one. That its lines are the ones that its bytes are on is only tested.
 - **Making, locating, saving and reading an anchor can't panic.** For `Index(files)`, that's only tested.
 - **Reindenting never detaches a comment.** Changing a line's indentation changes no token. If a file keeps its path and its tokens, each of its comments is `placed` on the same tokens, whatever happens to the other files. The exception is another file whose path and tokens have the same 64-bit hash. That an anchor is made for the tokens that you asked for is only tested.
@@ -106,11 +139,13 @@ The proofs use a plain model of what tokens and lines are (core/model.stet), and
 The proofs about ties and offers start from the places that were proposed, and the votes that were found for them. A fingerprint that's just where it's expected is proved to vote. The rest of the finding is only tested: winnowing, the fingerprint table, fingerprints that have drifted, and the edges of changed code.
 
 **Only tested,** by examples and on random revisions:
-- Code that's found in one copy of a revision is ambiguous in two, and both are listed. Two copies within one file aren't told apart if they have the same code around them, and up to 200 copies are ambiguous.
-- A stock line such as `}` amid unique code is placed or offered, whatever is added or removed on one side of it, and when it swaps with its neighbor.
+- Following gives what the table of its rules says, compared with locating in an index of the own file alone. Adding, editing and deleting other files doesn't change a comment that's placed in its own.
+- If the own file has a place for a new anchor, an anchor of 64 bytes gets a place in that file first too.
+- In the plain way, code that's found in one copy of a revision is ambiguous in two, and both are listed. Two copies within one file aren't told apart if they have the same code around them, and up to 200 copies are ambiguous.
+- A stock line such as `}` amid unique code is placed or offered in both ways, whatever is added or removed on one side of it, and when it swaps with its neighbor.
 - Unrelated code and boilerplate place nothing, from the files to the outcome.
 - Deleting lines or a file doesn't hand their comments to similar code that was already there.
 - Indentation changes no anchor, and no outcome when there are other edits too.
-- Moved and edited code is found. Each kind of edit in the benchmark has a floor for the comments that are found, and ceilings for those that land wrongly or are lost. tests/accuracy.tests checks those on made-up code. test/accuracy.stet holds the table above to within about two points, and half a point or so for wrong places, but is skipped unless Go 1.26 is installed.
+- Moved and edited code is found. In each way, each kind of edit in the benchmark has a floor for the comments that are found, and ceilings for those that land wrongly or are lost. tests/accuracy.tests checks those on made-up code. test/accuracy.stet holds the table above to within about two points, and half a point or so for wrong places, but is skipped unless Go 1.26 is installed.
 - The winnowing and the fingerprint table agree with plain versions.
 - 100 MB of code, and some very repetitive files, give the right outcomes (test/scale.stet).

@@ -1,7 +1,7 @@
 // Keeps review comments attached to code that's edited, reindented or moved between files.
 //
 // Index the revision that's being reviewed, and make an Anchor for each comment. When there's a new
-// revision, index that, and locate each anchor in it.
+// revision, index that, and follow each anchor into it, or locate it if its file isn't known.
 
 pub module
 
@@ -78,6 +78,7 @@ pub fn Index.anchor_bytes(self, path: Str, start: Int, end: Int) -> Anchor fails
 
 // Finds the code that an anchor was made for, and keeps it with its own file where it can. That
 // file was at `old_path` when the anchor was made, and is at `new_path` now, if it still exists.
+// Its places are listed before any others.
 pub fn Index.follow(self, wanted: Anchor, old_path: Str, new_path: Str) -> Outcome {
   claim never panics
   claim every place in result.places() {
