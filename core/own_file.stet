@@ -75,6 +75,8 @@ fn judge(own: Corpus, anchor: Anchor) -> Verdict {
   }
 
   verdict = hold_vote(own, anchor)
+
+  // A winner came from a fair vote, so it's only called intact if it has just the commented tokens.
   proof if verdict is :winner(found) { intact_means_copy(own, anchor, reading_of(found)) }
   with_offers(own, anchor, verdict)
 }
