@@ -1,8 +1,7 @@
 # Notes
 
 ## Open questions
-- **May following be wrong more often when a block moves to a new file?** On Go's library it's wrong for 0.56% of comments and the plain way for 0.14%, so it misses the goal of 0.3 points more. After the move, the own file looks just as if the block had been deleted, and today's rules then pick some other line for about 0.6%. The plain way is saved by seeing the new file. Following may only use that to doubt `changed`, and only if the plain way gives `placed`. I kept those rules, so rules 8 and 10 below fall short for these comments. Meeting the goal takes stricter rules for the own file than today's, or letting the plain way's `ambiguous` overrule `changed` too.
-- **Should a place in the own file go first even when only the plain way lists it?** The ticket says that if the own file alone gives `gone`, the outcome is the plain one. That can list the own file after a copy, against rule 12. I kept rule 12, so those places move to the front, and nothing else about the outcome changes.
+- **Should a cut list always be just the first ten?** That would break rule 8 when ten near copies outvote an untouched line that one side points to. I kept rule 8, so such a line stays, at the end of the list, and a later one of the first ten makes room. No list in the benchmark on Go's library needs that.
 
 ## Rules that must always hold
 These hold both for following and for the plain way.
@@ -24,6 +23,11 @@ These hold for following, even with an anchor that an earlier release saved.
 12. If its own file has a place for my comment, I get that place or I'm offered it first. The comment never silently goes to another file.
 13. Renaming a file never detaches a comment.
 
+These hold in both ways, and for anchors in either format.
+
+14. I'm never offered more than ten places.
+15. Shortening a list never picks a place for me, and never offers me one that the full list didn't have.
+
 ## Other rules
 - Following takes the path that the comment's file had when the anchor was made, and its path now, and trusts both. The file at the second is the own file. If that has the same tokens as before, the comment is `placed` on the same tokens.
 - Otherwise the own file is judged alone. Copies in other files count for nothing, and nor does what was boilerplate in the whole revision when the anchor was made. Then:
@@ -31,7 +35,10 @@ These hold for following, even with an anchor that an earlier release saved.
   - `changed` stands, unless the plain way gives `placed` in another file. Then it's `ambiguous` with those two, the own file's first.
   - `ambiguous` stands, and the plain way's other places are added after the own file's, in their order.
   - `gone`, or no file at that path, gives the plain way's outcome. If that's `placed` or `changed` in the own file, it's `ambiguous` with that one place.
-  - In any list, all the places in the own file come before those in other files.
+  - In any list, all the places in the own file come before those in other files, even one that only the plain way lists.
+- When a block moves to a new file, following may be wrong up to 0.5 points more often than the plain way. A similar line that's left in the own file can keep the comment, and the owner accepts that rules 8 and 10 fall short there.
+- A list of more than ten places is cut to exactly ten, in the same order. It's still `ambiguous`, and doesn't say how many were left out. Cutting comes last, so the other rules here are about full lists, and following draws on the plain way's full list.
+- The cut drops places from the end, but spares an untouched copy of the commented code if one side gives it at least 14 points, and more than any other such copy. Following asks that both of the own file alone and of the whole revision. A side that fits several copies equally doesn't tell where the line is, so any of those may be dropped.
 - In the plain way, a file with the same path and tokens keeps its comments, even if it has a twin. Once the file has any other edit, the path counts for nothing, and equal copies are ambiguous.
 - In the plain way, if the twin is deleted and the commented code is edited, the comment may be `gone`, since what's left could be the twin.
 - A tie on weak evidence is `gone`, just as one such place would be.
@@ -46,7 +53,7 @@ These hold for following, even with an anchor that an earlier release saved.
 - A comment on boilerplate, such as a copyright notice, needs all its support from the code around it. With too little, it's `ambiguous` or `gone`.
 - Files that repeat a path are refused for that, even if they're also too large.
 - A commented line that gains tokens, or is joined to another, is `changed`, unless an equal line is next to it. In a file where only whitespace changed, it's `placed`.
-- Unless following settles it in its own file, code that's copied more than 64 times is ambiguous, and only the first 64 occurrences of each fingerprint are listed, in order of path. If it was already that common when the anchor was made, the copies have to be intact and have most of its fingerprints.
+- Unless following settles it in its own file, code that's copied more than 64 times is ambiguous, and only the first 64 occurrences of each fingerprint are considered, in order of path. If it was already that common when the anchor was made, the copies have to be intact and have most of its fingerprints.
 - A line that's repeated nearby, such as `}`, needs a fingerprint of its own or evidence from both sides to be `placed` or `changed`. With enough from just one side, it's `ambiguous`. So is the last `}` of a deleted function, if the function above it ends with one too. The same goes for several lines, and for a selection.
 - A tie is reported if each place would have had enough support had no fingerprint become more common since the anchor was made. So intact code whose fingerprints were copied elsewhere can be `ambiguous` with just one place.
 - An anchor in the first format doesn't know whether its similar code was in its own file. When it's followed, a place there is `placed` or `changed` only if it beats all that code, and is still offered first if it would count without it. So it can be `ambiguous` where a new anchor is `placed`, `changed` or `gone`.

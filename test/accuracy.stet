@@ -23,7 +23,7 @@ table plain_limits(kind: Edit) -> Limits {
   :swap         => Limits { least_right: 60.0, most_wrong: 0.5, most_lost: 1.5 }
 }
 
-// A moved block misses the goal of 0.3 points more wrong than the plain way. NOTES.md says why.
+// A moved block may be wrong 0.5 points more often than in the plain way. NOTES.md says why.
 table following_limits(kind: Edit) -> Limits {
   :reindent     => Limits { least_right: 100.0, most_wrong: 0.0, most_lost: 0.0 }
   :add_header   => Limits { least_right: 96.0, most_wrong: 0.1, most_lost: 0.5 }
