@@ -4,7 +4,7 @@ import ./anchor { Anchor, Mark, Side, side_of }
 import ./corpus { Corpus }
 import ./evidence { is_beside, is_electorate, is_whole_copy, side_points }
 import ./search { estimate_span, is_within, stands_alone, total_worth }
-import ./source { Source }
+import ./source { Place, Source }
 import ./tokens { RunHasher, Span, Tokens }
 import ./verdict { Candidate, Support, Verdict, min_support }
 import ./votes {
@@ -170,6 +170,24 @@ fn rivals_by_side(
   proposed_starts(corpus, voters_for(corpus, anchor))
     .filter(other => has_backing(corpus.sources[other.file], anchor, other.start, side, least))
     .map(other => offer(other.file, Span { start: other.start, end: other.start + anchor.size }, 0))
+}
+
+// Returns the copies that the code on one side tells from all the others.
+pub fn pointed_to(corpus: Corpus, anchor: Anchor) -> List<Place> {
+  if corpus.sources.is_empty() { return [] }
+  pointed_to_by(corpus, anchor, :before) + pointed_to_by(corpus, anchor, :after)
+}
+
+// Returns the copy that gets the most from a side, if that's enough and no other gets as much.
+fn pointed_to_by(corpus: Corpus, anchor: Anchor, side: Side) -> List<Place> {
+  proved require corpus.sources.size > 0
+
+  backed = proposed_starts(corpus, voters_for(corpus, anchor))
+    .filter(one => has_backing(corpus.sources[one.file], anchor, one.start, side, min_support))
+    .map(one => (one, side_support(corpus.sources[one.file].tokens, anchor, one.start, side)))
+  (best, most) = backed.max_by(((_, support)) => support) else return []
+  if backed.any(((other, support)) => support == most and other != best) { return [] }
+  [corpus.sources[best.file].place(Span { start: best.start, end: best.start + anchor.size })]
 }
 
 fn proposed_starts(corpus: Corpus, voters: [Voter]) -> List<Proposal> {
