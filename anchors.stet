@@ -12,10 +12,11 @@ import ./core/evidence {
   has_no_copy_beside, has_witnesses, is_altered, is_copy, is_singled_out, reading_of,
   intact_means_copy,
 }
-import ./core/offers { with_offers }
-import ./core/own_file { find_unchanged, judge_alone }
+import ./core/offers { pointed_to, with_offers }
+import ./core/own_file { find_unchanged, judge_alone, pointed_to_alone }
 import ./core/revision { Revision }
 import ./core/search { find_at_home, hold_vote, is_within }
+import ./core/shortlist { max_places, shortlist }
 import ./core/source
 import ./core/tokens { Span }
 import ./core/verdict { Candidate, Verdict }
@@ -30,7 +31,7 @@ pub type Place = source.Place
 pub type Outcome =
   | placed(Place)           // The commented code is here, and only its whitespace may differ.
   | changed(Place)          // It was edited or replaced, and this is what stands in its place.
-  | ambiguous(List<Place>)  // It may be at any of these. The best supported is first.
+  | ambiguous(List<Place>)  // It may be at any of these, ten at most. The best supported is first.
   | gone                    // There's too little evidence for any place.
 
 pub type BadRange = no_such_file | outside_file | blank_file
@@ -80,6 +81,21 @@ pub fn Index.anchor_bytes(self, path: Str, start: Int, end: Int) -> Anchor fails
 // file was at `old_path` when the anchor was made, and is at `new_path` now, if it still exists.
 // Its places are listed before any others.
 pub fn Index.follow(self, wanted: Anchor, old_path: Str, new_path: Str) -> Outcome {
+  full = @follow_in_full(wanted, old_path, new_path)
+  if full is :ambiguous(places) and places.size > max_places {
+    var spared = pointed_to(@corpus(), wanted)
+    if @revision.find_path(new_path) is some(file) {
+      spared.append(pointed_to_alone(Corpus.alone(@revision, file), wanted))
+    }
+
+    return :ambiguous(shortlist(places, spared))
+  }
+
+  full
+}
+
+// Follows an anchor, and lists every place, however many there are.
+internal fn Index.follow_in_full(self, wanted: Anchor, old_path: Str, new_path: Str) -> Outcome {
   claim never panics
   claim every place in result.places() {
     any within in @revision.sources { within.holds(place) }
@@ -89,7 +105,11 @@ pub fn Index.follow(self, wanted: Anchor, old_path: Str, new_path: Str) -> Outco
   // another file. So all that those two claim is true of it.
   spec own = @locate_alone(wanted, old_path, new_path)
   claim if result is :placed(place) | :changed(place) {
-    if place.path == new_path { result == own } else { own is :gone and result == @locate(wanted) }
+    if place.path == new_path {
+      result == own
+    } else {
+      own is :gone and result == @locate_in_full(wanted)
+    }
   }
 
   // Nothing that the plain way finds can unsettle a comment that's placed in its own file.
@@ -101,10 +121,10 @@ pub fn Index.follow(self, wanted: Anchor, old_path: Str, new_path: Str) -> Outco
 
   // Nor are the plain way's lost, unless the own file settles the comment.
   claim (own is :placed(_) | :changed(_))
-    or every place in @locate(wanted).places() { result.places().has(place) }
+    or every place in @locate_in_full(wanted).places() { result.places().has(place) }
 
   alone = @locate_alone(wanted, old_path, new_path)
-  if alone is :placed(_) { alone } else { reconcile(alone, @locate(wanted), new_path) }
+  if alone is :placed(_) { alone } else { reconcile(alone, @locate_in_full(wanted), new_path) }
 }
 
 // Returns what the own file gives when no other file is looked at.
@@ -187,6 +207,17 @@ fn joined(own: [Place], plain: [Place], own_path: Str) -> List<Place> {
 
 // Finds the code that an anchor was made for, in the plain way: all the files count the same.
 pub fn Index.locate(self, wanted: Anchor) -> Outcome {
+  full = @locate_in_full(wanted)
+  if full is :ambiguous(places) and places.size > max_places {
+    // Near copies can outvote an untouched line that has lost one side, and it mustn't be dropped.
+    return :ambiguous(shortlist(places, pointed_to(@corpus(), wanted)))
+  }
+
+  full
+}
+
+// Locates an anchor, and lists every place, however many there are.
+internal fn Index.locate_in_full(self, wanted: Anchor) -> Outcome {
   claim never panics
   claim every place in result.places() {
     any within in @revision.sources { within.holds(place) }

@@ -4,7 +4,7 @@ import ./corpus { Corpus }
 import ./evidence {
   has_witnesses, intact_means_copy, is_beside, is_just_copy, reading_of, weighing_adds_no_witness,
 }
-import ./offers { best_first, is_listed, with_offers }
+import ./offers { best_first, is_listed, pointed_to, with_offers }
 import ./revision { identity_at }
 import ./search { find_contenders, hold_vote, is_within }
 import ./source { Place, Source }
@@ -63,6 +63,12 @@ pub fn judge_alone(own: Corpus, anchor: Anchor) -> Verdict {
   // Weights that are too high can make code look deleted when the true ones wouldn't.
   if listed.is_empty() and hopeful.marks != anchor.marks { listed = find_contenders(own, hopeful) }
   if listed.is_empty() { :nothing } else { :undecided(best_first(listed)) }
+}
+
+// Returns the copies that one side points to, by any weights that the file is judged with.
+pub fn pointed_to_alone(own: Corpus, anchor: Anchor) -> List<Place> {
+  if anchor.alone is some(alone) { return pointed_to(own, anchor.weighed(alone)) }
+  pointed_to(own, anchor) + pointed_to(own, anchor.weighed(best_case))
 }
 
 fn judge(own: Corpus, anchor: Anchor) -> Verdict {

@@ -71,7 +71,7 @@ fn main() {
   check(
     "64 copies of a file",
     List.filled(64, random_file(edit rng)),
-    (outcome, _, _) => outcome is :ambiguous(places) and places.size == 64,
+    (outcome, _, _) => outcome is :ambiguous(places) and places.size == 10,
     is_placed_at,
   )
   check(

@@ -1,5 +1,5 @@
 // Code that's everywhere can't place a comment.
-import anchors { File, Index }
+import /anchors { File, Index }
 import ./helpers { describe, index_of, refund, shipping }
 
 const notice = "# Copyright 2027 The Harbor Authors. All rights reserved.\n"
@@ -10,21 +10,25 @@ fn many(count: Int, content: Str, other: Str) -> Index {
   Index(paths.map(path => File { path, content }) + [File { path: "other", content: other }])
 }
 
-test "any number of equal copies is ambiguous, and up to 64 are listed" {
+test "any number of equal copies is ambiguous, and ten of the first 64 are listed" {
   (count, line) = (each(2, 3, 5, 17, 64, 65, 200), each(1, 4, 6))
   anchor = index_of([("a", refund)]).anchor("a", line, line)
-  expect many(count, refund, shipping).locate(anchor) is :ambiguous(places)
+  index = many(count, refund, shipping)
+  expect index.locate_in_full(anchor) is :ambiguous(places)
     and places.size == min(count, 64)
     and places.all(place => place.first_line == line)
+    and index.locate(anchor) == :ambiguous(places.first_items(10))
 }
 
 test "any number of equal copies of edited code is ambiguous too" {
   count = each(2, 3, 5, 17, 64, 65, 200)
   anchor = index_of([("a", refund)]).anchor("a", 5, 5)
   renamed = refund.replace("order", "order2").replace("payment", "payment2")
-  expect many(count, renamed, shipping).locate(anchor) is :ambiguous(places)
+  index = many(count, renamed, shipping)
+  expect index.locate_in_full(anchor) is :ambiguous(places)
     and places.size == min(count, 64)
     and places.all(place => place.first_line == 5)
+    and index.locate(anchor) == :ambiguous(places.first_items(10))
 }
 
 test "a notice that's in every file follows the code below it" {

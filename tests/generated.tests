@@ -1,7 +1,7 @@
 // Tries the package's rules on random revisions. They're made of few words, so they're full of
 // repeats, near copies and tiny files.
-import anchors { Anchor, File, Index, Outcome, Place }
 import random
+import /anchors { Anchor, File, Index, Outcome, Place }
 import ./helpers { Way, describe }
 
 data Document { path: Text, lines: List<Text> }
@@ -212,7 +212,7 @@ test "code that's found in one copy of a revision is ambiguous in two, and both 
   (before, after) = revisions(edit rng)
   (single, double) = (index_of(copies(after, ["a/"])), index_of(copies(after, ["a/", "z/"])))
   for comment in random_comments(before, edit rng) {
-    outcome = double.locate(comment.anchor)
+    outcome = double.locate_in_full(comment.anchor)
     match single.locate(comment.anchor) {
       :placed(found) | :changed(found) => for path in [found.path, "z/{found.path[2..]}"] {
         expect outcome is :ambiguous(places) and places.any(place => {
@@ -352,8 +352,36 @@ test "following agrees with locating in the own file alone, and then in all of t
       (anchor, lone_anchor) =
         (old_index.anchor(document.path, line, line), old_alone.anchor(document.path, line, line))
       if choice_of_marks(anchor) != choice_of_marks(lone_anchor) { continue }
-      expect index.follow(anchor, document.path, document.path)
-        == followed(alone.locate(lone_anchor), index.locate(anchor), document.path)
+      expect index.follow_in_full(anchor, document.path, document.path)
+        == followed(alone.locate_in_full(lone_anchor), index.locate_in_full(anchor), document.path)
+    }
+  }
+}
+
+test "only a long list is cut, to ten of its places in order, and only intact code moves up" (
+  seed: u32,
+) {
+  way = each(Way.all)
+  var rng = random.new(seed)
+  (before, after) = revisions(edit rng)
+  folders = List.filled_by([0, 4, 12][rng.below(3)], i => "{i}/")
+  others = copies(after, folders.map(folder => folder[..]))
+  documents = after + others + copies(before[..rng.below(2)], ["old/"])
+  index = index_of(documents)
+  for comment in random_comments(before, edit rng) {
+    outcome = comment.find(index, way)
+    full = way.find_in_full(index, comment.anchor, comment.path, comment.path)
+    all = places_in(full)
+    if all.size <= 10 {
+      expect outcome == full
+      continue
+    }
+
+    :ambiguous(listed) = outcome else panic("a cut list is still ambiguous")
+    expect listed.size == 10 and listed[0] == all[0]
+    expect listed == all.filter(place => listed.has(place))
+    for place in listed {
+      expect all[..10].has(place) or code_at(documents, place) == comment.code
     }
   }
 }

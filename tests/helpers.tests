@@ -1,5 +1,5 @@
-import anchors { Anchor, File, Index, Outcome }
 import codec
+import /anchors { Anchor, File, Index, Outcome }
 
 pub const shipping = """
   def shipping_cost(parcel, zone):
@@ -69,6 +69,21 @@ pub fn Way.find(self, index: Index, anchor: Anchor, old_path: Str, new_path: Str
     :plain => index.locate(anchor)
     :following => index.follow(anchor, old_path, new_path)
     :following_first_format => index.follow(in_first_format(anchor), old_path, new_path)
+  }
+}
+
+// Returns what that gives before a long list is cut.
+pub fn Way.find_in_full(
+  self,
+  index: Index,
+  anchor: Anchor,
+  old_path: Str,
+  new_path: Str,
+) -> Outcome {
+  match self {
+    :plain => index.locate_in_full(anchor)
+    :following => index.follow_in_full(anchor, old_path, new_path)
+    :following_first_format => index.follow_in_full(in_first_format(anchor), old_path, new_path)
   }
 }
 

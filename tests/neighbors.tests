@@ -1,6 +1,6 @@
 // Draws short, repeated lines amid code that's unique, and edits the code beside them.
-import anchors { Outcome }
 import random
+import /anchors { Anchor, Index, Outcome }
 import ./helpers { Way, index_of }
 
 const stock_lines: List<Text> = ["}", "})", "} else \{", "break", "return err", "return nil, err"]
@@ -37,14 +37,19 @@ fn layout(height: Int, edit rng: random.Rng) -> Layout {
 
 fn Layout.content(self) -> Text { (@above + @code + @below).join("\n") }
 
+fn Layout.anchor(self) -> Anchor {
+  index_of([("a", @content())]).anchor("a", @above.size + 1, @above.size + @code.size)
+}
+
+fn Layout.copied_to(self, paths: [Text]) -> Index {
+  content = @content()
+  index_of(paths.map(path => (path[..], content[..])))
+}
+
 // Comments on the code of one layout, and looks for it in some files that all have another. The
 // last is its own.
 fn locate_code(before: Layout, after: Layout, paths: [Text], way: Way = :plain) -> Outcome {
-  (old_content, new_content) = (before.content(), after.content())
-  anchor = index_of([("a", old_content)])
-    .anchor("a", before.above.size + 1, before.above.size + before.code.size)
-  index = index_of(paths.map(path => (path[..], new_content[..])))
-  way.find(index, anchor, "a", paths[paths.size - 1])
+  way.find(after.copied_to(paths), before.anchor(), "a", paths[paths.size - 1])
 }
 
 // Whether the comment is placed on a layout's code, or the reviewer is offered that code.
@@ -73,8 +78,17 @@ test "untouched code is placed or offered, whatever is done to one side of it" (
   }
 
   paths = List.filled_by([1, 1, 2, 5, 64][rng.below(5)], i => "new/{i}")
+  full = after.copied_to(paths).locate_in_full(before.anchor())
+  for path in paths { expect after.is_reached(path, full) }
+
+  // A side can't tell equal copies apart, so those may be cut from a long list.
   outcome = locate_code(before, after, paths)
-  for path in paths { expect after.is_reached(path, outcome) }
+  if paths.size > 1 and full is :ambiguous(places) and places.size > 10 {
+    expect outcome == :ambiguous(places[..10])
+  } else {
+    for path in paths { expect after.is_reached(path, outcome) }
+  }
+
   for way in [Way.following, :following_first_format] {
     expect after.is_reached(paths[paths.size - 1], locate_code(before, after, paths, way))
   }
