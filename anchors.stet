@@ -12,11 +12,11 @@ import ./core/evidence {
   has_no_copy_beside, has_witnesses, is_altered, is_copy, is_singled_out, reading_of,
   intact_means_copy,
 }
-import ./core/offers { pointed_to, with_offers }
-import ./core/own_file { find_unchanged, judge_alone, pointed_to_alone }
+import ./core/offers { is_pointed_to, pointed_to, singled_out_is_pointed_to, with_offers }
+import ./core/own_file { find_unchanged, is_pointed_to_alone, judge_alone, pointed_to_alone }
 import ./core/revision { Revision }
 import ./core/search { find_at_home, hold_vote, is_within }
-import ./core/shortlist { max_places, shortlist }
+import ./core/shortlist { is_drawn_from, max_places, shortlist }
 import ./core/source
 import ./core/tokens { Span }
 import ./core/verdict { Candidate, Verdict }
@@ -31,7 +31,7 @@ pub type Place = source.Place
 pub type Outcome =
   | placed(Place)           // The commented code is here, and only its whitespace may differ.
   | changed(Place)          // It was edited or replaced, and this is what stands in its place.
-  | ambiguous(List<Place>)  // It may be at any of these, ten at most. The best supported is first.
+  | ambiguous(List<Place>)  // Up to ten places where it may be. The best supported is first.
   | gone                    // There's too little evidence for any place.
 
 pub type BadRange = no_such_file | outside_file | blank_file
@@ -81,6 +81,36 @@ pub fn Index.anchor_bytes(self, path: Str, start: Int, end: Int) -> Anchor fails
 // file was at `old_path` when the anchor was made, and is at `new_path` now, if it still exists.
 // Its places are listed before any others.
 pub fn Index.follow(self, wanted: Anchor, old_path: Str, new_path: Str) -> Outcome {
+  claim never panics
+  claim result.places().size <= 10
+  claim every place in result.places() {
+    any within in @revision.sources { within.holds(place) }
+  }
+
+  // Unless a list is cut, this is the full outcome, so all that's claimed of that is true of it.
+  spec uncut = @follow_in_full(wanted, old_path, new_path)
+  claim result.is_cut_from(uncut)
+
+  // The cut keeps what one side points to, and otherwise the first places.
+  claim every place in uncut.places() {
+    if @is_spared(wanted, new_path, place) { result.places().has(place) }
+  }
+
+  claim every i, place in result.places() {
+    place == uncut.places()[i] or @is_spared(wanted, new_path, place)
+  }
+
+  // The own file still comes first.
+  spec own = @locate_alone(wanted, old_path, new_path)
+  claim own.places().size == 0 or result.places()[0] == own.places()[0]
+  claim comes_first(new_path, result.places())
+
+  // Unless it settles the comment, untouched code is offered if one side tells where that is.
+  claim (own is :placed(_) | :changed(_))
+    or find_at_home(@revision, wanted) is not none
+    or @has_singled_out(wanted, result.places())
+
+  proof singled_out_is_pointed_to(@corpus(), wanted)
   full = @follow_in_full(wanted, old_path, new_path)
   if full is :ambiguous(places) and places.size > max_places {
     var spared = pointed_to(@corpus(), wanted)
@@ -207,6 +237,29 @@ fn joined(own: [Place], plain: [Place], own_path: Str) -> List<Place> {
 
 // Finds the code that an anchor was made for, in the plain way: all the files count the same.
 pub fn Index.locate(self, wanted: Anchor) -> Outcome {
+  claim never panics
+  claim result.places().size <= 10
+  claim every place in result.places() {
+    any within in @revision.sources { within.holds(place) }
+  }
+
+  // Unless a list is cut, this is the full outcome, so all that's claimed of that is true of it.
+  spec uncut = @locate_in_full(wanted)
+  claim result.is_cut_from(uncut)
+
+  // The cut keeps what one side points to, and otherwise the first places.
+  claim every place in uncut.places() {
+    if is_pointed_to(@corpus(), wanted, place) { result.places().has(place) }
+  }
+
+  claim every i, place in result.places() {
+    place == uncut.places()[i] or is_pointed_to(@corpus(), wanted, place)
+  }
+
+  // So it never loses untouched code, if the code on one side of it tells where it is.
+  claim find_at_home(@revision, wanted) is not none or @has_singled_out(wanted, result.places())
+
+  proof singled_out_is_pointed_to(@corpus(), wanted)
   full = @locate_in_full(wanted)
   if full is :ambiguous(places) and places.size > max_places {
     // Near copies can outvote an untouched line that has lost one side, and it mustn't be dropped.
@@ -248,16 +301,7 @@ internal fn Index.locate_in_full(self, wanted: Anchor) -> Outcome {
   }
 
   // Code that's untouched is never lost, if the code on one side of it tells where it is.
-  claim find_at_home(@revision, wanted) is not none or every file, within in @revision.sources {
-    every span: Span {
-      every side: Side {
-        if is_singled_out(@corpus(), wanted, file, span, side)
-            and is_proposed(@corpus(), wanted, file, span.start) {
-          result.places().has(within.place(span))
-        }
-      }
-    }
-  }
+  claim find_at_home(@revision, wanted) is not none or @has_singled_out(wanted, result.places())
 
   // Otherwise the vote and the offers decide, so all that they claim is true of the outcome.
   claim find_at_home(@revision, wanted) is not none
@@ -313,6 +357,36 @@ internal spec fn Outcome.places(self) -> [Place] {
     :placed(place) | :changed(place) => [place]
     :ambiguous(places) => places
     :gone => []
+  }
+}
+
+// Whether it's the full outcome, or has ten places from a longer list, starting with its first.
+spec fn Outcome.is_cut_from(self, full: Outcome) -> Bool {
+  if full.places().size <= 10 { return self == full }
+  self is :ambiguous(places)
+    and places.size == 10
+    and places[0] == full.places()[0]
+    and is_drawn_from(places, full.places())
+}
+
+// Whether some places include every copy that the code on one side singles out.
+spec fn Index.has_singled_out(self, wanted: Anchor, places: [Place]) -> Bool {
+  every file, within in @revision.sources {
+    every span: Span {
+      every side: Side {
+        if is_singled_out(@corpus(), wanted, file, span, side)
+            and is_proposed(@corpus(), wanted, file, span.start) {
+          places.has(within.place(span))
+        }
+      }
+    }
+  }
+}
+
+// Whether one side points to a place, either in all the files or in the own file alone.
+spec fn Index.is_spared(self, wanted: Anchor, own_path: Str, place: Place) -> Bool {
+  is_pointed_to(@corpus(), wanted, place) or any file, within in @revision.sources {
+    within.path == own_path and is_pointed_to_alone(Corpus.alone(@revision, file), wanted, place)
   }
 }
 

@@ -4,7 +4,7 @@ import ./corpus { Corpus }
 import ./evidence {
   has_witnesses, intact_means_copy, is_beside, is_just_copy, reading_of, weighing_adds_no_witness,
 }
-import ./offers { best_first, is_listed, pointed_to, with_offers }
+import ./offers { best_first, is_listed, is_pointed_to, pointed_to, with_offers }
 import ./revision { identity_at }
 import ./search { find_contenders, hold_vote, is_within }
 import ./source { Place, Source }
@@ -67,6 +67,10 @@ pub fn judge_alone(own: Corpus, anchor: Anchor) -> Verdict {
 
 // Returns the copies that one side points to, by any weights that the file is judged with.
 pub fn pointed_to_alone(own: Corpus, anchor: Anchor) -> List<Place> {
+  claim never panics
+  claim result.size <= 4
+  claim every place: Place { result.has(place) == is_pointed_to_alone(own, anchor, place) }
+
   if anchor.alone is some(alone) { return pointed_to(own, anchor.weighed(alone)) }
   pointed_to(own, anchor) + pointed_to(own, anchor.weighed(best_case))
 }
@@ -85,4 +89,9 @@ fn judge(own: Corpus, anchor: Anchor) -> Verdict {
   // A winner came from a fair vote, so it's only called intact if it has just the commented tokens.
   proof if verdict is :winner(found) { intact_means_copy(own, anchor, reading_of(found)) }
   with_offers(own, anchor, verdict)
+}
+
+pub spec fn is_pointed_to_alone(own: Corpus, anchor: Anchor, place: Place) -> Bool {
+  is_pointed_to(own, anchor.weighed(anchor.alone else best_case), place)
+    or (anchor.alone is none and is_pointed_to(own, anchor, place))
 }
