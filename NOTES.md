@@ -1,7 +1,7 @@
 # Notes
 
 ## Open questions
-- **Should a cut list always be just the first ten?** That would break rule 8 when ten near copies outvote an untouched line that one side points to. I kept rule 8, so such a line stays, at the end of the list, and a later one of the first ten makes room. No list in the benchmark on Go's library needs that.
+- **Should a cut list always be just the first ten?** That would break rule 8 when ten near copies outvote an untouched line that one side points to. I kept rule 8, so such a line stays, and the last of the other places makes room, even if that's in the own file. No list in the benchmark on Go's library needs that.
 
 ## Rules that must always hold
 These hold both for following and for the plain way.
@@ -36,7 +36,7 @@ These hold in both ways, and for anchors in either format.
   - `ambiguous` stands, and the plain way's other places are added after the own file's, in their order.
   - `gone`, or no file at that path, gives the plain way's outcome. If that's `placed` or `changed` in the own file, it's `ambiguous` with that one place.
   - In any list, all the places in the own file come before those in other files, even one that only the plain way lists.
-- When a block moves to a new file, following may be wrong up to 0.5 points more often than the plain way. A similar line that's left in the own file can keep the comment, and the owner accepts that rules 8 and 10 fall short there.
+- When a block moves to a new file, following may be wrong up to 0.5 points more often than the plain way. A similar line that's left in the own file can keep the comment, so rules 8 and 10 fall short there.
 - A list of more than ten places is cut to exactly ten, in the same order. It's still `ambiguous`, and doesn't say how many were left out. Cutting comes last, so the other rules here are about full lists, and following draws on the plain way's full list.
 - The cut drops places from the end, but spares an untouched copy of the commented code if one side gives it at least 14 points, and more than any other such copy. Following asks that both of the own file alone and of the whole revision. A side that fits several copies equally doesn't tell where the line is, so any of those may be dropped.
 - In the plain way, a file with the same path and tokens keeps its comments, even if it has a twin. Once the file has any other edit, the path counts for nothing, and equal copies are ambiguous.

@@ -49,7 +49,7 @@ demo/main.stet shows all four outcomes, in the plain way. Build it with `stet bu
 |-|-|
 | `:placed(place)` | The same tokens are here. Only whitespace may differ. |
 | `:changed(place)` | The code was edited or replaced, and this is in its place. The edges are an estimate, and can take in code that it moved past. |
-| `:ambiguous(places)` | The votes can't settle it. The best supported place is first, except that following puts the own file's before all others. There may be just one, as when one of two twins is left, and the right one may be missing. |
+| `:ambiguous(places)` | The votes can't settle it. There are ten places at most, and a list of ten may have been cut. The best supported place is first, except that following puts the own file's before all others. There may be just one, as when one of two twins is left, and the right one may be missing. |
 | `:gone` | There's too little evidence for any place. That doesn't show that the code was deleted. |
 
 A `Place` has a `path`, a `first_line` and `last_line`, and the byte offsets `start` and `end`.
@@ -80,6 +80,8 @@ That's the plain way. Following places the comment at once if the own file has t
 | `ambiguous` | That, with the plain way's other places added. |
 | `gone`, or is missing | The plain way's. If that's `placed` or `changed` in the own file, it's `ambiguous` with that one place. |
 
+Last, in either way, a list of more than ten places is cut to ten by dropping places from its end. The outcome doesn't say how many. An untouched copy of the commented code is spared if one side *points to* it, by giving it at least 14 points and more than any other such copy. Following also spares one that a side points to in the own file alone.
+
 Both ways use the same eight fingerprints, so old copies in other files can still sway which ones are chosen.
 
 ## Speed and accuracy
@@ -102,7 +104,9 @@ This is what became of 5,000 comments on random single lines of that library, wh
 | Its block is deleted | | 0.6% / 0.5% | 26% / 26% | 73% / 73% |
 | Just the line is deleted | | 0.0% / 0.0% | 35% / 35% | 65% / 65% |
 
-**Following is wrong more often when a block moves to another file,** by 0.4 points. The own file then looks just as if the block had been deleted, and a similar line that's left there can keep the comment.
+**Following is wrong more often when a block moves to another file,** by 0.4 points, and may be by up to 0.5. The own file then looks just as if the block had been deleted, and a similar line that's left there can keep the comment.
+
+**A cut list may have lost the right place.** In following, that happens to 1.6% of these comments when their block moves, and under 0.1% for any other edit. In the plain way it's up to 1.9%.
 
 A short or repeated line is found by its neighbors, so it does worse when it's parted from them. **An untouched line can still be `gone`** if the untouched code around it gives it under 14 points. That takes three fairly rare fingerprints, which is often all that an anchor has above a short line. So it happens when:
 - its only untouched neighbors are boilerplate, or were already repeated elsewhere
@@ -114,6 +118,13 @@ To measure your own code, run `stet build bench/main.stet -o tmp/bench`, and the
 
 ## What's proved, and what's tested
 The proofs use a plain model of what tokens and lines are (core/model.stet), and the scanner is proved to match it. The rules about several calls are in proved.stet.
+
+**Proved for cutting a list,** in both ways and both formats:
+- **You're never offered more than ten places.** A longer list is cut to exactly ten, and no other outcome is touched.
+- **A cut never picks a place or adds one.** The outcome is still `ambiguous`, and its places are from the full list, in its order. They're its first ones, and any that a side points to. The very first always stays, and in following the own file's still come before all others.
+- **A cut never drops a place that one side points to,** among the copies that were proposed.
+
+Where the rest of this page says that a place is listed or offered, that's in the full list, before any cut.
 
 **Proved for following,** in both formats:
 - **Renaming a file never detaches a comment,** and nor does reindenting it. If the own file has the same tokens as before, the comment is `placed` on the same tokens, whatever happens to the other files.
@@ -133,7 +144,7 @@ The proofs use a plain model of what tokens and lines are (core/model.stet), and
 - **A tie has no winner.** A winner leads every other place that a fingerprint proposed by 6 points, including places that were pruned or merged. That leaves out changed code whose votes all come from one side of it, or where the votes say at least as strongly that it was deleted.
 - **A tie between files is reported.** If nothing wins, and two such places in different files each have 14 points by step 7, the outcome is `ambiguous` and lists both.
 - **A clear winner is chosen.** Once the places are merged, one that meets all of step 5 wins unless step 6 refuses it, or step 8 or 9 finds it a rival. That step 6 doesn't refuse too much is only tested.
-- **Untouched code is placed or offered, if one side tells where it is.** That means that the fingerprints on that side are just where they were, and give it at least 14 points, more than the similar code had, and more than they give any other place. If nothing wins, the 14 points are enough. An offer never makes anything `placed` or `changed`.
+- **Untouched code is placed or offered, if one side tells where it is.** That means that the fingerprints on that side are just where they were, and give it at least 14 points, more than the similar code had, and more than they give any other place. Such code is never cut from a list. If nothing wins, the 14 points are enough to be in the full list. An offer never makes anything `placed` or `changed`.
 - **A comment on a whole line is never `changed` on the neighbor that it swapped with.** No line of a `changed` place has just the commented tokens, and nor does the nearest line with code above or below it. That a swapped line is listed when nothing wins is only tested.
 
 The proofs about ties and offers start from the places that were proposed, and the votes that were found for them. A fingerprint that's just where it's expected is proved to vote. The rest of the finding is only tested: winnowing, the fingerprint table, fingerprints that have drifted, and the edges of changed code.
