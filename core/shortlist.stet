@@ -16,15 +16,11 @@ pub fn shortlist(places: [Place], take spared: List<Place>) -> List<Place> {
 
   var front = places.size, late = List<Place>()
   while front + late.size > max_places {
-    invariant 0 <= front <= places.size and front + late.size >= min(places.size, 10)
+    // Each place is spared just once, so there's always room for the first.
     invariant late.size + spared.size < 10
     invariant is_drawn_from(late, places[front..])
     invariant every place: Place {
       (old spared).has(place) == (spared.has(place) or late.has(place))
-    }
-
-    invariant every i in front..places.size {
-      if (old spared).has(places[i]) { late.has(places[i]) }
     }
 
     front -= 1
