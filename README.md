@@ -117,45 +117,45 @@ A short or repeated line is found by its neighbors, so it does worse when it's p
 To measure your own code, run `stet build bench/main.stet -o tmp/bench`, and then `tmp/bench FOLDER .go 1`.
 
 ## What's proved, and what's tested
-The proofs use a plain model of what tokens and lines are (core/model.stet), and the scanner is proved to match it. The rules about several calls are in proved.stet.
+The proofs use a plain model of what tokens and lines are (core/model.stet), and the scanner is proved to match it. The rules about several calls are in proved.stet. Points and steps are those of "How it works".
 
-**Proved for cutting a list,** in both ways and both formats:
+**Once a file's tokens have changed, nothing proves that the place you get is the right one.** The proofs say that the vote keeps its rules. Similar code can still win it, most often when a few lines are deleted or reordered. REVIEWS.md has examples and rates.
+
+**Proved for both ways,** and both formats:
+- **Every range lies within its file,** in bytes and in lines, whatever the anchor, even a damaged one. That its lines are the ones that its bytes are on is only tested.
+- **Making, following, locating, saving and reading an anchor can't panic.** For `Index(files)`, that's only tested.
+- **The order of the files makes no difference.** Files that are accepted give the very same index in any order, and files that are too large in one order are in all.
+- **Reindenting alone never detaches a comment.** If a file keeps its path and its tokens, each of its comments is `placed` on the same tokens, whatever happens to the other files. In the plain way, the exception is another file whose path and tokens have the same 64-bit hash. That an anchor is made for the tokens that you asked for is only tested.
+- **A saved anchor reads back the same.** Damaged bytes aren't always refused, and usually read as a different anchor. That an earlier release's anchors still find their code is only tested.
+- **`placed` code has as many tokens as the commented code, with the same 32-bit hash, and `changed` code doesn't.** The tokens themselves aren't compared, so a rare edit that keeps the hash is still `placed`.
+- **A comment on one whole line is never `changed` on the neighbor that it swapped with.** No line in a `changed` place, or next to it, has just the commented tokens. That the swapped line is placed or offered is only tested, and the comment can still be `changed` farther off.
 - **You're never offered more than ten places.** A longer list is cut to exactly ten, and no other outcome is touched.
-- **A cut never picks a place or adds one.** The outcome is still `ambiguous`, and its places are from the full list, in its order. They're its first ones, and any that a side points to. The very first always stays, and in following the own file's still come before all others.
-- **A cut never drops a place that one side points to,** among the copies that were proposed.
+- **A cut never picks a place or adds one.** The outcome is still `ambiguous`. It keeps the full list's first places, and any that a side points to, in the same order. The very first always stays.
 
 Where the rest of this page says that a place is listed or offered, that's in the full list, before any cut.
 
 **Proved for following,** in both formats:
-- **Renaming a file never detaches a comment,** and nor does reindenting it. If the own file has the same tokens as before, the comment is `placed` on the same tokens, whatever happens to the other files.
-- **If the own file alone gives `placed`, that's the outcome,** and nothing else places a comment in that file. That the other files can't sway what it gives alone is only tested.
-- **Whatever places the own file gives alone come first,** and every place in it is listed before any in another file. A comment is only `placed` or `changed` in another file if its own gives none, and then that's the plain way's outcome. Unless the own file gives `placed` or `changed`, all the plain way's places are there too.
-- **The own file is judged by the same vote and offers,** so what's proved below about weak evidence, ties and clear winners holds of what it gives alone, with its own weights. A winner there has the support of fingerprints that weren't boilerplate in the whole old revision. That it doesn't rest on intact code that was boilerplate in other files is only tested.
-- What's proved below about ranges, panics, the order of the files, the tokens of `placed` and `changed` code, and swaps holds for following too.
+- **Renaming alone never detaches a comment.** If the own file has the same tokens as before, the comment is `placed` on the same tokens, whatever happens to the other files.
+- **If the own file, judged alone, gives `placed`, that's the outcome,** and nothing else places a comment in that file. That the other files can't sway that judgment is only tested.
+- **The own file's places come first,** even after a cut. Unless it gives `placed` or `changed`, all the plain way's places are listed too.
+- **A comment only goes to another file if its own has no place for it.** Then it gets the plain way's outcome.
 
-**Proved for anchors and the plain way:**
-- **Every range lies within its file,** in bytes and in lines, whatever the anchor, even a damaged one. That its lines are the ones that its bytes are on is only tested.
-- **Making, locating, saving and reading an anchor can't panic.** For `Index(files)`, that's only tested.
-- **Reindenting never detaches a comment.** Changing a line's indentation changes no token. If a file keeps its path and its tokens, each of its comments is `placed` on the same tokens, whatever happens to the other files. The exception is another file whose path and tokens have the same 64-bit hash. That an anchor is made for the tokens that you asked for is only tested.
-- **The order of the files makes no difference.** Files that are accepted give the very same index in any order, and files that are too large in one order are in all.
-- **A saved anchor reads back the same,** and no other bytes are accepted as one.
-- **Weak evidence never places a comment,** outside its own unchanged file. A winner has at least 14 points, and more than the similar code had. Those points come from fingerprints that are really in its file, each counted once, and step 5's rule about sides holds. So its file has three of the anchor's fingerprints that aren't boilerplate, or one and the commented tokens, which then aren't boilerplate in the new revision. Counting how often a fingerprint occurs, and scoring the similar code, are only tested.
-- **`placed` code has as many tokens as the commented code, with the same 32-bit hash, and `changed` code doesn't.**
-- **A tie has no winner.** A winner leads every other place that a fingerprint proposed by 6 points, including places that were pruned or merged. That leaves out changed code whose votes all come from one side of it, or where the votes say at least as strongly that it was deleted.
+**Proved for the vote,** which is held unless the comment's file is unchanged. The plain way holds it in all the files, and following holds it first in the own file alone.
+- **Weak evidence never places a comment.** A winner has at least 14 points, more than the similar code had, and meets step 5's rule about sides. Each fingerprint that votes for it is really in its file, and counts once. So that file has three of the anchor's fingerprints that aren't boilerplate, or one and the commented tokens, which then aren't boilerplate either. Counting how often a fingerprint occurs, and scoring the similar code, are only tested. So is refusing, in the own file, commented tokens that are boilerplate in other files.
+- **A tie has no winner.** A winner leads every other place by 6 points. That leaves out changed code whose votes all come from one side of it, or where the votes say at least as strongly that it was deleted.
 - **A tie between files is reported.** If nothing wins, and two such places in different files each have 14 points by step 7, the outcome is `ambiguous` and lists both.
-- **A clear winner is chosen.** Once the places are merged, one that meets all of step 5 wins unless step 6 refuses it, or step 8 or 9 finds it a rival. That step 6 doesn't refuse too much is only tested.
-- **Untouched code is placed or offered, if one side tells where it is.** That means that the fingerprints on that side are just where they were, and give it at least 14 points, more than the similar code had, and more than they give any other place. Such code is never cut from a list. If nothing wins, the 14 points are enough to be in the full list. An offer never makes anything `placed` or `changed`.
-- **A comment on a whole line is never `changed` on the neighbor that it swapped with.** No line of a `changed` place has just the commented tokens, and nor does the nearest line with code above or below it. That a swapped line is listed when nothing wins is only tested.
+- **A clear winner is chosen.** A place that meets all of step 5 wins, unless step 6 refuses it, or step 8 or 9 finds it a rival. That step 6 doesn't refuse too much is only tested.
+- **Untouched code is placed or offered, if one side tells where it is.** The fingerprints on that side have to be just where they were, and give it at least 14 points, more than the similar code had, and more than they give any other place. Such code is never cut from a list. If nothing wins, the 14 points are enough to be listed. An offer never makes anything `placed` or `changed`. This goes by the points in all the files, and in following it's only proved where the own file doesn't give `placed` or `changed`.
 
-The proofs about ties and offers start from the places that were proposed, and the votes that were found for them. A fingerprint that's just where it's expected is proved to vote. The rest of the finding is only tested: winnowing, the fingerprint table, fingerprints that have drifted, and the edges of changed code.
+The proofs about ties, offers and what a side points to cover only the places that a fingerprint proposed, with the votes that were found for them. A fingerprint that's just where it's expected is proved to vote. The rest of the finding is only tested: winnowing, the fingerprint table, fingerprints that have drifted, and the edges of changed code.
 
 **Only tested,** by examples and on random revisions:
 - Following gives what the table of its rules says, compared with locating in an index of the own file alone. Adding, editing and deleting other files doesn't change a comment that's placed in its own.
 - If the own file has a place for a new anchor, an anchor of 64 bytes gets a place in that file first too.
 - In the plain way, code that's found in one copy of a revision is ambiguous in two, and both are listed. Two copies within one file aren't told apart if they have the same code around them, and up to 200 copies are ambiguous.
-- A stock line such as `}` amid unique code is placed or offered in both ways, whatever is added or removed on one side of it, and when it swaps with its neighbor.
+- A stock line such as `}` amid unique code is placed or offered in both ways, whatever is added or removed on one side of it, and when it swaps with its neighbor. On real code a swap can still go wrong (REVIEWS.md, bug 3).
 - Unrelated code and boilerplate place nothing, from the files to the outcome.
-- Deleting lines or a file doesn't hand their comments to similar code that was already there.
+- Deleting lines or a file doesn't hand their comments to similar code that was already there. On real code that fails for 6 to 8% of comments when two to five lines are deleted (REVIEWS.md, bug 1).
 - Indentation changes no anchor, and no outcome when there are other edits too.
 - Moved and edited code is found. In each way, each kind of edit in the benchmark has a floor for the comments that are found, and ceilings for those that land wrongly or are lost. tests/accuracy.tests checks those on made-up code. test/accuracy.stet holds the table above to within about two points, and half a point or so for wrong places, but is skipped unless Go 1.26 is installed.
 - The winnowing and the fingerprint table agree with plain versions.
