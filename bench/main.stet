@@ -1,5 +1,6 @@
 // Measures speed and accuracy on a folder of real code.
-import ./trial { Edit, Trial, Way, read_documents }
+import ./edits { Edit }
+import ./trial { Trial, Way, read_documents }
 
 fn main() -> u8 {
   [folder, suffix, height] = Env.args() else {

@@ -3,7 +3,8 @@
 import exec
 import io
 import system
-import /bench/trial { Edit, Limits, Trial, read_documents }
+import /bench/edits { Edit }
+import /bench/trial { Limits, Trial, read_documents }
 
 const go_version = "go1.26"
 

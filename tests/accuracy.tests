@@ -1,7 +1,8 @@
 // Floors for how many comments are found, and ceilings for how many land wrongly. The code is made
 // up, but has what makes real code hard: a notice in each file, stock lines and near copies.
 import random
-import /bench/trial { Document, Edit, Limits, Trial }
+import /bench/edits { Document, Edit }
+import /bench/trial { Limits, Trial }
 
 const notice = "// Copyright 2027 The Harbor Authors. All rights reserved."
 
