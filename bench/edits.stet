@@ -9,8 +9,14 @@ const added_line_count = 20
 
 pub data Document { path: Text, lines: List<Text> }
 
-// Lines count from 0 here, and `end` is excluded.
-pub data Lines { document: Int, start: Int, end: Int }
+// Returns how many bytes come before a line.
+pub fn Document.offset_of(self, line: Int) -> Int { @lines[..line].sum(above => above.size + 1) }
+
+// Some bytes of a line.
+pub data Columns { start: Int, end: Int }
+
+// Lines count from 0 here, and `end` is excluded. A selection is within one line.
+pub data Lines { document: Int, start: Int, end: Int, selection: Columns? = none }
 
 fn Lines.moved_by(self, count: Int) -> Lines {
   Lines { ..self, start: @start + count, end: @end + count }
@@ -29,6 +35,59 @@ pub type Edit =
   | add_above
   | add_below
   | swap
+  | delete_neighbor
+  | word_add_header
+  | word_rename
+
+// What a comment has to be on.
+pub type Subject = any_lines | words
+
+pub table subject_of(kind: Edit) -> Subject {
+  :word_add_header or :word_rename => :words
+  else                             => :any_lines
+}
+
+// Returns a comment on `size` lines, or on up to that many words of one line, if the draw suits.
+pub fn choose(
+  documents: [Document],
+  document: Int,
+  subject: Subject,
+  size: Int,
+  edit rng: random.Rng,
+) -> Lines? {
+  lines = documents[document].lines
+  match subject {
+    :any_lines => choose_lines(lines, Lines { document, start: 0, end: lines.size }, size, edit rng)
+    :words => {
+      line = try choose_lines(lines, Lines { document, start: 0, end: lines.size }, 1, edit rng)
+      words = words_of(lines[line.start])
+      if words.is_empty() { return none }
+      chosen = words[rng.below(words.size)..].first_items(size)
+      Lines {
+        ..line,
+        selection: Columns { start: chosen[0].start, end: chosen[chosen.size - 1].end },
+      }
+    }
+  }
+}
+
+fn choose_lines(lines: [Text], within: Lines, count: Int, edit rng: random.Rng) -> Lines? {
+  if within.end - within.start < count { return none }
+  start = within.start + rng.below(within.end - within.start - count + 1)
+  end = start + count
+  if lines[start].is_blank() or lines[end - 1].is_blank() { return none }
+  Lines { ..within, start, end }
+}
+
+fn words_of(line: Str) -> List<Columns> {
+  var words = List<Columns>(), start = 0
+  for word in line.split_in(separators) {
+    if not word.is_empty() { words.push(Columns { start, end: start + word.size }) }
+    start += word.size + 1
+  }
+
+  words
+}
 
 // Makes an edit, and returns where the comment belongs afterward.
 pub fn apply(
@@ -42,7 +101,7 @@ pub fn apply(
     (max(comment.start - block_margin, 0), min(comment.end + block_margin, lines.size))
   match kind {
     :reindent => for edit line in lines { line = "  {line.trim()}" }
-    :add_header => {
+    :add_header | :word_add_header => {
       lines.insert(0, new_line(edit rng))
       return comment.moved_by(1)
     }
@@ -78,23 +137,45 @@ pub fn apply(
         end: comment.end - top,
       }
     }
-    :delete_lines => {
-      lines.remove_range(comment.start, comment.end)
-      return none
-    }
-    :delete_block => {
-      lines.remove_range(top, bottom)
-      return none
-    }
+    :delete_lines => return delete_around(edit lines, comment, 0, 0)
+    :delete_block => return delete_around(edit lines, comment, block_margin, block_margin)
     :add_above => {
       lines.replace_range(comment.start, comment.start, added_lines(edit rng))
       return comment.moved_by(added_line_count)
     }
     :add_below => lines.replace_range(comment.end, comment.end, added_lines(edit rng))
     :swap => return swap_with_neighbor(edit lines, comment, edit rng)
+    :delete_neighbor => return delete_neighbor(edit lines, comment, edit rng)
+    :word_rename => return surround(edit lines[comment.start], comment, "", "_new")
   }
 
   comment
+}
+
+// Deletes the commented lines and some on each side, so the comment belongs nowhere.
+fn delete_around(edit lines: List<Text>, comment: Lines, above: Int, below: Int) -> Lines? {
+  lines.remove_range(max(comment.start - above, 0), min(comment.end + below, lines.size))
+  none
+}
+
+// Deletes the nearest line above or below that isn't blank, if there is one.
+fn delete_neighbor(edit lines: List<Text>, comment: Lines, edit rng: random.Rng) -> Lines {
+  if rng.chance(0.5) {
+    at = lines[..comment.start].find_last_where(line => not line.is_blank()) else return comment
+    lines.remove(at)
+    return comment.moved_by(-1)
+  }
+
+  blanks = lines[comment.end..].find_where(line => not line.is_blank()) else return comment
+  lines.remove(comment.end + blanks)
+  comment
+}
+
+fn surround(edit line: Text, comment: Lines, left: Str, right: Str) -> Lines {
+  Columns { start, end } = comment.selection else panic("the comment is on words")
+  line.insert(end, right)
+  line.insert(start, left)
+  Lines { ..comment, selection: Columns { start: start + left.size, end: end + left.size } }
 }
 
 // Swaps the commented lines with the nearest line above or below that isn't blank. There's no edit

@@ -18,23 +18,24 @@ fn main() -> u8 {
   megabytes = documents.sum(document => document.lines.sum(line => line.size + 1)) / 1_000_000
   file_count = documents.size
   var run = Trial(documents, line_count)
-  if run.made.is_empty() {
+  if run.comment_count() == 0 {
     Log.line("found no file there that's long enough to comment on")
     return 1
   }
 
   Console.print("{file_count} files, {megabytes} MB, indexed in {run.index_time}")
-  Console.print("{run.made.size} anchors made in {run.anchor_time}")
-  Console.print("edit          way          right   wrong   ambig    gone  locating")
+  Console.print("{run.comment_count()} anchors made in {run.anchor_time}")
+  Console.print("edit              way          right   wrong   ambig    gone offered  locating")
   for kind in Edit.all {
+    if not run.can_measure(kind) { continue }
     both = run.measure(kind)
     for way in Way.all {
       rates = both.of(way)
-      shares = [rates.right, rates.wrong, rates.ambiguous, rates.gone].map(
-        rate => "{rate.to_fixed(1)}%".pad_start(8)
+      shares = [rates.right, rates.wrong, rates.ambiguous, rates.gone, rates.offered].map(
+        rate => "{rate.to_fixed(2)}%".pad_start(8)
       )
       Console.print(
-        "{kind.name.pad_end(14)}{way.name.pad_end(10)}{shares.join("")}  {rates.elapsed}"
+        "{kind.name.pad_end(18)}{way.name.pad_end(10)}{shares.join("")}  {rates.elapsed}"
       )
     }
   }

@@ -1,16 +1,28 @@
 // Comments on random lines of many files, edits those files in memory in one way at a time, and
 // checks where each comment ends up. The benchmark and the tests of accuracy share this.
-import anchors { Anchor, File, Index, Outcome }
+import anchors { Anchor, File, Index, Outcome, Place }
 import io
 import random
-import ./edits { Document, Edit, Lines, apply }
+import ./edits { Document, Edit, Lines, Subject, apply, choose, subject_of }
 
 const max_comments = 5000
 
 pub type Way = following | plain
 
 // What became of the comments, in percent, and how long it took to locate them.
-pub data Rates { right: F64, wrong: F64, ambiguous: F64, gone: F64, elapsed: Duration }
+pub data Rates {
+  right: F64,
+  wrong: F64,
+  ambiguous: F64,
+  gone: F64,
+
+  // Those that are ambiguous, with the right place listed.
+  offered: F64,
+
+  // Those whose code was deleted.
+  deleted: F64,
+  elapsed: Duration,
+}
 
 pub data BothRates { following: Rates, plain: Rates }
 
@@ -18,13 +30,21 @@ pub fn BothRates.of(self, way: Way) -> Rates {
   if way is :plain { @plain } else { @following }
 }
 
+data Comment { subject: Subject, lines: Lines, anchor: Anchor }
+
 pub type Trial {
   documents: List<Document>,
-  comments: List<Lines>,
-  pub readonly made: List<Anchor>,
+  comments: List<Comment>,
   pub readonly index_time: Duration,
   pub readonly anchor_time: Duration,
   rng: random.Rng,
+}
+
+pub fn Trial.comment_count(self) -> Size { @comments.size }
+
+// Some code has nothing for an edit to work on.
+pub fn Trial.can_measure(self, kind: Edit) -> Bool {
+  @comments.any(comment => comment.subject == subject_of(kind))
 }
 
 pub fn read_documents(folder: Path, suffix: Str) -> List<Document> {
@@ -40,15 +60,25 @@ pub fn read_documents(folder: Path, suffix: Str) -> List<Document> {
   documents
 }
 
-// Makes comments that each have `line_count` lines.
-pub fn Trial.new(take documents: List<Document>, line_count: Int) -> Trial {
-  var rng = random.new(1)
-  comments = choose_comments(documents, line_count, edit rng)
+// Makes comments that each have `size` lines, or up to that many words.
+pub fn Trial.new(take documents: List<Document>, size: Int) -> Trial {
+  // Those on any lines have their own generator, so that the others don't change their rates.
+  var rng = random.new(1), other_rng = random.new(2)
+  chosen = choose_comments(documents, :any_lines, size, edit rng)
+    + choose_comments(documents, :words, size, edit other_rng)
   (index, index_time) = timed_index(documents)
   start = Clock.monotonic()
-  made =
-    comments.map(lines => index.anchor(documents[lines.document].path, lines.start + 1, lines.end))
-  Trial { documents, comments, made, index_time, anchor_time: Clock.monotonic() - start, rng }
+  comments = chosen.map(((subject, lines)) => {
+    Comment { subject, lines, anchor: anchor_for(index, documents[lines.document], lines) }
+  })
+
+  Trial { documents, comments, index_time, anchor_time: Clock.monotonic() - start, rng }
+}
+
+fn anchor_for(index: Index, document: Document, lines: Lines) -> Anchor {
+  columns = lines.selection else return index.anchor(document.path, lines.start + 1, lines.end)
+  offset = document.offset_of(lines.start)
+  index.anchor_bytes(document.path, offset + columns.start, offset + columns.end)
 }
 
 fn timed_index(documents: [Document]) -> (Index, Duration) {
@@ -61,14 +91,17 @@ fn timed_index(documents: [Document]) -> (Index, Duration) {
 }
 
 // Each file gets at most one comment, so that one comment's edit doesn't disturb another.
-fn choose_comments(documents: [Document], line_count: Int, edit rng: random.Rng) -> List<Lines> {
-  var comments = List<Lines>()
-  for i, document in documents {
-    if document.lines.size < line_count { continue }
-    start = rng.below(document.lines.size - line_count + 1)
-    end = start + line_count
-    if document.lines[start].is_blank() or document.lines[end - 1].is_blank() { continue }
-    comments.push(Lines { document: i, start, end })
+fn choose_comments(
+  documents: [Document],
+  subject: Subject,
+  size: Int,
+  edit rng: random.Rng,
+) -> List<(Subject, Lines)> {
+  var comments = List<(Subject, Lines)>()
+  for i in 0..documents.size {
+    if choose(documents, i, subject, size, edit rng) is some(lines) {
+      comments.push((subject, lines))
+    }
   }
 
   rng.sample(comments, min(comments.size, max_comments))
@@ -76,15 +109,16 @@ fn choose_comments(documents: [Document], line_count: Int, edit rng: random.Rng)
 
 // Makes an edit, and looks for the comments in both ways.
 pub fn Trial.measure(edit self, kind: Edit) -> BothRates {
+  comments = @comments.filter(comment => comment.subject == subject_of(kind))
   var edited = copy @documents
-  expected = @comments.map(comment => apply(kind, edit edited, comment, edit @rng))
+  expected = comments.map(comment => apply(kind, edit edited, comment.lines, edit @rng))
   (index, _) = timed_index(edited)
   BothRates {
     following: rates_of(edited, expected, i => {
-      path = edited[@comments[i].document].path
-      index.follow(@made[i], path, path)
+      path = edited[comments[i].lines.document].path
+      index.follow(comments[i].anchor, path, path)
     }),
-    plain: rates_of(edited, expected, i => index.locate(@made[i])),
+    plain: rates_of(edited, expected, i => index.locate(comments[i].anchor)),
   }
 }
 
@@ -93,17 +127,15 @@ fn rates_of(edited: [Document], expected: [Lines?], outcome_of: fn(Int) -> Outco
   outcomes = List.filled_by(expected.size, i => outcome_of(i))
   elapsed = Clock.monotonic() - start
 
-  var right = 0, wrong = 0, ambiguous = 0, gone = 0
+  var right = 0, wrong = 0, ambiguous = 0, gone = 0, offered = 0
   for i, outcome in outcomes {
     match outcome {
-      :placed(place) | :changed(place) => {
-        is_right = expected[i] is some(lines)
-          and place.path == edited[lines.document].path
-          and place.first_line <= lines.end
-          and lines.start < place.last_line
-        if is_right { right += 1 } else { wrong += 1 }
+      :placed(place) | :changed(place) if is_right(edited, expected[i], place) => right += 1
+      :placed(_) | :changed(_) => wrong += 1
+      :ambiguous(places) => {
+        ambiguous += 1
+        if places.any(place => is_right(edited, expected[i], place)) { offered += 1 }
       }
-      :ambiguous(_) => ambiguous += 1
       :gone => gone += 1
     }
   }
@@ -113,8 +145,21 @@ fn rates_of(edited: [Document], expected: [Lines?], outcome_of: fn(Int) -> Outco
     wrong: percent(wrong, outcomes.size),
     ambiguous: percent(ambiguous, outcomes.size),
     gone: percent(gone, outcomes.size),
+    offered: percent(offered, outcomes.size),
+    deleted: percent(expected.count(lines => lines is none), outcomes.size),
     elapsed,
   }
+}
+
+// Whether a place overlaps the lines or the selection where a comment belongs.
+fn is_right(edited: [Document], expected: Lines?, place: Place) -> Bool {
+  lines = expected else return false
+  document = edited[lines.document]
+  if place.path != document.path { return false }
+  columns =
+    lines.selection else return place.first_line <= lines.end and lines.start < place.last_line
+  offset = document.offset_of(lines.start)
+  place.start < offset + columns.end and offset + columns.start < place.end
 }
 
 fn percent(count: Int, total: Int) -> F64 { 100.0 * F64(count) / F64(total) }
@@ -125,6 +170,9 @@ pub data Limits {
   least_right: F64,
   most_wrong: F64,
   most_lost: F64,
+
+  // These are right, or have the right place listed.
+  least_reached: F64 = 0.0,
 
   // How many points more often than the plain way it may be wrong.
   most_extra_wrong: F64 = 0.3,
@@ -142,19 +190,24 @@ pub fn Trial.shortfalls(
     for way in Way.all {
       limits = if way is :plain { plain_limits(kind) } else { following_limits(kind) }
       rates = both.of(way)
-      (right, lost) = if kind is :delete_lines | :delete_block {
+      (right, lost) = if rates.deleted > 0.0 {
         (rates.gone, 0.0)
       } else {
         (rates.right, rates.gone)
       }
 
+      reached = rates.right + rates.offered
       if not (right >= limits.least_right
           and rates.wrong <= min(limits.most_wrong, both.plain.wrong + limits.most_extra_wrong)
-          and lost <= limits.most_lost) {
-        shown = [right, rates.wrong, lost].map(rate => rate.to_fixed(2))
-        found.push(
-          "{kind.name}, {way.name}: {shown[0]}% right, {shown[1]}% wrong, {shown[2]}% lost"
-        )
+          and lost <= limits.most_lost
+          and reached >= limits.least_reached) {
+        shown = [
+          ("right", right),
+          ("wrong", rates.wrong),
+          ("lost", lost),
+          ("reached", reached),
+        ].map(((name, rate)) => "{rate.to_fixed(2)}% {name}")
+        found.push("{kind.name}, {way.name}: {shown.join(", ")}")
       }
     }
   }
