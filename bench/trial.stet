@@ -81,6 +81,8 @@ fn anchor_for(index: Index, document: Document, lines: Lines) -> Anchor {
   index.anchor_bytes(document.path, offset + columns.start, offset + columns.end)
 }
 
+pub fn index_of(documents: [Document]) -> Index { timed_index(documents).0 }
+
 fn timed_index(documents: [Document]) -> (Index, Duration) {
   contents = documents.map(document => document.lines.join("\n"))
   files =
@@ -112,7 +114,7 @@ pub fn Trial.measure(edit self, kind: Edit) -> BothRates {
   comments = @comments.filter(comment => comment.subject == subject_of(kind))
   var edited = copy @documents
   expected = comments.map(comment => apply(kind, edit edited, comment.lines, edit @rng))
-  (index, _) = timed_index(edited)
+  index = index_of(edited)
   BothRates {
     following: rates_of(edited, expected, i => {
       path = edited[comments[i].lines.document].path

@@ -1,12 +1,8 @@
 // Holds the package to the rates that README.md gives for the Go standard library. It's skipped
 // without that version of Go, and tests/accuracy.tests has limits that apply everywhere.
-import exec
-import io
-import system
 import /bench/edits { Edit }
-import /bench/trial { Limits, Trial, read_documents }
-
-const go_version = "go1.26"
+import /bench/trial { Limits, Trial }
+import ./support/go { library_or_skip }
 
 // These leave a little room, since another patch release has other files to draw from.
 table plain_limits(kind: Edit) -> Limits {
@@ -47,18 +43,9 @@ table following_limits(kind: Edit) -> Limits {
 }
 
 fn main() -> u8 {
-  found = exec.output("go env GOVERSION GOROOT", timeout: 1m) catch _ { "" }
-  [version, root] = found.lines() else return skip("Go isn't installed")
-  if not version.starts_with(go_version) { return skip("the rates are for {go_version}") }
-
-  var run = Trial(read_documents("{system.any_path(root)}/src", ".go"), 1)
+  library = library_or_skip("go1.26") else return 0
+  var run = Trial(library, 1)
   shortfalls = run.shortfalls(plain_limits, following_limits)
   for line in shortfalls { Console.print(line) }
   u8(not shortfalls.is_empty())
-}
-
-fn skip(reason: Str) -> u8 {
-  Console.print("skipped: {reason}")
-  if Env.get("SKIP_FILE") is some(file) { io.save("{file}", reason) }
-  0
 }

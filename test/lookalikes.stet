@@ -1,0 +1,60 @@
+// Makes edits in the Go standard library that leave code which looks like the commented code.
+import anchors { Anchor, Index, Outcome, Place }
+import /bench/edits { Document }
+import /bench/trial { index_of }
+import ./support/go { library_or_skip }
+
+fn main() {
+  // The line numbers are this release's.
+  library = library_or_skip("go1.26.8") else return
+  delete(file(library, "container/list/list.go"), 109, 109, 110)
+  delete(file(library, "slices/iter.go"), 88, 81, 90)
+  delete(file(library, "crypto/des/block.go"), 64, 64, 64)
+  surround(file(library, "runtime/unsafe.go"), 102, "len", "", "gth")
+}
+
+fn file(library: [Document], path: Str) -> Document {
+  library.first_where(document => document.path == path) else panic("the library has no {path}")
+}
+
+fn on_line(document: Document, line: Int) -> Anchor {
+  index_of([document]).anchor(document.path, line, line)
+}
+
+fn without(document: Document, first: Int, last: Int) -> Document {
+  Document { ..document, lines: document.lines[..first - 1] + document.lines[last..] }
+}
+
+fn delete(document: Document, line: Int, first: Int, last: Int) {
+  after = index_of([without(document, first, last)])
+  check(document.path, on_line(document, line), after, outcome => outcome is :ambiguous(_) | :gone)
+}
+
+// Selects a word, and adds text on each side of it.
+fn surround(document: Document, line: Int, word: Str, left: Str, right: Str) {
+  column = document.lines[line - 1].find_bytes(word) else panic("the line has no {word}")
+  start = document.offset_of(line - 1) + column
+  anchor = index_of([document]).anchor_bytes(document.path, start, start + word.size)
+  var edited = copy document
+  edited.lines[line - 1].insert(column + word.size, right)
+  edited.lines[line - 1].insert(column, left)
+  check(document.path, anchor, index_of([edited]), outcome => {
+    reaches(outcome, place => place.start <= start + left.size < place.end)
+  })
+}
+
+// Whether the right place is picked or offered.
+fn reaches(outcome: Outcome, is_right: fn(Place) -> Bool) -> Bool {
+  match outcome {
+    :placed(place) | :changed(place) => is_right(place)
+    :ambiguous(places) => places.any(place => is_right(place))
+    :gone => false
+  }
+}
+
+fn check(path: Str, anchor: Anchor, after: Index, is_right: fn(Outcome) -> Bool) {
+  if not is_right(after.locate(anchor)) { panic("the comment in {path} went wrong") }
+  if not is_right(after.follow(anchor, path, path)) {
+    panic("the comment in {path} went wrong when it was followed")
+  }
+}

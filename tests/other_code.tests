@@ -1,0 +1,51 @@
+// A comment isn't put on code that it was never about, however well that code now fits its marks.
+import ./helpers { Way, describe, index_of, refund, report }
+
+const shop = refund + report
+
+fn deleter(name: Str) -> Text {
+  "def delete_{name}(db, {name}_id):\n    db.{name}s.remove({name}_id)\n    db.commit()\n"
+}
+
+const user = deleter("user")
+const order = deleter("order")
+const invoice = deleter("invoice")
+
+const ways = [Way.plain, :following]
+
+// Says what becomes of a comment on a line of the old file `a`.
+fn find(way: Way, before: Str, line: Int, after: [(Str, Str)]) -> Text {
+  describe(way.find(index_of(after), index_of([("a", before)]).anchor("a", line, line), "a", "a"))
+}
+
+// Says what becomes of a comment on the first such text from a line on, and what text is picked.
+fn find_text(way: Way, before: Str, line: Int, selected: Str, after: Str) -> Text {
+  top = before.lines()[..line - 1].sum(above => above.size + 1)
+  start =
+    top + (before[top..].find_bytes(selected) else panic("the test selects text that's there"))
+  anchor = index_of([("a", before)]).anchor_bytes("a", start, start + selected.size)
+  outcome = way.find(index_of([("a", after)]), anchor, "a", "a")
+  if outcome is :placed(place) | :changed(place) {
+    "{describe(outcome)} {after[place.start..place.end]}"
+  } else {
+    describe(outcome)
+  }
+}
+
+test "a deleted function's comment doesn't go to the equal line of the one above" {
+  expect find(each(ways), user + order + invoice, 6, [("a", user + invoice)]) == "ambiguous a:3 a:6"
+}
+
+test "a selection in a deleted line doesn't go to another line" {
+  (selected, offered) = each(("payment", 5), ("gateway", 3), ("note=reason", 4))
+  after = shop.replace("{shop.lines()[4]}\n", "")
+  expect find_text(each(ways), shop, 5, selected, after) == "ambiguous a:{offered}"
+}
+
+test "repeated code is still found when its neighbors tell it from the rest" {
+  (way, deleters) = (each(Way.all), user + order + invoice)
+  expect find(way, deleters, 6, [("a", "import os\n{deleters}")]) == "placed a:7"
+  expect find(way, deleters, 5, [("a", user + invoice + order)]) == "placed a:8"
+  expect find_text(way, shop, 5, "payment", "import os\n{shop}") == "placed a:6 payment"
+  expect find_text(way, shop, 5, "note", shop.replace("note", "why")) == "changed a:5 why"
+}
