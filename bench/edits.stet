@@ -38,13 +38,18 @@ pub type Edit =
   | delete_neighbor
   | word_add_header
   | word_rename
+  | delete_2
+  | delete_3
+  | delete_5
+  | delete_9
+  | word_delete_line
 
 // What a comment has to be on.
 pub type Subject = any_lines | words
 
 pub table subject_of(kind: Edit) -> Subject {
-  :word_add_header or :word_rename => :words
-  else                             => :any_lines
+  :word_add_header or :word_rename or :word_delete_line => :words
+  else => :any_lines
 }
 
 // Returns a comment on `size` lines, or on up to that many words of one line, if the draw suits.
@@ -137,7 +142,11 @@ pub fn apply(
         end: comment.end - top,
       }
     }
-    :delete_lines => return delete_around(edit lines, comment, 0, 0)
+    :delete_lines | :word_delete_line => return delete_around(edit lines, comment, 0, 0)
+    :delete_2 => return delete_around(edit lines, comment, 0, 1)
+    :delete_3 => return delete_around(edit lines, comment, 1, 1)
+    :delete_5 => return delete_around(edit lines, comment, 2, 2)
+    :delete_9 => return delete_around(edit lines, comment, 4, 4)
     :delete_block => return delete_around(edit lines, comment, block_margin, block_margin)
     :add_above => {
       lines.replace_range(comment.start, comment.start, added_lines(edit rng))

@@ -47,75 +47,95 @@ fn made_up_code() -> List<Document> {
 
 // Nothing here is left to chance, so each limit is within a few comments of the rate today.
 table one_line(kind: Edit) -> Limits {
-  :reindent        => Limits { least_right: 100.0, most_wrong: 0.0, most_lost: 0.0 }
-  :add_header      => Limits { least_right: 97.5, most_wrong: 0.0, most_lost: 0.2 }
-  :edit_nearby     => Limits { least_right: 85.0, most_wrong: 0.7, most_lost: 4.0 }
-  :edit_word       => Limits { least_right: 87.5, most_wrong: 0.2, most_lost: 4.0 }
-  :rewrite_line    => Limits { least_right: 84.0, most_wrong: 0.3, most_lost: 7.0 }
-  :rename          => Limits { least_right: 91.0, most_wrong: 0.2, most_lost: 1.5 }
-  :move_block      => Limits { least_right: 95.5, most_wrong: 0.4, most_lost: 1.0 }
-  :delete_lines    => Limits { least_right: 80.0, most_wrong: 0.0, most_lost: 0.0 }
-  :delete_block    => Limits { least_right: 88.5, most_wrong: 0.6, most_lost: 0.0 }
-  :add_above       => Limits { least_right: 55.5, most_wrong: 0.0, most_lost: 9.0 }
-  :add_below       => Limits { least_right: 52.5, most_wrong: 0.0, most_lost: 10.5 }
-  :swap            => Limits { least_right: 63.0, most_wrong: 0.0, most_lost: 0.6 }
-  :delete_neighbor => Limits { least_right: 87.5, most_wrong: 0.0, most_lost: 0.5 }
-  :word_add_header => Limits { least_right: 98.5, most_wrong: 0.0, most_lost: 0.2 }
-  :word_rename     => Limits { least_right: 97.5, most_wrong: 0.0, most_lost: 0.4 }
+  :reindent         => Limits { least_right: 100.0, most_wrong: 0.0, most_lost: 0.0 }
+  :add_header       => Limits { least_right: 97.5, most_wrong: 0.0, most_lost: 0.2 }
+  :edit_nearby      => Limits { least_right: 85.0, most_wrong: 0.7, most_lost: 4.0 }
+  :edit_word        => Limits { least_right: 87.5, most_wrong: 0.2, most_lost: 4.0 }
+  :rewrite_line     => Limits { least_right: 84.0, most_wrong: 0.3, most_lost: 7.0 }
+  :rename           => Limits { least_right: 91.0, most_wrong: 0.2, most_lost: 1.5 }
+  :move_block       => Limits { least_right: 95.5, most_wrong: 0.4, most_lost: 1.0 }
+  :delete_lines     => Limits { least_right: 80.0, most_wrong: 0.0, most_lost: 0.0 }
+  :delete_block     => Limits { least_right: 88.5, most_wrong: 0.6, most_lost: 0.0 }
+  :add_above        => Limits { least_right: 55.5, most_wrong: 0.0, most_lost: 9.0 }
+  :add_below        => Limits { least_right: 52.5, most_wrong: 0.0, most_lost: 10.5 }
+  :swap             => Limits { least_right: 63.0, most_wrong: 0.0, most_lost: 0.6 }
+  :delete_neighbor  => Limits { least_right: 87.5, most_wrong: 0.0, most_lost: 0.5 }
+  :word_add_header  => Limits { least_right: 98.5, most_wrong: 0.0, most_lost: 0.2 }
+  :word_rename      => Limits { least_right: 97.5, most_wrong: 0.0, most_lost: 0.4 }
+  :delete_2         => Limits { least_right: 71.5, most_wrong: 0.0, most_lost: 0.0 }
+  :delete_3         => Limits { least_right: 69.0, most_wrong: 0.0, most_lost: 0.0 }
+  :delete_5         => Limits { least_right: 68.0, most_wrong: 0.0, most_lost: 0.0 }
+  :delete_9         => Limits { least_right: 77.5, most_wrong: 0.0, most_lost: 0.0 }
+  :word_delete_line => Limits { least_right: 78.5, most_wrong: 0.0, most_lost: 0.0 }
 }
 
 table six_lines(kind: Edit) -> Limits {
-  :reindent        => Limits { least_right: 100.0, most_wrong: 0.0, most_lost: 0.0 }
-  :add_header      => Limits { least_right: 99.0, most_wrong: 0.0, most_lost: 0.2 }
-  :edit_nearby     => Limits { least_right: 96.5, most_wrong: 0.2, most_lost: 0.3 }
-  :edit_word       => Limits { least_right: 92.0, most_wrong: 0.2, most_lost: 0.7 }
-  :rewrite_line    => Limits { least_right: 92.0, most_wrong: 0.2, most_lost: 1.0 }
-  :rename          => Limits { least_right: 91.5, most_wrong: 0.2, most_lost: 2.0 }
-  :move_block      => Limits { least_right: 98.5, most_wrong: 0.2, most_lost: 0.3 }
-  :delete_lines    => Limits { least_right: 93.0, most_wrong: 0.0, most_lost: 0.0 }
-  :delete_block    => Limits { least_right: 95.0, most_wrong: 0.2, most_lost: 0.0 }
-  :add_above       => Limits { least_right: 94.0, most_wrong: 0.0, most_lost: 0.8 }
-  :add_below       => Limits { least_right: 94.0, most_wrong: 0.0, most_lost: 0.2 }
-  :swap            => Limits { least_right: 95.5, most_wrong: 0.0, most_lost: 0.2 }
-  :delete_neighbor => Limits { least_right: 97.5, most_wrong: 0.0, most_lost: 0.2 }
-  :word_add_header => Limits { least_right: 98.5, most_wrong: 0.0, most_lost: 0.2 }
-  :word_rename     => Limits { least_right: 96.5, most_wrong: 0.0, most_lost: 0.4 }
+  :reindent         => Limits { least_right: 100.0, most_wrong: 0.0, most_lost: 0.0 }
+  :add_header       => Limits { least_right: 99.0, most_wrong: 0.0, most_lost: 0.2 }
+  :edit_nearby      => Limits { least_right: 96.5, most_wrong: 0.2, most_lost: 0.3 }
+  :edit_word        => Limits { least_right: 92.0, most_wrong: 0.2, most_lost: 0.7 }
+  :rewrite_line     => Limits { least_right: 92.0, most_wrong: 0.2, most_lost: 1.0 }
+  :rename           => Limits { least_right: 91.5, most_wrong: 0.2, most_lost: 2.0 }
+  :move_block       => Limits { least_right: 98.5, most_wrong: 0.2, most_lost: 0.3 }
+  :delete_lines     => Limits { least_right: 93.0, most_wrong: 0.0, most_lost: 0.0 }
+  :delete_block     => Limits { least_right: 95.0, most_wrong: 0.2, most_lost: 0.0 }
+  :add_above        => Limits { least_right: 94.0, most_wrong: 0.0, most_lost: 0.8 }
+  :add_below        => Limits { least_right: 94.0, most_wrong: 0.0, most_lost: 0.2 }
+  :swap             => Limits { least_right: 95.5, most_wrong: 0.0, most_lost: 0.2 }
+  :delete_neighbor  => Limits { least_right: 97.5, most_wrong: 0.0, most_lost: 0.2 }
+  :word_add_header  => Limits { least_right: 98.5, most_wrong: 0.0, most_lost: 0.2 }
+  :word_rename      => Limits { least_right: 96.5, most_wrong: 0.0, most_lost: 0.4 }
+  :delete_2         => Limits { least_right: 93.0, most_wrong: 0.0, most_lost: 0.0 }
+  :delete_3         => Limits { least_right: 93.0, most_wrong: 0.0, most_lost: 0.0 }
+  :delete_5         => Limits { least_right: 93.0, most_wrong: 0.0, most_lost: 0.0 }
+  :delete_9         => Limits { least_right: 93.5, most_wrong: 0.0, most_lost: 0.0 }
+  :word_delete_line => Limits { least_right: 84.0, most_wrong: 0.0, most_lost: 0.0 }
 }
 
 table one_line_followed(kind: Edit) -> Limits {
-  :reindent        => Limits { least_right: 100.0, most_wrong: 0.0, most_lost: 0.0 }
-  :add_header      => Limits { least_right: 99.5, most_wrong: 0.0, most_lost: 0.2 }
-  :edit_nearby     => Limits { least_right: 93.5, most_wrong: 0.3, most_lost: 1.5 }
-  :edit_word       => Limits { least_right: 96.0, most_wrong: 0.2, most_lost: 3.6 }
-  :rewrite_line    => Limits { least_right: 92.5, most_wrong: 0.2, most_lost: 6.5 }
-  :rename          => Limits { least_right: 98.5, most_wrong: 0.2, most_lost: 1.0 }
-  :move_block      => Limits { least_right: 95.5, most_wrong: 0.4, most_lost: 0.5 }
-  :delete_lines    => Limits { least_right: 80.0, most_wrong: 0.0, most_lost: 0.0 }
-  :delete_block    => Limits { least_right: 88.5, most_wrong: 0.6, most_lost: 0.0 }
-  :add_above       => Limits { least_right: 61.5, most_wrong: 0.0, most_lost: 7.5 }
-  :add_below       => Limits { least_right: 59.5, most_wrong: 0.0, most_lost: 6.5 }
-  :swap            => Limits { least_right: 66.5, most_wrong: 0.0, most_lost: 0.5 }
-  :delete_neighbor => Limits { least_right: 92.5, most_wrong: 0.0, most_lost: 0.2 }
-  :word_add_header => Limits { least_right: 99.5, most_wrong: 0.0, most_lost: 0.2 }
-  :word_rename     => Limits { least_right: 99.5, most_wrong: 0.0, most_lost: 0.2 }
+  :reindent         => Limits { least_right: 100.0, most_wrong: 0.0, most_lost: 0.0 }
+  :add_header       => Limits { least_right: 99.5, most_wrong: 0.0, most_lost: 0.2 }
+  :edit_nearby      => Limits { least_right: 93.5, most_wrong: 0.3, most_lost: 1.5 }
+  :edit_word        => Limits { least_right: 96.0, most_wrong: 0.2, most_lost: 3.6 }
+  :rewrite_line     => Limits { least_right: 92.5, most_wrong: 0.2, most_lost: 6.5 }
+  :rename           => Limits { least_right: 98.5, most_wrong: 0.2, most_lost: 1.0 }
+  :move_block       => Limits { least_right: 95.5, most_wrong: 0.4, most_lost: 0.5 }
+  :delete_lines     => Limits { least_right: 80.0, most_wrong: 0.0, most_lost: 0.0 }
+  :delete_block     => Limits { least_right: 88.5, most_wrong: 0.6, most_lost: 0.0 }
+  :add_above        => Limits { least_right: 61.5, most_wrong: 0.0, most_lost: 7.5 }
+  :add_below        => Limits { least_right: 59.5, most_wrong: 0.0, most_lost: 6.5 }
+  :swap             => Limits { least_right: 66.5, most_wrong: 0.0, most_lost: 0.5 }
+  :delete_neighbor  => Limits { least_right: 92.5, most_wrong: 0.0, most_lost: 0.2 }
+  :word_add_header  => Limits { least_right: 99.5, most_wrong: 0.0, most_lost: 0.2 }
+  :word_rename      => Limits { least_right: 99.5, most_wrong: 0.0, most_lost: 0.2 }
+  :delete_2         => Limits { least_right: 71.5, most_wrong: 0.0, most_lost: 0.0 }
+  :delete_3         => Limits { least_right: 69.0, most_wrong: 0.0, most_lost: 0.0 }
+  :delete_5         => Limits { least_right: 67.5, most_wrong: 0.0, most_lost: 0.0 }
+  :delete_9         => Limits { least_right: 76.5, most_wrong: 0.0, most_lost: 0.0 }
+  :word_delete_line => Limits { least_right: 78.0, most_wrong: 0.0, most_lost: 0.0 }
 }
 
 table six_lines_followed(kind: Edit) -> Limits {
-  :reindent        => Limits { least_right: 100.0, most_wrong: 0.0, most_lost: 0.0 }
-  :add_header      => Limits { least_right: 99.5, most_wrong: 0.0, most_lost: 0.2 }
-  :edit_nearby     => Limits { least_right: 99.5, most_wrong: 0.2, most_lost: 0.2 }
-  :edit_word       => Limits { least_right: 99.5, most_wrong: 0.2, most_lost: 0.2 }
-  :rewrite_line    => Limits { least_right: 99.5, most_wrong: 0.2, most_lost: 0.5 }
-  :rename          => Limits { least_right: 99.0, most_wrong: 0.2, most_lost: 0.8 }
-  :move_block      => Limits { least_right: 98.5, most_wrong: 0.2, most_lost: 0.3 }
-  :delete_lines    => Limits { least_right: 93.0, most_wrong: 0.0, most_lost: 0.0 }
-  :delete_block    => Limits { least_right: 95.0, most_wrong: 0.2, most_lost: 0.0 }
-  :add_above       => Limits { least_right: 98.5, most_wrong: 0.0, most_lost: 0.6 }
-  :add_below       => Limits { least_right: 99.0, most_wrong: 0.0, most_lost: 0.2 }
-  :swap            => Limits { least_right: 99.5, most_wrong: 0.0, most_lost: 0.2 }
-  :delete_neighbor => Limits { least_right: 99.5, most_wrong: 0.0, most_lost: 0.2 }
-  :word_add_header => Limits { least_right: 99.5, most_wrong: 0.0, most_lost: 0.2 }
-  :word_rename     => Limits { least_right: 99.5, most_wrong: 0.0, most_lost: 0.2 }
+  :reindent         => Limits { least_right: 100.0, most_wrong: 0.0, most_lost: 0.0 }
+  :add_header       => Limits { least_right: 99.5, most_wrong: 0.0, most_lost: 0.2 }
+  :edit_nearby      => Limits { least_right: 99.5, most_wrong: 0.2, most_lost: 0.2 }
+  :edit_word        => Limits { least_right: 99.5, most_wrong: 0.2, most_lost: 0.2 }
+  :rewrite_line     => Limits { least_right: 99.5, most_wrong: 0.2, most_lost: 0.5 }
+  :rename           => Limits { least_right: 99.0, most_wrong: 0.2, most_lost: 0.8 }
+  :move_block       => Limits { least_right: 98.5, most_wrong: 0.2, most_lost: 0.3 }
+  :delete_lines     => Limits { least_right: 93.0, most_wrong: 0.0, most_lost: 0.0 }
+  :delete_block     => Limits { least_right: 95.0, most_wrong: 0.2, most_lost: 0.0 }
+  :add_above        => Limits { least_right: 98.5, most_wrong: 0.0, most_lost: 0.6 }
+  :add_below        => Limits { least_right: 99.0, most_wrong: 0.0, most_lost: 0.2 }
+  :swap             => Limits { least_right: 99.5, most_wrong: 0.0, most_lost: 0.2 }
+  :delete_neighbor  => Limits { least_right: 99.5, most_wrong: 0.0, most_lost: 0.2 }
+  :word_add_header  => Limits { least_right: 99.5, most_wrong: 0.0, most_lost: 0.2 }
+  :word_rename      => Limits { least_right: 99.5, most_wrong: 0.0, most_lost: 0.2 }
+  :delete_2         => Limits { least_right: 93.0, most_wrong: 0.0, most_lost: 0.0 }
+  :delete_3         => Limits { least_right: 93.0, most_wrong: 0.0, most_lost: 0.0 }
+  :delete_5         => Limits { least_right: 93.0, most_wrong: 0.0, most_lost: 0.0 }
+  :delete_9         => Limits { least_right: 93.5, most_wrong: 0.0, most_lost: 0.0 }
+  :word_delete_line => Limits { least_right: 83.5, most_wrong: 0.0, most_lost: 0.0 }
 }
 
 test "enough comments on one line are found, and few land wrongly" {

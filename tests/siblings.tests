@@ -1,0 +1,99 @@
+// Draws files of functions that are much alike, and edits them so that the right place is known.
+import random
+import /anchors { Anchor, Outcome, Place }
+import ./helpers { Way, index_of }
+
+// Spaces separate the tokens, and each `_` is a name that only one function has.
+const statements: List<Text> = [
+  "db . commit ( )",
+  "db . _ . remove ( _ )",
+  "row , err := db . find ( ctx , _ )",
+  "if err != nil \{\nreturn nil , err\n}",
+  "if row . _ > limit \{\nlog ( row , limit )\n}",
+  "total += row . cents",
+  "count ++",
+]
+
+// Each has most of one list of statements.
+fn siblings(edit rng: random.Rng) -> List<List<Text>> {
+  body = rng.sample(statements, rng.between(2, statements.size))
+  List.filled_by(rng.between(3, 5), _ => {
+    kept = body.filter(_ => rng.chance(0.8)).map(statement => "{statement}\n").join("")
+    code = "func _ ( db , ctx ) \{\n{kept}}".replace("_", "n{rng.below(1 << 40)}")
+    code.lines().map(line => copy line)
+  })
+}
+
+data Selection { start: Int, end: Int }
+
+fn bytes_of(lines: [Text], line: Int) -> Selection {
+  start = lines[..line].sum(above => above.size + 1)
+  Selection { start, end: start + lines[line].size }
+}
+
+// Returns up to three tokens of a line.
+fn select(lines: [Text], line: Int, edit rng: random.Rng) -> Selection {
+  tokens = lines[line].words().map(word => copy word)
+  first = rng.below(tokens.size)
+  start = bytes_of(lines, line).start + bytes_of(tokens, first).start
+  Selection { start, end: start + tokens[first..].first_items(rng.between(1, 3)).join(" ").size }
+}
+
+fn on_line(lines: [Text], line: Int) -> Anchor {
+  index_of([("a", lines.join("\n"))]).anchor("a", line + 1, line + 1)
+}
+
+fn on_selection(lines: [Text], selection: Selection) -> Anchor {
+  index_of([("a", lines.join("\n"))]).anchor_bytes("a", selection.start, selection.end)
+}
+
+// Returns what each way gives, when `a` has been edited and `b` is new.
+fn outcomes(anchor: Anchor, a: Str, b: Str = "") -> List<Outcome> {
+  index = index_of([("a", a), ("b", b)])
+  [Way.plain, :following].map(way => way.find(index, anchor, "a", "a"))
+}
+
+fn Selection.overlaps(self, path: Str, place: Place) -> Bool {
+  place.path == path and place.start < @end and @start < place.end
+}
+
+fn picks_another(outcome: Outcome, path: Str, right: Selection) -> Bool {
+  outcome is :placed(place) | :changed(place) and not right.overlaps(path, place)
+}
+
+test "nothing is picked for a line or a selection that's deleted, whatever goes with it" (
+  seed: u32,
+) {
+  var rng = random.new(seed)
+  lines = siblings(edit rng).join([])
+  line = rng.below(lines.size)
+  left = lines[..max(line - rng.below(5), 0)] + lines[min(line + 1 + rng.below(5), lines.size)..]
+  for anchor in [on_line(lines, line), on_selection(lines, select(lines, line, edit rng))] {
+    for outcome in outcomes(anchor, left.join("\n")) { expect outcome is :ambiguous(_) | :gone }
+  }
+}
+
+test "a selection that's replaced doesn't go to other text" (seed: u32) {
+  var rng = random.new(seed)
+  lines = siblings(edit rng).join([])
+  (text, selection) = (lines.join("\n"), select(lines, rng.below(lines.size), edit rng))
+  edited = "{text[..selection.start]}other{text[selection.end..]}"
+  for outcome in outcomes(on_selection(lines, selection), edited) {
+    expect not picks_another(outcome, "a", Selection {
+      ..selection,
+      end: selection.start + "other".size,
+    })
+  }
+}
+
+test "a comment doesn't stay behind when its function moves to another file" (seed: u32) {
+  var rng = random.new(seed)
+  var functions = siblings(edit rng)
+  own = rng.below(functions.size)
+  line = rng.below(functions[own].size)
+  anchor = on_line(functions.join([]), functions[..own].join([]).size + line)
+  moved = functions.remove(own)
+  for outcome in outcomes(anchor, functions.join([]).join("\n"), moved.join("\n")) {
+    expect not picks_another(outcome, "b", bytes_of(moved, line))
+  }
+}
