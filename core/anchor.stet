@@ -1,8 +1,8 @@
 // What's remembered about a comment's code. It holds hashes and counts, and none of the code.
 //
-// Saved, it takes 70 bytes. Numbers have their lowest byte first:
+// Saved, it takes 72 bytes. Numbers have their lowest byte first:
 //
-//   0       the format's version, which is 2
+//   0       the format's version, which is 3
 //   1       bit 0 is `is_on_lines`, bit 1 is `is_distinctive`, and bits 4 to 7 count the marks
 //   2, 3    `tail` and `lookalike`
 //   4-15    `start`, `size` and `digest`
@@ -10,17 +10,23 @@
 //   24-63   five bytes for each mark, and then zeros. The first four have the key in bits 0 to 27,
 //           the weight in bits 28 to 30 and `is_from_end` in bit 31. The fifth is the distance
 //   64-67   `alone.weights`, in four bits each with the first mark's lowest
-//   68, 69  `alone.lookalike` and `alone.is_boilerplate`
+//   68      `alone.lookalike`
+//   69      bit 0 is `alone.is_boilerplate`. The rest is `nearby.top`, with `clearance` in bits 1
+//           to 3 and `most_marks` in bits 4 to 7
+//   70      `nearby.bottom`, in the same bits
+//   71      `nearby.is_repeated`, with the first mark's in the lowest bit
 //
-// Version 1 has just the first 64 bytes.
+// Version 2 has no `nearby`, and takes 70 bytes. Version 1 has just the first 64.
 import ./revision { identity_at }
 import ./source { Source }
 import ./tokens { RunHasher, Span, Tokens }
 import ./winnow { Key, key_bits, run_size }
 
-// The saved size of each version.
-const first_size = 64
-const second_size = 70
+table saved_size(version: u8) -> Size {
+  1    => 64
+  2    => 70
+  else => 72
+}
 
 const header_size = 24
 const mark_size = 5
@@ -76,6 +82,50 @@ pub data Alone {
   is_boilerplate: Bool,
 }
 
+// One end of the commented code.
+pub type End = top | bottom
+
+// Returns how far one start is beyond another, going out from this end.
+pub fn End.beyond(self, from: Int, to: Int) -> Int {
+  if self is :top { from - to } else { to - from }
+}
+
+// Returns where the code would start if it shared this end with a span.
+pub fn End.start_for(self, span: Span, code_size: Int) -> Int {
+  if self is :top { span.start } else { span.end - code_size }
+}
+
+// An end's marks are those that don't reach past the other end, so those inside belong to both.
+pub fn Mark.is_of(self, end: End, code_size: Int) -> Bool {
+  if end is :top { @offset(code_size) + run_size <= code_size } else { @offset(code_size) >= 0 }
+}
+
+// The nearest copy of the commented code was at least `1 << clearance` tokens away, unless there
+// was none nearby.
+pub type Clearance = Int where 0 <= it <= no_copy
+pub const no_copy = 7
+
+// How like one end of the commented code the other code near it was.
+pub data Likeness {
+  // The most of that end's marks that any other place had.
+  most_marks: Int where 0 <= it <= max_marks,
+
+  // This is for the copies beyond that end.
+  clearance: Clearance,
+}
+
+// What it takes to tell the commented code from other code near it, as of when the anchor was made.
+pub data Nearby {
+  // Whether other code had each mark too.
+  is_repeated: [Bool; max_marks],
+  top: Likeness,
+  bottom: Likeness,
+}
+
+pub fn Nearby.at(self, end: End) -> Likeness {
+  if end is :top { @top } else { @bottom }
+}
+
 pub type Anchor {
   // The identity of the file that it was made in.
   internal home: u64,
@@ -102,7 +152,10 @@ pub type Anchor {
 
   // Only following uses this. An anchor that was saved as version 1 doesn't have it.
   internal alone: Alone?,
-}
+
+  // One that was saved as version 1 or 2 doesn't have this.
+  internal nearby: Nearby?,
+} where nearby is none or alone is not none
 
 pub Anchor is Equal
 
@@ -145,7 +198,7 @@ BadAnchor is Shown {
   fn text(self) -> Text {
     match self {
       :unknown_version(found) =>
-        "the anchor has format {found}, and only formats 1 and 2 can be read"
+        "the anchor has format {found}, and only formats 1 to 3 can be read"
       :damaged => "the bytes aren't a saved anchor"
     }
   }
@@ -155,8 +208,9 @@ pub fn Anchor.to_bytes(self) -> List<u8> {
   claim never panics
   claim has_header(result, self) and every i, mark in @marks { has_mark(result, 24 + 5 * i, mark) }
 
-  var bytes = List.filled(if @alone is none { first_size } else { second_size }, u8(0))
-  bytes[0] = if @alone is none { 1 } else { 2 }
+  version: u8 = if @alone is none { 1 } else if @nearby is none { 2 } else { 3 }
+  var bytes = List.filled(saved_size(version), u8(0))
+  bytes[0] = version
   bytes[1] = u8(@is_on_lines) | (u8(@is_distinctive) << 1) | (u8(@marks.size) << 4)
   bytes[2] = @tail
   bytes[3] = @lookalike
@@ -174,15 +228,33 @@ pub fn Anchor.to_bytes(self) -> List<u8> {
 
   if @alone is some(alone) {
     for i in 0..max_marks / 2 {
-      bytes[first_size + i] = u8(alone.weights[2 * i] + 16 * alone.weights[2 * i + 1])
+      bytes[64 + i] = u8(alone.weights[2 * i] + 16 * alone.weights[2 * i + 1])
     }
 
     bytes[68] = alone.lookalike
     bytes[69] = u8(alone.is_boilerplate)
   }
 
+  if @nearby is some(nearby) {
+    bytes[69] += nearby.top.to_byte()
+    bytes[70] = nearby.bottom.to_byte()
+    bytes[71] = pack(nearby.is_repeated)
+  }
+
   bytes
 }
+
+fn pack(flags: [Bool; 8]) -> u8 {
+  claim every i in 0..8 { has_bit(result, i) == flags[i] }
+
+  var byte = u8(0)
+  for i, flag in flags { byte |= u8(flag) << i }
+  byte
+}
+
+fn has_bit(byte: u8, bit: Int) -> Bool { (byte >> bit) & 1 == 1 }
+
+fn Likeness.to_byte(self) -> u8 { u8(2 * @clearance + 16 * @most_marks) }
 
 // There's no checksum, so a flipped bit may give a valid anchor for some other code.
 pub fn Anchor.from_bytes(bytes: [u8]) -> Anchor fails BadAnchor {
@@ -207,8 +279,8 @@ fn read_fields(bytes: [u8]) -> Anchor fails BadAnchor {
   }
 
   version = bytes.first() else fail :damaged
-  if version is not 1 | 2 { fail :unknown_version(version) }
-  if bytes.size != if version == 1 { first_size } else { second_size } { fail :damaged }
+  if version is not 1..=3 { fail :unknown_version(version) }
+  if bytes.size != saved_size(version) { fail :damaged }
   (flags, size) = (bytes[1], bytes.load_le32(8))
   mark_count = Int(flags >> 4)
   if mark_count > max_marks or size == 0 { fail :damaged }
@@ -223,11 +295,12 @@ fn read_fields(bytes: [u8]) -> Anchor fails BadAnchor {
     lookalike: bytes[3],
     marks: List.filled_by(mark_count, i => read_mark(bytes, header_size + i * mark_size)),
     alone: if version == 1 { none } else { read_alone(bytes) },
+    nearby: if version < 3 { none } else { read_nearby(bytes) },
   }
 }
 
 fn read_alone(bytes: [u8]) -> Alone fails BadAnchor {
-  require bytes.size == second_size
+  require bytes.size >= saved_size(2)
 
   claim every alone: Alone {
     if has_alone(bytes, alone) { succeeds and result == alone }
@@ -235,11 +308,28 @@ fn read_alone(bytes: [u8]) -> Alone fails BadAnchor {
 
   var weights: [Weight; max_marks] = [0; max_marks]
   for i in 0..max_marks / 2 {
-    weights[2 * i] = Weight.of(bytes[first_size + i] % 16) else fail :damaged
-    weights[2 * i + 1] = Weight.of(bytes[first_size + i] / 16) else fail :damaged
+    weights[2 * i] = Weight.of(bytes[64 + i] % 16) else fail :damaged
+    weights[2 * i + 1] = Weight.of(bytes[64 + i] / 16) else fail :damaged
   }
 
-  Alone { weights, lookalike: bytes[68], is_boilerplate: bytes[69] == 1 }
+  Alone { weights, lookalike: bytes[68], is_boilerplate: bytes[69] % 2 == 1 }
+}
+
+fn read_nearby(bytes: [u8]) -> Nearby fails BadAnchor {
+  require bytes.size == saved_size(3)
+
+  claim every nearby: Nearby {
+    if has_nearby(bytes, nearby) { succeeds and result == nearby }
+  }
+
+  var is_repeated = [false; max_marks]
+  for i in 0..max_marks { is_repeated[i] = has_bit(bytes[71], i) }
+  Nearby { is_repeated, top: read_likeness(bytes[69]), bottom: read_likeness(bytes[70]) }
+}
+
+fn read_likeness(byte: u8) -> Likeness fails BadAnchor {
+  if byte / 16 > max_marks { fail :damaged }
+  Likeness { most_marks: byte / 16, clearance: byte / 2 % 8 }
 }
 
 fn read_mark(bytes: [u8], at: Size) -> Mark fails BadAnchor {
@@ -264,10 +354,15 @@ pub proof fn reading_undoes_saving(anchor: Anchor) {
   claim Anchor.from_bytes(anchor.to_bytes()) == anchor
 }
 
-// These three give the format, apart from its padding.
+// These give the format, apart from its padding.
 spec fn has_header(bytes: [u8], anchor: Anchor) -> Bool {
   (if anchor.alone is some(alone) {
-    has_alone(bytes, alone) and bytes[0] == 2
+    has_alone(bytes, alone)
+      and if anchor.nearby is some(nearby) {
+        has_nearby(bytes, nearby) and bytes[0] == 3
+      } else {
+        bytes.size == 70 and bytes[69] < 2 and bytes[0] == 2
+      }
   } else {
     bytes.size == 64 and bytes[0] == 1
   })
@@ -290,10 +385,17 @@ spec fn has_mark(bytes: [u8], at: Int, mark: Mark) -> Bool {
 }
 
 spec fn has_alone(bytes: [u8], alone: Alone) -> Bool {
-  bytes.size == 70
+  bytes.size >= 70
     and (every i in 0..4 {
       bytes[64 + i] == alone.weights[2 * i] + 16 * alone.weights[2 * i + 1]
     })
     and bytes[68] == alone.lookalike
-    and bytes[69] == Int(alone.is_boilerplate)
+    and bytes[69] % 2 == Int(alone.is_boilerplate)
+}
+
+spec fn has_nearby(bytes: [u8], nearby: Nearby) -> Bool {
+  bytes.size == 72
+    and bytes[69] / 2 == nearby.top.clearance + 8 * nearby.top.most_marks
+    and bytes[70] == 2 * nearby.bottom.clearance + 16 * nearby.bottom.most_marks
+    and every i in 0..8 { has_bit(bytes[71], i) == nearby.is_repeated[i] }
 }

@@ -3,6 +3,7 @@ import ./anchor {
   Alone, Anchor, Mark, Side, Weight, is_home, max_marks, max_weight, side_of, span_of, weight_of,
 }
 import ./corpus { Corpus }
+import ./nearby { copies_around, survey }
 import ./revision { Revision, identity }
 import ./search { find_candidates, is_same_place }
 import ./tokens { RunHasher, Span, Tokens }
@@ -15,9 +16,6 @@ const max_distance = 127
 
 // Code of this many tokens has more marks inside it, and fewer around it.
 const long_code_size = 32
-
-// Code is distinctive if it isn't repeated within this many tokens, or a few hundred lines.
-const neighborhood = 2048
 
 // These are in tokens: how much farther from its target a mark may be, to avoid each drawback.
 const cost_per_lost_weight = 8
@@ -32,24 +30,22 @@ pub fn make_anchor(revision: Revision, file: Int, span: Span, is_on_lines: Bool)
   claim span_of(result) == span and is_home(result, revision.sources[file])
 
   (corpus, source) = (Corpus.whole(revision), revision.sources[file])
-  hasher = RunHasher(span.size())
-  digest = hasher.hash(source.tokens, span.start)
-  copies =
-    hasher.find_all(source.tokens, digest, span.start - neighborhood, span.start + neighborhood)
   var anchor = Anchor {
     home: identity(source),
     start: u32(span.start),
     size: u32(span.size()),
-    digest,
+    digest: RunHasher(span.size()).hash(source.tokens, span.start),
     is_on_lines,
     tail: u8(min(source.tokens.count() - span.end, 255)),
-    is_distinctive: copies.size == 1,
+    is_distinctive: false,
     lookalike: 0,
     marks: choose_marks(possible_marks(corpus, source.tokens, span), span.size())
       .map(mark => reweigh(mark, source.tokens, span)),
     alone: none,
+    nearby: none,
   }
 
+  anchor.is_distinctive = copies_around(source.tokens, anchor, span.start).size == 1
   anchor.lookalike = lookalike_in(corpus, file, anchor, span)
 
   // The same marks are weighed again, by how often the file itself has them.
@@ -67,6 +63,7 @@ pub fn make_anchor(revision: Revision, file: Int, span: Span, is_on_lines: Bool)
 
   alone.lookalike = lookalike_in(own, 0, anchor.weighed(alone), span)
   anchor.alone = alone
+  anchor.nearby = survey(source, anchor)
   anchor
 }
 

@@ -61,6 +61,11 @@ pub fn in_first_format(anchor: Anchor) -> Anchor {
   Anchor.from_bytes([u8(1)] + anchor.to_bytes()[1..64])
 }
 
+pub fn in_second_format(anchor: Anchor) -> Anchor {
+  bytes = anchor.to_bytes()
+  Anchor.from_bytes([u8(2)] + bytes[1..69] + [bytes[69] % 2])
+}
+
 // The rules that must always hold do so for each of these.
 pub type Way = plain | following | following_first_format
 

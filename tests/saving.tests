@@ -1,7 +1,7 @@
 // An anchor works the same after it has been saved.
 import anchors { Anchor }
 import codec
-import ./helpers { describe, index_of, read_hex, refund, report, shipping }
+import ./helpers { describe, in_second_format, index_of, read_hex, refund, report, shipping }
 
 // If this fails, anchors that users have saved would no longer work, so the format needs a new
 // version.
@@ -15,11 +15,16 @@ test "an anchor that was saved by the first release still works" {
   expect describe(index_of([("b", shipping + refund)]).locate(anchor)) == "placed b:11"
 }
 
-test "an anchor in the second format still works, and begins like one in the first" {
-  header = "0283462c1e0000000c000000a4f72e7f0c8e550436bbcbb5"
+test "anchors in the later formats still work, and begin like one in the first" {
+  header = "83462c1e0000000c000000a4f72e7f0c8e550436bbcbb5"
   marks = "4e36d34a03b3999e45fbb94642cd0176fedb4906146f0b41f242b778cc08b6684a42e54f9124c81b"
-  anchor = read_hex(header + marks + "666666660000")
+  (second, third) = ("02{header}{marks}666666660000", "03{header}{marks}66666666001e0e02")
   shop = refund + report
-  expect index_of([("a", shop), ("v", shop)]).anchor("a", 5, 5) == anchor
+  made = index_of([("a", shop), ("v", shop)]).anchor("a", 5, 5)
+  expect made == read_hex(third) and in_second_format(made) == read_hex(second)
+
+  saved = each(second, third)
+  anchor = read_hex(saved)
+  expect codec.hex(anchor.to_bytes()) == saved
   expect describe(index_of([("b", refund), ("v", shop)]).follow(anchor, "a", "b")) == "placed b:5"
 }
