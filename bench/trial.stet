@@ -166,6 +166,9 @@ fn is_right(edited: [Document], expected: Lines?, place: Place) -> Bool {
 
 fn percent(count: Int, total: Int) -> F64 { 100.0 * F64(count) / F64(total) }
 
+// How many points more often than the plain way following may be wrong.
+const most_extra_wrong = 0.3
+
 // The worst rates that are acceptable for one kind of edit, in percent. If the edit deletes the
 // code, "gone" counts as right, and otherwise as lost.
 pub data Limits {
@@ -175,9 +178,6 @@ pub data Limits {
 
   // These are right, or have the right place listed.
   least_reached: F64 = 0.0,
-
-  // How many points more often than the plain way it may be wrong.
-  most_extra_wrong: F64 = 0.3,
 }
 
 // Returns a line for each kind of edit and each way whose rates are beyond their limits.
@@ -200,7 +200,7 @@ pub fn Trial.shortfalls(
 
       reached = rates.right + rates.offered
       if not (right >= limits.least_right
-          and rates.wrong <= min(limits.most_wrong, both.plain.wrong + limits.most_extra_wrong)
+          and rates.wrong <= min(limits.most_wrong, both.plain.wrong + most_extra_wrong)
           and lost <= limits.most_lost
           and reached >= limits.least_reached) {
         shown = [

@@ -7,12 +7,17 @@ import ./anchor { Anchor, Clearance, End, Likeness, Mark, Nearby, max_marks, no_
 import ./evidence { has_copy }
 import ./search { stands_alone }
 import ./source { Source }
-import ./tokens { RunHasher, Tokens }
-import ./votes { Position }
+import ./tokens { RunHasher, Span, Tokens }
+import ./verdict { Candidate }
+import ./vetoes { find_distinctive_copy }
+import ./votes { Position, edge_distance, max_drift }
 import ./winnow { key_at, run_size }
 
 // Code is near if it's within this many tokens, or a few hundred lines.
 const neighborhood = 2048
+
+// How many tokens may be added between some code and the marks that vouch for it.
+const max_added = 256
 
 // Returns where the commented tokens start near a token, in order.
 pub fn copies_around(tokens: Tokens, anchor: Anchor, start: Position) -> List<Int> {
@@ -120,4 +125,121 @@ fn identifies(tokens: Tokens, anchor: Anchor, nearby: Nearby, end: End, start: P
   }
 
   count_marks(tokens, anchor, end, start) > nearby.at(end).most_marks
+}
+
+// Whether a place could be other code that was there all along. An older anchor can't tell.
+pub fn may_be_other_code(source: Source, anchor: Anchor, place: Candidate) -> Bool {
+  proved require source.has(place.span)
+
+  claim never panics
+
+  nearby = anchor.nearby else return false
+  tokens = source.tokens
+  had_no_copy = End.all.all(end => nearby.at(end).clearance == no_copy)
+  not ((place.is_intact and had_no_copy)
+    or find_distinctive_copy(tokens, anchor, place.span) is not none
+    or has_unique_part(tokens, anchor, nearby, place.span)
+    or End.all.all(end => is_vouched_for(tokens, anchor, nearby, place, end)))
+}
+
+// Whether a span has a mark from inside the commented code that no other code nearby had.
+fn has_unique_part(tokens: Tokens, anchor: Anchor, nearby: Nearby, span: Span) -> Bool {
+  for i, mark in anchor.marks {
+    if nearby.is_repeated[i] or not is_inside(anchor, mark) { continue }
+    for at in span.start..=span.end - run_size {
+      if key_at(tokens, at) == mark.key { return true }
+    }
+  }
+
+  false
+}
+
+fn is_inside(anchor: Anchor, mark: Mark) -> Bool {
+  side_of(mark.offset(anchor.size), anchor.size) is :inside
+}
+
+// Whether a place isn't code that was beyond one end of the commented code. Such code would be
+// closer to that end's marks than the commented code was, or past them.
+fn is_vouched_for(
+  tokens: Tokens,
+  anchor: Anchor,
+  nearby: Nearby,
+  place: Candidate,
+  end: End,
+) -> Bool {
+  proved require 0 <= place.span.start < place.span.end <= tokens.count()
+
+  claim never panics
+
+  (edge, clearance) = (end.start_for(place.span, anchor.size), nearby.at(end).clearance)
+  if place.is_intact and clearance == no_copy and has_all_marks(tokens, anchor, end, edge) {
+    return true
+  }
+
+  // Intact code may be closer, though not by as much as a copy was. Changed code may be closer by
+  // as much as it has grown, since its edges are only an estimate.
+  max_closer = if place.is_intact {
+    (1 << clearance) - 1
+  } else {
+    max(place.span.size() - anchor.size, 0)
+  }
+
+  for added in -max_closer..=max_added {
+    start = if end is :top { edge - added } else { edge + added }
+    if identifies(tokens, anchor, nearby, end, start)
+        or keeps_distance(tokens, anchor, end, start, edge_distance) {
+      return true
+    }
+  }
+
+  false
+}
+
+fn has_all_marks(tokens: Tokens, anchor: Anchor, end: End, start: Position) -> Bool {
+  count_marks(tokens, anchor, end, start)
+    == anchor.marks.count(mark => mark.is_of(end, anchor.size))
+}
+
+// Whether a start is as far from the file's edge as the code was, and that's at most `limit`
+// tokens.
+fn keeps_distance(tokens: Tokens, anchor: Anchor, end: End, start: Position, limit: Int) -> Bool {
+  match end {
+    :top => start == anchor.start <= limit
+    :bottom => tokens.count() - start - anchor.size == anchor.tail <= min(limit, 254)
+  }
+}
+
+// Returns the commented code at a start that either end identifies, or else what's between that
+// start and the other end.
+pub fn identified_span(source: Source, anchor: Anchor, start: Position) -> Span? {
+  claim never panics
+  claim if result is some(span) { source.has(span) }
+
+  (tokens, nearby) = (source.tokens, try anchor.nearby)
+  if has_whole_copy(source, anchor, start) and is_identified(tokens, anchor, start) {
+    return Span { start, end: start + anchor.size }
+  }
+
+  if start < 0 or not identifies(tokens, anchor, nearby, :top, start) { return none }
+  for end in start + 1..=min(start + anchor.size + max_drift, tokens.count()) {
+    if identifies(tokens, anchor, nearby, :bottom, end - anchor.size) {
+      return if anchor.is_on_lines {
+        source.widen(Span { start, end })
+      } else {
+        Span { start, end }
+      }
+    }
+  }
+
+  none
+}
+
+pub fn has_whole_copy(source: Source, anchor: Anchor, start: Position) -> Bool {
+  RunHasher(anchor.size).is_at(source.tokens, anchor.digest, start)
+    and stands_alone(source, anchor, start)
+}
+
+fn is_identified(tokens: Tokens, anchor: Anchor, start: Position) -> Bool {
+  nearby = anchor.nearby else return false
+  End.all.any(end => identifies(tokens, anchor, nearby, end, start))
 }

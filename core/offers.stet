@@ -1,12 +1,16 @@
 // Offers lines that still have the commented tokens, but that the vote passes over. A line such as
 // `}` can't win without votes from both sides of it, and is only looked for between them.
+// A winner that may be other code is only offered too.
 import ./anchor { Anchor, Mark, Side, side_of }
 import ./corpus { Corpus }
 import ./evidence { is_beside, is_electorate, is_singled_out, is_whole_copy, side_points }
-import ./search { estimate_span, is_within, stands_alone, total_worth }
+import ./nearby { has_whole_copy, identified_span, may_be_other_code }
+import ./search {
+  estimate_span, find_candidates, is_same_place, is_within, stands_alone, total_worth,
+}
 import ./source { Place, Source }
 import ./tokens { RunHasher, Span, Tokens }
-import ./verdict { Candidate, Support, Verdict, min_support }
+import ./verdict { Candidate, Support, Verdict, decide, min_support }
 import ./votes {
   Position, Proposal, Voter, collect_votes, dilution_sample, is_proposed, proposals, voters_for,
 }
@@ -32,11 +36,18 @@ pub fn with_offers(corpus: Corpus, anchor: Anchor, verdict: Verdict) -> Verdict 
     }
   }
 
-  // A winner stands unless it has a rival, and then all its rivals are listed.
+  // A place that may be other code is never picked.
+  claim if result is :winner(found) {
+    not may_be_other_code(corpus.sources[found.file], anchor, found)
+  }
+
+  // Otherwise a winner stands unless it has a rival, and then all its rivals are listed.
   claim if verdict is :winner(found) {
-    result == verdict or any file: Int {
-      any span: Span { is_rival(corpus, anchor, found, file, span) }
-    }
+    result == verdict
+      or may_be_other_code(corpus.sources[found.file], anchor, found)
+      or any file: Int {
+        any span: Span { is_rival(corpus, anchor, found, file, span) }
+      }
   }
 
   claim every file: Int {
@@ -52,6 +63,7 @@ pub fn with_offers(corpus: Corpus, anchor: Anchor, verdict: Verdict) -> Verdict 
     rivals_beside(corpus, anchor, found)
       + rivals_by_side(corpus, anchor, found, :before)
       + rivals_by_side(corpus, anchor, found, :after)
+      + doubts(corpus, anchor, found)
   } else {
     passed_over(corpus, anchor)
   }
@@ -117,6 +129,43 @@ fn offers_for(
   }
 
   spans.map(span => offer(proposal.file, span, total_worth(votes, :diluted)))
+}
+
+// If the winner may be other code, returns it and the places that the commented code may be
+// instead.
+fn doubts(corpus: Corpus, anchor: Anchor, winner: Candidate) -> List<Candidate> {
+  proved require is_within(corpus, winner)
+
+  claim never panics
+  claim every one in result { is_within(corpus, one) }
+  claim (result.size > 0) == may_be_other_code(corpus.sources[winner.file], anchor, winner)
+
+  if not may_be_other_code(corpus.sources[winner.file], anchor, winner) { return [] }
+
+  // It's treated as the look-alike, so the list has all that it would have had with no winner.
+  listed = [winner]
+    + decide(find_candidates(corpus, anchor), winner.support).places()
+    + passed_over(corpus, anchor)
+  listed + identified_places(corpus, anchor)
+    .filter(one => not listed.any(other => is_same_place(one, other)))
+}
+
+// Returns each copy that an end identifies, and whatever is between the two ends. Code that moves
+// or is edited may have too few votes to be listed for them.
+fn identified_places(corpus: Corpus, anchor: Anchor) -> List<Candidate> {
+  proved require corpus.sources.size > 0
+
+  claim never panics
+  claim every one in result { is_within(corpus, one) }
+
+  var found = List<Candidate>()
+  for Proposal { file, start } in proposed_starts(corpus, voters_for(corpus, anchor)) {
+    if identified_span(corpus.sources[file], anchor, start) is some(span) {
+      found.push(offer(file, span, 0))
+    }
+  }
+
+  found
 }
 
 // A line that swaps with its neighbor looks as if it had been rewritten. The votes for the old spot
@@ -213,8 +262,7 @@ fn has_backing(source: Source, anchor: Anchor, start: Position, side: Side, leas
     == (is_whole_copy(source, anchor, Span { start, end: start + anchor.size })
       and side_points(source.tokens, anchor, start, side) >= least)
 
-  RunHasher(anchor.size).is_at(source.tokens, anchor.digest, start)
-    and stands_alone(source, anchor, start)
+  has_whole_copy(source, anchor, start)
     and side_support(source.tokens, anchor, start, side) >= least
 }
 

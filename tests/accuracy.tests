@@ -53,9 +53,9 @@ table one_line(kind: Edit) -> Limits {
   :edit_word        => Limits { least_right: 87.5, most_wrong: 0.2, most_lost: 4.0 }
   :rewrite_line     => Limits { least_right: 84.0, most_wrong: 0.3, most_lost: 7.0 }
   :rename           => Limits { least_right: 91.0, most_wrong: 0.2, most_lost: 1.5 }
-  :move_block       => Limits { least_right: 95.5, most_wrong: 0.4, most_lost: 1.0 }
+  :move_block       => Limits { least_right: 95.5, most_wrong: 0.0, most_lost: 1.0 }
   :delete_lines     => Limits { least_right: 80.0, most_wrong: 0.0, most_lost: 0.0 }
-  :delete_block     => Limits { least_right: 88.5, most_wrong: 0.6, most_lost: 0.0 }
+  :delete_block     => Limits { least_right: 88.5, most_wrong: 0.0, most_lost: 0.0 }
   :add_above        => Limits { least_right: 55.5, most_wrong: 0.0, most_lost: 9.0 }
   :add_below        => Limits { least_right: 52.5, most_wrong: 0.0, most_lost: 10.5 }
   :swap             => Limits { least_right: 63.0, most_wrong: 0.0, most_lost: 0.6 }
@@ -76,9 +76,9 @@ table six_lines(kind: Edit) -> Limits {
   :edit_word        => Limits { least_right: 92.0, most_wrong: 0.2, most_lost: 0.7 }
   :rewrite_line     => Limits { least_right: 92.0, most_wrong: 0.2, most_lost: 1.0 }
   :rename           => Limits { least_right: 91.5, most_wrong: 0.2, most_lost: 2.0 }
-  :move_block       => Limits { least_right: 98.5, most_wrong: 0.2, most_lost: 0.3 }
+  :move_block       => Limits { least_right: 98.5, most_wrong: 0.0, most_lost: 0.3 }
   :delete_lines     => Limits { least_right: 93.0, most_wrong: 0.0, most_lost: 0.0 }
-  :delete_block     => Limits { least_right: 95.0, most_wrong: 0.2, most_lost: 0.0 }
+  :delete_block     => Limits { least_right: 95.0, most_wrong: 0.0, most_lost: 0.0 }
   :add_above        => Limits { least_right: 94.0, most_wrong: 0.0, most_lost: 0.8 }
   :add_below        => Limits { least_right: 94.0, most_wrong: 0.0, most_lost: 0.2 }
   :swap             => Limits { least_right: 95.5, most_wrong: 0.0, most_lost: 0.2 }
@@ -99,9 +99,9 @@ table one_line_followed(kind: Edit) -> Limits {
   :edit_word        => Limits { least_right: 96.0, most_wrong: 0.2, most_lost: 3.6 }
   :rewrite_line     => Limits { least_right: 92.5, most_wrong: 0.2, most_lost: 6.5 }
   :rename           => Limits { least_right: 98.5, most_wrong: 0.2, most_lost: 1.0 }
-  :move_block       => Limits { least_right: 95.5, most_wrong: 0.4, most_lost: 0.5 }
+  :move_block       => Limits { least_right: 95.5, most_wrong: 0.0, most_lost: 0.5 }
   :delete_lines     => Limits { least_right: 80.0, most_wrong: 0.0, most_lost: 0.0 }
-  :delete_block     => Limits { least_right: 88.5, most_wrong: 0.6, most_lost: 0.0 }
+  :delete_block     => Limits { least_right: 88.5, most_wrong: 0.0, most_lost: 0.0 }
   :add_above        => Limits { least_right: 61.5, most_wrong: 0.0, most_lost: 7.5 }
   :add_below        => Limits { least_right: 59.5, most_wrong: 0.0, most_lost: 6.5 }
   :swap             => Limits { least_right: 66.5, most_wrong: 0.0, most_lost: 0.5 }
@@ -122,9 +122,9 @@ table six_lines_followed(kind: Edit) -> Limits {
   :edit_word        => Limits { least_right: 99.5, most_wrong: 0.2, most_lost: 0.2 }
   :rewrite_line     => Limits { least_right: 99.5, most_wrong: 0.2, most_lost: 0.5 }
   :rename           => Limits { least_right: 99.0, most_wrong: 0.2, most_lost: 0.8 }
-  :move_block       => Limits { least_right: 98.5, most_wrong: 0.2, most_lost: 0.3 }
+  :move_block       => Limits { least_right: 98.5, most_wrong: 0.0, most_lost: 0.3 }
   :delete_lines     => Limits { least_right: 93.0, most_wrong: 0.0, most_lost: 0.0 }
-  :delete_block     => Limits { least_right: 95.0, most_wrong: 0.2, most_lost: 0.0 }
+  :delete_block     => Limits { least_right: 95.0, most_wrong: 0.0, most_lost: 0.0 }
   :add_above        => Limits { least_right: 98.5, most_wrong: 0.0, most_lost: 0.6 }
   :add_below        => Limits { least_right: 99.0, most_wrong: 0.0, most_lost: 0.2 }
   :swap             => Limits { least_right: 99.5, most_wrong: 0.0, most_lost: 0.2 }

@@ -1,5 +1,5 @@
 // A comment isn't put on code that it was never about, however well that code now fits its marks.
-import ./helpers { Way, describe, index_of, refund, report }
+import ./helpers { Way, describe, in_first_format, in_second_format, index_of, refund, report }
 
 const shop = refund + report
 
@@ -48,4 +48,16 @@ test "repeated code is still found when its neighbors tell it from the rest" {
   expect find(way, deleters, 5, [("a", user + invoice + order)]) == "placed a:8"
   expect find_text(way, shop, 5, "payment", "import os\n{shop}") == "placed a:6 payment"
   expect find_text(way, shop, 5, "note", shop.replace("note", "why")) == "changed a:5 why"
+}
+
+test "a repeated line is still placed when it loses a neighbor that's shorter than the way to a copy" {
+  before = "{refund}retry()\n{report}pass\nretry()\n{user}"
+  expect find(each(ways), before, 14, [("a", before.replace("pass\n", ""))]) == "placed a:13"
+}
+
+test "an older anchor holds too little to tell a deleted line from the equal one above" {
+  anchor = index_of([("a", user + order + invoice)]).anchor("a", 6, 6)
+  saved = each(in_first_format(anchor), in_second_format(anchor))
+  expect describe(each(ways).find(index_of([("a", user + invoice)]), saved, "a", "a"))
+    == "placed a:3"
 }
