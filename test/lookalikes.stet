@@ -11,6 +11,13 @@ fn main() {
   delete(file(library, "slices/iter.go"), 88, 81, 90)
   delete(file(library, "crypto/des/block.go"), 64, 64, 64)
   surround(file(library, "runtime/unsafe.go"), 102, "len", "", "gth")
+  swap_blocks(file(library, "syscall/net_js.go"), 18, 17, 21, 24)
+  move(file(library, "runtime/cgocheck.go"), 113, 105, 121)
+  move(file(library, "maps/maps.go"), 34, 26, 42)
+
+  // A copyright notice is only boilerplate among the other files.
+  path = "runtime/debuglog_on.go"
+  move(file(library, path), 1, 1, 9, library.filter(other => other.path != path))
 }
 
 fn file(library: [Document], path: Str) -> Document {
@@ -28,6 +35,33 @@ fn without(document: Document, first: Int, last: Int) -> Document {
 fn delete(document: Document, line: Int, first: Int, last: Int) {
   after = index_of([without(document, first, last)])
   check(document.path, on_line(document, line), after, outcome => outcome is :ambiguous(_) | :gone)
+}
+
+// Swaps the lines from `first` with those from `second` to `last`. The comment is on the former.
+fn swap_blocks(document: Document, line: Int, first: Int, second: Int, last: Int) {
+  var edited = copy document
+  edited.lines.replace_range(
+    first - 1,
+    last,
+    document.lines[second - 1..last] + document.lines[first - 1..second - 1],
+  )
+  check(document.path, on_line(document, line), index_of([edited]), outcome => {
+    reaches(outcome, place => place.first_line == line + last - second + 1)
+  })
+}
+
+// Moves some lines to a new file.
+fn move(document: Document, line: Int, first: Int, last: Int, others: [Document] = []) {
+  anchor = index_of(others + [document]).anchor(document.path, line, line)
+  moved = Document { path: "b", lines: document.lines[first - 1..last] }
+  check(
+    document.path,
+    anchor,
+    index_of(others + [without(document, first, last), moved]),
+    outcome => {
+      reaches(outcome, place => "{place}" == "b:{line - first + 1}")
+    },
+  )
 }
 
 // Selects a word, and adds text on each side of it.

@@ -42,6 +42,20 @@ test "a selection in a deleted line doesn't go to another line" {
   expect find_text(each(ways), shop, 5, selected, after) == "ambiguous a:{offered}"
 }
 
+test "a moved function's comment doesn't stay behind on an equal line" {
+  (way, deleters) = (each(ways), user + order + invoice)
+  expect find(way, deleters, 6, [("a", user + invoice + order)]) == "ambiguous a:3 a:9 a:6"
+  expect find(way, deleters, 6, [("a", user + invoice), ("b", order)]) == "ambiguous a:3 a:6 b:3"
+}
+
+test "when two functions swap, the comment on one's closing brace isn't put on the other's" {
+  opener = "func Open(path string) \{\n  files.Acquire(path, ReadOnly)\n}\n"
+  closer = "func Close(handle int) \{\n  pool.Release(handle)\n}\n"
+  expect find(each(ways), refund + opener + closer + report, 12, [
+    ("a", refund + closer + opener + report),
+  ]) == "ambiguous a:12 a:9"
+}
+
 test "repeated code is still found when its neighbors tell it from the rest" {
   (way, deleters) = (each(Way.all), user + order + invoice)
   expect find(way, deleters, 6, [("a", "import os\n{deleters}")]) == "placed a:7"
