@@ -43,13 +43,15 @@ pub type Edit =
   | delete_5
   | delete_9
   | word_delete_line
+  | swap_functions
 
 // What a comment has to be on.
-pub type Subject = any_lines | words
+pub type Subject = any_lines | function_lines | words
 
 pub table subject_of(kind: Edit) -> Subject {
+  :swap_functions => :function_lines
   :word_add_header or :word_rename or :word_delete_line => :words
-  else => :any_lines
+  else            => :any_lines
 }
 
 // Returns a comment on `size` lines, or on up to that many words of one line, if the draw suits.
@@ -63,6 +65,10 @@ pub fn choose(
   lines = documents[document].lines
   match subject {
     :any_lines => choose_lines(lines, Lines { document, start: 0, end: lines.size }, size, edit rng)
+    :function_lines => {
+      (start, end) = try rng.choice(functions(lines))
+      choose_lines(lines, Lines { document, start, end }, size, edit rng)
+    }
     :words => {
       line = try choose_lines(lines, Lines { document, start: 0, end: lines.size }, 1, edit rng)
       words = words_of(lines[line.start])
@@ -82,6 +88,21 @@ fn choose_lines(lines: [Text], within: Lines, count: Int, edit rng: random.Rng) 
   end = start + count
   if lines[start].is_blank() or lines[end - 1].is_blank() { return none }
   Lines { ..within, start, end }
+}
+
+// Returns where each of Go's functions starts and ends.
+fn functions(lines: [Text]) -> List<(Int, Int)> {
+  var found = List<(Int, Int)>(), start: Int? = none
+  for i, line in lines {
+    if line.starts_with("func ") {
+      start = if line.ends_with("\{") { i } else { none }
+    }
+
+    is_last = line == "}" and (i + 1 == lines.size or lines[i + 1].is_blank())
+    if is_last and start.take() is some(first) { found.push((first, i + 1)) }
+  }
+
+  found
 }
 
 fn words_of(line: Str) -> List<Columns> {
@@ -155,6 +176,7 @@ pub fn apply(
     :add_below => lines.replace_range(comment.end, comment.end, added_lines(edit rng))
     :swap => return swap_with_neighbor(edit lines, comment, edit rng)
     :delete_neighbor => return delete_neighbor(edit lines, comment, edit rng)
+    :swap_functions => return swap_functions(edit lines, comment, edit rng)
     :word_rename => return surround(edit lines[comment.start], comment, "", "_new")
   }
 
@@ -178,6 +200,16 @@ fn delete_neighbor(edit lines: List<Text>, comment: Lines, edit rng: random.Rng)
   blanks = lines[comment.end..].find_where(line => not line.is_blank()) else return comment
   lines.remove(comment.end + blanks)
   comment
+}
+
+// Swaps the commented function with the one above or below it, if there is one.
+fn swap_functions(edit lines: List<Text>, comment: Lines, edit rng: random.Rng) -> Lines {
+  all = functions(lines)
+  own = all.partition_point(((_, end)) => end <= comment.start)
+  other = rng.choice([own - 1, own + 1].filter(i => 0 <= i < all.size)) else return comment
+  ((a, b), (c, d)) = (all[min(own, other)], all[max(own, other)])
+  lines.replace_range(a, d, lines[c..d] + lines[b..c] + lines[a..b])
+  comment.moved_by(if own < other { d - b } else { a - c })
 }
 
 fn surround(edit line: Text, comment: Lines, left: Str, right: Str) -> Lines {

@@ -66,6 +66,7 @@ pub fn Trial.new(take documents: List<Document>, size: Int) -> Trial {
   var rng = random.new(1), other_rng = random.new(2)
   chosen = choose_comments(documents, :any_lines, size, edit rng)
     + choose_comments(documents, :words, size, edit other_rng)
+    + choose_comments(documents, :function_lines, size, edit other_rng)
   (index, index_time) = timed_index(documents)
   start = Clock.monotonic()
   comments = chosen.map(((subject, lines)) => {

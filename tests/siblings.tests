@@ -97,3 +97,24 @@ test "a comment doesn't stay behind when its function moves to another file" (se
     expect not picks_another(outcome, "b", bytes_of(moved, line))
   }
 }
+
+// Two tiny functions can differ only in names that no mark has. Swapping them then looks just like
+// renaming them, as README.md warns.
+test "a comment hardly ever goes to another function when its own moves within the file" {
+  var rng = random.new(1), misplaced = 0
+  for _ in 0..3000 {
+    var functions = siblings(edit rng)
+    (from, to) = (rng.below(functions.size), rng.below(functions.size))
+    line = rng.below(functions[from].size)
+    anchor = on_line(functions.join([]), functions[..from].join([]).size + line)
+    moved = functions.remove(from)
+    functions.insert(to, moved)
+    lines = functions.join([])
+    right = bytes_of(lines, functions[..to].join([]).size + line)
+    if outcomes(anchor, lines.join("\n")).any(outcome => picks_another(outcome, "a", right)) {
+      misplaced += 1
+    }
+  }
+
+  expect misplaced <= 3
+}
