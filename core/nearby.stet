@@ -243,3 +243,26 @@ fn is_identified(tokens: Tokens, anchor: Anchor, start: Position) -> Bool {
   nearby = anchor.nearby else return false
   End.all.any(end => identifies(tokens, anchor, nearby, end, start))
 }
+
+// Whether a copy of the commented tokens could be the commented code, as well as the winner could.
+pub fn may_be_original(tokens: Tokens, anchor: Anchor, winner: Candidate, start: Position) -> Bool {
+  proved require 0 <= winner.span.start < winner.span.end <= tokens.count()
+
+  claim never panics
+
+  winner.is_intact and End.all.any(end => fits_as_well(tokens, anchor, winner.span, end, start))
+}
+
+// Whether an end identifies a start, and the winner doesn't have all the same marks and more. Those
+// inside the code aren't enough, since any copy has them.
+fn fits_as_well(tokens: Tokens, anchor: Anchor, winner: Span, end: End, start: Position) -> Bool {
+  nearby = anchor.nearby else return false
+  if not identifies(tokens, anchor, nearby, end, start) { return false }
+  edge = end.start_for(winner, anchor.size)
+  own = anchor.marks.filter(
+    mark => mark.is_of(end, anchor.size) and has_mark(tokens, anchor, mark, start)
+  )
+  own.any(mark => not is_inside(anchor, mark))
+    and (own.size >= count_marks(tokens, anchor, end, edge)
+      or own.any(mark => not has_mark(tokens, anchor, mark, edge)))
+}

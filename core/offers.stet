@@ -4,7 +4,9 @@
 import ./anchor { Anchor, Mark, Side, side_of }
 import ./corpus { Corpus }
 import ./evidence { is_beside, is_electorate, is_singled_out, is_whole_copy, side_points }
-import ./nearby { has_whole_copy, identified_span, may_be_other_code }
+import ./nearby {
+  copies_around, has_whole_copy, identified_span, may_be_original, may_be_other_code,
+}
 import ./search {
   estimate_span, find_candidates, is_same_place, is_within, stands_alone, total_worth,
 }
@@ -60,10 +62,11 @@ pub fn with_offers(corpus: Corpus, anchor: Anchor, verdict: Verdict) -> Verdict 
 
   if corpus.sources.is_empty() { return verdict }
   offers = if verdict is :winner(found) {
-    rivals_beside(corpus, anchor, found)
+    doubts(corpus, anchor, found)
+      + rivals_beside(corpus, anchor, found)
       + rivals_by_side(corpus, anchor, found, :before)
       + rivals_by_side(corpus, anchor, found, :after)
-      + doubts(corpus, anchor, found)
+      + rivals_nearby(corpus, anchor, found)
   } else {
     passed_over(corpus, anchor)
   }
@@ -166,6 +169,32 @@ fn identified_places(corpus: Corpus, anchor: Anchor) -> List<Candidate> {
   }
 
   found
+}
+
+// Returns the copies near the winner that could just as well be the commented code, nearest first.
+fn rivals_nearby(corpus: Corpus, anchor: Anchor, winner: Candidate) -> List<Candidate> {
+  proved require is_within(corpus, winner)
+
+  claim never panics
+  claim every one in result {
+    is_within(corpus, one) and is_rival_nearby(corpus, anchor, winner, one.file, one.span)
+  }
+
+  claim every span: Span {
+    if is_rival_nearby(corpus, anchor, winner, winner.file, span) {
+      is_listed(result, winner.file, span)
+    }
+  }
+
+  (source, span) = (corpus.sources[winner.file], winner.span)
+  copies_around(source.tokens, anchor, span.start)
+    .filter(
+      start => not (span.start <= start <= span.end - anchor.size)
+        and may_be_original(source.tokens, anchor, winner, start)
+        and stands_alone(source, anchor, start)
+    )
+    .sorted_by(start => (start - span.start).abs())
+    .map(start => offer(winner.file, Span { start, end: start + anchor.size }, 0))
 }
 
 // A line that swaps with its neighbor looks as if it had been rewritten. The votes for the old spot
@@ -413,6 +442,23 @@ pub spec fn is_rival(
   has_swapped(corpus, anchor, winner, file, span)
     or fits_better(corpus, anchor, winner, :before, file, span)
     or fits_better(corpus, anchor, winner, :after, file, span)
+    or is_rival_nearby(corpus, anchor, winner, file, span)
+}
+
+spec fn is_rival_nearby(
+  corpus: Corpus,
+  anchor: Anchor,
+  winner: Candidate,
+  file: Int,
+  span: Span,
+) -> Bool {
+  file == winner.file
+    and corpus.sources.get(file) is some(source)
+    and source.has(winner.span)
+    and is_whole_copy(source, anchor, span)
+    and (span.start - winner.span.start).abs() <= 2048
+    and (span.start < winner.span.start or span.end > winner.span.end)
+    and may_be_original(source.tokens, anchor, winner, span.start)
 }
 
 spec fn has_swapped(
