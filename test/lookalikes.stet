@@ -14,6 +14,11 @@ fn main() {
   swap_blocks(file(library, "syscall/net_js.go"), 18, 17, 21, 24)
   move(file(library, "runtime/cgocheck.go"), 113, 105, 121)
   move(file(library, "maps/maps.go"), 34, 26, 42)
+  copy_below(file(library, "hash/fnv/fnv.go"), 53, 51, 54, [("New", "NewOther"), ("&s", "&t")])
+  copy_below(file(library, "image/png/writer_test.go"), 287, 281, 289, [
+    ("EncodeGray", "SubEncodeGray"),
+    (", img", ", sub"),
+  ])
 
   // A copyright notice is only boilerplate among the other files.
   path = "runtime/debuglog_on.go"
@@ -62,6 +67,16 @@ fn move(document: Document, line: Int, first: Int, last: Int, others: [Document]
       reaches(outcome, place => "{place}" == "b:{line - first + 1}")
     },
   )
+}
+
+// Adds a blank line and a copy of some lines, with some text replaced.
+fn copy_below(document: Document, line: Int, first: Int, last: Int, edits: [(Str, Str)]) {
+  var copied = document.lines[first - 1..last].join("\n"), edited = copy document
+  for (from, to) in edits { copied = copied.replace(from, to) }
+  edited.lines.insert(last, "\n{copied}")
+  check(document.path, on_line(document, line), index_of([edited]), outcome => {
+    outcome is not :changed(_) and reaches(outcome, place => place.first_line == line)
+  })
 }
 
 // Selects a word, and adds text on each side of it.
