@@ -44,14 +44,15 @@ pub type Edit =
   | delete_9
   | word_delete_line
   | swap_functions
+  | copy_function
 
 // What a comment has to be on.
 pub type Subject = any_lines | function_lines | words
 
 pub table subject_of(kind: Edit) -> Subject {
-  :swap_functions => :function_lines
+  :swap_functions or :copy_function => :function_lines
   :word_add_header or :word_rename or :word_delete_line => :words
-  else            => :any_lines
+  else                              => :any_lines
 }
 
 // Returns a comment on `size` lines, or on up to that many words of one line, if the draw suits.
@@ -177,6 +178,7 @@ pub fn apply(
     :swap => return swap_with_neighbor(edit lines, comment, edit rng)
     :delete_neighbor => return delete_neighbor(edit lines, comment, edit rng)
     :swap_functions => return swap_functions(edit lines, comment, edit rng)
+    :copy_function => copy_function(edit lines, comment, edit rng)
     :word_rename => return surround(edit lines[comment.start], comment, "", "_new")
   }
 
@@ -210,6 +212,21 @@ fn swap_functions(edit lines: List<Text>, comment: Lines, edit rng: random.Rng) 
   ((a, b), (c, d)) = (all[min(own, other)], all[max(own, other)])
   lines.replace_range(a, d, lines[c..d] + lines[b..c] + lines[a..b])
   comment.moved_by(if own < other { d - b } else { a - c })
+}
+
+// Adds a copy just below the commented function, with a new name and an edit in the commented line.
+fn copy_function(edit lines: List<Text>, comment: Lines, edit rng: random.Rng) {
+  (start, end) = functions(lines).first_where(function => function.1 > comment.start)
+    else panic("the comment is in a function")
+  var copied = copy lines[start..end]
+  edit line = copied[comment.start - start]
+  line.insert(rng.choice(words_of(line))?.end else line.size, "_new")
+
+  // A method's first parenthesis is its receiver's.
+  skipped = "func (".size
+  copied[0].insert(skipped + copied[0][skipped..].find_or_end('('), "Copy")
+  copied.insert(0, "")
+  lines.replace_range(end, end, copied)
 }
 
 fn surround(edit line: Text, comment: Lines, left: Str, right: Str) -> Lines {

@@ -68,6 +68,7 @@ table one_line(kind: Edit) -> Limits {
   :delete_9         => Limits { least_right: 77.5, most_wrong: 0.0, most_lost: 0.0 }
   :word_delete_line => Limits { least_right: 78.5, most_wrong: 0.0, most_lost: 0.0 }
   :swap_functions   => Limits { least_right: 77.5, most_wrong: 0.0, most_lost: 2.0 }
+  :copy_function    => Limits { least_right: 67.5, most_wrong: 0.0, most_lost: 0.2 }
 }
 
 table six_lines(kind: Edit) -> Limits {
@@ -92,6 +93,7 @@ table six_lines(kind: Edit) -> Limits {
   :delete_9         => Limits { least_right: 93.5, most_wrong: 0.0, most_lost: 0.0 }
   :word_delete_line => Limits { least_right: 84.0, most_wrong: 0.0, most_lost: 0.0 }
   :swap_functions   => Limits { least_right: 96.0, most_wrong: 0.0, most_lost: 0.4 }
+  :copy_function    => Limits { least_right: 95.5, most_wrong: 0.0, most_lost: 0.2 }
 }
 
 table one_line_followed(kind: Edit) -> Limits {
@@ -116,6 +118,7 @@ table one_line_followed(kind: Edit) -> Limits {
   :delete_9         => Limits { least_right: 76.5, most_wrong: 0.0, most_lost: 0.0 }
   :word_delete_line => Limits { least_right: 78.0, most_wrong: 0.0, most_lost: 0.0 }
   :swap_functions   => Limits { least_right: 84.0, most_wrong: 0.0, most_lost: 0.7 }
+  :copy_function    => Limits { least_right: 71.0, most_wrong: 0.0, most_lost: 0.2 }
 }
 
 table six_lines_followed(kind: Edit) -> Limits {
@@ -140,6 +143,7 @@ table six_lines_followed(kind: Edit) -> Limits {
   :delete_9         => Limits { least_right: 93.5, most_wrong: 0.0, most_lost: 0.0 }
   :word_delete_line => Limits { least_right: 83.5, most_wrong: 0.0, most_lost: 0.0 }
   :swap_functions   => Limits { least_right: 99.0, most_wrong: 0.0, most_lost: 0.2 }
+  :copy_function    => Limits { least_right: 96.5, most_wrong: 0.0, most_lost: 0.2 }
 }
 
 test "enough comments on one line are found, and few land wrongly" {

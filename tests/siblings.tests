@@ -118,3 +118,22 @@ test "a comment hardly ever goes to another function when its own moves within t
 
   expect misplaced <= 3
 }
+
+test "an untouched line keeps its comment when an edited copy of its function is added" (
+  seed: u32,
+) {
+  var rng = random.new(seed)
+  functions = siblings(edit rng)
+  own = rng.below(functions.size)
+  (above, below) = (functions[..own].join([]), functions[own + 1..].join([]))
+  for line in 0..functions[own].size {
+    var copied = copy functions[own]
+    copied[line].insert(select(copied[line..], 0, edit rng).end, "x")
+    copied[0] = copied[0].replace("func n", "func m")
+    (top, bottom) = if rng.chance(0.5) { (above + copied, below) } else { (above, copied + below) }
+    lines = top + functions[own] + bottom
+    for outcome in outcomes(on_line(functions.join([]), above.size + line), lines.join("\n")) {
+      expect not picks_another(outcome, "a", bytes_of(lines, top.size + line))
+    }
+  }
+}
