@@ -250,7 +250,12 @@ pub fn may_be_original(tokens: Tokens, anchor: Anchor, winner: Candidate, start:
 
   claim never panics
 
-  winner.is_intact and End.all.any(end => fits_as_well(tokens, anchor, winner.span, end, start))
+  if End.all.any(end => is_unmoved(tokens, anchor, end, start)) { return true }
+  if winner.is_intact {
+    return End.all.any(end => fits_as_well(tokens, anchor, winner.span, end, start))
+  }
+
+  is_identified(tokens, anchor, start)
 }
 
 // Whether an end identifies a start, and the winner doesn't have all the same marks and more. Those
@@ -265,4 +270,11 @@ fn fits_as_well(tokens: Tokens, anchor: Anchor, winner: Span, end: End, start: P
   own.any(mark => not is_inside(anchor, mark))
     and (own.size >= count_marks(tokens, anchor, end, edge)
       or own.any(mark => not has_mark(tokens, anchor, mark, edge)))
+}
+
+// Whether nothing seems to have changed between a start and one edge of the file. That tells where
+// the code is even if similar code had all the same marks.
+fn is_unmoved(tokens: Tokens, anchor: Anchor, end: End, start: Position) -> Bool {
+  keeps_distance(tokens, anchor, end, start, tokens.count())
+    and has_all_marks(tokens, anchor, end, start)
 }
