@@ -11,6 +11,13 @@ fn main() {
   delete(file(library, "slices/iter.go"), 88, 81, 90)
   delete(file(library, "crypto/des/block.go"), 64, 64, 64)
   surround(file(library, "runtime/unsafe.go"), 102, "len", "", "gth")
+  surround(
+    file(library, "cmd/compile/internal/ssa/rewriteCond_test.go"),
+    190,
+    "x64",
+    "uint64(",
+    ")",
+  )
   swap_blocks(file(library, "syscall/net_js.go"), 18, 17, 21, 24)
   move(file(library, "runtime/cgocheck.go"), 113, 105, 121)
   move(file(library, "maps/maps.go"), 34, 26, 42)
