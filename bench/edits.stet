@@ -45,13 +45,14 @@ pub type Edit =
   | word_delete_line
   | swap_functions
   | copy_function
+  | word_wrap
 
 // What a comment has to be on.
 pub type Subject = any_lines | function_lines | words
 
 pub table subject_of(kind: Edit) -> Subject {
   :swap_functions or :copy_function => :function_lines
-  :word_add_header or :word_rename or :word_delete_line => :words
+  :word_add_header or :word_rename or :word_wrap or :word_delete_line => :words
   else                              => :any_lines
 }
 
@@ -180,6 +181,7 @@ pub fn apply(
     :swap_functions => return swap_functions(edit lines, comment, edit rng)
     :copy_function => copy_function(edit lines, comment, edit rng)
     :word_rename => return surround(edit lines[comment.start], comment, "", "_new")
+    :word_wrap => return surround(edit lines[comment.start], comment, "uint64(", ")")
   }
 
   comment

@@ -28,6 +28,7 @@ table plain_limits(kind: Edit) -> Limits {
   :word_delete_line => Limits { least_right: 54.5, most_wrong: 0.1, most_lost: 0.0 }
   :swap_functions   => Limits { least_right: 69.0, most_wrong: 0.5, most_lost: 2.0, least_reached: 93.0 }
   :copy_function    => Limits { least_right: 60.0, most_wrong: 0.1, most_lost: 0.6, least_reached: 97.5 }
+  :word_wrap        => Limits { least_right: 71.5, most_wrong: 0.1, most_lost: 2.8, least_reached: 91.5 }
 }
 
 table following_limits(kind: Edit) -> Limits {
@@ -53,6 +54,7 @@ table following_limits(kind: Edit) -> Limits {
   :word_delete_line => Limits { least_right: 53.5, most_wrong: 0.1, most_lost: 0.0 }
   :swap_functions   => Limits { least_right: 76.5, most_wrong: 0.4, most_lost: 1.2, least_reached: 97.0 }
   :copy_function    => Limits { least_right: 69.0, most_wrong: 0.1, most_lost: 0.5, least_reached: 99.0 }
+  :word_wrap        => Limits { least_right: 87.0, most_wrong: 0.1, most_lost: 2.3, least_reached: 95.5 }
 }
 
 fn main() -> u8 {

@@ -69,6 +69,7 @@ table one_line(kind: Edit) -> Limits {
   :word_delete_line => Limits { least_right: 78.5, most_wrong: 0.0, most_lost: 0.0 }
   :swap_functions   => Limits { least_right: 77.5, most_wrong: 0.0, most_lost: 2.0 }
   :copy_function    => Limits { least_right: 67.5, most_wrong: 0.0, most_lost: 0.2 }
+  :word_wrap        => Limits { least_right: 91.5, most_wrong: 0.0, most_lost: 1.7 }
 }
 
 table six_lines(kind: Edit) -> Limits {
@@ -94,6 +95,7 @@ table six_lines(kind: Edit) -> Limits {
   :word_delete_line => Limits { least_right: 84.0, most_wrong: 0.0, most_lost: 0.0 }
   :swap_functions   => Limits { least_right: 96.0, most_wrong: 0.0, most_lost: 0.4 }
   :copy_function    => Limits { least_right: 95.5, most_wrong: 0.0, most_lost: 0.2 }
+  :word_wrap        => Limits { least_right: 93.5, most_wrong: 0.0, most_lost: 1.5 }
 }
 
 table one_line_followed(kind: Edit) -> Limits {
@@ -119,6 +121,7 @@ table one_line_followed(kind: Edit) -> Limits {
   :word_delete_line => Limits { least_right: 78.0, most_wrong: 0.0, most_lost: 0.0 }
   :swap_functions   => Limits { least_right: 84.0, most_wrong: 0.0, most_lost: 0.7 }
   :copy_function    => Limits { least_right: 71.0, most_wrong: 0.0, most_lost: 0.2 }
+  :word_wrap        => Limits { least_right: 95.5, most_wrong: 0.0, most_lost: 1.5 }
 }
 
 table six_lines_followed(kind: Edit) -> Limits {
@@ -144,6 +147,7 @@ table six_lines_followed(kind: Edit) -> Limits {
   :word_delete_line => Limits { least_right: 83.5, most_wrong: 0.0, most_lost: 0.0 }
   :swap_functions   => Limits { least_right: 99.0, most_wrong: 0.0, most_lost: 0.2 }
   :copy_function    => Limits { least_right: 96.5, most_wrong: 0.0, most_lost: 0.2 }
+  :word_wrap        => Limits { least_right: 97.0, most_wrong: 0.0, most_lost: 1.4 }
 }
 
 test "enough comments on one line are found, and few land wrongly" {

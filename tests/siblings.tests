@@ -137,3 +137,22 @@ test "an untouched line keeps its comment when an edited copy of its function is
     }
   }
 }
+
+test "a selection that's wrapped in new text doesn't go to other text" (seed: u32) {
+  (left, right) =
+    each(("wrap ( ", " )"), ("( ", " )"), ("x . f ( ctx , ", " , 1 ) . y"), ("! ", ""))
+  var rng = random.new(seed)
+  lines = siblings(edit rng).join([])
+  (text, selection) = (lines.join("\n"), select(lines, rng.below(lines.size), edit rng))
+  Selection { start, end } = selection
+
+  // Once `)` has become `( ) )`, nobody can say which one is new.
+  if left.starts_with(text[start..end]) or right.ends_with(text[start..end]) { return }
+  edited = "{text[..start]}{left}{text[start..end]}{right}{text[end..]}"
+  for outcome in outcomes(on_selection(lines, selection), edited) {
+    expect not picks_another(outcome, "a", Selection {
+      start: start + left.size,
+      end: end + left.size,
+    })
+  }
+}
