@@ -95,9 +95,11 @@ pub fn End.start_for(self, span: Span, code_size: Int) -> Int {
   if self is :top { span.start } else { span.end - code_size }
 }
 
-// An end's marks are those that don't reach past the other end, so those inside belong to both.
-pub fn Mark.is_of(self, end: End, code_size: Int) -> Bool {
-  if end is :top { @offset(code_size) + run_size <= code_size } else { @offset(code_size) >= 0 }
+// An end's marks are those that stop at least `margin` tokens short of the other end. So with no
+// margin, those inside the code belong to both.
+pub fn Mark.is_of(self, end: End, code_size: u32, margin: u32 = 0) -> Bool {
+  offset = @offset(code_size)
+  if end is :top { offset + run_size + margin <= code_size } else { offset >= margin }
 }
 
 // The nearest copy of the commented code was at least `1 << clearance` tokens away, unless there

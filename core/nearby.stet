@@ -139,7 +139,7 @@ pub fn may_be_other_code(source: Source, anchor: Anchor, place: Candidate) -> Bo
   not ((place.is_intact and had_no_copy)
     or find_distinctive_copy(tokens, anchor, place.span) is not none
     or has_unique_part(tokens, anchor, nearby, place.span)
-    or End.all.all(end => is_vouched_for(tokens, anchor, nearby, place, end)))
+    or End.all.all(end => is_vouched_for(tokens, anchor, nearby, place.span, end)))
 }
 
 // Whether a span has a mark from inside the commented code that no other code nearby had.
@@ -158,32 +158,21 @@ fn is_inside(anchor: Anchor, mark: Mark) -> Bool {
   side_of(mark.offset(anchor.size), anchor.size) is :inside
 }
 
-// Whether a place isn't code that was beyond one end of the commented code. Such code would be
+// Whether a span isn't code that was beyond one end of the commented code. Such code would be
 // closer to that end's marks than the commented code was, or past them.
-fn is_vouched_for(
-  tokens: Tokens,
-  anchor: Anchor,
-  nearby: Nearby,
-  place: Candidate,
-  end: End,
-) -> Bool {
-  proved require 0 <= place.span.start < place.span.end <= tokens.count()
+fn is_vouched_for(tokens: Tokens, anchor: Anchor, nearby: Nearby, span: Span, end: End) -> Bool {
+  proved require 0 <= span.start < span.end <= tokens.count()
 
   claim never panics
 
-  (edge, clearance) = (end.start_for(place.span, anchor.size), nearby.at(end).clearance)
-  if place.is_intact and clearance == no_copy and has_all_marks(tokens, anchor, end, edge) {
-    return true
-  }
+  (edge, clearance) = (end.start_for(span, anchor.size), nearby.at(end).clearance)
+  is_intact =
+    span.size() == anchor.size and RunHasher(anchor.size).is_at(tokens, anchor.digest, edge)
+  if is_intact and clearance == no_copy and has_all_marks(tokens, anchor, end, edge) { return true }
 
   // Intact code may be closer, though not by as much as a copy was. Changed code may be closer by
   // as much as it has grown, since its edges are only an estimate.
-  max_closer = if place.is_intact {
-    (1 << clearance) - 1
-  } else {
-    max(place.span.size() - anchor.size, 0)
-  }
-
+  max_closer = if is_intact { (1 << clearance) - 1 } else { max(span.size() - anchor.size, 0) }
   for added in -max_closer..=max_added {
     start = if end is :top { edge - added } else { edge + added }
     if identifies(tokens, anchor, nearby, end, start)
@@ -247,6 +236,7 @@ fn is_identified(tokens: Tokens, anchor: Anchor, start: Position) -> Bool {
 // Whether a copy of the commented tokens could be the commented code, as well as the winner could.
 pub fn may_be_original(tokens: Tokens, anchor: Anchor, winner: Candidate, start: Position) -> Bool {
   proved require 0 <= winner.span.start < winner.span.end <= tokens.count()
+  proved require has_copy(tokens, anchor, start)
 
   claim never panics
 
@@ -256,6 +246,7 @@ pub fn may_be_original(tokens: Tokens, anchor: Anchor, winner: Candidate, start:
   }
 
   is_identified(tokens, anchor, start)
+    or End.all.any(end => may_be_wrapped(tokens, anchor, winner.span, end, start))
 }
 
 // Whether an end identifies a start, and the winner doesn't have all the same marks and more. Those
@@ -270,6 +261,25 @@ fn fits_as_well(tokens: Tokens, anchor: Anchor, winner: Span, end: End, start: P
   own.any(mark => not is_inside(anchor, mark))
     and (own.size >= count_marks(tokens, anchor, end, edge)
       or own.any(mark => not has_mark(tokens, anchor, mark, edge)))
+}
+
+// Whether selected text is just beyond an edge of the winner, and may not have been before. When
+// text is added on both sides of a selection, the marks on one side take the new text for it.
+fn may_be_wrapped(tokens: Tokens, anchor: Anchor, winner: Span, end: End, start: Position) -> Bool {
+  edge = end.start_for(winner, anchor.size)
+  if anchor.is_on_lines or not (0 < end.beyond(edge, start) <= max_drift + Int(anchor.size)) {
+    return false
+  }
+
+  nearby = anchor.nearby else return not has_all_neighbors(tokens, anchor, end, edge)
+  not identifies(tokens, anchor, nearby, end, edge)
+    or is_vouched_for(tokens, anchor, nearby, Span { start, end: start + anchor.size }, end)
+}
+
+// Whether an end has marks with none of the commented code in them, and all of those fit a start.
+fn has_all_neighbors(tokens: Tokens, anchor: Anchor, end: End, start: Position) -> Bool {
+  neighbors = anchor.marks.filter(mark => mark.is_of(end, anchor.size, margin: anchor.size))
+  neighbors.size > 0 and neighbors.all(mark => has_mark(tokens, anchor, mark, start))
 }
 
 // Whether nothing seems to have changed between a start and one edge of the file. That tells where

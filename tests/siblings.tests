@@ -1,7 +1,7 @@
 // Draws files of functions that are much alike, and edits them so that the right place is known.
 import random
 import /anchors { Anchor, Outcome, Place }
-import ./helpers { Way, index_of }
+import ./helpers { Way, in_first_format, in_second_format, index_of }
 
 // Spaces separate the tokens, and each `_` is a name that only one function has.
 const statements: List<Text> = [
@@ -138,7 +138,7 @@ test "an untouched line keeps its comment when an edited copy of its function is
   }
 }
 
-test "a selection that's wrapped in new text doesn't go to other text" (seed: u32) {
+fn check_wrapping(seed: u32) {
   (left, right) =
     each(("wrap ( ", " )"), ("( ", " )"), ("x . f ( ctx , ", " , 1 ) . y"), ("! ", ""))
   var rng = random.new(seed)
@@ -149,10 +149,20 @@ test "a selection that's wrapped in new text doesn't go to other text" (seed: u3
   // Once `)` has become `( ) )`, nobody can say which one is new.
   if left.starts_with(text[start..end]) or right.ends_with(text[start..end]) { return }
   edited = "{text[..start]}{left}{text[start..end]}{right}{text[end..]}"
-  for outcome in outcomes(on_selection(lines, selection), edited) {
-    expect not picks_another(outcome, "a", Selection {
-      start: start + left.size,
-      end: end + left.size,
-    })
+  (anchor, now) =
+    (on_selection(lines, selection), Selection { start: start + left.size, end: end + left.size })
+  for outcome in outcomes(anchor, edited) { expect not picks_another(outcome, "a", now) }
+
+  // An older anchor may still go to text that was already there, but not to the new text.
+  wrapped = Selection { start, end: now.end + right.size }
+  for outcome in outcomes(in_first_format(anchor), edited)
+      + outcomes(in_second_format(anchor), edited) {
+    expect picks_another(outcome, "a", now) == picks_another(outcome, "a", wrapped)
   }
 }
+
+test "a selection that's wrapped in new text doesn't go to other text" (seed: u32) {
+  check_wrapping(seed)
+}
+
+test "nor does it when the new text spells one of the marks" { check_wrapping(each(37614, 90458)) }
