@@ -109,22 +109,37 @@ fn has_mark(tokens: Tokens, anchor: Anchor, mark: Mark, start: Position) -> Bool
   0 <= at <= tokens.count() - run_size and key_at(tokens, at) == mark.key
 }
 
-fn count_marks(tokens: Tokens, anchor: Anchor, end: End, start: Position) -> Int {
-  anchor.marks.count(mark => mark.is_of(end, anchor.size) and has_mark(tokens, anchor, mark, start))
+// Whether a mark is one of an end's, with a margin as in `Mark.is_of`, and fits a start.
+fn fits(
+  tokens: Tokens,
+  anchor: Anchor,
+  mark: Mark,
+  end: End,
+  start: Position,
+  margin: u32 = 0,
+) -> Bool {
+  mark.is_of(end, anchor.size, margin) and has_mark(tokens, anchor, mark, start)
+}
+
+fn count_marks(tokens: Tokens, anchor: Anchor, end: End, start: Position, margin: u32 = 0) -> Int {
+  anchor.marks.count(mark => fits(tokens, anchor, mark, end, start, margin))
 }
 
 // Whether the marks of one end fit a start in a way that they fitted no other code nearby: it has
 // one that none had, or more than any had.
-fn identifies(tokens: Tokens, anchor: Anchor, nearby: Nearby, end: End, start: Position) -> Bool {
+fn identifies(
+  tokens: Tokens,
+  anchor: Anchor,
+  nearby: Nearby,
+  end: End,
+  start: Position,
+  margin: u32 = 0,
+) -> Bool {
   for i, mark in anchor.marks {
-    if not nearby.is_repeated[i]
-        and mark.is_of(end, anchor.size)
-        and has_mark(tokens, anchor, mark, start) {
-      return true
-    }
+    if not nearby.is_repeated[i] and fits(tokens, anchor, mark, end, start, margin) { return true }
   }
 
-  count_marks(tokens, anchor, end, start) > nearby.at(end).most_marks
+  count_marks(tokens, anchor, end, start, margin) > nearby.at(end).most_marks
 }
 
 // Whether a place could be other code that was there all along. An older anchor can't tell.
@@ -175,7 +190,11 @@ fn is_vouched_for(tokens: Tokens, anchor: Anchor, nearby: Nearby, span: Span, en
   max_closer = if is_intact { (1 << clearance) - 1 } else { max(span.size() - anchor.size, 0) }
   for added in -max_closer..=max_added {
     start = if end is :top { edge - added } else { edge + added }
-    if identifies(tokens, anchor, nearby, end, start)
+
+    // A mark mustn't be past a copy's other end, where the two sides of a cut could have spelled
+    // it.
+    margin = if is_intact { u32(max(-added, 0)) } else { 0 }
+    if identifies(tokens, anchor, nearby, end, start, margin)
         or keeps_distance(tokens, anchor, end, start, edge_distance) {
       return true
     }
@@ -255,9 +274,7 @@ fn fits_as_well(tokens: Tokens, anchor: Anchor, winner: Span, end: End, start: P
   nearby = anchor.nearby else return false
   if not identifies(tokens, anchor, nearby, end, start) { return false }
   edge = end.start_for(winner, anchor.size)
-  own = anchor.marks.filter(
-    mark => mark.is_of(end, anchor.size) and has_mark(tokens, anchor, mark, start)
-  )
+  own = anchor.marks.filter(mark => fits(tokens, anchor, mark, end, start))
   own.any(mark => not is_inside(anchor, mark))
     and (own.size >= count_marks(tokens, anchor, end, edge)
       or own.any(mark => not has_mark(tokens, anchor, mark, edge)))

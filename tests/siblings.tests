@@ -61,9 +61,7 @@ fn picks_another(outcome: Outcome, path: Str, right: Selection) -> Bool {
   outcome is :placed(place) | :changed(place) and not right.overlaps(path, place)
 }
 
-test "nothing is picked for a line or a selection that's deleted, whatever goes with it" (
-  seed: u32,
-) {
+fn check_deleting(seed: u32) {
   var rng = random.new(seed)
   lines = siblings(edit rng).join([])
   line = rng.below(lines.size)
@@ -72,6 +70,12 @@ test "nothing is picked for a line or a selection that's deleted, whatever goes 
     for outcome in outcomes(anchor, left.join("\n")) { expect outcome is :ambiguous(_) | :gone }
   }
 }
+
+test "nothing is picked for a line or a selection that's deleted, whatever goes too" (seed: u32) {
+  check_deleting(seed)
+}
+
+test "nor is it when the two sides of the cut spell one of the marks" { check_deleting(12946) }
 
 test "a selection that's replaced doesn't go to other text" (seed: u32) {
   var rng = random.new(seed)
