@@ -229,7 +229,10 @@ pub fn Anchor.to_bytes(self) -> List<u8> {
   }
 
   if @alone is some(alone) {
+    spec first_part = bytes[..64]
     for i in 0..max_marks / 2 {
+      invariant bytes[..64] == first_part
+
       bytes[64 + i] = u8(alone.weights[2 * i] + 16 * alone.weights[2 * i + 1])
     }
 

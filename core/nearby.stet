@@ -4,7 +4,7 @@
 // and can then outscore the anchor's `lookalike`. But that code still has its own neighbors at its
 // far end. So here each end of a place is judged by itself.
 import ./anchor { Anchor, Clearance, End, Likeness, Mark, Nearby, max_marks, no_copy, side_of }
-import ./evidence { has_copy }
+import ./evidence { has_copy, is_whole_copy }
 import ./search { stands_alone }
 import ./source { Source }
 import ./tokens { RunHasher, Span, Tokens }
@@ -66,9 +66,27 @@ fn starts_with_marks(tokens: Tokens, anchor: Anchor) -> List<Position> {
   (start, reach) = (Int(anchor.start), neighborhood + 128)
   var found = List<Position>()
   for at in max(start - reach, 0)..min(start + anchor.size + reach, tokens.count() - run_size + 1) {
+    invariant every other in start - 2048..=start + 2048 {
+      every mark in anchor.marks {
+        if other != start
+            and other + mark.offset(anchor.size) < at
+            and has_mark(tokens, anchor, mark, other) {
+          found.has(other)
+        }
+      }
+    }
+
+    // This test is only for speed.
     key = key_at(tokens, at)
     if not anchor.marks.any(mark => mark.key == key) { continue }
-    for mark in anchor.marks {
+    spec earlier = found
+    for i, mark in anchor.marks {
+      invariant every one in earlier { found.has(one) }
+      invariant every j in 0..i {
+        from = at - anchor.marks[j].offset(anchor.size)
+        if anchor.marks[j].key == key and 0 < (from - start).abs() <= 2048 { found.has(from) }
+      }
+
       other = at - mark.offset(anchor.size)
       if mark.key == key and 0 < (other - start).abs() <= neighborhood { found.push(other) }
     }
@@ -252,8 +270,58 @@ fn is_identified(tokens: Tokens, anchor: Anchor, start: Position) -> Bool {
   End.all.any(end => identifies(tokens, anchor, nearby, end, start))
 }
 
+// Returns the copies near the winner that could just as well be the commented code, nearest first.
+pub fn possible_originals(source: Source, anchor: Anchor, winner: Candidate) -> List<Span> {
+  proved require source.has(winner.span)
+
+  claim never panics
+  claim every span in result { source.has(span) }
+  claim every span: Span {
+    result.has(span) == is_possible_original(source, anchor, winner, span)
+  }
+
+  starts = copies_around(source.tokens, anchor, winner.span.start)
+  var found = List<Span>()
+  for i, start in starts {
+    invariant every one in found {
+      source.has(one) and is_possible_original(source, anchor, winner, one)
+    }
+
+    invariant every j in 0..i {
+      every one: Span {
+        if one.start == starts[j] and is_possible_original(source, anchor, winner, one) {
+          found.has(one)
+        }
+      }
+    }
+
+    span = Span { start, end: start + anchor.size }
+    if (span.start < winner.span.start or span.end > winner.span.end)
+        and may_be_original(source.tokens, anchor, winner, start)
+        and stands_alone(source, anchor, start) {
+      found.push(span)
+    }
+  }
+
+  found.sorted_by(span => (span.start - winner.span.start).abs())
+}
+
+pub spec fn is_possible_original(
+  source: Source,
+  anchor: Anchor,
+  winner: Candidate,
+  span: Span,
+) -> Bool {
+  opaque
+  source.has(winner.span)
+    and is_whole_copy(source, anchor, span)
+    and (span.start - winner.span.start).abs() <= 2048
+    and (span.start < winner.span.start or span.end > winner.span.end)
+    and may_be_original(source.tokens, anchor, winner, span.start)
+}
+
 // Whether a copy of the commented tokens could be the commented code, as well as the winner could.
-pub fn may_be_original(tokens: Tokens, anchor: Anchor, winner: Candidate, start: Position) -> Bool {
+fn may_be_original(tokens: Tokens, anchor: Anchor, winner: Candidate, start: Position) -> Bool {
   proved require 0 <= winner.span.start < winner.span.end <= tokens.count()
   proved require has_copy(tokens, anchor, start)
 
@@ -271,6 +339,8 @@ pub fn may_be_original(tokens: Tokens, anchor: Anchor, winner: Candidate, start:
 // Whether an end identifies a start, and the winner doesn't have all the same marks and more. Those
 // inside the code aren't enough, since any copy has them.
 fn fits_as_well(tokens: Tokens, anchor: Anchor, winner: Span, end: End, start: Position) -> Bool {
+  proved require 0 <= winner.start < winner.end <= tokens.count()
+
   nearby = anchor.nearby else return false
   if not identifies(tokens, anchor, nearby, end, start) { return false }
   edge = end.start_for(winner, anchor.size)
@@ -283,6 +353,8 @@ fn fits_as_well(tokens: Tokens, anchor: Anchor, winner: Span, end: End, start: P
 // Whether selected text is just beyond an edge of the winner, and may not have been before. When
 // text is added on both sides of a selection, the marks on one side take the new text for it.
 fn may_be_wrapped(tokens: Tokens, anchor: Anchor, winner: Span, end: End, start: Position) -> Bool {
+  proved require 0 <= winner.start < winner.end <= tokens.count(), has_copy(tokens, anchor, start)
+
   edge = end.start_for(winner, anchor.size)
   if anchor.is_on_lines or not (0 < end.beyond(edge, start) <= max_drift + Int(anchor.size)) {
     return false

@@ -5,7 +5,7 @@ import ./anchor { Anchor, Mark, Side, side_of }
 import ./corpus { Corpus }
 import ./evidence { is_beside, is_electorate, is_singled_out, is_whole_copy, side_points }
 import ./nearby {
-  copies_around, has_whole_copy, identified_span, may_be_original, may_be_other_code,
+  has_whole_copy, identified_span, is_possible_original, may_be_other_code, possible_originals,
 }
 import ./search {
   estimate_span, find_candidates, is_same_place, is_within, stands_alone, total_worth,
@@ -62,11 +62,7 @@ pub fn with_offers(corpus: Corpus, anchor: Anchor, verdict: Verdict) -> Verdict 
 
   if corpus.sources.is_empty() { return verdict }
   offers = if verdict is :winner(found) {
-    doubts(corpus, anchor, found)
-      + rivals_beside(corpus, anchor, found)
-      + rivals_by_side(corpus, anchor, found, :before)
-      + rivals_by_side(corpus, anchor, found, :after)
-      + rivals_nearby(corpus, anchor, found)
+    doubts(corpus, anchor, found) + rivals_of(corpus, anchor, found)
   } else {
     passed_over(corpus, anchor)
   }
@@ -171,7 +167,27 @@ fn identified_places(corpus: Corpus, anchor: Anchor) -> List<Candidate> {
   found
 }
 
-// Returns the copies near the winner that could just as well be the commented code, nearest first.
+fn rivals_of(corpus: Corpus, anchor: Anchor, winner: Candidate) -> List<Candidate> {
+  proved require is_within(corpus, winner)
+
+  claim never panics
+  claim every one in result {
+    is_within(corpus, one) and is_rival(corpus, anchor, winner, one.file, one.span)
+  }
+
+  claim every file: Int {
+    every span: Span {
+      if is_rival(corpus, anchor, winner, file, span) { is_listed(result, file, span) }
+    }
+  }
+
+  rivals_beside(corpus, anchor, winner)
+    + rivals_by_side(corpus, anchor, winner, :before)
+    + rivals_by_side(corpus, anchor, winner, :after)
+    + rivals_nearby(corpus, anchor, winner)
+}
+
+// Returns the copies near the winner that could just as well be the commented code.
 fn rivals_nearby(corpus: Corpus, anchor: Anchor, winner: Candidate) -> List<Candidate> {
   proved require is_within(corpus, winner)
 
@@ -180,21 +196,14 @@ fn rivals_nearby(corpus: Corpus, anchor: Anchor, winner: Candidate) -> List<Cand
     is_within(corpus, one) and is_rival_nearby(corpus, anchor, winner, one.file, one.span)
   }
 
-  claim every span: Span {
-    if is_rival_nearby(corpus, anchor, winner, winner.file, span) {
-      is_listed(result, winner.file, span)
+  claim every file: Int {
+    every span: Span {
+      if is_rival_nearby(corpus, anchor, winner, file, span) { is_listed(result, file, span) }
     }
   }
 
-  (source, span) = (corpus.sources[winner.file], winner.span)
-  copies_around(source.tokens, anchor, span.start)
-    .filter(
-      start => not (span.start <= start <= span.end - anchor.size)
-        and may_be_original(source.tokens, anchor, winner, start)
-        and stands_alone(source, anchor, start)
-    )
-    .sorted_by(start => (start - span.start).abs())
-    .map(start => offer(winner.file, Span { start, end: start + anchor.size }, 0))
+  possible_originals(corpus.sources[winner.file], anchor, winner)
+    .map(span => offer(winner.file, span, 0))
 }
 
 // A line that swaps with its neighbor looks as if it had been rewritten. The votes for the old spot
@@ -454,11 +463,7 @@ spec fn is_rival_nearby(
 ) -> Bool {
   file == winner.file
     and corpus.sources.get(file) is some(source)
-    and source.has(winner.span)
-    and is_whole_copy(source, anchor, span)
-    and (span.start - winner.span.start).abs() <= 2048
-    and (span.start < winner.span.start or span.end > winner.span.end)
-    and may_be_original(source.tokens, anchor, winner, span.start)
+    and is_possible_original(source, anchor, winner, span)
 }
 
 spec fn has_swapped(

@@ -147,7 +147,7 @@ pub fn RunHasher.is_at(self, tokens: Tokens, wanted: u32, start: Int) -> Bool {
 // Returns where each run with this hash starts, from `first` to `last`, which needn't be in the
 // file.
 pub fn RunHasher.find_all(self, tokens: Tokens, wanted: u32, first: Int, last: Int) -> List<Int> {
-  claim every start in result { @is_at(tokens, wanted, start) }
+  claim every start in result { first <= start <= last and @is_at(tokens, wanted, start) }
   claim every start in first..=last {
     if @is_at(tokens, wanted, start) { result.has(start) }
   }
