@@ -3,7 +3,7 @@ import ./anchor {
   Alone, Anchor, Mark, Side, Weight, is_home, max_marks, max_weight, side_of, span_of, weight_of,
 }
 import ./corpus { Corpus }
-import ./nearby { copies_around, survey }
+import ./nearby { copies_around, survey, was_surveyed_in }
 import ./revision { Revision, identity }
 import ./search { find_candidates, is_same_place }
 import ./tokens { RunHasher, Span, Tokens }
@@ -28,6 +28,7 @@ pub fn make_anchor(revision: Revision, file: Int, span: Span, is_on_lines: Bool)
 
   claim never panics
   claim span_of(result) == span and is_home(result, revision.sources[file])
+  claim was_surveyed_in(revision.sources[file], result)
 
   (corpus, source) = (Corpus.whole(revision), revision.sources[file])
   var anchor = Anchor {

@@ -3,15 +3,17 @@
 // When code is deleted or moved, similar code on one side of it gains its neighbors on the other,
 // and can then outscore the anchor's `lookalike`. But that code still has its own neighbors at its
 // far end. So here each end of a place is judged by itself.
+part proofs/copies
+
 import ./anchor { Anchor, Clearance, End, Likeness, Mark, Nearby, max_marks, no_copy, side_of }
-import ./evidence { has_copy, is_whole_copy }
+import ./evidence { has_copy, has_run, is_whole_copy }
 import ./search { stands_alone }
 import ./source { Source }
 import ./tokens { RunHasher, Span, Tokens }
 import ./verdict { Candidate }
 import ./vetoes { find_distinctive_copy }
 import ./votes { Position, edge_distance, max_drift }
-import ./winnow { key_at, run_size }
+import ./winnow { Key, key_at, run_size }
 
 // Code is near if it's within this many tokens, or a few hundred lines.
 const neighborhood = 2048
@@ -32,13 +34,9 @@ pub fn copies_around(tokens: Tokens, anchor: Anchor, start: Position) -> List<In
 // Notes what the code near a new anchor's has in common with it.
 pub fn survey(source: Source, anchor: Anchor) -> Nearby {
   claim never panics
-
-  // Nothing else that's near it could be taken for it, by either end.
-  claim every other in anchor.start - 2048..=anchor.start + 2048 {
-    other == anchor.start
-      or not (identifies(source.tokens, anchor, result, :top, other)
-        or identifies(source.tokens, anchor, result, :bottom, other))
-  }
+  claim identifies_no_other(source, anchor, result)
+  claim is_clear(source, anchor, :top, result.top.clearance)
+  claim is_clear(source, anchor, :bottom, result.bottom.clearance)
 
   others = starts_with_marks(source.tokens, anchor)
   var is_repeated = [false; max_marks]
@@ -101,13 +99,30 @@ fn likeness(source: Source, anchor: Anchor, others: [Position], end: End) -> Lik
     count_marks(source.tokens, anchor, end, other) <= result.most_marks
   }
 
-  nearest = copies_around(source.tokens, anchor, anchor.start)
-    .filter(other => end.beyond(anchor.start, other) > 0 and stands_alone(source, anchor, other))
-    .map(other => end.beyond(anchor.start, other))
-    .min()
+  claim is_clear(source, anchor, end, result.clearance)
+
+  starts = copies_around(source.tokens, anchor, anchor.start)
+  var clearance: Clearance = no_copy
+  for i, start in starts {
+    invariant every j in 0..i {
+      gap = end.beyond(anchor.start, starts[j])
+      if gap > 0 and is_whole_copy(source, anchor, Span {
+        start: starts[j],
+        end: starts[j] + anchor.size,
+      }) {
+        clearance <= clearance_of(gap)
+      }
+    }
+
+    distance = end.beyond(anchor.start, start)
+    if distance > 0 and stands_alone(source, anchor, start) {
+      clearance = min(clearance, clearance_of(distance))
+    }
+  }
+
   Likeness {
     most_marks: others.map(other => count_marks(source.tokens, anchor, end, other)).max() else 0,
-    clearance: if nearest is some(distance) { clearance_of(distance) } else { no_copy },
+    clearance,
   }
 }
 
@@ -168,11 +183,12 @@ pub fn may_be_other_code(source: Source, anchor: Anchor, place: Candidate) -> Bo
 
   nearby = anchor.nearby else return false
   tokens = source.tokens
-  had_no_copy = End.all.all(end => nearby.at(end).clearance == no_copy)
+  had_no_copy = nearby.top.clearance == no_copy and nearby.bottom.clearance == no_copy
   not ((place.is_intact and had_no_copy)
     or find_distinctive_copy(tokens, anchor, place.span) is not none
     or has_unique_part(tokens, anchor, nearby, place.span)
-    or End.all.all(end => is_vouched_for(tokens, anchor, nearby, place.span, end)))
+    or (is_vouched_for(tokens, anchor, nearby, place.span, :top)
+      and is_vouched_for(tokens, anchor, nearby, place.span, :bottom)))
 }
 
 // Whether a span has a mark from inside the commented code that no other code nearby had.

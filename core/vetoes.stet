@@ -58,7 +58,7 @@ pub fn may_be_neighbor(corpus: Corpus, anchor: Anchor, winner: Candidate) -> Boo
 
 // Returns where the commented tokens start in a span, if they were nowhere else nearby.
 pub fn find_distinctive_copy(tokens: Tokens, anchor: Anchor, span: Span) -> Int? {
-  claim if result is some(start) { has_copy(tokens, anchor, start) }
+  claim if result is some(start) { anchor.is_distinctive and has_copy(tokens, anchor, start) }
   claim if result is none and anchor.is_distinctive {
     every start in span.start..=span.end - anchor.size { not has_copy(tokens, anchor, start) }
   }
