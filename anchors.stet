@@ -12,7 +12,9 @@ import ./core/evidence {
   has_no_copy_beside, has_witnesses, is_altered, is_copy, is_singled_out, reading_of,
   intact_means_copy,
 }
-import ./core/offers { is_pointed_to, pointed_to, singled_out_is_pointed_to, with_offers }
+import ./core/offers {
+  is_listed, is_pointed_to, pointed_to, singled_out_is_pointed_to, with_offers,
+}
 import ./core/own_file { find_unchanged, is_pointed_to_alone, judge_alone, pointed_to_alone }
 import ./core/revision { Revision }
 import ./core/search { find_at_home, hold_vote, is_within }
@@ -318,7 +320,21 @@ internal fn Index.locate_in_full(self, wanted: Anchor) -> Outcome {
   if find_at_home(@revision, wanted) is some(place) { return :placed(place) }
   verdict = hold_vote(@corpus(), wanted)
   proof if verdict is :winner(found) { intact_means_copy(@corpus(), wanted, reading_of(found)) }
-  outcome_of(@corpus(), with_offers(@corpus(), wanted, verdict))
+  offered = with_offers(@corpus(), wanted, verdict)
+
+  // Code that's singled out either won, or is the winner's rival, or was offered when nothing won.
+  prove every file: Int {
+    every span: Span {
+      every side: Side {
+        if is_singled_out(@corpus(), wanted, file, span, side)
+            and is_proposed(@corpus(), wanted, file, span.start) {
+          is_listed(offered.places(), file, span)
+        }
+      }
+    }
+  }
+
+  outcome_of(@corpus(), offered)
 }
 
 fn Index.corpus(self) -> Corpus { Corpus.whole(@revision) }
