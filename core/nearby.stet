@@ -5,7 +5,9 @@
 // far end. So here each end of a place is judged by itself.
 part proofs/copies
 
-import ./anchor { Anchor, Clearance, End, Likeness, Mark, Nearby, max_marks, no_copy, side_of }
+import ./anchor {
+  Alone, Anchor, Clearance, End, Likeness, Mark, Nearby, max_marks, no_copy, side_of,
+}
 import ./evidence { has_copy, has_run, is_whole_copy }
 import ./search { stands_alone }
 import ./source { Source }

@@ -109,3 +109,20 @@ pub proof fn old_copy_is_other_code(
   prove not has_unique_part(after.tokens, anchor, nearby, place.span)
   prove has_copy(before.tokens, anchor, was.start) and not anchor.is_distinctive
 }
+
+// So that's also true in following, which only gives the marks other weights.
+pub proof fn weighing_keeps_survey(source: Source, anchor: Anchor, alone: Alone) {
+  require was_surveyed_in(source, anchor)
+
+  spec weighed = anchor.weighed(alone)
+  claim was_surveyed_in(source, weighed)
+
+  prove every other in anchor.start - 2048..=anchor.start + 2048 {
+    every end: End {
+      count_marks(source.tokens, weighed, end, other)
+        == count_marks(source.tokens, anchor, end, other)
+    }
+  } by {
+    cases anchor.marks.size
+  }
+}
