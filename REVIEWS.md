@@ -1,4 +1,5 @@
 # Reviews
+Bugs 1, 2, 5, 6 and 7 have since been fixed for new anchors. README.md says what can still go wrong.
 
 ## 2027-01-08, at d529b57
 I called the public API from a driver that isn't committed. I tried the ticket's six cases, up to 99 copies, odd bytes and spaces, selections, damaged anchors, a 5 MB line and a table of a million equal rows. On the libraries of Go 1.26.8 and Python 3.11, I added, deleted, swapped and moved lines, and whole Go functions, so the right answer was known. I saw no panic, bad range or slow call, and no cut that broke the ticket's rules.
