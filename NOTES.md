@@ -1,8 +1,5 @@
 # Notes
 
-## Open questions
-- **Is it enough that rule 16 is judged by one edit at a time?** Any place could be other code after enough edits. Two tiny functions that swap can look just like two renames, and I pick there, since refusing would make most edits ambiguous. README.md lists what can still go wrong.
-
 ## Rules that must always hold
 These hold both for following and for the plain way.
 
@@ -30,7 +27,7 @@ These hold in both ways, and for anchors in any format.
 
 These hold in both ways, for anchors of 72 bytes. "Nearby" is within 2,048 tokens.
 
-16. When the evidence can't tell my lines or my selection from other code that was already there, that code is never picked for me. For nearby code, each end of mine has to tell them apart. For the rest, the total has to.
+16. When the evidence can't tell my lines or my selection from other code that was already there, that code is never picked for me. For nearby code, each end of mine has to tell them apart. For the rest, the total has to. This is judged by one edit at a time, since any place could be other code after enough edits.
 17. If my line is untouched, and the code on one side is untouched and enough to tell where it is, an edited copy never takes my comment.
 18. If the text that I selected is still at its spot, my comment is never put on just the new text beside it. Where the new text repeats mine, either may count as mine.
 
