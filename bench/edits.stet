@@ -1,16 +1,12 @@
 // The kinds of edit that a trial makes around a comment.
 import random
+import /support/documents { Document }
 
 // A block is the commented lines, with this many more on each side.
 const block_margin = 8
 
 // These have more tokens than a mark may drift.
 const added_line_count = 20
-
-pub data Document { path: Text, lines: List<Text> }
-
-// Returns how many bytes come before a line.
-pub fn Document.offset_of(self, line: Int) -> Int { @lines[..line].sum(above => above.size + 1) }
 
 // Some bytes of a line.
 pub data Columns { start: Int, end: Int }

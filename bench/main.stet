@@ -1,6 +1,7 @@
 // Measures speed and accuracy on a folder of real code.
+import /support/documents { read_documents }
 import ./edits { Edit }
-import ./trial { Trial, Way, read_documents }
+import ./trial { Trial }
 
 fn main() -> u8 {
   [folder, suffix, height] = Env.args() else {
@@ -28,9 +29,7 @@ fn main() -> u8 {
   Console.print("edit              way          right   wrong   ambig    gone offered  locating")
   for kind in Edit.all {
     if not run.can_measure(kind) { continue }
-    both = run.measure(kind)
-    for way in Way.all {
-      rates = both.of(way)
+    for way, rates in run.measure(kind) {
       shares = [rates.right, rates.wrong, rates.ambiguous, rates.gone, rates.offered].map(
         rate => "{rate.to_fixed(2)}%".pad_start(8)
       )

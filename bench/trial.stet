@@ -1,13 +1,12 @@
 // Comments on random lines of many files, edits those files in memory in one way at a time, and
 // checks where each comment ends up. The benchmark and the tests of accuracy share this.
 import anchors { Anchor, File, Index, Outcome, Place }
-import io
 import random
-import ./edits { Document, Edit, Lines, Subject, apply, choose, subject_of }
+import /support/documents { Document, index_documents, timed_index }
+import /support/ways { Way, both_ways }
+import ./edits { Edit, Lines, Subject, apply, choose, subject_of }
 
 const max_comments = 5000
-
-pub type Way = following | plain
 
 // What became of the comments, in percent, and how long it took to locate them.
 pub data Rates {
@@ -22,12 +21,6 @@ pub data Rates {
   // Those whose code was deleted.
   deleted: F64,
   elapsed: Duration,
-}
-
-pub data BothRates { following: Rates, plain: Rates }
-
-pub fn BothRates.of(self, way: Way) -> Rates {
-  if way is :plain { @plain } else { @following }
 }
 
 data Comment { subject: Subject, lines: Lines, anchor: Anchor }
@@ -45,19 +38,6 @@ pub fn Trial.comment_count(self) -> Size { @comments.size }
 // Some code has nothing for an edit to work on.
 pub fn Trial.can_measure(self, kind: Edit) -> Bool {
   @comments.any(comment => comment.subject == subject_of(kind))
-}
-
-pub fn read_documents(folder: Path, suffix: Str) -> List<Document> {
-  var documents = List<Document>()
-  for entry in io.walk(folder, _ => true) {
-    if not entry.name.ends_with(suffix) or entry.stat.kind is not :file { continue }
-    documents.push(Document {
-      path: entry.name,
-      lines: io.read(entry.path).utf8_lossy().lines().map(line => copy line),
-    })
-  }
-
-  documents
 }
 
 // Makes comments that each have `size` lines, or up to that many words.
@@ -82,17 +62,6 @@ fn anchor_for(index: Index, document: Document, lines: Lines) -> Anchor {
   index.anchor_bytes(document.path, offset + columns.start, offset + columns.end)
 }
 
-pub fn index_of(documents: [Document]) -> Index { timed_index(documents).0 }
-
-fn timed_index(documents: [Document]) -> (Index, Duration) {
-  contents = documents.map(document => document.lines.join("\n"))
-  files =
-    List.filled_by(documents.size, i => File { path: documents[i].path, content: contents[i] })
-  start = Clock.monotonic()
-  index = Index(files)
-  (index, Clock.monotonic() - start)
-}
-
 // Each file gets at most one comment, so that one comment's edit doesn't disturb another.
 fn choose_comments(
   documents: [Document],
@@ -111,21 +80,27 @@ fn choose_comments(
 }
 
 // Makes an edit, and looks for the comments in both ways.
-pub fn Trial.measure(edit self, kind: Edit) -> BothRates {
+pub fn Trial.measure(edit self, kind: Edit) -> Map<Way, Rates> {
   comments = @comments.filter(comment => comment.subject == subject_of(kind))
   var edited = copy @documents
   expected = comments.map(comment => apply(kind, edit edited, comment.lines, edit @rng))
-  index = index_of(edited)
-  BothRates {
-    following: rates_of(edited, expected, i => {
+  index = index_documents(edited)
+  var rates = Map<Way, Rates>()
+  for way in both_ways {
+    rates[way] = rates_of(edited, expected, i => {
       path = edited[comments[i].lines.document].path
-      index.follow(comments[i].anchor, path, path)
-    }),
-    plain: rates_of(edited, expected, i => index.locate(comments[i].anchor)),
+      way.find(index, comments[i].anchor, path, path)
+    })
   }
+
+  rates
 }
 
-fn rates_of(edited: [Document], expected: [Lines?], outcome_of: fn(Int) -> Outcome) -> Rates {
+fn rates_of<E>(
+  edited: [Document],
+  expected: [Lines?],
+  outcome_of: fn(Int) -> Outcome fails E,
+) -> Rates {
   start = Clock.monotonic()
   outcomes = List.filled_by(expected.size, i => outcome_of(i))
   elapsed = Clock.monotonic() - start
@@ -190,9 +165,8 @@ pub fn Trial.shortfalls(
   var found = List<Text>()
   for kind in Edit.all {
     both = @measure(kind)
-    for way in Way.all {
+    for way, rates in both {
       limits = if way is :plain { plain_limits(kind) } else { following_limits(kind) }
-      rates = both.of(way)
       (right, lost) = if rates.deleted > 0.0 {
         (rates.gone, 0.0)
       } else {
@@ -201,7 +175,7 @@ pub fn Trial.shortfalls(
 
       reached = rates.right + rates.offered
       if not (right >= limits.least_right
-          and rates.wrong <= min(limits.most_wrong, both.plain.wrong + most_extra_wrong)
+          and rates.wrong <= min(limits.most_wrong, both[:plain].wrong + most_extra_wrong)
           and lost <= limits.most_lost
           and reached >= limits.least_reached) {
         shown = [

@@ -1,8 +1,7 @@
 // Makes edits in the Go standard library that leave code which looks like the commented code.
 import anchors { Anchor, Index, Outcome, Place }
-import /bench/edits { Document }
-import /bench/trial { index_of }
-import ./support/go { library_or_skip }
+import /support/documents { Document, index_documents }
+import ../support/go { library_or_skip }
 
 fn main() {
   // The line numbers are this release's.
@@ -37,7 +36,7 @@ fn file(library: [Document], path: Str) -> Document {
 }
 
 fn on_line(document: Document, line: Int) -> Anchor {
-  index_of([document]).anchor(document.path, line, line)
+  index_documents([document]).anchor(document.path, line, line)
 }
 
 fn without(document: Document, first: Int, last: Int) -> Document {
@@ -45,7 +44,7 @@ fn without(document: Document, first: Int, last: Int) -> Document {
 }
 
 fn delete(document: Document, line: Int, first: Int, last: Int) {
-  after = index_of([without(document, first, last)])
+  after = index_documents([without(document, first, last)])
   check(document.path, on_line(document, line), after, outcome => outcome is :ambiguous(_) | :gone)
 }
 
@@ -57,19 +56,19 @@ fn swap_blocks(document: Document, line: Int, first: Int, second: Int, last: Int
     last,
     document.lines[second - 1..last] + document.lines[first - 1..second - 1],
   )
-  check(document.path, on_line(document, line), index_of([edited]), outcome => {
+  check(document.path, on_line(document, line), index_documents([edited]), outcome => {
     reaches(outcome, place => place.first_line == line + last - second + 1)
   })
 }
 
 // Moves some lines to a new file.
 fn move(document: Document, line: Int, first: Int, last: Int, others: [Document] = []) {
-  anchor = index_of(others + [document]).anchor(document.path, line, line)
+  anchor = index_documents(others + [document]).anchor(document.path, line, line)
   moved = Document { path: "b", lines: document.lines[first - 1..last] }
   check(
     document.path,
     anchor,
-    index_of(others + [without(document, first, last), moved]),
+    index_documents(others + [without(document, first, last), moved]),
     outcome => {
       reaches(outcome, place => "{place}" == "b:{line - first + 1}")
     },
@@ -81,7 +80,7 @@ fn copy_below(document: Document, line: Int, first: Int, last: Int, edits: [(Str
   var copied = document.lines[first - 1..last].join("\n"), edited = copy document
   for (from, to) in edits { copied = copied.replace(from, to) }
   edited.lines.insert(last, "\n{copied}")
-  check(document.path, on_line(document, line), index_of([edited]), outcome => {
+  check(document.path, on_line(document, line), index_documents([edited]), outcome => {
     outcome is not :changed(_) and reaches(outcome, place => place.first_line == line)
   })
 }
@@ -90,11 +89,11 @@ fn copy_below(document: Document, line: Int, first: Int, last: Int, edits: [(Str
 fn surround(document: Document, line: Int, word: Str, left: Str, right: Str) {
   column = document.lines[line - 1].find_bytes(word) else panic("the line has no {word}")
   start = document.offset_of(line - 1) + column
-  anchor = index_of([document]).anchor_bytes(document.path, start, start + word.size)
+  anchor = index_documents([document]).anchor_bytes(document.path, start, start + word.size)
   var edited = copy document
   edited.lines[line - 1].insert(column + word.size, right)
   edited.lines[line - 1].insert(column, left)
-  check(document.path, anchor, index_of([edited]), outcome => {
+  check(document.path, anchor, index_documents([edited]), outcome => {
     reaches(outcome, place => place.start <= start + left.size < place.end)
   })
 }

@@ -1,8 +1,9 @@
 // Floors for how many comments are found, and ceilings for how many land wrongly. The code is made
 // up, but has what makes real code hard: a notice in each file, stock lines and near copies.
 import random
-import /bench/edits { Document, Edit }
+import /bench/edits { Edit }
 import /bench/trial { Limits, Trial }
+import /support/documents { Document }
 
 const notice = "// Copyright 2027 The Harbor Authors. All rights reserved."
 

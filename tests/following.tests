@@ -1,7 +1,6 @@
 // A comment that's followed stays with its own file. The numbered cases are the ticket's.
-import ./helpers {
-  describe, follow, in_first_format, index_of, locate, read_hex, refund, report, shipping,
-}
+import /support/ways { in_first_format }
+import ./helpers { describe, follow, index_of, locate, read_hex, refund, report, shipping }
 
 const shop = refund + report
 const edited = shop.replace("note=", "why=")

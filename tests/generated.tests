@@ -2,20 +2,13 @@
 // repeats, near copies and tiny files.
 import random
 import /anchors { Anchor, File, Index, Outcome, Place }
-import ./helpers { Way, describe }
-
-data Document { path: Text, lines: List<Text> }
-
-fn Document.content(self) -> Text { @lines.join("\n") }
+import /support/documents { Document, index_documents }
+import /support/ways { Way }
+import ./helpers { describe }
 
 // Whether they have the same path and tokens.
 fn Document.is_like(self, other: Document) -> Bool {
   @path == other.path and @content().words().list() == other.content().words().list()
-}
-
-fn index_of(documents: [Document]) -> Index {
-  contents = documents.map(document => document.content())
-  Index(List.filled_by(documents.size, i => File { path: documents[i].path, content: contents[i] }))
 }
 
 // Spaces separate all the tokens, so these tests can find them without the package's help.
@@ -60,7 +53,7 @@ data Comment { anchor: Anchor, path: Text, code: Text }
 fn Comment.find(self, index: Index, way: Way) -> Outcome { way.find(index, @anchor, @path, @path) }
 
 fn random_comments(documents: [Document], edit rng: random.Rng) -> List<Comment> {
-  comments_on(documents, index_of(documents), edit rng)
+  comments_on(documents, index_documents(documents), edit rng)
 }
 
 fn comments_on(documents: [Document], index: Index, edit rng: random.Rng) -> List<Comment> {
@@ -107,7 +100,7 @@ test "every range is within its file, and placed code has the same tokens" (seed
   way = each(Way.all)
   var rng = random.new(seed)
   (before, after) = revisions(edit rng)
-  index = index_of(after)
+  index = index_documents(after)
   for comment in random_comments(before, edit rng) {
     outcome = comment.find(index, way)
     codes = places_in(outcome).map(place => code_at(after, place))
@@ -126,7 +119,7 @@ test "indentation changes no outcome, even alongside other edits" (seed: u32) {
     lines: document.lines.map(line => " \t".repeat(rng.below(4)) + line),
   })
 
-  (index, reindented_index) = (index_of(after), index_of(reindented))
+  (index, reindented_index) = (index_documents(after), index_documents(reindented))
   for comment in random_comments(before, edit rng) {
     expect describe(comment.find(index, way)) == describe(comment.find(reindented_index, way))
   }
@@ -140,7 +133,7 @@ test "indentation changes no anchor" (seed: u32) {
     lines: document.lines.map(line => " \t\u{a0}".repeat(rng.below(4)) + line),
   })
 
-  (index, reindented_index) = (index_of(before), index_of(reindented))
+  (index, reindented_index) = (index_documents(before), index_documents(reindented))
   for document in before {
     if document.content().is_blank() { continue }
     line = rng.between(1, document.content().lines().size)
@@ -152,7 +145,7 @@ test "indentation changes no anchor" (seed: u32) {
 test "a comment is on the tokens of the lines that were asked for" (seed: u32) {
   var rng = random.new(seed)
   (before, _) = revisions(edit rng)
-  index = index_of(before)
+  index = index_documents(before)
   for document in before {
     lines = document.content().lines().map(line => copy line)
     if lines.is_empty() { continue }
@@ -173,7 +166,7 @@ test "the order of the files changes no anchor and no outcome" (seed: u32) {
   (before, after) = revisions(edit rng)
   var shuffled = copy after
   rng.shuffle(edit shuffled)
-  (index, shuffled_index) = (index_of(after), index_of(shuffled))
+  (index, shuffled_index) = (index_documents(after), index_documents(shuffled))
   for comment in random_comments(before, edit rng) {
     expect comment.find(index, way) == comment.find(shuffled_index, way)
   }
@@ -191,8 +184,8 @@ test "deleting a file never hands its comments to a file that's untouched" (seed
 
   // The edited copies are as like the deleted files as any code can be.
   others = copies(after, ["other/"])
-  index = index_of(others)
-  for comment in comments_on(before, index_of(before + others), edit rng) {
+  index = index_documents(others)
+  for comment in comments_on(before, index_documents(before + others), edit rng) {
     expect comment.find(index, way) is :ambiguous(_) | :gone
   }
 }
@@ -210,7 +203,8 @@ test "code that's found in one copy of a revision is ambiguous in two, and both 
 ) {
   var rng = random.new(seed)
   (before, after) = revisions(edit rng)
-  (single, double) = (index_of(copies(after, ["a/"])), index_of(copies(after, ["a/", "z/"])))
+  (single, double) =
+    (index_documents(copies(after, ["a/"])), index_documents(copies(after, ["a/", "z/"])))
   for comment in random_comments(before, edit rng) {
     outcome = double.locate_in_full(comment.anchor)
     match single.locate(comment.anchor) {
@@ -236,7 +230,7 @@ test "two copies of a file's code within one file are never told apart" (seed: u
 
   // This is wide enough that a mark in one copy can't vote for the other.
   apart = foreign_lines(60, edit rng)
-  index = index_of(after.map(document => Document {
+  index = index_documents(after.map(document => Document {
     ..document,
     lines: apart + document.lines + apart + document.lines + apart,
   }))
@@ -250,7 +244,7 @@ test "code with the same words, but never four in the same order, has no comment
   way = each(Way.all)
   var rng = random.new(seed)
   (before, _) = revisions(edit rng)
-  index = index_of(before.map(document => {
+  index = index_documents(before.map(document => {
     words = document.content().words().map(word => copy word)
     Document { ..document, lines: words.chunks(3).map(chunk => "{chunk.join(" ")} x") }
   }))
@@ -267,7 +261,7 @@ test "one run of the old code, amid unrelated code, places nothing" (seed: u32) 
   for start in 0..words.size - 3 by 5 {
     scrap = words[start..start + 4].join([" ", "\n"][rng.below(2)])
     lines = foreign_lines(rng.below(3), edit rng) + [scrap] + foreign_lines(rng.below(3), edit rng)
-    index = index_of([Document { path: "new", lines }])
+    index = index_documents([Document { path: "new", lines }])
     for comment in comments {
       expect way.find(index, comment.anchor, comment.path, "new") is :ambiguous(_) | :gone
     }
@@ -281,12 +275,12 @@ test "boilerplate places nothing, whether it was common before the edit or after
   folders = List.filled_by(65, i => "{i}/")
   boilerplate = copies(before, folders.map(folder => folder[..]))
   edited = copies(after, ["new/"])
-  (alone, crowded) = (index_of(edited), index_of(edited + boilerplate))
+  (alone, crowded) = (index_documents(edited), index_documents(edited + boilerplate))
   for comment in random_comments(before, edit rng) {
     expect crowded.locate(comment.anchor) is :ambiguous(_) | :gone
   }
 
-  for comment in comments_on(before, index_of(before + boilerplate), edit rng) {
+  for comment in comments_on(before, index_documents(before + boilerplate), edit rng) {
     for way in Way.all {
       outcome = way.find(alone, comment.anchor, comment.path, "new/{comment.path}")
 
@@ -301,7 +295,7 @@ test "boilerplate places nothing, whether it was common before the edit or after
 test "a damaged anchor is refused, or still gives ranges within their files" (seed: u32) {
   var rng = random.new(seed)
   (before, after) = revisions(edit rng)
-  index = index_of(after)
+  index = index_documents(after)
   for comment in random_comments(before, edit rng) {
     var bytes = comment.anchor.to_bytes()
     for _ in 0..rng.between(1, 3) { bytes[rng.below(bytes.size)] = u8(rng.below(256)) }
@@ -343,11 +337,11 @@ fn choice_of_marks(anchor: Anchor) -> List<u8> {
 test "following agrees with locating in the own file alone, and then in all of them" (seed: u32) {
   var rng = random.new(seed)
   (before, after) = revisions(edit rng)
-  old_index = index_of(before + copies(before[..rng.below(2)], ["vendor/"]))
-  index = index_of(after + copies(each(before, after)[..rng.below(2)], ["copy/"]))
+  old_index = index_documents(before + copies(before[..rng.below(2)], ["vendor/"]))
+  index = index_documents(after + copies(each(before, after)[..rng.below(2)], ["copy/"]))
   for i, document in before {
     if document.content().is_blank() { continue }
-    (old_alone, alone) = (index_of([document]), index_of([after[i]]))
+    (old_alone, alone) = (index_documents([document]), index_documents([after[i]]))
     for line in 1..=document.content().lines().size {
       (anchor, lone_anchor) =
         (old_index.anchor(document.path, line, line), old_alone.anchor(document.path, line, line))
@@ -367,7 +361,7 @@ test "only a long list is cut, to ten of its places in order, and only intact co
   folders = List.filled_by([0, 4, 12][rng.below(3)], i => "{i}/")
   others = copies(after, folders.map(folder => folder[..]))
   documents = after + others + copies(before[..rng.below(2)], ["old/"])
-  index = index_of(documents)
+  index = index_documents(documents)
   for comment in random_comments(before, edit rng) {
     outcome = comment.find(index, way)
     full = way.find_in_full(index, comment.anchor, comment.path, comment.path)
@@ -397,8 +391,8 @@ test "other files never change whether a comment is placed in its own, or where"
   (own, others) = (after[..1], after[1..])
   folders = List.filled_by([1, 2, 65][rng.below(3)], i => "{i}/")
   added = copies(before + copies(after, ["new/"]), folders.map(folder => folder[..]))
-  (alone, crowded) = (index_of(own), index_of(own + others + added))
-  for comment in comments_on(before[..1], index_of(before), edit rng) {
+  (alone, crowded) = (index_documents(own), index_documents(own + others + added))
+  for comment in comments_on(before[..1], index_documents(before), edit rng) {
     (first, second) = (comment.find(alone, way), comment.find(crowded, way))
     if is_placed_in(first, comment.path) or is_placed_in(second, comment.path) {
       expect first == second
@@ -411,10 +405,10 @@ fn check_stays_with_own_file(seed: u32) {
   (before, after) = revisions(edit rng)
 
   // The old files have near copies, and the new ones have the old code intact.
-  old_index = index_of(before + copies(after[..rng.below(2)], ["similar/"]))
-  index = index_of(after + copies(before, ["copy/"]))
+  old_index = index_documents(before + copies(after[..rng.below(2)], ["similar/"]))
+  index = index_documents(after + copies(before, ["copy/"]))
   for comment in comments_on(before, old_index, edit rng) {
-    alone = index_of(after.filter(document => document.path == comment.path))
+    alone = index_documents(after.filter(document => document.path == comment.path))
     if_no_place = followed(:gone, alone.locate(comment.anchor), comment.path)
     if comment.find(alone, :following) == if_no_place { continue }
     for way in [Way.following, :following_first_format] {
@@ -435,7 +429,8 @@ test "a renamed file keeps all its comments, whatever takes its old path" (seed:
   way = each(Way.following, :following_first_format)
   var rng = random.new(seed)
   (before, after) = revisions(edit rng)
-  (old_index, index) = (index_of(before), index_of(each(before, after) + copies(before, ["new/"])))
+  (old_index, index) =
+    (index_documents(before), index_documents(each(before, after) + copies(before, ["new/"])))
   for comment in random_comments(before, edit rng) {
     [was] =
       places_in(old_index.locate(comment.anchor)) else panic("it's placed in its own revision")
@@ -449,7 +444,7 @@ test "the random revisions give every kind of outcome" {
   var rng = random.new(0), kinds = Set<Int>()
   for _ in 0..20 {
     (before, after) = revisions(edit rng)
-    index = index_of(after)
+    index = index_documents(after)
     for comment in random_comments(before, edit rng) {
       kinds.add(match index.locate(comment.anchor) {
         :placed(_) => 0

@@ -56,42 +56,6 @@ pub fn follow(before: [(Str, Str)], line: Int, after: [(Str, Str)], new_path: St
   )
 }
 
-// Returns the anchor that the first format would have saved for the same comment.
-pub fn in_first_format(anchor: Anchor) -> Anchor {
-  Anchor.from_bytes([u8(1)] + anchor.to_bytes()[1..64])
-}
-
-pub fn in_second_format(anchor: Anchor) -> Anchor {
-  bytes = anchor.to_bytes()
-  Anchor.from_bytes([u8(2)] + bytes[1..69] + [bytes[69] % 2])
-}
-
-// The rules that must always hold do so for each of these.
-pub type Way = plain | following | following_first_format
-
-pub fn Way.find(self, index: Index, anchor: Anchor, old_path: Str, new_path: Str) -> Outcome {
-  match self {
-    :plain => index.locate(anchor)
-    :following => index.follow(anchor, old_path, new_path)
-    :following_first_format => index.follow(in_first_format(anchor), old_path, new_path)
-  }
-}
-
-// Returns what that gives before a long list is cut.
-pub fn Way.find_in_full(
-  self,
-  index: Index,
-  anchor: Anchor,
-  old_path: Str,
-  new_path: Str,
-) -> Outcome {
-  match self {
-    :plain => index.locate_in_full(anchor)
-    :following => index.follow_in_full(anchor, old_path, new_path)
-    :following_first_format => index.follow_in_full(in_first_format(anchor), old_path, new_path)
-  }
-}
-
 pub fn read_hex(hex: Str) -> Anchor {
   Anchor.from_bytes(codec.from_hex(hex) else panic("it's hex"))
 }

@@ -1,5 +1,6 @@
 // A list has ten places at most. The numbered cases are the ticket's.
-import ./helpers { Way, describe, index_of, refund, report }
+import /support/ways { Way }
+import ./helpers { describe, index_of, refund, report }
 
 const shop = refund + report
 

@@ -1,5 +1,6 @@
 // A comment doesn't jump to similar code that was there all along.
-import ./helpers { Way, index_of, locate, refund, report, shipping }
+import /support/ways { Way }
+import ./helpers { index_of, locate, refund, report, shipping }
 
 test "editing the commented code doesn't hand the comment to its twin" {
   edited = refund.replace("note=reason", "note=why")

@@ -1,7 +1,8 @@
 // Draws short, repeated lines amid code that's unique, and edits the code beside them.
 import random
 import /anchors { Anchor, Index, Outcome }
-import ./helpers { Way, index_of }
+import /support/ways { Way }
+import ./helpers { index_of }
 
 const stock_lines: List<Text> = ["}", "})", "} else \{", "break", "return err", "return nil, err"]
 

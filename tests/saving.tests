@@ -1,7 +1,8 @@
 // An anchor works the same after it has been saved.
 import anchors { Anchor }
 import codec
-import ./helpers { describe, in_second_format, index_of, read_hex, refund, report, shipping }
+import /support/ways { in_second_format }
+import ./helpers { describe, index_of, read_hex, refund, report, shipping }
 
 // If this fails, anchors that users have saved would no longer work, so the format needs a new
 // version.

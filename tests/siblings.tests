@@ -1,7 +1,8 @@
 // Draws files of functions that are much alike, and edits them so that the right place is known.
 import random
 import /anchors { Anchor, Outcome, Place }
-import ./helpers { Way, in_first_format, in_second_format, index_of }
+import /support/ways { Way, both_ways, in_first_format, in_second_format }
+import ./helpers { index_of }
 
 // Spaces separate the tokens, and each `_` is a name that only one function has.
 const statements: List<Text> = [
@@ -50,7 +51,7 @@ fn on_selection(lines: [Text], selection: Selection) -> Anchor {
 // Returns what each way gives, when `a` has been edited and `b` is new.
 fn outcomes(anchor: Anchor, a: Str, b: Str = "") -> List<Outcome> {
   index = index_of([("a", a), ("b", b)])
-  [Way.plain, :following].map(way => way.find(index, anchor, "a", "a"))
+  both_ways.map(way => way.find(index, anchor, "a", "a"))
 }
 
 fn Selection.overlaps(self, path: Str, place: Place) -> Bool {

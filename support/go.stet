@@ -2,8 +2,7 @@
 import exec
 import io
 import system
-import /bench/edits { Document }
-import /bench/trial { read_documents }
+import ./documents { Document, read_documents }
 
 // Returns the library's files, or skips the script if that version of Go isn't installed.
 pub fn library_or_skip(wanted_version: Str) -> List<Document>? {
