@@ -1,6 +1,6 @@
 // Comments on random lines of many files, edits those files in memory in one way at a time, and
 // checks where each comment ends up. The benchmark and the tests of accuracy share this.
-import anchors { Anchor, File, Index, Outcome, Place }
+import anchors { Anchor, Index, Outcome, Place }
 import random
 import /support/documents { Document, index_documents, timed_index }
 import /support/ways { Way, both_ways }

@@ -1,6 +1,6 @@
 // Makes an anchor, by choosing a few of the fingerprints in and around the commented code.
 import ./anchor {
-  Alone, Anchor, Mark, Side, Weight, is_home, max_marks, max_weight, side_of, span_of, weight_of,
+  Alone, Anchor, Mark, Side, is_home, max_marks, max_weight, side_of, span_of, weight_of,
 }
 import ./corpus { Corpus }
 import ./nearby { copies_around, survey, was_surveyed_in }

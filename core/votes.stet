@@ -1,7 +1,7 @@
 // An anchor's marks propose where its code may start, and then vote on each proposal.
 import ./anchor { Anchor, Side, Weight, max_marks, side_of, weight_of }
 import ./corpus { Corpus }
-import ./evidence { has_run, is_electorate, is_fair, is_real, misses_no_mark, speaks_for_its_mark }
+import ./evidence { has_run, is_electorate, is_fair, misses_no_mark, speaks_for_its_mark }
 import ./postings { Positions }
 import ./tokens { Tokens }
 import ./winnow { Key, key_at, run_size }

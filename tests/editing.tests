@@ -1,7 +1,5 @@
 // A comment stays on code that's edited, and says that the code changed.
-import ./helpers { locate, refund, report, shipping }
-
-const all_three = shipping + refund + report
+import ./helpers { all_three, locate, refund, report, shipping }
 
 // Says what becomes of a comment when some text in its file is replaced.
 fn after_edit(first_line: Int, last_line: Int, from: Str, to: Str) -> Text {

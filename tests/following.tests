@@ -1,8 +1,8 @@
 // A comment that's followed stays with its own file. The numbered cases are the ticket's.
-import /support/ways { in_first_format }
-import ./helpers { describe, follow, index_of, locate, read_hex, refund, report, shipping }
+import ./helpers {
+  describe, find, follow, index_of, locate, on_line, read_hex, refund, report, shipping, shop,
+}
 
-const shop = refund + report
 const edited = shop.replace("note=", "why=")
 const with_import = "import os\n" + shop
 const line_5 = "gateway.reverse(payment.token, note=reason)\n"
@@ -93,7 +93,7 @@ test "case 8: a line that was boilerplate isn't placed amid unrelated code" {
   before: List<(Str, Str)> = [("a", shop)] + others
   after: List<(Str, Str)> = [("a", "def greet(user):\n{line_5}print(WELCOME)\n")] + others
   expect follow(before, 5, after) == "gone"
-  expect follow_saved(before, 5, after) == "gone"
+  expect find(:following_first_format, on_line(before, 5), after) == "gone"
   expect locate(before, 5, 5, after) == "gone"
 }
 
@@ -104,31 +104,29 @@ test "a notice isn't placed in a rewritten file that has the same import" {
   before: List<(Str, Str)> = [("a", header + refund)] + others
   after: List<(Str, Str)> = [("a", header + shipping)] + others[..each(0, 100)]
   expect follow(before, 1, after) == "ambiguous a:1"
-  expect follow_saved(before, 1, after) == "ambiguous a:1"
-}
-
-fn follow_saved(before: [(Str, Str)], line: Int, after: [(Str, Str)]) -> Text {
-  saved = in_first_format(index_of(before).anchor("a", line, line))
-  describe(index_of(after).follow(saved, "a", "a"))
+  expect find(:following_first_format, on_line(before, 1), after) == "ambiguous a:1"
 }
 
 test "an anchor in the first format is followed like a new one, if its code was unique" {
   line = each(1..=11)
   after: [(Str, Str)] = [("a", each(with_import, edited, shop + shop, report)), ("b", shop)]
-  expect follow_saved([("a", shop)], line, after) == follow([("a", shop)], line, after)
+  expect find(:following_first_format, on_line([("a", shop)], line), after)
+    == follow([("a", shop)], line, after)
 }
 
 test "an anchor in the first format is offered its own file first, if its code had a twin" {
-  expect follow_saved(twins, 5, [("A", shop), ("a", with_import)]) == "ambiguous a:6 A:5"
-  expect follow_saved(twins, 5, [("a", edited), ("v", shop)]) == "ambiguous a:5 v:5"
-  expect follow_saved(twins, 5, [("a", edited)]) == "ambiguous a:5"
+  expect find(:following_first_format, on_line(twins, 5), [("A", shop), ("a", with_import)])
+    == "ambiguous a:6 A:5"
+  expect find(:following_first_format, on_line(twins, 5), [("a", edited), ("v", shop)])
+    == "ambiguous a:5 v:5"
+  expect find(:following_first_format, on_line(twins, 5), [("a", edited)]) == "ambiguous a:5"
 }
 
 test "an anchor in the first format doesn't go to a new copy because of similar code elsewhere" {
   before: [(Str, Str)] = [("a", shop), ("v", shop.replace("reverse", "void"))]
   after: [(Str, Str)] = [("a", shop.replace(line_5, "pass\n")), ("b", shop)]
   expect locate(before, 5, 5, after) == "placed b:5"
-  expect follow_saved(before, 5, after) == "ambiguous a:5 b:5"
+  expect find(:following_first_format, on_line(before, 5), after) == "ambiguous a:5 b:5"
 }
 
 // The new line ends like the one above it, so the own file alone seems to have closed the gap.

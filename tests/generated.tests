@@ -1,7 +1,7 @@
 // Tries the package's rules on random revisions. They're made of few words, so they're full of
 // repeats, near copies and tiny files.
 import random
-import /anchors { Anchor, File, Index, Outcome, Place }
+import /anchors { Anchor, Index, Outcome, Place }
 import /support/documents { Document, index_documents }
 import /support/ways { Way }
 import ./helpers { describe }

@@ -1,8 +1,6 @@
 // A list has ten places at most. The numbered cases are the ticket's.
 import /support/ways { Way }
-import ./helpers { describe, index_of, refund, report }
-
-const shop = refund + report
+import ./helpers { find, on_line, refund, report, shop }
 
 const paths = List.filled_by(30, i => "C{(i + 1).zero_pad(2)}")
 
@@ -14,12 +12,9 @@ fn in_copies(count: Int, line: Int) -> Text {
   paths[..count].map(path => "{path}:{line}").join(" ")
 }
 
-// Says what becomes of a comment on a line of the old file `a`.
-fn find(way: Way, before: [(Str, Str)], line: Int, after: [(Str, Str)]) -> Text {
-  describe(way.find(index_of(after), index_of(before).anchor("a", line, line), "a", "a"))
+fn find_line_5(way: Way, after: [(Str, Str)]) -> Text {
+  find(way, on_line([("a", shop)], 5), after)
 }
-
-fn find_line_5(way: Way, after: [(Str, Str)]) -> Text { find(way, [("a", shop)], 5, after) }
 
 test "cases 1 and 2: the first ten copies are listed" {
   way = each(Way.all)
@@ -55,9 +50,9 @@ test "a place in the own file is offered first, even if the plain way cuts it" {
   twins: [(Str, Str)] = [("a", shop), ("v", shop)]
   replaced = shop.replace("gateway.reverse(payment.token, note=reason)", "print(order.id)")
   after = copies(12, shop) + [("a", replaced[..])]
-  expect find(:following, twins, 5, [("a", replaced)]) == "gone"
-  expect find(:plain, twins, 5, after) == "ambiguous {in_copies(10, 5)}"
-  expect find(each(Way.following, :following_first_format), twins, 5, after)
+  expect find(:following, on_line(twins, 5), [("a", replaced)]) == "gone"
+  expect find(:plain, on_line(twins, 5), after) == "ambiguous {in_copies(10, 5)}"
+  expect find(each(Way.following, :following_first_format), on_line(twins, 5), after)
     == "ambiguous a:5 {in_copies(9, 5)}"
 }
 
@@ -71,7 +66,9 @@ const edited_above = braced.replace("now", "today")
 const edited_below = braced.replace("monthly", "weekly")
 const rewritten = "{refund}pass\n{report}}\n"
 
-fn find_brace(way: Way, after: [(Str, Str)]) -> Text { find(way, [("a", braced)], 7, after) }
+fn find_brace(way: Way, after: [(Str, Str)]) -> Text {
+  find(way, on_line([("a", braced)], 7), after)
+}
 
 test "an untouched line that one side points to is offered, even if ten places outvote it" {
   (content, near_copy, line) = each(

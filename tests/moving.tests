@@ -1,7 +1,5 @@
 // A comment follows its code when the code moves, unless it could be in two places.
-import ./helpers { locate, refund, report, shipping }
-
-const all_three = shipping + refund + report
+import ./helpers { all_three, locate, refund, report, shipping }
 
 test "every line of a function follows it down its file" {
   line = each(1..=6)

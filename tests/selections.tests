@@ -1,35 +1,27 @@
 // A comment can be on part of a line.
-import ./helpers { index_of, refund, shipping }
-
-// Comments on some text of `refund`, and says what that has become in another version.
-fn follow_text(selected: Str, after: Str) -> Text {
-  start = refund.find_bytes(selected) else panic("the test selects text that's there")
-  anchor = index_of([("a", refund)]).anchor_bytes("a", start, start + selected.size)
-  match index_of([("a", after)]).locate(anchor) {
-    :placed(place) => "placed {after[place.start..place.end]}"
-    :changed(place) => "changed {after[place.start..place.end]}"
-    :ambiguous(_) => "ambiguous"
-    :gone => "gone"
-  }
-}
+import ./helpers { find_text, index_of, on_text, refund, shipping }
 
 test "a selection is widened to whole tokens, and loses its whitespace" {
-  expect follow_text("yment.tok", refund) == "placed payment.token"
-  expect follow_text(" note=", refund) == "placed note="
+  expect find_text(:plain, on_text(refund, "yment.tok"), refund) == "placed a:5 payment.token"
+  expect find_text(:plain, on_text(refund, " note="), refund) == "placed a:5 note="
 }
 
 test "a selection is placed even if the rest of its line changes" {
-  expect follow_text("note=reason", shipping + refund.replace("gateway.", ""))
-    == "placed note=reason"
+  expect find_text(
+    :plain,
+    on_text(refund, "note=reason"),
+    shipping + refund.replace("gateway.", ""),
+  ) == "placed a:11 note=reason"
 }
 
 test "a selection that's edited has changed" {
-  expect follow_text("note=reason", refund.replace("=reason", "=str(why)"))
-    == "changed note=str(why)"
+  expect find_text(:plain, on_text(refund, "note=reason"), refund.replace("=reason", "=str(why)"))
+    == "changed a:5 note=str(why)"
 }
 
 test "a selection that's deleted is gone" {
-  expect follow_text(", note=reason", refund.replace(", note=reason", "")) == "gone"
+  expect find_text(:plain, on_text(refund, ", note=reason"), refund.replace(", note=reason", ""))
+    == "gone"
 }
 
 test "a selection with no token goes to the next one, or else the last" {

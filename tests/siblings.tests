@@ -1,8 +1,8 @@
 // Draws files of functions that are much alike, and edits them so that the right place is known.
 import random
 import /anchors { Anchor, Outcome, Place }
-import /support/ways { Way, both_ways, in_first_format, in_second_format }
-import ./helpers { index_of }
+import /support/ways { both_ways, in_first_format, in_second_format }
+import ./helpers { index_of, on_line }
 
 // Spaces separate the tokens, and each `_` is a name that only one function has.
 const statements: List<Text> = [
@@ -40,8 +40,9 @@ fn select(lines: [Text], line: Int, edit rng: random.Rng) -> Selection {
   Selection { start, end: start + tokens[first..].first_items(rng.between(1, 3)).join(" ").size }
 }
 
-fn on_line(lines: [Text], line: Int) -> Anchor {
-  index_of([("a", lines.join("\n"))]).anchor("a", line + 1, line + 1)
+// Lines count from 0 in this file.
+fn on_whole_line(lines: [Text], line: Int) -> Anchor {
+  on_line([("a", lines.join("\n"))], line + 1)
 }
 
 fn on_selection(lines: [Text], selection: Selection) -> Anchor {
@@ -67,7 +68,7 @@ fn check_deleting(seed: u32) {
   lines = siblings(edit rng).join([])
   line = rng.below(lines.size)
   left = lines[..max(line - rng.below(5), 0)] + lines[min(line + 1 + rng.below(5), lines.size)..]
-  for anchor in [on_line(lines, line), on_selection(lines, select(lines, line, edit rng))] {
+  for anchor in [on_whole_line(lines, line), on_selection(lines, select(lines, line, edit rng))] {
     for outcome in outcomes(anchor, left.join("\n")) { expect outcome is :ambiguous(_) | :gone }
   }
 }
@@ -96,7 +97,7 @@ test "a comment doesn't stay behind when its function moves to another file" (se
   var functions = siblings(edit rng)
   own = rng.below(functions.size)
   line = rng.below(functions[own].size)
-  anchor = on_line(functions.join([]), functions[..own].join([]).size + line)
+  anchor = on_whole_line(functions.join([]), functions[..own].join([]).size + line)
   moved = functions.remove(own)
   for outcome in outcomes(anchor, functions.join([]).join("\n"), moved.join("\n")) {
     expect not picks_another(outcome, "b", bytes_of(moved, line))
@@ -111,7 +112,7 @@ test "a comment hardly ever goes to another function when its own moves within t
     var functions = siblings(edit rng)
     (from, to) = (rng.below(functions.size), rng.below(functions.size))
     line = rng.below(functions[from].size)
-    anchor = on_line(functions.join([]), functions[..from].join([]).size + line)
+    anchor = on_whole_line(functions.join([]), functions[..from].join([]).size + line)
     moved = functions.remove(from)
     functions.insert(to, moved)
     lines = functions.join([])
@@ -137,7 +138,10 @@ test "an untouched line keeps its comment when an edited copy of its function is
     copied[0] = copied[0].replace("func n", "func m")
     (top, bottom) = if rng.chance(0.5) { (above + copied, below) } else { (above, copied + below) }
     lines = top + functions[own] + bottom
-    for outcome in outcomes(on_line(functions.join([]), above.size + line), lines.join("\n")) {
+    for outcome in outcomes(
+      on_whole_line(functions.join([]), above.size + line),
+      lines.join("\n"),
+    ) {
       expect not picks_another(outcome, "a", bytes_of(lines, top.size + line))
     }
   }

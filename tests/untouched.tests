@@ -1,7 +1,6 @@
 // A line that nobody touched isn't lost or misplaced, however short or common it is.
-import anchors { Anchor }
 import codec
-import ./helpers { describe, index_of, locate, refund, report }
+import ./helpers { find, locate, read_hex, refund, report }
 
 const code = """
   func Refund(order Order, reason string) error \{
@@ -26,11 +25,6 @@ const code = """
 
 fn locate_line(line: Int, after: Str) -> Text { locate([("a", code)], line, line, [("a", after)]) }
 
-fn locate_saved(hex: Str, after: Str) -> Text {
-  saved = codec.from_hex(hex) else panic("it's hex")
-  describe(index_of([("a", after)]).locate(Anchor.from_bytes(saved)))
-}
-
 fn with_steps_below(line: Int) -> Text {
   var lines = code.lines().map(each => copy each)
   lines.replace_range(line, line, List.filled_by(20, i => "s{i + 1} = step{i + 1}(order)"))
@@ -53,7 +47,7 @@ test "both copies are offered if that file is also copied" {
 test "an anchor for line 8 that the first release saved is offered its line too" {
   header = "01814f003900000002000000ba64360dc77e43b68dbc738a"
   marks = "73901de7005daa506ef8fc39cfee04e5af1ee5085144d565f00b0e3ce20cb6915a6de13a7fcde41d"
-  expect locate_saved(header + marks, with_steps_below(7)) == "ambiguous a:28"
+  expect find(:plain, read_hex(header + marks), [("a", with_steps_below(7))]) == "ambiguous a:28"
 }
 
 test "a brace is still offered when an added block ends just like the code above it" {
@@ -79,7 +73,8 @@ test "a brace that swaps with a long line is offered" {
 test "an anchor for line 5 that the first release saved follows the swap too" {
   header = "018165002400000001000000ea588856c77e43b68dbc738a"
   marks = "3ca524e100f1ab1f69fd5144d5e504fe70a2ed08fa403662f15daa50ee0c503f056ce182d2b8e61d"
-  expect locate_saved(header + marks, swapped_with_next(4)) == "ambiguous a:4 a:5"
+  expect find(:plain, read_hex(header + marks), [("a", swapped_with_next(4))])
+    == "ambiguous a:4 a:5"
 }
 
 test "a swapped line that wins the vote is placed" {
