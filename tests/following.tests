@@ -1,4 +1,4 @@
-// A comment that's followed stays with its own file. The numbered cases are the ticket's.
+// A comment that's followed stays with its own file.
 import ./helpers {
   describe, find, follow, index_of, locate, on_line, read_hex, refund, report, shipping, shop,
 }
@@ -14,14 +14,14 @@ fn in_100_files(content: Str) -> List<(Str, Str)> { numbers.map(path => (path[..
 
 const twins: [(Str, Str)] = [("a", shop), ("v", shop)]
 
-test "case 1: copies in other files, old or new, don't rival a line that's untouched" {
+test "copies in other files, old or new, don't rival a line that's untouched" {
   added = in_100_files(shop)[..each(0, 100)].list()
   after: List<(Str, Str)> = [("a", with_import), ("v", shop)] + added
   expect follow(twins, 5, after) == "placed a:6"
   expect locate(twins, 5, 5, after).starts_with("ambiguous")
 }
 
-test "case 2: edited code is changed in its own file, whether or not its twin is left" {
+test "edited code is changed in its own file, whether or not its twin is left" {
   expect follow(twins, 5, [("a", edited), ("v", shop)]) == "changed a:5"
   expect follow(twins, 5, [("a", edited)]) == "changed a:5"
   expect locate(twins, 5, 5, [("a", edited), ("v", shop)]) == "ambiguous v:5 a:5"
@@ -44,7 +44,7 @@ test "similar code in the own file doesn't inherit a comment" {
   expect follow([("a", refund + shipping + similar)], 5, [("a", shipping + similar)]) == "gone"
 }
 
-test "case 3: if the code is copied and the original is edited, both are offered" {
+test "if the code is copied and the original is edited, both are offered" {
   after: [(Str, Str)] = [("a", edited), ("b", shop)]
   expect follow([("a", shop)], 5, after) == "ambiguous a:5 b:5"
   expect locate([("a", shop)], 5, 5, after) == "placed b:5"
@@ -55,7 +55,7 @@ test "edited code is changed in its own file, unless just one other has it intac
   expect follow([("a", shop)], 5, [("a", edited), ("b", shop), ("c", shop)]) == "changed a:5"
 }
 
-test "case 4: a renamed file keeps its comments, however repetitive it is" {
+test "a renamed file keeps its comments, however repetitive it is" {
   after: [(Str, Str)] = [("b", zeros), ("c", zeros)]
   expect follow([("a", zeros)], 100, after, "b") == "placed b:100"
 
@@ -71,24 +71,24 @@ test "a renamed file keeps its comments when it's reindented, and a copy has its
     == "placed b:{line + 1}"
 }
 
-test "case 5: a comment goes with its renamed file, and not to a new one with the old path" {
+test "a comment goes with its renamed file, and not to a new one with the old path" {
   after: [(Str, Str)] = [("a", shop), ("b", with_import)]
   expect follow([("a", shop)], 5, after, "b") == "placed b:6"
   expect locate([("a", shop)], 5, 5, after) == "placed a:5"
 }
 
-test "case 6: a comment follows its code out of its own file" {
+test "a comment follows its code out of its own file" {
   expect follow([("a", shop)], 5, [("a", report), ("b", refund)]) == "placed b:5"
   expect follow([("a", shop)], 5, [("b", refund)]) == "placed b:5"
 }
 
-test "case 7: two copies in the own file are ambiguous, and are listed first" {
+test "two copies in the own file are ambiguous, and are listed first" {
   after: [(Str, Str)] = [("a", shop + shop), ("A", shop)]
   expect follow([("a", shop)], 5, after) == "ambiguous a:5 a:16 A:5"
   expect locate([("a", shop)], 5, 5, after) == "ambiguous A:5 a:5 a:16"
 }
 
-test "case 8: a line that was boilerplate isn't placed amid unrelated code" {
+test "a line that was boilerplate isn't placed amid unrelated code" {
   others = in_100_files(line_5)
   before: List<(Str, Str)> = [("a", shop)] + others
   after: List<(Str, Str)> = [("a", "def greet(user):\n{line_5}print(WELCOME)\n")] + others

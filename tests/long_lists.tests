@@ -1,4 +1,4 @@
-// A list has ten places at most. The numbered cases are the ticket's.
+// A list has ten places at most.
 import /support/ways { Way }
 import ./helpers { find, on_line, refund, report, shop }
 
@@ -16,31 +16,31 @@ fn find_line_5(way: Way, after: [(Str, Str)]) -> Text {
   find(way, on_line([("a", shop)], 5), after)
 }
 
-test "cases 1 and 2: the first ten copies are listed" {
+test "the first ten copies are listed" {
   way = each(Way.all)
   expect find_line_5(way, copies(each(30, 11, 10), shop))
     == "ambiguous C01:5 C02:5 C03:5 C04:5 C05:5 C06:5 C07:5 C08:5 C09:5 C10:5"
   expect find_line_5(way, copies(2, shop)) == "ambiguous C01:5 C02:5"
 }
 
-test "case 3: the own file's places count toward the ten" {
+test "the own file's places count toward the ten" {
   way = each(Way.following, :following_first_format)
   expect find_line_5(way, [("a", shop.repeat(2)[..])] + copies(30, shop))
     == "ambiguous a:5 a:16 {in_copies(8, 5)}"
 }
 
-test "case 4: the own file's places can fill the list" {
+test "the own file's places can fill the list" {
   way = each(Way.following, :following_first_format)
   expect find_line_5(way, [("a", shop.repeat(12)[..])] + copies(1, shop))
     == "ambiguous a:5 a:16 a:27 a:38 a:49 a:60 a:71 a:82 a:93 a:104"
 }
 
-test "case 5: many copies don't unsettle a comment that's placed in its own file" {
+test "many copies don't unsettle a comment that's placed in its own file" {
   way = each(Way.following, :following_first_format)
   expect find_line_5(way, [("a", "import os\n{shop}"[..])] + copies(30, shop)) == "placed a:6"
 }
 
-test "case 6: the best supported places are kept, whatever their paths" {
+test "the best supported places are kept, whatever their paths" {
   edited = shop.replace("note=", "why=")
   expect find_line_5(each(Way.all), copies(12, edited) + [("y", shop), ("z", shop)])
     == "ambiguous y:5 z:5 {in_copies(8, 5)}"

@@ -1,4 +1,5 @@
-// Draws files of functions that are much alike, and edits them so that the right place is known.
+// A comment isn't put on similar code. These tests draw files of functions that are much alike, and
+// edit them so that the right place is known.
 import random
 import /anchors { Anchor, Outcome, Place }
 import /support/ways { both_ways, in_first_format, in_second_format }

@@ -1,4 +1,5 @@
-// Draws short, repeated lines amid code that's unique, and edits the code beside them.
+// A line that nobody touched isn't lost. These tests draw short, repeated lines amid code that's
+// unique, and edit the code beside them.
 import random
 import /anchors { Anchor, Index, Outcome }
 import /support/ways { Way }
