@@ -2,7 +2,7 @@
 // without that version of Go, and tests/accuracy.tests has limits that apply everywhere.
 import /bench/edits { Edit }
 import /bench/trial { Limits, Trial }
-import ../support/go { library_or_skip }
+import /support/go { library_or_skip }
 
 // These leave a little room, since another patch release has other files to draw from.
 table plain_limits(kind: Edit) -> Limits {
