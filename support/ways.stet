@@ -38,3 +38,12 @@ pub fn in_second_format(anchor: Anchor) -> Anchor {
   bytes = anchor.to_bytes()
   Anchor.from_bytes([u8(2)] + bytes[1..69] + [bytes[69] % 2])
 }
+
+pub fn describe(outcome: Outcome) -> Text {
+  match outcome {
+    :placed(place) => "placed {place}"
+    :changed(place) => "changed {place}"
+    :ambiguous(places) => "ambiguous {places.map(place => "{place}").join(" ")}"
+    :gone => "gone"
+  }
+}

@@ -2,6 +2,7 @@
 import anchors { Anchor, Index, Outcome, Place }
 import /support/documents { Document, index_documents }
 import /support/go { library_or_skip }
+import /support/ways { describe, in_first_format, in_second_format }
 
 // These count from 1, and include the last.
 data Lines { first: Int, last: Int }
@@ -59,6 +60,28 @@ fn main() {
     copied: lines(281, 289),
     edits: [("EncodeGray", "SubEncodeGray"), (", img", ", sub")],
   )
+
+  check_edited_copy_in_each_format(file(library, "hash/fnv/fnv.go"))
+  check_swapped_brace_in_each_format(file(library, "flag/example_func_test.go"))
+}
+
+// The original is as far from the top as it was, and any format can tell that.
+fn check_edited_copy_in_each_format(document: Document) {
+  anchor = on_line(document, 53)
+  edited = with_edited_copy(document, lines(51, 54), [("New32a", "NewOther32a"), ("&s", "&t")])
+  for saved in [anchor, in_first_format(anchor), in_second_format(anchor)] {
+    check_exactly(saved, edited, "ambiguous {edited.path}:58 {edited.path}:53")
+  }
+}
+
+// The older formats get this wrong, as README.md warns.
+fn check_swapped_brace_in_each_format(document: Document) {
+  anchor = on_line(document, 23)
+  edited = with_moved_down(document, lines(22, 22), below_line: 23)
+  check_exactly(anchor, edited, "ambiguous {edited.path}:22 {edited.path}:24-29 {edited.path}:23")
+  for saved in [in_first_format(anchor), in_second_format(anchor)] {
+    check_exactly(saved, edited, "changed {edited.path}:24-29")
+  }
 }
 
 fn file(library: [Document], path: Str) -> Document {
@@ -150,4 +173,8 @@ fn check(path: Str, anchor: Anchor, after: Index, is_right: fn(Outcome) -> Bool)
   if not is_right(after.follow(anchor, path, path)) {
     panic("the comment in {path} went wrong when it was followed")
   }
+}
+
+fn check_exactly(anchor: Anchor, edited: Document, expected: Str) {
+  check(edited.path, anchor, index_documents([edited]), outcome => describe(outcome) == expected)
 }

@@ -1,6 +1,7 @@
 // Code that's everywhere can't place a comment.
 import /anchors { File, Index }
-import ./helpers { describe, index_of, refund, shipping }
+import /support/ways { describe }
+import ./helpers { index_of, refund, shipping }
 
 const notice = "# Copyright 2027 The Harbor Authors. All rights reserved.\n"
 

@@ -1,6 +1,7 @@
 // A comment that's followed stays with its own file.
+import /support/ways { describe }
 import ./helpers {
-  describe, find, follow, index_of, locate, on_line, read_hex, refund, report, shipping, shop,
+  find, follow, index_of, locate, on_line, read_hex, refund, report, shipping, shop,
 }
 
 const edited = shop.replace("note=", "why=")
@@ -135,4 +136,11 @@ test "a place in the own file is offered first, even if only the plain way lists
   expect follow(twins, 5, [("a", replaced)]) == "gone"
   expect locate(twins, 5, 5, [("a", replaced), ("v", shop)]) == "ambiguous v:5 a:5"
   expect follow(twins, 5, [("a", replaced), ("v", shop)]) == "ambiguous a:5 v:5"
+}
+
+test "paths are compared byte for byte" {
+  after: [(Str, Str)] = [("A", with_import), ("v", with_import)]
+  expect follow([("a", shop)], 5, after, "A") == "placed A:6"
+  expect follow([("a", shop)], 5, after, each("a", "./A")) == "ambiguous A:6 v:6"
+  expect locate([("a", shop)], 5, 5, after) == "ambiguous A:6 v:6"
 }

@@ -1,7 +1,7 @@
 // Sample code, and short ways to make an anchor and to say what becomes of it.
 import codec
-import /anchors { Anchor, File, Index, Outcome }
-import /support/ways { Way }
+import /anchors { Anchor, File, Index }
+import /support/ways { Way, describe }
 
 pub const shipping = """
   def shipping_cost(parcel, zone):
@@ -38,15 +38,6 @@ pub const all_three = shipping + shop
 // Takes each file's path and content.
 pub fn index_of(files: [(Str, Str)]) -> Index {
   Index(files.map(((path, content)) => File { path, content }))
-}
-
-pub fn describe(outcome: Outcome) -> Text {
-  match outcome {
-    :placed(place) => "placed {place}"
-    :changed(place) => "changed {place}"
-    :ambiguous(places) => "ambiguous {places.map(place => "{place}").join(" ")}"
-    :gone => "gone"
-  }
 }
 
 // Makes an anchor for a line of the file `a`.

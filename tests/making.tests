@@ -1,5 +1,7 @@
+// Making an index or an anchor, and what's refused.
 import anchors { File, Index, Place }
-import ./helpers { index_of, locate }
+import /support/ways { both_ways }
+import ./helpers { find_text, index_of, locate, on_line, shop }
 
 test "a place has lines and bytes, without the whitespace around them" {
   index = index_of([("a", "one\n\n  two(x)\r\n  three  \n\nfour")])
@@ -44,3 +46,10 @@ test "files that are too large and repeat a path are refused in the same way in 
 }
 
 test "with no files, every comment is gone" { expect locate([("a", "x")], 1, 1, []) == "gone" }
+
+test "only a line feed ends a line" {
+  one_line = shop.replace("\n", "\r")
+  expect find_text(each(both_ways), on_line([("a", shop)], 5), one_line)
+    == "placed a:1 gateway.reverse(payment.token, note=reason)"
+  expect on_line([("a", one_line)], 2) fails :outside_file
+}

@@ -1,5 +1,6 @@
 // A comment follows its code when the code moves, unless it could be in two places.
-import ./helpers { all_three, locate, refund, report, shipping }
+import /support/ways { both_ways, describe }
+import ./helpers { all_three, find, index_of, locate, on_line, refund, report, shipping, shop }
 
 test "every line of a function follows it down its file" {
   line = each(1..=6)
@@ -49,4 +50,30 @@ test "every line of a deleted function is gone" {
 test "a deleted function's closing brace isn't put on its neighbor's" {
   (first, second, third) = ("{shipping}}\n", "{refund}}\n", "{report}}\n")
   expect locate([("a", first + second + third)], 14, 14, [("a", first + third)]) == "ambiguous a:7"
+}
+
+test "a comment that gets a new anchor after each revision survives a move, an edit and a shift" {
+  way = each(both_ways)
+  moved = "import os\n{refund}"
+  edited = moved.replace("note=", "why=")
+  shifted = "import os\n{edited}"
+  revisions: [(Str, Str, Str)] = [
+    ("b", moved, "placed b:6"),
+    ("c", edited, "changed c:6"),
+    ("c", shifted, "placed c:7"),
+  ]
+
+  first = on_line([("a", shop)], 5)
+  var anchor = copy first, old_path = "a"
+  for (path, content, expected) in revisions {
+    index = index_of([("a", report), (path, content)])
+    outcome = way.find(index, anchor, old_path, path)
+    expect describe(outcome) == expected
+    if outcome is :placed(place) | :changed(place) {
+      anchor = index.anchor(place.path, place.first_line, place.last_line)
+      old_path = place.path
+    }
+  }
+
+  expect find(way, first, [("a", report), ("c", shifted)], "c") == "changed c:7"
 }

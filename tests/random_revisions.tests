@@ -3,8 +3,7 @@
 import random
 import /anchors { Anchor, Index, Outcome, Place }
 import /support/documents { Document, index_documents }
-import /support/ways { Way }
-import ./helpers { describe }
+import /support/ways { Way, describe }
 
 // Whether they have the same path and tokens.
 fn Document.is_like(self, other: Document) -> Bool {

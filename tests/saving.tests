@@ -1,7 +1,7 @@
 // An anchor works the same after it has been saved.
 import codec
-import /support/ways { in_second_format }
-import ./helpers { describe, index_of, read_hex, refund, shipping, shop }
+import /support/ways { describe, in_second_format }
+import ./helpers { index_of, read_hex, refund, shipping, shop }
 
 // If this fails, anchors that users have saved would no longer work, so the format needs a new
 // version.

@@ -1,5 +1,6 @@
 // A comment can be on part of a line.
-import ./helpers { find_text, index_of, on_text, refund, shipping }
+import /support/ways { both_ways }
+import ./helpers { find_text, index_of, on_text, refund, shipping, shop }
 
 test "a selection is widened to whole tokens, and loses its whitespace" {
   expect find_text(:plain, on_text(refund, "yment.tok"), refund) == "placed a:5 payment.token"
@@ -39,4 +40,13 @@ test "a selection that isn't in a file with code is refused" {
 
   expect index.anchor_bytes("b", 0, 1) fails :no_such_file
   expect index.anchor_bytes("blank", 0, 1) fails :blank_file
+}
+
+test "a selection may cross lines" {
+  (way, selected) = (each(both_ways), "note=reason)\n    ledger")
+  anchor = on_text(shop, selected)
+  expect find_text(way, anchor, "import os\n{shop}") == "placed a:6-7 {selected}"
+
+  with_audit = "note=reason)\naudit(order)\n    ledger"
+  expect find_text(way, anchor, shop.replace(selected, with_audit)) == "changed a:5-7 {with_audit}"
 }

@@ -1,5 +1,4 @@
 // A line that nobody touched isn't lost or misplaced, however short or common it is.
-import codec
 import ./helpers { find, locate, read_hex, refund, report }
 
 const code = """
