@@ -5,10 +5,9 @@
 // far end. So here each end of a place is judged by itself.
 part proofs/copies
 
-import ./anchor {
-  Alone, Anchor, Clearance, End, Likeness, Mark, Nearby, max_marks, no_copy, side_of,
-}
+import ./anchor { Alone, Anchor, Clearance, End, Likeness, Mark, Nearby, max_marks, no_copy }
 import ./evidence { has_copy, has_run, is_whole_copy }
+import ./marks { has_mark, is_inside, is_part_of }
 import ./search { stands_alone }
 import ./source { Source }
 import ./tokens { RunHasher, Span, Tokens }
@@ -138,12 +137,6 @@ table clearance_of(distance: Int) -> Clearance {
   else    => 6
 }
 
-// Whether a mark is just where it would be if the code had this start.
-fn has_mark(tokens: Tokens, anchor: Anchor, mark: Mark, start: Position) -> Bool {
-  at = start + mark.offset(anchor.size)
-  0 <= at <= tokens.count() - run_size and key_at(tokens, at) == mark.key
-}
-
 // Whether a mark is one of an end's, with a margin as in `Mark.is_of`, and fits a start.
 fn fits(
   tokens: Tokens,
@@ -188,25 +181,18 @@ pub fn may_be_other_code(source: Source, anchor: Anchor, place: Candidate) -> Bo
   had_no_copy = nearby.top.clearance == no_copy and nearby.bottom.clearance == no_copy
   not ((place.is_intact and had_no_copy)
     or find_distinctive_copy(tokens, anchor, place.span) is not none
-    or has_unique_part(tokens, anchor, nearby, place.span)
+    or has_unrepeated_part(tokens, anchor, nearby, place.span)
     or (is_vouched_for(tokens, anchor, nearby, place.span, :top)
       and is_vouched_for(tokens, anchor, nearby, place.span, :bottom)))
 }
 
 // Whether a span has a mark from inside the commented code that no other code nearby had.
-fn has_unique_part(tokens: Tokens, anchor: Anchor, nearby: Nearby, span: Span) -> Bool {
+fn has_unrepeated_part(tokens: Tokens, anchor: Anchor, nearby: Nearby, span: Span) -> Bool {
   for i, mark in anchor.marks {
-    if nearby.is_repeated[i] or not is_inside(anchor, mark) { continue }
-    for at in span.start..=span.end - run_size {
-      if key_at(tokens, at) == mark.key { return true }
-    }
+    if not nearby.is_repeated[i] and is_part_of(tokens, anchor, mark, span) { return true }
   }
 
   false
-}
-
-fn is_inside(anchor: Anchor, mark: Mark) -> Bool {
-  side_of(mark.offset(anchor.size), anchor.size) is :inside
 }
 
 // Whether a span isn't code that was beyond one end of the commented code. Such code would be

@@ -1,9 +1,10 @@
 // Offers lines that still have the commented tokens, but that the vote passes over. A line such as
 // `}` can't win without votes from both sides of it, and is only looked for between them.
 // A winner that may be other code is only offered too.
-import ./anchor { Anchor, Mark, Side, side_of }
+import ./anchor { Anchor, Side }
 import ./corpus { Corpus }
 import ./evidence { is_beside, is_electorate, is_singled_out, is_whole_copy, side_points }
+import ./marks { side_support, side_weight }
 import ./nearby {
   has_whole_copy, identified_span, is_possible_original, may_be_other_code, possible_originals,
 }
@@ -11,12 +12,11 @@ import ./search {
   estimate_span, find_candidates, is_same_place, is_within, stands_alone, total_worth,
 }
 import ./source { Place, Source }
-import ./tokens { RunHasher, Span, Tokens }
+import ./tokens { RunHasher, Span }
 import ./verdict { Candidate, Support, Verdict, decide, min_support }
 import ./votes {
   Position, Proposal, Voter, collect_votes, dilution_sample, is_proposed, proposals, voters_for,
 }
-import ./winnow { key_at, run_size }
 
 // Adds the offers to a verdict. If there are any, it has no winner.
 pub fn with_offers(corpus: Corpus, anchor: Anchor, verdict: Verdict) -> Verdict {
@@ -302,28 +302,6 @@ fn has_backing(source: Source, anchor: Anchor, start: Position, side: Side, leas
 
   has_whole_copy(source, anchor, start)
     and side_support(source.tokens, anchor, start, side) >= least
-}
-
-// Adds up the marks on one side that are just where they'd be if the code had this start. It goes
-// by their old weights, so that copies of the code don't hide each other.
-fn side_support(tokens: Tokens, anchor: Anchor, start: Position, side: Side) -> Int {
-  claim never panics
-  claim result == side_points(tokens, anchor, start, side)
-  claim 0 <= result <= side_weight(anchor, side)
-
-  anchor.marks.sum(mark => {
-    at = start + mark.offset(anchor.size)
-    is_here = 0 <= at <= tokens.count() - run_size and key_at(tokens, at) == mark.key
-    if is_here { weight_on(side, mark, anchor) } else { 0 }
-  })
-}
-
-fn side_weight(anchor: Anchor, side: Side) -> Int {
-  anchor.marks.sum(mark => weight_on(side, mark, anchor))
-}
-
-fn weight_on(side: Side, mark: Mark, anchor: Anchor) -> Int {
-  if side_of(mark.offset(anchor.size), anchor.size) == side { mark.weight } else { 0 }
 }
 
 // Returns the copies within an estimate of the old spot, or else those beside it.

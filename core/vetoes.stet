@@ -2,10 +2,11 @@
 import ./anchor { Anchor, max_weight, weight_of }
 import ./corpus { Corpus }
 import ./evidence { has_copy, has_witnesses, is_earned, reading_of, strong_needs_witnesses }
+import ./marks { is_part_of }
 import ./tokens { RunHasher, Span, Tokens }
 import ./verdict { Candidate, max_copy_bonus, min_support }
 import ./votes { Voter, edge_distance, max_drift, voters_for }
-import ./winnow { fingerprints, run_size }
+import ./winnow { fingerprints, has_key, run_size }
 
 // Whether the winner needed the bonus for intact code, and that code has no fingerprint but
 // boilerplate. A notice can be in every file, and still be distinctive within each.
@@ -51,7 +52,13 @@ pub fn may_be_neighbor(corpus: Corpus, anchor: Anchor, winner: Candidate) -> Boo
     return has_closed_gap(tokens, anchor, voters, start + 1, start + anchor.size - 1)
   }
 
-  if voters.any(voter => is_unique_part_of(tokens, voter, span)) { return false }
+  // A mark with the full weight was nowhere else.
+  if anchor.marks.any(
+    mark => mark.weight == max_weight and is_part_of(tokens, anchor, mark, span)
+  ) {
+    return false
+  }
+
   reach = max_drift + Int(anchor.size)
   has_closed_gap(tokens, anchor, voters, span.start - reach, span.end + reach)
 }
@@ -67,16 +74,6 @@ pub fn find_distinctive_copy(tokens: Tokens, anchor: Anchor, span: Span) -> Int?
   RunHasher(anchor.size).find_all(tokens, anchor.digest, span.start, span.end - anchor.size).first()
 }
 
-// Whether a span has a mark that only the commented code had.
-fn is_unique_part_of(tokens: Tokens, voter: Voter, span: Span) -> Bool {
-  if voter.side is not :inside or voter.old_weight < max_weight { return false }
-  for at in span.start..=span.end - run_size {
-    if voter.is_at(tokens, at) { return true }
-  }
-
-  false
-}
-
 fn has_closed_gap(tokens: Tokens, anchor: Anchor, voters: [Voter], first: Int, last: Int) -> Bool {
   for cut in max(first, 0)..=min(last, tokens.count()) {
     if was_cut_at(tokens, anchor, voters, cut) { return true }
@@ -89,10 +86,12 @@ fn has_closed_gap(tokens: Tokens, anchor: Anchor, voters: [Voter], first: Int, l
 // if it had been cut out at a token. The file's edge can stand in for one side.
 fn was_cut_at(tokens: Tokens, anchor: Anchor, voters: [Voter], cut: Size) -> Bool {
   around = voters.count(voter => voter.offset <= -run_size or voter.offset >= anchor.size)
-  before =
-    voters.count(voter => voter.offset <= -run_size and voter.is_at(tokens, cut + voter.offset))
+  before = voters.count(
+    voter => voter.offset <= -run_size and has_key(tokens, voter.key, cut + voter.offset)
+  )
   after = voters.count(
-    voter => voter.offset >= anchor.size and voter.is_at(tokens, cut + voter.offset - anchor.size)
+    voter => voter.offset >= anchor.size
+      and has_key(tokens, voter.key, cut + voter.offset - anchor.size)
   )
 
   is_at_top = anchor.start <= edge_distance and cut == anchor.start

@@ -3,8 +3,7 @@ import ./anchor { Anchor, Side, Weight, max_marks, side_of, weight_of }
 import ./corpus { Corpus }
 import ./evidence { has_run, is_electorate, is_fair, misses_no_mark, speaks_for_its_mark }
 import ./postings { Positions }
-import ./tokens { Tokens }
-import ./winnow { Key, key_at, run_size }
+import ./winnow { Key, has_key, run_size }
 
 // An edit shifts the marks on one side of it. A mark still counts if it has drifted this many
 // tokens, plus the size of the commented code.
@@ -254,7 +253,7 @@ fn exact_votes(corpus: Corpus, anchor: Anchor, voters: [Voter], proposal: Propos
     }
 
     expected = proposal.start + voter.offset
-    if voter.is_at(tokens, expected) { votes.push(voter.vote(expected, true)) }
+    if has_key(tokens, voter.key, expected) { votes.push(voter.vote(expected, true)) }
   }
 
   votes
@@ -289,22 +288,17 @@ fn find_drifted(
   }
 
   likely = guide.start() + voter.offset
-  if low <= likely < high and voter.is_at(tokens, likely) { return likely }
+  if low <= likely < high and has_key(tokens, voter.key, likely) { return likely }
   if voter.old_weight == 0 { return none }
   first = Int(corpus.firsts[proposal.file])
   at = (try voter.positions.nearest(first + likely, first + low, first + high)) - first
 
   // The table is only tested, so it isn't taken at its word.
-  if voter.is_at(tokens, at) { at } else { none }
+  if has_key(tokens, voter.key, at) { at } else { none }
 }
 
 fn edge_vote(mark: Int, at: Position, offset: Offset, side: Side) -> Vote {
   Vote { mark, at, offset, side, weight: 0, old_weight: 0, is_exact: false }
-}
-
-// The run is hashed afresh, since an edit beside it can stop winnowing from keeping it.
-pub fn Voter.is_at(self, tokens: Tokens, at: Int) -> Bool {
-  0 <= at <= tokens.count() - run_size and key_at(tokens, at) == @key
 }
 
 fn Voter.vote(self, at: Position, is_exact: Bool) -> Vote {

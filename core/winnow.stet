@@ -19,6 +19,12 @@ pub data Fingerprint { key: Key, at: u32 }
 // Returns the key of the run that starts at a token, whether or not winnowing would keep it.
 pub fn key_at(tokens: Tokens, at: Int) -> Key { key_of(RunHasher(run_size).hash(tokens, at)) }
 
+// Whether a run with this key starts at a token, which needn't be in the file. The run is hashed
+// afresh, since an edit beside it can stop winnowing from keeping it.
+pub fn has_key(tokens: Tokens, key: Key, at: Int) -> Bool {
+  0 <= at <= tokens.count() - run_size and key_at(tokens, at) == key
+}
+
 fn key_of(hash: u32) -> Key { hash & ((1 << key_bits) - 1) }
 
 // Returns the fingerprints of the windows that lie between two tokens, in order. A tie goes to the

@@ -106,7 +106,7 @@ pub proof fn old_copy_is_other_code(
     prove not identifies(before.tokens, anchor, nearby, :top, at + shift - mark.offset(anchor.size))
   }
 
-  prove not has_unique_part(after.tokens, anchor, nearby, place.span)
+  prove not has_unrepeated_part(after.tokens, anchor, nearby, place.span)
   prove has_copy(before.tokens, anchor, was.start) and not anchor.is_distinctive
 }
 
