@@ -161,6 +161,9 @@ pub type Anchor {
 
 pub Anchor is Equal
 
+// Returns the tokens that the commented code would cover if it had this start.
+internal fn Anchor.span_at(self, start: Int) -> Span { Span { start, end: start + @size } }
+
 // Returns the anchor that the vote uses in the own file. A mark that was boilerplate in the whole
 // revision still has no weight.
 internal fn Anchor.weighed(self, alone: Alone) -> Anchor {

@@ -3,7 +3,7 @@ import ./anchor {
   Alone, Anchor, Mark, Side, is_home, max_marks, max_weight, side_of, span_of, weight_of,
 }
 import ./corpus { Corpus }
-import ./nearby { copies_around, survey, was_surveyed_in }
+import ./nearby { copies_in_neighborhood, survey, was_surveyed_in }
 import ./revision { Revision, identity }
 import ./search { find_candidates, is_same_place }
 import ./tokens { RunHasher, Span, Tokens }
@@ -46,7 +46,7 @@ pub fn make_anchor(revision: Revision, file: Int, span: Span, is_on_lines: Bool)
     nearby: none,
   }
 
-  anchor.is_distinctive = copies_around(source.tokens, anchor, span.start).size == 1
+  anchor.is_distinctive = copies_in_neighborhood(source.tokens, anchor, span.start).size == 1
   anchor.lookalike = lookalike_in(corpus, file, anchor, span)
 
   // The same marks are weighed again, by how often the file itself has them.

@@ -6,13 +6,12 @@
 part proofs/copies
 
 import ./anchor { Alone, Anchor, Clearance, End, Likeness, Mark, Nearby, max_marks, no_copy }
+import ./copies { find_copies, find_distinctive_copy, is_whole_copy_at, stands_alone }
 import ./evidence { has_copy, has_run, is_whole_copy }
 import ./marks { has_mark, is_inside, is_part_of }
-import ./search { stands_alone }
 import ./source { Source }
 import ./tokens { RunHasher, Span, Tokens }
 import ./verdict { Candidate }
-import ./vetoes { find_distinctive_copy }
 import ./votes { Position, edge_distance, max_drift }
 import ./winnow { Key, key_at, run_size }
 
@@ -23,13 +22,13 @@ const neighborhood = 2048
 const max_added = 256
 
 // Returns where the commented tokens start near a token, in order.
-pub fn copies_around(tokens: Tokens, anchor: Anchor, start: Position) -> List<Int> {
+pub fn copies_in_neighborhood(tokens: Tokens, anchor: Anchor, start: Position) -> List<Int> {
   claim never panics
   claim every other: Int {
     result.has(other) == (has_copy(tokens, anchor, other) and (other - start).abs() <= 2048)
   }
 
-  RunHasher(anchor.size).find_all(tokens, anchor.digest, start - neighborhood, start + neighborhood)
+  find_copies(tokens, anchor, start - neighborhood, start + neighborhood)
 }
 
 // Notes what the code near a new anchor's has in common with it.
@@ -102,15 +101,12 @@ fn likeness(source: Source, anchor: Anchor, others: [Position], end: End) -> Lik
 
   claim is_clear(source, anchor, end, result.clearance)
 
-  starts = copies_around(source.tokens, anchor, anchor.start)
+  starts = copies_in_neighborhood(source.tokens, anchor, anchor.start)
   var clearance: Clearance = no_copy
   for i, start in starts {
     invariant every j in 0..i {
       gap = end.beyond(anchor.start, starts[j])
-      if gap > 0 and is_whole_copy(source, anchor, Span {
-        start: starts[j],
-        end: starts[j] + anchor.size,
-      }) {
+      if gap > 0 and is_whole_copy(source, anchor, anchor.span_at(starts[j])) {
         clearance <= clearance_of(gap)
       }
     }
@@ -246,8 +242,8 @@ pub fn identified_span(source: Source, anchor: Anchor, start: Position) -> Span?
   claim if result is some(span) { source.has(span) }
 
   (tokens, nearby) = (source.tokens, try anchor.nearby)
-  if has_whole_copy(source, anchor, start) and is_identified(tokens, anchor, start) {
-    return Span { start, end: start + anchor.size }
+  if is_whole_copy_at(source, anchor, start) and is_identified(tokens, anchor, start) {
+    return anchor.span_at(start)
   }
 
   if start < 0 or not identifies(tokens, anchor, nearby, :top, start) { return none }
@@ -262,11 +258,6 @@ pub fn identified_span(source: Source, anchor: Anchor, start: Position) -> Span?
   }
 
   none
-}
-
-pub fn has_whole_copy(source: Source, anchor: Anchor, start: Position) -> Bool {
-  RunHasher(anchor.size).is_at(source.tokens, anchor.digest, start)
-    and stands_alone(source, anchor, start)
 }
 
 fn is_identified(tokens: Tokens, anchor: Anchor, start: Position) -> Bool {
@@ -284,7 +275,7 @@ pub fn possible_originals(source: Source, anchor: Anchor, winner: Candidate) -> 
     result.has(span) == is_possible_original(source, anchor, winner, span)
   }
 
-  starts = copies_around(source.tokens, anchor, winner.span.start)
+  starts = copies_in_neighborhood(source.tokens, anchor, winner.span.start)
   var found = List<Span>()
   for i, start in starts {
     invariant every one in found {
@@ -299,7 +290,7 @@ pub fn possible_originals(source: Source, anchor: Anchor, winner: Candidate) -> 
       }
     }
 
-    span = Span { start, end: start + anchor.size }
+    span = anchor.span_at(start)
     if (span.start < winner.span.start or span.end > winner.span.end)
         and may_be_original(source.tokens, anchor, winner, start)
         and stands_alone(source, anchor, start) {
@@ -366,7 +357,7 @@ fn may_be_wrapped(tokens: Tokens, anchor: Anchor, winner: Span, end: End, start:
 
   nearby = anchor.nearby else return not has_all_neighbors(tokens, anchor, end, edge)
   not identifies(tokens, anchor, nearby, end, edge)
-    or is_vouched_for(tokens, anchor, nearby, Span { start, end: start + anchor.size }, end)
+    or is_vouched_for(tokens, anchor, nearby, anchor.span_at(start), end)
 }
 
 // Whether an end has marks with none of the commented code in them, and all of those fit a start.

@@ -2,17 +2,14 @@
 // `}` can't win without votes from both sides of it, and is only looked for between them.
 // A winner that may be other code is only offered too.
 import ./anchor { Anchor, Side }
+import ./copies { equal_lines_beside, find_whole_copies, is_whole_copy_at }
 import ./corpus { Corpus }
 import ./evidence { is_beside, is_electorate, is_singled_out, is_whole_copy, side_points }
 import ./marks { side_support, side_weight }
-import ./nearby {
-  has_whole_copy, identified_span, is_possible_original, may_be_other_code, possible_originals,
-}
-import ./search {
-  estimate_span, find_candidates, is_same_place, is_within, stands_alone, total_worth,
-}
+import ./nearby { identified_span, is_possible_original, may_be_other_code, possible_originals }
+import ./search { estimate_span, find_candidates, is_same_place, is_within, total_worth }
 import ./source { Place, Source }
-import ./tokens { RunHasher, Span }
+import ./tokens { Span }
 import ./verdict { Candidate, Support, Verdict, decide, min_support }
 import ./votes {
   Position, Proposal, Voter, collect_votes, dilution_sample, is_proposed, proposals, voters_for,
@@ -120,9 +117,9 @@ fn offers_for(
   votes = collect_votes(corpus, anchor, voters, proposal)
   spans: List<Span> = if has_backing(source, anchor, start, :before, min_support)
       or has_backing(source, anchor, start, :after, min_support) {
-    [Span { start, end: start + anchor.size }]
+    [anchor.span_at(start)]
   } else if total_worth(votes, :undiluted) >= min_support {
-    copies_for_spot(source, anchor, estimate_span(votes, anchor.size))
+    offers_at_old_spot(source, anchor, estimate_span(votes, anchor.size))
   } else {
     []
   }
@@ -223,7 +220,7 @@ fn rivals_beside(corpus: Corpus, anchor: Anchor, winner: Candidate) -> List<Cand
   }
 
   if winner.is_intact { return [] }
-  copies_beside(corpus.sources[winner.file], anchor, winner.span)
+  equal_lines_beside(corpus.sources[winner.file], anchor, winner.span)
     .map(line => offer(winner.file, line, winner.support))
 }
 
@@ -256,7 +253,7 @@ fn rivals_by_side(
   if side_weight(anchor, side) < least { return [] }
   proposed_starts(corpus, voters_for(corpus, anchor))
     .filter(other => has_backing(corpus.sources[other.file], anchor, other.start, side, least))
-    .map(other => offer(other.file, Span { start: other.start, end: other.start + anchor.size }, 0))
+    .map(other => offer(other.file, anchor.span_at(other.start), 0))
 }
 
 // Returns the copies that the code on one side tells from all the others.
@@ -284,7 +281,7 @@ fn pointed_to_by(corpus: Corpus, anchor: Anchor, side: Side) -> List<Place> {
     .map(one => (one, side_support(corpus.sources[one.file].tokens, anchor, one.start, side)))
   (best, most) = backed.max_by(((_, support)) => support) else return []
   if backed.any(((other, support)) => support == most and other != best) { return [] }
-  [corpus.sources[best.file].place(Span { start: best.start, end: best.start + anchor.size })]
+  [corpus.sources[best.file].place(anchor.span_at(best.start))]
 }
 
 fn proposed_starts(corpus: Corpus, voters: [Voter]) -> List<Proposal> {
@@ -300,21 +297,17 @@ fn has_backing(source: Source, anchor: Anchor, start: Position, side: Side, leas
     == (is_whole_copy(source, anchor, Span { start, end: start + anchor.size })
       and side_points(source.tokens, anchor, start, side) >= least)
 
-  has_whole_copy(source, anchor, start)
+  is_whole_copy_at(source, anchor, start)
     and side_support(source.tokens, anchor, start, side) >= least
 }
 
 // Returns the copies within an estimate of the old spot, or else those beside it.
-fn copies_for_spot(source: Source, anchor: Anchor, rough: Span) -> List<Span> {
+fn offers_at_old_spot(source: Source, anchor: Anchor, rough: Span) -> List<Span> {
   claim never panics
   claim every span in result { source.has(span) }
 
-  starts = RunHasher(anchor.size)
-    .find_all(source.tokens, anchor.digest, rough.start, rough.end - anchor.size)
-    .filter(start => stands_alone(source, anchor, start))
-  if not starts.is_empty() {
-    return starts.map(start => Span { start, end: start + anchor.size })
-  }
+  starts = find_whole_copies(source, anchor, rough.start, rough.end - anchor.size)
+  if not starts.is_empty() { return starts.map(start => anchor.span_at(start)) }
 
   // If the marks have closed the gap, they went with the neighbor, which may be on either side.
   spot = Span {
@@ -322,20 +315,7 @@ fn copies_for_spot(source: Source, anchor: Anchor, rough: Span) -> List<Span> {
     end: min(max(rough.end, rough.start + 1), source.tokens.count()),
   }
 
-  if spot.size() > 0 { copies_beside(source, anchor, spot) } else { [] }
-}
-
-// Returns the lines at or beside a spot that have just the commented tokens.
-fn copies_beside(source: Source, anchor: Anchor, spot: Span) -> List<Span> {
-  proved require source.has(spot)
-
-  claim never panics
-  claim every line: Span { result.has(line) == is_beside(source, anchor, spot, line) }
-
-  hasher = RunHasher(anchor.size)
-  source.lines_near(spot).filter(
-    line => line.size() == anchor.size and hasher.is_at(source.tokens, anchor.digest, line.start)
-  )
+  if spot.size() > 0 { equal_lines_beside(source, anchor, spot) } else { [] }
 }
 
 fn offer(file: Int, span: Span, support: Support) -> Candidate {

@@ -2,6 +2,9 @@
 part rivals, proofs/home
 
 import ./anchor { Anchor, is_home, span_of }
+import ./copies {
+  extent, find_copies, find_whole_copies, is_copy_at, is_copy_span, is_whole_copy_at,
+}
 import ./corpus { Corpus }
 import ./evidence {
   Grounds, earns, has_copy, has_witnesses, is_earned, is_electorate, is_fair, is_held, points,
@@ -141,10 +144,9 @@ fn sampled_candidates(corpus: Corpus, anchor: Anchor, voters: [Voter]) -> List<C
   claim every candidate in result { is_within(corpus, candidate) and candidate.support == 0 }
 
   var sampled = without_deleted(read_all(corpus, anchor, voters, dilution_sample(corpus, voters)))
-  hasher = RunHasher(anchor.size)
   for proposal in boilerplate_sample(corpus, voters) {
     source = corpus.sources[proposal.file]
-    if not hasher.is_at(source.tokens, anchor.digest, proposal.start) { continue }
+    if not is_copy_at(source.tokens, anchor, proposal.start) { continue }
     votes = collect_votes(corpus, anchor, voters, proposal)
     candidate = copy_candidate(corpus, anchor, proposal, proposal.start, votes)
     if candidate.is_familiar { sampled.push(candidate) }
@@ -223,7 +225,7 @@ fn readings(corpus: Corpus, anchor: Anchor, proposal: Proposal, votes: [Vote]) -
   }
 
   source = corpus.sources[proposal.file]
-  copies = copies_near(source, anchor, proposal.start, votes)
+  copies = copies_voted_for(source, anchor, proposal.start, votes)
   if not copies.is_empty() {
     return copies.map(start => copy_candidate(corpus, anchor, proposal, start, votes))
   }
@@ -232,8 +234,7 @@ fn readings(corpus: Corpus, anchor: Anchor, proposal: Proposal, votes: [Vote]) -
   if not pins(votes, span, :undiluted) { return [] }
 
   // Moving the edges to those of lines can lead to a copy that the votes only came near.
-  if span.size() == anchor.size
-      and RunHasher(anchor.size).is_at(source.tokens, anchor.digest, span.start) {
+  if is_copy_span(source.tokens, anchor, span) {
     return [copy_candidate(corpus, anchor, proposal, span.start, votes)]
   }
 
@@ -313,8 +314,8 @@ fn has_most_marks(anchor: Anchor, votes: [Vote]) -> Bool {
   2 * votes.count(vote => vote.is_exact) > anchor.marks.size
 }
 
-// Returns where the very same tokens start, at or near a proposed start.
-fn copies_near(source: Source, anchor: Anchor, proposed: Int, votes: [Vote]) -> List<Int> {
+// Returns the starts of the copies that a proposal's votes count for.
+fn copies_voted_for(source: Source, anchor: Anchor, proposed: Int, votes: [Vote]) -> List<Int> {
   proved require votes.size > 0, -(1 << 36) <= proposed <= 1 << 36
 
   claim never panics
@@ -323,36 +324,17 @@ fn copies_near(source: Source, anchor: Anchor, proposed: Int, votes: [Vote]) -> 
     result == [proposed]
   }
 
-  hasher = RunHasher(anchor.size)
-  is_copy_here = hasher.is_at(source.tokens, anchor.digest, proposed)
   if anchor.is_distinctive {
-    if is_copy_here { return [proposed] }
-    return hasher.find_all(source.tokens, anchor.digest, proposed - max_drift, proposed + max_drift)
+    if is_copy_at(source.tokens, anchor, proposed) { return [proposed] }
+    return find_copies(source.tokens, anchor, proposed - max_drift, proposed + max_drift)
   }
 
   // Code as common as a brace is part of many other lines, so it has to have its lines to itself.
   // It also has to be between where the marks on its two sides expect it.
-  if is_copy_here and stands_alone(source, anchor, proposed) { return [proposed] }
+  if is_whole_copy_at(source, anchor, proposed) { return [proposed] }
   rough = estimate_span(votes, anchor.size)
   (a, b) = (rough.start, rough.end - anchor.size)
-  hasher.find_all(source.tokens, anchor.digest, min(a, b), max(a, b))
-    .filter(start => stands_alone(source, anchor, start))
-}
-
-// Returns what the comment would cover if a copy of its code started at a token.
-fn extent(source: Source, anchor: Anchor, start: Int) -> Span {
-  proved require has_copy(source.tokens, anchor, start)
-
-  claim source.has(result) and result.start <= start <= result.end - anchor.size
-
-  span = Span { start, end: start + anchor.size }
-  if anchor.is_on_lines { source.widen(span) } else { span }
-}
-
-pub fn stands_alone(source: Source, anchor: Anchor, start: Int) -> Bool {
-  proved require has_copy(source.tokens, anchor, start)
-
-  extent(source, anchor, start).size() == anchor.size
+  find_whole_copies(source, anchor, min(a, b), max(a, b))
 }
 
 // Returns what has taken the code's place. The span is empty if its neighbors have

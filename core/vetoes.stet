@@ -1,9 +1,10 @@
 // Reasons to refuse a place that has won the vote.
 import ./anchor { Anchor, max_weight, weight_of }
+import ./copies { find_distinctive_copy }
 import ./corpus { Corpus }
 import ./evidence { has_copy, has_witnesses, is_earned, reading_of, strong_needs_witnesses }
 import ./marks { is_part_of }
-import ./tokens { RunHasher, Span, Tokens }
+import ./tokens { Tokens }
 import ./verdict { Candidate, max_copy_bonus, min_support }
 import ./votes { Voter, edge_distance, max_drift, voters_for }
 import ./winnow { fingerprints, has_key, run_size }
@@ -61,17 +62,6 @@ pub fn may_be_neighbor(corpus: Corpus, anchor: Anchor, winner: Candidate) -> Boo
 
   reach = max_drift + Int(anchor.size)
   has_closed_gap(tokens, anchor, voters, span.start - reach, span.end + reach)
-}
-
-// Returns where the commented tokens start in a span, if they were nowhere else nearby.
-pub fn find_distinctive_copy(tokens: Tokens, anchor: Anchor, span: Span) -> Int? {
-  claim if result is some(start) { anchor.is_distinctive and has_copy(tokens, anchor, start) }
-  claim if result is none and anchor.is_distinctive {
-    every start in span.start..=span.end - anchor.size { not has_copy(tokens, anchor, start) }
-  }
-
-  if not anchor.is_distinctive { return none }
-  RunHasher(anchor.size).find_all(tokens, anchor.digest, span.start, span.end - anchor.size).first()
 }
 
 fn has_closed_gap(tokens: Tokens, anchor: Anchor, voters: [Voter], first: Int, last: Int) -> Bool {
