@@ -12,12 +12,13 @@ import ./core/evidence {
   has_no_copy_beside, has_witnesses, is_altered, is_copy, is_singled_out, reading_of,
   intact_means_copy,
 }
+import ./core/home { find_at_home, find_unchanged }
 import ./core/offers {
   is_listed, is_pointed_to, pointed_to, singled_out_is_pointed_to, with_offers,
 }
-import ./core/own_file { find_unchanged, is_pointed_to_alone, judge_alone, pointed_to_alone }
+import ./core/own_file { is_pointed_to_alone, judge_alone, pointed_to_alone }
 import ./core/revision { Revision }
-import ./core/search { find_at_home, hold_vote, is_within }
+import ./core/search { hold_vote, is_within }
 import ./core/shortlist { is_drawn_from, max_places, shortlist }
 import ./core/source
 import ./core/tokens { Span }

@@ -1,9 +1,9 @@
 // Rules about several of the package's calls together. Its users can't import this file.
 import ./anchors { Anchor, File, Index }
 import ./core/anchor { is_home, span_of, was_made_in }
+import ./core/home { finds_home }
 import ./core/model { blanked, count_lines, edges, tokens_of }
 import ./core/revision { identity_of, is_source_of }
-import ./core/search { finds_home }
 
 // Files that are accepted give the very same index in any order, and so the same anchors and
 // outcomes. Files that are refused are refused for the same reason.

@@ -1,28 +1,14 @@
 // Looks for an anchor's code in the file that the caller says is its own.
-import ./anchor { Alone, Anchor, max_marks, max_weight, span_of, was_made_in }
+import ./anchor { Alone, Anchor, max_marks, max_weight }
 import ./corpus { Corpus }
 import ./evidence {
   has_witnesses, intact_means_copy, is_beside, is_just_copy, reading_of, weighing_adds_no_witness,
 }
 import ./offers { best_first, is_listed, is_pointed_to, pointed_to, with_offers }
-import ./revision { identity_at }
 import ./search { find_contenders, hold_vote, is_within }
-import ./source { Place, Source }
-import ./tokens { RunHasher, Span }
+import ./source { Place }
+import ./tokens { Span }
 import ./verdict { Verdict }
-
-// Returns the anchor's place if the file has the tokens that it had at its old path.
-pub fn find_unchanged(source: Source, anchor: Anchor, old_path: Str) -> Place? {
-  claim never panics
-  claim (result is not none) == was_made_in(anchor, old_path, source.tokens)
-  claim if result is some(place) { place == source.place(span_of(anchor)) }
-
-  if identity_at(old_path, source.tokens) != anchor.home { return none }
-
-  // This only fails if the anchor was damaged, or two versions of the file have the same hash.
-  if not RunHasher(anchor.size).is_at(source.tokens, anchor.digest, anchor.start) { return none }
-  source.place(Span { start: anchor.start, end: Int(anchor.start) + anchor.size })
-}
 
 // The most that an anchor in the first format could have had to say for its own file.
 const best_case = Alone { weights: [max_weight; max_marks], lookalike: 0, is_boilerplate: false }

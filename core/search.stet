@@ -1,7 +1,7 @@
 // Looks for an anchor's code in a revision.
-part rivals, proofs/home
+part rivals
 
-import ./anchor { Anchor, is_home, span_of }
+import ./anchor { Anchor }
 import ./copies {
   extent, find_copies, find_whole_copies, is_copy_at, is_copy_span, is_whole_copy_at,
 }
@@ -10,10 +10,8 @@ import ./evidence {
   Grounds, earns, has_copy, has_witnesses, is_earned, is_electorate, is_fair, is_held, points,
   old_points, with_copy, reading_of,
 }
-import ./model { tokens_of }
-import ./revision { File, Revision, identity, identity_of, is_source_of }
-import ./source { Place, Source }
-import ./tokens { RunHasher, Span }
+import ./source { Source }
+import ./tokens { Span }
 import ./verdict { Candidate, Verdict, decide, max_copy_bonus, min_lead, min_support }
 import ./vetoes { may_be_neighbor, rests_on_boilerplate }
 import ./votes {
@@ -21,30 +19,6 @@ import ./votes {
   proposals, voters_for,
 }
 import ./winnow { run_size }
-
-// Returns the anchor's place if nothing but whitespace has changed in its file. That needs no vote,
-// so it works even for code that has twins, or is too short to have a fingerprint.
-pub fn find_at_home(revision: Revision, anchor: Anchor) -> Place? {
-  claim if result is some(place) {
-    any source in revision.sources {
-      is_home(anchor, source) and place == source.place(span_of(anchor))
-    }
-  }
-
-  claim if result is none {
-    (every source in revision.sources { identity(source) != anchor.home })
-      or any source in revision.sources {
-        identity(source) == anchor.home and not is_home(anchor, source)
-      }
-  }
-
-  source = revision.sources[try revision.find_identity(anchor.home)]
-  span = Span { start: anchor.start, end: Int(anchor.start) + anchor.size }
-
-  // This only fails if the anchor was damaged, or two files have the same hash.
-  if not RunHasher(anchor.size).is_at(source.tokens, anchor.digest, span.start) { return none }
-  source.place(span)
-}
 
 pub fn hold_vote(corpus: Corpus, anchor: Anchor) -> Verdict {
   claim never panics

@@ -1,5 +1,5 @@
 // Why an anchor is found in a file that has the path and the tokens of its own.
-part of search
+part of home
 
 pub proof fn finds_home(
   revision: Revision,
