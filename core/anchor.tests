@@ -8,23 +8,19 @@ const first_sample = Anchor {
   is_distinctive: false,
   lookalike: 7,
   marks: [Mark { key: 0x123_4567, weight: 6, distance: -2, is_from_end: true }],
-  alone: none,
-  nearby: none,
+  format: :first,
 }
 
-const sample = Anchor {
-  ..first_sample,
-  alone: Alone { weights: [6, 4, 0, 0, 0, 0, 0, 1], lookalike: 5, is_boilerplate: true },
+const sample_alone = Alone { weights: [6, 4, 0, 0, 0, 0, 0, 1], lookalike: 5, is_boilerplate: true }
+
+const sample_nearby = Nearby {
+  is_repeated: [true, false, true, false, false, false, false, true],
+  top: Likeness { most_marks: 3, clearance: no_copy },
+  bottom: Likeness { most_marks: 8, clearance: 2 },
 }
 
-const third_sample = Anchor {
-  ..sample,
-  nearby: Nearby {
-    is_repeated: [true, false, true, false, false, false, false, true],
-    top: Likeness { most_marks: 3, clearance: no_copy },
-    bottom: Likeness { most_marks: 8, clearance: 2 },
-  },
-}
+const second_sample = Anchor { ..first_sample, format: :second(sample_alone) }
+const third_sample = Anchor { ..first_sample, format: :third(sample_alone, sample_nearby) }
 
 test "each format, worked by hand" {
   header: List<u8> = [
@@ -32,7 +28,7 @@ test "each format, worked by hand" {
   ]
   first = header + [0x67, 0x45, 0x23, 0xe1, 0xfe] + List.filled(35, u8(0))
   expect first_sample.to_bytes() == first
-  expect sample.to_bytes() == [u8(2)] + first[1..] + [0x46, 0, 0, 0x10, 5, 1]
+  expect second_sample.to_bytes() == [u8(2)] + first[1..] + [0x46, 0, 0, 0x10, 5, 1]
   expect third_sample.to_bytes() == [u8(3)] + first[1..] + [0x46, 0, 0, 0x10, 5, 0x3f, 0x84, 0x85]
 }
 
@@ -41,7 +37,7 @@ test "reading undoes saving" (anchor: Anchor) {
 }
 
 test "bytes of the wrong length are refused" {
-  saved = each(first_sample, sample, third_sample).to_bytes()
+  saved = each(first_sample, second_sample, third_sample).to_bytes()
   padded = saved + List.filled(9, u8(0))
   for size in 0..=padded.size {
     if size != saved.size { expect Anchor.from_bytes(padded[..size]) fails :damaged }
@@ -50,7 +46,7 @@ test "bytes of the wrong length are refused" {
 
 test "an impossible field is refused" {
   // These are too many marks, an unused flag, no tokens, a weight of 7 and padding that isn't zero.
-  saved = each(first_sample, sample, third_sample).to_bytes()
+  saved = each(first_sample, second_sample, third_sample).to_bytes()
   for (at, byte) in [(1, 0x91), (1, 0x15), (8, 0), (27, 0xf1), (63, 1)] {
     var bytes = copy saved
     bytes[at] = u8(byte)
@@ -62,7 +58,7 @@ test "an impossible field is refused" {
 
 test "an impossible field of the second format is refused" {
   (at, byte) = each((64, 0x07), (67, 0x80), (69, 2))
-  var bytes = sample.to_bytes()
+  var bytes = second_sample.to_bytes()
   bytes[at] = u8(byte)
   expect Anchor.from_bytes(bytes) fails :damaged
 }

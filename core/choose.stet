@@ -42,8 +42,7 @@ pub fn make_anchor(revision: Revision, file: Int, span: Span, is_on_lines: Bool)
     lookalike: 0,
     marks: choose_marks(possible_marks(corpus, source.tokens, span), span.size())
       .map(mark => reweigh(mark, source.tokens, span)),
-    alone: none,
-    nearby: none,
+    format: :first,
   }
 
   anchor.is_distinctive = copies_in_neighborhood(source.tokens, anchor, span.start).size == 1
@@ -63,8 +62,7 @@ pub fn make_anchor(revision: Revision, file: Int, span: Span, is_on_lines: Bool)
   }
 
   alone.lookalike = lookalike_in(own, 0, anchor.weighed(alone), span)
-  anchor.alone = alone
-  anchor.nearby = survey(source, anchor)
+  anchor.format = :third(alone, survey(source, anchor))
   anchor
 }
 

@@ -172,7 +172,7 @@ pub fn may_be_other_code(source: Source, anchor: Anchor, place: Candidate) -> Bo
 
   claim never panics
 
-  nearby = anchor.nearby else return false
+  nearby = anchor.nearby() else return false
   tokens = source.tokens
   had_no_copy = nearby.top.clearance == no_copy and nearby.bottom.clearance == no_copy
   not ((place.is_intact and had_no_copy)
@@ -241,7 +241,7 @@ pub fn identified_span(source: Source, anchor: Anchor, start: Position) -> Span?
   claim never panics
   claim if result is some(span) { source.has(span) }
 
-  (tokens, nearby) = (source.tokens, try anchor.nearby)
+  (tokens, nearby) = (source.tokens, try anchor.nearby())
   if is_whole_copy_at(source, anchor, start) and is_identified(tokens, anchor, start) {
     return anchor.span_at(start)
   }
@@ -261,7 +261,7 @@ pub fn identified_span(source: Source, anchor: Anchor, start: Position) -> Span?
 }
 
 fn is_identified(tokens: Tokens, anchor: Anchor, start: Position) -> Bool {
-  nearby = anchor.nearby else return false
+  nearby = anchor.nearby() else return false
   End.all.any(end => identifies(tokens, anchor, nearby, end, start))
 }
 
@@ -336,7 +336,7 @@ fn may_be_original(tokens: Tokens, anchor: Anchor, winner: Candidate, start: Pos
 fn fits_as_well(tokens: Tokens, anchor: Anchor, winner: Span, end: End, start: Position) -> Bool {
   proved require 0 <= winner.start < winner.end <= tokens.count()
 
-  nearby = anchor.nearby else return false
+  nearby = anchor.nearby() else return false
   if not identifies(tokens, anchor, nearby, end, start) { return false }
   edge = end.start_for(winner, anchor.size)
   own = anchor.marks.filter(mark => fits(tokens, anchor, mark, end, start))
@@ -355,7 +355,7 @@ fn may_be_wrapped(tokens: Tokens, anchor: Anchor, winner: Span, end: End, start:
     return false
   }
 
-  nearby = anchor.nearby else return not has_all_neighbors(tokens, anchor, end, edge)
+  nearby = anchor.nearby() else return not has_all_neighbors(tokens, anchor, end, edge)
   not identifies(tokens, anchor, nearby, end, edge)
     or is_vouched_for(tokens, anchor, nearby, anchor.span_at(start), end)
 }

@@ -5,7 +5,7 @@ import ./revision { File, Revision }
 fn near(content: Str, start: Int, end: Int, is_on_lines: Bool = false) -> Nearby {
   anchor =
     make_anchor(Revision([File { path: "a", content }]), 0, tokens.Span { start, end }, is_on_lines)
-  anchor.nearby else panic("a new anchor has it")
+  anchor.nearby() else panic("a new anchor has it")
 }
 
 fn words(prefix: Str, count: Size) -> Text { List.filled_by(count, i => "{prefix}{i} ").join("") }

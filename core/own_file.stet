@@ -20,12 +20,12 @@ pub fn judge_alone(own: Corpus, anchor: Anchor) -> Verdict {
 
   // The vote and the offers decide, so all that they claim is true of the verdict. The first format
   // may get more offers, but no other winner.
-  claim if anchor.alone is some(alone) { result == judge(own, anchor.weighed(alone)) }
-  claim if anchor.alone is none {
+  claim if anchor.alone() is some(alone) { result == judge(own, anchor.weighed(alone)) }
+  claim if anchor.alone() is none {
     if result is :winner(_) or judge(own, anchor) is :winner(_) { result == judge(own, anchor) }
   }
 
-  claim if anchor.alone is none {
+  claim if anchor.alone() is none {
     every found in judge(own, anchor).places() {
       is_listed(result.places(), found.file, found.span)
     }
@@ -34,7 +34,7 @@ pub fn judge_alone(own: Corpus, anchor: Anchor) -> Verdict {
   // A winner never rests on marks that were boilerplate in the whole revision.
   claim if result is :winner(found) { has_witnesses(own, anchor, own.sources[found.file].tokens) }
 
-  if anchor.alone is some(alone) {
+  if anchor.alone() is some(alone) {
     proof weighing_adds_no_witness(own, anchor, alone)
     return judge(own, anchor.weighed(alone))
   }
@@ -57,7 +57,7 @@ pub fn pointed_to_alone(own: Corpus, anchor: Anchor) -> List<Place> {
   claim result.size <= 4
   claim every place: Place { result.has(place) == is_pointed_to_alone(own, anchor, place) }
 
-  if anchor.alone is some(alone) { return pointed_to(own, anchor.weighed(alone)) }
+  if anchor.alone() is some(alone) { return pointed_to(own, anchor.weighed(alone)) }
   pointed_to(own, anchor) + pointed_to(own, anchor.weighed(best_case))
 }
 
@@ -78,6 +78,6 @@ fn judge(own: Corpus, anchor: Anchor) -> Verdict {
 }
 
 pub spec fn is_pointed_to_alone(own: Corpus, anchor: Anchor, place: Place) -> Bool {
-  is_pointed_to(own, anchor.weighed(anchor.alone else best_case), place)
-    or (anchor.alone is none and is_pointed_to(own, anchor, place))
+  is_pointed_to(own, anchor.weighed(anchor.alone() else best_case), place)
+    or (anchor.alone() is none and is_pointed_to(own, anchor, place))
 }

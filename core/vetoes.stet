@@ -26,13 +26,13 @@ pub fn rests_on_boilerplate(corpus: Corpus, anchor: Anchor, winner: Candidate) -
 }
 
 // Whether the commented tokens, which are at `start`, have no fingerprint but boilerplate. One file
-// alone can't show what's common in the others, so there the anchor has to vouch for it too.
+// alone can't show what's common in the others, so there the anchor is asked too.
 pub fn is_boilerplate(corpus: Corpus, anchor: Anchor, tokens: Tokens, start: Int) -> Bool {
   proved require has_copy(tokens, anchor, start)
 
   fingerprints(tokens, start, start + anchor.size).all(print => {
     weight_of(corpus.find(print.key).count()) == 0
-      or (corpus.is_alone and not anchor.vouches_for(print.key))
+      or (corpus.is_alone and not anchor.shows_rare_code(print.key))
   })
 }
 

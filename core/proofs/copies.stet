@@ -4,7 +4,7 @@ part of nearby
 // Whether an anchor holds what a new one does about the code near it.
 pub spec fn was_surveyed_in(source: Source, anchor: Anchor) -> Bool {
   anchor.tail == min(source.tokens.count() - anchor.start - anchor.size, 255)
-    and anchor.nearby is some(nearby)
+    and anchor.nearby() is some(nearby)
     and identifies_no_other(source, anchor, nearby)
     and is_clear(source, anchor, :top, nearby.top.clearance)
     and is_clear(source, anchor, :bottom, nearby.bottom.clearance)
@@ -71,7 +71,7 @@ pub proof fn old_copy_is_other_code(
 
   claim may_be_other_code(after, anchor, place)
 
-  nearby = anchor.nearby else return
+  nearby = anchor.nearby() else return
   spec gap = end.beyond(anchor.start, was.start)
   spec shift = was.start - place.span.start
   prove nearby.at(end).clearance < 7 and (1 << nearby.at(end).clearance) <= gap
