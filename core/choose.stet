@@ -2,10 +2,11 @@
 import ./anchor {
   Alone, Anchor, Mark, Side, is_home, max_marks, max_weight, side_of, span_of, weight_of,
 }
+import ./copies { copies_in_neighborhood }
 import ./corpus { Corpus }
-import ./nearby { copies_in_neighborhood, survey, was_surveyed_in }
 import ./revision { Revision, identity }
 import ./search { find_candidates, is_same_place }
+import ./survey { survey, was_surveyed_in }
 import ./tokens { RunHasher, Span, Tokens }
 import ./verdict { Candidate }
 import ./vetoes { is_boilerplate }

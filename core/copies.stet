@@ -4,6 +4,10 @@ import ./anchor { Anchor }
 import ./evidence { has_copy, is_beside }
 import ./source { Source }
 import ./tokens { RunHasher, Span, Tokens }
+import ./votes { Position }
+
+// Code is near if it's within this many tokens, or a few hundred lines.
+pub const neighborhood = 2048
 
 pub fn is_copy_at(tokens: Tokens, anchor: Anchor, start: Int) -> Bool {
   RunHasher(anchor.size).is_at(tokens, anchor.digest, start)
@@ -26,6 +30,16 @@ pub fn find_copies(tokens: Tokens, anchor: Anchor, first: Int, last: Int) -> Lis
 pub fn find_whole_copies(source: Source, anchor: Anchor, first: Int, last: Int) -> List<Int> {
   find_copies(source.tokens, anchor, first, last)
     .filter(start => stands_alone(source, anchor, start))
+}
+
+// Returns where the commented tokens start near a token, in order.
+pub fn copies_in_neighborhood(tokens: Tokens, anchor: Anchor, start: Position) -> List<Int> {
+  claim never panics
+  claim every other: Int {
+    result.has(other) == (has_copy(tokens, anchor, other) and (other - start).abs() <= 2048)
+  }
+
+  find_copies(tokens, anchor, start - neighborhood, start + neighborhood)
 }
 
 // Returns where the commented tokens start in a span, if they were nowhere else nearby.

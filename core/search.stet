@@ -1,5 +1,5 @@
 // Looks for an anchor's code in a revision.
-part rivals
+part running
 
 import ./anchor { Anchor }
 import ./copies {

@@ -1,37 +1,6 @@
 // Why a copy that was already near the commented code isn't taken for it once that's cut out.
 part of nearby
 
-// Whether an anchor holds what a new one does about the code near it.
-pub spec fn was_surveyed_in(source: Source, anchor: Anchor) -> Bool {
-  anchor.tail == min(source.tokens.count() - anchor.start - anchor.size, 255)
-    and anchor.nearby() is some(nearby)
-    and identifies_no_other(source, anchor, nearby)
-    and is_clear(source, anchor, :top, nearby.top.clearance)
-    and is_clear(source, anchor, :bottom, nearby.bottom.clearance)
-    and every other in anchor.start - 2048..=anchor.start + 2048 {
-      if anchor.is_distinctive and has_copy(source.tokens, anchor, other) { other == anchor.start }
-    }
-}
-
-// Whether nothing else that's near the commented code could be taken for it, by either end.
-spec fn identifies_no_other(source: Source, anchor: Anchor, nearby: Nearby) -> Bool {
-  every other in anchor.start - 2048..=anchor.start + 2048 {
-    other == anchor.start
-      or not (identifies(source.tokens, anchor, nearby, :top, other)
-        or identifies(source.tokens, anchor, nearby, :bottom, other))
-  }
-}
-
-// Whether no copy beyond an end is closer than a clearance says.
-spec fn is_clear(source: Source, anchor: Anchor, end: End, clearance: Clearance) -> Bool {
-  every span: Span {
-    gap = end.beyond(anchor.start, span.start)
-    if is_whole_copy(source, anchor, span) and 0 < gap <= 2048 {
-      clearance < 7 and 1 << clearance <= gap
-    }
-  }
-}
-
 // Whether the file is as it was from a copy outward, as far as the file's edge. The copy started at
 // `was`, and starts at `now`.
 spec fn is_untouched_beyond(
@@ -95,7 +64,7 @@ pub proof fn old_copy_is_other_code(
       <= count_marks(before.tokens, anchor, end, start + shift)
   }
 
-  prove not is_vouched_for(after.tokens, anchor, nearby, place.span, end)
+  prove not rules_out_old_code(after.tokens, anchor, nearby, place.span, end)
   prove every i, mark in anchor.marks {
     every at in place.span.start..=place.span.end - 4 {
       if is_inside(anchor, mark) and key_at(after.tokens, at) == mark.key { nearby.is_repeated[i] }
@@ -108,21 +77,4 @@ pub proof fn old_copy_is_other_code(
 
   prove not has_unrepeated_part(after.tokens, anchor, nearby, place.span)
   prove has_copy(before.tokens, anchor, was.start) and not anchor.is_distinctive
-}
-
-// So that's also true in following, which only gives the marks other weights.
-pub proof fn weighing_keeps_survey(source: Source, anchor: Anchor, alone: Alone) {
-  require was_surveyed_in(source, anchor)
-
-  spec weighed = anchor.weighed(alone)
-  claim was_surveyed_in(source, weighed)
-
-  prove every other in anchor.start - 2048..=anchor.start + 2048 {
-    every end: End {
-      count_marks(source.tokens, weighed, end, other)
-        == count_marks(source.tokens, anchor, end, other)
-    }
-  } by {
-    cases anchor.marks.size
-  }
 }
