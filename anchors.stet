@@ -13,14 +13,13 @@ import ./core/evidence {
   intact_means_copy,
 }
 import ./core/home { find_at_home, find_unchanged }
-import ./core/offers {
-  is_listed, is_pointed_to, pointed_to, singled_out_is_pointed_to, with_offers,
-}
+import ./core/offers { is_listed, with_offers }
 import ./core/own_file { is_pointed_to_alone, judge_alone, pointed_to_alone }
 import ./core/revision { Revision }
 import ./core/search { hold_vote, is_within }
 import ./core/shortlist { is_drawn_from, max_places, shortlist }
 import ./core/source
+import ./core/spared { is_pointed_to, pointed_to, singled_out_is_pointed_to }
 import ./core/tokens { Span }
 import ./core/verdict { Candidate, Verdict }
 import ./core/votes { is_proposed }
@@ -265,7 +264,6 @@ pub fn Index.locate(self, wanted: Anchor) -> Outcome {
   proof singled_out_is_pointed_to(@corpus(), wanted)
   full = @locate_in_full(wanted)
   if full is :ambiguous(places) and places.size > max_places {
-    // Near copies can outvote an untouched line that has lost one side, and it mustn't be dropped.
     return :ambiguous(shortlist(places, pointed_to(@corpus(), wanted)))
   }
 

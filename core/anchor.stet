@@ -60,6 +60,11 @@ pub data Alone {
 // One end of the commented code.
 pub type End = top | bottom
 
+// Returns the side that's beyond it.
+pub fn End.side(self) -> Side {
+  if self is :top { :before } else { :after }
+}
+
 // Returns how far one start is beyond another, going out from this end.
 pub fn End.beyond(self, from: Int, to: Int) -> Int {
   if self is :top { from - to } else { to - from }

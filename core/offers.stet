@@ -4,15 +4,16 @@
 import ./anchor { Anchor, Side }
 import ./copies { equal_lines_beside, find_whole_copies, is_whole_copy_at }
 import ./corpus { Corpus }
-import ./evidence { is_beside, is_electorate, is_singled_out, is_whole_copy, side_points }
-import ./marks { side_support, side_weight }
-import ./nearby { identified_span, is_possible_original, may_be_other_code, possible_originals }
+import ./evidence { is_electorate, is_whole_copy, side_points }
+import ./marks { side_support }
+import ./nearby { identified_span, may_be_other_code }
+import ./rivals { is_rival, rivals_of }
 import ./search { estimate_span, find_candidates, is_same_place, is_within, total_worth }
-import ./source { Place, Source }
+import ./source { Source }
 import ./tokens { Span }
 import ./verdict { Candidate, Support, Verdict, decide, min_support }
 import ./votes {
-  Position, Proposal, Voter, collect_votes, dilution_sample, is_proposed, proposals, voters_for,
+  Position, Proposal, Voter, collect_votes, is_proposed, proposed_starts, voters_for,
 }
 
 // Adds the offers to a verdict. If there are any, it has no winner.
@@ -164,134 +165,14 @@ fn identified_places(corpus: Corpus, anchor: Anchor) -> List<Candidate> {
   found
 }
 
-fn rivals_of(corpus: Corpus, anchor: Anchor, winner: Candidate) -> List<Candidate> {
-  proved require is_within(corpus, winner)
-
-  claim never panics
-  claim every one in result {
-    is_within(corpus, one) and is_rival(corpus, anchor, winner, one.file, one.span)
-  }
-
-  claim every file: Int {
-    every span: Span {
-      if is_rival(corpus, anchor, winner, file, span) { is_listed(result, file, span) }
-    }
-  }
-
-  rivals_beside(corpus, anchor, winner)
-    + rivals_by_side(corpus, anchor, winner, :before)
-    + rivals_by_side(corpus, anchor, winner, :after)
-    + rivals_nearby(corpus, anchor, winner)
-}
-
-// Returns the copies near the winner that could just as well be the commented code.
-fn rivals_nearby(corpus: Corpus, anchor: Anchor, winner: Candidate) -> List<Candidate> {
-  proved require is_within(corpus, winner)
-
-  claim never panics
-  claim every one in result {
-    is_within(corpus, one) and is_rival_nearby(corpus, anchor, winner, one.file, one.span)
-  }
-
-  claim every file: Int {
-    every span: Span {
-      if is_rival_nearby(corpus, anchor, winner, file, span) { is_listed(result, file, span) }
-    }
-  }
-
-  possible_originals(corpus.sources[winner.file], anchor, winner)
-    .map(span => offer(winner.file, span, 0))
-}
-
-// A line that swaps with its neighbor looks as if it had been rewritten. The votes for the old spot
-// are just as good for the line beside it.
-fn rivals_beside(corpus: Corpus, anchor: Anchor, winner: Candidate) -> List<Candidate> {
-  proved require is_within(corpus, winner)
-
-  claim never panics
-  claim every one in result {
-    is_within(corpus, one) and has_swapped(corpus, anchor, winner, one.file, one.span)
-  }
-
-  claim every span: Span {
-    if has_swapped(corpus, anchor, winner, winner.file, span) {
-      is_listed(result, winner.file, span)
-    }
-  }
-
-  if winner.is_intact { return [] }
-  equal_lines_beside(corpus.sources[winner.file], anchor, winner.span)
-    .map(line => offer(winner.file, line, winner.support))
-}
-
-// Returns the copies that the code on one side fits better than it does the winner. The winner led
-// them all in the vote, so they get no support.
-fn rivals_by_side(
-  corpus: Corpus,
-  anchor: Anchor,
-  winner: Candidate,
-  side: Side,
-) -> List<Candidate> {
-  proved require is_within(corpus, winner), side is not :inside
-
-  claim never panics
-  claim every one in result {
-    is_within(corpus, one) and fits_better(corpus, anchor, winner, side, one.file, one.span)
-  }
-
-  claim every file: Int {
-    every span: Span {
-      if fits_better(corpus, anchor, winner, side, file, span) { is_listed(result, file, span) }
-    }
-  }
-
-  start = if side is :before { winner.span.start } else { winner.span.end - anchor.size }
-  to_beat = side_support(corpus.sources[winner.file].tokens, anchor, start, side)
-  least = max(max(min_support, Int(anchor.lookalike) + 1), to_beat + Int(winner.is_intact))
-
-  // Most winners have the whole side, and then there's no need to look.
-  if side_weight(anchor, side) < least { return [] }
-  proposed_starts(corpus, voters_for(corpus, anchor))
-    .filter(other => has_backing(corpus.sources[other.file], anchor, other.start, side, least))
-    .map(other => offer(other.file, anchor.span_at(other.start), 0))
-}
-
-// Returns the copies that the code on one side tells from all the others.
-pub fn pointed_to(corpus: Corpus, anchor: Anchor) -> List<Place> {
-  claim never panics
-  claim result.size <= 2
-  claim every place: Place { result.has(place) == is_pointed_to(corpus, anchor, place) }
-
-  if corpus.sources.is_empty() { return [] }
-  pointed_to_by(corpus, anchor, :before) + pointed_to_by(corpus, anchor, :after)
-}
-
-// Returns the copy that gets the most from a side, if that's enough and no other gets as much.
-fn pointed_to_by(corpus: Corpus, anchor: Anchor, side: Side) -> List<Place> {
-  proved require corpus.sources.size > 0
-
-  claim never panics
-  claim result.size <= 1
-  claim every place: Place {
-    result.has(place) == is_pointed_to_by(corpus, anchor, side, place)
-  }
-
-  backed = proposed_starts(corpus, voters_for(corpus, anchor))
-    .filter(one => has_backing(corpus.sources[one.file], anchor, one.start, side, min_support))
-    .map(one => (one, side_support(corpus.sources[one.file].tokens, anchor, one.start, side)))
-  (best, most) = backed.max_by(((_, support)) => support) else return []
-  if backed.any(((other, support)) => support == most and other != best) { return [] }
-  [corpus.sources[best.file].place(anchor.span_at(best.start))]
-}
-
-fn proposed_starts(corpus: Corpus, voters: [Voter]) -> List<Proposal> {
-  proved require corpus.sources.size > 0
-
-  proposals(corpus, voters) + dilution_sample(corpus, voters)
-}
-
 // Whether the commented code is at a start, with at least so much support from one side.
-fn has_backing(source: Source, anchor: Anchor, start: Position, side: Side, least: Int) -> Bool {
+pub fn has_backing(
+  source: Source,
+  anchor: Anchor,
+  start: Position,
+  side: Side,
+  least: Int,
+) -> Bool {
   claim never panics
   claim result
     == (is_whole_copy(source, anchor, Span { start, end: start + anchor.size })
@@ -318,7 +199,7 @@ fn offers_at_old_spot(source: Source, anchor: Anchor, rough: Span) -> List<Span>
   if spot.size() > 0 { equal_lines_beside(source, anchor, spot) } else { [] }
 }
 
-fn offer(file: Int, span: Span, support: Support) -> Candidate {
+pub fn offer(file: Int, span: Span, support: Support) -> Candidate {
   Candidate {
     file,
     span,
@@ -356,104 +237,4 @@ spec fn is_backed(corpus: Corpus, anchor: Anchor, file: Int, span: Span) -> Bool
     and is_whole_copy(source, anchor, span)
     and (side_points(source.tokens, anchor, span.start, :before) >= 14
       or side_points(source.tokens, anchor, span.start, :after) >= 14)
-}
-
-pub spec fn is_pointed_to(corpus: Corpus, anchor: Anchor, place: Place) -> Bool {
-  opaque
-  is_pointed_to_by(corpus, anchor, :before, place)
-    or is_pointed_to_by(corpus, anchor, :after, place)
-}
-
-// Whether a place is a copy that gets 14 points from a side, and more than any other copy does.
-spec fn is_pointed_to_by(corpus: Corpus, anchor: Anchor, side: Side, place: Place) -> Bool {
-  any file, source in corpus.sources {
-    any span: Span {
-      own = side_points(source.tokens, anchor, span.start, side)
-      is_proposed(corpus, anchor, file, span.start)
-        and is_whole_copy(source, anchor, span)
-        and place == source.place(span)
-        and own >= 14
-        and every i, other in corpus.sources {
-          every rival: Span {
-            if is_proposed(corpus, anchor, i, rival.start) and is_whole_copy(other, anchor, rival) {
-              (i == file and rival == span)
-                or side_points(other.tokens, anchor, rival.start, side) < own
-            }
-          }
-        }
-    }
-  }
-}
-
-// A copy that a side tells from every other place is also told from every other copy.
-pub proof fn singled_out_is_pointed_to(corpus: Corpus, anchor: Anchor) {
-  claim every file, source in corpus.sources {
-    every span: Span {
-      every side: Side {
-        if is_singled_out(corpus, anchor, file, span, side)
-            and is_proposed(corpus, anchor, file, span.start) {
-          is_pointed_to(corpus, anchor, source.place(span))
-        }
-      }
-    }
-  }
-}
-
-pub spec fn is_rival(
-  corpus: Corpus,
-  anchor: Anchor,
-  winner: Candidate,
-  file: Int,
-  span: Span,
-) -> Bool {
-  has_swapped(corpus, anchor, winner, file, span)
-    or fits_better(corpus, anchor, winner, :before, file, span)
-    or fits_better(corpus, anchor, winner, :after, file, span)
-    or is_rival_nearby(corpus, anchor, winner, file, span)
-}
-
-spec fn is_rival_nearby(
-  corpus: Corpus,
-  anchor: Anchor,
-  winner: Candidate,
-  file: Int,
-  span: Span,
-) -> Bool {
-  file == winner.file
-    and corpus.sources.get(file) is some(source)
-    and is_possible_original(source, anchor, winner, span)
-}
-
-spec fn has_swapped(
-  corpus: Corpus,
-  anchor: Anchor,
-  winner: Candidate,
-  file: Int,
-  span: Span,
-) -> Bool {
-  not winner.is_intact
-    and file == winner.file
-    and corpus.sources.get(file) is some(source)
-    and is_beside(source, anchor, winner.span, span)
-}
-
-// A tie goes to the winner, unless its code has changed.
-spec fn fits_better(
-  corpus: Corpus,
-  anchor: Anchor,
-  winner: Candidate,
-  side: Side,
-  file: Int,
-  span: Span,
-) -> Bool {
-  source = corpus.sources.get(file) else return false
-  winning = corpus.sources.get(winner.file) else return false
-  edge = if side is :before { winner.span.start } else { winner.span.end - anchor.size }
-  own = side_points(source.tokens, anchor, span.start, side)
-  to_beat = side_points(winning.tokens, anchor, edge, side)
-  is_proposed(corpus, anchor, file, span.start)
-    and is_whole_copy(source, anchor, span)
-    and own >= 14
-    and own > anchor.lookalike
-    and (own > to_beat or (own == to_beat and not winner.is_intact))
 }

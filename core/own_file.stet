@@ -4,9 +4,10 @@ import ./corpus { Corpus }
 import ./evidence {
   has_witnesses, intact_means_copy, is_beside, is_just_copy, reading_of, weighing_adds_no_witness,
 }
-import ./offers { best_first, is_listed, is_pointed_to, pointed_to, with_offers }
+import ./offers { best_first, is_listed, with_offers }
 import ./search { find_contenders, hold_vote, is_within }
 import ./source { Place }
+import ./spared { is_pointed_to, pointed_to }
 import ./tokens { Span }
 import ./verdict { Verdict }
 

@@ -113,6 +113,12 @@ pub fn dilution_sample(corpus: Corpus, voters: [Voter]) -> List<Proposal> {
   )
 }
 
+pub fn proposed_starts(corpus: Corpus, voters: [Voter]) -> List<Proposal> {
+  proved require corpus.sources.size > 0
+
+  proposals(corpus, voters) + dilution_sample(corpus, voters)
+}
+
 // Whether a start is proposed by a mark, or is in the sample of one that has become boilerplate.
 pub spec fn is_proposed(corpus: Corpus, anchor: Anchor, file: Int, start: Int) -> Bool {
   corpus.sources.size > 0
