@@ -8,15 +8,13 @@ pub module
 import ./core/anchor { Side, is_home, span_of, was_made_in }
 import ./core/choose { make_anchor }
 import ./core/corpus { Corpus }
-import ./core/evidence {
-  has_no_copy_beside, has_witnesses, is_altered, is_copy, is_singled_out, reading_of,
-  intact_means_copy,
-}
+import ./core/evidence { has_no_copy_beside, has_witnesses, is_altered, is_copy, is_singled_out }
 import ./core/home { find_at_home, find_unchanged }
-import ./core/offers { is_listed, with_offers }
+import ./core/judge { judge }
+import ./core/offers { is_listed }
 import ./core/own_file { is_pointed_to_alone, judge_alone, pointed_to_alone }
 import ./core/revision { Revision }
-import ./core/search { hold_vote, is_within }
+import ./core/search { is_within }
 import ./core/shortlist { is_drawn_from, max_places, shortlist }
 import ./core/source
 import ./core/spared { is_pointed_to, pointed_to, singled_out_is_pointed_to }
@@ -304,22 +302,19 @@ internal fn Index.locate_in_full(self, wanted: Anchor) -> Outcome {
   // Code that's untouched is never lost, if the code on one side of it tells where it is.
   claim find_at_home(@revision, wanted) is not none or @has_singled_out(wanted, result.places())
 
-  // Otherwise the vote and the offers decide, so all that they claim is true of the outcome.
-  claim find_at_home(@revision, wanted) is not none
-    or match with_offers(@corpus(), wanted, hold_vote(@corpus(), wanted)) {
-      :winner(found) => result is :placed(_) | :changed(_)
-        and (result is :placed(_)) == found.is_intact
-        and result.places() == [place_of(@corpus(), found)]
-      :undecided(listed) => result is :ambiguous(places)
-        and places.size == listed.size
-        and every i, found in listed { places[i] == place_of(@corpus(), found) }
-      :nothing => result is :gone
-    }
+  // Otherwise `judge` decides, so all that it claims is true of the outcome.
+  claim find_at_home(@revision, wanted) is not none or match judge(@corpus(), wanted) {
+    :winner(found) => result is :placed(_) | :changed(_)
+      and (result is :placed(_)) == found.is_intact
+      and result.places() == [place_of(@corpus(), found)]
+    :undecided(listed) => result is :ambiguous(places)
+      and places.size == listed.size
+      and every i, found in listed { places[i] == place_of(@corpus(), found) }
+    :nothing => result is :gone
+  }
 
   if find_at_home(@revision, wanted) is some(place) { return :placed(place) }
-  verdict = hold_vote(@corpus(), wanted)
-  proof if verdict is :winner(found) { intact_means_copy(@corpus(), wanted, reading_of(found)) }
-  offered = with_offers(@corpus(), wanted, verdict)
+  verdict = judge(@corpus(), wanted)
 
   // Code that's singled out either won, or is the winner's rival, or was offered when nothing won.
   prove every file: Int {
@@ -327,13 +322,13 @@ internal fn Index.locate_in_full(self, wanted: Anchor) -> Outcome {
       every side: Side {
         if is_singled_out(@corpus(), wanted, file, span, side)
             and is_proposed(@corpus(), wanted, file, span.start) {
-          is_listed(offered.places(), file, span)
+          is_listed(verdict.places(), file, span)
         }
       }
     }
   }
 
-  outcome_of(@corpus(), offered)
+  outcome_of(@corpus(), verdict)
 }
 
 fn Index.corpus(self) -> Corpus { Corpus.whole(@revision) }

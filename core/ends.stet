@@ -56,6 +56,10 @@ pub fn identifies(
   count_marks(tokens, anchor, end, start, margin) > nearby.at(end).most_marks
 }
 
+pub fn is_identified(tokens: Tokens, anchor: Anchor, nearby: Nearby, start: Position) -> Bool {
+  End.all.any(end => identifies(tokens, anchor, nearby, end, start))
+}
+
 // Whether a span isn't code that was beyond one end of the commented code. Such code would be
 // closer to that end's marks than the commented code was, or past them.
 pub fn rules_out_old_code(

@@ -1,77 +1,32 @@
-// Offers lines that still have the commented tokens, but that the vote passes over. A line such as
+// Offers places where the commented code may be, but that the vote passes over. A line such as
 // `}` can't win without votes from both sides of it, and is only looked for between them.
-// A winner that may be other code is only offered too.
-import ./anchor { Anchor, Side }
+import ./anchor { Anchor, Nearby, Side }
 import ./copies { equal_lines_beside, find_whole_copies, is_whole_copy_at }
 import ./corpus { Corpus }
+import ./ends { identifies, is_identified }
 import ./evidence { is_electorate, is_whole_copy, side_points }
 import ./marks { side_support }
-import ./nearby { identified_span, may_be_other_code }
-import ./rivals { is_rival, rivals_of }
-import ./search { estimate_span, find_candidates, is_same_place, is_within, total_worth }
+import ./search { estimate_span, is_within, total_worth }
 import ./source { Source }
 import ./tokens { Span }
-import ./verdict { Candidate, Support, Verdict, decide, min_support }
+import ./verdict { Candidate, Support, Verdict, min_support }
 import ./votes {
-  Position, Proposal, Voter, collect_votes, is_proposed, proposed_starts, voters_for,
+  Position, Proposal, Voter, collect_votes, is_proposed, max_drift, proposed_starts, voters_for,
 }
 
-// Adds the offers to a verdict. If there are any, it has no winner.
-pub fn with_offers(corpus: Corpus, anchor: Anchor, verdict: Verdict) -> Verdict {
-  proved require every found in verdict.places() { is_within(corpus, found) }
-
+// Adds offers to a verdict. If there are any, it has no winner.
+pub fn with_offers(take verdict: Verdict, offers: [Candidate]) -> Verdict {
   claim never panics
-  claim every found in result.places() { is_within(corpus, found) }
-
-  // An offer never wins, and nothing that the vote found is lost.
-  claim result == verdict or result is :undecided(_)
-  claim every found in verdict.places() { is_listed(result.places(), found.file, found.span) }
-
-  // If nothing wins, a copy that has 14 points from either side is listed.
-  claim every file: Int {
-    every span: Span {
-      if verdict is not :winner(_) and is_backed(corpus, anchor, file, span) {
-        is_listed(result.places(), file, span)
-      }
-    }
-  }
-
-  // A place that may be other code is never picked.
-  claim if result is :winner(found) {
-    not may_be_other_code(corpus.sources[found.file], anchor, found)
-  }
-
-  // Otherwise a winner stands unless it has a rival, and then all its rivals are listed.
-  claim if verdict is :winner(found) {
-    result == verdict
-      or may_be_other_code(corpus.sources[found.file], anchor, found)
-      or any file: Int {
-        any span: Span { is_rival(corpus, anchor, found, file, span) }
-      }
-  }
-
-  claim every file: Int {
-    every span: Span {
-      if verdict is :winner(found) and is_rival(corpus, anchor, found, file, span) {
-        result is :undecided(listed) and is_listed(listed, file, span)
-      }
-    }
-  }
-
-  if corpus.sources.is_empty() { return verdict }
-  offers = if verdict is :winner(found) {
-    doubts(corpus, anchor, found) + rivals_of(corpus, anchor, found)
-  } else {
-    passed_over(corpus, anchor)
-  }
+  claim if offers.size == 0 { result == old verdict } else { result is :undecided(_) }
+  claim every one in result.places() { (old verdict).places().has(one) or offers.has(one) }
+  claim every one in (old verdict).places() { is_listed(result.places(), one.file, one.span) }
+  claim every one in offers { is_listed(result.places(), one.file, one.span) }
 
   if offers.is_empty() { verdict } else { :undecided(best_first(verdict.places() + offers)) }
 }
 
 // Returns the copies that the code on one side points to, and those at or beside the old spot.
-fn passed_over(corpus: Corpus, anchor: Anchor) -> List<Candidate> {
-  proved require corpus.sources.size > 0
-
+pub fn passed_over(corpus: Corpus, anchor: Anchor) -> List<Candidate> {
   claim never panics
   claim every one in result { is_within(corpus, one) }
   claim every file: Int {
@@ -80,6 +35,7 @@ fn passed_over(corpus: Corpus, anchor: Anchor) -> List<Candidate> {
     }
   }
 
+  if corpus.sources.is_empty() { return [] }
   voters = voters_for(corpus, anchor)
   proposed = proposed_starts(corpus, voters)
   var offers = List<Candidate>()
@@ -128,28 +84,9 @@ fn offers_for(
   spans.map(span => offer(proposal.file, span, total_worth(votes, :diluted)))
 }
 
-// If the winner may be other code, returns it and the places that the commented code may be
-// instead.
-fn doubts(corpus: Corpus, anchor: Anchor, winner: Candidate) -> List<Candidate> {
-  proved require is_within(corpus, winner)
-
-  claim never panics
-  claim every one in result { is_within(corpus, one) }
-  claim (result.size > 0) == may_be_other_code(corpus.sources[winner.file], anchor, winner)
-
-  if not may_be_other_code(corpus.sources[winner.file], anchor, winner) { return [] }
-
-  // It's treated as the look-alike, so the list has all that it would have had with no winner.
-  listed = [winner]
-    + decide(find_candidates(corpus, anchor), winner.support).places()
-    + passed_over(corpus, anchor)
-  listed + identified_places(corpus, anchor)
-    .filter(one => not listed.any(other => is_same_place(one, other)))
-}
-
 // Returns each copy that an end identifies, and whatever is between the two ends. Code that moves
 // or is edited may have too few votes to be listed for them.
-fn identified_places(corpus: Corpus, anchor: Anchor) -> List<Candidate> {
+pub fn identified_places(corpus: Corpus, anchor: Anchor, nearby: Nearby) -> List<Candidate> {
   proved require corpus.sources.size > 0
 
   claim never panics
@@ -157,12 +94,37 @@ fn identified_places(corpus: Corpus, anchor: Anchor) -> List<Candidate> {
 
   var found = List<Candidate>()
   for Proposal { file, start } in proposed_starts(corpus, voters_for(corpus, anchor)) {
-    if identified_span(corpus.sources[file], anchor, start) is some(span) {
+    if identified_span(corpus.sources[file], anchor, nearby, start) is some(span) {
       found.push(offer(file, span, 0))
     }
   }
 
   found
+}
+
+// Returns the commented code at a start that either end identifies, or else what's between that
+// start and the other end.
+fn identified_span(source: Source, anchor: Anchor, nearby: Nearby, start: Position) -> Span? {
+  claim never panics
+  claim if result is some(span) { source.has(span) }
+
+  tokens = source.tokens
+  if is_whole_copy_at(source, anchor, start) and is_identified(tokens, anchor, nearby, start) {
+    return anchor.span_at(start)
+  }
+
+  if start < 0 or not identifies(tokens, anchor, nearby, :top, start) { return none }
+  for end in start + 1..=min(start + anchor.size + max_drift, tokens.count()) {
+    if identifies(tokens, anchor, nearby, :bottom, end - anchor.size) {
+      return if anchor.is_on_lines {
+        source.widen(Span { start, end })
+      } else {
+        Span { start, end }
+      }
+    }
+  }
+
+  none
 }
 
 // Whether the commented code is at a start, with at least so much support from one side.
@@ -231,7 +193,7 @@ pub spec fn is_listed(listed: [Candidate], file: Int, span: Span) -> Bool {
   any one in listed { one.file == file and one.span == span }
 }
 
-spec fn is_backed(corpus: Corpus, anchor: Anchor, file: Int, span: Span) -> Bool {
+pub spec fn is_backed(corpus: Corpus, anchor: Anchor, file: Int, span: Span) -> Bool {
   corpus.sources.get(file) is some(source)
     and is_proposed(corpus, anchor, file, span.start)
     and is_whole_copy(source, anchor, span)

@@ -1,14 +1,12 @@
 // Looks for an anchor's code in the file that the caller says is its own.
 import ./anchor { Alone, Anchor, max_marks, max_weight }
 import ./corpus { Corpus }
-import ./evidence {
-  has_witnesses, intact_means_copy, is_beside, is_just_copy, reading_of, weighing_adds_no_witness,
-}
-import ./offers { best_first, is_listed, with_offers }
-import ./search { find_contenders, hold_vote, is_within }
+import ./evidence { has_witnesses, weighing_adds_no_witness }
+import ./judge { judge }
+import ./offers { best_first, is_listed }
+import ./search { find_contenders, is_within }
 import ./source { Place }
 import ./spared { is_pointed_to, pointed_to }
-import ./tokens { Span }
 import ./verdict { Verdict }
 
 // The most that an anchor in the first format could have had to say for its own file.
@@ -19,8 +17,8 @@ pub fn judge_alone(own: Corpus, anchor: Anchor) -> Verdict {
   claim never panics
   claim every found in result.places() { is_within(own, found) }
 
-  // The vote and the offers decide, so all that they claim is true of the verdict. The first format
-  // may get more offers, but no other winner.
+  // `judge` decides, so all that it claims is true of the verdict. The first format may get more
+  // offers, but no other winner.
   claim if anchor.alone() is some(alone) { result == judge(own, anchor.weighed(alone)) }
   claim if anchor.alone() is none {
     if result is :winner(_) or judge(own, anchor) is :winner(_) { result == judge(own, anchor) }
@@ -60,22 +58,6 @@ pub fn pointed_to_alone(own: Corpus, anchor: Anchor) -> List<Place> {
 
   if anchor.alone() is some(alone) { return pointed_to(own, anchor.weighed(alone)) }
   pointed_to(own, anchor) + pointed_to(own, anchor.weighed(best_case))
-}
-
-fn judge(own: Corpus, anchor: Anchor) -> Verdict {
-  claim if result is :winner(found) { has_witnesses(own, anchor, own.sources[found.file].tokens) }
-  claim if result is :winner(found) {
-    found.is_intact == is_just_copy(own.sources[found.file].tokens, anchor, found.span)
-      and (found.is_intact or every line: Span {
-        not is_beside(own.sources[found.file], anchor, found.span, line)
-      })
-  }
-
-  verdict = hold_vote(own, anchor)
-
-  // A winner came from a fair vote, so it's only called intact if it has just the commented tokens.
-  proof if verdict is :winner(found) { intact_means_copy(own, anchor, reading_of(found)) }
-  with_offers(own, anchor, verdict)
 }
 
 pub spec fn is_pointed_to_alone(own: Corpus, anchor: Anchor, place: Place) -> Bool {

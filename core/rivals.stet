@@ -1,12 +1,13 @@
 // Finds a winner's rivals: copies of the commented tokens that lost the vote, but may be the
 // commented code all the same. A winner that has one isn't picked.
-import ./anchor { Anchor, End, Side }
+import ./anchor { Anchor, End, Nearby, Side }
 import ./copies { copies_in_neighborhood, equal_lines_beside, stands_alone }
 import ./corpus { Corpus }
-import ./ends { count_marks, fits, has_all_marks, identifies, keeps_distance, rules_out_old_code }
+import ./ends {
+  count_marks, fits, has_all_marks, identifies, is_identified, keeps_distance, rules_out_old_code,
+}
 import ./evidence { has_copy, is_beside, is_whole_copy, side_points }
 import ./marks { has_mark, is_inside, side_support, side_weight }
-import ./nearby { is_identified }
 import ./offers { has_backing, is_listed, offer }
 import ./search { is_within }
 import ./source { Source }
@@ -147,20 +148,34 @@ fn may_be_original(tokens: Tokens, anchor: Anchor, winner: Candidate, start: Pos
   claim never panics
 
   if End.all.any(end => is_unmoved(tokens, anchor, end, start)) { return true }
+  span = winner.span
+
+  // An older anchor doesn't know which copies were there before, so it can't tell that an end
+  // identifies one. It can still see that a changed winner may be the new text around a selection.
+  nearby = anchor.nearby() else return not winner.is_intact and End.all.any(end => {
+    is_just_beyond(anchor, span, end, start) and not has_all_neighbors(tokens, anchor, span, end)
+  })
+
   if winner.is_intact {
-    return End.all.any(end => fits_as_well(tokens, anchor, winner.span, end, start))
+    return End.all.any(end => fits_as_well(tokens, anchor, nearby, span, end, start))
   }
 
-  is_identified(tokens, anchor, start)
-    or End.all.any(end => may_be_wrapped(tokens, anchor, winner.span, end, start))
+  is_identified(tokens, anchor, nearby, start)
+    or End.all.any(end => may_be_wrapped(tokens, anchor, nearby, span, end, start))
 }
 
 // Whether an end identifies a start, and the winner doesn't have all the same marks and more. Those
 // inside the code aren't enough, since any copy has them.
-fn fits_as_well(tokens: Tokens, anchor: Anchor, winner: Span, end: End, start: Position) -> Bool {
+fn fits_as_well(
+  tokens: Tokens,
+  anchor: Anchor,
+  nearby: Nearby,
+  winner: Span,
+  end: End,
+  start: Position,
+) -> Bool {
   proved require 0 <= winner.start < winner.end <= tokens.count()
 
-  nearby = anchor.nearby() else return false
   if not identifies(tokens, anchor, nearby, end, start) { return false }
   edge = end.start_for(winner, anchor.size)
   own = anchor.marks.filter(mark => fits(tokens, anchor, mark, end, start))
@@ -171,23 +186,35 @@ fn fits_as_well(tokens: Tokens, anchor: Anchor, winner: Span, end: End, start: P
 
 // Whether selected text is just beyond an edge of the winner, and may not have been before. When
 // text is added on both sides of a selection, the marks on one side take the new text for it.
-fn may_be_wrapped(tokens: Tokens, anchor: Anchor, winner: Span, end: End, start: Position) -> Bool {
+fn may_be_wrapped(
+  tokens: Tokens,
+  anchor: Anchor,
+  nearby: Nearby,
+  winner: Span,
+  end: End,
+  start: Position,
+) -> Bool {
   proved require 0 <= winner.start < winner.end <= tokens.count(), has_copy(tokens, anchor, start)
 
-  edge = end.start_for(winner, anchor.size)
-  if anchor.is_on_lines or not (0 < end.beyond(edge, start) <= max_drift + Int(anchor.size)) {
-    return false
-  }
-
-  nearby = anchor.nearby() else return not has_all_neighbors(tokens, anchor, end, edge)
-  not identifies(tokens, anchor, nearby, end, edge)
-    or rules_out_old_code(tokens, anchor, nearby, anchor.span_at(start), end)
+  is_just_beyond(anchor, winner, end, start)
+    and (not identifies(tokens, anchor, nearby, end, end.start_for(winner, anchor.size))
+      or rules_out_old_code(tokens, anchor, nearby, anchor.span_at(start), end))
 }
 
-// Whether an end has marks with none of the commented code in them, and all of those fit a start.
-fn has_all_neighbors(tokens: Tokens, anchor: Anchor, end: End, start: Position) -> Bool {
+// Whether the comment is on a selection, and a start is close to the winner but beyond one end.
+fn is_just_beyond(anchor: Anchor, winner: Span, end: End, start: Position) -> Bool {
+  distance = end.beyond(end.start_for(winner, anchor.size), start)
+  not anchor.is_on_lines and 0 < distance <= max_drift + Int(anchor.size)
+}
+
+// Whether an end has marks with none of the commented code in them, and all of those fit the
+// winner.
+fn has_all_neighbors(tokens: Tokens, anchor: Anchor, winner: Span, end: End) -> Bool {
+  proved require 0 <= winner.start < winner.end <= tokens.count()
+
+  edge = end.start_for(winner, anchor.size)
   neighbors = anchor.marks.filter(mark => mark.is_of(end, anchor.size, margin: anchor.size))
-  neighbors.size > 0 and neighbors.all(mark => has_mark(tokens, anchor, mark, start))
+  neighbors.size > 0 and neighbors.all(mark => has_mark(tokens, anchor, mark, edge))
 }
 
 // Whether nothing seems to have changed between a start and one edge of the file. That tells where

@@ -63,7 +63,7 @@ spec fn is_negligible(candidate: Candidate) -> Bool {
 }
 
 // Whether one of the kept candidates is at its place, and is as good.
-spec fn is_represented(kept: [Candidate], candidate: Candidate) -> Bool {
+pub spec fn is_represented(kept: [Candidate], candidate: Candidate) -> Bool {
   any one in kept {
     is_one_place(one, candidate)
       and one.support >= candidate.support

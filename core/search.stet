@@ -7,74 +7,17 @@ import ./copies {
 }
 import ./corpus { Corpus }
 import ./evidence {
-  Grounds, earns, has_copy, has_witnesses, is_earned, is_electorate, is_fair, is_held, points,
-  old_points, with_copy, reading_of,
+  Grounds, earns, has_copy, is_earned, is_electorate, is_fair, is_held, old_points, points,
+  reading_of, with_copy,
 }
 import ./source { Source }
 import ./tokens { Span }
-import ./verdict { Candidate, Verdict, decide, max_copy_bonus, min_lead, min_support }
-import ./vetoes { may_be_neighbor, rests_on_boilerplate }
+import ./verdict { Candidate, max_copy_bonus, min_lead, min_support }
 import ./votes {
   Counting, Proposal, Vote, Voter, boilerplate_sample, collect_votes, dilution_sample, max_drift,
   proposals, voters_for,
 }
 import ./winnow { run_size }
-
-pub fn hold_vote(corpus: Corpus, anchor: Anchor) -> Verdict {
-  claim never panics
-  claim if result is :winner(found) { found.support > anchor.lookalike }
-
-  // The winner leads every other place by 6 points, including those that were pruned or merged.
-  claim every other: Candidate {
-    if result is :winner(found) and is_in_the_running(corpus, anchor, other) {
-      is_one_place(found, other) or other.support + 6 <= found.support
-    }
-  }
-
-  // If nothing wins, and two files each have a place that would be strong but for any copies, both
-  // are listed.
-  claim every a: Candidate {
-    every b: Candidate {
-      if is_in_the_running(corpus, anchor, a)
-          and is_in_the_running(corpus, anchor, b)
-          and a.file != b.file
-          and a.undiluted_support >= 14
-          and b.undiluted_support >= 14 {
-        result is :winner(_) or (result is :undecided(listed) and is_represented(listed, a))
-      }
-    }
-  }
-
-  // A clear winner is only refused for one of two reasons.
-  claim if decide(find_candidates(corpus, anchor), anchor.lookalike) is :winner(found) {
-    result == :winner(found)
-      or rests_on_boilerplate(corpus, anchor, found)
-      or may_be_neighbor(corpus, anchor, found)
-  }
-
-  claim if result is :winner(found) { is_within(corpus, found) }
-  claim if result is :winner(found) {
-    found.support >= 14 and found.is_pinned and is_earned(corpus, anchor, reading_of(found))
-  }
-
-  claim if result is :winner(found) {
-    has_witnesses(corpus, anchor, corpus.sources[found.file].tokens)
-  }
-
-  claim if result is :undecided(listed) {
-    every found in listed { is_within(corpus, found) }
-  }
-
-  candidates = find_candidates(corpus, anchor)
-  verdict = decide(candidates, anchor.lookalike)
-  if verdict is :winner(found)
-      and (rests_on_boilerplate(corpus, anchor, found) or may_be_neighbor(corpus, anchor, found)) {
-    // It's treated as the look-alike, so it may still be listed.
-    return decide(candidates, found.support)
-  }
-
-  verdict
-}
 
 // Returns the places that could affect the verdict, with the best first.
 pub fn find_candidates(corpus: Corpus, anchor: Anchor) -> List<Candidate> {

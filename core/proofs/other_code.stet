@@ -1,5 +1,5 @@
 // Why a copy that was already near the commented code isn't taken for it once that's cut out.
-part of nearby
+part of vetoes
 
 // Whether the file is as it was from a copy outward, as far as the file's edge. The copy started at
 // `was`, and starts at `now`.
@@ -38,7 +38,7 @@ pub proof fn old_copy_is_other_code(
     before.tokens, after.tokens, anchor.size, end, was.start, place.span.start,
   )
 
-  claim may_be_other_code(after, anchor, place)
+  claim anchor.nearby() is some(noted) and may_be_other_code(after, anchor, noted, place)
 
   nearby = anchor.nearby() else return
   spec gap = end.beyond(anchor.start, was.start)
