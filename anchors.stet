@@ -28,10 +28,12 @@ pub type BadFiles = revision.BadFiles
 pub type File = revision.File
 pub type Place = source.Place
 
+// A list has the best supported place first, except that following puts the own file's places
+// before all others.
 pub type Outcome =
   | placed(Place)           // The commented code is here, and only its whitespace may differ.
   | changed(Place)          // It was edited or replaced, and this is what stands in its place.
-  | ambiguous(List<Place>)  // Up to ten places where it may be. The best supported is first.
+  | ambiguous(List<Place>)  // Up to ten places where it may be.
   | gone                    // There's too little evidence for any place.
 
 pub type BadRange = no_such_file | outside_file | blank_file
@@ -305,7 +307,7 @@ internal fn Index.locate_in_full(self, wanted: Anchor) -> Outcome {
   // Otherwise `judge` decides, so all that it claims is true of the outcome.
   claim find_at_home(@revision, wanted) is not none or match judge(@corpus(), wanted) {
     :winner(found) => result is :placed(_) | :changed(_)
-      and (result is :placed(_)) == found.is_intact
+      and (result is :placed(_)) == found.is_intact()
       and result.places() == [place_of(@corpus(), found)]
     :undecided(listed) => result is :ambiguous(places)
       and places.size == listed.size
@@ -341,7 +343,7 @@ fn outcome_of(corpus: Corpus, verdict: Verdict) -> Outcome {
   }
 
   match verdict {
-    :winner(found) if found.is_intact => :placed(place_of(corpus, found))
+    :winner(found) if found.is_intact() => :placed(place_of(corpus, found))
     :winner(found) => :changed(place_of(corpus, found))
     :undecided(listed) => :ambiguous(listed.map(found => place_of(corpus, found)))
     :nothing => :gone

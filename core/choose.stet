@@ -72,9 +72,9 @@ fn lookalike_in(corpus: Corpus, file: Int, anchor: Anchor, span: Span) -> u8 {
   own = Candidate {
     file,
     span,
+    kind: :intact,
     support: 0,
     undiluted_support: 0,
-    is_intact: true,
     is_familiar: true,
     is_pinned: true,
   }

@@ -9,7 +9,7 @@ import ./marks { has_mark }
 import ./tokens { Span, Tokens }
 import ./votes { Position, edge_distance }
 
-// How many tokens may be added between some code and the marks that vouch for it.
+// How many tokens may be added between some code and the marks that identify it.
 const max_added = 256
 
 // Whether a mark is one of an end's, with a margin as in `Mark.is_of`, and fits a start.

@@ -197,7 +197,7 @@ pub spec fn reading_of(candidate: Candidate) -> Reading {
     file: candidate.file,
     span: candidate.span,
     support: candidate.support,
-    is_intact: candidate.is_intact,
+    is_intact: candidate.is_intact(),
     is_pinned: candidate.is_pinned,
   }
 }

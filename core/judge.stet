@@ -30,8 +30,8 @@ pub fn judge(corpus: Corpus, anchor: Anchor) -> Verdict {
 
   // It's only called intact if it has just the commented tokens. Otherwise no line beside it does.
   claim if result is :winner(found) {
-    found.is_intact == is_just_copy(corpus.sources[found.file].tokens, anchor, found.span)
-      and (found.is_intact or every line: Span {
+    found.is_intact() == is_just_copy(corpus.sources[found.file].tokens, anchor, found.span)
+      and (found.is_intact() or every line: Span {
         not is_beside(corpus.sources[found.file], anchor, found.span, line)
       })
   }

@@ -165,9 +165,9 @@ pub fn offer(file: Int, span: Span, support: Support) -> Candidate {
   Candidate {
     file,
     span,
+    kind: :offered,
     support,
     undiluted_support: 0,
-    is_intact: true,
     is_familiar: false,
     is_pinned: false,
   }
@@ -186,7 +186,7 @@ pub fn best_first(all: [Candidate]) -> List<Candidate> {
     if seen.add((candidate.file, candidate.span)) { kept.push(candidate) }
   }
 
-  kept.sorted_by(candidate => (-candidate.support, not candidate.is_intact))
+  kept.sorted_by(candidate => candidate.rank())
 }
 
 pub spec fn is_listed(listed: [Candidate], file: Int, span: Span) -> Bool {

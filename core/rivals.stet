@@ -51,7 +51,7 @@ fn rivals_beside(corpus: Corpus, anchor: Anchor, winner: Candidate) -> List<Cand
     }
   }
 
-  if winner.is_intact { return [] }
+  if winner.is_intact() { return [] }
   equal_lines_beside(corpus.sources[winner.file], anchor, winner.span)
     .map(line => offer(winner.file, line, winner.support))
 }
@@ -76,7 +76,7 @@ fn rivals_by_side(corpus: Corpus, anchor: Anchor, winner: Candidate, end: End) -
 
   (side, start) = (end.side(), end.start_for(winner.span, anchor.size))
   to_beat = side_support(corpus.sources[winner.file].tokens, anchor, start, side)
-  least = max(max(min_support, Int(anchor.lookalike) + 1), to_beat + Int(winner.is_intact))
+  least = max(max(min_support, Int(anchor.lookalike) + 1), to_beat + Int(winner.is_intact()))
 
   // Most winners have the whole side, and then there's no need to look.
   if side_weight(anchor, side) < least { return [] }
@@ -152,11 +152,11 @@ fn may_be_original(tokens: Tokens, anchor: Anchor, winner: Candidate, start: Pos
 
   // An older anchor doesn't know which copies were there before, so it can't tell that an end
   // identifies one. It can still see that a changed winner may be the new text around a selection.
-  nearby = anchor.nearby() else return not winner.is_intact and End.all.any(end => {
+  nearby = anchor.nearby() else return not winner.is_intact() and End.all.any(end => {
     is_just_beyond(anchor, span, end, start) and not has_all_neighbors(tokens, anchor, span, end)
   })
 
-  if winner.is_intact {
+  if winner.is_intact() {
     return End.all.any(end => fits_as_well(tokens, anchor, nearby, span, end, start))
   }
 
@@ -244,7 +244,7 @@ spec fn has_swapped(
   file: Int,
   span: Span,
 ) -> Bool {
-  not winner.is_intact
+  not winner.is_intact()
     and file == winner.file
     and corpus.sources.get(file) is some(source)
     and is_beside(source, anchor, winner.span, span)
@@ -268,7 +268,7 @@ spec fn fits_better(
     and is_whole_copy(source, anchor, span)
     and own >= 14
     and own > anchor.lookalike
-    and (own > to_beat or (own == to_beat and not winner.is_intact))
+    and (own > to_beat or (own == to_beat and not winner.is_intact()))
 }
 
 spec fn is_rival_nearby(

@@ -36,7 +36,7 @@ spec fn is_suggested(corpus: Corpus, anchor: Anchor, candidate: Candidate) -> Bo
 // for intact code.
 spec fn is_overruled_by(gap: Candidate, candidate: Candidate) -> Bool {
   is_gap(gap)
-    and not candidate.is_intact
+    and not candidate.is_intact()
     and gap.file == candidate.file
     and candidate.span.start <= gap.span.start <= candidate.span.end
     and gap.undiluted_support >= candidate.undiluted_support
@@ -54,7 +54,7 @@ pub spec fn is_one_place(a: Candidate, b: Candidate) -> Bool {
   a.file == b.file
     and a.span.start < b.span.end
     and b.span.start < a.span.end
-    and (a.span == b.span or not a.is_intact or not b.is_intact)
+    and (a.span == b.span or not a.is_intact() or not b.is_intact())
 }
 
 // Whether it couldn't come within 6 points of any winner, or be listed in its own right.

@@ -158,9 +158,9 @@ fn readings(corpus: Corpus, anchor: Anchor, proposal: Proposal, votes: [Vote]) -
   changed = Candidate {
     file: proposal.file,
     span,
+    kind: :changed,
     support: total_worth(votes, :diluted),
     undiluted_support: total_worth(votes, :undiluted),
-    is_intact: false,
     is_familiar: false,
     is_pinned: pins(votes, span, :diluted),
   }
@@ -199,9 +199,9 @@ fn copy_candidate(
   Candidate {
     file: proposal.file,
     span,
+    kind: if is_intact { :intact } else { :changed },
     support: copy_support(anchor, votes, :diluted),
     undiluted_support: if would_be_pinned { copy_support(anchor, votes, :undiluted) } else { 0 },
-    is_intact,
     is_familiar: is_intact and has_most_marks(anchor, votes),
     is_pinned: anchor.is_distinctive or pins(votes, span, :diluted),
   }
@@ -281,16 +281,16 @@ pub fn estimate_span(votes: [Vote], size: u32) -> Span {
 
   claim never panics
 
-  for_start =
-    votes.min_by(vote => doubt(vote.offset)) else panic("a proposal has its own mark's vote")
-  for_end =
-    votes.min_by(vote => doubt(size - run_size - vote.offset)) else panic("the same votes had one")
+  for_start = votes.min_by(vote => risk_of_shift(vote.offset))
+    else panic("a proposal has its own mark's vote")
+  for_end = votes.min_by(vote => risk_of_shift(size - run_size - vote.offset))
+    else panic("the same votes had one")
   Span { start: for_start.start(), end: for_end.start() + size }
 }
 
 // Takes how far a mark starts on the code's side of an edge. The code is known to have changed, so
 // a mark that includes any of it is trusted less than one that's just outside.
-fn doubt(depth: Int) -> Int {
+fn risk_of_shift(depth: Int) -> Int {
   if depth <= -run_size { -depth - run_size } else { 16 + 2 * depth }
 }
 
@@ -351,7 +351,7 @@ fn best_of_each_place(take found: List<Candidate>) -> List<Candidate> {
     }
   }
 
-  found.sort_by(candidate => (-candidate.support, not candidate.is_intact))
+  found.sort_by(candidate => candidate.rank())
 
   // A table can hold very many intact copies, so those aren't compared in pairs.
   var kept = List<Candidate>(), changed = List<Int>(), copies = Map<(Int, Span), Int>()
@@ -373,7 +373,7 @@ fn best_of_each_place(take found: List<Candidate>) -> List<Candidate> {
       }
     }
 
-    better = if candidate.is_intact {
+    better = if candidate.is_intact() {
       changed.first_where(i => is_same_place(kept[i], candidate))
         else copies.get((candidate.file, candidate.span))
     } else {
@@ -385,7 +385,7 @@ fn best_of_each_place(take found: List<Candidate>) -> List<Candidate> {
       continue
     }
 
-    if candidate.is_intact {
+    if candidate.is_intact() {
       copies[(candidate.file, candidate.span)] = kept.size
     } else {
       changed.push(kept.size)
@@ -400,10 +400,11 @@ fn best_of_each_place(take found: List<Candidate>) -> List<Candidate> {
 pub fn is_same_place(a: Candidate, b: Candidate) -> Bool {
   if a.file != b.file { return false }
 
-  // Repetitive code can have two intact copies that overlap, and those are two places.
-  if a.is_intact and b.is_intact { return a.span == b.span }
+  // Repetitive code can have two intact copies that overlap, and those are two places. An offer is
+  // kept apart from an intact copy in the same way.
+  if not (a.is_changed() or b.is_changed()) { return a.span == b.span }
   if a.span.size() > 0 and b.span.size() > 0 { return a.span.overlaps(b.span) }
-  not (a.is_intact or b.is_intact) and a.span.start <= b.span.end and b.span.start <= a.span.end
+  a.is_changed() and b.is_changed() and a.span.start <= b.span.end and b.span.start <= a.span.end
 }
 
 pub spec fn is_within(corpus: Corpus, candidate: Candidate) -> Bool {

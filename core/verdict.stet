@@ -12,19 +12,22 @@ pub const min_lead = 6
 
 pub type Support = Int where 0 <= it <= 255
 
+pub type Kind =
+  | intact   // The vote found exactly the tokens that were commented on.
+  | changed  // The vote found other tokens, and their edges are an estimate.
+  | offered  // It was added after the vote, and may have any tokens. It's listed, and never wins.
+
 // A place where the commented code may be.
 pub data Candidate {
   file: Int,
   span: Span,
+  kind: Kind,
   support: Support,
 
   // What its support would be if no fingerprint had become more common since the anchor was made,
   // or 0 if it wouldn't be pinned even then. Copies of the code dilute each other's support, and
   // this tells them from stray votes. It can make a comment ambiguous, but can't place it.
   undiluted_support: Support,
-
-  // Whether it has exactly the tokens that were commented on.
-  is_intact: Bool,
 
   // Whether it's intact and has most of the marks too, however little they weigh. That can't place
   // a comment, but it does mean that the code isn't gone.
@@ -34,6 +37,14 @@ pub data Candidate {
   // one side would also be there if the code had been deleted.
   is_pinned: Bool,
 }
+
+pub fn Candidate.is_intact(self) -> Bool { @kind is :intact }
+
+pub fn Candidate.is_changed(self) -> Bool { @kind is :changed }
+
+// Lists are sorted by this. Where support is equal, what the vote found changed comes last, so it's
+// behind an offer even if that's changed code too.
+pub fn Candidate.rank(self) -> (Int, Bool) { (-@support, @is_changed()) }
 
 pub type Verdict = winner(Candidate) | undecided(List<Candidate>) | nothing
 
@@ -81,7 +92,8 @@ pub fn decide(candidates: [Candidate], lookalike: Support) -> Verdict {
 
   // Short of a winner, a strong candidate is always reported if it's intact, or has a strong rival.
   claim every i, candidate in candidates {
-    if has_strong_evidence(candidate) and (candidate.is_intact or has_strong_rival(candidates, i)) {
+    if has_strong_evidence(candidate)
+        and (candidate.is_intact() or has_strong_rival(candidates, i)) {
       result is :winner(_) or (result is :undecided(listed) and listed.has(candidate))
     }
   }
@@ -113,7 +125,7 @@ pub fn decide(candidates: [Candidate], lookalike: Support) -> Verdict {
   )
 
   // Alone, changed code is taken to be the look-alike, and code that isn't pinned to be a neighbor.
-  if listed.size > 1 or listed.any(only => only.is_intact and only.is_pinned) {
+  if listed.size > 1 or listed.any(only => only.is_intact() and only.is_pinned) {
     :undecided(listed)
   } else {
     :nothing

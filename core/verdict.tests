@@ -4,7 +4,7 @@ fn candidate(file: Int, support: Support, is_pinned: Bool = true) -> Candidate {
     span: Span { start: 0, end: 1 },
     support,
     undiluted_support: if is_pinned { support } else { 0 },
-    is_intact: true,
+    kind: :intact,
     is_familiar: false,
     is_pinned,
   }
@@ -26,7 +26,7 @@ test "a tie or a narrow lead is undecided, and a stray vote isn't listed" {
 test "a candidate that's no better than the look-alike doesn't win" {
   expect decide([candidate(0, 30)], 29) == :winner(candidate(0, 30))
   expect decide([candidate(0, 30)], 30) == :undecided([candidate(0, 30)])
-  expect decide([Candidate { ..candidate(0, 30), is_intact: false }], 30) == :nothing
+  expect decide([Candidate { ..candidate(0, 30), kind: :changed }], 30) == :nothing
 }
 
 test "familiar code with no support is reported, but never wins" {
@@ -36,7 +36,7 @@ test "familiar code with no support is reported, but never wins" {
 
 test "copies that dilute each other's support are undecided, and one alone never wins" {
   copies =
-    [0, 1].map(file => Candidate { ..candidate(file, 9), undiluted_support: 14, is_intact: false })
+    [0, 1].map(file => Candidate { ..candidate(file, 9), undiluted_support: 14, kind: :changed })
   expect decide(copies, 0) == :undecided(copies)
   expect decide(copies[..1], 0) == :nothing
   expect decide(copies.map(one => Candidate { ..one, undiluted_support: 13 }), 0) == :nothing

@@ -145,7 +145,7 @@ fn may_be_other_code(source: Source, anchor: Anchor, nearby: Nearby, place: Cand
 
   tokens = source.tokens
   had_no_copy = nearby.top.clearance == no_copy and nearby.bottom.clearance == no_copy
-  not ((place.is_intact and had_no_copy)
+  not ((place.is_intact() and had_no_copy)
     or find_distinctive_copy(tokens, anchor, place.span) is not none
     or has_unrepeated_part(tokens, anchor, nearby, place.span)
     or (rules_out_old_code(tokens, anchor, nearby, place.span, :top)
