@@ -10,8 +10,7 @@ import ./core/choose { make_anchor }
 import ./core/corpus { Corpus }
 import ./core/evidence { has_no_copy_beside, has_witnesses, is_altered, is_copy, is_singled_out }
 import ./core/home { find_at_home, find_unchanged }
-import ./core/judge { judge }
-import ./core/offers { is_listed }
+import ./core/judge { judge, singled_out_is_listed }
 import ./core/own_file { is_pointed_to_alone, judge_alone, pointed_to_alone }
 import ./core/revision { Revision }
 import ./core/search { is_within }
@@ -316,21 +315,8 @@ internal fn Index.locate_in_full(self, wanted: Anchor) -> Outcome {
   }
 
   if find_at_home(@revision, wanted) is some(place) { return :placed(place) }
-  verdict = judge(@corpus(), wanted)
-
-  // Code that's singled out either won, or is the winner's rival, or was offered when nothing won.
-  prove every file: Int {
-    every span: Span {
-      every side: Side {
-        if is_singled_out(@corpus(), wanted, file, span, side)
-            and is_proposed(@corpus(), wanted, file, span.start) {
-          is_listed(verdict.places(), file, span)
-        }
-      }
-    }
-  }
-
-  outcome_of(@corpus(), verdict)
+  proof singled_out_is_listed(@corpus(), wanted)
+  outcome_of(@corpus(), judge(@corpus(), wanted))
 }
 
 fn Index.corpus(self) -> Corpus { Corpus.whole(@revision) }

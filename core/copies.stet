@@ -28,6 +28,8 @@ pub fn find_copies(tokens: Tokens, anchor: Anchor, first: Int, last: Int) -> Lis
 }
 
 pub fn find_whole_copies(source: Source, anchor: Anchor, first: Int, last: Int) -> List<Int> {
+  claim every start in result { has_copy(source.tokens, anchor, start) }
+
   find_copies(source.tokens, anchor, first, last)
     .filter(start => stands_alone(source, anchor, start))
 }

@@ -1,11 +1,11 @@
 // Holds the vote, and decides whether its winner is picked. A winner has to escape every veto and
 // have no rival. Otherwise, the places that may be the commented code are listed.
-import ./anchor { Anchor }
+import ./anchor { Anchor, Nearby, Side }
 import ./corpus { Corpus }
 import ./evidence {
-  has_witnesses, intact_means_copy, is_beside, is_earned, is_just_copy, reading_of,
+  has_witnesses, intact_means_copy, is_beside, is_earned, is_just_copy, is_singled_out, reading_of,
 }
-import ./offers { identified_places, is_backed, is_listed, passed_over, with_offers }
+import ./offers { best_first, identified_places, is_backed, is_listed, passed_over, with_offers }
 import ./rivals { is_rival, rivals_of }
 import ./search {
   find_candidates, is_in_the_running, is_one_place, is_represented, is_same_place, is_within,
@@ -13,6 +13,7 @@ import ./search {
 import ./tokens { Span }
 import ./verdict { Candidate, Verdict, decide }
 import ./vetoes { is_suspect, veto_of }
+import ./votes { is_proposed }
 
 pub fn judge(corpus: Corpus, anchor: Anchor) -> Verdict {
   claim never panics
@@ -102,21 +103,69 @@ pub fn judge(corpus: Corpus, anchor: Anchor) -> Verdict {
   verdict = decide(candidates, anchor.lookalike)
   :winner(winner) = verdict else return with_offers(verdict, passed_over(corpus, anchor))
   proof intact_means_copy(corpus, anchor, reading_of(winner))
-  veto = veto_of(corpus, anchor, winner)
-    else return with_offers(verdict, rivals_of(corpus, anchor, winner))
+  veto = veto_of(corpus, anchor, winner) else {
+    rivals = rivals_of(corpus, anchor, winner)
+    prove if rivals.size > 0 {
+      is_rival(corpus, anchor, winner, rivals[0].file, rivals[0].span)
+    }
+
+    return with_offers(verdict, rivals)
+  }
 
   // A vetoed winner is treated as the look-alike, so nothing wins, but it may still be listed.
   rest = decide(candidates, winner.support)
-  offers = passed_over(corpus, anchor)
   match veto {
-    :boilerplate | :neighbor => with_offers(rest, offers)
+    :boilerplate | :neighbor => with_offers(rest, passed_over(corpus, anchor))
+    :other_code(nearby) => :undecided(list_suspect(corpus, anchor, nearby, winner, rest.places()))
+  }
+}
 
-    // It may well be right, so it's always listed, along with wherever else the code may be.
-    :other_code(nearby) => {
-      known = [winner] + rest.places() + offers
-      identified = identified_places(corpus, anchor, nearby)
-        .filter(one => not known.any(other => is_same_place(one, other)))
-      with_offers(verdict, known + identified + rivals_of(corpus, anchor, winner))
+// A winner that may be other code may well be right too. So it's always listed, along with all that
+// would be if nothing had won, the places that an end identifies, and its rivals.
+fn list_suspect(
+  corpus: Corpus,
+  anchor: Anchor,
+  nearby: Nearby,
+  winner: Candidate,
+  rest: [Candidate],
+) -> List<Candidate> {
+  proved require is_within(corpus, winner), every one in rest { is_within(corpus, one) }
+
+  claim never panics
+  claim every one in result { is_within(corpus, one) }
+  claim is_listed(result, winner.file, winner.span)
+  claim every one in rest { is_listed(result, one.file, one.span) }
+  claim every file: Int {
+    every span: Span {
+      if is_backed(corpus, anchor, file, span) or is_rival(corpus, anchor, winner, file, span) {
+        is_listed(result, file, span)
+      }
+    }
+  }
+
+  known = [winner] + rest + passed_over(corpus, anchor)
+  identified = identified_places(corpus, anchor, nearby)
+    .filter(one => not known.any(other => is_same_place(one, other)))
+  best_first(known + identified + rivals_of(corpus, anchor, winner))
+}
+
+// Code that's singled out either won, or is the winner's rival, or was offered when nothing won.
+pub proof fn singled_out_is_listed(corpus: Corpus, anchor: Anchor) {
+  claim every file: Int {
+    every span: Span {
+      every side: Side {
+        if is_singled_out(corpus, anchor, file, span, side)
+            and is_proposed(corpus, anchor, file, span.start) {
+          is_listed(judge(corpus, anchor).places(), file, span)
+        }
+      }
+    }
+  } by {
+    prove is_backed(corpus, anchor, file, span)
+    if decide(find_candidates(corpus, anchor), anchor.lookalike) is :winner(winner) {
+      intact_means_copy(corpus, anchor, reading_of(winner))
+      prove (winner.file == file and winner.span == span)
+        or is_rival(corpus, anchor, winner, file, span)
     }
   }
 }
