@@ -5,6 +5,7 @@ import random
 import /support/documents { Document, index_documents, timed_index }
 import /support/ways { Way, both_ways }
 import ./edits { Edit, Lines, Subject, apply, choose, subject_of }
+import ./limits { Limits, Pair }
 
 const max_comments = 5000
 
@@ -17,9 +18,6 @@ pub data Rates {
 
   // Those that are ambiguous, with the right place listed.
   offered: F64,
-
-  // Those whose code was deleted.
-  deleted: F64,
   elapsed: Duration,
 }
 
@@ -124,7 +122,6 @@ fn rates_of<E>(
     ambiguous: percent(ambiguous, outcomes.size),
     gone: percent(gone, outcomes.size),
     offered: percent(offered, outcomes.size),
-    deleted: percent(expected.count(lines => lines is none), outcomes.size),
     elapsed,
   }
 }
@@ -145,49 +142,40 @@ fn percent(count: Int, total: Int) -> F64 { 100.0 * F64(count) / F64(total) }
 // How many points more often than the plain way following may be wrong.
 const most_extra_wrong = 0.3
 
-// The worst rates that are acceptable for one kind of edit, in percent. If the edit deletes the
-// code, "gone" counts as right, and otherwise as lost.
-pub data Limits {
-  least_right: F64,
-  most_wrong: F64,
-  most_lost: F64,
-
-  // These are right, or have the right place listed.
-  least_reached: F64 = 0.0,
-}
-
 // Returns a line for each kind of edit and each way whose rates are beyond their limits.
-pub fn Trial.shortfalls(
-  edit self,
-  plain_limits: fn(Edit) -> Limits,
-  following_limits: fn(Edit) -> Limits,
-) -> List<Text> {
+pub fn Trial.shortfalls(edit self, limits_of: fn(Edit) -> Limits) -> List<Text> {
   var found = List<Text>()
   for kind in Edit.all {
     both = @measure(kind)
     for way, rates in both {
-      limits = if way is :plain { plain_limits(kind) } else { following_limits(kind) }
-      (right, lost) = if rates.deleted > 0.0 {
-        (rates.gone, 0.0)
-      } else {
-        (rates.right, rates.gone)
+      if rates.meets(limits_of(kind), way)
+          and rates.wrong <= both[:plain].wrong + most_extra_wrong {
+        continue
       }
 
-      reached = rates.right + rates.offered
-      if not (right >= limits.least_right
-          and rates.wrong <= min(limits.most_wrong, both[:plain].wrong + most_extra_wrong)
-          and lost <= limits.most_lost
-          and reached >= limits.least_reached) {
-        shown = [
-          ("right", right),
-          ("wrong", rates.wrong),
-          ("lost", lost),
-          ("reached", reached),
-        ].map(((name, rate)) => "{rate.to_fixed(2)}% {name}")
-        found.push("{kind.name}, {way.name}: {shown.join(", ")}")
-      }
+      shown = [
+        ("right", rates.right),
+        ("reached", rates.reached()),
+        ("wrong", rates.wrong),
+        ("gone", rates.gone),
+      ].map(((name, rate)) => "{rate.to_fixed(2)}% {name}")
+      found.push("{kind.name}, {way.name}: {shown.join(", ")}")
     }
   }
 
   found
+}
+
+fn Rates.reached(self) -> F64 { @right + @offered }
+
+fn Rates.meets(self, limits: Limits, way: Way) -> Bool {
+  @right >= for_way(way, limits.least_right)
+    and @reached() >= for_way(way, limits.least_reached)
+    and @wrong <= for_way(way, limits.most_wrong)
+    and for_way(way, limits.least_gone) <= @gone <= for_way(way, limits.most_gone)
+}
+
+fn for_way(way: Way, pair: Pair) -> F64 {
+  (following, plain) = pair
+  if way is :plain { plain } else { following }
 }
