@@ -11,13 +11,16 @@ const added_line_count = 20
 // Some bytes of a line.
 pub data Columns { start: Int, end: Int }
 
-// Lines count from 0 here, and `end` is excluded. A selection is within one line.
-pub data Lines { document: Int, start: Int, end: Int, selection: Columns? = none }
+// Where a comment is: on whole lines, or on a selection within one. Lines count from 0 here, and
+// `end` is excluded.
+pub data Spot { document: Int, start: Int, end: Int, selection: Columns? = none }
 
-fn Lines.moved_by(self, count: Int) -> Lines {
-  Lines { ..self, start: @start + count, end: @end + count }
+fn Spot.moved_by(self, count: Int) -> Spot {
+  Spot { ..self, start: @start + count, end: @end + count }
 }
 
+// A trial makes these in order, and they all draw from one generator. So add a new one last, since
+// reordering them, or changing what one draws, changes the rates that limits.stet was set by.
 pub type Edit =
   | reindent
   | add_header
@@ -59,20 +62,20 @@ pub fn choose(
   subject: Subject,
   size: Int,
   edit rng: random.Rng,
-) -> Lines? {
+) -> Spot? {
   lines = documents[document].lines
   match subject {
-    :any_lines => choose_lines(lines, Lines { document, start: 0, end: lines.size }, size, edit rng)
+    :any_lines => choose_lines(lines, Spot { document, start: 0, end: lines.size }, size, edit rng)
     :function_lines => {
       (start, end) = try rng.choice(functions(lines))
-      choose_lines(lines, Lines { document, start, end }, size, edit rng)
+      choose_lines(lines, Spot { document, start, end }, size, edit rng)
     }
     :words => {
-      line = try choose_lines(lines, Lines { document, start: 0, end: lines.size }, 1, edit rng)
+      line = try choose_lines(lines, Spot { document, start: 0, end: lines.size }, 1, edit rng)
       words = words_of(lines[line.start])
       if words.is_empty() { return none }
       chosen = words[rng.below(words.size)..].first_items(size)
-      Lines {
+      Spot {
         ..line,
         selection: Columns { start: chosen[0].start, end: chosen[chosen.size - 1].end },
       }
@@ -80,12 +83,12 @@ pub fn choose(
   }
 }
 
-fn choose_lines(lines: [Text], within: Lines, count: Int, edit rng: random.Rng) -> Lines? {
+fn choose_lines(lines: [Text], within: Spot, count: Int, edit rng: random.Rng) -> Spot? {
   if within.end - within.start < count { return none }
   start = within.start + rng.below(within.end - within.start - count + 1)
   end = start + count
   if lines[start].is_blank() or lines[end - 1].is_blank() { return none }
-  Lines { ..within, start, end }
+  Spot { ..within, start, end }
 }
 
 // Returns where each of Go's functions starts and ends.
@@ -103,6 +106,8 @@ fn functions(lines: [Text]) -> List<(Int, Int)> {
   found
 }
 
+const separators = ascii_set_where(c => not (c.is_letter() or c.is_digit() or c == '_'))
+
 fn words_of(line: Str) -> List<Columns> {
   var words = List<Columns>(), start = 0
   for word in line.split_in(separators) {
@@ -117,9 +122,9 @@ fn words_of(line: Str) -> List<Columns> {
 pub fn apply(
   kind: Edit,
   edit documents: List<Document>,
-  comment: Lines,
+  comment: Spot,
   edit rng: random.Rng,
-) -> Lines? {
+) -> Spot? {
   edit lines = documents[comment.document].lines
   (top, bottom) =
     (max(comment.start - block_margin, 0), min(comment.end + block_margin, lines.size))
@@ -155,7 +160,7 @@ pub fn apply(
       block = copy lines[top..bottom]
       lines.remove_range(top, bottom)
       documents.push(Document { path: "moved/{comment.document}", lines: block })
-      return Lines {
+      return Spot {
         document: documents.size - 1,
         start: comment.start - top,
         end: comment.end - top,
@@ -184,13 +189,13 @@ pub fn apply(
 }
 
 // Deletes the commented lines and some on each side, so the comment belongs nowhere.
-fn delete_around(edit lines: List<Text>, comment: Lines, above: Int, below: Int) -> Lines? {
+fn delete_around(edit lines: List<Text>, comment: Spot, above: Int, below: Int) -> Spot? {
   lines.remove_range(max(comment.start - above, 0), min(comment.end + below, lines.size))
   none
 }
 
 // Deletes the nearest line above or below that isn't blank, if there is one.
-fn delete_neighbor(edit lines: List<Text>, comment: Lines, edit rng: random.Rng) -> Lines {
+fn delete_neighbor(edit lines: List<Text>, comment: Spot, edit rng: random.Rng) -> Spot {
   if rng.chance(0.5) {
     at = lines[..comment.start].find_last_where(line => not line.is_blank()) else return comment
     lines.remove(at)
@@ -203,7 +208,7 @@ fn delete_neighbor(edit lines: List<Text>, comment: Lines, edit rng: random.Rng)
 }
 
 // Swaps the commented function with the one above or below it, if there is one.
-fn swap_functions(edit lines: List<Text>, comment: Lines, edit rng: random.Rng) -> Lines {
+fn swap_functions(edit lines: List<Text>, comment: Spot, edit rng: random.Rng) -> Spot {
   all = functions(lines)
   own = all.partition_point(((_, end)) => end <= comment.start)
   other = rng.choice([own - 1, own + 1].filter(i => 0 <= i < all.size)) else return comment
@@ -213,7 +218,7 @@ fn swap_functions(edit lines: List<Text>, comment: Lines, edit rng: random.Rng) 
 }
 
 // Adds a copy just below the commented function, with a new name and an edit in the commented line.
-fn copy_function(edit lines: List<Text>, comment: Lines, edit rng: random.Rng) {
+fn copy_function(edit lines: List<Text>, comment: Spot, edit rng: random.Rng) {
   (start, end) = functions(lines).first_where(function => function.1 > comment.start)
     else panic("the comment is in a function")
   var copied = copy lines[start..end]
@@ -227,16 +232,16 @@ fn copy_function(edit lines: List<Text>, comment: Lines, edit rng: random.Rng) {
   lines.replace_range(end, end, copied)
 }
 
-fn surround(edit line: Text, comment: Lines, left: Str, right: Str) -> Lines {
+fn surround(edit line: Text, comment: Spot, left: Str, right: Str) -> Spot {
   Columns { start, end } = comment.selection else panic("the comment is on words")
   line.insert(end, right)
   line.insert(start, left)
-  Lines { ..comment, selection: Columns { start: start + left.size, end: end + left.size } }
+  Spot { ..comment, selection: Columns { start: start + left.size, end: end + left.size } }
 }
 
 // Swaps the commented lines with the nearest line above or below that isn't blank. There's no edit
 // if that line is missing, or is the same as the one beside it.
-fn swap_with_neighbor(edit lines: List<Text>, comment: Lines, edit rng: random.Rng) -> Lines {
+fn swap_with_neighbor(edit lines: List<Text>, comment: Spot, edit rng: random.Rng) -> Spot {
   code = copy lines[comment.start..comment.end]
   if rng.chance(0.5) {
     at = lines[..comment.start].find_last_where(line => not line.is_blank()) else return comment
@@ -260,9 +265,8 @@ fn new_line(edit rng: random.Rng) -> Text {
   "v{rng.below(1_000_000)} = f{rng.below(1_000_000)}(x, 1)"
 }
 
-const separators = ascii_set_where(c => not (c.is_letter() or c.is_digit() or c == '_'))
-
 // Returns a word of a line that isn't blank, or all of it if it has only punctuation.
 fn pick_word(line: Str, edit rng: random.Rng) -> Text {
-  rng.choice(line.split_in(separators).filter(word => not word.is_empty())) else line.trim()
+  word = rng.choice(words_of(line)) else return line.trim()
+  line[word.start..word.end]
 }

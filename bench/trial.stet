@@ -4,7 +4,7 @@ import anchors { Anchor, Index, Outcome, Place }
 import random
 import /support/documents { Document, index_documents, timed_index }
 import /support/ways { Way, both_ways }
-import ./edits { Edit, Lines, Subject, apply, choose, subject_of }
+import ./edits { Edit, Spot, Subject, apply, choose, subject_of }
 import ./limits { Limits, Pair }
 
 const max_comments = 5000
@@ -21,7 +21,7 @@ pub data Rates {
   elapsed: Duration,
 }
 
-data Comment { subject: Subject, lines: Lines, anchor: Anchor }
+data Comment { subject: Subject, spot: Spot, anchor: Anchor }
 
 pub type Trial {
   documents: List<Document>,
@@ -47,16 +47,16 @@ pub fn Trial.new(take documents: List<Document>, size: Int) -> Trial {
     + choose_comments(documents, :function_lines, size, edit other_rng)
   (index, index_time) = timed_index(documents)
   start = Clock.monotonic()
-  comments = chosen.map(((subject, lines)) => {
-    Comment { subject, lines, anchor: anchor_for(index, documents[lines.document], lines) }
+  comments = chosen.map(((subject, spot)) => {
+    Comment { subject, spot, anchor: anchor_for(index, documents[spot.document], spot) }
   })
 
   Trial { documents, comments, index_time, anchor_time: Clock.monotonic() - start, rng }
 }
 
-fn anchor_for(index: Index, document: Document, lines: Lines) -> Anchor {
-  columns = lines.selection else return index.anchor(document.path, lines.start + 1, lines.end)
-  offset = document.offset_of(lines.start)
+fn anchor_for(index: Index, document: Document, spot: Spot) -> Anchor {
+  columns = spot.selection else return index.anchor(document.path, spot.start + 1, spot.end)
+  offset = document.offset_of(spot.start)
   index.anchor_bytes(document.path, offset + columns.start, offset + columns.end)
 }
 
@@ -66,27 +66,28 @@ fn choose_comments(
   subject: Subject,
   size: Int,
   edit rng: random.Rng,
-) -> List<(Subject, Lines)> {
-  var comments = List<(Subject, Lines)>()
+) -> List<(Subject, Spot)> {
+  var comments = List<(Subject, Spot)>()
   for i in 0..documents.size {
-    if choose(documents, i, subject, size, edit rng) is some(lines) {
-      comments.push((subject, lines))
+    if choose(documents, i, subject, size, edit rng) is some(spot) {
+      comments.push((subject, spot))
     }
   }
 
   rng.sample(comments, min(comments.size, max_comments))
 }
 
-// Makes an edit, and looks for the comments in both ways.
+// Makes an edit, and looks for the comments in both ways. The edit depends on those that were
+// measured before it, since they share a generator.
 pub fn Trial.measure(edit self, kind: Edit) -> Map<Way, Rates> {
   comments = @comments.filter(comment => comment.subject == subject_of(kind))
   var edited = copy @documents
-  expected = comments.map(comment => apply(kind, edit edited, comment.lines, edit @rng))
+  expected = comments.map(comment => apply(kind, edit edited, comment.spot, edit @rng))
   index = index_documents(edited)
   var rates = Map<Way, Rates>()
   for way in both_ways {
     rates[way] = rates_of(edited, expected, i => {
-      path = edited[comments[i].lines.document].path
+      path = edited[comments[i].spot.document].path
       way.find(index, comments[i].anchor, path, path)
     })
   }
@@ -96,7 +97,7 @@ pub fn Trial.measure(edit self, kind: Edit) -> Map<Way, Rates> {
 
 fn rates_of<E>(
   edited: [Document],
-  expected: [Lines?],
+  expected: [Spot?],
   outcome_of: fn(Int) -> Outcome fails E,
 ) -> Rates {
   start = Clock.monotonic()
@@ -127,13 +128,12 @@ fn rates_of<E>(
 }
 
 // Whether a place overlaps the lines or the selection where a comment belongs.
-fn is_right(edited: [Document], expected: Lines?, place: Place) -> Bool {
-  lines = expected else return false
-  document = edited[lines.document]
+fn is_right(edited: [Document], expected: Spot?, place: Place) -> Bool {
+  spot = expected else return false
+  document = edited[spot.document]
   if place.path != document.path { return false }
-  columns =
-    lines.selection else return place.first_line <= lines.end and lines.start < place.last_line
-  offset = document.offset_of(lines.start)
+  columns = spot.selection else return place.first_line <= spot.end and spot.start < place.last_line
+  offset = document.offset_of(spot.start)
   place.start < offset + columns.end and offset + columns.start < place.end
 }
 
