@@ -15,14 +15,17 @@ import ./votes {
 }
 
 // Adds offers to a verdict. If there are any, it has no winner.
-pub fn with_offers(take verdict: Verdict, offers: [Candidate]) -> Verdict {
+pub fn with_offers(take verdict: Verdict, take offers: List<Candidate>) -> Verdict {
   claim never panics
-  claim if offers.size == 0 { result == old verdict } else { result is :undecided(_) }
-  claim every one in result.places() { (old verdict).places().has(one) or offers.has(one) }
+  claim if (old offers).size == 0 { result == old verdict } else { result is :undecided(_) }
+  claim every one in result.places() { (old verdict).places().has(one) or (old offers).has(one) }
   claim every one in (old verdict).places() { is_listed(result.places(), one.file, one.span) }
-  claim every one in offers { is_listed(result.places(), one.file, one.span) }
+  claim every one in old offers { is_listed(result.places(), one.file, one.span) }
 
-  if offers.is_empty() { verdict } else { :undecided(best_first(verdict.places() + offers)) }
+  if offers.is_empty() { return verdict }
+  var all = verdict.places()
+  all.append(offers)
+  :undecided(best_first(all))
 }
 
 // Returns the copies that the code on one side points to, and those at or beside the old spot.
@@ -186,7 +189,8 @@ pub fn best_first(all: [Candidate]) -> List<Candidate> {
     if seen.add((candidate.file, candidate.span)) { kept.push(candidate) }
   }
 
-  kept.sorted_by(candidate => candidate.rank())
+  kept.sort_by(candidate => candidate.rank())
+  kept
 }
 
 pub spec fn is_listed(listed: [Candidate], file: Int, span: Span) -> Bool {

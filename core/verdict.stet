@@ -48,8 +48,9 @@ pub fn Candidate.rank(self) -> (Int, Bool) { (-@support, @is_changed()) }
 
 pub type Verdict = winner(Candidate) | undecided(List<Candidate>) | nothing
 
-pub fn Verdict.places(self) -> List<Candidate> {
-  match self {
+// A table of equal rows can give a very long list, so this doesn't copy it.
+pub fn Verdict.places(take self) -> List<Candidate> {
+  match take self {
     :winner(found) => [found]
     :undecided(listed) => listed
     :nothing => []
