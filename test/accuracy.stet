@@ -1,5 +1,5 @@
-// Holds the package to the rates that README.md gives for the Go standard library. It's skipped
-// without that version of Go, and tests/accuracy.tests has limits that apply everywhere.
+// Holds the package to the rates that bench/README.md gives for the Go standard library. It's
+// skipped without that version of Go, and tests/accuracy.tests has limits that apply everywhere.
 import /bench/limits { limits_for }
 import /bench/trial { Trial }
 import /support/go { library_or_skip }
