@@ -149,7 +149,7 @@ fn list_suspect(
   best_first(known + identified + rivals_of(corpus, anchor, winner))
 }
 
-// Code that's singled out either won, or is the winner's rival, or was offered when nothing won.
+// Untouched code is never lost, if the code on one side tells where it is.
 pub proof fn singled_out_is_listed(corpus: Corpus, anchor: Anchor) {
   claim every file: Int {
     every span: Span {
@@ -161,9 +161,12 @@ pub proof fn singled_out_is_listed(corpus: Corpus, anchor: Anchor) {
       }
     }
   } by {
+    // It's offered if nothing wins.
     prove is_backed(corpus, anchor, file, span)
     if decide(find_candidates(corpus, anchor), anchor.lookalike) is :winner(winner) {
       intact_means_copy(corpus, anchor, reading_of(winner))
+
+      // Otherwise it's the winner, or one of the winner's rivals.
       prove (winner.file == file and winner.span == span)
         or is_rival(corpus, anchor, winner, file, span)
     }

@@ -1,7 +1,7 @@
 // Looks for an anchor's code in the file that the caller says is its own.
 import ./anchor { Alone, Anchor, max_marks, max_weight }
 import ./corpus { Corpus }
-import ./evidence { has_witnesses, weighing_adds_no_witness }
+import ./evidence { has_no_copy_beside, has_witnesses, is_altered, weighing_adds_no_witness }
 import ./judge { judge }
 import ./offers { best_first, is_listed }
 import ./search { find_contenders, is_within }
@@ -32,6 +32,14 @@ pub fn judge_alone(own: Corpus, anchor: Anchor) -> Verdict {
 
   // A winner never rests on marks that were boilerplate in the whole revision.
   claim if result is :winner(found) { has_witnesses(own, anchor, own.sources[found.file].tokens) }
+
+  // In any format, a changed winner doesn't have the commented tokens, and nor does a line beside
+  // it.
+  claim if result is :winner(found) and not found.is_intact() {
+    source = own.sources[found.file]
+    is_altered(source, anchor, source.place(found.span))
+      and has_no_copy_beside(source, anchor, source.place(found.span))
+  }
 
   if anchor.alone() is some(alone) {
     proof weighing_adds_no_witness(own, anchor, alone)
